@@ -1,0 +1,51 @@
+// The letter value table, and the arithmetic of a word.
+
+// Which letters add to a total.
+pub type Counting = every_letter | dotted_only
+
+pub data Letter { value: u32, is_dotted: Bool }
+pub type Table = Map<Char, Letter>
+
+// One letter of a word, and what it adds to the total.
+pub data Term { letter: Char, value: u32 }
+
+// A word's arithmetic, letter by letter.
+pub type Sum { pub readonly terms: List<Term>, pub readonly total: Int }
+  claim @total == @terms.sum(term => term.value)
+
+pub data MissingLetters { letters: List<Char> }
+
+// Says that `sum` has each letter of `word` in order, at the value that the table gives it.
+pub spec fn is_sum_of(sum: Sum, word: Str, values: Table, counting: Counting) -> Bool {
+  sum.terms.map(term => term.letter) == word.char_list() and every term in sum.terms {
+    values.get(term.letter) is some(letter)
+      and term.value
+        == if counting is :dotted_only and not letter.is_dotted { 0 } else { letter.value }
+  }
+}
+
+fn Letter.worth(self, counting: Counting) -> u32 {
+  match counting {
+    :every_letter => @value
+    :dotted_only => if @is_dotted { @value } else { 0 }
+  }
+}
+
+// A missing letter is a failure even if only dotted letters count, since it might be one of them.
+pub fn add_up(word: Str, values: Table, counting: Counting) -> Sum {
+  claim fails == any c in word.char_list() { not values.has(c) }
+  claim if succeeds { is_sum_of(result, word, values, counting) }
+
+  var terms = List<Term>(), missing = List<Char>()
+  for c in word.char_list() {
+    if values.get(c) is some(letter) {
+      terms.push(Term { letter: c, value: letter.worth(counting) })
+    } else {
+      missing.push_unique(c)
+    }
+  }
+
+  if not missing.is_empty() { fail MissingLetters { letters: missing } }
+  total = terms.sum(term => Int(term.value))
+  Sum { terms, total }
+}
