@@ -45,6 +45,11 @@ pub fn label(c: Char) -> Text {
   }
 }
 
+// Names a character in a message. Its code tells it from others that look the same, as ك and ک do.
+pub fn name(c: Char) -> Text {
+  if label(c) == code(c) { code(c) } else { "{label(c)} ({code(c)})" }
+}
+
 expect words(" gu\u{308}l\u{a0}\u{200f}ا\u{653}ب\t") == ["gül", "آب"]
 expect words("خانه\u{200c}ده") == ["خانه\u{200c}ده"]
 expect number(each("400", "٤٠٠", "۴۰۰")) == 400
@@ -53,3 +58,4 @@ expect letter("ب") == 'ب' and letter("U+200C") == '\u{200c}'
 expect letter(each("", "ab", "U+", "U+D800", "U+110000")) is none
 expect label('ب') == "ب" and label('\u{64e}') == "◌\u{64e}"
 expect label('\u{200c}') == "U+200C" and label('\u{1b}') == "U+001B"
+expect name('ب') == "ب (U+0628)" and name('\u{200c}') == "U+200C"

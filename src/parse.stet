@@ -1,0 +1,111 @@
+// Reads a workbook from its text. README.md describes the format.
+import ./letters { Letter }
+import ./script
+import ./workbook { Pattern, Reading, Slot, Workbook }
+
+pub data Problem { line_number: Int?, message: Text }
+pub data InvalidWorkbook { problems: List<Problem> }
+
+type Section = letters | words | patterns
+type Line { number: Int, section: Section, fields: List<Text> }
+type InvalidLine { message: Text }
+
+fn invalid(take message: Text) -> InvalidLine { InvalidLine { message } }
+
+// Returns the lines that are under a heading, without their comments.
+fn split_lines(text: Str, edit problems: List<Problem>) -> List<Line> {
+  var lines = List<Line>(), current: Section? = none
+  for index, line in text.lines() {
+    number = index + 1
+    fields = script.words(line.cut('#').0)
+    first = fields.first() else continue
+    if Section.all.first_where(section => fields == ["[{section.name}]"]) is some(heading) {
+      current = heading
+    } else if current is some(section) and not (first.starts_with("[") and first.ends_with("]")) {
+      lines.push(Line { number, section, fields })
+    } else {
+      message = "expected the heading [letters], [words] or [patterns]"
+      problems.push(Problem { line_number: number, message })
+    }
+  }
+
+  lines
+}
+
+fn read_number(text: Str, what: Str) -> u32 {
+  script.number(text)
+    else fail invalid("{what} has to be a whole number from 0 to {u32.max_value()}, not \"{text}\"")
+}
+
+fn add_letter(edit book: Workbook, fields: [Text]) {
+  is_dotted = fields is [_, _, "dotted"]
+  if fields.size != 2 and not is_dotted {
+    fail invalid("expected a letter, its value, and \"dotted\" if it has dots")
+  }
+
+  letter = script.letter(fields[0]) else fail invalid("\"{fields[0]}\" isn't a single letter")
+  if letter.is_unsafe_to_print() { fail invalid("{script.code(letter)} is a control character") }
+  if book.values.has(letter) {
+    fail invalid("{script.label(letter)} is already in the table")
+  }
+
+  book.values[letter] = Letter { value: read_number(fields[1], "a letter's value"), is_dotted }
+}
+
+// Says which letters of `word` the table lacks.
+pub fn missing_letters_message(word: Str, missing: letters.MissingLetters) -> Text {
+  names = missing.letters.map(c => script.name(c))
+  "the word {word} has letters that are missing from the table: {names.join(", ")}"
+}
+
+fn add_word(edit book: Workbook, fields: [Text]) {
+  [spelling, count, ..] = fields else fail invalid("expected a word, its syllables and its kinds")
+  reading = Reading { syllables: read_number(count, "a syllable count"), kinds: copy fields[2..] }
+
+  // This comes first, so that a missing letter isn't reported again as a pattern's unknown word.
+  book.words.get_or_insert(spelling, []).push(reading)
+  _ = letters.add_up(spelling, book.values, :every_letter) catch missing {
+    fail invalid(missing_letters_message(spelling, missing))
+  }
+}
+
+fn read_slot(book: Workbook, field: Str) -> Slot {
+  if field.strip_prefix("<")?.strip_suffix(">") is some(kind) {
+    is_known = book.words.any((_, readings) => readings.any(reading => reading.kinds.has(kind)))
+    if not is_known { fail invalid("no approved word is of the kind <{kind}>") }
+    return :any_of_kind(kind)
+  }
+
+  if not book.words.has(field) { fail invalid("{field} isn't an approved word, or a <kind>") }
+  :fixed_word(field)
+}
+
+fn add_pattern(edit book: Workbook, fields: [Text]) {
+  var pattern: Pattern = []
+  for field in fields { pattern.push(read_slot(book, field)) }
+  book.patterns.push(pattern)
+}
+
+// Fails with every line that has a problem, so that they can all be mended at once.
+pub fn read_workbook(text: Str) -> Workbook {
+  var book = Workbook { values: Map(), words: Map(), patterns: [] }, problems = List<Problem>()
+  lines = split_lines(text, edit problems)
+
+  // Words need the table and patterns need the words, in whatever order the file has them.
+  for line in lines.sorted_by(line => Int(line.section)) {
+    match line.section {
+      :letters => add_letter(edit book, line.fields)
+      :words => add_word(edit book, line.fields)
+      :patterns => add_pattern(edit book, line.fields)
+    } catch e {
+      problems.push(Problem { line_number: line.number, message: e.message })
+    }
+  }
+
+  if problems.is_empty() and book.patterns.is_empty() {
+    problems.push(Problem { line_number: none, message: "there's no pattern under [patterns]" })
+  }
+
+  if problems.is_empty() { return book }
+  fail InvalidWorkbook { problems: problems.sorted_by(problem => problem.line_number else 0) }
+}

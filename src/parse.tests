@@ -1,0 +1,70 @@
+const sample = """
+  # The sections can come in any order.
+  [patterns]
+  <noun> ba
+  [letters]
+  a 1
+  b ٢ dotted  # in Arabic digits
+  U+200C 0
+
+  [words]
+  ab 1 noun verb
+  ba 2
+  ab 2 noun
+  """
+
+fn problems(text: Str) -> List<Text> {
+  _ = read_workbook(text) catch e {
+    return e.problems.map(problem => "{problem.line_number else 0}: {problem.message}")
+  }
+
+  []
+}
+
+test "reads letters, words and patterns" {
+  book = read_workbook(each(sample, "\u{feff}{sample.replace("\n", "\r\n")}"))
+  expect book.values.keys() == ['a', 'b', '\u{200c}']
+  expect book.values.get('a') == Letter { value: 1, is_dotted: false }
+  expect book.values.get('b') == Letter { value: 2, is_dotted: true }
+  expect book.words.keys() == ["ab", "ba"]
+  expect book.words.get("ab") == [
+    Reading { syllables: 1, kinds: ["noun", "verb"] },
+    Reading { syllables: 2, kinds: ["noun"] },
+  ]
+  expect book.patterns == [[:any_of_kind("noun"), :fixed_word("ba")]]
+}
+
+test "reports the missing letters of every word, even one that no pattern uses" {
+  expect problems("{sample}\nپaپc 1 noun\na\u{64e}\u{200d} 1") == [
+    "13: the word پaپc has letters that are missing from the table: پ (U+067E), c (U+0063)",
+    "14: the word a\u{64e}\u{200d} has letters that are missing from the table: ◌\u{64e} (U+064E), U+200D",
+  ]
+}
+
+table Mistake  | lines: Str              | message: Str {
+  heading      | "\n[word]"              | "expected the heading [letters], [words] or [patterns]"
+  no_value     | "[letters]\nc"          | "expected a letter, its value, and \"dotted\" if it has dots"
+  misspelled   | "[letters]\nc 3 doted"  | "expected a letter, its value, and \"dotted\" if it has dots"
+  two_letters  | "[letters]\nch 3"       | "\"ch\" isn't a single letter"
+  control      | "[letters]\nU+001B 3"   | "U+001B is a control character"
+  repeated     | "[letters]\na 5"        | "a is already in the table"
+  negative     | "[letters]\nc -3"       | "a letter's value has to be a whole number from 0 to 4294967295, not \"-3\""
+  bare_word    | "[words]\naa"           | "expected a word, its syllables and its kinds"
+  no_count     | "[words]\naa noun"      | "a syllable count has to be a whole number from 0 to 4294967295, not \"noun\""
+  unknown_kind | "[patterns]\n<nuon>"    | "no approved word is of the kind <nuon>"
+  unknown_word | "[patterns]\n<noun> aa" | "aa isn't an approved word, or a <kind>"
+}
+
+test "each mistake is reported with its line" {
+  mistake = each(Mistake.all)
+  expect problems("{sample}\n{mistake.lines}") == ["14: {mistake.message}"]
+}
+
+expect problems("a 1") == ["1: expected the heading [letters], [words] or [patterns]"]
+expect problems("") == ["0: there's no pattern under [patterns]"]
+
+test "damaged text is read or refused, without a panic" (position: u8, inserted: Text) {
+  chars = sample.char_list().map(c => "{c}")
+  at = Int(position) % chars.size
+  _ = problems(chars[..at].join("") + inserted + chars[at + 1..].join(""))
+}
