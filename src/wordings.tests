@@ -1,0 +1,50 @@
+import ./parse
+
+const vocabulary = """
+  [letters]
+  a 1
+  b 2
+  c 3
+  [words]
+  a 1 noun verb
+  b 2 noun
+  c 1 verb
+  c 2 verb
+  [patterns]
+  """
+
+// Returns the wording of every path to a complete node.
+fn paths(patterns: Str, syllables: Int) -> List<Text> {
+  book = parse.read_workbook("{vocabulary}\n{patterns}")
+  spellings = book.words.keys()
+  var found = List<Text>(), reached: List<(Text, Size)> = [("", 0)]
+  for layer in build(book, syllables) {
+    var further = List<(Text, Size)>()
+    for (wording, node) in reached {
+      if layer[node].is_complete { found.push(wording) }
+      for choice in layer[node].choices {
+        further.push((wording + spellings[choice.word], choice.next))
+      }
+    }
+
+    reached = further
+  }
+
+  found
+}
+
+test "a path has exactly the required syllables" {
+  expect paths("<noun> <noun>", 1) == []
+  expect paths("<noun> <noun>", 3) == ["ab", "ba"]
+  expect paths("<noun> <noun>", 5) == []
+}
+
+test "a wording that several patterns reach has one path" {
+  expect paths("<noun> <verb>\n<verb> <noun>\na a\n<noun> <verb>", 2) == ["aa", "ac", "ca"]
+}
+
+test "a wording that can be read in two ways has one path" {
+  expect paths("<verb> <verb>", 3) == ["ac", "ca", "cc"]
+}
+
+test "one pattern can begin another" { expect paths("c\nc a", 2) == ["c", "ca"] }
