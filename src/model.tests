@@ -1,0 +1,84 @@
+// Small random workbooks, and a slow model of the brief that fills in every pattern. It
+// calls nothing of the program's.
+import random
+
+pub data Entry { spelling: Text, syllables: Int, kinds: List<Text> }
+pub data World { entries: List<Entry>, patterns: List<List<Text>>, is_dotted: Bool }
+
+// With so few values, many phrases share a total. The letters b and d are dotted.
+const letter_lines = "a 1\nb 2 dotted\nc 0\nd 3 dotted"
+const spellings: List<Text> = ["a", "b", "c", "d", "ab", "ba", "cd"]
+const kinds: List<Text> = ["noun", "verb", "name"]
+const max_pattern_size = 4
+
+// Spellings often repeat with other syllables and kinds, and patterns often overlap.
+pub fn World.new(edit rng: random.Rng) -> World {
+  var entries = List<Entry>(), slots = List<Text>()
+  for _ in 0..=rng.below(7) {
+    spelling = spellings[rng.below(spellings.size)]
+    entry = Entry { spelling, syllables: rng.below(3), kinds: rng.sample(kinds, rng.below(4)) }
+    slots.push(spelling)
+    for kind in entry.kinds { slots.push("<{kind}>") }
+    entries.push(entry)
+  }
+
+  var patterns = List<List<Text>>()
+  for _ in 0..=rng.below(5) {
+    var pattern = List<Text>()
+    for _ in 0..=rng.below(max_pattern_size) { pattern.push(slots[rng.below(slots.size)]) }
+    patterns.push(pattern)
+  }
+
+  World { entries, patterns, is_dotted: rng.chance(0.3) }
+}
+
+pub fn World.text(self) -> Text {
+  words = @entries.map(entry => "{entry.spelling} {entry.syllables} {entry.kinds.join(" ")}")
+  patterns = @patterns.map(pattern => pattern.join(" "))
+  "[letters]\n{letter_lines}\n[words]\n{words.join("\n")}\n[patterns]\n{patterns.join("\n")}"
+}
+
+pub data Phrase { words: List<Text>, total: Int, syllables: Int }
+
+// Returns every way to fill a pattern, with repeats, in the order of the workbook's words.
+pub fn World.phrases(self) -> List<Phrase> {
+  var all = List<Phrase>()
+  for pattern in @patterns {
+    var filled: List<Phrase> = [Phrase { words: [], total: 0, syllables: 0 }]
+    for slot in pattern {
+      fitting = @entries.filter(entry => {
+        slot == entry.spelling or entry.kinds.any(kind => slot == "<{kind}>")
+      })
+
+      filled = filled.flat_map(start => fitting.map(entry => Phrase {
+        words: start.words + [entry.spelling],
+        total: start.total + @total(entry.spelling),
+        syllables: start.syllables + entry.syllables,
+      }))
+    }
+
+    all.append(filled)
+  }
+
+  all.sorted_by(phrase => phrase.words.map(word => @first_line(word)))
+}
+
+fn World.total(self, word: Str) -> Int {
+  dotted = 2 * word.count("b") + 3 * word.count("d")
+  if @is_dotted { dotted } else { dotted + word.count("a") }
+}
+
+fn World.first_line(self, word: Str) -> Int {
+  @entries.find_where(entry => entry.spelling == word) else panic("the word is from an entry")
+}
+
+pub fn World.wordings(self, year: Int, syllables: Int) -> List<List<Text>> {
+  reaching = @phrases().filter(phrase => phrase.total == year and phrase.syllables == syllables)
+  Set.of(reaching.map(phrase => phrase.words)).keys()
+}
+
+// Returns a year and a length, which some phrase usually reaches.
+pub fn World.target(self, edit rng: random.Rng) -> (Int, Int) {
+  phrase = rng.choice(@phrases()) else panic("every slot has a word")
+  (max(1, phrase.total + Int(rng.chance(0.1))), max(1, phrase.syllables))
+}
