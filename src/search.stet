@@ -4,7 +4,6 @@ import big { Integer }
 import parallel
 import ./count { Count }
 import ./goal { Goal }
-import ./letters
 import ./wordings { Layer, Node }
 import ./workbook { Workbook }
 
@@ -37,7 +36,7 @@ fn endings_of(node: Node, following: [Endings], word_totals: [Int], year: Int) -
 
 pub fn Search.new(book: Workbook, goal: Goal) -> Search {
   spellings = book.words.keys()
-  word_totals = spellings.map(word => letters.add_up(word, book.values, goal.counting).total)
+  word_totals = spellings.map(word => book.add_up(word, goal.counting).total)
   layers = wordings.build(book, goal.syllables)
 
   var endings = List.filled(layers.size + 1, List<Endings>())

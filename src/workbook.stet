@@ -20,3 +20,12 @@ pub fn Slot.accepts(self, spelling: Str, reading: Reading) -> Bool {
     :fixed_word(word) => word == spelling
   }
 }
+
+// Returns the arithmetic of an approved word.
+pub fn Workbook.add_up(self, word: Str, counting: letters.Counting) -> letters.Sum {
+  claim letters.is_sum_of(result, word, @values, counting)
+
+  letters.add_up(word, @values, counting) catch _ {
+    panic("a workbook with a missing letter is refused when it's read")
+  }
+}
