@@ -40,7 +40,7 @@ pub fn World.text(self) -> Text {
 
 pub data Phrase { words: List<Text>, total: Int, syllables: Int }
 
-// Returns every way to fill a pattern, with repeats, in the order of the workbook's words.
+// Returns every way to fill a pattern, with repeats, by size and then in the workbook's order.
 pub fn World.phrases(self) -> List<Phrase> {
   var all = List<Phrase>()
   for pattern in @patterns {
@@ -60,7 +60,7 @@ pub fn World.phrases(self) -> List<Phrase> {
     all.append(filled)
   }
 
-  all.sorted_by(phrase => phrase.words.map(word => @first_line(word)))
+  all.sorted_by(phrase => (phrase.words.size, phrase.words.map(word => @first_line(word))))
 }
 
 fn World.total(self, word: Str) -> Int {

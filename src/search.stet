@@ -4,24 +4,24 @@ import big { Integer }
 import parallel
 import ./count { Count }
 import ./goal { Goal }
-import ./wordings { Layer, Node }
+import ./wordings { Choice, Layer, Node }
 import ./workbook { Workbook }
 
 // The number of ways to finish a phrase from one node, by the total of the words that finish it. A
 // total is left out if it can't be reached, or is above the year.
 type Endings = Map<Int, Count>
 
-pub type Search {
-  year: Int,
-  spellings: List<Text>,
-  word_totals: List<Int>,
+// The phrases that have one number of words. No two groups can share a wording.
+type Group {
   layers: List<Layer>,
-  endings: List<List<Endings>>,  // for each node of each layer, and then for one empty layer
+  endings: List<List<Endings>>,  // for each node of each layer, and then for the phrase's end
+  count: Integer,
 }
+
+pub type Search { year: Int, spellings: List<Text>, word_totals: List<Int>, groups: List<Group> }
 
 fn endings_of(node: Node, following: [Endings], word_totals: [Int], year: Int) -> Endings {
   var endings: Endings = Map()
-  if node.is_complete { endings[0] = Count.one() }
   for choice in node.choices {
     word_total = word_totals[choice.word]
     for rest, count in following[choice.next] {
@@ -34,59 +34,69 @@ fn endings_of(node: Node, following: [Endings], word_totals: [Int], year: Int) -
   endings
 }
 
+fn ways(endings: Endings, total: Int) -> Integer {
+  if endings.get(total) is some(count) { count.integer() } else { Integer.from_int(0) }
+}
+
+fn Group.new(take layers: List<Layer>, word_totals: [Int], year: Int) -> Group {
+  var endings = List.filled(layers.size + 1, List<Endings>())
+  endings[layers.size] = [Map.of_pairs([(0, Count.one())])]
+  for position, layer in reverse layers {
+    endings[position] =
+      parallel.map(layer, node => { endings_of(node, endings[position + 1], word_totals, year) })
+  }
+
+  count = ways(endings[0][0], year)
+  Group { layers, endings, count }
+}
+
 pub fn Search.new(book: Workbook, goal: Goal) -> Search {
   spellings = book.words.keys()
   word_totals = spellings.map(word => book.add_up(word, goal.counting).total)
-  layers = wordings.build(book, goal.syllables)
+  groups = book.word_counts().map(word_count => {
+    Group(wordings.build(book, word_count, goal.syllables), word_totals, goal.year)
+  })
 
-  var endings = List.filled(layers.size + 1, List<Endings>())
-  for position, layer in reverse layers {
-    endings[position] = parallel.map(layer, node => {
-      endings_of(node, endings[position + 1], word_totals, goal.year)
-    })
-  }
-
-  Search { year: goal.year, spellings, word_totals, layers, endings }
+  Search { year: goal.year, spellings, word_totals, groups }
 }
 
 pub fn Search.count(self) -> Integer {
-  if @endings[0][0].get(@year) is some(count) { count.integer() } else { Integer.from_int(0) }
+  var count = Integer.from_int(0)
+  for group in @groups { count = count.add(group.count) }
+  count
 }
 
-// Returns the choice that leads to the node's ending of this rank, and reduces the rank to one
-// among that choice's endings. Returns none if the phrase ends at this node.
-fn Search.choose(
-  self,
-  position: Size,
-  node: Node,
-  left: Int,
-  edit rank: Integer,
-) -> wordings.Choice? {
-  if node.is_complete and left == 0 {
-    if rank.is_zero() { return none }
-    rank = rank.sub_int(1)
+// Each option stands for a run of phrases. Returns the position of the one whose run has this rank,
+// and reduces the rank to one within that run.
+fn locate<T>(options: [T], edit rank: Integer, count_of: fn(T) -> Integer) -> Size {
+  for at, option in options {
+    count = count_of(option)
+    if rank.compare(count) < 0 { return at }
+    rank = rank.sub(count)
   }
 
-  for choice in node.choices {
-    count = @endings[position + 1][choice.next].get(left - @word_totals[choice.word]) else continue
-    skipped = count.integer()
-    if rank.compare(skipped) < 0 { return choice }
-    rank = rank.sub(skipped)
-  }
-
-  panic("a node's count is the sum of its choices' counts")
+  panic("a count is the sum of its options' counts")
 }
 
-// Returns the words of the phrase that has `rank` others before it. Phrases are in dictionary
-// order, with the workbook's words as the alphabet.
+// Returns the words of the phrase that has `rank` others before it. Phrases with fewer words come
+// first, and then they're in dictionary order, with the workbook's words as the alphabet.
 pub fn Search.phrase(self, take rank: Integer) -> List<Text> {
   require rank.sign() >= 0, rank.compare(@count()) < 0
 
+  group = @groups[locate(@groups, edit rank, each_group => each_group.count)]
   var words = List<Text>(), node = 0, left = @year
-  while @choose(words.size, @layers[words.size][node], left, edit rank) is some(choice) {
-    words.push(@spellings[choice.word])
-    left -= @word_totals[choice.word]
-    node = choice.next
+  for position, layer in group.layers {
+    choices = layer[node].choices
+    following = group.endings[position + 1]
+    chosen = choices[
+      locate(choices, edit rank, choice => {
+        ways(following[choice.next], left - @word_totals[choice.word])
+      })
+    ]
+
+    words.push(@spellings[chosen.word])
+    left -= @word_totals[chosen.word]
+    node = chosen.next
   }
 
   words

@@ -1,86 +1,126 @@
-// The graph of all wordings that fit a pattern at the required length.
+// The graph of all wordings that have a given number of words, and fit a pattern at the required
+// length.
 //
 // Layer n has a node for each way that the patterns can stand after n words. A node follows all of
 // the patterns and readings that are still possible at once, and so has at most one choice for a
 // word. That gives each wording just one path, however many patterns or readings reach it.
-import ./workbook { Workbook }
+import ./workbook { Slot, Workbook }
 
 // `word` is a position in the workbook's words, and `next` is a node of the following layer.
 pub data Choice { word: Size, next: Size }
 
 // The choices are in the order of the workbook's words.
-pub data Node { is_complete: Bool, choices: List<Choice> }
+pub data Node { choices: List<Choice> }
 
-// The first layer has one node, where every path starts, and the last layer has no choices.
+// There's a layer for each word. Every path starts at the first layer's only node, and each choice
+// of the last layer completes a phrase, and has 0 as its `next`.
 pub type Layer = List<Node>
 
-// A pattern that the words so far fit, and the syllables that they leave for the rest of it.
-data Attempt { pattern: Size, syllables_left: Int }
+type Candidate { word: Size, syllables: u32 }
+
+// The slots from some point of a pattern to its end. Patterns that end alike share their tails,
+// which keeps the graph several times smaller.
+type Tail {
+  candidates: List<Candidate>,  // for its first slot
+  rest: Size,                   // the tail after that slot
+  fewest_syllables: Int,
+  most_syllables: Int,
+}
+
+const empty_tail = 0
+
+// A tail that can follow the words so far, and the syllables that they leave for it.
+data Attempt { tail: Size, syllables_left: Int }
 Attempt is Ordered
 
 // Sorted and without repeats, so that equal sets are equal lists.
 type Attempts = List<Attempt>
 
-type Candidate { word: Size, syllables: u32 }
+fn as_set(take attempts: List<Attempt>) -> Attempts {
+  attempts.sort()
+  attempts.dedup()
+  attempts
+}
 
-// Returns the readings that can stand at this position of the pattern.
-fn candidates(book: Workbook, pattern: workbook.Pattern, position: Size) -> List<Candidate> {
-  slot = pattern.get(position) else return []
-  var found = List<Candidate>(), word = 0
+fn Tail.new(book: Workbook, slot: Slot, rest: Size, tails: [Tail]) -> Tail {
+  var candidates = List<Candidate>(), word = 0
   for spelling, readings in book.words {
     for reading in readings {
       if slot.accepts(spelling, reading) {
-        found.push(Candidate { word, syllables: reading.syllables })
+        candidates.push(Candidate { word, syllables: reading.syllables })
       }
     }
 
     word += 1
   }
 
-  found
+  lengths = candidates.map(candidate => candidate.syllables)
+  (some(fewest), some(most)) = (lengths.min(), lengths.max())
+    else panic("a workbook with a slot that no word fills is refused when it's read")
+
+  Tail {
+    candidates,
+    rest,
+    fewest_syllables: tails[rest].fewest_syllables + fewest,
+    most_syllables: tails[rest].most_syllables + most,
+  }
+}
+
+// Returns the tails of the patterns that have `word_count` slots, and those that are whole
+// patterns.
+fn collect_tails(book: Workbook, word_count: Size) -> (List<Tail>, List<Size>) {
+  var tails: List<Tail> = [
+    Tail { candidates: [], rest: empty_tail, fewest_syllables: 0, most_syllables: 0 },
+  ]
+  var known = Map<(Slot, Size), Size>(), whole = List<Size>()
+  for pattern in book.patterns {
+    if pattern.size != word_count { continue }
+    var rest: Size = empty_tail
+    for slot in reverse pattern {
+      tail = known.get_or_insert((slot, rest), tails.size)
+      if tail == tails.size { tails.push(Tail(book, slot, rest, tails)) }
+      rest = tail
+    }
+
+    whole.push(rest)
+  }
+
+  (tails, whole)
 }
 
 // Returns each word that can come next, with the attempts that it keeps alive.
-fn advance(attempts: Attempts, by_pattern: [List<Candidate>]) -> List<(Size, Attempts)> {
-  var by_word = Map<Size, Attempts>()
+fn advance(attempts: Attempts, tails: [Tail]) -> List<(Size, List<Attempt>)> {
+  var by_word = Map<Size, List<Attempt>>()
   for attempt in attempts {
-    for candidate in by_pattern[attempt.pattern] {
+    tail = tails[attempt.tail]
+    rest = tails[tail.rest]
+    for candidate in tail.candidates {
       syllables_left = attempt.syllables_left - candidate.syllables
-      if syllables_left < 0 { continue }
-      by_word.get_or_insert(candidate.word, []).push(Attempt { ..attempt, syllables_left })
+      if rest.fewest_syllables <= syllables_left <= rest.most_syllables {
+        by_word.get_or_insert(candidate.word, []).push(Attempt { tail: tail.rest, syllables_left })
+      }
     }
   }
 
-  var steps = by_word.map((word, alive) => {
-    var distinct = alive.sorted()
-    distinct.dedup()
-    (word, distinct)
-  })
-
+  var steps = by_word.map((word, alive) => (word, alive))
   steps.sort_by_int(step => step.0)
   steps
 }
 
-pub fn build(book: Workbook, syllables: Int) -> List<Layer> {
-  start =
-    List.filled_by(book.patterns.size, pattern => Attempt { pattern, syllables_left: syllables })
+pub fn build(book: Workbook, word_count: Size, syllables: Int) -> List<Layer> {
+  (tails, whole) = collect_tails(book, word_count)
+  start = as_set(whole.map(tail => Attempt { tail, syllables_left: syllables }))
   var layers = List<Layer>(), frontier: List<Attempts> = [start]
-  while not frontier.is_empty() {
-    position = layers.size
-    by_pattern = book.patterns.map(pattern => candidates(book, pattern, position))
+  for _ in 0..word_count {
     var layer: Layer = [], next_nodes = Map<Attempts, Size>()
     for attempts in frontier {
-      is_complete = attempts.any(attempt => {
-        attempt.syllables_left == 0 and book.patterns[attempt.pattern].size == position
-      })
-
       var choices = List<Choice>()
-      for (word, alive) in advance(attempts, by_pattern) {
+      for (word, alive) in take advance(attempts, tails) {
         unused = next_nodes.size
-        choices.push(Choice { word, next: next_nodes.get_or_insert(alive, unused) })
+        choices.push(Choice { word, next: next_nodes.get_or_insert(as_set(alive), unused) })
       }
 
-      layer.push(Node { is_complete, choices })
+      layer.push(Node { choices })
     }
 
     layers.push(layer)

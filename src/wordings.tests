@@ -13,24 +13,18 @@ const vocabulary = """
   [patterns]
   """
 
-// Returns the wording of every path to a complete node.
-fn paths(patterns: Str, syllables: Int) -> List<Text> {
+// Returns the wording of every path.
+fn paths(patterns: Str, syllables: Int, word_count: Size = 2) -> List<Text> {
   book = parse.read_workbook("{vocabulary}\n{patterns}")
   spellings = book.words.keys()
-  var found = List<Text>(), reached: List<(Text, Size)> = [("", 0)]
-  for layer in build(book, syllables) {
-    var further = List<(Text, Size)>()
-    for (wording, node) in reached {
-      if layer[node].is_complete { found.push(wording) }
-      for choice in layer[node].choices {
-        further.push((wording + spellings[choice.word], choice.next))
-      }
-    }
-
-    reached = further
+  var reached: List<(Text, Size)> = [("", 0)]
+  for layer in build(book, word_count, syllables) {
+    reached = reached.flat_map(((wording, node)) => {
+      layer[node].choices.map(choice => (wording + spellings[choice.word], choice.next))
+    })
   }
 
-  found
+  reached.map(((wording, _)) => wording)
 }
 
 test "a path has exactly the required syllables" {
@@ -47,4 +41,7 @@ test "a wording that can be read in two ways has one path" {
   expect paths("<verb> <verb>", 3) == ["ac", "ca", "cc"]
 }
 
-test "one pattern can begin another" { expect paths("c\nc a", 2) == ["c", "ca"] }
+test "one pattern can begin another" {
+  expect paths("c\nc a", 2, word_count: 1) == ["c"]
+  expect paths("c\nc a", 2, word_count: 2) == ["ca"]
+}

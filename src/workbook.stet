@@ -29,3 +29,8 @@ pub fn Workbook.add_up(self, word: Str, counting: letters.Counting) -> letters.S
     panic("a workbook with a missing letter is refused when it's read")
   }
 }
+
+// Returns the numbers of words that the patterns have, in rising order.
+pub fn Workbook.word_counts(self) -> List<Size> {
+  Set.of(@patterns.map(pattern => Size(pattern.size))).keys().sorted()
+}
