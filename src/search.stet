@@ -2,51 +2,36 @@
 // others.
 import big { Integer }
 import parallel
-import ./count { Count }
 import ./goal { Goal }
-import ./wordings { Choice, Layer, Node }
+import ./tally { Adder, Tally }
+import ./wordings { Layer, Node }
 import ./workbook { Workbook }
-
-// The number of ways to finish a phrase from one node, by the total of the words that finish it. A
-// total is left out if it can't be reached, or is above the year.
-type Endings = Map<Int, Count>
 
 // The phrases that have one number of words. No two groups can share a wording.
 type Group {
   layers: List<Layer>,
-  endings: List<List<Endings>>,  // for each node of each layer, and then for the phrase's end
+  // The ways to finish a phrase from each node of each layer, and then from the phrase's end.
+  endings: List<List<Tally>>,
   count: Integer,
 }
 
 pub type Search { year: Int, spellings: List<Text>, word_totals: List<Int>, groups: List<Group> }
 
-fn endings_of(node: Node, following: [Endings], word_totals: [Int], year: Int) -> Endings {
-  var endings: Endings = Map()
-  for choice in node.choices {
-    word_total = word_totals[choice.word]
-    for rest, count in following[choice.next] {
-      if rest <= year - word_total {
-        endings.get_or_insert(word_total + rest, Count.zero()).add(count)
-      }
-    }
-  }
-
-  endings
-}
-
-fn ways(endings: Endings, total: Int) -> Integer {
-  if endings.get(total) is some(count) { count.integer() } else { Integer.from_int(0) }
+fn endings_of(node: Node, following: [Tally], word_totals: [Int], year: Int) -> Tally {
+  var adder = Adder(year)
+  for choice in node.choices { adder.add(following[choice.next], word_totals[choice.word]) }
+  adder.finish()
 }
 
 fn Group.new(take layers: List<Layer>, word_totals: [Int], year: Int) -> Group {
-  var endings = List.filled(layers.size + 1, List<Endings>())
-  endings[layers.size] = [Map.of_pairs([(0, Count.one())])]
+  var endings = List.filled(layers.size + 1, List<Tally>())
+  endings[layers.size] = [Tally.unit()]
   for position, layer in reverse layers {
     endings[position] =
       parallel.map(layer, node => { endings_of(node, endings[position + 1], word_totals, year) })
   }
 
-  count = ways(endings[0][0], year)
+  count = endings[0][0].count(year)
   Group { layers, endings, count }
 }
 
@@ -90,7 +75,7 @@ pub fn Search.phrase(self, take rank: Integer) -> List<Text> {
     following = group.endings[position + 1]
     chosen = choices[
       locate(choices, edit rank, choice => {
-        ways(following[choice.next], left - @word_totals[choice.word])
+        following[choice.next].count(left - @word_totals[choice.word])
       })
     ]
 
