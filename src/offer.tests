@@ -1,0 +1,30 @@
+import ./parse
+import ./script
+
+const book = """
+  [letters]
+  a 1
+  b 2 dotted
+  [words]
+  ab 1 noun
+  ab 2 verb
+  ba 1 noun verb
+  bb 1 verb
+  [patterns]
+  <noun> <verb>
+  """
+
+fn passes(text: Str, year: goal.Positive, syllables: goal.Positive) -> Bool {
+  goal = Goal { year, syllables, counting: :every_letter }
+  check(parse.read_workbook(book), goal, script.words(text)) is not none
+}
+
+test "a phrase that reaches the goal passes" {
+  expect passes("ab ba", 6, 2) and passes("ab ab", 6, 3)
+}
+
+test "another year doesn't" { expect not passes("ab ba", each(5, 7), 2) }
+test "nor does another length" { expect not passes("ab ba", 6, each(1, 4)) }
+test "nor a length that needs a reading of the wrong kind" { expect not passes("ab ba", 6, 3) }
+test "nor words in no pattern" { expect not passes("bb ba", 7, 2) and not passes("ab", 3, 1) }
+test "nor a word that isn't approved" { expect not passes(each("ab aaa", "ab abx"), 6, 2) }

@@ -1,0 +1,86 @@
+// What a given sequence of words totals, and whether it fits the patterns. This shares nothing with
+// the search's graph, so that it can check what the search finds.
+import ./letters { Counting, Sum }
+import ./workbook { Slot, Workbook }
+
+// A phrase's arithmetic, with a sum for each word.
+pub type Phrase {
+  pub readonly words: List<Text>,
+  pub readonly sums: List<Sum>,
+  pub readonly total: Int,
+}
+  claim @sums.size == @words.size
+  claim @total == @sums.sum(sum => sum.total)
+
+// Says that each word's sum is the one that the table gives.
+pub spec fn Phrase.follows(self, values: letters.Table, counting: Counting) -> Bool {
+  every at, word in @words { letters.is_sum_of(@sums[at], word, values, counting) }
+}
+
+// Fails at the first word that has a missing letter.
+pub fn work_out(words: [Text], values: letters.Table, counting: Counting) -> Phrase {
+  claim fails == any word in words {
+    any c in word.char_list() { not values.has(c) }
+  }
+
+  claim if succeeds { result.words == words and result.follows(values, counting) }
+
+  var sums = List<Sum>()
+  for word in words { sums.push(letters.add_up(word, values, counting)) }
+  total = sums.sum(sum => sum.total)
+  Phrase { words: copy words, sums, total }
+}
+
+// Says that the words are approved, and have readings that fill the slots with that many syllables.
+pub spec fn fills(book: Workbook, slots: [Slot], words: [Text], syllables: Int) -> Bool {
+  if slots.is_empty() or words.is_empty() { return slots.size == words.size and syllables == 0 }
+  word = words[words.size - 1]
+  book.words.get(word) is some(readings) and any reading in readings {
+    (match slots[slots.size - 1] {
+      :any_of_kind(kind) => reading.kinds.has(kind)
+      :fixed_word(fixed) => fixed == word
+    })
+      and fills(
+        book,
+        slots[..slots.size - 1],
+        words[..words.size - 1],
+        syllables - reading.syllables,
+      )
+  }
+}
+
+// Returns each number of syllables with which the words fill the slots.
+fn lengths_in(book: Workbook, slots: [Slot], words: [Text]) -> List<Int> {
+  claim every length in result { fills(book, slots, words, length) }
+
+  if slots.size != words.size { return [] }
+  var lengths: List<Int> = [0]
+  for at, word in words {
+    invariant every length in lengths { fills(book, slots[..at], words[..at], length) }
+
+    readings = book.words.get(word) else return []
+    var longer = List<Int>()
+    for reading in readings {
+      if not slots[at].accepts(word, reading) { continue }
+      for length in lengths { longer.push_unique(length + reading.syllables) }
+    }
+
+    lengths = longer
+  }
+
+  lengths
+}
+
+// Returns each number of syllables with which the words fit a pattern, so none if they fit none.
+pub fn lengths(book: Workbook, words: [Text]) -> List<Int> {
+  claim every length in result {
+    any pattern in book.patterns { fills(book, pattern, words, length) }
+  }
+
+  var found = List<Int>()
+  for pattern in book.patterns {
+    for length in lengths_in(book, pattern, words) { found.push_unique(length) }
+  }
+
+  found
+}
