@@ -1,8 +1,11 @@
 // The command line: it reads the workbook, runs one command and chooses the exit code.
+import big { Integer }
 import cli
 import io
 import ./goal { Goal, Positive }
 import ./letters { Counting }
+import ./offer
+import ./paging { PageNumber }
 import ./parse
 import ./report
 import ./search { Search }
@@ -17,7 +20,13 @@ data Options {
 }
 
 type Command =
-  | count(workbook: cli.File)  // count the phrases that total the year
+  | count(workbook: cli.File)         // count the phrases that total the year
+  | list(workbook: cli.File, Paging)  // show a page of them, with their arithmetic
+
+data Paging {
+  page: PageNumber = Integer.from_int(1),  // which page to show
+  per_page: Positive = 10,                 // how many phrases a page has
+}
 
 Options is cli.Cli {
   year as "-y --year N",
@@ -26,6 +35,9 @@ Options is cli.Cli {
   command as "COMMAND"
 }
 
+Paging is cli.Cli { page as "-p --page N", per_page as "-n --per-page N" }
+
+const exit_nothing_to_offer = 1
 const exit_invalid_input = 2
 const exit_output_lost = 3
 
@@ -48,7 +60,7 @@ fn load(file: cli.File) -> Workbook {
 }
 
 fn print(text: Str) {
-  io.write_stdout(text) catch e {
+  io.with_stdout(add => add(text)) catch e {
     fail Stop {
       exit_code: exit_output_lost,
       messages: ["the output is incomplete: {e.unquoted()}"],
@@ -56,11 +68,41 @@ fn print(text: Str) {
   }
 }
 
+fn nothing_to_offer(take message: Text) -> Stop {
+  Stop { exit_code: exit_nothing_to_offer, messages: [message] }
+}
+
+// Prints the page's heading, and then what `entry` returns for each rank on the page.
+fn print_page(count: Integer, wanted: Paging, entry: fn(Integer) -> Text) {
+  last = paging.page_count(count, wanted.per_page)
+  page = paging.page(count, wanted.page, wanted.per_page)
+    else fail nothing_to_offer("there's no page {wanted.page}, since the last is {last}")
+
+  print(report.page_heading(page.number, last))
+  for at in 0..page.size { print(entry(page.first.add_int(at))) }
+}
+
+fn list(book: Workbook, goal: Goal, wanted: Paging) {
+  found = Search(book, goal)
+  count = found.count()
+  if count.is_zero() {
+    fail nothing_to_offer("no phrase totals {report.describe(goal)}")
+  }
+
+  print(report.phrase_count(count, goal))
+  print_page(count, wanted, rank => {
+    offered =
+      offer.check(book, goal, found.phrase(rank)) else panic("the search found a wrong phrase")
+    report.entry(rank.add_int(1), offered)
+  })
+}
+
 fn run(options: Options) {
   counting = if options.dotted { Counting.dotted_only } else { :every_letter }
   goal = Goal { year: options.year, syllables: options.syllables, counting }
   match options.command {
     :count(file) => print(report.phrase_count(Search(load(file), goal).count(), goal))
+    :list(file, wanted) => list(load(file), goal, wanted)
   }
 }
 

@@ -65,16 +65,17 @@ fn locate<T>(options: [T], edit rank: Integer, count_of: fn(T) -> Integer) -> Si
 
 // Returns the words of the phrase that has `rank` others before it. Phrases with fewer words come
 // first, and then they're in dictionary order, with the workbook's words as the alphabet.
-pub fn Search.phrase(self, take rank: Integer) -> List<Text> {
+pub fn Search.phrase(self, rank: Integer) -> List<Text> {
   require rank.sign() >= 0, rank.compare(@count()) < 0
 
-  group = @groups[locate(@groups, edit rank, each_group => each_group.count)]
+  var to_skip = copy rank
+  group = @groups[locate(@groups, edit to_skip, each_group => each_group.count)]
   var words = List<Text>(), node = 0, left = @year
   for position, layer in group.layers {
     choices = layer[node].choices
     following = group.endings[position + 1]
     chosen = choices[
-      locate(choices, edit rank, choice => {
+      locate(choices, edit to_skip, choice => {
         following[choice.next].count(left - @word_totals[choice.word])
       })
     ]
