@@ -82,3 +82,36 @@ pub fn World.target(self, edit rng: random.Rng) -> (Int, Int) {
   phrase = rng.choice(@phrases()) else panic("every slot has a word")
   (max(1, phrase.total + Int(rng.chance(0.1))), max(1, phrase.syllables))
 }
+
+// Returns a wording with some of its words replaced, at times by one that isn't approved.
+pub fn World.draft(self, year: Int, syllables: Int, edit rng: random.Rng) -> List<Text> {
+  var words = rng.choice(@wordings(year, syllables)) else ["a", "b"]
+  for edit word in words {
+    if rng.chance(0.5) { word = spellings[rng.below(spellings.size)] }
+  }
+
+  words
+}
+
+// Returns the fewest changes to the draft, and every wording that has that many.
+pub fn World.revisions(
+  self,
+  year: Int,
+  syllables: Int,
+  draft: [Text],
+  locked: [Text],
+) -> (Int, List<List<Text>>)? {
+  var allowed = List<(Int, List<Text>)>()
+  for words in @wordings(year, syllables) {
+    if words.size != draft.size { continue }
+    var replaced = List<Text>()
+    for at, word in draft {
+      if words[at] != word { replaced.push(word) }
+    }
+
+    if not replaced.any(word => locked.has(word)) { allowed.push((replaced.size, words)) }
+  }
+
+  fewest = try allowed.map(revision => revision.0).min()
+  (fewest, allowed.filter(revision => revision.0 == fewest).map(revision => revision.1))
+}

@@ -28,21 +28,26 @@ fn Group.new(take layers: List<Layer>, word_totals: [Int], year: Int) -> Group {
   endings[layers.size] = [Tally.unit()]
   for position, layer in reverse layers {
     endings[position] =
-      parallel.map(layer, node => { endings_of(node, endings[position + 1], word_totals, year) })
+      parallel.map(layer, node => endings_of(node, endings[position + 1], word_totals, year))
   }
 
   count = endings[0][0].count(year)
   Group { layers, endings, count }
 }
 
-pub fn Search.new(book: Workbook, goal: Goal) -> Search {
+// Searches the paths of these graphs, which mustn't share a wording.
+pub fn Search.among(take graphs: List<List<Layer>>, book: Workbook, goal: Goal) -> Search {
   spellings = book.words.keys()
   word_totals = spellings.map(word => book.add_up(word, goal.counting).total)
-  groups = book.word_counts().map(word_count => {
-    Group(wordings.build(book, word_count, goal.syllables), word_totals, goal.year)
-  })
-
+  var groups = List<Group>()
+  for layers in take graphs { groups.push(Group(layers, word_totals, goal.year)) }
   Search { year: goal.year, spellings, word_totals, groups }
+}
+
+// Searches every wording of the workbook's patterns.
+pub fn Search.new(book: Workbook, goal: Goal) -> Search {
+  graphs = book.word_counts().map(word_count => wordings.build(book, word_count, goal.syllables))
+  Search.among(graphs, book, goal)
 }
 
 pub fn Search.count(self) -> Integer {
