@@ -2,12 +2,14 @@
 import big { Integer }
 import cli
 import io
+import ./draft { Draft }
 import ./goal { Goal, Positive }
 import ./letters { Counting }
-import ./offer
+import ./offer { Offer }
 import ./paging { PageNumber }
 import ./parse
 import ./report
+import ./revise
 import ./search { Search }
 import ./workbook { Workbook }
 
@@ -22,6 +24,12 @@ data Options {
 type Command =
   | count(workbook: cli.File)         // count the phrases that total the year
   | list(workbook: cli.File, Paging)  // show a page of them, with their arithmetic
+  // offer the fewest word changes to a draft
+  | revise(workbook: cli.File, draft: List<Text>, Locks, Paging)
+
+data Locks {
+  locked: List<Text>,  // a word of the draft that mustn't change
+}
 
 data Paging {
   page: PageNumber = Integer.from_int(1),  // which page to show
@@ -35,6 +43,7 @@ Options is cli.Cli {
   command as "COMMAND"
 }
 
+Locks is cli.Cli { locked as "-l --lock WORD" }
 Paging is cli.Cli { page as "-p --page N", per_page as "-n --per-page N" }
 
 const exit_nothing_to_offer = 1
@@ -82,6 +91,11 @@ fn print_page(count: Integer, wanted: Paging, entry: fn(Integer) -> Text) {
   for at in 0..page.size { print(entry(page.first.add_int(at))) }
 }
 
+fn checked(book: Workbook, goal: Goal, found: Search, rank: Integer) -> Offer {
+  offer.check(book, goal, found.phrase(rank))
+    else panic("the search only finds phrases that reach the goal")
+}
+
 fn list(book: Workbook, goal: Goal, wanted: Paging) {
   found = Search(book, goal)
   count = found.count()
@@ -90,10 +104,28 @@ fn list(book: Workbook, goal: Goal, wanted: Paging) {
   }
 
   print(report.phrase_count(count, goal))
+  print_page(count, wanted, rank => report.entry(rank.add_int(1), checked(book, goal, found, rank)))
+}
+
+fn offer_revisions(book: Workbook, goal: Goal, draft: Draft, wanted: Paging) {
+  print(report.assessment(book, goal, draft))
+  if not book.word_counts().has(draft.words.size) {
+    fail nothing_to_offer(
+      "no pattern has {draft.words.size.with_noun("word", "words")}, as the draft does"
+    )
+  }
+
+  found = revise.fewest_changes(book, goal, draft)
+    else fail nothing_to_offer("no changes to the unlocked words reach {report.describe(goal)}")
+
+  if found.changes == 0 { return print(report.no_change_needed(goal)) }
+  count = found.search.count()
+  print(report.revision_count(count, found.changes, goal))
   print_page(count, wanted, rank => {
-    offered =
-      offer.check(book, goal, found.phrase(rank)) else panic("the search found a wrong phrase")
-    report.entry(rank.add_int(1), offered)
+    revision = offer.as_revision(checked(book, goal, found.search, rank), draft)
+      else panic("the search keeps a draft's size and its locked words")
+
+    report.revision_entry(rank.add_int(1), draft, revision)
   })
 }
 
@@ -103,6 +135,14 @@ fn run(options: Options) {
   match options.command {
     :count(file) => print(report.phrase_count(Search(load(file), goal).count(), goal))
     :list(file, wanted) => list(load(file), goal, wanted)
+    :revise(file, words, locks, wanted) => {
+      book = load(file)
+      draft = parse.read_draft(book, words.join(" "), locks.locked.join(" ")) catch e {
+        fail Stop { exit_code: exit_invalid_input, messages: e.messages }
+      }
+
+      offer_revisions(book, goal, draft, wanted)
+    }
   }
 }
 

@@ -1,5 +1,6 @@
-// The last check on a phrase. Only an Offer can be printed as a result, and only this module can
-// make one.
+// The last check on a phrase. The report takes its results as an Offer or a Revision, which only
+// this module can make.
+import ./draft { Draft }
 import ./goal { Goal }
 import ./phrase { Phrase }
 import ./workbook { Workbook }
@@ -24,4 +25,29 @@ pub fn check(book: Workbook, goal: Goal, words: [Text]) -> Offer? {
   }
 
   Offer { phrase: worked }
+}
+
+// `changed` has the positions at which the offer differs from the draft.
+pub type Revision { pub readonly offer: Offer, pub readonly changed: List<Size> }
+
+// Returns none unless the offer replaces words of the draft one for one, and no locked one.
+pub fn as_revision(take offer: Offer, draft: Draft) -> Revision? {
+  claim if result is some(revision) { revision.offer.phrase == (old offer).phrase }
+  claim if result is some(revision) {
+    words = revision.offer.phrase.words
+    words.size == draft.words.size and every at, word in draft.words {
+      revision.changed.has(at) == (words[at] != word)
+        and if draft.locked.has(word) { words[at] == word }
+    }
+  }
+
+  if offer.phrase.words.size != draft.words.size { return none }
+  var changed = List<Size>()
+  for at, word in draft.words {
+    if offer.phrase.words[at] == word { continue }
+    if draft.is_locked(at) { return none }
+    changed.push(at)
+  }
+
+  Revision { offer, changed }
 }

@@ -28,3 +28,14 @@ test "nor does another length" { expect not passes("ab ba", 6, each(1, 4)) }
 test "nor a length that needs a reading of the wrong kind" { expect not passes("ab ba", 6, 3) }
 test "nor words in no pattern" { expect not passes("bb ba", 7, 2) and not passes("ab", 3, 1) }
 test "nor a word that isn't approved" { expect not passes(each("ab aaa", "ab abx"), 6, 2) }
+
+// Returns the positions at which "ab ba" changes the draft, if it's a revision of it.
+fn changed(draft: Str, locked: Str) -> List<Size>? {
+  goal = Goal { year: 6, syllables: 2, counting: :every_letter }
+  offer = check(parse.read_workbook(book), goal, ["ab", "ba"]) else panic("it reaches the goal")
+  as_revision(offer, Draft { words: script.words(draft), locked: script.words(locked) })?.changed
+}
+
+test "a revision may change unlocked words" { expect changed("ab bb", "ab") == [1] }
+test "but not a locked one" { expect changed("ab bb", "bb") is none }
+test "nor the number of words" { expect changed(each("ab", "ab ba ba"), "") is none }

@@ -1,10 +1,12 @@
-// Reads a workbook from its text. README.md describes the format.
+// Reads a workbook and a draft from their text. README.md describes the format.
+import ./draft { Draft }
 import ./letters { Letter }
 import ./script
 import ./workbook { Pattern, Reading, Slot, Workbook }
 
 pub data Problem { line_number: Int?, message: Text }
 pub data InvalidWorkbook { problems: List<Problem> }
+pub data InvalidDraft { messages: List<Text> }
 
 type Section = letters | words | patterns
 type Line { number: Int, section: Section, fields: List<Text> }
@@ -53,7 +55,7 @@ fn add_letter(edit book: Workbook, fields: [Text]) {
 }
 
 // Says which letters of `word` the table lacks.
-pub fn missing_letters_message(word: Str, missing: letters.MissingLetters) -> Text {
+fn missing_letters_message(word: Str, missing: letters.MissingLetters) -> Text {
   names = missing.letters.map(c => script.name(c))
   "the word {word} has letters that are missing from the table: {names.join(", ")}"
 }
@@ -108,4 +110,28 @@ pub fn read_workbook(text: Str) -> Workbook {
 
   if problems.is_empty() { return book }
   fail InvalidWorkbook { problems: problems.sorted_by(problem => problem.line_number else 0) }
+}
+
+// A word that isn't approved may be in a draft, as one that has to change, unless it's locked.
+pub fn read_draft(book: Workbook, text: Str, locks: Str) -> Draft {
+  words = script.words(text)
+  locked = script.words(locks)
+  var messages = List<Text>()
+  if words.is_empty() { messages.push("the draft has no words") }
+  for word in words {
+    _ = letters.add_up(word, book.values, :every_letter) catch missing {
+      messages.push_unique(missing_letters_message(word, missing))
+    }
+  }
+
+  for word in locked {
+    if not words.has(word) {
+      messages.push_unique("the locked word {word} isn't in the draft")
+    } else if not book.words.has(word) {
+      messages.push_unique("the locked word {word} isn't approved, so add it under [words]")
+    }
+  }
+
+  if not messages.is_empty() { fail InvalidDraft { messages } }
+  Draft { words, locked }
 }

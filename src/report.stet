@@ -1,10 +1,12 @@
 // The text that the commands print.
 import big { Integer }
 import unicode
+import ./draft { Draft }
 import ./goal { Goal }
-import ./offer { Offer }
+import ./offer { Offer, Revision }
 import ./phrase { Phrase }
 import ./script
+import ./workbook { Workbook }
 
 fn with_noun(count: Integer, noun: Str) -> Text {
   "{count} {noun}{if count.to_int() == 1 { "" } else { "s" }}"
@@ -42,4 +44,53 @@ fn arithmetic(worked: Phrase) -> Text {
 
 pub fn entry(number: Integer, offered: Offer) -> Text {
   "\n{number}. {offered.phrase.words.join(" ")}\n{arithmetic(offered.phrase)}"
+}
+
+// Shows the draft's own arithmetic, and how it stands against the goal.
+pub fn assessment(book: Workbook, goal: Goal, draft: Draft) -> Text {
+  worked = phrase.work_out(draft.words, book.values, goal.counting) catch _ {
+    panic("a draft with a missing letter is refused when it's read")
+  }
+
+  gap = worked.total - goal.year
+  total = if gap == 0 {
+    "is exactly"
+  } else if gap < 0 {
+    "is {-gap} short of"
+  } else {
+    "is {gap} over"
+  }
+
+  var text = "Draft: {draft.words.join(" ")}\n{arithmetic(worked)}Its total {total} {goal.year}.\n"
+
+  unapproved = Set.of(draft.words.filter(word => not book.words.has(word)))
+  lengths = phrase.lengths(book, draft.words).sorted().map(length => "{length}")
+  if not unapproved.is_empty() {
+    for word in unapproved {
+      text.add("The word {word} isn't approved, so it has to change.\n")
+    }
+  } else if lengths.is_empty() {
+    text.add("It fits no pattern.\n")
+  } else {
+    noun = if lengths == ["1"] { "syllable" } else { "syllables" }
+    text.add("It fits a pattern with {lengths.join(" or ")} {noun}.\n")
+  }
+
+  text + "\n"
+}
+
+pub fn no_change_needed(goal: Goal) -> Text { "No change is needed for {describe(goal)}.\n" }
+
+pub fn revision_count(count: Integer, changes: Int, goal: Goal) -> Text {
+  "Found {with_noun(count, "revision")} with {changes.with_noun("change", "changes")} for {describe(goal)}.\n"
+}
+
+// The changes are put in words, since an arrow between right-to-left words would point backward.
+pub fn revision_entry(number: Integer, draft: Draft, revision: Revision) -> Text {
+  worked = revision.offer.phrase
+  changes = revision.changed.map(at => {
+    "  Word {at + 1}: replace {draft.words[at]} with {worked.words[at]}\n"
+  })
+
+  "\n{number}. {worked.words.join(" ")}\n{changes.join("")}{arithmetic(worked)}"
 }
