@@ -16,3 +16,19 @@
 4. A letter that's missing from my table is reported, and is never quietly counted as nothing.
 5. The count is exact, and the pages show each wording once, however many patterns reach it.
 6. No revision of my draft has fewer changes than the ones that I'm offered.
+
+## Other rules
+- A missing letter stops the command, even if its word is in no pattern or only dotted letters count.
+- Two wordings are the same if they're spelled the same, after Unicode's NFC and with direction marks
+  dropped. Capitals, vowel marks, a non-joiner and look-alikes such as ك and ک all make a difference.
+- A wording is counted once even if several readings of its words give the required length.
+- Phrases with fewer words come first. After that, they follow the order of the words in the workbook.
+- A revision may fit any pattern with as many words as the draft, and all that tie for the fewest
+  changes are offered.
+- A locked word is locked wherever the draft has it. It has to be in the draft, and to be approved.
+- An unlocked word of a draft that isn't approved has to change, and that counts as a change.
+- A letter that's listed twice, a kind that no word has, a pattern's word that isn't approved and a
+  workbook with no pattern are all mistakes.
+- A letter's value and a word's syllables are from 0 to 4,294,967,295, in any script's digits. The year
+  and the required length are 1 or more, in ASCII digits.
+- `count` exits with 0 even if it finds no phrase. A page past the last exits with 1.

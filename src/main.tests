@@ -17,8 +17,15 @@ const book = """
   ab <verb>
   """
 
+const fountain: Str = embed "../examples/fountain.txt"
+
 fn with_tool(scene: fn()) {
-  files = [("book", book), ("gaps", "{book}\n[words]\nax 1 noun\nyaz 1"), ("empty", "")]
+  files = [
+    ("book", book),
+    ("gaps", "{book}\n[words]\nax 1 noun\nyaz 1"),
+    ("empty", ""),
+    ("fountain", fountain),
+  ]
   scenarios.run(main, autostart: false, files: files.map(x => (x.0, x.1.bytes)), scene)
 }
 
@@ -186,5 +193,15 @@ test "revise refuses a missing letter, a lock that it can't keep and an empty dr
     expect run_command("revise book ab cc -y 6 -s 2 --lock cc")
       == stopped(2, "the locked word cc isn't approved, so add it under [words]")
     expect run_command("revise book -y 6 -s 2") == stopped(2, "the draft has no words")
+  })
+}
+
+test "the README's examples" with scenarios {
+  with_tool(() => {
+    expect run_command("count fountain -y 1448 -s 9").stdout.starts_with("Found 2 phrases")
+    expect offered("list fountain -y 1442 -s 9 -n 2 -p 2").size == 1
+    expect offered("list fountain -y 1446 -s 8 --dotted").size == 1
+    expect offered("revise fountain احمد آقتدی شیرین صو --lock احمد -y 1141 -s 8")
+      == ["1. احمد آقتدی شیرین آب"]
   })
 }
