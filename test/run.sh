@@ -37,5 +37,28 @@ expect_text out 'Found 1 phrase for 803'
 expect_exit 2 "$PROGRAM" count missing --year 803 --syllables 2
 expect_text err 'no such file or folder'
 
+# Output that can't be written gives 3, even where the command would have gone on to give 1.
+without_output() { "$PROGRAM" "$@" --year 803 --syllables 2 >&-; }
+to_full_disk() { "$PROGRAM" "$@" --year 803 --syllables 2 > /dev/full; }
+
+for command in 'count book' 'list book' 'list book --page 9' 'revise book بار' 'revise book خراب'; do
+  expect_exit 3 without_output $command
+  expect_text err 'chronogram: the output is incomplete'
+  expect_exit 3 to_full_disk $command
+  expect_text err 'chronogram: the output is incomplete: standard output: the disk is full'
+done
+
+# So does output that stops partway through a page, here at the limit on a file's size.
+to_small_file() (
+  trap '' XFSZ
+  ulimit -f 1
+  "$PROGRAM" "$@"
+)
+
+printf '[letters]\na 1\nb 1\n[words]\na 1 x\nb 1 x\n[patterns]\n<x> <x> <x> <x> <x>\n' > long
+expect_exit 3 to_small_file list long --year 5 --syllables 5 --per-page 32
+expect_text out '1. a a a a a'
+expect_text err 'chronogram: the output is incomplete'
+
 expect_exit 0 "$PROGRAM" --help
 expect_text out usage
