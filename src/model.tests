@@ -1,21 +1,57 @@
-// Small random workbooks, and a slow model of the brief that fills in every pattern. It
-// calls nothing of the program's.
+// Random workbooks, and a slow model of the brief that fills in every pattern. It calls
+// nothing of the program's.
 import random
 
 pub data Entry { spelling: Text, syllables: Int, kinds: List<Text> }
-pub data World { entries: List<Entry>, patterns: List<List<Text>>, is_dotted: Bool }
 
-// With so few values, many phrases share a total. The letters b and d are dotted.
-const letter_lines = "a 1\nb 2 dotted\nc 0\nd 3 dotted"
-const spellings: List<Text> = ["a", "b", "c", "d", "ab", "ba", "cd"]
+pub data World {
+  extent: Extent,
+  values: Values,
+  entries: List<Entry>,
+  patterns: List<List<Text>>,
+  is_dotted: Bool,
+}
+
+// The letters b and d are dotted. In each row, many phrases share a total. The search keeps its
+// totals in blocks of 512, and `edges` falls on and beside their ends.
+pub table Values | a: Int | b: Int        | c: Int        | d: Int {
+  tiny           | 1      | 2             | 0             | 3
+  abjad          | 1      | 400           | 200           | 600
+  edges          | 1      | 511           | 513           | 512
+  largest        | 1      | 4_294_967_295 | 4_294_967_294 | 2_147_483_648
+}
+
+// The most that a world can have of each thing.
+pub table Extent | spellings: Size | entries: Int | patterns: Int | slots: Int {
+  small          | 7               | 7            | 5             | 4
+  wide           | 14              | 30           | 8             | 3
+  long           | 9               | 9            | 4             | 8
+}
+
+const spellings: List<Text> = [
+  "a", "b", "c", "d", "ab", "ba", "cd", "bc", "dab", "bad", "cc", "abc", "dad", "cab",
+]
+
 const kinds: List<Text> = ["noun", "verb", "name"]
-const max_pattern_size = 4
+
+// The model tries every way to fill a pattern, so a pattern ends before it has more than this.
+const max_fillings = 2500
+
+// Each kind of world once, and then more of the smallest, where ties are commonest.
+pub fn mix() -> List<(Extent, Values)> {
+  Extent.all.flat_map(extent => Values.all.map(values => (extent, values)))
+    + List.filled(9, (Extent.small, Values.tiny))
+}
+
+fn Entry.fits(self, slot: Str) -> Bool {
+  slot == @spelling or @kinds.any(kind => slot == "<{kind}>")
+}
 
 // Spellings often repeat with other syllables and kinds, and patterns often overlap.
-pub fn World.new(edit rng: random.Rng) -> World {
+pub fn World.new(extent: Extent, values: Values, edit rng: random.Rng) -> World {
   var entries = List<Entry>(), slots = List<Text>()
-  for _ in 0..=rng.below(7) {
-    spelling = spellings[rng.below(spellings.size)]
+  for _ in 0..=rng.below(extent.entries) {
+    spelling = spellings[rng.below(extent.spellings)]
     entry = Entry { spelling, syllables: rng.below(3), kinds: rng.sample(kinds, rng.below(4)) }
     slots.push(spelling)
     for kind in entry.kinds { slots.push("<{kind}>") }
@@ -23,16 +59,23 @@ pub fn World.new(edit rng: random.Rng) -> World {
   }
 
   var patterns = List<List<Text>>()
-  for _ in 0..=rng.below(5) {
-    var pattern = List<Text>()
-    for _ in 0..=rng.below(max_pattern_size) { pattern.push(slots[rng.below(slots.size)]) }
+  for _ in 0..=rng.below(extent.patterns) {
+    var pattern = List<Text>(), fillings = 1
+    for _ in 0..=rng.below(extent.slots) {
+      slot = slots[rng.below(slots.size)]
+      fillings *= entries.count(entry => entry.fits(slot))
+      if fillings > max_fillings { break }
+      pattern.push(slot)
+    }
+
     patterns.push(pattern)
   }
 
-  World { entries, patterns, is_dotted: rng.chance(0.3) }
+  World { extent, values, entries, patterns, is_dotted: rng.chance(0.3) }
 }
 
 pub fn World.text(self) -> Text {
+  letter_lines = "a {@values.a}\nb {@values.b} dotted\nc {@values.c}\nd {@values.d} dotted"
   words = @entries.map(entry => "{entry.spelling} {entry.syllables} {entry.kinds.join(" ")}")
   patterns = @patterns.map(pattern => pattern.join(" "))
   "[letters]\n{letter_lines}\n[words]\n{words.join("\n")}\n[patterns]\n{patterns.join("\n")}"
@@ -46,10 +89,7 @@ pub fn World.phrases(self) -> List<Phrase> {
   for pattern in @patterns {
     var filled: List<Phrase> = [Phrase { words: [], total: 0, syllables: 0 }]
     for slot in pattern {
-      fitting = @entries.filter(entry => {
-        slot == entry.spelling or entry.kinds.any(kind => slot == "<{kind}>")
-      })
-
+      fitting = @entries.filter(entry => entry.fits(slot))
       filled = filled.flat_map(start => fitting.map(entry => Phrase {
         words: start.words + [entry.spelling],
         total: start.total + @total(entry.spelling),
@@ -64,8 +104,12 @@ pub fn World.phrases(self) -> List<Phrase> {
 }
 
 fn World.total(self, word: Str) -> Int {
-  dotted = 2 * word.count("b") + 3 * word.count("d")
-  if @is_dotted { dotted } else { dotted + word.count("a") }
+  dotted = @values.b * word.count("b") + @values.d * word.count("d")
+  if @is_dotted {
+    dotted
+  } else {
+    dotted + @values.a * word.count("a") + @values.c * word.count("c")
+  }
 }
 
 fn World.first_line(self, word: Str) -> Int {
@@ -87,7 +131,7 @@ pub fn World.target(self, edit rng: random.Rng) -> (Int, Int) {
 pub fn World.draft(self, year: Int, syllables: Int, edit rng: random.Rng) -> List<Text> {
   var words = rng.choice(@wordings(year, syllables)) else ["a", "b"]
   for edit word in words {
-    if rng.chance(0.5) { word = spellings[rng.below(spellings.size)] }
+    if rng.chance(0.5) { word = spellings[rng.below(@extent.spellings)] }
   }
 
   words

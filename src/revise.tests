@@ -12,8 +12,8 @@ fn revisions(text: Str, goal: Goal, draft: Draft) -> (Int, List<List<Text>>)? {
 
 test "finds the model's revisions, once each and in order" (seed: u64) {
   var rng = random.new(seed)
-  for _ in 0..10 {
-    world = World(edit rng)
+  for (extent, values) in model.mix() {
+    world = World(extent, values, edit rng)
     (year, syllables) = world.target(edit rng)
     goal = Goal {
       year,
@@ -22,7 +22,7 @@ test "finds the model's revisions, once each and in order" (seed: u64) {
     }
 
     words = world.draft(year, syllables, edit rng)
-    locked = rng.sample(words, rng.below(2))
+    locked = rng.sample(words, rng.below(if extent is :long { 4 } else { 2 }))
     expect revisions(world.text(), goal, Draft { words, locked })
       == world.revisions(year, syllables, words, locked)
   }

@@ -9,8 +9,8 @@ fn Search.all(self) -> List<List<Text>> {
 
 test "finds the model's wordings, once each and in order" (seed: u64) {
   var rng = random.new(seed)
-  for _ in 0..10 {
-    world = World(edit rng)
+  for (extent, values) in model.mix() {
+    world = World(extent, values, edit rng)
     (year, syllables) = world.target(edit rng)
     goal = Goal {
       year,
