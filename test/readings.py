@@ -1,0 +1,164 @@
+#!/usr/bin/env python3
+"""Runs each command on 3,000 spellings, many with two readings, counting all or dotted letters.
+
+The right answers are worked out here, by a method that shares nothing with the program's. Words
+that have the same readings form a class. Every row of classes is tried against every pattern and
+every choice of readings, and a row's wordings are then counted by multiplying polynomials.
+"""
+import collections
+import functools
+import itertools
+import os
+import re
+import subprocess
+
+ABJAD = "ابجدهوزحطیكلمنسعفصقرشتثخذضظغ"
+VALUES = {letter: (at % 9 + 1) * 10 ** (at // 9) for at, letter in enumerate(ABJAD)}
+DOTTED = set("بجزینفقشتثخذضظغ")
+
+# Each class is a list of readings, which are syllables and kinds.
+CLASSES = [
+    [(1, "n")],
+    [(2, "nv")],
+    [(3, "q")],
+    [(1, "n"), (2, "n")],
+    [(2, "n"), (3, "v")],
+    [(1, "vq"), (2, "q")],
+    [(2, "q"), (2, "n")],
+]
+PATTERNS = ["nvqn", "qnvn", "nnvqn", "qnvqn", "nnnvq", "qnvqnn", "nnvqnv", "qnqnvn"]
+SYLLABLES = 11
+YEAR = 1448
+
+seed = 1
+
+
+def below(limit):
+    global seed
+    seed = seed * 16807 % 2147483647
+    return seed % limit
+
+
+class_of = {}
+while len(class_of) < 3000:
+    spelling = "".join(ABJAD[below(len(ABJAD))] for _ in range(2 + below(4)))
+    class_of.setdefault(spelling, below(len(CLASSES)))
+
+with open("book", "w", encoding="utf-8") as book:
+    print("[letters]", file=book)
+    for letter, value in VALUES.items():
+        print(letter, value, "dotted" if letter in DOTTED else "", file=book)
+    print("[words]", file=book)
+    for reading in (0, 1):  # A word's second reading is far from its first.
+        for word, word_class in class_of.items():
+            for syllables, kinds in CLASSES[word_class][reading : reading + 1]:
+                print(word, syllables, *kinds, file=book)
+    print("[patterns]", file=book)
+    for pattern in PATTERNS:
+        print(*(f"<{kind}>" for kind in pattern), file=book)
+
+
+def fitting_rows():
+    rows = set()
+    for pattern in PATTERNS:
+        options = [
+            [(at, size) for at, readings in enumerate(CLASSES) for size, kinds in readings if kind in kinds]
+            for kind in pattern
+        ]
+        for chosen in itertools.product(*options):
+            if sum(size for _, size in chosen) == SYLLABLES:
+                rows.add(tuple(at for at, _ in chosen))
+    return rows
+
+
+ROWS = fitting_rows()
+
+# A polynomial is one integer, with this many bits for the count of each total up to the year.
+BITS = 96
+MASK = (1 << BITS * (YEAR + 1)) - 1
+
+
+def coefficient(polynomial, total):
+    return polynomial >> BITS * total & (1 << BITS) - 1
+
+
+def check(is_dotted):
+    def total(word):
+        return sum(VALUES[letter] for letter in word if letter in DOTTED or not is_dotted)
+
+    def term(word):
+        return 1 << BITS * total(word) & MASK
+
+    def run(*arguments):
+        options = ["--year", YEAR, "--syllables", SYLLABLES] + ["--dotted"] * is_dotted
+        command = [os.environ["PROGRAM"], *map(str, [*arguments, *options])]
+        return subprocess.run(command, check=True, stdout=subprocess.PIPE, encoding="utf-8").stdout
+
+    def offered(output):
+        phrases = [line.split() for line in re.findall(r"^\d+\. (.*)$", output, re.MULTILINE)]
+        for words in phrases:
+            assert sum(map(total, words)) == YEAR, words
+            assert tuple(class_of[word] for word in words) in ROWS, words
+        return phrases
+
+    by_class = [sum(term(word) for word in class_of if class_of[word] == at) for at in range(len(CLASSES))]
+
+    @functools.cache
+    def product(row):
+        return product(row[:-1]) * by_class[row[-1]] & MASK if row else 1
+
+    # The order of a row's classes makes no difference to its count.
+    unordered = collections.Counter(tuple(sorted(row)) for row in ROWS)
+    count = sum(times * coefficient(product(row), YEAR) for row, times in unordered.items())
+    assert count > 1 << 32
+    assert run("count", "book").startswith(f"Found {count} phrases "), count
+
+    # Phrases rise strictly across the end of a page, so none is there twice.
+    position = {word: at for at, word in enumerate(class_of)}
+    middle = count // 1000
+    phrases = [
+        words
+        for page in (1, middle, middle + 1, -(-count // 500))
+        for words in offered(run("list", "book", "--per-page", 500, "--page", page))
+    ]
+    keys = [(len(words), [position[word] for word in words]) for words in phrases]
+    assert len(keys) == 1500 + (count - 1) % 500 + 1
+    assert all(earlier < later for earlier, later in zip(keys, keys[1:]))
+
+    def count_revisions(draft, changed):
+        kept = [at for at in range(len(draft)) if at not in changed]
+        left = YEAR - sum(total(draft[at]) for at in kept)
+        replacements = collections.Counter(
+            tuple(row[at] for at in changed)
+            for row in ROWS
+            if len(row) == len(draft) and all(row[at] == class_of[draft[at]] for at in kept)
+        )
+        found = 0
+        for classes in replacements if left >= 0 else []:
+            polynomial = 1
+            for at, word_class in zip(changed, classes):
+                same = term(draft[at]) if class_of[draft[at]] == word_class else 0
+                polynomial = polynomial * (by_class[word_class] - same) & MASK
+            found += coefficient(polynomial, left)
+        return found
+
+    # A word that's over the year by itself has to change, so these drafts need that many changes.
+    too_large = [word for word in class_of if total(word) > YEAR]
+    for spoiled in (1, 2):
+        draft = too_large[:spoiled] + phrases[700][spoiled:]
+        unlocked = [at for at, word in enumerate(draft) if word != draft[-1]]
+        for fewest in range(len(unlocked) + 1):
+            ties = sum(count_revisions(draft, changed) for changed in itertools.combinations(unlocked, fewest))
+            if ties:
+                break
+        output = run("revise", "book", *draft, "--lock", draft[-1], "--per-page", 200)
+        assert fewest >= spoiled
+        assert re.search(f"^Found {ties} revisions? with {fewest} change", output, re.MULTILINE), (ties, fewest)
+        revisions = offered(output)
+        assert len(set(map(tuple, revisions))) == min(ties, 200)
+        for words in revisions:
+            assert words[-1] == draft[-1] and sum(a != b for a, b in zip(words, draft)) == fewest, words
+
+
+check(is_dotted=False)
+check(is_dotted=True)
