@@ -1,7 +1,13 @@
 // A nearly correct phrase, and the words in it that mustn't change.
+import ./letters
 
 // A locked word is locked wherever the draft has it.
 pub data Draft { words: List<Text>, locked: List<Text> }
+
+// Says that no letter of the draft is missing from the table.
+pub spec fn Draft.is_spelled_by(self, values: letters.Table) -> Bool {
+  every word in @words { letters.can_spell(word, values) }
+}
 
 pub fn Draft.is_locked(self, position: Size) -> Bool { @locked.has(@words[position]) }
 

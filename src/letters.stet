@@ -15,6 +15,11 @@ pub type Sum { pub readonly terms: List<Term>, pub readonly total: Int }
 
 pub data MissingLetters { letters: List<Char> }
 
+// Says that none of the word's letters is missing from the table.
+pub spec fn can_spell(word: Str, values: Table) -> Bool {
+  every c in word.char_list() { values.has(c) }
+}
+
 // Says that `sum` has each letter of `word` in order, at the value that the table gives it.
 pub spec fn is_sum_of(sum: Sum, word: Str, values: Table, counting: Counting) -> Bool {
   sum.terms.map(term => term.letter) == word.char_list() and every term in sum.terms {
@@ -33,7 +38,7 @@ fn Letter.worth(self, counting: Counting) -> u32 {
 
 // A missing letter is a failure even if only dotted letters count, since it might be one of them.
 pub fn add_up(word: Str, values: Table, counting: Counting) -> Sum {
-  claim fails == any c in word.char_list() { not values.has(c) }
+  claim succeeds == can_spell(word, values)
   claim if succeeds { is_sum_of(result, word, values, counting) }
 
   var terms = List<Term>(), missing = List<Char>()

@@ -108,6 +108,8 @@ fn list(book: Workbook, goal: Goal, wanted: Paging) {
 }
 
 fn offer_revisions(book: Workbook, goal: Goal, draft: Draft, wanted: Paging) {
+  proved require draft.is_spelled_by(book.values)
+
   print(report.assessment(book, goal, draft))
   if not book.word_counts().has(draft.words.size) {
     fail nothing_to_offer(

@@ -9,8 +9,26 @@ pub data InvalidWorkbook { problems: List<Problem> }
 pub data InvalidDraft { messages: List<Text> }
 
 type Section = letters | words | patterns
+
 type Line { number: Int, section: Section, fields: List<Text> }
+  claim not @fields.is_empty()
+
+// What has been read so far. It only becomes a Workbook if no line had a problem.
+type Contents { values: letters.Table, words: workbook.Words, patterns: List<Pattern> }
+
 type InvalidLine { message: Text }
+
+spec fn Contents.has_readings(self) -> Bool {
+  every _, readings in @words { not readings.is_empty() }
+}
+
+spec fn Contents.has_every_letter(self) -> Bool {
+  every word, _ in @words { letters.can_spell(word, @values) }
+}
+
+spec fn Contents.can_fill_patterns(self) -> Bool {
+  every pattern in @patterns { workbook.is_fillable(pattern, @words) }
+}
 
 fn invalid(take message: Text) -> InvalidLine { InvalidLine { message } }
 
@@ -39,7 +57,9 @@ fn read_number(text: Str, what: Str) -> u32 {
     else fail invalid("{what} has to be a whole number from 0 to {u32.max_value()}, not \"{text}\"")
 }
 
-fn add_letter(edit book: Workbook, fields: [Text]) {
+fn add_letter(edit book: Contents, fields: [Text]) {
+  claim if (old book).has_every_letter() { book.has_every_letter() }
+
   is_dotted = fields is [_, _, "dotted"]
   if fields.size != 2 and not is_dotted {
     fail invalid("expected a letter, its value, and \"dotted\" if it has dots")
@@ -60,7 +80,11 @@ fn missing_letters_message(word: Str, missing: letters.MissingLetters) -> Text {
   "the word {word} has letters that are missing from the table: {names.join(", ")}"
 }
 
-fn add_word(edit book: Workbook, fields: [Text]) {
+fn add_word(edit book: Contents, fields: [Text]) {
+  claim if succeeds and (old book).has_every_letter() { book.has_every_letter() }
+  claim if (old book).has_readings() { book.has_readings() }
+  claim if (old book).can_fill_patterns() { book.can_fill_patterns() }
+
   [spelling, count, ..] = fields else fail invalid("expected a word, its syllables and its kinds")
   reading = Reading { syllables: read_number(count, "a syllable count"), kinds: copy fields[2..] }
 
@@ -71,7 +95,10 @@ fn add_word(edit book: Workbook, fields: [Text]) {
   }
 }
 
-fn read_slot(book: Workbook, field: Str) -> Slot {
+fn read_slot(book: Contents, field: Str) -> Slot {
+  proved require book.has_readings()
+  claim if succeeds { result.takes_any(book.words) }
+
   if field.strip_prefix("<")?.strip_suffix(">") is some(kind) {
     is_known = book.words.any((_, readings) => readings.any(reading => reading.kinds.has(kind)))
     if not is_known { fail invalid("no approved word is of the kind <{kind}>") }
@@ -82,7 +109,10 @@ fn read_slot(book: Workbook, field: Str) -> Slot {
   :fixed_word(field)
 }
 
-fn add_pattern(edit book: Workbook, fields: [Text]) {
+fn add_pattern(edit book: Contents, fields: [Text]) {
+  proved require book.has_readings() and not fields.is_empty()
+  claim if (old book).can_fill_patterns() { book.can_fill_patterns() }
+
   var pattern: Pattern = []
   for field in fields { pattern.push(read_slot(book, field)) }
   book.patterns.push(pattern)
@@ -90,11 +120,14 @@ fn add_pattern(edit book: Workbook, fields: [Text]) {
 
 // Fails with every line that has a problem, so that they can all be mended at once.
 pub fn read_workbook(text: Str) -> Workbook {
-  var book = Workbook { values: Map(), words: Map(), patterns: [] }, problems = List<Problem>()
+  var book = Contents { values: Map(), words: Map(), patterns: [] }, problems = List<Problem>()
   lines = split_lines(text, edit problems)
 
   // Words need the table and patterns need the words, in whatever order the file has them.
   for line in lines.sorted_by(line => Int(line.section)) {
+    invariant book.has_readings() and book.can_fill_patterns()
+    invariant if problems.is_empty() { book.has_every_letter() }
+
     match line.section {
       :letters => add_letter(edit book, line.fields)
       :words => add_word(edit book, line.fields)
@@ -108,12 +141,24 @@ pub fn read_workbook(text: Str) -> Workbook {
     problems.push(Problem { line_number: none, message: "there's no pattern under [patterns]" })
   }
 
-  if problems.is_empty() { return book }
+  if problems.is_empty() { return Workbook(book.values, book.words, book.patterns) }
   fail InvalidWorkbook { problems: problems.sorted_by(problem => problem.line_number else 0) }
 }
 
 // A word that isn't approved may be in a draft, as one that has to change, unless it's locked.
 pub fn read_draft(book: Workbook, text: Str, locks: Str) -> Draft {
+  claim if succeeds {
+    result.words == script.words(text) and result.locked == script.words(locks)
+  }
+
+  claim if succeeds { result.is_spelled_by(book.values) }
+  claim succeeds
+    == (not script.words(text).is_empty()
+      and (every word in script.words(text) { letters.can_spell(word, book.values) })
+      and every word in script.words(locks) {
+        script.words(text).has(word) and book.words.has(word)
+      })
+
   words = script.words(text)
   locked = script.words(locks)
   var messages = List<Text>()

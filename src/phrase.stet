@@ -19,10 +19,7 @@ pub spec fn Phrase.follows(self, values: letters.Table, counting: Counting) -> B
 
 // Fails at the first word that has a missing letter.
 pub fn work_out(words: [Text], values: letters.Table, counting: Counting) -> Phrase {
-  claim fails == any word in words {
-    any c in word.char_list() { not values.has(c) }
-  }
-
+  claim succeeds == every word in words { letters.can_spell(word, values) }
   claim if succeeds { result.words == words and result.follows(values, counting) }
 
   var sums = List<Sum>()

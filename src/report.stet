@@ -48,6 +48,9 @@ pub fn entry(number: Integer, offered: Offer) -> Text {
 
 // Shows the draft's own arithmetic, and how it stands against the goal.
 pub fn assessment(book: Workbook, goal: Goal, draft: Draft) -> Text {
+  proved require draft.is_spelled_by(book.values)
+  claim phrase.work_out never failed
+
   worked = phrase.work_out(draft.words, book.values, goal.counting) catch _ {
     panic("a draft with a missing letter is refused when it's read")
   }

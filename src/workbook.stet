@@ -8,10 +8,36 @@ pub data Reading { syllables: u32, kinds: List<Text> }
 pub type Slot = any_of_kind(Text) | fixed_word(Text)
 pub type Pattern = List<Slot>
 
-pub data Workbook {
-  values: letters.Table,
-  words: Map<Text, List<Reading>>,  // by spelling, in the file's order
-  patterns: List<Pattern>,
+pub type Words = Map<Text, List<Reading>>  // by spelling, in the file's order
+
+pub type Workbook {
+  pub readonly values: letters.Table,
+  pub readonly words: Words,
+  pub readonly patterns: List<Pattern>,
+}
+  claim every word, _ in @words { letters.can_spell(word, @values) }
+  claim every pattern in @patterns { is_fillable(pattern, @words) }
+
+// Says that the pattern has slots, and that each of them takes some approved word.
+pub spec fn is_fillable(pattern: [Slot], words: Words) -> Bool {
+  not pattern.is_empty() and every slot in pattern { slot.takes_any(words) }
+}
+
+pub spec fn Slot.takes_any(self, words: Words) -> Bool {
+  any word, readings in words {
+    any reading in readings { @accepts(word, reading) }
+  }
+}
+
+pub fn Workbook.new(
+  take values: letters.Table,
+  take words: Words,
+  take patterns: List<Pattern>,
+) -> Workbook {
+  proved require every word, _ in words { letters.can_spell(word, values) }
+  proved require every pattern in patterns { is_fillable(pattern, words) }
+
+  Workbook { values, words, patterns }
 }
 
 pub fn Slot.accepts(self, spelling: Str, reading: Reading) -> Bool {
@@ -23,6 +49,8 @@ pub fn Slot.accepts(self, spelling: Str, reading: Reading) -> Bool {
 
 // Returns the arithmetic of an approved word.
 pub fn Workbook.add_up(self, word: Str, counting: letters.Counting) -> letters.Sum {
+  proved require @words.has(word)
+  claim letters.add_up never failed
   claim letters.is_sum_of(result, word, @values, counting)
 
   letters.add_up(word, @values, counting) catch _ {
