@@ -9,6 +9,13 @@ pub spec fn Draft.is_spelled_by(self, values: letters.Table) -> Bool {
   every word in @words { letters.can_spell(word, values) }
 }
 
+// Says that `words` replace the draft's one for one, and leave each locked word in its place.
+pub spec fn Draft.allows(self, words: [Text]) -> Bool {
+  words.size == @words.size and every at, word in @words {
+    if @locked.has(word) { words[at] == word }
+  }
+}
+
 pub fn Draft.is_locked(self, position: Size) -> Bool { @locked.has(@words[position]) }
 
 pub fn Draft.unlocked_count(self) -> Int { @words.count(word => not @locked.has(word)) }

@@ -20,6 +20,17 @@ pub spec fn can_spell(word: Str, values: Table) -> Bool {
   every c in word.char_list() { values.has(c) }
 }
 
+// What a word totals by the table. It only means something if no letter is missing.
+pub spec fn total_of(word: Str, values: Table, counting: Counting) -> Int {
+  word.char_list().sum(c => {
+    if values.get(c) is some(letter) and (letter.is_dotted or counting is :every_letter) {
+      Int(letter.value)
+    } else {
+      0
+    }
+  })
+}
+
 // Says that `sum` has each letter of `word` in order, at the value that the table gives it.
 pub spec fn is_sum_of(sum: Sum, word: Str, values: Table, counting: Counting) -> Bool {
   sum.terms.map(term => term.letter) == word.char_list() and every term in sum.terms {
@@ -40,6 +51,7 @@ fn Letter.worth(self, counting: Counting) -> u32 {
 pub fn add_up(word: Str, values: Table, counting: Counting) -> Sum {
   claim succeeds == can_spell(word, values)
   claim if succeeds { is_sum_of(result, word, values, counting) }
+  claim if succeeds { result.total == total_of(word, values, counting) }
 
   var terms = List<Term>(), missing = List<Char>()
   for c in word.char_list() {

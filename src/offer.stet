@@ -15,9 +15,7 @@ pub fn check(book: Workbook, goal: Goal, words: [Text]) -> Offer? {
       and offer.phrase.follows(book.values, goal.counting)
   }
 
-  claim if result is not none {
-    any pattern in book.patterns { phrase.fills(book, pattern, words, goal.syllables) }
-  }
+  claim (result is not none) == phrase.reaches(book, goal, words)
 
   worked = phrase.work_out(words, book.values, goal.counting) catch _ { return none }
   if worked.total != goal.year or not phrase.lengths(book, words).has(goal.syllables) {
@@ -32,6 +30,7 @@ pub type Revision { pub readonly offer: Offer, pub readonly changed: List<Size> 
 
 // Returns none unless the offer replaces words of the draft one for one, and no locked one.
 pub fn as_revision(take offer: Offer, draft: Draft) -> Revision? {
+  claim (result is not none) == draft.allows((old offer).phrase.words)
   claim if result is some(revision) { revision.offer.phrase == (old offer).phrase }
   claim if result is some(revision) {
     words = revision.offer.phrase.words

@@ -1,5 +1,6 @@
 // What a given sequence of words totals, and whether it fits the patterns. This shares nothing with
 // the search's graph, so that it can check what the search finds.
+import ./goal { Goal }
 import ./letters { Counting, Sum }
 import ./workbook { Slot, Workbook }
 
@@ -17,10 +18,15 @@ pub spec fn Phrase.follows(self, values: letters.Table, counting: Counting) -> B
   every at, word in @words { letters.is_sum_of(@sums[at], word, values, counting) }
 }
 
+pub spec fn total_of(words: [Text], values: letters.Table, counting: Counting) -> Int {
+  words.sum(word => letters.total_of(word, values, counting))
+}
+
 // Fails at the first word that has a missing letter.
 pub fn work_out(words: [Text], values: letters.Table, counting: Counting) -> Phrase {
   claim succeeds == every word in words { letters.can_spell(word, values) }
   claim if succeeds { result.words == words and result.follows(values, counting) }
+  claim if succeeds { result.total == total_of(words, values, counting) }
 
   var sums = List<Sum>()
   for word in words { sums.push(letters.add_up(word, values, counting)) }
@@ -30,6 +36,12 @@ pub fn work_out(words: [Text], values: letters.Table, counting: Counting) -> Phr
 
 // Says that the words are approved, and have readings that fill the slots with that many syllables.
 pub spec fn fills(book: Workbook, slots: [Slot], words: [Text], syllables: Int) -> Bool {
+  claim if result {
+    slots.size == words.size and every word in words { book.words.has(word) }
+  }
+
+  claim if result { syllables >= 0 }
+
   if slots.is_empty() or words.is_empty() { return slots.size == words.size and syllables == 0 }
   word = words[words.size - 1]
   book.words.get(word) is some(readings) and any reading in readings {
@@ -46,20 +58,47 @@ pub spec fn fills(book: Workbook, slots: [Slot], words: [Text], syllables: Int) 
   }
 }
 
+pub spec fn fits(book: Workbook, words: [Text], syllables: Int) -> Bool {
+  any pattern in book.patterns { fills(book, pattern, words, syllables) }
+}
+
+// Says that the words are a chronogram for the goal.
+pub spec fn reaches(book: Workbook, goal: Goal, words: [Text]) -> Bool {
+  fits(book, words, goal.syllables) and total_of(words, book.values, goal.counting) == goal.year
+}
+
 // Returns each number of syllables with which the words fill the slots.
 fn lengths_in(book: Workbook, slots: [Slot], words: [Text]) -> List<Int> {
-  claim every length in result { fills(book, slots, words, length) }
+  claim every length: Int { result.has(length) == fills(book, slots, words, length) }
 
   if slots.size != words.size { return [] }
   var lengths: List<Int> = [0]
   for at, word in words {
-    invariant every length in lengths { fills(book, slots[..at], words[..at], length) }
+    invariant every length: Int {
+      lengths.has(length) == fills(book, slots[..at], words[..at], length)
+    }
 
     readings = book.words.get(word) else return []
     var longer = List<Int>()
-    for reading in readings {
+    for tried, reading in readings {
+      invariant every length: Int {
+        longer.has(length) == any earlier in readings[..tried] {
+          slots[at].accepts(word, earlier)
+            and fills(book, slots[..at], words[..at], length - earlier.syllables)
+        }
+      }
+
       if not slots[at].accepts(word, reading) { continue }
-      for length in lengths { longer.push_unique(length + reading.syllables) }
+      spec before = longer
+      for added, length in lengths {
+        invariant every n: Int {
+          longer.has(n)
+            == (before.has(n)
+              or any shorter in lengths[..added] { n == shorter + reading.syllables })
+        }
+
+        longer.push_unique(length + reading.syllables)
+      }
     }
 
     lengths = longer
@@ -70,13 +109,22 @@ fn lengths_in(book: Workbook, slots: [Slot], words: [Text]) -> List<Int> {
 
 // Returns each number of syllables with which the words fit a pattern, so none if they fit none.
 pub fn lengths(book: Workbook, words: [Text]) -> List<Int> {
-  claim every length in result {
-    any pattern in book.patterns { fills(book, pattern, words, length) }
-  }
+  claim every length: Int { result.has(length) == fits(book, words, length) }
 
   var found = List<Int>()
-  for pattern in book.patterns {
-    for length in lengths_in(book, pattern, words) { found.push_unique(length) }
+  for at, pattern in book.patterns {
+    invariant every length: Int {
+      found.has(length)
+        == any earlier in book.patterns[..at] { fills(book, earlier, words, length) }
+    }
+
+    spec before = found
+    fitting = lengths_in(book, pattern, words)
+    for added, length in fitting {
+      invariant every n: Int { found.has(n) == (before.has(n) or fitting[..added].has(n)) }
+
+      found.push_unique(length)
+    }
   }
 
   found

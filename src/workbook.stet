@@ -52,6 +52,7 @@ pub fn Workbook.add_up(self, word: Str, counting: letters.Counting) -> letters.S
   proved require @words.has(word)
   claim letters.add_up never failed
   claim letters.is_sum_of(result, word, @values, counting)
+  claim result.total == letters.total_of(word, @values, counting)
 
   letters.add_up(word, @values, counting) catch _ {
     panic("a workbook with a missing letter is refused when it's read")
