@@ -16,6 +16,11 @@ pub spec fn Draft.allows(self, words: [Text]) -> Bool {
   }
 }
 
+// The positions at which `words` differ from the draft.
+pub spec fn Draft.changes_in(self, words: [Text]) -> [Int] {
+  range_list(0, @words.size).filter(at => words.get(at) != @words.get(at))
+}
+
 pub fn Draft.is_locked(self, position: Size) -> Bool { @locked.has(@words[position]) }
 
 pub fn Draft.unlocked_count(self) -> Int { @words.count(word => not @locked.has(word)) }

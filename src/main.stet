@@ -8,6 +8,7 @@ import ./letters { Counting }
 import ./offer { Offer }
 import ./paging { PageNumber }
 import ./parse
+import ./phrase
 import ./report
 import ./revise
 import ./search { Search }
@@ -109,6 +110,10 @@ fn list(book: Workbook, goal: Goal, wanted: Paging) {
 
 fn offer_revisions(book: Workbook, goal: Goal, draft: Draft, wanted: Paging) {
   proved require draft.is_spelled_by(book.values)
+  claim before report.no_change_needed(_) { phrase.reaches(book, goal, draft.words) }
+  claim before report.revision_entry(_, _, revision) {
+    last report.revision_count(_, changes, _) returned _ and revision.changed.size == changes
+  }
 
   print(report.assessment(book, goal, draft))
   if not book.word_counts().has(draft.words.size) {
@@ -120,12 +125,17 @@ fn offer_revisions(book: Workbook, goal: Goal, draft: Draft, wanted: Paging) {
   found = revise.fewest_changes(book, goal, draft)
     else fail nothing_to_offer("no changes to the unlocked words reach {report.describe(goal)}")
 
-  if found.changes == 0 { return print(report.no_change_needed(goal)) }
+  if found.changes == 0 {
+    _ = offer.check(book, goal, draft.words)
+      else panic("a draft that needs no change reaches the goal")
+    return print(report.no_change_needed(goal))
+  }
+
   count = found.search.count()
   print(report.revision_count(count, found.changes, goal))
   print_page(count, wanted, rank => {
-    revision = offer.as_revision(checked(book, goal, found.search, rank), draft)
-      else panic("the search keeps a draft's size and its locked words")
+    revision = offer.as_revision(checked(book, goal, found.search, rank), draft, found.changes)
+      else panic("the search makes just that many changes, and none to a locked word")
 
     report.revision_entry(rank.add_int(1), draft, revision)
   })

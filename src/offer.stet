@@ -28,10 +28,16 @@ pub fn check(book: Workbook, goal: Goal, words: [Text]) -> Offer? {
 // `changed` has the positions at which the offer differs from the draft.
 pub type Revision { pub readonly offer: Offer, pub readonly changed: List<Size> }
 
-// Returns none unless the offer replaces words of the draft one for one, and no locked one.
-pub fn as_revision(take offer: Offer, draft: Draft) -> Revision? {
-  claim (result is not none) == draft.allows((old offer).phrase.words)
-  claim if result is some(revision) { revision.offer.phrase == (old offer).phrase }
+// Returns none unless the offer replaces just `changes` words of the draft, one for one, and no
+// locked one.
+pub fn as_revision(take offer: Offer, draft: Draft, changes: Int) -> Revision? {
+  spec offered = (old offer).phrase
+  claim (result is not none)
+    == (draft.allows(offered.words) and draft.changes_in(offered.words).size == changes)
+  claim if result is some(revision) {
+    revision.offer.phrase == offered and revision.changed.size == changes
+  }
+
   claim if result is some(revision) {
     words = revision.offer.phrase.words
     words.size == draft.words.size and every at, word in draft.words {
@@ -43,10 +49,14 @@ pub fn as_revision(take offer: Offer, draft: Draft) -> Revision? {
   if offer.phrase.words.size != draft.words.size { return none }
   var changed = List<Size>()
   for at, word in draft.words {
+    invariant changed.size
+      == range_list(0, at).count(i => offered.words.get(i) != draft.words.get(i))
+
     if offer.phrase.words[at] == word { continue }
     if draft.is_locked(at) { return none }
     changed.push(at)
   }
 
+  if changed.size != changes { return none }
   Revision { offer, changed }
 }

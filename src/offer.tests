@@ -30,12 +30,24 @@ test "nor words in no pattern" { expect not passes("bb ba", 7, 2) and not passes
 test "nor a word that isn't approved" { expect not passes(each("ab aaa", "ab abx"), 6, 2) }
 
 // Returns the positions at which "ab ba" changes the draft, if it's a revision of it.
-fn changed(draft: Str, locked: Str) -> List<Size>? {
+fn changed(draft: Str, locked: Str, changes: Int) -> List<Size>? {
   goal = Goal { year: 6, syllables: 2, counting: :every_letter }
   offer = check(parse.read_workbook(book), goal, ["ab", "ba"]) else panic("it reaches the goal")
-  as_revision(offer, Draft { words: script.words(draft), locked: script.words(locked) })?.changed
+  as_revision(
+    offer,
+    Draft { words: script.words(draft), locked: script.words(locked) },
+    changes,
+  )?.changed
 }
 
-test "a revision may change unlocked words" { expect changed("ab bb", "ab") == [1] }
-test "but not a locked one" { expect changed("ab bb", "bb") is none }
-test "nor the number of words" { expect changed(each("ab", "ab ba ba"), "") is none }
+test "a revision may change unlocked words" { expect changed("ab bb", "ab", 1) == [1] }
+test "but not a locked one" { expect changed("ab bb", "bb", each(0..3)) is none }
+
+test "nor the number of words" {
+  expect changed(each("ab", "ab ba ba"), "", each(0..4)) is none
+}
+
+test "it has just the number of changes that was announced" {
+  expect changed("ab bb", "", each(0, 2)) is none
+  expect changed("bb bb", "", 2) == [0, 1] and changed("ab ba", "", 0) == []
+}
