@@ -1,6 +1,7 @@
 // Finds the phrases that reach a goal with the fewest changes to a draft.
 import ./draft { Draft }
 import ./goal { Goal }
+import ./numbering { Numbering }
 import ./search { Search }
 import ./wordings { Choice, Layer, Node }
 import ./workbook { Workbook }
@@ -15,19 +16,23 @@ fn narrow(layers: [Layer], spellings: [Text], draft: Draft, changes: Int) -> Lis
   for position, layer in layers {
     is_locked = draft.is_locked(position)
     if not is_locked { unlocked_left -= 1 }
-    var nodes: Layer = [], next_nodes = Map<(Size, Int), Size>()
+    var nodes: Layer = [], next_nodes = Numbering<(Size, Int)>()
     for (node, to_make) in frontier {
       var choices = List<Choice>()
-      for choice in layer[node].choices {
+      for at, choice in layer[node].choices {
+        invariant wordings.are_in_order(choices)
+        invariant every kept in choices {
+          any earlier in layer[node].choices[..at] { earlier.word == kept.word }
+        }
+
         is_change = spellings[choice.word] != draft.words[position]
         still_to_make = to_make - Int(is_change)
         if (is_change and is_locked) or not 0 <= still_to_make <= unlocked_left { continue }
-        unused = next_nodes.size
-        next = next_nodes.get_or_insert((choice.next, still_to_make), unused)
+        next = next_nodes.number((choice.next, still_to_make))
         choices.push(Choice { ..choice, next })
       }
 
-      nodes.push(Node { choices })
+      nodes.push(Node(choices))
     }
 
     narrowed.push(nodes)

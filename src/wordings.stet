@@ -4,13 +4,27 @@
 // Layer n has a node for each way that the patterns can stand after n words. A node follows all of
 // the patterns and readings that are still possible at once, and so has at most one choice for a
 // word. That gives each wording just one path, however many patterns or readings reach it.
+import ./numbering { Numbering }
 import ./workbook { Slot, Workbook }
 
 // `word` is a position in the workbook's words, and `next` is a node of the following layer.
 pub data Choice { word: Size, next: Size }
 
-// The choices are in the order of the workbook's words.
-pub data Node { choices: List<Choice> }
+pub type Node { pub readonly choices: List<Choice> }
+  claim are_in_order(@choices)
+
+// Says that the choices follow the order of the workbook's words, and that no word has two.
+pub spec fn are_in_order(choices: [Choice]) -> Bool {
+  every later in 0..choices.size {
+    every earlier in 0..later { choices[earlier].word < choices[later].word }
+  }
+}
+
+pub fn Node.new(take choices: List<Choice>) -> Node {
+  proved require are_in_order(choices)
+
+  Node { choices }
+}
 
 // There's a layer for each word. Every path starts at the first layer's only node, and each choice
 // of the last layer completes a phrase, and has 0 as its `next`.
@@ -90,6 +104,10 @@ fn collect_tails(book: Workbook, word_count: Size) -> (List<Tail>, List<Size>) {
 
 // Returns each word that can come next, with the attempts that it keeps alive.
 fn advance(attempts: Attempts, tails: [Tail]) -> List<(Size, List<Attempt>)> {
+  claim every later in 0..result.size {
+    every earlier in 0..later { result[earlier].0 < result[later].0 }
+  }
+
   var by_word = Map<Size, List<Attempt>>()
   for attempt in attempts {
     tail = tails[attempt.tail]
@@ -107,22 +125,27 @@ fn advance(attempts: Attempts, tails: [Tail]) -> List<(Size, List<Attempt>)> {
   steps
 }
 
+// Returns the node for these attempts, and numbers the nodes that its choices lead to.
+fn node_for(attempts: Attempts, tails: [Tail], edit next_nodes: Numbering<Attempts>) -> Node {
+  var choices = List<Choice>()
+  steps = advance(attempts, tails)
+  spec all_steps = steps
+  for at, (word, alive) in take steps {
+    invariant choices.size == at and every i in 0..at { choices[i].word == all_steps[i].0 }
+
+    choices.push(Choice { word, next: next_nodes.number(as_set(alive)) })
+  }
+
+  Node(choices)
+}
+
 pub fn build(book: Workbook, word_count: Size, syllables: Int) -> List<Layer> {
   (tails, whole) = collect_tails(book, word_count)
   start = as_set(whole.map(tail => Attempt { tail, syllables_left: syllables }))
   var layers = List<Layer>(), frontier: List<Attempts> = [start]
   for _ in 0..word_count {
-    var layer: Layer = [], next_nodes = Map<Attempts, Size>()
-    for attempts in frontier {
-      var choices = List<Choice>()
-      for (word, alive) in take advance(attempts, tails) {
-        unused = next_nodes.size
-        choices.push(Choice { word, next: next_nodes.get_or_insert(as_set(alive), unused) })
-      }
-
-      layer.push(Node { choices })
-    }
-
+    var layer: Layer = [], next_nodes = Numbering<Attempts>()
+    for attempts in frontier { layer.push(node_for(attempts, tails, edit next_nodes)) }
     layers.push(layer)
     frontier = next_nodes.keys()
   }
