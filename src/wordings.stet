@@ -7,6 +7,8 @@
 import ./numbering { Numbering }
 import ./workbook { Slot, Workbook }
 
+part proofs/tails
+
 // `word` is a position in the workbook's words, and `next` is a node of the following layer.
 pub data Choice { word: Size, next: Size }
 
@@ -39,6 +41,7 @@ type Tail {
   rest: Size,                   // the tail after that slot
   fewest_syllables: Int,
   most_syllables: Int,
+  slots: ProofOnly<List<Slot>>,
 }
 
 const empty_tail = 0
@@ -56,10 +59,27 @@ fn as_set(take attempts: List<Attempt>) -> Attempts {
   attempts
 }
 
-fn Tail.new(book: Workbook, slot: Slot, rest: Size, tails: [Tail]) -> Tail {
+fn candidates_for(slot: Slot, words: workbook.Words) -> List<Candidate> {
+  claim are_candidates_for(result, slot, words)
+  claim if slot.takes_any(words) { not result.is_empty() }
+
   var candidates = List<Candidate>(), word = 0
-  for spelling, readings in book.words {
-    for reading in readings {
+  for spelling, readings in words {
+    invariant word == words.size - _rest.size()
+    invariant every candidate in candidates { candidate.is_for(slot, words) }
+    invariant every earlier in 0..word { has_readings_of(candidates, slot, words, earlier) }
+
+    for at, reading in readings {
+      invariant every candidate in candidates { candidate.is_for(slot, words) }
+      invariant every earlier in 0..word { has_readings_of(candidates, slot, words, earlier) }
+      invariant every tried in readings[..at] {
+        if slot.accepts(spelling, tried) {
+          any candidate in candidates {
+            candidate.word == word and candidate.syllables == tried.syllables
+          }
+        }
+      }
+
       if slot.accepts(spelling, reading) {
         candidates.push(Candidate { word, syllables: reading.syllables })
       }
@@ -68,6 +88,16 @@ fn Tail.new(book: Workbook, slot: Slot, rest: Size, tails: [Tail]) -> Tail {
     word += 1
   }
 
+  candidates
+}
+
+fn Tail.new(book: Workbook, slot: Slot, rest: Size, tails: [Tail]) -> Tail {
+  proved require slot.takes_any(book.words)
+  claim result.rest == rest and result.slots == [slot] + tails[rest].slots
+  claim are_candidates_for(result.candidates, slot, book.words)
+  claim result.bounds_follow_from(tails[rest])
+
+  candidates = candidates_for(slot, book.words)
   lengths = candidates.map(candidate => candidate.syllables)
   (some(fewest), some(most)) = (lengths.min(), lengths.max())
     else panic("a workbook with a slot that no word fills is refused when it's read")
@@ -77,20 +107,37 @@ fn Tail.new(book: Workbook, slot: Slot, rest: Size, tails: [Tail]) -> Tail {
     rest,
     fewest_syllables: tails[rest].fewest_syllables + fewest,
     most_syllables: tails[rest].most_syllables + most,
+    slots: proof_only([slot] + tails[rest].slots),
   }
 }
 
 // Returns the tails of the patterns that have `word_count` slots, and those that are whole
 // patterns.
 fn collect_tails(book: Workbook, word_count: Size) -> (List<Tail>, List<Size>) {
+  claim are_tails(result.0, book.words)
+  claim are_whole(result.1, result.0, book.patterns, word_count)
+
   var tails: List<Tail> = [
-    Tail { candidates: [], rest: empty_tail, fewest_syllables: 0, most_syllables: 0 },
+    Tail {
+      candidates: [],
+      rest: empty_tail,
+      fewest_syllables: 0,
+      most_syllables: 0,
+      slots: proof_only([]),
+    },
   ]
   var known = Map<(Slot, Size), Size>(), whole = List<Size>()
-  for pattern in book.patterns {
+  for done, pattern in book.patterns {
+    invariant are_tails(tails, book.words) and is_index_of(known, tails)
+    invariant are_whole(whole, tails, book.patterns[..done], word_count)
+
     if pattern.size != word_count { continue }
     var rest: Size = empty_tail
-    for slot in reverse pattern {
+    for at, slot in reverse pattern {
+      invariant are_tails(tails, book.words) and is_index_of(known, tails)
+      invariant are_whole(whole, tails, book.patterns[..done], word_count)
+      invariant rest < tails.size and tails[rest].slots == pattern[at..]
+
       tail = known.get_or_insert((slot, rest), tails.size)
       if tail == tails.size { tails.push(Tail(book, slot, rest, tails)) }
       rest = tail
