@@ -45,16 +45,45 @@ pub spec fn fills(book: Workbook, slots: [Slot], words: [Text], syllables: Int) 
   if slots.is_empty() or words.is_empty() { return slots.size == words.size and syllables == 0 }
   word = words[words.size - 1]
   book.words.get(word) is some(readings) and any reading in readings {
-    (match slots[slots.size - 1] {
-      :any_of_kind(kind) => reading.kinds.has(kind)
-      :fixed_word(fixed) => fixed == word
-    })
+    slots[slots.size - 1].takes(word, reading)
       and fills(
         book,
         slots[..slots.size - 1],
         words[..words.size - 1],
         syllables - reading.syllables,
       )
+  }
+}
+
+// `fills` takes the last word first, and the search takes the first word first.
+pub proof fn fills_from_the_front(book: Workbook, slots: [Slot], words: [Text], syllables: Int) {
+  require not slots.is_empty() and not words.is_empty()
+  decreases words.size
+  claim fills(book, slots, words, syllables)
+    == (book.words.get(words[0]) is some(readings) and any reading in readings {
+      slots[0].takes(words[0], reading)
+        and fills(book, slots[1..], words[1..], syllables - reading.syllables)
+    })
+
+  if slots.size > 1 and words.size > 1 and book.words.get(words[words.size - 1]) is some(endings) {
+    spec early_slots = slots[..slots.size - 1]
+    spec early_words = words[..words.size - 1]
+    prove early_slots[1..] == slots[1..][..slots.size - 2]
+      and early_words[1..] == words[1..][..words.size - 2]
+    prove every ending in endings {
+      fills(book, early_slots, early_words, syllables - ending.syllables)
+        == (book.words.get(words[0]) is some(readings) and any reading in readings {
+          slots[0].takes(words[0], reading)
+            and fills(
+              book,
+              early_slots[1..],
+              early_words[1..],
+              syllables - ending.syllables - reading.syllables,
+            )
+        })
+    } by {
+      fills_from_the_front(book, early_slots, early_words, syllables - ending.syllables)
+    }
   }
 }
 
@@ -83,7 +112,7 @@ fn lengths_in(book: Workbook, slots: [Slot], words: [Text]) -> List<Int> {
     for tried, reading in readings {
       invariant every length: Int {
         longer.has(length) == any earlier in readings[..tried] {
-          slots[at].accepts(word, earlier)
+          slots[at].takes(word, earlier)
             and fills(book, slots[..at], words[..at], length - earlier.syllables)
         }
       }

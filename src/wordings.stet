@@ -5,9 +5,10 @@
 // the patterns and readings that are still possible at once, and so has at most one choice for a
 // word. That gives each wording just one path, however many patterns or readings reach it.
 import ./numbering { Numbering }
+import ./phrase
 import ./workbook { Slot, Workbook }
 
-part proofs/tails
+part proofs/tails, proofs/wordings
 
 // `word` is a position in the workbook's words, and `next` is a node of the following layer.
 pub data Choice { word: Size, next: Size }
@@ -32,6 +33,33 @@ pub fn Node.new(take choices: List<Choice>) -> Node {
 // of the last layer completes a phrase, and has 0 as its `next`.
 pub type Layer = List<Node>
 
+pub spec fn choices_at(layers: [Layer], position: Int, node: Int) -> [Choice] {
+  claim are_in_order(result)
+
+  if 0 <= position < layers.size and 0 <= node < layers[position].size {
+    layers[position][node].choices
+  } else {
+    []
+  }
+}
+
+// Says that a path from this node to the end spells `words`.
+pub spec fn spells(
+  layers: [Layer],
+  spellings: [Text],
+  position: Int,
+  node: Int,
+  words: [Text],
+) -> Bool {
+  decreases words.size
+
+  if words.is_empty() { return position == layers.size }
+  any choice in choices_at(layers, position, node) {
+    spellings.get(choice.word) == words[0]
+      and spells(layers, spellings, position + 1, choice.next, words[1..])
+  }
+}
+
 type Candidate { word: Size, syllables: u32 }
 
 // The slots from some point of a pattern to its end. Patterns that end alike share their tails,
@@ -54,6 +82,8 @@ Attempt is Ordered
 type Attempts = List<Attempt>
 
 fn as_set(take attempts: List<Attempt>) -> Attempts {
+  claim every attempt: Attempt { result.has(attempt) == (old attempts).has(attempt) }
+
   attempts.sort()
   attempts.dedup()
   attempts
@@ -73,7 +103,7 @@ fn candidates_for(slot: Slot, words: workbook.Words) -> List<Candidate> {
       invariant every candidate in candidates { candidate.is_for(slot, words) }
       invariant every earlier in 0..word { has_readings_of(candidates, slot, words, earlier) }
       invariant every tried in readings[..at] {
-        if slot.accepts(spelling, tried) {
+        if slot.takes(spelling, tried) {
           any candidate in candidates {
             candidate.word == word and candidate.syllables == tried.syllables
           }
@@ -155,11 +185,32 @@ fn advance(attempts: Attempts, tails: [Tail]) -> List<(Size, List<Attempt>)> {
     every earlier in 0..later { result[earlier].0 < result[later].0 }
   }
 
+  claim every step in result { not step.1.is_empty() }
+  claim every word: Size, next: Attempt {
+    leads_to(attempts, tails, word, next)
+      == any step in result { step.0 == word and step.1.has(next) }
+  }
+
   var by_word = Map<Size, List<Attempt>>()
-  for attempt in attempts {
+  for done, attempt in attempts {
+    invariant every _, alive in by_word { not alive.is_empty() }
+    invariant every word: Size, next: Attempt {
+      (by_word.get(word) is some(alive) and alive.has(next))
+        == leads_to(attempts[..done], tails, word, next)
+    }
+
     tail = tails[attempt.tail]
     rest = tails[tail.rest]
-    for candidate in tail.candidates {
+    for tried, candidate in tail.candidates {
+      invariant every _, alive in by_word { not alive.is_empty() }
+      invariant every word: Size, next: Attempt {
+        (by_word.get(word) is some(alive) and alive.has(next))
+          == (leads_to(attempts[..done], tails, word, next)
+            or any earlier in tail.candidates[..tried] {
+              earlier.word == word and is_move(attempt, earlier, next, tails)
+            })
+      }
+
       syllables_left = attempt.syllables_left - candidate.syllables
       if rest.fewest_syllables <= syllables_left <= rest.most_syllables {
         by_word.get_or_insert(candidate.word, []).push(Attempt { tail: tail.rest, syllables_left })
@@ -174,11 +225,22 @@ fn advance(attempts: Attempts, tails: [Tail]) -> List<(Size, List<Attempt>)> {
 
 // Returns the node for these attempts, and numbers the nodes that its choices lead to.
 fn node_for(attempts: Attempts, tails: [Tail], edit next_nodes: Numbering<Attempts>) -> Node {
+  claim (old next_nodes).seen().is_prefix_of(next_nodes.seen())
+  claim is_node_for(result.choices, attempts, tails, next_nodes.seen())
+
   var choices = List<Choice>()
   steps = advance(attempts, tails)
   spec all_steps = steps
   for at, (word, alive) in take steps {
     invariant choices.size == at and every i in 0..at { choices[i].word == all_steps[i].0 }
+    invariant (old next_nodes).seen().is_prefix_of(next_nodes.seen())
+    invariant every i in 0..at {
+      choices[i].next < next_nodes.seen().size and not next_nodes.seen()[choices[i].next].is_empty()
+    }
+
+    invariant every i in 0..at, next: Attempt {
+      next_nodes.seen()[choices[i].next].has(next) == all_steps[i].1.has(next)
+    }
 
     choices.push(Choice { word, next: next_nodes.number(as_set(alive)) })
   }
@@ -187,14 +249,47 @@ fn node_for(attempts: Attempts, tails: [Tail], edit next_nodes: Numbering<Attemp
 }
 
 pub fn build(book: Workbook, word_count: Size, syllables: Int) -> List<Layer> {
+  proved require word_count > 0
+  claim result.size == word_count
+  claim every words: List<Text> {
+    spells(result, book.spellings(), 0, 0, words)
+      == (words.size == word_count and phrase.fits(book, words, syllables))
+  }
+
   (tails, whole) = collect_tails(book, word_count)
   start = as_set(whole.map(tail => Attempt { tail, syllables_left: syllables }))
+  spec first = start
+  prove every attempt in first {
+    first.has(attempt) and whole.has(attempt.tail) and attempt.syllables_left == syllables
+  }
+
+  prove have_slots(first, tails, word_count)
   var layers = List<Layer>(), frontier: List<Attempts> = [start]
-  for _ in 0..word_count {
+  spec var frontiers: [[Attempts]] = [frontier]
+  for position in 0..word_count {
+    invariant layers.size == position
+      and frontiers[0] == [first]
+      and frontiers[frontiers.size - 1] == frontier
+    invariant are_layers_for(layers, frontiers, tails)
+
     var layer: Layer = [], next_nodes = Numbering<Attempts>()
-    for attempts in frontier { layer.push(node_for(attempts, tails, edit next_nodes)) }
+    for at, attempts in frontier {
+      invariant is_layer_for(layer, frontier[..at], tails, next_nodes.seen())
+
+      layer.push(node_for(attempts, tails, edit next_nodes))
+    }
+
     layers.push(layer)
     frontier = next_nodes.keys()
+    spec frontiers = frontiers + [frontier]
+  }
+
+  prove every words: List<Text> {
+    spells(layers, book.spellings(), 0, 0, words)
+      == (words.size == word_count and phrase.fits(book, words, syllables))
+  } by {
+    paths_are_completions(book, tails, layers, frontiers, 0, 0, words)
+    start_is_the_patterns(book, tails, whole, word_count, syllables, first, words)
   }
 
   layers

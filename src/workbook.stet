@@ -23,11 +23,21 @@ pub spec fn is_fillable(pattern: [Slot], words: Words) -> Bool {
   not pattern.is_empty() and every slot in pattern { slot.takes_any(words) }
 }
 
-pub spec fn Slot.takes_any(self, words: Words) -> Bool {
-  any word, readings in words {
-    any reading in readings { @accepts(word, reading) }
+// The claims' own version of `accepts`.
+pub spec fn Slot.takes(self, word: Str, reading: Reading) -> Bool {
+  match self {
+    :any_of_kind(kind) => reading.kinds.has(kind)
+    :fixed_word(fixed) => fixed == word
   }
 }
+
+pub spec fn Slot.takes_any(self, words: Words) -> Bool {
+  any word, readings in words {
+    any reading in readings { @takes(word, reading) }
+  }
+}
+
+pub spec fn Workbook.spellings(self) -> [Text] { @words.entry_list().map(entry => entry.key) }
 
 pub fn Workbook.new(
   take values: letters.Table,

@@ -3,7 +3,7 @@ part of wordings
 
 spec fn Candidate.is_for(self, slot: Slot, words: workbook.Words) -> Bool {
   words.entry_list().get(@word) is some(entry) and any reading in entry.value {
-    slot.accepts(entry.key, reading) and reading.syllables == @syllables
+    slot.takes(entry.key, reading) and reading.syllables == @syllables
   }
 }
 
@@ -15,7 +15,7 @@ spec fn has_readings_of(
   word: Int,
 ) -> Bool {
   words.entry_list().get(word) is some(entry) and every reading in entry.value {
-    if slot.accepts(entry.key, reading) {
+    if slot.takes(entry.key, reading) {
       any candidate in candidates {
         candidate.word == word and candidate.syllables == reading.syllables
       }
