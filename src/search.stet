@@ -4,8 +4,10 @@ import big { Integer }
 import parallel
 import ./goal { Goal }
 import ./tally { Adder, Tally }
-import ./wordings { Layer, Node }
+import ./wordings { Choice, Layer, Node }
 import ./workbook { Workbook }
+
+part proofs/ranks
 
 // The phrases that have one number of words. No two groups can share a wording.
 type Group {
@@ -16,19 +18,74 @@ type Group {
 }
 
 pub type Search { year: Int, spellings: List<Text>, word_totals: List<Int>, groups: List<Group> }
+  claim @year > 0
+    and @spellings.size == @word_totals.size
+    and every total in @word_totals { total >= 0 }
+  claim every group in @groups { group.is_counted(@lexicon(), @year) }
+
+// Every phrase that was found, in the order of their ranks. The program never makes this list.
+pub spec fn Search.listing(self) -> [[Text]] {
+  @groups.flat_map(group => phrases_from(group.layers, @lexicon(), 0, 0, @year))
+}
 
 fn endings_of(node: Node, following: [Tally], word_totals: [Int], year: Int) -> Tally {
+  claim every choice in node.choices {
+    choice.next < following.size
+      and choice.word < word_totals.size
+      and word_totals[choice.word] >= 0
+  }
+
+  claim every total: Int {
+    if total <= year {
+      result.value(total) == ways_by(node.choices, following, word_totals, total)
+    }
+  }
+
   var adder = Adder(year)
-  for choice in node.choices { adder.add(following[choice.next], word_totals[choice.word]) }
+  for at, choice in node.choices {
+    invariant adder.limit == year
+    invariant every total: Int {
+      if total <= year {
+        adder.value(total) == ways_by(node.choices[..at], following, word_totals, total)
+      }
+    }
+
+    adder.add(following[choice.next], word_totals[choice.word])
+  }
+
   adder.finish()
 }
 
-fn Group.new(take layers: List<Layer>, word_totals: [Int], year: Int) -> Group {
+fn Group.new(
+  take layers: List<Layer>,
+  word_totals: [Int],
+  year: Int,
+  lexicon: ProofOnly<Lexicon>,
+) -> Group {
+  proved require lexicon.totals == word_totals
+    and lexicon.spellings.size == word_totals.size
+    and year > 0
+  claim result.layers == old layers and result.is_counted(lexicon, year)
+
   var endings = List.filled(layers.size + 1, List<Tally>())
   endings[layers.size] = [Tally.unit()]
   for position, layer in reverse layers {
+    invariant endings.size == layers.size + 1
+    invariant every done in position..layers.size + 1 {
+      are_endings(endings[done], layers, lexicon, done, year)
+    }
+
+    spec following = endings[position + 1]
     endings[position] =
       parallel.map(layer, node => endings_of(node, endings[position + 1], word_totals, year))
+    prove every node in 0..layer.size, total: Int {
+      if total <= year {
+        endings[position][node].value(total)
+          == phrases_from(layers, lexicon, position, node, total).size
+      }
+    } by {
+      ways_are_phrases(layers, lexicon, position, layer[node].choices, following, year, total)
+    }
   }
 
   count = endings[0][0].count(year)
@@ -39,8 +96,14 @@ fn Group.new(take layers: List<Layer>, word_totals: [Int], year: Int) -> Group {
 pub fn Search.among(take graphs: List<List<Layer>>, book: Workbook, goal: Goal) -> Search {
   spellings = book.words.keys()
   word_totals = spellings.map(word => book.add_up(word, goal.counting).total)
+  spec lexicon = Lexicon { spellings, totals: word_totals }
   var groups = List<Group>()
-  for layers in take graphs { groups.push(Group(layers, word_totals, goal.year)) }
+  for layers in take graphs {
+    invariant every group in groups { group.is_counted(lexicon, goal.year) }
+
+    groups.push(Group(layers, word_totals, goal.year, proof_only(lexicon)))
+  }
+
   Search { year: goal.year, spellings, word_totals, groups }
 }
 
@@ -51,16 +114,41 @@ pub fn Search.new(book: Workbook, goal: Goal) -> Search {
 }
 
 pub fn Search.count(self) -> Integer {
+  claim result.value() == @listing().size
+
   var count = Integer.from_int(0)
-  for group in @groups { count = count.add(group.count) }
+  for at, group in @groups {
+    invariant count.value()
+      == @groups[..at].flat_map(done => phrases_from(done.layers, @lexicon(), 0, 0, @year)).size
+
+    count = count.add(group.count)
+  }
+
   count
 }
 
 // Each option stands for a run of phrases. Returns the position of the one whose run has this rank,
 // and reduces the rank to one within that run.
-fn locate<T>(options: [T], edit rank: Integer, count_of: fn(T) -> Integer) -> Size {
+fn locate<T>(
+  options: [T],
+  edit rank: Integer,
+  count_of: fn(T) -> Integer,
+  runs: ProofOnly<Runs>,
+) -> Size {
+  proved require rank.value() >= 0 and runs.each.size == options.size
+  proved require every at, option in options {
+    if count_of(option) returns count { count.value() == runs.each[at].size }
+  }
+
+  claim result < options.size and 0 <= rank.value() < runs.each[result].size
+  claim runs.joined().get((old rank).value()) == runs.each[result][rank.value()]
+
   for at, option in options {
+    invariant rank.value() >= 0
+      and rank.value() + runs.each[..at].flat_map(run => run).size == (old rank).value()
+
     count = count_of(option)
+    proof run_within(runs.each, at, rank.value())
     if rank.compare(count) < 0 { return at }
     rank = rank.sub(count)
   }
@@ -72,17 +160,44 @@ fn locate<T>(options: [T], edit rank: Integer, count_of: fn(T) -> Integer) -> Si
 // first, and then they're in dictionary order, with the workbook's words as the alphabet.
 pub fn Search.phrase(self, rank: Integer) -> List<Text> {
   require rank.sign() >= 0, rank.compare(@count()) < 0
+  claim @listing().get(rank.value()) == result
 
   var to_skip = copy rank
-  group = @groups[locate(@groups, edit to_skip, each_group => each_group.count)]
+  spec by_group = Runs {
+    each: @groups.map(each => phrases_from(each.layers, @lexicon(), 0, 0, @year)),
+  }
+
+  proof flat_map_same(
+    by_group.each,
+    run => run,
+    @groups,
+    each => phrases_from(each.layers, @lexicon(), 0, 0, @year),
+  )
+  group =
+    @groups[locate(@groups, edit to_skip, each_group => each_group.count, proof_only(by_group))]
   var words = List<Text>(), node = 0, left = @year
   for position, layer in group.layers {
+    invariant left <= @year and to_skip.value() >= 0
+    invariant phrases_from(group.layers, @lexicon(), position, node, left).get(to_skip.value())
+        is some(rest)
+      and @listing().get(rank.value()) == words + rest
+
     choices = layer[node].choices
     following = group.endings[position + 1]
+    spec by_choice = Runs {
+      each: choices.map(choice => phrases_by(group.layers, @lexicon(), position, choice, left)),
+    }
+
+    proof flat_map_same(
+      by_choice.each,
+      run => run,
+      choices,
+      choice => phrases_by(group.layers, @lexicon(), position, choice, left),
+    )
     chosen = choices[
       locate(choices, edit to_skip, choice => {
         following[choice.next].count(left - @word_totals[choice.word])
-      })
+      }, proof_only(by_choice))
     ]
 
     words.push(@spellings[chosen.word])

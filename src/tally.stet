@@ -25,6 +25,8 @@ pub type Adder { pub readonly limit: Int, blocks: Sums, added: u32 }
 
 // How many phrases have this total.
 pub spec fn Tally.value(self, total: Int) -> Int {
+  claim if total < 0 { result == 0 }
+
   number(rows_for(@blocks, total), 0, total % block_size)
 }
 

@@ -1,0 +1,126 @@
+// The list of phrases that a graph stands for, and how the tallies count it.
+part of search
+
+// The workbook's words, and what each of them totals.
+spec data Lexicon { spellings: [Text], totals: [Int] }
+
+spec fn Search.lexicon(self) -> Lexicon { Lexicon { spellings: @spellings, totals: @word_totals } }
+
+// Every way to finish a phrase from this node, with words that total `left`.
+spec fn phrases_from(
+  layers: [Layer],
+  lexicon: Lexicon,
+  position: Int,
+  node: Int,
+  left: Int,
+) -> [[Text]] {
+  decreases (layers.size - position, 1)
+
+  if left < 0 { return [] }
+  if position >= layers.size {
+    return if left == 0 { [[]] } else { [] }
+  }
+
+  wordings.choices_at(layers, position, node)
+    .flat_map(choice => phrases_by(layers, lexicon, position, choice, left))
+}
+
+// Those that begin with this choice.
+spec fn phrases_by(
+  layers: [Layer],
+  lexicon: Lexicon,
+  position: Int,
+  choice: Choice,
+  left: Int,
+) -> [[Text]] {
+  decreases (layers.size - position, 0)
+
+  if position >= layers.size
+      or choice.word >= lexicon.spellings.size
+      or choice.word >= lexicon.totals.size {
+    return []
+  }
+
+  after(
+    lexicon.spellings[choice.word],
+    phrases_from(layers, lexicon, position + 1, choice.next, left - lexicon.totals[choice.word]),
+  )
+}
+
+spec fn after(word: Text, endings: [[Text]]) -> [[Text]] { endings.map(ending => [word] + ending) }
+
+// Says that each node's tally counts its phrases, for every total up to the year.
+spec fn are_endings(
+  tallies: [Tally],
+  layers: [Layer],
+  lexicon: Lexicon,
+  position: Int,
+  year: Int,
+) -> Bool {
+  every node in 0..tallies.size, total: Int {
+    if total <= year {
+      tallies[node].value(total) == phrases_from(layers, lexicon, position, node, total).size
+    }
+  }
+}
+
+spec fn Group.is_counted(self, lexicon: Lexicon, year: Int) -> Bool {
+  @endings.size == @layers.size + 1
+    and (every position, tallies in @endings {
+      are_endings(tallies, @layers, lexicon, position, year)
+    })
+    and @count.value() == phrases_from(@layers, lexicon, 0, 0, year).size
+}
+
+spec fn ways_by(choices: [Choice], following: [Tally], totals: [Int], total: Int) -> Int {
+  choices.sum(choice => if choice.next < following.size and choice.word < totals.size {
+    following[choice.next].value(total - totals[choice.word])
+  } else {
+    0
+  })
+}
+
+proof fn ways_are_phrases(
+  layers: [Layer],
+  lexicon: Lexicon,
+  position: Int,
+  choices: [Choice],
+  following: [Tally],
+  year: Int,
+  total: Int,
+) {
+  require 0 <= position < layers.size
+    and total <= year <= Int.max_value()
+    and lexicon.spellings.size == lexicon.totals.size
+  require are_endings(following, layers, lexicon, position + 1, year)
+  require every choice in choices {
+    choice.next < following.size
+      and choice.word < lexicon.totals.size
+      and lexicon.totals[choice.word] >= 0
+  }
+
+  decreases choices.size
+  claim ways_by(choices, following, lexicon.totals, total)
+    == choices.flat_map(choice => phrases_by(layers, lexicon, position, choice, total)).size
+  claim if total < 0 { ways_by(choices, following, lexicon.totals, total) == 0 }
+
+  if not choices.is_empty() {
+    ways_are_phrases(layers, lexicon, position, choices[..choices.size - 1], following, year, total)
+  }
+}
+
+// A list of phrases, cut into a run for each option.
+spec data Runs { each: [[[Text]]] }
+
+spec fn Runs.joined(self) -> [[Text]] { @each.flat_map(run => run) }
+
+proof fn run_within(runs: [[[Text]]], at: Int, rank: Int) {
+  require 0 <= at < runs.size and rank >= 0
+  claim if rank < runs[at].size {
+    runs.flat_map(run => run).get(runs[..at].flat_map(run => run).size + rank) == runs[at][rank]
+  }
+
+  prove runs == runs[..at + 1] + runs[at + 1..]
+
+  flat_map_join(runs[..at + 1], runs[at + 1..], run => run)
+}
