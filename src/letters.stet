@@ -22,6 +22,8 @@ pub spec fn can_spell(word: Str, values: Table) -> Bool {
 
 // What a word totals by the table. It only means something if no letter is missing.
 pub spec fn total_of(word: Str, values: Table, counting: Counting) -> Int {
+  claim result >= 0
+
   word.char_list().sum(c => {
     if values.get(c) is some(letter) and (letter.is_dotted or counting is :every_letter) {
       Int(letter.value)

@@ -19,6 +19,8 @@ pub spec fn Phrase.follows(self, values: letters.Table, counting: Counting) -> B
 }
 
 pub spec fn total_of(words: [Text], values: letters.Table, counting: Counting) -> Int {
+  claim result >= 0
+
   words.sum(word => letters.total_of(word, values, counting))
 }
 

@@ -3,11 +3,13 @@
 import big { Integer }
 import parallel
 import ./goal { Goal }
+import ./letters
+import ./phrase
 import ./tally { Adder, Tally }
 import ./wordings { Choice, Layer, Node }
 import ./workbook { Workbook }
 
-part proofs/ranks
+part proofs/listing, proofs/ranks
 
 // The phrases that have one number of words. No two groups can share a wording.
 type Group {
@@ -24,9 +26,7 @@ pub type Search { year: Int, spellings: List<Text>, word_totals: List<Int>, grou
   claim every group in @groups { group.is_counted(@lexicon(), @year) }
 
 // Every phrase that was found, in the order of their ranks. The program never makes this list.
-pub spec fn Search.listing(self) -> [[Text]] {
-  @groups.flat_map(group => phrases_from(group.layers, @lexicon(), 0, 0, @year))
-}
+pub spec fn Search.listing(self) -> [[Text]] { listing_of(@groups, @lexicon(), @year) }
 
 fn endings_of(node: Node, following: [Tally], word_totals: [Int], year: Int) -> Tally {
   claim every choice in node.choices {
@@ -92,16 +92,37 @@ fn Group.new(
   Group { layers, endings, count }
 }
 
-// Searches the paths of these graphs, which mustn't share a wording.
+// Searches the paths of these graphs. Each is for another number of words, so they share no
+// wording.
 pub fn Search.among(take graphs: List<List<Layer>>, book: Workbook, goal: Goal) -> Search {
+  proved require graphs.all_distinct(layers => layers.size)
+  claim every words: List<Text> {
+    result.listing().count_of(words) == Int(
+      phrase.total_of(words, book.values, goal.counting) == goal.year
+        and any layers in old graphs { wordings.spells(layers, book.spellings(), 0, 0, words) }
+    )
+  }
+
   spellings = book.words.keys()
   word_totals = spellings.map(word => book.add_up(word, goal.counting).total)
   spec lexicon = Lexicon { spellings, totals: word_totals }
   var groups = List<Group>()
-  for layers in take graphs {
+  for at, layers in take graphs {
+    invariant groups.size == at
+      and every done, group in groups { group.layers == (old graphs)[done] }
     invariant every group in groups { group.is_counted(lexicon, goal.year) }
 
     groups.push(Group(layers, word_totals, goal.year, proof_only(lexicon)))
+  }
+
+  prove lexicon.is_of(book, goal.counting)
+  prove every words: List<Text> {
+    listing_of(groups, lexicon, goal.year).count_of(words) == Int(
+      phrase.total_of(words, book.values, goal.counting) == goal.year
+        and any group in groups { wordings.spells(group.layers, book.spellings(), 0, 0, words) }
+    )
+  } by {
+    once_in_the_groups(groups, lexicon, book, goal.counting, goal.year, words)
   }
 
   Search { year: goal.year, spellings, word_totals, groups }
@@ -109,6 +130,11 @@ pub fn Search.among(take graphs: List<List<Layer>>, book: Workbook, goal: Goal) 
 
 // Searches every wording of the workbook's patterns.
 pub fn Search.new(book: Workbook, goal: Goal) -> Search {
+  // Each phrase that reaches the goal is there once, and nothing else is.
+  claim every words: List<Text> {
+    result.listing().count_of(words) == Int(phrase.reaches(book, goal, words))
+  }
+
   graphs = book.word_counts().map(word_count => wordings.build(book, word_count, goal.syllables))
   Search.among(graphs, book, goal)
 }
@@ -118,8 +144,7 @@ pub fn Search.count(self) -> Integer {
 
   var count = Integer.from_int(0)
   for at, group in @groups {
-    invariant count.value()
-      == @groups[..at].flat_map(done => phrases_from(done.layers, @lexicon(), 0, 0, @year)).size
+    invariant count.value() == listing_of(@groups[..at], @lexicon(), @year).size
 
     count = count.add(group.count)
   }

@@ -52,6 +52,7 @@ pub spec fn spells(
   words: [Text],
 ) -> Bool {
   decreases words.size
+  claim if result { position + words.size == layers.size }
 
   if words.is_empty() { return position == layers.size }
   any choice in choices_at(layers, position, node) {

@@ -71,5 +71,12 @@ pub fn Workbook.add_up(self, word: Str, counting: letters.Counting) -> letters.S
 
 // Returns the numbers of words that the patterns have, in rising order.
 pub fn Workbook.word_counts(self) -> List<Size> {
+  claim result.all_distinct(size => size)
+  claim every size in result {
+    any pattern in @patterns { pattern.size == size }
+  }
+
+  claim every pattern in @patterns { result.has(pattern.size) }
+
   Set.of(@patterns.map(pattern => Size(pattern.size))).keys().sorted()
 }

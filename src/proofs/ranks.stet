@@ -47,6 +47,10 @@ spec fn phrases_by(
   )
 }
 
+spec fn listing_of(groups: [Group], lexicon: Lexicon, year: Int) -> [[Text]] {
+  groups.flat_map(group => phrases_from(group.layers, lexicon, 0, 0, year))
+}
+
 spec fn after(word: Text, endings: [[Text]]) -> [[Text]] { endings.map(ending => [word] + ending) }
 
 // Says that each node's tally counts its phrases, for every total up to the year.

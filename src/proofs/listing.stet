@@ -1,0 +1,135 @@
+// Why the list of phrases has each path that totals the year just once, and nothing else.
+part of search
+
+spec fn Lexicon.is_of(self, book: Workbook, counting: letters.Counting) -> Bool {
+  @spellings == book.spellings()
+    and @spellings.all_distinct(word => word)
+    and @totals.size == @spellings.size
+    and every at, word in @spellings {
+      @totals[at] == letters.total_of(word, book.values, counting)
+    }
+}
+
+proof fn copies_after(word: Text, endings: [[Text]], words: [Text]) {
+  decreases endings.size
+  claim after(word, endings).count_of(words)
+    == if words.first() == word { endings.count_of(words[1..]) } else { 0 }
+
+  if endings.last() is some(ending) {
+    copies_after(word, endings[..endings.size - 1], words)
+    prove after(word, endings) == after(word, endings[..endings.size - 1]) + [[word] + ending]
+    prove ([word] + ending == words) == (words.first() == word and ending == words[1..])
+  }
+}
+
+proof fn once_from_a_node(
+  layers: [Layer],
+  lexicon: Lexicon,
+  book: Workbook,
+  counting: letters.Counting,
+  position: Int,
+  node: Int,
+  left: Int,
+  words: [Text],
+) {
+  require lexicon.is_of(book, counting) and 0 <= position <= layers.size
+  decreases (layers.size - position, 1, 0)
+  claim phrases_from(layers, lexicon, position, node, left).count_of(words) == Int(
+    phrase.total_of(words, book.values, counting) == left
+      and wordings.spells(layers, lexicon.spellings, position, node, words)
+  )
+
+  if position < layers.size {
+    once_by_the_choices(
+      layers,
+      lexicon,
+      book,
+      counting,
+      position,
+      wordings.choices_at(layers, position, node),
+      left,
+      words,
+    )
+  }
+}
+
+// At most one of the choices is for the first word, since they're in order and no two spellings are
+// the same.
+proof fn once_by_the_choices(
+  layers: [Layer],
+  lexicon: Lexicon,
+  book: Workbook,
+  counting: letters.Counting,
+  position: Int,
+  choices: [Choice],
+  left: Int,
+  words: [Text],
+) {
+  require lexicon.is_of(book, counting)
+    and 0 <= position < layers.size
+    and wordings.are_in_order(choices)
+  decreases (layers.size - position, 0, choices.size)
+  claim choices
+      .flat_map(choice => phrases_by(layers, lexicon, position, choice, left))
+      .count_of(words)
+    == Int(
+      not words.is_empty()
+        and phrase.total_of(words, book.values, counting) == left
+        and any choice in choices {
+          lexicon.spellings.get(choice.word) == words[0]
+            and wordings.spells(layers, lexicon.spellings, position + 1, choice.next, words[1..])
+        }
+    )
+
+  if choices.last() is some(last) {
+    spec earlier = choices[..choices.size - 1]
+    once_by_the_choices(layers, lexicon, book, counting, position, earlier, left, words)
+    count_of_concat(
+      earlier.flat_map(choice => phrases_by(layers, lexicon, position, choice, left)),
+      phrases_by(layers, lexicon, position, last, left),
+      words,
+    )
+    if last.word < lexicon.spellings.size {
+      spec rest = left - lexicon.totals[last.word]
+      copies_after(
+        lexicon.spellings[last.word],
+        phrases_from(layers, lexicon, position + 1, last.next, rest),
+        words,
+      )
+      if not words.is_empty() {
+        once_from_a_node(layers, lexicon, book, counting, position + 1, last.next, rest, words[1..])
+        prove phrase.total_of(words, book.values, counting)
+          == letters.total_of(words[0], book.values, counting)
+            + phrase.total_of(words[1..], book.values, counting)
+      }
+    }
+  }
+}
+
+proof fn once_in_the_groups(
+  groups: [Group],
+  lexicon: Lexicon,
+  book: Workbook,
+  counting: letters.Counting,
+  year: Int,
+  words: [Text],
+) {
+  require lexicon.is_of(book, counting) and groups.all_distinct(group => group.layers.size)
+  decreases groups.size
+  claim listing_of(groups, lexicon, year).count_of(words) == Int(
+    phrase.total_of(words, book.values, counting) == year and any group in groups {
+      wordings.spells(group.layers, lexicon.spellings, 0, 0, words)
+    }
+  )
+
+  if groups.last() is some(last) {
+    spec earlier = groups[..groups.size - 1]
+    once_in_the_groups(earlier, lexicon, book, counting, year, words)
+    once_from_a_node(last.layers, lexicon, book, counting, 0, 0, year, words)
+    count_of_concat(
+      listing_of(earlier, lexicon, year),
+      phrases_from(last.layers, lexicon, 0, 0, year),
+      words,
+    )
+  }
+}
