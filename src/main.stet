@@ -5,12 +5,12 @@ import io
 import ./draft { Draft }
 import ./goal { Goal, Positive }
 import ./letters { Counting }
-import ./offer { Offer }
+import ./offer { Offer, Revision }
 import ./paging { PageNumber }
 import ./parse
 import ./phrase
 import ./report
-import ./revise
+import ./revise { Revisions }
 import ./search { Search }
 import ./workbook { Workbook }
 
@@ -93,11 +93,35 @@ fn print_page(count: Integer, wanted: Paging, entry: fn(Integer) -> Text) {
 }
 
 fn checked(book: Workbook, goal: Goal, found: Search, rank: Integer) -> Offer {
+  proved require every words: List<Text> {
+    if found.listing().count_of(words) > 0 { phrase.reaches(book, goal, words) }
+  }
+
+  claim offer.check never returned none
+  claim found.listing().get(rank.value()) == result.phrase.words
+
   offer.check(book, goal, found.phrase(rank))
     else panic("the search only finds phrases that reach the goal")
 }
 
+fn count_phrases(book: Workbook, goal: Goal) {
+  claim before report.phrase_count(count, _) {
+    last Search.new(book: book, goal: goal) returned found and count.value() == found.listing().size
+  }
+
+  print(report.phrase_count(Search(book, goal).count(), goal))
+}
+
 fn list(book: Workbook, goal: Goal, wanted: Paging) {
+  claim before report.phrase_count(count, _) {
+    last Search.new(book: book, goal: goal) returned found and count.value() == found.listing().size
+  }
+
+  claim before report.entry(number, offered) {
+    last Search.new(book: book, goal: goal) returned found
+      and found.listing().get(number.value() - 1) == offered.phrase.words
+  }
+
   found = Search(book, goal)
   count = found.count()
   if count.is_zero() {
@@ -108,9 +132,42 @@ fn list(book: Workbook, goal: Goal, wanted: Paging) {
   print_page(count, wanted, rank => report.entry(rank.add_int(1), checked(book, goal, found, rank)))
 }
 
+fn checked_revision(
+  book: Workbook,
+  goal: Goal,
+  draft: Draft,
+  found: Revisions,
+  rank: Integer,
+) -> Revision {
+  proved require every words: List<Text> {
+    if found.search.listing().count_of(words) > 0 {
+      revise.is_revision(book, goal, draft, words) and draft.changes_in(words).size == found.changes
+    }
+  }
+
+  claim offer.as_revision never returned none
+  claim found.search.listing().get(rank.value()) == result.offer.phrase.words
+  claim result.changed.size == found.changes
+  claim if found.changes == 0 { result.offer.phrase.words == draft.words }
+
+  offer.as_revision(checked(book, goal, found.search, rank), draft, found.changes)
+    else panic("the search makes just that many changes, and none to a locked word")
+}
+
 fn offer_revisions(book: Workbook, goal: Goal, draft: Draft, wanted: Paging) {
   proved require draft.is_spelled_by(book.values)
   claim before report.no_change_needed(_) { phrase.reaches(book, goal, draft.words) }
+  claim before report.revision_count(count, changes, _) {
+    last revise.fewest_changes(book: book, goal: goal, draft: draft) returned some(found)
+      and changes == found.changes
+      and count.value() == found.search.listing().size
+  }
+
+  claim before report.revision_entry(number, _, revision) {
+    last revise.fewest_changes(book: book, goal: goal, draft: draft) returned some(found)
+      and found.search.listing().get(number.value() - 1) == revision.offer.phrase.words
+  }
+
   claim before report.revision_entry(_, _, revision) {
     last report.revision_count(_, changes, _) returned _ and revision.changed.size == changes
   }
@@ -126,18 +183,15 @@ fn offer_revisions(book: Workbook, goal: Goal, draft: Draft, wanted: Paging) {
     else fail nothing_to_offer("no changes to the unlocked words reach {report.describe(goal)}")
 
   if found.changes == 0 {
-    _ = offer.check(book, goal, draft.words)
-      else panic("a draft that needs no change reaches the goal")
+    // This is the draft itself.
+    _ = checked_revision(book, goal, draft, found, Integer.from_int(0))
     return print(report.no_change_needed(goal))
   }
 
   count = found.search.count()
   print(report.revision_count(count, found.changes, goal))
   print_page(count, wanted, rank => {
-    revision = offer.as_revision(checked(book, goal, found.search, rank), draft, found.changes)
-      else panic("the search makes just that many changes, and none to a locked word")
-
-    report.revision_entry(rank.add_int(1), draft, revision)
+    report.revision_entry(rank.add_int(1), draft, checked_revision(book, goal, draft, found, rank))
   })
 }
 
@@ -145,7 +199,7 @@ fn run(options: Options) {
   counting = if options.dotted { Counting.dotted_only } else { :every_letter }
   goal = Goal { year: options.year, syllables: options.syllables, counting }
   match options.command {
-    :count(file) => print(report.phrase_count(Search(load(file), goal).count(), goal))
+    :count(file) => count_phrases(load(file), goal)
     :list(file, wanted) => list(load(file), goal, wanted)
     :revise(file, words, locks, wanted) => {
       book = load(file)

@@ -8,6 +8,10 @@ pub type PageNumber = Integer where it.sign() > 0, "has to be 1 or more"
 pub data Page { number: PageNumber, first: Integer, size: Int }
 
 pub fn page_count(count: Integer, per_page: Positive) -> Integer {
+  claim if count.value() >= 0 {
+    (result.value() - 1) * per_page < count.value() <= result.value() * per_page
+  }
+
   count.div_rounded(Integer.from_int(per_page), :up) else panic("per_page isn't 0")
 }
 
