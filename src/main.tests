@@ -1,5 +1,7 @@
 // These tests run the real main on a simulated machine.
+import random
 import server/scenarios { CommandResult, run_command, start_command }
+import ./model { World }
 
 const book = """
   [letters]
@@ -203,5 +205,77 @@ test "the README's examples" with scenarios {
     expect offered("list fountain -y 1446 -s 8 --dotted").size == 1
     expect offered("revise fountain احمد آقتدی شیرین صو --lock احمد -y 1141 -s 8")
       == ["1. احمد آقتدی شیرین آب"]
+  })
+}
+
+fn counted(count: Int, noun: Str) -> Text { "{count} {noun}{if count == 1 { "" } else { "s" }}" }
+
+// Runs a command for every page, and expects `heading` and the next of the entries on each.
+fn expect_pages(command: Str, heading: Str, entries: [Text], edit rng: random.Rng) {
+  per_page = entries.size / 3 + 1 + rng.below(2)
+  pages = entries.size.ceil_div(per_page)
+  for page in 0..pages {
+    var expected = "{heading}\nPage {page + 1} of {pages}.\n"
+    for at in page * per_page..min((page + 1) * per_page, entries.size) {
+      expected.add("\n{at + 1}. {entries[at]}")
+    }
+
+    outcome = run_command("{command} -n {per_page} -p {page + 1}")
+    lines = outcome.stdout.split('\n').map(line => line.words().list().join(" "))
+    from_heading = lines[(lines.find_where(line => line.starts_with("Found")) else 0)..]
+    expect outcome.exit_code == 0 and from_heading.join("\n") == expected
+  }
+
+  expect run_command("{command} -n {per_page} -p {pages + 1}").exit_code == 1
+}
+
+test "each command prints the model's phrases and arithmetic" (
+  extent: model.Extent,
+  values: model.Values,
+  seed: u64,
+) with scenarios {
+  var rng = random.new(seed)
+  world = World(extent, values, edit rng)
+  (year, syllables) = world.target(edit rng)
+  options = "-y {year} -s {syllables} {if world.is_dotted { "--dotted" } else { "" }}"
+  letters_counted = if world.is_dotted { "dotted letters only" } else { "all letters" }
+  wanted = "for {year} in {counted(syllables, "syllable")}, counting {letters_counted}."
+  scenarios.run(main, autostart: false, files: [("book", world.text().bytes)], () => {
+    phrases = world.wordings(year, syllables)
+    heading = "Found {counted(phrases.size, "phrase")} {wanted}"
+    expect run_command("count book {options}") == printed(heading)
+    entries = phrases.map(words => "{words.join(" ")}\n{world.arithmetic(words)}")
+    expect_pages("list book {options}", heading, entries, edit rng)
+
+    words = world.draft(year, syllables, edit rng)
+    approved = words.filter(word => world.entries.any(entry => entry.spelling == word))
+    locked = rng.sample(approved, min(rng.below(3), approved.size))
+    command =
+      "revise book {words.join(" ")} {locked.map(word => "--lock {word}").join(" ")} {options}"
+    outcome = run_command(command)
+    match world.revisions(year, syllables, words, locked) {
+      none => expect outcome.exit_code == 1 and not outcome.stdout.contains("Found")
+      some((0, _)) =>
+        expect outcome.exit_code == 0 and outcome.stdout.ends_with("No change is needed {wanted}\n")
+      some((changes, revisions)) => {
+        found =
+          "Found {counted(revisions.size, "revision")} with {counted(changes, "change")} {wanted}"
+        expect_pages(
+          command,
+          found,
+          revisions.map(revision => {
+            var text = "{revision.join(" ")}\n"
+            for at, word in words {
+              if revision[at] != word {
+                text.add("Word {at + 1}: replace {word} with {revision[at]}\n")
+              }
+            }
+
+            text + world.arithmetic(revision)
+          }),
+          edit rng,
+        )
+      }
+    }
   })
 }

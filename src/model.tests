@@ -112,6 +112,17 @@ fn World.total(self, word: Str) -> Int {
   }
 }
 
+// Returns the lines that add up a phrase, without the spaces that line them up.
+pub fn World.arithmetic(self, words: [Text]) -> Text {
+  lines = words.map(word => {
+    terms = word.char_list().map(c => "{c} {@total("{c}")}")
+    "{word} {terms.join(" + ")} = {@total(word)}\n"
+  })
+
+  totals = words.map(word => "{@total(word)}")
+  "{lines.join("")}total {totals.join(" + ")} = {words.sum(word => @total(word))}\n"
+}
+
 fn World.first_line(self, word: Str) -> Int {
   @entries.find_where(entry => entry.spelling == word) else panic("the word is from an entry")
 }
