@@ -14,7 +14,9 @@ const base = 1 << digit_bits
 
 // By block, then by digit from the lowest, and then by the total's place in its block.
 pub type Tally { blocks: Map<Int, List<List<u32>>> }
-  claim every block, _ in @blocks { block >= 0 }
+  claim every block, rows in @blocks {
+    block >= 0 and every row in rows { row.size == block_size }
+  }
 
 type Sums = Map<Int, List<List<u64>>>
 
@@ -192,6 +194,7 @@ pub fn Adder.add(edit self, tally: Tally, raise: Int) {
 
 // Carries a block's sums into digits, with no rows of zeros at the top.
 fn carry(sums: [List<u64>]) -> List<List<u32>> {
+  claim every row in result { row.size == block_size }
   claim every place in 0..block_size { number(result, 0, place) == uncarried(sums, 0, place) }
 
   var rows = List<List<u32>>(), carries = List.filled(block_size, u64(0))
