@@ -125,6 +125,7 @@ pub fn read_workbook(text: Str) -> Workbook {
 
   // Words need the table and patterns need the words, in whatever order the file has them.
   for line in lines.sorted_by(line => Int(line.section)) {
+    // A line with a missing letter still adds its word, but it also adds a problem.
     invariant book.has_readings() and book.can_fill_patterns()
     invariant if problems.is_empty() { book.has_every_letter() }
 

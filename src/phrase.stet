@@ -70,8 +70,6 @@ pub proof fn fills_from_the_front(book: Workbook, slots: [Slot], words: [Text], 
   if slots.size > 1 and words.size > 1 and book.words.get(words[words.size - 1]) is some(endings) {
     spec early_slots = slots[..slots.size - 1]
     spec early_words = words[..words.size - 1]
-    prove early_slots[1..] == slots[1..][..slots.size - 2]
-      and early_words[1..] == words[1..][..words.size - 2]
     prove every ending in endings {
       fills(book, early_slots, early_words, syllables - ending.syllables)
         == (book.words.get(words[0]) is some(readings) and any reading in readings {
@@ -143,12 +141,7 @@ pub fn lengths(book: Workbook, words: [Text]) -> List<Int> {
   claim every length: Int { result.has(length) == fits(book, words, length) }
 
   var found = List<Int>()
-  for at, pattern in book.patterns {
-    invariant every length: Int {
-      found.has(length)
-        == any earlier in book.patterns[..at] { fills(book, earlier, words, length) }
-    }
-
+  for pattern in book.patterns {
     spec before = found
     fitting = lengths_in(book, pattern, words)
     for added, length in fitting {

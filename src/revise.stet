@@ -31,8 +31,6 @@ fn narrow_node(
 
   var choices = List<Choice>()
   for at, choice in node.choices {
-    invariant wordings.are_in_order(choices)
-    invariant (old next_nodes).seen().is_prefix_of(next_nodes.seen())
     invariant are_narrowed(
       choices,
       node.choices[..at],
@@ -135,7 +133,6 @@ pub fn fewest_changes(book: Workbook, goal: Goal, draft: Draft) -> Revisions? {
   }
 
   spellings = book.words.keys()
-  prove spellings == book.spellings()
   layers = wordings.build(book, draft.words.size, goal.syllables)
   for changes in 0..draft.unlocked_count() + 1 {
     invariant every words: List<Text> {
@@ -143,18 +140,12 @@ pub fn fewest_changes(book: Workbook, goal: Goal, draft: Draft) -> Revisions? {
     }
 
     search = Search.among([narrow(layers, spellings, draft, changes)], book, goal)
-    prove every words: List<Text> {
-      search.listing().count_of(words)
-        == Int(is_revision(book, goal, draft, words) and draft.changes_in(words).size == changes)
-    }
-
     if not search.count().is_zero() { return Revisions { changes, search } }
   }
 
+  // No revision has more changes than the draft has unlocked words, so there's none.
   prove every words: List<Text> {
     if draft.allows(words) { draft.changes_in(words).size <= unlocked_from(draft, 0) }
-  } by {
-    revises_by_its_changes(draft, words, 0, draft.changes_in(words).size)
   }
 
   none

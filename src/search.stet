@@ -43,7 +43,6 @@ fn endings_of(node: Node, following: [Tally], word_totals: [Int], year: Int) -> 
 
   var adder = Adder(year)
   for at, choice in node.choices {
-    invariant adder.limit == year
     invariant every total: Int {
       if total <= year {
         adder.value(total) == ways_by(node.choices[..at], following, word_totals, total)
@@ -70,7 +69,6 @@ fn Group.new(
   var endings = List.filled(layers.size + 1, List<Tally>())
   endings[layers.size] = [Tally.unit()]
   for position, layer in reverse layers {
-    invariant endings.size == layers.size + 1
     invariant every done in position..layers.size + 1 {
       are_endings(endings[done], layers, lexicon, done, year)
     }
@@ -143,12 +141,7 @@ pub fn Search.count(self) -> Integer {
   claim result.value() == @listing().size
 
   var count = Integer.from_int(0)
-  for at, group in @groups {
-    invariant count.value() == listing_of(@groups[..at], @lexicon(), @year).size
-
-    count = count.add(group.count)
-  }
-
+  for group in @groups { count = count.add(group.count) }
   count
 }
 
@@ -173,7 +166,6 @@ fn locate<T>(
       and rank.value() + runs.each[..at].flat_map(run => run).size == (old rank).value()
 
     count = count_of(option)
-    proof run_within(runs.each, at, rank.value())
     if rank.compare(count) < 0 { return at }
     rank = rank.sub(count)
   }

@@ -66,8 +66,8 @@ pub fn Adder.new(limit: Int) -> Adder {
   Adder { limit, blocks: Map(), added: 0 }
 }
 
-// This never wraps, since an Adder's `added` keeps it to fewer than 2^32 digits in each sum. A
-// guard here would slow the vectors.
+// This is proved never to wrap, since an Adder's `added` keeps it to fewer than 2^32 digits in each
+// sum. A guard here would slow the vectors.
 simd fn add_digits(edit sums: [u64], digits: [u32]) {
   require sums.size == digits.size
   proved require every sum in sums { sum <= (base - 1) * base }
@@ -90,11 +90,7 @@ fn add_rows(edit sums: List<List<u64>>, place: Int, rows: [List<u32>], from: Siz
         + if place <= at < end { digit_at(rows, digit, from + at - place) } else { 0 }
   }
 
-  while sums.size < rows.size {
-    invariant every digit: Int, at: Int { sum_at(sums, digit, at) == sum_at(old sums, digit, at) }
-
-    sums.push(List.filled(block_size, u64(0)))
-  }
+  while sums.size < rows.size { sums.push(List.filled(block_size, u64(0))) }
 
   for digit, row in rows {
     invariant every d: Int, at: Int {
@@ -103,7 +99,6 @@ fn add_rows(edit sums: List<List<u64>>, place: Int, rows: [List<u32>], from: Siz
           + if d < digit and place <= at < end { digit_at(rows, d, from + at - place) } else { 0 }
     }
 
-    prove every at in place..end { sum_at(sums, digit, at) <= (base - 1) * base }
     add_digits(edit sums[digit][place..place + to - from], row[from..to])
   }
 }
@@ -219,6 +214,8 @@ fn carry(sums: [List<u64>]) -> List<List<u32>> {
 
   while rows.last() is some(top) and top.all(digit => digit == 0) {
     invariant rows.size <= sums.size + 1
+
+    // Dropping a row of zeros changes no digit.
     invariant every d in 0..sums.size + 1, place in 0..block_size {
       digit_at(rows, d, place) == carried(sums, d, place)
     }

@@ -97,8 +97,6 @@ fn candidates_for(slot: Slot, words: workbook.Words) -> List<Candidate> {
   var candidates = List<Candidate>(), word = 0
   for spelling, readings in words {
     invariant word == words.size - _rest.size()
-    invariant every candidate in candidates { candidate.is_for(slot, words) }
-    invariant every earlier in 0..word { has_readings_of(candidates, slot, words, earlier) }
 
     for at, reading in readings {
       invariant every candidate in candidates { candidate.is_for(slot, words) }
@@ -203,7 +201,6 @@ fn advance(attempts: Attempts, tails: [Tail]) -> List<(Size, List<Attempt>)> {
     tail = tails[attempt.tail]
     rest = tails[tail.rest]
     for tried, candidate in tail.candidates {
-      invariant every _, alive in by_word { not alive.is_empty() }
       invariant every word: Size, next: Attempt {
         (by_word.get(word) is some(alive) and alive.has(next))
           == (leads_to(attempts[..done], tails, word, next)
@@ -234,7 +231,6 @@ fn node_for(attempts: Attempts, tails: [Tail], edit next_nodes: Numbering<Attemp
   spec all_steps = steps
   for at, (word, alive) in take steps {
     invariant choices.size == at and every i in 0..at { choices[i].word == all_steps[i].0 }
-    invariant (old next_nodes).seen().is_prefix_of(next_nodes.seen())
     invariant every i in 0..at {
       choices[i].next < next_nodes.seen().size and not next_nodes.seen()[choices[i].next].is_empty()
     }
@@ -264,13 +260,14 @@ pub fn build(book: Workbook, word_count: Size, syllables: Int) -> List<Layer> {
     first.has(attempt) and whole.has(attempt.tail) and attempt.syllables_left == syllables
   }
 
-  prove have_slots(first, tails, word_count)
   var layers = List<Layer>(), frontier: List<Attempts> = [start]
   spec var frontiers: [[Attempts]] = [frontier]
   for position in 0..word_count {
     invariant layers.size == position
       and frontiers[0] == [first]
       and frontiers[frontiers.size - 1] == frontier
+
+    // Each node so far has just the moves of the attempts that it stands for.
     invariant are_layers_for(layers, frontiers, tails)
 
     var layer: Layer = [], next_nodes = Numbering<Attempts>()

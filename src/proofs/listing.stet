@@ -15,11 +15,7 @@ proof fn copies_after(word: Text, endings: [[Text]], words: [Text]) {
   claim after(word, endings).count_of(words)
     == if words.first() == word { endings.count_of(words[1..]) } else { 0 }
 
-  if endings.last() is some(ending) {
-    copies_after(word, endings[..endings.size - 1], words)
-    prove after(word, endings) == after(word, endings[..endings.size - 1]) + [[word] + ending]
-    prove ([word] + ending == words) == (words.first() == word and ending == words[1..])
-  }
+  if endings.last() is some(ending) { copies_after(word, endings[..endings.size - 1], words) }
 }
 
 proof fn once_from_a_node(
@@ -84,11 +80,6 @@ proof fn once_by_the_choices(
   if choices.last() is some(last) {
     spec earlier = choices[..choices.size - 1]
     once_by_the_choices(layers, lexicon, book, counting, position, earlier, left, words)
-    count_of_concat(
-      earlier.flat_map(choice => phrases_by(layers, lexicon, position, choice, left)),
-      phrases_by(layers, lexicon, position, last, left),
-      words,
-    )
     if last.word < lexicon.spellings.size {
       spec rest = left - lexicon.totals[last.word]
       copies_after(
@@ -98,9 +89,6 @@ proof fn once_by_the_choices(
       )
       if not words.is_empty() {
         once_from_a_node(layers, lexicon, book, counting, position + 1, last.next, rest, words[1..])
-        prove phrase.total_of(words, book.values, counting)
-          == letters.total_of(words[0], book.values, counting)
-            + phrase.total_of(words[1..], book.values, counting)
       }
     }
   }
@@ -126,10 +114,5 @@ proof fn once_in_the_groups(
     spec earlier = groups[..groups.size - 1]
     once_in_the_groups(earlier, lexicon, book, counting, year, words)
     once_from_a_node(last.layers, lexicon, book, counting, 0, 0, year, words)
-    count_of_concat(
-      listing_of(earlier, lexicon, year),
-      phrases_from(last.layers, lexicon, 0, 0, year),
-      words,
-    )
   }
 }

@@ -117,14 +117,3 @@ proof fn ways_are_phrases(
 spec data Runs { each: [[[Text]]] }
 
 spec fn Runs.joined(self) -> [[Text]] { @each.flat_map(run => run) }
-
-proof fn run_within(runs: [[[Text]]], at: Int, rank: Int) {
-  require 0 <= at < runs.size and rank >= 0
-  claim if rank < runs[at].size {
-    runs.flat_map(run => run).get(runs[..at].flat_map(run => run).size + rank) == runs[at][rank]
-  }
-
-  prove runs == runs[..at + 1] + runs[at + 1..]
-
-  flat_map_join(runs[..at + 1], runs[at + 1..], run => run)
-}

@@ -77,10 +77,6 @@ proof fn fills_by_a_candidate(
 
   if tail != empty_tail {
     phrase.fills_from_the_front(book, tails[tail].slots, words, syllables)
-    prove are_candidates_for(tails[tail].candidates, tails[tail].slots[0], book.words)
-    if book.spellings().find(words[0]) is some(word) {
-      prove has_readings_of(tails[tail].candidates, tails[tail].slots[0], book.words, word)
-    }
   }
 }
 
