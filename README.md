@@ -63,20 +63,40 @@ size overlap: 5,000 words in 50 patterns, with 30% of the words in two kinds, ta
 
 ## How sure it is
 
-**Proved:**
+**Proved,** for any workbook and draft as they were read, and any year and length:
 - Adding up a word gives each of its letters the table's value, or 0 for an undotted letter when only
   dotted ones count, and the total is their sum. It fails exactly when a letter is missing.
-- Each page starts at the rank where the one before it stopped, and the last stops at the count.
+- No word of a workbook or a draft that was accepted has a letter that's missing from the table.
+- The count is exact, however large. It's the size of a list that has each wording once if it totals
+  the year and is approved words in one of your patterns with the required syllables, and has no
+  other. The phrase numbered N is the Nth of that list.
+- `revise` finds a revision whenever there's one, and none has fewer changes than those that it
+  offers. They keep each locked word in its place. Every tie is counted and numbered once, and has
+  the number of changes that's announced. Its listed changes are just the words that differ.
+- "No change is needed" is only said of a draft that totals the year and fits a pattern with the
+  required syllables.
+- Each page starts at the number after the last one on the page before, the last page stops at the
+  count, and the number of pages is right.
 
-**Checked on every phrase before it's offered,** by checks that are proved to pass no wrong one. A
-phrase that failed would stop the program.
-- It totals the year exactly, by your table.
-- It's made of approved words that fit one of your patterns with the required syllables.
-- A revision keeps every locked word in its place, and its listed changes are just the words that
-  differ from the draft.
+**Checked again as it runs.** Before a phrase is offered, or a draft is called correct, code that's
+apart from the search checks its year, pattern and syllables, and a revision's locked words and
+number of changes. The checks are proved to pass exactly the right phrases, and never to refuse one
+that the search found.
+
+**Where the proofs stop.** They begin after the text has been read, and end with the counts and
+phrases that are handed over for printing. They don't show that a run finishes: it could still run
+out of time or memory, or stop at one of the program's own guards, such as on an index.
 
 **Only tested:**
-- The count is exact, no phrase is left out, each wording comes once, and no revision has fewer
-  changes. These are compared with a model that fills in every pattern, on random small workbooks. One
-  count for 5,000 words is compared with a figure that was worked out separately.
-- Reading the workbook, the draft and the options, reporting missing letters, and the printed text.
+- Reading the workbook, the draft and the options, which includes accepting a valid workbook, and
+  the messages that name missing letters and other mistakes.
+- The printed text, that a page prints each of its phrases, and the order of the phrases. These are
+  compared with a model that fills in every pattern, on random workbooks of up to 30 word lines or
+  8 slots, with letter values from 0 to the largest allowed.
+- The exit codes, including 3 for a closed output or a full disk.
+- The built program at a real size. One count for 5,000 words is compared with a figure that was
+  worked out separately. test/readings.py, which needs Python 3.9, works out its own counts and
+  fewest changes for 3,000 spellings, many with two readings, both with and without `--dotted`.
+
+`stet prove --list-claims` lists the claims. The terms and lemmas behind the search's are in
+src/proofs/.
