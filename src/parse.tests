@@ -34,6 +34,11 @@ test "reads letters, words and patterns" {
   expect book.patterns == [[:any_of_kind("noun"), :fixed_word("ba")]]
 }
 
+test "a word that was pasted after a line separator isn't lost" {
+  book = read_workbook("{sample}\naa 1 noun\u{2028}bb 1 noun")
+  expect book.words.keys() == ["ab", "ba", "aa", "bb"]
+}
+
 test "reports the missing letters of every word, even one that no pattern uses" {
   expect problems("{sample}\nپaپc 1 noun\na\u{64e}\u{200d} 1") == [
     "13: the word پaپc has letters that are missing from the table: پ (U+067E), c (U+0063)",
