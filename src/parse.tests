@@ -1,3 +1,6 @@
+import random
+import ./model { World }
+
 const sample = """
   # The sections can come in any order.
   [patterns]
@@ -32,6 +35,34 @@ test "reads letters, words and patterns" {
     Reading { syllables: 2, kinds: ["noun"] },
   ]
   expect book.patterns == [[:any_of_kind("noun"), :fixed_word("ba")]]
+}
+
+// Every way that Unicode has to end a line (UAX #14, classes BK, CR, LF and NL).
+const line_ends: List<Text> = [
+  "\n",
+  "\r\n",
+  "\r",
+  "\u{b}",
+  "\u{c}",
+  "\u{85}",
+  "\u{2028}",
+  "\u{2029}",
+]
+
+test "however its lines end, a workbook has the same contents and mistakes" (
+  extent: model.Extent,
+  seed: u64,
+) {
+  var rng = random.new(seed)
+  plain = World(extent, :abjad, edit rng).text()
+  var mixed = ""
+  for line in plain.lines() {
+    mixed.add(line + (if rng.chance(0.3) { " # a comment" } else { "" }))
+    mixed.add(try rng.choice(line_ends))
+  }
+
+  expect read_workbook(mixed) == read_workbook(plain)
+  expect problems("{mixed}<nuon>") == problems("{plain}\n<nuon>")
 }
 
 test "a word that was pasted after a line separator isn't lost" {
