@@ -19,6 +19,7 @@
 
 ## Other rules
 - A missing letter stops the command, even if its word is in no pattern or only dotted letters count.
+- A line of the workbook ends at LF, CR LF, CR, a vertical tab, a form feed, U+0085, U+2028 or U+2029.
 - Two wordings are the same if they're spelled the same, after Unicode's NFC and with direction marks
   dropped. Capitals, vowel marks, a non-joiner and look-alikes such as ك and ک all make a difference.
 - A wording is counted once even if several readings of its words give the required length.

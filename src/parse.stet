@@ -35,7 +35,7 @@ fn invalid(take message: Text) -> InvalidLine { InvalidLine { message } }
 // Returns the lines that are under a heading, without their comments.
 fn split_lines(text: Str, edit problems: List<Problem>) -> List<Line> {
   var lines = List<Line>(), current: Section? = none
-  for index, line in text.lines() {
+  for index, line in script.lines(text) {
     number = index + 1
     fields = script.words(line.cut('#').0)
     first = fields.first() else continue

@@ -7,6 +7,17 @@ fn is_direction_mark(c: Char) -> Bool {
     | '\u{feff}'
 }
 
+// Splits text wherever an editor may show a new line. Text that's pasted from a word processor can
+// have any of these line ends.
+pub fn lines(text: Str) -> List<Str> {
+  text.lines().flat_map(line => {
+    unicode.split_where(
+      line,
+      c => c is '\r' | '\u{b}' | '\u{c}' | '\u{85}' | '\u{2028}' | '\u{2029}',
+    )
+  })
+}
+
 // Splits text at its spaces. Each word comes in one standard form, so that the ways of typing a
 // letter such as آ or ü all give the same word.
 pub fn words(text: Str) -> List<Text> {
