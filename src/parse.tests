@@ -96,6 +96,16 @@ test "each mistake is reported with its line" {
   expect problems("{sample}\n{mistake.lines}") == ["14: {mistake.message}"]
 }
 
+// Words are read in NFC, where U+FB31 is bet and dagesh, and U+1F71 is U+03AC.
+test "a letter that's given by its code isn't ignored" {
+  hebrew = "[letters]\nU+05D1 2\nU+05BC 0\nU+FB31 2 dotted\n[words]\n\u{fb31} 1 x\n[patterns]\n<x>"
+  expect problems(hebrew)
+    == ["4: U+FB31 is read as \u{5d1} (U+05D1) and ◌\u{5bc} (U+05BC), so list those in its place"]
+
+  greek = read_workbook("[letters]\nU+1F71 1\n[words]\n\u{1f71} 1 x\n[patterns]\n<x>")
+  expect greek.values.keys() == ['\u{3ac}']
+}
+
 expect problems("a 1") == ["1: expected the heading [letters], [words] or [patterns]"]
 expect problems("") == ["0: there's no pattern under [patterns]"]
 
