@@ -1,5 +1,7 @@
 import random
+import unicode
 import ./model { World }
+import ./phrase
 
 const sample = """
   # The sections can come in any order.
@@ -94,6 +96,30 @@ table Mistake  | lines: Str              | message: Str {
 test "each mistake is reported with its line" {
   mistake = each(Mistake.all)
   expect problems("{sample}\n{mistake.lines}") == ["14: {mistake.message}"]
+}
+
+type Fate = counted | refused | ignored
+
+// What becomes of a table's entry for the character, when it's then typed in a draft.
+fn fate_of_entry(c: Char) -> Fate {
+  text = "[letters]\n{script.code(c)} 7\n一 0\n[words]\n一 1\n[patterns]\n一"
+  book = read_workbook(text) catch _ { return :refused }
+  draft = read_draft(book, "一 {c}", "") catch _ { return :ignored }
+  worked = phrase.work_out(draft.words, book.values, :every_letter)
+  if worked.total == 7 { :counted } else { :ignored }
+}
+
+test "no entry of the table is accepted and then ignored, and no ordinary letter is refused" {
+  var wrong = List<Text>()
+  for code in 0..=0x10ffff {
+    c = Char.of(u32(code)) else continue
+    if c == '一' or unicode.category(c) is :unassigned | :private_use { continue }
+    fate = fate_of_entry(c)
+    is_ordinary = unicode.is_letter(c) and unicode.nfc("{c}") == "{c}"
+    if fate is :ignored or (is_ordinary and fate is :refused) { wrong.push(script.code(c)) }
+  }
+
+  expect wrong == []
 }
 
 // Words are read in NFC, where U+FB31 is bet and dagesh, and U+1F71 is U+03AC.
