@@ -22,6 +22,8 @@
 - A line of the workbook ends at LF, CR LF, CR, a vertical tab, a form feed, U+0085, U+2028 or U+2029.
 - Two wordings are the same if they're spelled the same, after Unicode's NFC and with direction marks
   dropped. Capitals, vowel marks, a non-joiner and look-alikes such as ك and ک all make a difference.
+- A letter that's given by its code is put in NFC too. It's a mistake if that makes it several
+  characters, as with U+FB31, or if it's a space and its value isn't 0.
 - A wording is counted once even if several readings of its words give the required length.
 - Phrases with fewer words come first. After that, they follow the order of the words in the workbook.
 - A revision may fit any pattern with as many words as the draft, and all that tie for the fewest

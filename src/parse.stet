@@ -65,13 +65,26 @@ fn add_letter(edit book: Contents, fields: [Text]) {
     fail invalid("expected a letter, its value, and \"dotted\" if it has dots")
   }
 
-  letter = script.letter(fields[0]) else fail invalid("\"{fields[0]}\" isn't a single letter")
-  if letter.is_unsafe_to_print() { fail invalid("{script.code(letter)} is a control character") }
+  listed = script.letter(fields[0]) else fail invalid("\"{fields[0]}\" isn't a single letter")
+  if listed.is_unsafe_to_print() { fail invalid("{script.code(listed)} is a control character") }
+  value = read_number(fields[1], "a letter's value")
+
+  // An entry is only ever looked up in the form that a word has it, which a code needn't be in.
+  letter = match script.words("{listed}").join("").char_list() {
+    [standard] => standard
+    [] if value == 0 => return
+    [] => fail invalid("{script.code(listed)} is never part of a word, so it can't add anything")
+    parts => {
+      names = parts.map(part => script.name(part)).join(" and ")
+      fail invalid("{script.code(listed)} is read as {names}, so list those in its place")
+    }
+  }
+
   if book.values.has(letter) {
     fail invalid("{script.label(letter)} is already in the table")
   }
 
-  book.values[letter] = Letter { value: read_number(fields[1], "a letter's value"), is_dotted }
+  book.values[letter] = Letter { value, is_dotted }
 }
 
 // Says which letters of `word` the table lacks.

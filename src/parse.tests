@@ -85,6 +85,7 @@ table Mistake  | lines: Str              | message: Str {
   misspelled   | "[letters]\nc 3 doted"  | "expected a letter, its value, and \"dotted\" if it has dots"
   two_letters  | "[letters]\nch 3"       | "\"ch\" isn't a single letter"
   control      | "[letters]\nU+001B 3"   | "U+001B is a control character"
+  space        | "[letters]\nU+00A0 3"   | "U+00A0 is never part of a word, so it can't add anything"
   repeated     | "[letters]\na 5"        | "a is already in the table"
   negative     | "[letters]\nc -3"       | "a letter's value has to be a whole number from 0 to 4294967295, not \"-3\""
   bare_word    | "[words]\naa"           | "expected a word, its syllables and its kinds"
@@ -131,6 +132,11 @@ test "a letter that's given by its code isn't ignored" {
   greek = read_workbook("[letters]\nU+1F71 1\n[words]\n\u{1f71} 1 x\n[patterns]\n<x>")
   expect greek.values.keys() == ['\u{3ac}']
 }
+
+expect problems("{sample}\n[letters]\nU+0020 0") == []
+
+expect problems("{sample}\n[letters]\nU+03AC 1\nU+1F71 2")
+  == ["15: \u{3ac} is already in the table"]
 
 expect problems("a 1") == ["1: expected the heading [letters], [words] or [patterns]"]
 expect problems("") == ["0: there's no pattern under [patterns]"]
