@@ -41,7 +41,8 @@ expect_text err 'no such file or folder'
 without_output() { "$PROGRAM" "$@" --year 803 --syllables 2 >&-; }
 to_full_disk() { "$PROGRAM" "$@" --year 803 --syllables 2 > /dev/full; }
 
-for command in 'count book' 'list book' 'list book --page 9' 'revise book بار' 'revise book خراب'; do
+for command in 'count book' 'list book' 'list book --page 9' 'revise book بار' 'revise book خراب' \
+    '--help' 'list -h' 'revise --help'; do
   expect_exit 3 without_output $command
   expect_text err 'chronogram: the output is incomplete'
   expect_exit 3 to_full_disk $command
