@@ -212,12 +212,19 @@ fn run(options: Options) {
   }
 }
 
+fn Stop.report(self) -> u8 {
+  for message in @messages { io.print_error("chronogram: {message}") }
+  @exit_code
+}
+
 fn main() -> u8 {
-  options = cli.read<Options>("chronogram") catch e { return cli.report(e) }
-  run(options) catch stop {
-    for message in stop.messages { io.print_error("chronogram: {message}") }
-    return stop.exit_code
+  // The help goes through `print`, so that losing it has the same exit code as any other output.
+  options = cli.read<Options>("chronogram", prints_help: false) catch e {
+    if e.reason is not :help { return cli.report(e) }
+    print(e.help.map(line => "{line}\n").join("")) catch stop { return stop.report() }
+    return 0
   }
 
+  run(options) catch stop { return stop.report() }
   0
 }
