@@ -74,6 +74,25 @@ pub fn World.new(extent: Extent, values: Values, edit rng: random.Rng) -> World 
   World { extent, values, entries, patterns, is_dotted: rng.chance(0.3) }
 }
 
+// Every spelling has several readings, and all the patterns have 12 slots. There are far too many
+// ways to fill them for `phrases`, or for a graph of all the wordings.
+pub fn World.tangled(values: Values, edit rng: random.Rng) -> World {
+  var entries = List<Entry>(), patterns = List<List<Text>>()
+  for spelling in spellings {
+    for kind in kinds {
+      if spelling == "a" or rng.chance(0.8) {
+        entries.push(Entry { spelling, syllables: 1 + rng.below(4), kinds: [kind] })
+      }
+    }
+  }
+
+  for _ in 0..20 {
+    patterns.push(List.filled_by(12, _ => "<{kinds[rng.below(kinds.size)]}>"))
+  }
+
+  World { extent: :wide, values, entries, patterns, is_dotted: rng.chance(0.3) }
+}
+
 pub fn World.text(self) -> Text {
   letter_lines = "a {@values.a}\nb {@values.b} dotted\nc {@values.c}\nd {@values.d} dotted"
   words = @entries.map(entry => "{entry.spelling} {entry.syllables} {entry.kinds.join(" ")}")
@@ -169,4 +188,54 @@ pub fn World.revisions(
 
   fewest = try allowed.map(revision => revision.0).min()
   (fewest, allowed.filter(revision => revision.0 == fewest).map(revision => revision.1))
+}
+
+// Returns one way to fill a pattern.
+pub fn World.any_phrase(self, edit rng: random.Rng) -> Phrase {
+  pattern = @patterns[rng.below(@patterns.size)]
+  chosen = pattern.map(slot => {
+    rng.choice(@entries.filter(entry => entry.fits(slot))) else panic("every slot has a word")
+  })
+
+  Phrase {
+    words: chosen.map(entry => entry.spelling),
+    total: chosen.sum(entry => @total(entry.spelling)),
+    syllables: chosen.sum(entry => entry.syllables),
+  }
+}
+
+fn World.fits(self, words: [Text], syllables: Int) -> Bool {
+  @patterns.any(pattern => {
+    if pattern.size != words.size { return false }
+    var lengths: List<Int> = [0]
+    for at, word in words {
+      readings = @entries.filter(entry => entry.spelling == word and entry.fits(pattern[at]))
+      lengths = Set.of(readings.flat_map(entry => lengths.map(n => n + entry.syllables))).keys()
+    }
+
+    lengths.has(syllables)
+  })
+}
+
+// Returns each revision with at most one change, by trying every word in every unlocked place.
+pub fn World.near_revisions(
+  self,
+  year: Int,
+  syllables: Int,
+  draft: [Text],
+  locked: [Text],
+) -> Set<List<Text>> {
+  var found = Set<List<Text>>()
+  for at, word in draft {
+    for spelling in spellings {
+      if locked.has(word) and spelling != word { continue }
+      var words = copy draft
+      words[at] = spelling
+      if words.sum(each_word => @total(each_word)) == year and @fits(words, syllables) {
+        found.add(words)
+      }
+    }
+  }
+
+  found
 }

@@ -28,6 +28,34 @@ test "finds the model's revisions, once each and in order" (seed: u64) {
   }
 }
 
+// The work has to depend on the wordings near the draft, and not on all that the workbook has.
+test "a nearly correct draft is revised, however tangled the patterns are" (
+  values: model.Values,
+  seed: u64,
+) {
+  var rng = random.new(seed)
+  world = World.tangled(values, edit rng)
+  var right = world.any_phrase(edit rng)
+  while right.total == 0 { right = world.any_phrase(edit rng) }  // A year is 1 or more.
+  goal = Goal {
+    year: right.total,
+    syllables: right.syllables,
+    counting: if world.is_dotted { :dotted_only } else { :every_letter },
+  }
+
+  var words = copy right.words
+  spoiled = rng.below(words.size)
+  words[spoiled] = world.entries[rng.below(world.entries.size)].spelling
+  locked = rng.sample(words, rng.below(3)).filter(word => word != words[spoiled])
+  near = world.near_revisions(goal.year, goal.syllables, words, locked)
+  (changes, found) = try revisions(world.text(), goal, Draft { words, locked })
+  if near.has(words) {
+    expect changes == 0 and found == [words]
+  } else {
+    expect changes == 1 and found.sorted() == near.keys().sorted()
+  }
+}
+
 const book = "[letters]\na 1\nb 2\nc 4\n[words]\na 1 x\nb 1 x\nc 1 x\n[patterns]\n<x> <x> <x>"
 
 fn revise(year: goal.Positive, locked: List<Text>) -> (Int, List<List<Text>>)? {
