@@ -5,6 +5,7 @@ import parallel
 import ./goal { Goal }
 import ./letters
 import ./phrase
+import ./place
 import ./tally { Adder, Tally }
 import ./wordings { Choice, Layer, Node }
 import ./workbook { Workbook }
@@ -133,7 +134,10 @@ pub fn Search.new(book: Workbook, goal: Goal) -> Search {
     result.listing().count_of(words) == Int(phrase.reaches(book, goal, words))
   }
 
-  graphs = book.word_counts().map(word_count => wordings.build(book, word_count, goal.syllables))
+  graphs = book.word_counts().map(word_count => {
+    wordings.build(book, place.all_open(word_count), goal.syllables, changes: 0)
+  })
+
   Search.among(graphs, book, goal)
 }
 

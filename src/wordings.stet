@@ -1,11 +1,12 @@
-// The graph of all wordings that have a given number of words, and fit a pattern at the required
-// length.
+// The graph of all wordings that fit a pattern at the required length, and fill a given row of
+// places with a given number of changes.
 //
 // Layer n has a node for each way that the patterns can stand after n words. A node follows all of
 // the patterns and readings that are still possible at once, and so has at most one choice for a
 // word. That gives each wording just one path, however many patterns or readings reach it.
 import ./numbering { Numbering }
 import ./phrase
+import ./place { Place }
 import ./workbook { Slot, Workbook }
 
 part proofs/tails, proofs/wordings
@@ -75,9 +76,13 @@ type Tail {
 
 const empty_tail = 0
 
-// A tail that can follow the words so far, and the syllables that they leave for it.
-data Attempt { tail: Size, syllables_left: Int }
+// A tail that can follow the words so far, and the syllables and changes that they leave for it.
+data Attempt { tail: Size, syllables_left: Int, changes_left: Int }
 Attempt is Ordered
+
+// One place, with the changes that each of the workbook's words makes there, or none if it can't go
+// there.
+type Spot { changes_by_word: List<Int?>, most_changes_after: Int }
 
 // Sorted and without repeats, so that equal sets are equal lists.
 type Attempts = List<Attempt>
@@ -179,14 +184,14 @@ fn collect_tails(book: Workbook, word_count: Size) -> (List<Tail>, List<Size>) {
 }
 
 // Returns each word that can come next, with the attempts that it keeps alive.
-fn advance(attempts: Attempts, tails: [Tail]) -> List<(Size, List<Attempt>)> {
+fn advance(attempts: Attempts, tails: [Tail], spot: Spot) -> List<(Size, List<Attempt>)> {
   claim every later in 0..result.size {
     every earlier in 0..later { result[earlier].0 < result[later].0 }
   }
 
   claim every step in result { not step.1.is_empty() }
   claim every word: Size, next: Attempt {
-    leads_to(attempts, tails, word, next)
+    leads_to(attempts, tails, spot, word, next)
       == any step in result { step.0 == word and step.1.has(next) }
   }
 
@@ -195,7 +200,7 @@ fn advance(attempts: Attempts, tails: [Tail]) -> List<(Size, List<Attempt>)> {
     invariant every _, alive in by_word { not alive.is_empty() }
     invariant every word: Size, next: Attempt {
       (by_word.get(word) is some(alive) and alive.has(next))
-        == leads_to(attempts[..done], tails, word, next)
+        == leads_to(attempts[..done], tails, spot, word, next)
     }
 
     tail = tails[attempt.tail]
@@ -203,15 +208,19 @@ fn advance(attempts: Attempts, tails: [Tail]) -> List<(Size, List<Attempt>)> {
     for tried, candidate in tail.candidates {
       invariant every word: Size, next: Attempt {
         (by_word.get(word) is some(alive) and alive.has(next))
-          == (leads_to(attempts[..done], tails, word, next)
+          == (leads_to(attempts[..done], tails, spot, word, next)
             or any earlier in tail.candidates[..tried] {
-              earlier.word == word and is_move(attempt, earlier, next, tails)
+              earlier.word == word and is_move(attempt, earlier, next, tails, spot)
             })
       }
 
+      changes = spot.changes_by_word[candidate.word] else continue
+      changes_left = attempt.changes_left - changes
       syllables_left = attempt.syllables_left - candidate.syllables
-      if rest.fewest_syllables <= syllables_left <= rest.most_syllables {
-        by_word.get_or_insert(candidate.word, []).push(Attempt { tail: tail.rest, syllables_left })
+      if 0 <= changes_left <= spot.most_changes_after
+          and rest.fewest_syllables <= syllables_left <= rest.most_syllables {
+        by_word.get_or_insert(candidate.word, [])
+          .push(Attempt { tail: tail.rest, syllables_left, changes_left })
       }
     }
   }
@@ -222,12 +231,17 @@ fn advance(attempts: Attempts, tails: [Tail]) -> List<(Size, List<Attempt>)> {
 }
 
 // Returns the node for these attempts, and numbers the nodes that its choices lead to.
-fn node_for(attempts: Attempts, tails: [Tail], edit next_nodes: Numbering<Attempts>) -> Node {
+fn node_for(
+  attempts: Attempts,
+  tails: [Tail],
+  spot: Spot,
+  edit next_nodes: Numbering<Attempts>,
+) -> Node {
   claim (old next_nodes).seen().is_prefix_of(next_nodes.seen())
-  claim is_node_for(result.choices, attempts, tails, next_nodes.seen())
+  claim is_node_for(result.choices, attempts, tails, spot, next_nodes.seen())
 
   var choices = List<Choice>()
-  steps = advance(attempts, tails)
+  steps = advance(attempts, tails, spot)
   spec all_steps = steps
   for at, (word, alive) in take steps {
     invariant choices.size == at and every i in 0..at { choices[i].word == all_steps[i].0 }
@@ -245,36 +259,50 @@ fn node_for(attempts: Attempts, tails: [Tail], edit next_nodes: Numbering<Attemp
   Node(choices)
 }
 
-pub fn build(book: Workbook, word_count: Size, syllables: Int) -> List<Layer> {
-  proved require word_count > 0
-  claim result.size == word_count
+fn spots_for(places: [Place], spellings: [Text]) -> List<Spot> {
+  claim are_spots_for(result, places, spellings)
+
+  List.filled_by(places.size, position => Spot {
+    changes_by_word: spellings.map(word => places[position].changes_by(word)),
+    most_changes_after: place.most_changes(places[position + 1..]),
+  })
+}
+
+pub fn build(book: Workbook, places: [Place], syllables: Int, changes: Int) -> List<Layer> {
+  proved require not places.is_empty()
+  claim result.size == places.size
   claim every words: List<Text> {
     spells(result, book.spellings(), 0, 0, words)
-      == (words.size == word_count and phrase.fits(book, words, syllables))
+      == (phrase.fits(book, words, syllables) and place.admit(places, words, changes))
   }
 
-  (tails, whole) = collect_tails(book, word_count)
-  start = as_set(whole.map(tail => Attempt { tail, syllables_left: syllables }))
+  (tails, whole) = collect_tails(book, places.size)
+  spots = spots_for(places, book.words.keys())
+  start =
+    as_set(whole.map(tail => Attempt { tail, syllables_left: syllables, changes_left: changes }))
   spec first = start
   prove every attempt in first {
-    first.has(attempt) and whole.has(attempt.tail) and attempt.syllables_left == syllables
+    first.has(attempt)
+      and whole.has(attempt.tail)
+      and attempt.syllables_left == syllables
+      and attempt.changes_left == changes
   }
 
   var layers = List<Layer>(), frontier: List<Attempts> = [start]
   spec var frontiers: [[Attempts]] = [frontier]
-  for position in 0..word_count {
+  for position, spot in spots {
     invariant layers.size == position
       and frontiers[0] == [first]
       and frontiers[frontiers.size - 1] == frontier
 
     // Each node so far has just the moves of the attempts that it stands for.
-    invariant are_layers_for(layers, frontiers, tails)
+    invariant are_layers_for(layers, frontiers, tails, spots)
 
     var layer: Layer = [], next_nodes = Numbering<Attempts>()
     for at, attempts in frontier {
-      invariant is_layer_for(layer, frontier[..at], tails, next_nodes.seen())
+      invariant is_layer_for(layer, frontier[..at], tails, spot, next_nodes.seen())
 
-      layer.push(node_for(attempts, tails, edit next_nodes))
+      layer.push(node_for(attempts, tails, spot, edit next_nodes))
     }
 
     layers.push(layer)
@@ -284,10 +312,10 @@ pub fn build(book: Workbook, word_count: Size, syllables: Int) -> List<Layer> {
 
   prove every words: List<Text> {
     spells(layers, book.spellings(), 0, 0, words)
-      == (words.size == word_count and phrase.fits(book, words, syllables))
+      == (phrase.fits(book, words, syllables) and place.admit(places, words, changes))
   } by {
-    paths_are_completions(book, tails, layers, frontiers, 0, 0, words)
-    start_is_the_patterns(book, tails, whole, word_count, syllables, first, words)
+    paths_are_completions(book, tails, places, spots, layers, frontiers, 0, 0, words)
+    start_is_the_patterns(book, tails, whole, places, syllables, changes, first, words)
   }
 
   layers

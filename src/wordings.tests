@@ -18,7 +18,7 @@ fn paths(patterns: Str, syllables: Int, word_count: Size = 2) -> List<Text> {
   book = parse.read_workbook("{vocabulary}\n{patterns}")
   spellings = book.words.keys()
   var reached: List<(Text, Size)> = [("", 0)]
-  for layer in build(book, word_count, syllables) {
+  for layer in build(book, place.all_open(word_count), syllables, changes: 0) {
     reached = reached.flat_map(((wording, node)) => {
       layer[node].choices.map(choice => (wording + spellings[choice.word], choice.next))
     })
