@@ -105,6 +105,7 @@ fn checked(book: Workbook, goal: Goal, found: Search, rank: Integer) -> Offer {
 }
 
 fn count_phrases(book: Workbook, goal: Goal) {
+  claim report.phrase_count called
   claim before report.phrase_count(count, _) {
     last Search.new(book: book, goal: goal) returned found and count.value() == found.listing().size
   }
@@ -113,6 +114,11 @@ fn count_phrases(book: Workbook, goal: Goal) {
 }
 
 fn list(book: Workbook, goal: Goal, wanted: Paging) {
+  // It never says that there's no phrase when there is one.
+  claim every words: List<Text> {
+    if phrase.reaches(book, goal, words) { report.phrase_count called }
+  }
+
   claim before report.phrase_count(count, _) {
     last Search.new(book: book, goal: goal) returned found and count.value() == found.listing().size
   }
@@ -156,6 +162,14 @@ fn checked_revision(
 
 fn offer_revisions(book: Workbook, goal: Goal, draft: Draft, wanted: Paging) {
   proved require draft.is_spelled_by(book.values)
+
+  // If there's a revision, it's announced, unless the output was lost first.
+  claim every words: List<Text> {
+    if revise.is_revision(book, goal, draft, words) {
+      report.revision_count called or report.no_change_needed called or print failed _
+    }
+  }
+
   claim before report.no_change_needed(_) { phrase.reaches(book, goal, draft.words) }
   claim before report.revision_count(count, changes, _) {
     last revise.fewest_changes(book: book, goal: goal, draft: draft) returned some(found)
