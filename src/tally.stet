@@ -200,6 +200,7 @@ fn carry(sums: [List<u64>]) -> List<List<u32>> {
       carries[place] < if digit > sums.size { 1 } else { base }
     }
 
+    // The digits so far are final.
     invariant every d in 0..digit, place in 0..block_size {
       digit_at(rows, d, place) == carried(sums, d, place)
     }
@@ -213,8 +214,6 @@ fn carry(sums: [List<u64>]) -> List<List<u32>> {
   }
 
   while rows.last() is some(top) and top.all(digit => digit == 0) {
-    invariant rows.size <= sums.size + 1
-
     // Dropping a row of zeros changes no digit.
     invariant every d in 0..sums.size + 1, place in 0..block_size {
       digit_at(rows, d, place) == carried(sums, d, place)

@@ -101,8 +101,6 @@ fn candidates_for(slot: Slot, words: workbook.Words) -> List<Candidate> {
 
   var candidates = List<Candidate>(), word = 0
   for spelling, readings in words {
-    invariant word == words.size - _rest.size()
-
     for at, reading in readings {
       invariant every candidate in candidates { candidate.is_for(slot, words) }
       invariant every earlier in 0..word { has_readings_of(candidates, slot, words, earlier) }
@@ -198,6 +196,8 @@ fn advance(attempts: Attempts, tails: [Tail], spot: Spot) -> List<(Size, List<At
   var by_word = Map<Size, List<Attempt>>()
   for done, attempt in attempts {
     invariant every _, alive in by_word { not alive.is_empty() }
+
+    // It has just the moves of the attempts so far.
     invariant every word: Size, next: Attempt {
       (by_word.get(word) is some(alive) and alive.has(next))
         == leads_to(attempts[..done], tails, spot, word, next)
