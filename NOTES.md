@@ -6,6 +6,15 @@
 - **Can a word change add or drop a word?** Here it can't. A change puts one approved word in the place
   of one word of the draft, so a revision has as many words as the draft.
 - **May a phrase use a word twice?** Here it may, since the brief doesn't forbid it.
+- **Should a workbook that's too tangled to count be refused?** Here it isn't, since the brief gives no
+  limit. `count` and `list` go on until they finish or memory runs out, which 2,000 words in 20
+  patterns can do (see README.md). A limit would stop early with a message, but would also refuse some
+  workbooks that a large machine can count.
+- **Is a kind that no pattern uses a mistake?** Here it isn't, so that words can be kept for later
+  patterns. But then a word whose kind is mistyped, as `nuon`, `noun,` or `<noun>`, is left out of the
+  count with no warning, if some other word has the right kind. It could be refused, or warned of.
+- **Is a letter dotted wherever it stands?** Here it is, so ی counts with `--dotted` even at the end of
+  a word, where it's written without dots. The example's table also has ڭ as undotted, like ك.
 
 ## Rules that must always hold
 1. Every phrase that I'm offered totals my year exactly, and the arithmetic under it is my table's,
@@ -34,4 +43,6 @@
   workbook with no pattern are all mistakes.
 - A letter's value and a word's syllables are from 0 to 4,294,967,295, in any script's digits. The year
   and the required length are 1 or more, in ASCII digits.
-- `count` exits with 0 even if it finds no phrase. A page past the last exits with 1.
+- `count` exits with 0 even if it finds no phrase. A page past the last exits with 1, but a draft that
+  needs no change exits with 0 for any page.
+- An empty `--lock` locks nothing, and one with several words in quotes locks each of them.

@@ -27,7 +27,8 @@ With `--dotted`, only dotted letters count, and the others are shown as 0. `--lo
 `list` and `revise` show ten phrases a page, unless you give `--per-page`.
 
 The exit code is 1 if `list` or `revise` has nothing to offer, 2 for a mistake in the workbook, the
-draft or the options, and 3 if the output couldn't be written.
+draft or the options, and 3 if the output couldn't be written. It's 141 if a pipe's reader goes away,
+as with `| head`.
 
 ## The workbook
 
@@ -56,10 +57,20 @@ It's one UTF-8 text file with three sections, in any script. A `#` starts a comm
 - **A pattern** is a row of slots. `<noun>` takes any word of that kind, and an approved word stands
   for itself.
 
-Phrases are counted without being listed, so any page is as quick as the first. On four cores, 2,000
-words in 20 patterns take 0.2 seconds. Time and memory grow steeply when many patterns of the same
-size overlap: 5,000 words in 50 patterns, with 30% of the words in two kinds, take 10 seconds and
-1.6 GB.
+Phrases are counted without being listed, so any page is as quick as the first. But time and memory
+grow steeply when patterns of the same size overlap, above all if words have two readings, and
+nothing limits them. On four cores, `count` and `list` take this much for 2,000 words of six kinds,
+a quarter of them in two kinds, in 20 patterns of seven slots:
+
+| Words with two readings | Time and memory |
+|-|-|
+| none | 0.4 seconds and 120 MB |
+| 2% | 6 seconds and 1.5 GB |
+| 10% | over 7 GB, where the trial ran out of memory |
+
+`revise` only looks at wordings that are near the draft, so it mends one word at once even in the last
+of these. A draft that needs most of its words changed, or that can't be mended, can cost more than
+`count`.
 
 ## How sure it is
 
@@ -70,13 +81,14 @@ size overlap: 5,000 words in 50 patterns, with 30% of the words in two kinds, ta
 - The count is exact, however large. It's the size of a list that has each wording once if it totals
   the year and is approved words in one of your patterns with the required syllables, and has no
   other. The phrase numbered N is the Nth of that list.
-- `revise` finds a revision whenever there's one, and none has fewer changes than those that it
-  offers. They keep each locked word in its place. Every tie is counted and numbered once, and has
-  the number of changes that's announced. Its listed changes are just the words that differ.
+- `list` and `revise` only say that there's no phrase or no revision if there really is none.
+- No revision has fewer changes than those that `revise` offers. They keep each locked word in its
+  place. Every tie is counted and numbered once, and has the number of changes that's announced.
+  Its listed changes are just the words that differ.
 - "No change is needed" is only said of a draft that totals the year and fits a pattern with the
   required syllables.
-- Each page starts at the number after the last one on the page before, the last page stops at the
-  count, and the number of pages is right.
+- The pages are worked out so that each starts at the number after the last one on the page before,
+  and the last stops at the count. That a page then prints just those numbers is only tested.
 
 **Checked again as it runs.** Before a phrase is offered, or a draft is called correct, code that's
 apart from the search checks its year, pattern and syllables, and a revision's locked words and
@@ -90,10 +102,11 @@ out of time or memory, or stop at one of the program's own guards, such as on an
 **Only tested:**
 - Reading the workbook, the draft and the options, which includes accepting a valid workbook, and
   the messages that name missing letters and other mistakes.
-- The printed text, that a page prints each of its phrases, and the order of the phrases. These are
+- The printed text, which phrases a page prints, and the order of the phrases. These are
   compared with a model that fills in every pattern, on random workbooks of up to 30 word lines or
   8 slots, with letter values from 0 to the largest allowed.
 - The exit codes, including 3 for a closed output or a full disk.
+- That a draft that's one word off is revised quickly, however much the patterns overlap.
 - The built program at a real size. One count for 5,000 words is compared with a figure that was
   worked out separately. test/readings.py, which needs Python 3.9, works out its own counts and
   fewest changes for 3,000 spellings, many with two readings, both with and without `--dotted`.
