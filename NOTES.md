@@ -1,11 +1,6 @@
 # Notes
 
 ## Open questions
-- **Is "the required length" a number of syllables?** It's taken to be one, since that's the only length
-  that the apprentice supplies. The metre's long and short syllables aren't looked at.
-- **Can a word change add or drop a word?** Here it can't. A change puts one approved word in the place
-  of one word of the draft, so a revision has as many words as the draft.
-- **May a phrase use a word twice?** Here it may, since the brief doesn't forbid it.
 - **Should a workbook that's too tangled to count be refused?** Here it isn't, since the brief gives no
   limit. `count` and `list` go on until they finish or memory runs out, which 2,000 words in 20
   patterns can do (see README.md). A limit would stop early with a message, but would also refuse some
@@ -13,8 +8,6 @@
 - **Is a kind that no pattern uses a mistake?** Here it isn't, so that words can be kept for later
   patterns. But then a word whose kind is mistyped, as `nuon`, `noun,` or `<noun>`, is left out of the
   count with no warning, if some other word has the right kind. It could be refused, or warned of.
-- **Is a letter dotted wherever it stands?** Here it is, so ی counts with `--dotted` even at the end of
-  a word, where it's written without dots. The example's table also has ڭ as undotted, like ك.
 
 ## Rules that must always hold
 1. Every phrase that I'm offered totals my year exactly, and the arithmetic under it is my table's,
@@ -27,6 +20,10 @@
 6. No revision of my draft has fewer changes than the ones that I'm offered.
 
 ## Other rules
+- The required length is a number of syllables. The metre's long and short ones aren't looked at.
+- A phrase may repeat a word.
+- A change puts one approved word in the place of one word, so a revision is as long as its draft.
+- The table alone says whether a letter is dotted, wherever it stands, so even a final ی may count.
 - A missing letter stops the command, even if its word is in no pattern or only dotted letters count.
 - A line of the workbook ends at LF, CR LF, CR, a vertical tab, a form feed, U+0085, U+2028 or U+2029.
 - Two wordings are the same if they're spelled the same, after Unicode's NFC and with direction marks
