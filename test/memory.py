@@ -1,0 +1,78 @@
+#!/usr/bin/env python3
+"""Runs searches that are too large, and watches how much memory the built program takes."""
+import os
+import random
+import signal
+import subprocess
+import time
+
+MB = 1_000_000  # The stricter of a megabyte's two meanings.
+ALPHABET = "abcdefghijklmnopqrstuvwxyz"
+ABJAD = {letter: (at % 9 + 1) * 10 ** (at // 9) for at, letter in enumerate(ALPHABET)}
+
+rng = random.Random(1)
+
+
+def write_book(values, words, patterns):
+    # A line at a time, since a child's peak memory includes that of this script.
+    with open("book", "w") as book:
+        print("[letters]", *(f"{letter} {value}" for letter, value in values.items()), sep="\n", file=book)
+        for heading, lines in (("[words]", words), ("[patterns]", patterns)):
+            print(heading, file=book)
+            book.writelines(f"{line}\n" for line in lines)
+
+
+def spelling(number):
+    return (spelling(number // 26) if number >= 26 else "") + ALPHABET[number % 26]
+
+
+def tangled(word_count):
+    """A tenth of the words have two readings, and 20 patterns of seven slots overlap."""
+    words = (
+        f"{spelling(number)} {rng.randint(1, 3)} k{rng.randrange(6)} k{rng.randrange(6)}"
+        for number in range(word_count)
+        for _ in range(1 + (number % 10 == 0))
+    )
+    write_book(ABJAD, words, (" ".join(f"<k{rng.randrange(6)}>" for _ in range(7)) for _ in range(20)))
+    return ["-y", 2027, "-s", 14]
+
+
+def huge_values(slots):
+    """Hardly any two phrases have the same total."""
+    values = {letter: rng.randrange(1 << 32) for letter in ALPHABET}
+    write_book(values, (f"{letter} 1 x" for letter in ALPHABET), ["<x> " * slots])
+    return ["-y", sum(list(values.values())[:slots]), "-s", slots]
+
+
+def run(arguments, most_bytes):
+    """Returns the exit code and both outputs, unless the program ever takes more than `most_bytes`."""
+    with open("out", "w+") as out, open("err", "w+") as err:
+        child = subprocess.Popen([os.environ["PROGRAM"], *map(str, arguments)], stdout=out, stderr=err)
+        while not (ended := os.wait4(child.pid, os.WNOHANG))[0]:
+            # Spare the machine, if the program doesn't stop itself.
+            with open(f"/proc/{child.pid}/statm") as pages:
+                if int(pages.read().split()[1]) * os.sysconf("SC_PAGE_SIZE") > most_bytes * 1.1:
+                    os.kill(child.pid, signal.SIGKILL)
+            time.sleep(0.01)
+
+        _, status, usage = ended
+        assert usage.ru_maxrss * 1024 < most_bytes, f"{arguments} took {usage.ru_maxrss * 1024 // MB} MB"
+        out.seek(0)
+        err.seek(0)
+        return os.waitstatus_to_exitcode(status), out.read(), err.read()
+
+
+def message(limit):
+    return (
+        f"chronogram: the search needs more than {limit} MB of memory; "
+        "use fewer patterns or fewer words with two readings, or raise --memory\n"
+    )
+
+
+def check_stops_with_just_the_message(goal, limit, options):
+    outcome = run(["count", "book", *goal, *options], limit * MB * 1.5)
+    assert outcome == (4, "", message(limit)), outcome
+
+
+check_stops_with_just_the_message(huge_values(20), 2048, [])
+check_stops_with_just_the_message(tangled(2000), 400, ["--memory", 400])
