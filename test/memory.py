@@ -44,6 +44,28 @@ def huge_values(slots):
     return ["-y", sum(list(values.values())[:slots]), "-s", slots]
 
 
+def wide_huge_values():
+    """The same, with many lengths of word, so that every core has a large tally at once."""
+    values = {letter: rng.randrange(1 << 32) for letter in ALPHABET}
+    write_book(values, (f"{spelling(number)} {rng.randint(1, 9)} x" for number in range(400)), ["<x> " * 7])
+    return ["-y", 1 << 36, "-s", 35]
+
+
+def many_words(word_count, patterns):
+    words = (f"{spelling(number)} {rng.randint(1, 3)} x y z" for number in range(word_count))
+    write_book(ABJAD, words, patterns)
+    return ["-y", 2027, "-s", 14]
+
+
+def many_patterns():
+    return many_words(20_000, (" ".join(f"<{rng.choice('xyz')}>" for _ in range(7)) for _ in range(3000)))
+
+
+def long_pattern():
+    write_book(ABJAD, ["a 1 x", "b 2 x", "ab 1 x"], ["<x> " * 300])
+    return ["-y", 550, "-s", 400]
+
+
 def run(arguments, most_bytes):
     """Returns the exit code and both outputs, unless the program ever takes more than `most_bytes`."""
     with open("out", "w+") as out, open("err", "w+") as err:
@@ -76,3 +98,46 @@ def check_stops_with_just_the_message(goal, limit, options):
 
 check_stops_with_just_the_message(huge_values(20), 2048, [])
 check_stops_with_just_the_message(tangled(2000), 400, ["--memory", 400])
+
+
+def commands(word_count):
+    # No word of the draft is approved, so they all have to change.
+    return [["count", "book"], ["list", "book"], ["revise", "book", *["zzzzzzz"] * word_count]]
+
+
+# Whatever makes it large, each command stops in time, and has no verdict to give.
+for write, word_count in [
+    (lambda: tangled(2000), 7),
+    (lambda: huge_values(20), 20),
+    (wide_huge_values, 7),
+    (lambda: many_words(600_000, ["<x> " * 7]), 7),
+    (many_patterns, 7),
+    (long_pattern, 300),
+]:
+    goal = write()
+    for command in commands(word_count):
+        for limit in (100, rng.randint(101, 200)):
+            code, out, err = run([*command, *goal, "--memory", limit], limit * MB * 1.5)
+            assert code == 4 and err.endswith(message(limit)), (command, limit, code, err)
+            assert "Found" not in out and "No change" not in out and "chronogram: no" not in err, (out, err)
+
+# A limit either stops a search or changes nothing, however near it is to what the search needs.
+for write, word_count in [(lambda: tangled(40), 7), (lambda: huge_values(4), 4)]:
+    goal = write()
+    for command in commands(word_count):
+        unlimited = run([*command, *goal, "--memory", 10**30], 1000 * MB)
+        assert unlimited[0] == 0, unlimited
+
+        # Close in on the lowest limit that's enough.
+        too_low, enough = 0, 1024
+        while enough - too_low > 1:
+            limit = (too_low + enough) // 2
+            code, out, err = outcome = run([*command, *goal, "--memory", limit], max(limit, 100) * MB * 1.5)
+            if code == 4:
+                assert err.endswith(message(limit)) and unlimited[1].startswith(out), (command, limit, outcome)
+                too_low = limit
+            else:
+                assert outcome == unlimited, (command, limit, outcome)
+                enough = limit
+
+        assert 0 < too_low and enough < 1024, (command, too_low, enough)
