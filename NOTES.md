@@ -1,10 +1,6 @@
 # Notes
 
 ## Open questions
-- **Should a workbook that's too tangled to count be refused?** Here it isn't, since the brief gives no
-  limit. `count` and `list` go on until they finish or memory runs out, which 2,000 words in 20
-  patterns can do (see README.md). A limit would stop early with a message, but would also refuse some
-  workbooks that a large machine can count.
 - **Is a kind that no pattern uses a mistake?** Here it isn't, so that words can be kept for later
   patterns. But then a word whose kind is mistyped, as `nuon`, `noun,` or `<noun>`, is left out of the
   count with no warning, if some other word has the right kind. It could be refused, or warned of.
@@ -18,6 +14,8 @@
 4. A letter that's missing from my table is reported, and is never quietly counted as nothing.
 5. The count is exact, and the pages show each wording once, however many patterns reach it.
 6. No revision of my draft has fewer changes than the ones that I'm offered.
+7. A search that's stopped says so, and any count, phrase or revision that I'm shown is the one that
+   I'd get with no limit.
 
 ## Other rules
 - The required length is a number of syllables. The metre's long and short ones aren't looked at.
@@ -40,6 +38,10 @@
   workbook with no pattern are all mistakes.
 - A letter's value and a word's syllables are from 0 to 4,294,967,295, in any script's digits. The year
   and the required length are 1 or more, in ASCII digits.
+- A megabyte is 1,048,576 bytes. `--memory` covers reading the workbook too, and counts memory that's
+  set aside but not yet used, so a search close to the limit may stop on one run and not on the next.
+- If the machine or its container has less memory than `--memory`, the search may stop sooner, with
+  the same message.
 - `count` exits with 0 even if it finds no phrase. A page past the last exits with 1, but a draft that
   needs no change exits with 0 for any page.
 - An empty `--lock` locks nothing, and one with several words in quotes locks each of them.

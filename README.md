@@ -27,8 +27,8 @@ With `--dotted`, only dotted letters count, and the others are shown as 0. `--lo
 `list` and `revise` show ten phrases a page, unless you give `--per-page`.
 
 The exit code is 1 if `list` or `revise` has nothing to offer, 2 for a mistake in the workbook, the
-draft or the options, and 3 if the output couldn't be written. It's 141 if a pipe's reader goes away,
-as with `| head`.
+draft or the options, 3 if the output couldn't be written, and 4 if the search needs more memory than
+`--memory` allows. It's 141 if a pipe's reader goes away, as with `| head`.
 
 ## The workbook
 
@@ -57,20 +57,32 @@ It's one UTF-8 text file with three sections, in any script. A `#` starts a comm
 - **A pattern** is a row of slots. `<noun>` takes any word of that kind, and an approved word stands
   for itself.
 
+## Time and memory
+
 Phrases are counted without being listed, so any page is as quick as the first. But time and memory
-grow steeply when patterns of the same size overlap, above all if words have two readings, and
-nothing limits them. On four cores, `count` and `list` take this much for 2,000 words of six kinds,
+grow steeply when patterns of the same size overlap, above all if words have two readings, and when
+letter values are huge. On four cores, `count` and `list` took this much for 2,000 words of six kinds,
 a quarter of them in two kinds, in 20 patterns of seven slots:
 
 | Words with two readings | Time and memory |
 |-|-|
-| none | 0.4 seconds and 120 MB |
-| 2% | 6 seconds and 1.5 GB |
-| 10% | over 7 GB, where the trial ran out of memory |
+| none | 0.5 seconds and 140 MB |
+| 1% | 3 seconds and 850 MB |
+| 2% | 20 seconds and 4.5 GB, which needs a higher `--memory` |
+| 10% | over 7 GB |
 
 `revise` only looks at wordings that are near the draft, so it mends one word at once even in the last
 of these. A draft that needs most of its words changed, or that can't be mended, can cost more than
 `count`.
+
+Every command takes `--memory MB`, a whole number of megabytes, which is 2048 by default. One that
+needs more stops with exit code 4, and says:
+
+    chronogram: the search needs more than 2048 MB of memory; use fewer patterns or fewer words with two readings, or raise --memory
+
+What it had printed by then is still right. The limit isn't exact, but if it's 100 or more, the whole
+process stays under one and a half times it. If memory jumps far past the limit in one step, as when
+the workbook is too large even to read, a technical report comes before that line.
 
 ## How sure it is
 
@@ -96,8 +108,8 @@ number of changes. The checks are proved to pass exactly the right phrases, and 
 that the search found.
 
 **Where the proofs stop.** They begin after the text has been read, and end with the counts and
-phrases that are handed over for printing. They don't show that a run finishes: it could still run
-out of time or memory, or stop at one of the program's own guards, such as on an index.
+phrases that are handed over for printing. They don't show that a run finishes: it could take too
+long, reach the memory limit, or stop at one of the program's own guards, such as on an index.
 
 **Only tested:**
 - Reading the workbook, the draft and the options, which includes accepting a valid workbook, and
@@ -106,6 +118,8 @@ out of time or memory, or stop at one of the program's own guards, such as on an
   compared with a model that fills in every pattern, on random workbooks of up to 30 word lines or
   8 slots, with letter values from 0 to the largest allowed.
 - The exit codes, including 3 for a closed output or a full disk.
+- The memory limit. test/memory.py, which needs Linux, measures each command on six sorts of workbook
+  that are too large, and checks that limits close to what a search needs never change its answer.
 - That a draft that's one word off is revised quickly, however much the patterns overlap.
 - The built program at a real size. One count for 5,000 words is compared with a figure that was
   worked out separately. test/readings.py, which needs Python 3.9, works out its own counts and

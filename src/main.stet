@@ -5,6 +5,7 @@ import io
 import ./draft { Draft }
 import ./goal { Goal, Positive }
 import ./letters { Counting }
+import ./memory
 import ./offer { Offer, Revision }
 import ./paging { PageNumber }
 import ./parse
@@ -16,9 +17,10 @@ import ./workbook { Workbook }
 
 // Finds phrases whose letter values add up to a year.
 data Options {
-  year: Positive,       // what the letters have to add up to
-  syllables: Positive,  // how long a phrase has to be
-  dotted: Bool,         // count only the dotted letters
+  year: Positive,                               // what the letters have to add up to
+  syllables: Positive,                          // how long a phrase has to be
+  dotted: Bool,                                 // count only the dotted letters
+  memory: memory.Limit = memory.default_limit,  // stop if the search needs more megabytes
   command: Command,
 }
 
@@ -41,6 +43,7 @@ Options is cli.Cli {
   year as "-y --year N",
   syllables as "-s --syllables N",
   dotted as "-d --dotted",
+  memory as "--memory MB",
   command as "COMMAND"
 }
 
@@ -50,6 +53,7 @@ Paging is cli.Cli { page as "-p --page N", per_page as "-n --per-page N" }
 const exit_nothing_to_offer = 1
 const exit_invalid_input = 2
 const exit_output_lost = 3
+const exit_out_of_memory = 4
 
 // Ends the command, with a line on standard error for each message.
 type Stop { exit_code: u8, messages: List<Text> }
@@ -80,6 +84,14 @@ fn print(text: Str) {
 
 fn nothing_to_offer(take message: Text) -> Stop {
   Stop { exit_code: exit_nothing_to_offer, messages: [message] }
+}
+
+fn out_of_memory(limit: memory.Limit) -> Stop {
+  advice = "use fewer patterns or fewer words with two readings, or raise --memory"
+  Stop {
+    exit_code: exit_out_of_memory,
+    messages: ["the search needs more than {limit} MB of memory; {advice}"],
+  }
 }
 
 // Prints the page's heading, and then what `entry` returns for each rank on the page.
@@ -239,6 +251,12 @@ fn main() -> u8 {
     return 0
   }
 
-  run(options) catch stop { return stop.report() }
-  0
+  memory.run_within(
+    options.memory,
+    () => {
+      run(options) catch stop { return stop.report() }
+      0
+    },
+    () => out_of_memory(options.memory).report(),
+  )
 }

@@ -67,6 +67,22 @@ test "a wrong file or option is refused" with scenarios {
   })
 }
 
+test "--memory takes a whole number of megabytes, and nothing else" with scenarios {
+  with_tool(() => {
+    command = "{each("count book", "list book", "revise book ba bb")} -y 6 -s 2"
+    usual = run_command(command)
+    expect usual.exit_code == 0
+    for limit in ["100", "0100", "9223372036854775807", "100000000000000000000"] {
+      expect run_command("{command} --memory {limit}") == usual
+    }
+
+    for limit in ["", "0", "00", "-1", "+100", "1.5", "1e3", "1_000", "0x100", "100M", "١٠٠"] {
+      refused = run_command("{command} --memory={limit}")
+      expect refused.exit_code == 2 and refused.stdout == "" and refused.stderr.contains("--memory")
+    }
+  })
+}
+
 test "list shows a page, with each phrase's arithmetic" with scenarios {
   with_tool(() => {
     expect run_command("list book -y 6 -s 2 --per-page 3 --page 2") == printed("""

@@ -1,7 +1,7 @@
 // Counts the phrases that reach a goal, and finds any one of them by its rank, without listing the
 // others.
 import big { Integer }
-import parallel
+import cores
 import ./goal { Goal }
 import ./letters
 import ./phrase
@@ -74,9 +74,10 @@ fn Group.new(
       are_endings(endings[done], layers, lexicon, done, year)
     }
 
+    // Under the memory limit, `parallel.map` would run on one core.
     spec following = endings[position + 1]
     endings[position] =
-      parallel.map(layer, node => endings_of(node, endings[position + 1], word_totals, year))
+      cores.map(layer, node => endings_of(node, endings[position + 1], word_totals, year))
     prove every node in 0..layer.size, total: Int {
       if total <= year {
         endings[position][node].value(total)
@@ -134,9 +135,17 @@ pub fn Search.new(book: Workbook, goal: Goal) -> Search {
     result.listing().count_of(words) == Int(phrase.reaches(book, goal, words))
   }
 
-  graphs = book.word_counts().map(word_count => {
-    wordings.build(book, place.all_open(word_count), goal.syllables, changes: 0)
-  })
+  word_counts = book.word_counts()
+  var graphs = List<List<Layer>>()
+  for at, word_count in word_counts {
+    invariant graphs.size == at and every done in 0..at { graphs[done].size == word_counts[done] }
+    invariant every done in 0..at, words: List<Text> {
+      wordings.spells(graphs[done], book.spellings(), 0, 0, words)
+        == (phrase.fits(book, words, goal.syllables) and words.size == word_counts[done])
+    }
+
+    graphs.push(wordings.build(book, place.all_open(word_count), goal.syllables, changes: 0))
+  }
 
   Search.among(graphs, book, goal)
 }

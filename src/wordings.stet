@@ -4,6 +4,7 @@
 // Layer n has a node for each way that the patterns can stand after n words. A node follows all of
 // the patterns and readings that are still possible at once, and so has at most one choice for a
 // word. That gives each wording just one path, however many patterns or readings reach it.
+import tasks
 import ./numbering { Numbering }
 import ./phrase
 import ./place { Place }
@@ -176,6 +177,7 @@ fn collect_tails(book: Workbook, word_count: Size) -> (List<Tail>, List<Size>) {
     }
 
     whole.push(rest)
+    _ = tasks.yield_now()  // for the memory limit's watcher
   }
 
   (tails, whole)
@@ -303,6 +305,7 @@ pub fn build(book: Workbook, places: [Place], syllables: Int, changes: Int) -> L
       invariant is_layer_for(layer, frontier[..at], tails, spot, next_nodes.seen())
 
       layer.push(node_for(attempts, tails, spot, edit next_nodes))
+      _ = tasks.yield_now()  // for the memory limit's watcher
     }
 
     layers.push(layer)

@@ -129,8 +129,8 @@ for write, word_count in [(lambda: tangled(40), 7), (lambda: huge_values(4), 4)]
         assert unlimited[0] == 0, unlimited
 
         # Close in on the lowest limit that's enough.
-        too_low, enough = 0, 1024
-        while enough - too_low > 1:
+        too_low, enough = 0, 256
+        while enough - too_low > 4:
             limit = (too_low + enough) // 2
             code, out, err = outcome = run([*command, *goal, "--memory", limit], max(limit, 100) * MB * 1.5)
             if code == 4:
@@ -140,4 +140,4 @@ for write, word_count in [(lambda: tangled(40), 7), (lambda: huge_values(4), 4)]
                 assert outcome == unlimited, (command, limit, outcome)
                 enough = limit
 
-        assert 0 < too_low and enough < 1024, (command, too_low, enough)
+        assert 0 < too_low and enough < 256, (command, too_low, enough)
