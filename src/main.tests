@@ -27,6 +27,7 @@ fn with_tool(scene: fn()) {
     ("gaps", "{book}\n[words]\nax 1 noun\nyaz 1"),
     ("empty", ""),
     ("fountain", fountain),
+    ("mistyped", fountain.replace("كوثر 2 gift", "كوثر 2 gfit")),
   ]
   scenarios.run(main, autostart: false, files: files.map(x => (x.0, x.1.bytes)), scene)
 }
@@ -221,6 +222,17 @@ test "the README's examples" with scenarios {
     expect offered("list fountain -y 1446 -s 8 --dotted").size == 1
     expect offered("revise fountain احمد آقتدی شیرین صو --lock احمد -y 1141 -s 8")
       == ["1. احمد آقتدی شیرین آب"]
+  })
+}
+
+test "a mistyped kind is warned of" with scenarios {
+  with_tool(() => {
+    expect run_command("count fountain -y 1442 -s 9")
+      == printed("Found 3 phrases for 1442 in 9 syllables, counting all letters.")
+    expect run_command("count mistyped -y 1442 -s 9") == CommandResult {
+      stdout: "Found 1 phrase for 1442 in 9 syllables, counting all letters.\n",
+      stderr: "chronogram: mistyped:61: warning: no pattern uses the kind gfit\n",
+    }
   })
 }
 
