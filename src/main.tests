@@ -236,6 +236,28 @@ test "a mistyped kind is warned of" with scenarios {
   })
 }
 
+test "each command gives the model's warnings, which cover every word line that's left out" (
+  extent: model.Extent,
+  seed: u64,
+) with scenarios {
+  var rng = random.new(seed)
+  world = World(extent, :tiny, edit rng)
+  (year, syllables) = world.target(edit rng)
+  scenarios.run(main, autostart: false, files: [("book", world.text().bytes)], () => {
+    for command in ["count book", "list book", "revise book a b"] {
+      stderr = run_command("{command} -y {year} -s {syllables}").stderr
+      for at, entry in world.entries {
+        expect world.patterns.any(pattern => pattern.any(slot => entry.fits(slot)))
+          or stderr.contains("book:{model.line_of(at)}: warning")
+          or entry.kinds.any(kind => stderr.contains("the kind {kind}\n"))
+      }
+
+      expect stderr.strip_prefix(world.warnings("book")) is some(rest)
+        and not rest.contains("warning")
+    }
+  })
+}
+
 fn counted(count: Int, noun: Str) -> Text { "{count} {noun}{if count == 1 { "" } else { "s" }}" }
 
 // Runs a command for every page, and expects `heading` and the next of the entries on each.
@@ -271,7 +293,8 @@ test "each command prints the model's phrases and arithmetic" (
   scenarios.run(main, autostart: false, files: [("book", world.text().bytes)], () => {
     phrases = world.wordings(year, syllables)
     heading = "Found {counted(phrases.size, "phrase")} {wanted}"
-    expect run_command("count book {options}") == printed(heading)
+    expect run_command("count book {options}")
+      == CommandResult { ..printed(heading), stderr: world.warnings("book") }
     entries = phrases.map(words => "{words.join(" ")}\n{world.arithmetic(words)}")
     expect_pages("list book {options}", heading, entries, edit rng)
 

@@ -43,7 +43,7 @@ pub fn mix() -> List<(Extent, Values)> {
     + List.filled(9, (Extent.small, Values.tiny))
 }
 
-fn Entry.fits(self, slot: Str) -> Bool {
+pub fn Entry.fits(self, slot: Str) -> Bool {
   slot == @spelling or @kinds.any(kind => slot == "<{kind}>")
 }
 
@@ -98,6 +98,33 @@ pub fn World.text(self) -> Text {
   words = @entries.map(entry => "{entry.spelling} {entry.syllables} {entry.kinds.join(" ")}")
   patterns = @patterns.map(pattern => pattern.join(" "))
   "[letters]\n{letter_lines}\n[words]\n{words.join("\n")}\n[patterns]\n{patterns.join("\n")}"
+}
+
+// The line of `text` that has the entry at this position.
+pub fn line_of(position: Int) -> Int { position + 7 }
+
+// Returns what a command writes on standard error before it searches.
+pub fn World.warnings(self, file: Str) -> Text {
+  slots = @patterns.flatten()
+  var text = ""
+  for at, entry in @entries {
+    start = "chronogram: {file}:{line_of(at)}: warning:"
+    for kind in entry.kinds {
+      is_first = not @entries[..at].any(earlier => earlier.kinds.has(kind))
+      if is_first and not slots.has("<{kind}>") {
+        text.add("{start} no pattern uses the kind {kind}\n")
+      }
+    }
+
+    if not entry.kinds.is_empty() or slots.has(entry.spelling) { continue }
+    if @entries.any(other => other.spelling == entry.spelling and not other.kinds.is_empty()) {
+      text.add("{start} this reading of {entry.spelling} has no kind\n")
+    } else {
+      text.add("{start} no pattern can use the word {entry.spelling}\n")
+    }
+  }
+
+  text
 }
 
 pub data Phrase { words: List<Text>, total: Int, syllables: Int }
