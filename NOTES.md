@@ -1,9 +1,7 @@
 # Notes
 
 ## Open questions
-- **Is a kind that no pattern uses a mistake?** Here it isn't, so that words can be kept for later
-  patterns. But then a word whose kind is mistyped, as `nuon`, `noun,` or `<noun>`, is left out of the
-  count with no warning, if some other word has the right kind. It could be refused, or warned of.
+None.
 
 ## Rules that must always hold
 1. Every phrase that I'm offered totals my year exactly, and the arithmetic under it is my table's,
@@ -16,6 +14,7 @@
 6. No revision of my draft has fewer changes than the ones that I'm offered.
 7. A search that's stopped says so, and any count, phrase or revision that I'm shown is the one that
    I'd get with no limit.
+8. A word line that no pattern can use never goes without a warning about it or its kind.
 
 ## Other rules
 - The required length is a number of syllables. The metre's long and short ones aren't looked at.
@@ -23,6 +22,8 @@
 - A change puts one approved word in the place of one word, so a revision is as long as its draft.
 - The table alone says whether a letter is dotted, wherever it stands, so even a final ی may count.
 - A missing letter stops the command, even if its word is in no pattern or only dotted letters count.
+- A kind that no pattern uses is warned of even if its word has another kind, or a pattern names it.
+- `revise` gives the workbook's warnings even if it then refuses the draft or a lock.
 - A line of the workbook ends at LF, CR LF, CR, a vertical tab, a form feed, U+0085, U+2028 or U+2029.
 - Two wordings are the same if they're spelled the same, after Unicode's NFC and with direction marks
   dropped. Capitals, vowel marks, a non-joiner and look-alikes such as ك and ک all make a difference.

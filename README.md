@@ -57,6 +57,17 @@ It's one UTF-8 text file with three sections, in any script. A `#` starts a comm
 - **A pattern** is a row of slots. `<noun>` takes any word of that kind, and an approved word stands
   for itself.
 
+You may keep words for later patterns. But a mistyped kind would drop a word in the same way, so each
+command warns of these before it searches:
+
+    chronogram: FILE:LINE: warning: no pattern uses the kind gfit
+    chronogram: FILE:LINE: warning: no pattern can use the word WORD
+    chronogram: FILE:LINE: warning: this reading of WORD has no kind
+
+A kind is warned of once, at its first line. The other two are for a line with no kind whose word no
+pattern names, and you get the last if another line gives that word a kind. Warnings go to standard
+error, and change neither the output nor the exit code. A workbook that's refused gets none.
+
 ## Time and memory
 
 Phrases are counted without being listed, so any page is as quick as the first. But time and memory
@@ -90,6 +101,8 @@ the workbook is too large even to read, a technical report comes before that lin
 - Adding up a word gives each of its letters the table's value, or 0 for an undotted letter when only
   dotted ones count, and the total is their sum. It fails exactly when a letter is missing.
 - No word of a workbook or a draft that was accepted has a letter that's missing from the table.
+- For each word line that no slot of a pattern takes, a warning is worked out about that line or one
+  of its kinds.
 - The count is exact, however large. It's the size of a list that has each wording once if it totals
   the year and is approved words in one of your patterns with the required syllables, and has no
   other. The phrase numbered N is the Nth of that list.
@@ -117,6 +130,7 @@ long, reach the memory limit, or stop at one of the program's own guards, such a
 - The printed text, which phrases a page prints, and the order of the phrases. These are
   compared with a model that fills in every pattern, on random workbooks of up to 30 word lines or
   8 slots, with letter values from 0 to the largest allowed.
+- That the warnings are printed, with their words, line numbers and order, and that none is needless.
 - The exit codes, including 3 for a closed output or a full disk.
 - The memory limit. test/memory.py, which needs Linux, measures each command on six sorts of workbook
   that are too large, and checks that limits close to what a search needs never change its answer.

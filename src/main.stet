@@ -13,6 +13,7 @@ import ./phrase
 import ./report
 import ./revise { Revisions }
 import ./search { Search }
+import ./warning
 import ./workbook { Workbook }
 
 // Finds phrases whose letter values add up to a year.
@@ -58,12 +59,15 @@ const exit_out_of_memory = 4
 // Ends the command, with a line on standard error for each message.
 type Stop { exit_code: u8, messages: List<Text> }
 
+fn complain(message: Str) { io.print_error("chronogram: {message}") }
+
+// Reads the workbook, and warns of the words that it leaves unused.
 fn load(file: cli.File) -> Workbook {
   text = io.read_text(file.path()) catch e {
     fail Stop { exit_code: exit_invalid_input, messages: [e.unquoted()] }
   }
 
-  parse.read_workbook(text) catch e {
+  book = parse.read_workbook(text) catch e {
     messages = e.problems.map(problem => {
       place = if problem.line_number is some(number) { ":{number}" } else { "" }
       "{file.text()}{place}: {problem.message}"
@@ -71,6 +75,12 @@ fn load(file: cli.File) -> Workbook {
 
     fail Stop { exit_code: exit_invalid_input, messages }
   }
+
+  for found in warning.find_all(book) {
+    complain("{file.text()}:{found.line_number}: warning: {found.message()}")
+  }
+
+  book
 }
 
 fn print(text: Str) {
@@ -239,7 +249,7 @@ fn run(options: Options) {
 }
 
 fn Stop.report(self) -> u8 {
-  for message in @messages { io.print_error("chronogram: {message}") }
+  for message in @messages { complain(message) }
   @exit_code
 }
 

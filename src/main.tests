@@ -19,6 +19,18 @@ const book = """
   ab <verb>
   """
 
+// To follow `book`, from line 15. The pattern `ab <verb>` can use the reading of ab.
+const spare_words = """
+  cc 9 zeal noun art zeal
+  ab 2
+  aa 1
+  cab 3
+  ba 2 art ab
+  aa 2
+  bc 1
+  bc 2 <noun>
+  """
+
 const fountain: Str = embed "../examples/fountain.txt"
 
 fn with_tool(scene: fn()) {
@@ -26,6 +38,7 @@ fn with_tool(scene: fn()) {
     ("book", book),
     ("gaps", "{book}\n[words]\nax 1 noun\nyaz 1"),
     ("empty", ""),
+    ("spare", "{book}\n[words]\n{spare_words}"),
     ("fountain", fountain),
     ("mistyped", fountain.replace("كوثر 2 gift", "كوثر 2 gfit")),
   ]
@@ -49,6 +62,7 @@ test "count" with scenarios {
   })
 }
 
+// The word yaz has no kind, but a workbook that's refused gets no warnings.
 test "missing letters are all reported, and nothing is counted" with scenarios {
   with_tool(() => {
     expect run_command("count gaps -y 6 -s 2 {each("", "--dotted")}") == stopped(2, """
@@ -232,6 +246,29 @@ test "a mistyped kind is warned of" with scenarios {
     expect run_command("count mistyped -y 1442 -s 9") == CommandResult {
       stdout: "Found 1 phrase for 1442 in 9 syllables, counting all letters.\n",
       stderr: "chronogram: mistyped:61: warning: no pattern uses the kind gfit\n",
+    }
+  })
+}
+
+test "warnings follow the lines and their kinds, and change nothing else" with scenarios {
+  with_tool(() => {
+    command =
+      each("count FILE", "list FILE", "list FILE -p 9", "revise FILE ab cx") + " -y 4 -s 2 -d"
+    plain = run_command(command.replace("FILE", "book"))
+    warned = run_command(command.replace("FILE", "spare"))
+    expect warned == CommandResult {
+      ..plain,
+      stderr: """
+        chronogram: spare:15: warning: no pattern uses the kind zeal
+        chronogram: spare:15: warning: no pattern uses the kind art
+        chronogram: spare:17: warning: no pattern can use the word aa
+        chronogram: spare:18: warning: this reading of cab has no kind
+        chronogram: spare:19: warning: no pattern uses the kind ab
+        chronogram: spare:20: warning: no pattern can use the word aa
+        chronogram: spare:21: warning: this reading of bc has no kind
+        chronogram: spare:22: warning: no pattern uses the kind <noun>
+        {plain.stderr}
+        """,
     }
   })
 }

@@ -93,13 +93,14 @@ fn missing_letters_message(word: Str, missing: letters.MissingLetters) -> Text {
   "the word {word} has letters that are missing from the table: {names.join(", ")}"
 }
 
-fn add_word(edit book: Contents, fields: [Text]) {
+fn add_word(edit book: Contents, line_number: Int, fields: [Text]) {
   claim if succeeds and (old book).has_every_letter() { book.has_every_letter() }
   claim if (old book).has_readings() { book.has_readings() }
   claim if (old book).can_fill_patterns() { book.can_fill_patterns() }
 
   [spelling, count, ..] = fields else fail invalid("expected a word, its syllables and its kinds")
-  reading = Reading { syllables: read_number(count, "a syllable count"), kinds: copy fields[2..] }
+  syllables = read_number(count, "a syllable count")
+  reading = Reading { line_number, syllables, kinds: copy fields[2..] }
 
   // This comes first, so that a missing letter isn't reported again as a pattern's unknown word.
   book.words.get_or_insert(spelling, []).push(reading)
@@ -144,7 +145,7 @@ pub fn read_workbook(text: Str) -> Workbook {
 
     match line.section {
       :letters => add_letter(edit book, line.fields)
-      :words => add_word(edit book, line.fields)
+      :words => add_word(edit book, line.number, line.fields)
       :patterns => add_pattern(edit book, line.fields)
     } catch e {
       problems.push(Problem { line_number: line.number, message: e.message })

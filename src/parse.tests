@@ -33,8 +33,8 @@ test "reads letters, words and patterns" {
   expect book.values.get('b') == Letter { value: 2, is_dotted: true }
   expect book.words.keys() == ["ab", "ba"]
   expect book.words.get("ab") == [
-    Reading { syllables: 1, kinds: ["noun", "verb"] },
-    Reading { syllables: 2, kinds: ["noun"] },
+    Reading { line_number: 10, syllables: 1, kinds: ["noun", "verb"] },
+    Reading { line_number: 12, syllables: 2, kinds: ["noun"] },
   ]
   expect book.patterns == [[:any_of_kind("noun"), :fixed_word("ba")]]
 }

@@ -3,7 +3,7 @@ import ./letters
 
 // One way to read a spelling. Ottoman script leaves out most vowels, so ملك is both the two
 // syllables of melek and the one of mülk.
-pub data Reading { syllables: u32, kinds: List<Text> }
+pub data Reading { line_number: Int, syllables: u32, kinds: List<Text> }
 
 pub type Slot = any_of_kind(Text) | fixed_word(Text)
 pub type Pattern = List<Slot>

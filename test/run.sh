@@ -61,5 +61,15 @@ expect_exit 3 to_small_file list long --year 5 --syllables 5 --per-page 32
 expect_text out '1. a a a a a'
 expect_text err 'chronogram: the output is incomplete'
 
+# Warnings that can't be written change neither the output nor the exit code.
+without_errors() { "$PROGRAM" "$@" --year 803 --syllables 2 2>&-; }
+errors_to_full_disk() { "$PROGRAM" "$@" --year 803 --syllables 2 2> /dev/full; }
+
+printf '[words]\nبر 1 nuon\n' >> book
+for way in without_errors errors_to_full_disk; do
+  expect_exit 0 $way count book
+  expect_text out 'Found 1 phrase for 803'
+done
+
 expect_exit 0 "$PROGRAM" --help
 expect_text out usage
