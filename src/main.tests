@@ -229,6 +229,13 @@ test "revise refuses a missing letter, a lock that it can't keep and an empty dr
   })
 }
 
+test "revise refuses an empty lock, even beside a good one" with scenarios {
+  with_tool(() => {
+    locks = each("--lock=", "--lock=\u{200f}", "--lock ba --lock=\u{a0}", "--lock= --lock= -l ba")
+    expect run_command("revise book ab ba -y 9 -s 3 {locks}") == stopped(2, "a --lock is empty")
+  })
+}
+
 test "the README's examples" with scenarios {
   with_tool(() => {
     expect run_command("count fountain -y 1448 -s 9").stdout.starts_with("Found 2 phrases")

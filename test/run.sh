@@ -37,6 +37,9 @@ expect_text out 'Found 1 phrase for 803'
 expect_exit 2 "$PROGRAM" count missing --year 803 --syllables 2
 expect_text err 'no such file or folder'
 
+expect_exit 2 "$PROGRAM" revise book بار --year 803 --syllables 2 --lock ""
+expect_text err 'chronogram: a --lock is empty'
+
 # Output that can't be written gives 3, even where the command would have gone on to give 1.
 without_output() { "$PROGRAM" "$@" --year 803 --syllables 2 >&-; }
 to_full_disk() { "$PROGRAM" "$@" --year 803 --syllables 2 > /dev/full; }
