@@ -239,7 +239,7 @@ fn run(options: Options) {
     :list(file, wanted) => list(load(file), goal, wanted)
     :revise(file, words, locks, wanted) => {
       book = load(file)
-      draft = parse.read_draft(book, words.join(" "), locks.locked.join(" ")) catch e {
+      draft = parse.read_draft(book, words.join(" "), locks.locked) catch e {
         fail Stop { exit_code: exit_invalid_input, messages: e.messages }
       }
 

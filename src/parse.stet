@@ -161,21 +161,29 @@ pub fn read_workbook(text: Str) -> Workbook {
 }
 
 // A word that isn't approved may be in a draft, as one that has to change, unless it's locked.
-pub fn read_draft(book: Workbook, text: Str, locks: Str) -> Draft {
+pub fn read_draft(book: Workbook, text: Str, locks: [Text]) -> Draft {
+  // Each lock that's accepted locks a word of the draft.
   claim if succeeds {
-    result.words == script.words(text) and result.locked == script.words(locks)
+    every lock in locks {
+      any word in script.words(lock) { result.words.has(word) and result.locked.has(word) }
+    }
+  }
+
+  claim if succeeds {
+    result.words == script.words(text)
+      and result.locked == locks.flat_map(lock => script.words(lock))
   }
 
   claim if succeeds { result.is_spelled_by(book.values) }
   claim succeeds
     == (not script.words(text).is_empty()
       and (every word in script.words(text) { letters.can_spell(word, book.values) })
-      and every word in script.words(locks) {
+      and every word in locks.flat_map(lock => script.words(lock)) {
         script.words(text).has(word) and book.words.has(word)
       })
 
   words = script.words(text)
-  locked = script.words(locks)
+  locked = locks.flat_map(lock => script.words(lock))
   var messages = List<Text>()
   if words.is_empty() { messages.push("the draft has no words") }
   for word in words {
@@ -184,7 +192,12 @@ pub fn read_draft(book: Workbook, text: Str, locks: Str) -> Draft {
     }
   }
 
-  for word in locked {
+  spec earlier = messages
+  for at, word in locked {
+    invariant messages.is_empty()
+      == (earlier.is_empty()
+        and every done in locked[..at] { words.has(done) and book.words.has(done) })
+
     if not words.has(word) {
       messages.push_unique("the locked word {word} isn't in the draft")
     } else if not book.words.has(word) {

@@ -105,7 +105,7 @@ type Fate = counted | refused | ignored
 fn fate_of_entry(c: Char) -> Fate {
   text = "[letters]\n{script.code(c)} 7\n一 0\n[words]\n一 1\n[patterns]\n一"
   book = read_workbook(text) catch _ { return :refused }
-  draft = read_draft(book, "一 {c}", "") catch _ { return :ignored }
+  draft = read_draft(book, "一 {c}", []) catch _ { return :ignored }
   worked = phrase.work_out(draft.words, book.values, :every_letter)
   if worked.total == 7 { :counted } else { :ignored }
 }
