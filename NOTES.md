@@ -15,6 +15,7 @@ None.
 7. A search that's stopped says so, and any count, phrase or revision that I'm shown is the one that
    I'd get with no limit.
 8. A word line that no pattern can use never goes without a warning about it or its kind.
+9. Each `--lock` that I give either locks a word or is refused.
 
 ## Other rules
 - The required length is a number of syllables. The metre's long and short ones aren't looked at.
@@ -45,4 +46,4 @@ None.
   the same message.
 - `count` exits with 0 even if it finds no phrase. A page past the last exits with 1, but a draft that
   needs no change exits with 0 for any page.
-- An empty `--lock` locks nothing, and one with several words in quotes locks each of them.
+- A `--lock` with several words in quotes locks each of them.

@@ -24,6 +24,7 @@ The last of these shows the draft's own arithmetic, which is 93 over, and then:
       total  53 + 515 + 570 + 3 = 1141
 
 With `--dotted`, only dotted letters count, and the others are shown as 0. `--lock` can be repeated.
+One that's empty, or has only spaces or direction marks, is a mistake.
 `list` and `revise` show ten phrases a page, unless you give `--per-page`.
 
 The exit code is 1 if `list` or `revise` has nothing to offer, 2 for a mistake in the workbook, the
@@ -101,6 +102,8 @@ the workbook is too large even to read, a technical report comes before that lin
 - Adding up a word gives each of its letters the table's value, or 0 for an undotted letter when only
   dotted ones count, and the total is their sum. It fails exactly when a letter is missing.
 - No word of a workbook or a draft that was accepted has a letter that's missing from the table.
+- A draft is only accepted if each `--lock` locks one of its words. Splitting a lock into words is
+  only tested.
 - For each word line that no slot of a pattern takes, a warning is worked out about that line or one
   of its kinds.
 - The count is exact, however large. It's the size of a list that has each wording once if it totals

@@ -178,6 +178,7 @@ pub fn read_draft(book: Workbook, text: Str, locks: [Text]) -> Draft {
   claim succeeds
     == (not script.words(text).is_empty()
       and (every word in script.words(text) { letters.can_spell(word, book.values) })
+      and (every lock in locks { not script.words(lock).is_empty() })
       and every word in locks.flat_map(lock => script.words(lock)) {
         script.words(text).has(word) and book.words.has(word)
       })
@@ -191,6 +192,8 @@ pub fn read_draft(book: Workbook, text: Str, locks: [Text]) -> Draft {
       messages.push_unique(missing_letters_message(word, missing))
     }
   }
+
+  if locks.any(lock => script.words(lock).is_empty()) { messages.push("a --lock is empty") }
 
   spec earlier = messages
   for at, word in locked {
