@@ -231,7 +231,15 @@ test "revise refuses a missing letter, a lock that it can't keep and an empty dr
 
 test "revise refuses an empty lock, even beside a good one" with scenarios {
   with_tool(() => {
-    locks = each("--lock=", "--lock=\u{200f}", "--lock ba --lock=\u{a0}", "--lock= --lock= -l ba")
+    locks = each(
+      "--lock=",
+      "--lock ''",
+      "--lock=\u{200f}",
+      "--lock ba --lock=\u{a0}",
+      "--lock ba --lock ' \u{200f}'",
+      "--lock= --lock= -l ba",
+    )
+
     expect run_command("revise book ab ba -y 9 -s 3 {locks}") == stopped(2, "a --lock is empty")
   })
 }
@@ -300,6 +308,53 @@ test "each command gives the model's warnings, which cover every word line that'
         and not rest.contains("warning")
     }
   })
+}
+
+// Runs a command on a workbook that has this line among its words.
+fn expect_with_word(line: Str, command: Str, expected: CommandResult) {
+  letters = "[letters]\na 1\nb 2 dotted\nc 3"
+  text = "{letters}\n[words]\nab 1 noun\n{line}\nba 1 verb\n[patterns]\n<noun> <verb>\n"
+  scenarios.run(main, autostart: false, files: [("book", text.bytes)], () => {
+    expect run_command(command) == expected
+  })
+}
+
+fn warning_line(message: Str) -> Text { "chronogram: book:7: warning: {message}\n" }
+
+test "a small search fits in 100 MB" with scenarios {
+  expect_with_word(
+    "cc 1 noun",
+    "count book -y 9 -s 2 --memory 100",
+    printed("Found 1 phrase for 9 in 2 syllables, counting all letters."),
+  )
+}
+
+test "a count goes on after a warning" with scenarios {
+  expect_with_word("c 1 nuon", "count book -y 6 -s 2", CommandResult {
+    ..printed("Found 1 phrase for 6 in 2 syllables, counting all letters."),
+    stderr: warning_line("no pattern uses the kind nuon"),
+  })
+}
+
+test "a list goes on after a warning" with scenarios {
+  listed = printed("""
+    Found 1 phrase for 6 in 2 syllables, counting all letters.
+    Page 1 of 1.
+
+    1. ab ba
+      ab     a 1 + b 2 = 3
+      ba     b 2 + a 1 = 3
+      total  3 + 3 = 6
+    """)
+
+  stderr = warning_line("no pattern can use the word cab")
+  expect_with_word("cab 2", "list book -y 6 -s 2", CommandResult { ..listed, stderr })
+}
+
+test "a warning can explain why there's no phrase" with scenarios {
+  refused = stopped(1, "no phrase totals 6 in 3 syllables, counting all letters")
+  stderr = warning_line("this reading of ab has no kind") + refused.stderr
+  expect_with_word("ab 2", "list book -y 6 -s 3", CommandResult { ..refused, stderr })
 }
 
 fn counted(count: Int, noun: Str) -> Text { "{count} {noun}{if count == 1 { "" } else { "s" }}" }

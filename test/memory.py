@@ -99,6 +99,16 @@ def check_stops_with_just_the_message(goal, limit, options):
 check_stops_with_just_the_message(huge_values(20), 2048, [])
 check_stops_with_just_the_message(tangled(2000), 400, ["--memory", 400])
 
+# The owner's own table of huge values.
+values = [
+    1122050301, 2645373330, 2437446730, 660161641, 1688945316, 2693816829, 2136044446, 2787448230, 2594740733,
+    381444313, 2701030205, 156556069, 3696902313, 2115337560, 1213916996, 2465602028, 1106443827, 923534631,
+    3180127366, 2119766388, 2423465141, 3692574581, 2460647895, 2145921456, 1805680002, 2844776746,
+]
+write_book(dict(zip(ALPHABET, values)), (f"{letter} 1 x" for letter in ALPHABET), ["<x> " * 20])
+code, out, err = run(["count", "book", "-y", 38826689252, "-s", 20, "--memory", 100], 150 * MB)
+assert code == 4 and out == "" and err.endswith(message(100)), (code, out, err)
+
 
 def commands(word_count):
     # No word of the draft is approved, so they all have to change.
