@@ -36,6 +36,7 @@ pub fn fewest_changes(book: Workbook, goal: Goal, draft: Draft) -> Revisions? {
 
   places = draft.places()
   for changes in 0..place.most_changes(places) + 1 {
+    // No revision has fewer changes than this.
     invariant every words: List<Text> {
       if is_revision(book, goal, draft, words) { draft.changes_in(words).size >= changes }
     }

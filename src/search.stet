@@ -70,6 +70,7 @@ fn Group.new(
   var endings = List.filled(layers.size + 1, List<Tally>())
   endings[layers.size] = [Tally.unit()]
   for position, layer in reverse layers {
+    // The tallies of the later layers count their phrases exactly.
     invariant every done in position..layers.size + 1 {
       are_endings(endings[done], layers, lexicon, done, year)
     }

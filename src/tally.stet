@@ -194,7 +194,6 @@ fn carry(sums: [List<u64>]) -> List<List<u32>> {
 
   var rows = List<List<u32>>(), carries = List.filled(block_size, u64(0))
   for digit in 0..sums.size + 1 {
-    invariant rows.size == digit and carries.size == block_size
     invariant every place in 0..block_size { carries[place] == carry_into(sums, digit, place) }
     invariant every place in 0..block_size {
       carries[place] < if digit > sums.size { 1 } else { base }

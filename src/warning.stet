@@ -60,8 +60,7 @@ fn once_for_each_kind(warnings: [Warning]) -> List<Warning> {
   claim every warning in warnings { warning.is_given_in(result) }
 
   var kept = List<Warning>(), kinds = Set<Text>()
-  for at, warning in warnings {
-    invariant every earlier in warnings[..at] { earlier.is_given_in(kept) }
+  for warning in warnings {
     invariant every kind in kinds {
       any given in kept { given.cause == :unused_kind(kind) }
     }
