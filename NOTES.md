@@ -4,23 +4,26 @@
 None.
 
 ## Rules that must always hold
-1. Every phrase that I'm offered totals my year exactly, and the arithmetic under it is my table's,
-   letter by letter.
+1. Every phrase that I'm offered totals my year exactly with the adjustments that are shown, and the
+   arithmetic under it is my table's, letter by letter.
 2. Every phrase that I'm offered has my number of syllables, and is my approved words in one of my
    patterns.
-3. A word that I locked is never changed.
+3. A word that I locked is never changed or subtracted.
 4. A letter that's missing from my table is reported, and is never quietly counted as nothing.
-5. The count is exact, and the pages show each wording once, however many patterns reach it.
+5. The count is exact, and the pages show each wording once, however many patterns or adjustments
+   reach it.
 6. No revision of my draft has fewer changes than the ones that I'm offered.
 7. A search that's stopped says so, and any count, phrase or revision that I'm shown is the one that
    I'd get with no limit.
 8. A word line that no pattern can use never goes without a warning about it or its kind.
 9. Each `--lock` that I give either locks a word or is refused.
+10. No phrase that I'm offered has more adjustments than it needs, or than I allowed.
 
 ## Other rules
 - The required length is a number of syllables. The metre's long and short ones aren't looked at.
 - A phrase may repeat a word.
 - A change puts one approved word in the place of one word, so a revision is as long as its draft.
+  An adjustment isn't a change.
 - The table alone says whether a letter is dotted, wherever it stands, so even a final ی may count.
 - A missing letter stops the command, even if its word is in no pattern or only dotted letters count.
 - A kind that no pattern uses is warned of even if its word has another kind, or a pattern names it.
@@ -31,7 +34,8 @@ None.
 - A letter that's given by its code is put in NFC too. It's a mistake if that makes it several
   characters, as with U+FB31, or if it's a space and its value isn't 0.
 - A wording is counted once even if several readings of its words give the required length.
-- Phrases with fewer words come first. After that, they follow the order of the words in the workbook.
+- Among phrases with the same adjustments, those with fewer words come first. After that, they follow
+  the order of the words in the workbook.
 - A revision may fit any pattern with as many words as the draft, and all that tie for the fewest
   changes are offered.
 - A locked word is locked wherever the draft has it. It has to be in the draft, and to be approved.
@@ -44,6 +48,12 @@ None.
   set aside but not yet used, so a search close to the limit may stop on one run and not on the next.
 - If the machine or its container has less memory than `--memory`, the search may stop sooner, with
   the same message.
-- `count` exits with 0 even if it finds no phrase. A page past the last exits with 1, but a draft that
-  needs no change exits with 0 for any page.
+- `count` exits with 0 even if it finds no phrase. A page past the last exits with 1, but an exact
+  draft that needs no change exits with 0 for any page.
 - A `--lock` with several words in quotes locks each of them.
+- `--adjust` takes just `1` or `2`, so `01` and `+1` are mistakes.
+- If `--adjust` is refused because the workbook has no adjustments, its warnings still come first.
+- An adjustment is one word, after `add` or `subtract` in small letters. A repeated one is reported at
+  its later line, and it's the same word as another, or as a locked one, if it's spelled the same.
+- An adjustment word may also be in the phrase, and the total may dip below 0 between two adjustments.
+- With `--adjust`, `list` and `revise` have no `Found` or `Exact:` line if they find nothing.
