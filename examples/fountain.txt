@@ -84,3 +84,16 @@ U+200C 0
 <person> <gave> <quality> <gift>
 <quality> <place> <gave> <gift>
 بو <place> اولدی <quality> <gift>
+
+[adjustments]
+# words that the verse may add or subtract, in order of preference
+add آب               # ab, water
+add هو               # hu, He
+add دل               # dil, heart
+add جان              # can, soul
+add دعا              # dua, prayer
+add نور              # nur, light
+subtract آه          # ah, sigh
+subtract الم         # elem, sorrow
+subtract درد         # dert, pain
+subtract غم          # gam, grief

@@ -2,19 +2,24 @@
 import ./draft { Draft }
 import ./letters { Letter }
 import ./script
-import ./workbook { Pattern, Reading, Slot, Workbook }
+import ./workbook { Adjustment, Direction, Pattern, Reading, Slot, Workbook }
 
 pub data Problem { line_number: Int?, message: Text }
 pub data InvalidWorkbook { problems: List<Problem> }
 pub data InvalidDraft { messages: List<Text> }
 
-type Section = letters | words | patterns
+type Section = letters | words | patterns | adjustments
 
 type Line { number: Int, section: Section, fields: List<Text> }
   claim not @fields.is_empty()
 
 // What has been read so far. It only becomes a Workbook if no line had a problem.
-type Contents { values: letters.Table, words: workbook.Words, patterns: List<Pattern> }
+type Contents {
+  values: letters.Table,
+  words: workbook.Words,
+  patterns: List<Pattern>,
+  adjustments: List<Adjustment>,
+}
 
 type InvalidLine { message: Text }
 
@@ -44,7 +49,8 @@ fn split_lines(text: Str, edit problems: List<Problem>) -> List<Line> {
     } else if current is some(section) and not (first.starts_with("[") and first.ends_with("]")) {
       lines.push(Line { number, section, fields })
     } else {
-      message = "expected the heading [letters], [words] or [patterns]"
+      message =
+        "expected the heading [letters], [words] or [patterns], or the optional [adjustments]"
       problems.push(Problem { line_number: number, message })
     }
   }
@@ -59,6 +65,9 @@ fn read_number(text: Str, what: Str) -> u32 {
 
 fn add_letter(edit book: Contents, fields: [Text]) {
   claim if (old book).has_every_letter() { book.has_every_letter() }
+  claim if workbook.are_sound(old book.adjustments, old book.values) {
+    workbook.are_sound(book.adjustments, book.values)
+  }
 
   is_dotted = fields is [_, _, "dotted"]
   if fields.size != 2 and not is_dotted {
@@ -132,9 +141,27 @@ fn add_pattern(edit book: Contents, fields: [Text]) {
   book.patterns.push(pattern)
 }
 
+fn add_adjustment(edit book: Contents, fields: [Text]) {
+  claim if workbook.are_sound(old book.adjustments, old book.values) {
+    workbook.are_sound(book.adjustments, book.values)
+  }
+
+  expected = "expected \"add\" or \"subtract\", and then one word"
+  [verb, word] = fields else fail invalid(expected)
+  direction = Direction.from_name(verb) else fail invalid(expected)
+  _ = letters.add_up(word, book.values, :every_letter) catch missing {
+    fail invalid(missing_letters_message(word, missing))
+  }
+
+  adjustment = Adjustment { direction, word }
+  if book.adjustments.has(adjustment) { fail invalid("\"{verb} {word}\" is already an adjustment") }
+  book.adjustments.push(adjustment)
+}
+
 // Fails with every line that has a problem, so that they can all be mended at once.
 pub fn read_workbook(text: Str) -> Workbook {
-  var book = Contents { values: Map(), words: Map(), patterns: [] }, problems = List<Problem>()
+  var book = Contents { values: Map(), words: Map(), patterns: [], adjustments: [] }
+  var problems = List<Problem>()
   lines = split_lines(text, edit problems)
 
   // Words need the table and patterns need the words, in whatever order the file has them.
@@ -142,11 +169,13 @@ pub fn read_workbook(text: Str) -> Workbook {
     // A line with a missing letter still adds its word, but it also adds a problem.
     invariant book.has_readings() and book.can_fill_patterns()
     invariant if problems.is_empty() { book.has_every_letter() }
+    invariant workbook.are_sound(book.adjustments, book.values)
 
     match line.section {
       :letters => add_letter(edit book, line.fields)
       :words => add_word(edit book, line.number, line.fields)
       :patterns => add_pattern(edit book, line.fields)
+      :adjustments => add_adjustment(edit book, line.fields)
     } catch e {
       problems.push(Problem { line_number: line.number, message: e.message })
     }
@@ -156,7 +185,10 @@ pub fn read_workbook(text: Str) -> Workbook {
     problems.push(Problem { line_number: none, message: "there's no pattern under [patterns]" })
   }
 
-  if problems.is_empty() { return Workbook(book.values, book.words, book.patterns) }
+  if problems.is_empty() {
+    return Workbook(book.values, book.words, book.patterns, book.adjustments)
+  }
+
   fail InvalidWorkbook { problems: problems.sorted_by(problem => problem.line_number else 0) }
 }
 

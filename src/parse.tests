@@ -39,6 +39,23 @@ test "reads letters, words and patterns" {
   expect book.patterns == [[:any_of_kind("noun"), :fixed_word("ba")]]
 }
 
+test "reads adjustments in order, even before the table, and approves none of them" {
+  book = read_workbook("[adjustments]\nsubtract bb\nadd ab  # water\nadd bb\n{sample}")
+  expect book.adjustments == [
+    Adjustment { direction: :subtract, word: "bb" },
+    Adjustment { direction: :add, word: "ab" },
+    Adjustment { direction: :add, word: "bb" },
+  ]
+  expect book.words.keys() == ["ab", "ba"]
+  expect read_workbook(each(sample, "{sample}\n[adjustments]")).adjustments == []
+}
+
+test "the same adjustment twice is a mistake, however it's typed" {
+  again = each("add ä", "  add\tä # again", "add a\u{308}\u{200f}")
+  expect problems("{sample}\n[letters]\nä 1\n[adjustments]\nadd ä\nsubtract ä\n{again}")
+    == ["18: \"add ä\" is already an adjustment"]
+}
+
 // Every way that Unicode has to end a line (UAX #14, classes BK, CR, LF and NL).
 const line_ends: List<Text> = [
   "\n",
@@ -79,19 +96,23 @@ test "reports the missing letters of every word, even one that no pattern uses" 
   ]
 }
 
-table Mistake  | lines: Str              | message: Str {
-  heading      | "\n[word]"              | "expected the heading [letters], [words] or [patterns]"
-  no_value     | "[letters]\nc"          | "expected a letter, its value, and \"dotted\" if it has dots"
-  misspelled   | "[letters]\nc 3 doted"  | "expected a letter, its value, and \"dotted\" if it has dots"
-  two_letters  | "[letters]\nch 3"       | "\"ch\" isn't a single letter"
-  control      | "[letters]\nU+001B 3"   | "U+001B is a control character"
-  space        | "[letters]\nU+00A0 3"   | "U+00A0 is never part of a word, so it can't add anything"
-  repeated     | "[letters]\na 5"        | "a is already in the table"
-  negative     | "[letters]\nc -3"       | "a letter's value has to be a whole number from 0 to 4294967295, not \"-3\""
-  bare_word    | "[words]\naa"           | "expected a word, its syllables and its kinds"
-  no_count     | "[words]\naa noun"      | "a syllable count has to be a whole number from 0 to 4294967295, not \"noun\""
-  unknown_kind | "[patterns]\n<nuon>"    | "no approved word is of the kind <nuon>"
-  unknown_word | "[patterns]\n<noun> aa" | "aa isn't an approved word, or a <kind>"
+table Mistake  | lines: Str               | message: Str {
+  heading      | "\n[word]"               | "expected the heading [letters], [words] or [patterns], or the optional [adjustments]"
+  no_value     | "[letters]\nc"           | "expected a letter, its value, and \"dotted\" if it has dots"
+  misspelled   | "[letters]\nc 3 doted"   | "expected a letter, its value, and \"dotted\" if it has dots"
+  two_letters  | "[letters]\nch 3"        | "\"ch\" isn't a single letter"
+  control      | "[letters]\nU+001B 3"    | "U+001B is a control character"
+  space        | "[letters]\nU+00A0 3"    | "U+00A0 is never part of a word, so it can't add anything"
+  repeated     | "[letters]\na 5"         | "a is already in the table"
+  negative     | "[letters]\nc -3"        | "a letter's value has to be a whole number from 0 to 4294967295, not \"-3\""
+  bare_word    | "[words]\naa"            | "expected a word, its syllables and its kinds"
+  no_count     | "[words]\naa noun"       | "a syllable count has to be a whole number from 0 to 4294967295, not \"noun\""
+  unknown_kind | "[patterns]\n<nuon>"     | "no approved word is of the kind <nuon>"
+  unknown_word | "[patterns]\n<noun> aa"  | "aa isn't an approved word, or a <kind>"
+  no_word      | "[adjustments]\nadd"     | "expected \"add\" or \"subtract\", and then one word"
+  two_words    | "[adjustments]\nadd a b" | "expected \"add\" or \"subtract\", and then one word"
+  other_verb   | "[adjustments]\nAdd a"   | "expected \"add\" or \"subtract\", and then one word"
+  no_letter    | "[adjustments]\nadd bz"  | "the word bz has letters that are missing from the table: z (U+007A)"
 }
 
 test "each mistake is reported with its line" {
@@ -138,7 +159,9 @@ expect problems("{sample}\n[letters]\nU+0020 0") == []
 expect problems("{sample}\n[letters]\nU+03AC 1\nU+1F71 2")
   == ["15: \u{3ac} is already in the table"]
 
-expect problems("a 1") == ["1: expected the heading [letters], [words] or [patterns]"]
+expect problems("a 1")
+  == ["1: expected the heading [letters], [words] or [patterns], or the optional [adjustments]"]
+
 expect problems("") == ["0: there's no pattern under [patterns]"]
 
 test "damaged text is read or refused, without a panic" (position: u8, inserted: Text) {

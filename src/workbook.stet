@@ -1,4 +1,4 @@
-// What the apprentice supplies: a letter value table, approved words and phrase patterns.
+// What the apprentice supplies: a letter value table, approved words, patterns and adjustments.
 import ./letters
 
 // One way to read a spelling. Ottoman script leaves out most vowels, so ملك is both the two
@@ -10,13 +10,26 @@ pub type Pattern = List<Slot>
 
 pub type Words = Map<Text, List<Reading>>  // by spelling, in the file's order
 
+pub type Direction = add | subtract
+
+// A word whose value the verse may tell its reader to add or subtract. It needn't be approved.
+pub data Adjustment { direction: Direction, word: Text }
+
 pub type Workbook {
   pub readonly values: letters.Table,
   pub readonly words: Words,
   pub readonly patterns: List<Pattern>,
+  pub readonly adjustments: List<Adjustment>,  // in order of preference
 }
   claim every word, _ in @words { letters.can_spell(word, @values) }
   claim every pattern in @patterns { is_fillable(pattern, @words) }
+  claim are_sound(@adjustments, @values)
+
+// Says that no adjustment has a missing letter, or is there twice.
+pub spec fn are_sound(adjustments: [Adjustment], values: letters.Table) -> Bool {
+  adjustments.all_distinct(adjustment => adjustment)
+    and every adjustment in adjustments { letters.can_spell(adjustment.word, values) }
+}
 
 // Says that the pattern has slots, and that each of them takes some approved word.
 pub spec fn is_fillable(pattern: [Slot], words: Words) -> Bool {
@@ -43,11 +56,13 @@ pub fn Workbook.new(
   take values: letters.Table,
   take words: Words,
   take patterns: List<Pattern>,
+  take adjustments: List<Adjustment>,
 ) -> Workbook {
   proved require every word, _ in words { letters.can_spell(word, values) }
   proved require every pattern in patterns { is_fillable(pattern, words) }
+  proved require are_sound(adjustments, values)
 
-  Workbook { values, words, patterns }
+  Workbook { values, words, patterns, adjustments }
 }
 
 pub fn Slot.accepts(self, spelling: Str, reading: Reading) -> Bool {
