@@ -72,9 +72,9 @@ pub fn Slot.accepts(self, spelling: Str, reading: Reading) -> Bool {
   }
 }
 
-// Returns the arithmetic of an approved word.
+// Returns the arithmetic of an approved word, or of an adjustment's.
 pub fn Workbook.add_up(self, word: Str, counting: letters.Counting) -> letters.Sum {
-  proved require @words.has(word)
+  proved require letters.can_spell(word, @values)
   claim letters.add_up never failed
   claim letters.is_sum_of(result, word, @values, counting)
   claim result.total == letters.total_of(word, @values, counting)
