@@ -5,6 +5,7 @@
 import tasks
 import ./goal { Goal }
 import ./letters { Counting }
+import ./phrase
 import ./workbook { Workbook }
 
 // Positions in the workbook's adjustments.
@@ -41,6 +42,13 @@ pub spec fn close(book: Workbook, goal: Goal, locked: [Text], lines: [Size], tot
   are_allowed(book, goal, lines)
     and spare(book, lines, locked)
     and total + lines.sum(line => shift_of(book, goal.counting, line)) == goal.year
+}
+
+// Says that the words fit a pattern, and total the year with some adjustments, which may be none.
+pub spec fn can_reach(book: Workbook, goal: Goal, locked: [Text], words: [Text]) -> Bool {
+  phrase.fits(book, words, goal.syllables) and any lines: List<Size> {
+    close(book, goal, locked, lines, phrase.total_of(words, book.values, goal.counting))
+  }
 }
 
 // The fewest lines are best, then the earliest first line, and then the earliest second.

@@ -4,12 +4,16 @@ import random
 
 pub data Entry { spelling: Text, syllables: Int, kinds: List<Text> }
 
+pub data Adjustment { is_added: Bool, word: Text }
+
 pub data World {
   extent: Extent,
   values: Values,
   entries: List<Entry>,
   patterns: List<List<Text>>,
   is_dotted: Bool,
+  adjustments: List<Adjustment>,
+  adjust: Int,  // the value of --adjust, or 0 without it
 }
 
 // The letters b and d are dotted. In each row, many phrases share a total. The search keeps its
@@ -71,7 +75,13 @@ pub fn World.new(extent: Extent, values: Values, edit rng: random.Rng) -> World 
     patterns.push(pattern)
   }
 
-  World { extent, values, entries, patterns, is_dotted: rng.chance(0.3) }
+  // Some of these words aren't approved, and some have both lines.
+  lines = spellings[..9].flat_map(word => [
+    Adjustment { is_added: true, word },
+    Adjustment { is_added: false, word },
+  ])
+  adjustments = rng.sample(lines, 1 + rng.below(7))
+  World { extent, values, entries, patterns, is_dotted: rng.chance(0.3), adjustments, adjust: 0 }
 }
 
 // Every spelling has several readings, and all the patterns have 12 slots. There are far too many
@@ -90,15 +100,27 @@ pub fn World.tangled(values: Values, edit rng: random.Rng) -> World {
     patterns.push(List.filled_by(12, _ => "<{kinds[rng.below(kinds.size)]}>"))
   }
 
-  World { extent: :wide, values, entries, patterns, is_dotted: rng.chance(0.3) }
+  World {
+    extent: :wide,
+    values,
+    entries,
+    patterns,
+    is_dotted: rng.chance(0.3),
+    adjustments: [],
+    adjust: 0,
+  }
 }
 
 pub fn World.text(self) -> Text {
   letter_lines = "a {@values.a}\nb {@values.b} dotted\nc {@values.c}\nd {@values.d} dotted"
   words = @entries.map(entry => "{entry.spelling} {entry.syllables} {entry.kinds.join(" ")}")
   patterns = @patterns.map(pattern => pattern.join(" "))
-  "[letters]\n{letter_lines}\n[words]\n{words.join("\n")}\n[patterns]\n{patterns.join("\n")}"
+  adjustments = @adjustments.map(adjustment => "{adjustment.line()}\n").join("")
+  "[letters]\n{letter_lines}\n[words]\n{words.join("\n")}\n[adjustments]\n{adjustments}"
+    + "[patterns]\n{patterns.join("\n")}"
 }
+
+pub fn Adjustment.line(self) -> Text { "{if @is_added { "add" } else { "subtract" }} {@word}" }
 
 // The line of `text` that has the entry at this position.
 pub fn line_of(position: Int) -> Int { position + 7 }
@@ -173,15 +195,47 @@ fn World.first_line(self, word: Str) -> Int {
   @entries.find_where(entry => entry.spelling == word) else panic("the word is from an entry")
 }
 
-pub fn World.wordings(self, year: Int, syllables: Int) -> List<List<Text>> {
-  reaching = @phrases().filter(phrase => phrase.total == year and phrase.syllables == syllables)
+// Returns every choice of adjustments that's allowed, from the best to the worst.
+fn World.choices(self, locked: [Text]) -> List<List<Adjustment>> {
+  var all: List<List<Int>> = [[]]
+  for first in 0..@adjustments.size {
+    all.push([first])
+    for second in first + 1..@adjustments.size { all.push([first, second]) }
+  }
+
+  all
+    .filter(lines => lines.size <= @adjust)
+    .sorted_by(lines => (lines.size, lines))
+    .map(lines => lines.map(line => @adjustments[line]))
+    .filter(choice => choice.all(one => one.is_added or not locked.has(one.word)))
+}
+
+fn World.adjusted(self, total: Int, choice: [Adjustment]) -> Int {
+  total + choice.sum(one => if one.is_added { @total(one.word) } else { -@total(one.word) })
+}
+
+// Returns the best adjustments for a wording that reaches the year.
+pub fn World.best(self, words: [Text], year: Int, locked: [Text]) -> List<Adjustment> {
+  total = words.sum(word => @total(word))
+  @choices(locked).first_where(choice => @adjusted(total, choice) == year)
+    else panic("the wording reaches the year")
+}
+
+// Tries each choice of adjustments on every phrase, and keeps a wording where it first turns up.
+pub fn World.wordings(self, year: Int, syllables: Int, locked: [Text] = []) -> List<List<Text>> {
+  phrases = @phrases().filter(phrase => phrase.syllables == syllables)
+  reaching = @choices(locked).flat_map(choice => {
+    phrases.filter(phrase => @adjusted(phrase.total, choice) == year)
+  })
+
   Set.of(reaching.map(phrase => phrase.words)).keys()
 }
 
 // Returns a year and a length, which some phrase usually reaches.
 pub fn World.target(self, edit rng: random.Rng) -> (Int, Int) {
   phrase = rng.choice(@phrases()) else panic("every slot has a word")
-  (max(1, phrase.total + Int(rng.chance(0.1))), max(1, phrase.syllables))
+  choice = rng.choice(@choices([])) else panic("a phrase may have no adjustments")
+  (max(1, @adjusted(phrase.total, choice) + Int(rng.chance(0.1))), max(1, phrase.syllables))
 }
 
 // Returns a wording with some of its words replaced, at times by one that isn't approved.
@@ -203,7 +257,7 @@ pub fn World.revisions(
   locked: [Text],
 ) -> (Int, List<List<Text>>)? {
   var allowed = List<(Int, List<Text>)>()
-  for words in @wordings(year, syllables) {
+  for words in @wordings(year, syllables, locked) {
     if words.size != draft.size { continue }
     var replaced = List<Text>()
     for at, word in draft {

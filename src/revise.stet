@@ -1,7 +1,7 @@
 // Finds the phrases that reach a goal with the fewest changes to a draft.
+import ./adjust
 import ./draft { Draft }
 import ./goal { Goal }
-import ./phrase
 import ./place
 import ./search { Search }
 import ./wordings
@@ -9,9 +9,9 @@ import ./workbook { Workbook }
 
 pub data Revisions { changes: Int, search: Search }
 
-// Says that the words reach the goal, and change none of the draft's locked words.
+// Says that the words can reach the goal, with no locked word changed or subtracted.
 pub spec fn is_revision(book: Workbook, goal: Goal, draft: Draft, words: [Text]) -> Bool {
-  phrase.reaches(book, goal, words) and draft.allows(words)
+  adjust.can_reach(book, goal, draft.locked, words) and draft.allows(words)
 }
 
 // Returns none if no changes to the unlocked words reach the goal.
@@ -35,6 +35,7 @@ pub fn fewest_changes(book: Workbook, goal: Goal, draft: Draft) -> Revisions? {
   }
 
   places = draft.places()
+  aims = adjust.aims_for(book, goal, draft.locked)
   for changes in 0..place.most_changes(places) + 1 {
     // No revision has fewer changes than this.
     invariant every words: List<Text> {
@@ -42,7 +43,7 @@ pub fn fewest_changes(book: Workbook, goal: Goal, draft: Draft) -> Revisions? {
     }
 
     // Each graph has only the wordings that are this near, since one of them all can be vast.
-    search = Search.among([wordings.build(book, places, goal.syllables, changes)], book, goal)
+    search = Search.among([wordings.build(book, places, goal.syllables, changes)], book, goal, aims)
     if not search.count().is_zero() { return Revisions { changes, search } }
   }
 

@@ -12,13 +12,15 @@ fn revisions(text: Str, goal: Goal, draft: Draft) -> (Int, List<List<Text>>)? {
 
 test "finds the model's revisions, once each and in order" (seed: u64) {
   var rng = random.new(seed)
+  most_adjustments: goal.MostAdjustments = each(0..3)
   for (extent, values) in model.mix() {
-    world = World(extent, values, edit rng)
+    world = World { ..World(extent, values, edit rng), adjust: most_adjustments }
     (year, syllables) = world.target(edit rng)
     goal = Goal {
       year,
       syllables,
       counting: if world.is_dotted { :dotted_only } else { :every_letter },
+      most_adjustments,
     }
 
     words = world.draft(year, syllables, edit rng)

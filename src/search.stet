@@ -2,6 +2,7 @@
 // others.
 import big { Integer }
 import cores
+import ./adjust { Aims }
 import ./goal { Goal }
 import ./letters
 import ./phrase
@@ -17,19 +18,38 @@ type Group {
   layers: List<Layer>,
   // The ways to finish a phrase from each node of each layer, and then from the phrase's end.
   endings: List<List<Tally>>,
-  count: Integer,
 }
 
-pub type Search { year: Int, spellings: List<Text>, word_totals: List<Int>, groups: List<Group> }
-  claim @year > 0
-    and @spellings.size == @word_totals.size
-    and every total in @word_totals { total >= 0 }
-  claim every group in @groups { group.is_counted(@lexicon(), @year) }
+// The phrases that have one total, and so the same adjustments. No two bands can share a wording.
+type Band { total: Int, count: Integer }
+
+// The tallies count every total up to `limit`, so one search serves all of the aims.
+pub type Search {
+  pub readonly aims: Aims,
+  limit: Int,
+  spellings: List<Text>,
+  word_totals: List<Int>,
+  groups: List<Group>,
+  bands: List<Band>,
+}
+  claim @spellings.size == @word_totals.size and every total in @word_totals { total >= 0 }
+  claim every group in @groups { group.is_counted(@lexicon(), @limit) }
+  claim every total, _ in @aims { total <= @limit }
+  claim every band in @bands {
+    band.total <= @limit and band.count.value() == @listing_at(band.total).size
+  }
+
+// The phrases whose own total is this one, in the order of their ranks.
+pub spec fn Search.listing_at(self, total: Int) -> [[Text]] {
+  listing_of(@groups, @lexicon(), total)
+}
 
 // Every phrase that was found, in the order of their ranks. The program never makes this list.
-pub spec fn Search.listing(self) -> [[Text]] { listing_of(@groups, @lexicon(), @year) }
+pub spec fn Search.listing(self) -> [[Text]] {
+  @bands.flat_map(band => listing_of(@groups, @lexicon(), band.total))
+}
 
-fn endings_of(node: Node, following: [Tally], word_totals: [Int], year: Int) -> Tally {
+fn endings_of(node: Node, following: [Tally], word_totals: [Int], limit: Int) -> Tally {
   claim every choice in node.choices {
     choice.next < following.size
       and choice.word < word_totals.size
@@ -37,15 +57,15 @@ fn endings_of(node: Node, following: [Tally], word_totals: [Int], year: Int) -> 
   }
 
   claim every total: Int {
-    if total <= year {
+    if total <= limit {
       result.value(total) == ways_by(node.choices, following, word_totals, total)
     }
   }
 
-  var adder = Adder(year)
+  var adder = Adder(limit)
   for at, choice in node.choices {
     invariant every total: Int {
-      if total <= year {
+      if total <= limit {
         adder.value(total) == ways_by(node.choices[..at], following, word_totals, total)
       }
     }
@@ -59,47 +79,59 @@ fn endings_of(node: Node, following: [Tally], word_totals: [Int], year: Int) -> 
 fn Group.new(
   take layers: List<Layer>,
   word_totals: [Int],
-  year: Int,
+  limit: Int,
   lexicon: ProofOnly<Lexicon>,
 ) -> Group {
   proved require lexicon.totals == word_totals
     and lexicon.spellings.size == word_totals.size
-    and year > 0
-  claim result.layers == old layers and result.is_counted(lexicon, year)
+    and limit >= 0
+  claim result.layers == old layers and result.is_counted(lexicon, limit)
 
   var endings = List.filled(layers.size + 1, List<Tally>())
   endings[layers.size] = [Tally.unit()]
   for position, layer in reverse layers {
     // The tallies of the later layers count their phrases exactly.
     invariant every done in position..layers.size + 1 {
-      are_endings(endings[done], layers, lexicon, done, year)
+      are_endings(endings[done], layers, lexicon, done, limit)
     }
 
     // Under the memory limit, `parallel.map` would run on one core.
     spec following = endings[position + 1]
     endings[position] =
-      cores.map(layer, node => endings_of(node, endings[position + 1], word_totals, year))
+      cores.map(layer, node => endings_of(node, endings[position + 1], word_totals, limit))
     prove every node in 0..layer.size, total: Int {
-      if total <= year {
+      if total <= limit {
         endings[position][node].value(total)
           == phrases_from(layers, lexicon, position, node, total).size
       }
     } by {
-      ways_are_phrases(layers, lexicon, position, layer[node].choices, following, year, total)
+      ways_are_phrases(layers, lexicon, position, layer[node].choices, following, limit, total)
     }
   }
 
-  count = endings[0][0].count(year)
-  Group { layers, endings, count }
+  Group { layers, endings }
+}
+
+fn Group.count(self, total: Int) -> Integer { @endings[0][0].count(total) }
+
+fn count_in(groups: [Group], total: Int) -> Integer {
+  var count = Integer.from_int(0)
+  for group in groups { count = count.add(group.count(total)) }
+  count
 }
 
 // Searches the paths of these graphs. Each is for another number of words, so they share no
 // wording.
-pub fn Search.among(take graphs: List<List<Layer>>, book: Workbook, goal: Goal) -> Search {
+pub fn Search.among(
+  take graphs: List<List<Layer>>,
+  book: Workbook,
+  goal: Goal,
+  aims: Aims,
+) -> Search {
   proved require graphs.all_distinct(layers => layers.size)
   claim every words: List<Text> {
     result.listing().count_of(words) == Int(
-      phrase.total_of(words, book.values, goal.counting) == goal.year
+      aims.has(phrase.total_of(words, book.values, goal.counting))
         and any layers in old graphs { wordings.spells(layers, book.spellings(), 0, 0, words) }
     )
   }
@@ -107,13 +139,14 @@ pub fn Search.among(take graphs: List<List<Layer>>, book: Workbook, goal: Goal) 
   spellings = book.words.keys()
   word_totals = spellings.map(word => book.add_up(word, goal.counting).total)
   spec lexicon = Lexicon { spellings, totals: word_totals }
+  limit = aims.keys().max() else panic("the year itself is always an aim")
   var groups = List<Group>()
   for at, layers in take graphs {
     invariant groups.size == at
       and every done, group in groups { group.layers == (old graphs)[done] }
-    invariant every group in groups { group.is_counted(lexicon, goal.year) }
+    invariant every group in groups { group.is_counted(lexicon, limit) }
 
-    groups.push(Group(layers, word_totals, goal.year, proof_only(lexicon)))
+    groups.push(Group(layers, word_totals, limit, proof_only(lexicon)))
   }
 
   prove lexicon.is_of(book, goal.counting)
@@ -126,14 +159,15 @@ pub fn Search.among(take graphs: List<List<Layer>>, book: Workbook, goal: Goal) 
     once_in_the_groups(groups, lexicon, book, goal.counting, goal.year, words)
   }
 
-  Search { year: goal.year, spellings, word_totals, groups }
+  bands = aims.map((total, _) => Band { total, count: count_in(groups, total) })
+  Search { aims, limit, spellings, word_totals, groups, bands }
 }
 
 // Searches every wording of the workbook's patterns.
 pub fn Search.new(book: Workbook, goal: Goal) -> Search {
-  // Each phrase that reaches the goal is there once, and nothing else is.
+  // Each phrase that can reach the goal is there once, and nothing else is.
   claim every words: List<Text> {
-    result.listing().count_of(words) == Int(phrase.reaches(book, goal, words))
+    result.listing().count_of(words) == Int(adjust.can_reach(book, goal, [], words))
   }
 
   word_counts = book.word_counts()
@@ -148,15 +182,23 @@ pub fn Search.new(book: Workbook, goal: Goal) -> Search {
     graphs.push(wordings.build(book, place.all_open(word_count), goal.syllables, changes: 0))
   }
 
-  Search.among(graphs, book, goal)
+  Search.among(graphs, book, goal, adjust.aims_for(book, goal, locked: []))
 }
 
 pub fn Search.count(self) -> Integer {
   claim result.value() == @listing().size
 
   var count = Integer.from_int(0)
-  for group in @groups { count = count.add(group.count) }
+  for band in @bands { count = count.add(band.count) }
   count
+}
+
+// Counts the phrases whose own total is this aim.
+pub fn Search.count_at(self, total: Int) -> Integer {
+  require @aims.has(total)
+  claim result.value() == @listing_at(total).size
+
+  count_in(@groups, total)
 }
 
 // Each option stands for a run of phrases. Returns the position of the one whose run has this rank,
@@ -187,31 +229,44 @@ fn locate<T>(
   panic("a count is the sum of its options' counts")
 }
 
-// Returns the words of the phrase that has `rank` others before it. Phrases with fewer words come
-// first, and then they're in dictionary order, with the workbook's words as the alphabet.
+// Returns the words of the phrase that has `rank` others before it. Phrases follow the order of the
+// aims.
 pub fn Search.phrase(self, rank: Integer) -> List<Text> {
   require rank.sign() >= 0, rank.compare(@count()) < 0
   claim @listing().get(rank.value()) == result
 
   var to_skip = copy rank
+  spec by_band = Runs { each: @bands.map(each => @listing_at(each.total)) }
+  band = @bands[locate(@bands, edit to_skip, each_band => each_band.count, proof_only(by_band))]
+  @phrase_at(band.total, to_skip)
+}
+
+// The same among the phrases with one total. Those with fewer words come first, and then they're in
+// dictionary order, with the workbook's words as the alphabet.
+fn Search.phrase_at(self, total: Int, rank: Integer) -> List<Text> {
+  proved require total <= @limit and rank.value() >= 0
+  claim @listing_at(total).get(rank.value()) == result
+
+  var to_skip = copy rank
   spec by_group = Runs {
-    each: @groups.map(each => phrases_from(each.layers, @lexicon(), 0, 0, @year)),
+    each: @groups.map(each => phrases_from(each.layers, @lexicon(), 0, 0, total)),
   }
 
   proof flat_map_same(
     by_group.each,
     run => run,
     @groups,
-    each => phrases_from(each.layers, @lexicon(), 0, 0, @year),
+    each => phrases_from(each.layers, @lexicon(), 0, 0, total),
   )
-  group =
-    @groups[locate(@groups, edit to_skip, each_group => each_group.count, proof_only(by_group))]
-  var words = List<Text>(), node = 0, left = @year
+  group = @groups[
+    locate(@groups, edit to_skip, each_group => each_group.count(total), proof_only(by_group))
+  ]
+  var words = List<Text>(), node = 0, left = total
   for position, layer in group.layers {
-    invariant left <= @year and to_skip.value() >= 0
+    invariant left <= @limit and to_skip.value() >= 0
     invariant phrases_from(group.layers, @lexicon(), position, node, left).get(to_skip.value())
         is some(rest)
-      and @listing().get(rank.value()) == words + rest
+      and @listing_at(total).get(rank.value()) == words + rest
 
     choices = layer[node].choices
     following = group.endings[position + 1]

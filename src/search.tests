@@ -9,16 +9,21 @@ fn Search.all(self) -> List<List<Text>> {
 
 test "finds the model's wordings, once each and in order" (seed: u64) {
   var rng = random.new(seed)
+  most_adjustments: goal.MostAdjustments = each(0..3)
   for (extent, values) in model.mix() {
-    world = World(extent, values, edit rng)
+    world = World { ..World(extent, values, edit rng), adjust: most_adjustments }
     (year, syllables) = world.target(edit rng)
     goal = Goal {
       year,
       syllables,
       counting: if world.is_dotted { :dotted_only } else { :every_letter },
+      most_adjustments,
     }
 
-    expect Search(parse.read_workbook(world.text()), goal).all() == world.wordings(year, syllables)
+    search = Search(parse.read_workbook(world.text()), goal)
+    expect search.all() == world.wordings(year, syllables)
+    expect search.count_at(year).to_int()
+      == World { ..world, adjust: 0 }.wordings(year, syllables).size
   }
 }
 

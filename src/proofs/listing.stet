@@ -1,4 +1,4 @@
-// Why the list of phrases has each path that totals the year just once, and nothing else.
+// Why the list of phrases has each path that has a wanted total just once, and nothing else.
 part of search
 
 spec fn Lexicon.is_of(self, book: Workbook, counting: letters.Counting) -> Bool {
@@ -99,20 +99,20 @@ proof fn once_in_the_groups(
   lexicon: Lexicon,
   book: Workbook,
   counting: letters.Counting,
-  year: Int,
+  total: Int,
   words: [Text],
 ) {
   require lexicon.is_of(book, counting) and groups.all_distinct(group => group.layers.size)
   decreases groups.size
-  claim listing_of(groups, lexicon, year).count_of(words) == Int(
-    phrase.total_of(words, book.values, counting) == year and any group in groups {
+  claim listing_of(groups, lexicon, total).count_of(words) == Int(
+    phrase.total_of(words, book.values, counting) == total and any group in groups {
       wordings.spells(group.layers, lexicon.spellings, 0, 0, words)
     }
   )
 
   if groups.last() is some(last) {
     spec earlier = groups[..groups.size - 1]
-    once_in_the_groups(earlier, lexicon, book, counting, year, words)
-    once_from_a_node(last.layers, lexicon, book, counting, 0, 0, year, words)
+    once_in_the_groups(earlier, lexicon, book, counting, total, words)
+    once_from_a_node(last.layers, lexicon, book, counting, 0, 0, total, words)
   }
 }

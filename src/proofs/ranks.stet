@@ -47,33 +47,32 @@ spec fn phrases_by(
   )
 }
 
-spec fn listing_of(groups: [Group], lexicon: Lexicon, year: Int) -> [[Text]] {
-  groups.flat_map(group => phrases_from(group.layers, lexicon, 0, 0, year))
+spec fn listing_of(groups: [Group], lexicon: Lexicon, total: Int) -> [[Text]] {
+  groups.flat_map(group => phrases_from(group.layers, lexicon, 0, 0, total))
 }
 
 spec fn after(word: Text, endings: [[Text]]) -> [[Text]] { endings.map(ending => [word] + ending) }
 
-// Says that each node's tally counts its phrases, for every total up to the year.
+// Says that each node's tally counts its phrases, for every total up to the limit.
 spec fn are_endings(
   tallies: [Tally],
   layers: [Layer],
   lexicon: Lexicon,
   position: Int,
-  year: Int,
+  limit: Int,
 ) -> Bool {
   every node in 0..tallies.size, total: Int {
-    if total <= year {
+    if total <= limit {
       tallies[node].value(total) == phrases_from(layers, lexicon, position, node, total).size
     }
   }
 }
 
-spec fn Group.is_counted(self, lexicon: Lexicon, year: Int) -> Bool {
+spec fn Group.is_counted(self, lexicon: Lexicon, limit: Int) -> Bool {
   @endings.size == @layers.size + 1
     and (every position, tallies in @endings {
-      are_endings(tallies, @layers, lexicon, position, year)
+      are_endings(tallies, @layers, lexicon, position, limit)
     })
-    and @count.value() == phrases_from(@layers, lexicon, 0, 0, year).size
 }
 
 spec fn ways_by(choices: [Choice], following: [Tally], totals: [Int], total: Int) -> Int {
@@ -90,13 +89,13 @@ proof fn ways_are_phrases(
   position: Int,
   choices: [Choice],
   following: [Tally],
-  year: Int,
+  limit: Int,
   total: Int,
 ) {
   require 0 <= position < layers.size
-    and total <= year <= Int.max_value()
+    and total <= limit <= Int.max_value()
     and lexicon.spellings.size == lexicon.totals.size
-  require are_endings(following, layers, lexicon, position + 1, year)
+  require are_endings(following, layers, lexicon, position + 1, limit)
   require every choice in choices {
     choice.next < following.size
       and choice.word < lexicon.totals.size
@@ -109,7 +108,15 @@ proof fn ways_are_phrases(
   claim if total < 0 { ways_by(choices, following, lexicon.totals, total) == 0 }
 
   if not choices.is_empty() {
-    ways_are_phrases(layers, lexicon, position, choices[..choices.size - 1], following, year, total)
+    ways_are_phrases(
+      layers,
+      lexicon,
+      position,
+      choices[..choices.size - 1],
+      following,
+      limit,
+      total,
+    )
   }
 }
 
