@@ -122,7 +122,7 @@ fn checked(book: Workbook, goal: Goal, found: Search, rank: Integer) -> Offer {
   claim offer.check never returned none
   claim found.listing().get(rank.value()) == result.phrase.words
 
-  offer.check(book, goal, found.phrase(rank))
+  offer.check(book, goal, found.phrase(rank), found.aims)
     else panic("the search only finds phrases that reach the goal")
 }
 

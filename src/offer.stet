@@ -1,41 +1,88 @@
 // The last check on a phrase. The report takes its results as an Offer or a Revision, which only
 // this module can make.
+import ./adjust { Aims, Lines }
 import ./draft { Draft }
 import ./goal { Goal }
+import ./letters { Sum }
 import ./phrase { Phrase }
-import ./workbook { Workbook }
+import ./workbook { Adjustment, Workbook }
 
-pub type Offer { pub readonly phrase: Phrase }
+// One of the workbook's adjustments, with its word's arithmetic.
+pub data Step { adjustment: Adjustment, sum: Sum }
 
-// Works the words out afresh, and returns none unless they reach the goal.
-pub fn check(book: Workbook, goal: Goal, words: [Text]) -> Offer? {
+// There's a step for each of the lines, and `year` is the phrase's total after them.
+pub type Offer {
+  pub readonly phrase: Phrase,
+  pub readonly lines: Lines,
+  pub readonly steps: List<Step>,
+  pub readonly year: Int,
+}
+  claim @year == @phrase.total + @steps.sum(step => step.shift())
+
+spec fn Step.shift(self) -> Int {
+  if @adjustment.direction is :add { @sum.total } else { -@sum.total }
+}
+
+// Says that the steps are the workbook's lines, and that all of the arithmetic is the table's.
+pub spec fn Offer.follows(self, book: Workbook, counting: letters.Counting) -> Bool {
+  @phrase.follows(book.values, counting)
+    and @steps.size == @lines.size
+    and every at, step in @steps {
+      book.adjustments.get(@lines[at]) == step.adjustment
+        and letters.is_sum_of(step.sum, step.adjustment.word, book.values, counting)
+    }
+}
+
+// Works the words out afresh, and returns none unless they reach the goal with the adjustments that
+// `aims` has for their total.
+pub fn check(book: Workbook, goal: Goal, words: [Text], aims: Aims) -> Offer? {
+  spec total = phrase.total_of(words, book.values, goal.counting)
   claim if result is some(offer) {
     offer.phrase.words == words
-      and offer.phrase.total == goal.year
-      and offer.phrase.follows(book.values, goal.counting)
+      and offer.phrase.total == total
+      and aims.get(total) == offer.lines
+      and offer.year == goal.year
+      and offer.follows(book, goal.counting)
   }
 
-  claim (result is not none) == phrase.reaches(book, goal, words)
+  claim (result is not none)
+    == (phrase.fits(book, words, goal.syllables)
+      and aims.get(total) is some(lines)
+      and adjust.close(book, goal, [], lines, total))
 
   worked = phrase.work_out(words, book.values, goal.counting) catch _ { return none }
-  if worked.total != goal.year or not phrase.lengths(book, words).has(goal.syllables) {
-    return none
+  lines = try aims.get(worked.total)
+  if lines.size > goal.most_adjustments { return none }
+  var steps = List<Step>(), shift = 0
+  for at, line in lines {
+    if at > 0 and line <= lines[at - 1] { return none }
+    adjustment = try book.adjustments.get(line)
+    sum = book.add_up(adjustment.word, goal.counting)
+    shift += if adjustment.direction is :add { sum.total } else { -sum.total }
+    steps.push(Step { adjustment, sum })
   }
 
-  Offer { phrase: worked }
+  year = worked.total + shift
+  if year != goal.year or not phrase.lengths(book, words).has(goal.syllables) { return none }
+  Offer { phrase: worked, lines, steps, year }
 }
 
 // `changed` has the positions at which the offer differs from the draft.
 pub type Revision { pub readonly offer: Offer, pub readonly changed: List<Size> }
 
-// Returns none unless the offer replaces just `changes` words of the draft, one for one, and no
-// locked one.
+// Returns none unless the offer replaces just `changes` words of the draft, one for one, and
+// neither replaces nor subtracts a locked one.
 pub fn as_revision(take offer: Offer, draft: Draft, changes: Int) -> Revision? {
   spec offered = (old offer).phrase
   claim (result is not none)
-    == (draft.allows(offered.words) and draft.changes_in(offered.words).size == changes)
+    == (draft.allows(offered.words)
+      and draft.changes_in(offered.words).size == changes
+      and every step in (old offer).steps {
+        step.adjustment.direction is :add or not draft.locked.has(step.adjustment.word)
+      })
+
   claim if result is some(revision) {
-    revision.offer.phrase == offered and revision.changed.size == changes
+    revision.offer == old offer and revision.changed.size == changes
   }
 
   claim if result is some(revision) {
@@ -47,6 +94,12 @@ pub fn as_revision(take offer: Offer, draft: Draft, changes: Int) -> Revision? {
   }
 
   if offer.phrase.words.size != draft.words.size { return none }
+  for step in offer.steps {
+    if step.adjustment.direction is :subtract and draft.locked.has(step.adjustment.word) {
+      return none
+    }
+  }
+
   var changed = List<Size>()
   for at, word in draft.words {
     invariant changed.size

@@ -12,11 +12,17 @@ const book = """
   bb 1 verb
   [patterns]
   <noun> <verb>
+  [adjustments]
+  add a
+  subtract ab
+  add ab
   """
+
+fn exactly(year: Int) -> Aims { Map.of_pairs([(year, Lines())]) }
 
 fn passes(text: Str, year: goal.Positive, syllables: goal.Positive) -> Bool {
   goal = Goal { year, syllables, counting: :every_letter }
-  check(parse.read_workbook(book), goal, script.words(text)) is not none
+  check(parse.read_workbook(book), goal, script.words(text), exactly(year)) is not none
 }
 
 test "a phrase that reaches the goal passes" {
@@ -32,7 +38,8 @@ test "nor a word that isn't approved" { expect not passes(each("ab aaa", "ab abx
 // Returns the positions at which "ab ba" changes the draft, if it's a revision of it.
 fn changed(draft: Str, locked: Str, changes: Int) -> List<Size>? {
   goal = Goal { year: 6, syllables: 2, counting: :every_letter }
-  offer = check(parse.read_workbook(book), goal, ["ab", "ba"]) else panic("it reaches the goal")
+  offer = check(parse.read_workbook(book), goal, ["ab", "ba"], exactly(6))
+    else panic("it reaches the goal")
   as_revision(
     offer,
     Draft { words: script.words(draft), locked: script.words(locked) },
@@ -50,4 +57,31 @@ test "nor the number of words" {
 test "it has just the number of changes that was announced" {
   expect changed("ab bb", "", each(0, 2)) is none
   expect changed("bb bb", "", 2) == [0, 1] and changed("ab ba", "", 0) == []
+}
+
+// Checks "ab ba", which totals 6, with these lines.
+fn adjusted(lines: Lines, year: goal.Positive, most_adjustments: goal.MostAdjustments) -> Offer? {
+  goal = Goal { year, syllables: 2, counting: :every_letter, most_adjustments }
+  check(parse.read_workbook(book), goal, ["ab", "ba"], Map.of_pairs([(6, lines)]))
+}
+
+test "adjustments pass if they lead to the year" {
+  expect adjusted([0], 7, 1)?.year == 7 and adjusted([0, 1], 4, 2)?.year == 4
+  expect adjusted([], 7, 2) is none and adjusted([1], 9, 2) is none
+}
+
+test "but not if there are too many" {
+  expect adjusted([0], 7, 0) is none and adjusted([0, 1], 4, 1) is none
+}
+
+test "nor a line twice, out of order or not in the workbook" {
+  expect adjusted([0, 0], 8, 2) is none and adjusted([1, 0], 4, 2) is none
+  expect adjusted([3], 6, 2) is none
+}
+
+test "a revision may add a locked word, but not subtract it" {
+  draft = Draft { words: ["ab", "ba"], locked: ["ab"] }
+  expect as_revision(try adjusted([2], 9, 1), draft, 0) is not none
+  expect as_revision(try adjusted([1], 3, 1), draft, 0) is none
+  expect as_revision(try adjusted([1], 3, 1), Draft { ..draft, locked: ["ba"] }, 0) is not none
 }
