@@ -2,8 +2,9 @@
 import big { Integer }
 import cli
 import io
+import ./adjust
 import ./draft { Draft }
-import ./goal { Goal, Positive }
+import ./goal { Goal, MostAdjustments, Positive }
 import ./letters { Counting }
 import ./memory
 import ./offer { Offer, Revision }
@@ -21,6 +22,7 @@ data Options {
   year: Positive,                               // what the letters have to add up to
   syllables: Positive,                          // how long a phrase has to be
   dotted: Bool,                                 // count only the dotted letters
+  adjust: Allowance?,                           // let a phrase use up to N adjustments (1 or 2)
   memory: memory.Limit = memory.default_limit,  // stop if the search needs more megabytes
   command: Command,
 }
@@ -40,10 +42,29 @@ data Paging {
   per_page: Positive = 10,                 // how many phrases a page has
 }
 
+type Allowance { most: MostAdjustments }
+
+Allowance is Shown {
+  fn text(self) -> Text { "{@most}" }
+}
+
+Allowance is FromText {
+  misfit = "has to be 1 or 2"
+
+  fn read(text: Str) -> Allowance? {
+    match text {
+      "1" => Allowance { most: 1 }
+      "2" => Allowance { most: 2 }
+      else => none
+    }
+  }
+}
+
 Options is cli.Cli {
   year as "-y --year N",
   syllables as "-s --syllables N",
   dotted as "-d --dotted",
+  adjust as "--adjust N",
   memory as "--memory MB",
   command as "COMMAND"
 }
@@ -62,7 +83,7 @@ type Stop { exit_code: u8, messages: List<Text> }
 fn complain(message: Str) { io.print_error("chronogram: {message}") }
 
 // Reads the workbook, and warns of the words that it leaves unused.
-fn load(file: cli.File) -> Workbook {
+fn load(file: cli.File, goal: Goal) -> Workbook {
   text = io.read_text(file.path()) catch e {
     fail Stop { exit_code: exit_invalid_input, messages: [e.unquoted()] }
   }
@@ -78,6 +99,13 @@ fn load(file: cli.File) -> Workbook {
 
   for found in warning.find_all(book) {
     complain("{file.text()}:{found.line_number}: warning: {found.message()}")
+  }
+
+  if goal.most_adjustments > 0 and book.adjustments.is_empty() {
+    fail Stop {
+      exit_code: exit_invalid_input,
+      messages: ["--adjust needs a line under [adjustments]"],
+    }
   }
 
   book
@@ -116,7 +144,7 @@ fn print_page(count: Integer, wanted: Paging, entry: fn(Integer) -> Text) {
 
 fn checked(book: Workbook, goal: Goal, found: Search, rank: Integer) -> Offer {
   proved require every words: List<Text> {
-    if found.listing().count_of(words) > 0 { phrase.reaches(book, goal, words) }
+    if found.listing().count_of(words) > 0 { adjust.can_reach(book, goal, [], words) }
   }
 
   claim offer.check never returned none
@@ -128,21 +156,26 @@ fn checked(book: Workbook, goal: Goal, found: Search, rank: Integer) -> Offer {
 
 fn count_phrases(book: Workbook, goal: Goal) {
   claim report.phrase_count called
-  claim before report.phrase_count(count, _) {
-    last Search.new(book: book, goal: goal) returned found and count.value() == found.listing().size
+  claim before report.phrase_count(count, exact, _) {
+    last Search.new(book: book, goal: goal) returned found
+      and count.value() == found.listing().size
+      and exact.value() == found.listing_at(goal.year).size
   }
 
-  print(report.phrase_count(Search(book, goal).count(), goal))
+  found = Search(book, goal)
+  print(report.phrase_count(found.count(), found.count_at(goal.year), goal))
 }
 
 fn list(book: Workbook, goal: Goal, wanted: Paging) {
   // It never says that there's no phrase when there is one.
   claim every words: List<Text> {
-    if phrase.reaches(book, goal, words) { report.phrase_count called }
+    if adjust.can_reach(book, goal, [], words) { report.phrase_count called }
   }
 
-  claim before report.phrase_count(count, _) {
-    last Search.new(book: book, goal: goal) returned found and count.value() == found.listing().size
+  claim before report.phrase_count(count, exact, _) {
+    last Search.new(book: book, goal: goal) returned found
+      and count.value() == found.listing().size
+      and exact.value() == found.listing_at(goal.year).size
   }
 
   claim before report.entry(number, offered) {
@@ -156,7 +189,7 @@ fn list(book: Workbook, goal: Goal, wanted: Paging) {
     fail nothing_to_offer("no phrase totals {report.describe(goal)}")
   }
 
-  print(report.phrase_count(count, goal))
+  print(report.phrase_count(count, found.count_at(goal.year), goal))
   print_page(count, wanted, rank => report.entry(rank.add_int(1), checked(book, goal, found, rank)))
 }
 
@@ -193,10 +226,11 @@ fn offer_revisions(book: Workbook, goal: Goal, draft: Draft, wanted: Paging) {
   }
 
   claim before report.no_change_needed(_) { phrase.reaches(book, goal, draft.words) }
-  claim before report.revision_count(count, changes, _) {
+  claim before report.revision_count(count, exact, changes, _) {
     last revise.fewest_changes(book: book, goal: goal, draft: draft) returned some(found)
       and changes == found.changes
       and count.value() == found.search.listing().size
+      and exact.value() == found.search.listing_at(goal.year).size
   }
 
   claim before report.revision_entry(number, _, revision) {
@@ -205,7 +239,7 @@ fn offer_revisions(book: Workbook, goal: Goal, draft: Draft, wanted: Paging) {
   }
 
   claim before report.revision_entry(_, _, revision) {
-    last report.revision_count(_, changes, _) returned _ and revision.changed.size == changes
+    last report.revision_count(_, _, changes, _) returned _ and revision.changed.size == changes
   }
 
   print(report.assessment(book, goal, draft))
@@ -218,14 +252,15 @@ fn offer_revisions(book: Workbook, goal: Goal, draft: Draft, wanted: Paging) {
   found = revise.fewest_changes(book, goal, draft)
     else fail nothing_to_offer("no changes to the unlocked words reach {report.describe(goal)}")
 
-  if found.changes == 0 {
+  exact = found.search.count_at(goal.year)
+  if found.changes == 0 and not exact.is_zero() {
     // This is the draft itself.
     _ = checked_revision(book, goal, draft, found, Integer.from_int(0))
     return print(report.no_change_needed(goal))
   }
 
   count = found.search.count()
-  print(report.revision_count(count, found.changes, goal))
+  print(report.revision_count(count, exact, found.changes, goal))
   print_page(count, wanted, rank => {
     report.revision_entry(rank.add_int(1), draft, checked_revision(book, goal, draft, found, rank))
   })
@@ -233,12 +268,18 @@ fn offer_revisions(book: Workbook, goal: Goal, draft: Draft, wanted: Paging) {
 
 fn run(options: Options) {
   counting = if options.dotted { Counting.dotted_only } else { :every_letter }
-  goal = Goal { year: options.year, syllables: options.syllables, counting }
+  goal = Goal {
+    year: options.year,
+    syllables: options.syllables,
+    counting,
+    most_adjustments: options.adjust?.most else 0,
+  }
+
   match options.command {
-    :count(file) => count_phrases(load(file), goal)
-    :list(file, wanted) => list(load(file), goal, wanted)
+    :count(file) => count_phrases(load(file, goal), goal)
+    :list(file, wanted) => list(load(file, goal), goal, wanted)
     :revise(file, words, locks, wanted) => {
-      book = load(file)
+      book = load(file, goal)
       draft = parse.read_draft(book, words.join(" "), locks.locked) catch e {
         fail Stop { exit_code: exit_invalid_input, messages: e.messages }
       }

@@ -98,6 +98,21 @@ test "--memory takes a whole number of megabytes, and nothing else" with scenari
   })
 }
 
+test "--adjust takes 1 or 2, and needs a line to use" with scenarios {
+  with_tool(() => {
+    command = "{each("count FILE", "list FILE", "revise FILE ba bb")} -y 6 -s 2"
+    for most in ["1", "2"] {
+      expect run_command("{command.replace("FILE", "book")} --adjust {most}")
+        == stopped(2, "--adjust needs a line under [adjustments]")
+    }
+
+    for most in ["", "0", "3", "-1", "+1", "01", "1.0", "one", "١"] {
+      refused = run_command("{command.replace("FILE", "fountain")} --adjust={most}")
+      expect refused.exit_code == 2 and refused.stdout == "" and refused.stderr.contains("1 or 2")
+    }
+  })
+}
+
 test "list shows a page, with each phrase's arithmetic" with scenarios {
   with_tool(() => {
     expect run_command("list book -y 6 -s 2 --per-page 3 --page 2") == printed("""
@@ -384,17 +399,18 @@ test "each command prints the model's phrases and arithmetic" (
   seed: u64,
 ) with scenarios {
   var rng = random.new(seed)
-  world = World(extent, values, edit rng)
+  world = World { ..World(extent, values, edit rng), adjust: each(0..3) }
   (year, syllables) = world.target(edit rng)
-  options = "-y {year} -s {syllables} {if world.is_dotted { "--dotted" } else { "" }}"
+  var options = "-y {year} -s {syllables} {if world.is_dotted { "--dotted" } else { "" }}"
+  if world.adjust > 0 { options.add(" --adjust {world.adjust}") }
   letters_counted = if world.is_dotted { "dotted letters only" } else { "all letters" }
   wanted = "for {year} in {counted(syllables, "syllable")}, counting {letters_counted}."
   scenarios.run(main, autostart: false, files: [("book", world.text().bytes)], () => {
     phrases = world.wordings(year, syllables)
-    heading = "Found {counted(phrases.size, "phrase")} {wanted}"
+    heading = "Found {counted(phrases.size, "phrase")} {wanted}{world.breakdown(phrases, year)}"
     expect run_command("count book {options}")
       == CommandResult { ..printed(heading), stderr: world.warnings("book") }
-    entries = phrases.map(words => "{words.join(" ")}\n{world.arithmetic(words)}")
+    entries = phrases.map(words => "{words.join(" ")}\n{world.arithmetic(words, year, [])}")
     expect_pages("list book {options}", heading, entries, edit rng)
 
     words = world.draft(year, syllables, edit rng)
@@ -405,14 +421,14 @@ test "each command prints the model's phrases and arithmetic" (
     outcome = run_command(command)
     match world.revisions(year, syllables, words, locked) {
       none => expect outcome.exit_code == 1 and not outcome.stdout.contains("Found")
-      some((0, _)) =>
+      some((0, _)) if World { ..world, adjust: 0 }.wordings(year, syllables).has(words) =>
         expect outcome.exit_code == 0 and outcome.stdout.ends_with("No change is needed {wanted}\n")
       some((changes, revisions)) => {
         found =
           "Found {counted(revisions.size, "revision")} with {counted(changes, "change")} {wanted}"
         expect_pages(
           command,
-          found,
+          found + world.breakdown(revisions, year),
           revisions.map(revision => {
             var text = "{revision.join(" ")}\n"
             for at, word in words {
@@ -421,7 +437,7 @@ test "each command prints the model's phrases and arithmetic" (
               }
             }
 
-            text + world.arithmetic(revision)
+            text + world.arithmetic(revision, year, locked)
           }),
           edit rng,
         )

@@ -180,15 +180,30 @@ fn World.total(self, word: Str) -> Int {
   }
 }
 
-// Returns the lines that add up a phrase, without the spaces that line them up.
-pub fn World.arithmetic(self, words: [Text]) -> Text {
-  lines = words.map(word => {
-    terms = word.char_list().map(c => "{c} {@total("{c}")}")
-    "{word} {terms.join(" + ")} = {@total(word)}\n"
-  })
+fn World.word_line(self, word: Str) -> Text {
+  terms = word.char_list().map(c => "{c} {@total("{c}")}")
+  "{word} {terms.join(" + ")} = {@total(word)}\n"
+}
 
+// Returns the lines that adjust and add up a phrase, without the spaces that line them up.
+pub fn World.arithmetic(self, words: [Text], year: Int, locked: [Text]) -> Text {
+  total = words.sum(word => @total(word))
   totals = words.map(word => "{@total(word)}")
-  "{lines.join("")}total {totals.join(" + ")} = {words.sum(word => @total(word))}\n"
+  own = "{words.map(word => @word_line(word)).join("")}total {totals.join(" + ")} = {total}\n"
+  if total == year { return own }
+
+  best = @best(words, year, locked)
+  terms = best.map(one => "{if one.is_added { "+" } else { "-" }} {@total(one.word)}")
+  best.map(one => "Adjustment: {one.line()}\n").join("")
+    + own
+    + best.map(one => @word_line(one.word)).join("")
+    + "year {total} {terms.join(" ")} = {year}\n"
+}
+
+// Returns what comes after the line that counts these wordings.
+pub fn World.breakdown(self, wordings: [List<Text>], year: Int) -> Text {
+  exact = wordings.count(words => words.sum(word => @total(word)) == year)
+  if @adjust == 0 { "" } else { "\nExact: {exact}. Adjusted: {wordings.size - exact}." }
 }
 
 fn World.first_line(self, word: Str) -> Int {
@@ -215,7 +230,7 @@ fn World.adjusted(self, total: Int, choice: [Adjustment]) -> Int {
 }
 
 // Returns the best adjustments for a wording that reaches the year.
-pub fn World.best(self, words: [Text], year: Int, locked: [Text]) -> List<Adjustment> {
+fn World.best(self, words: [Text], year: Int, locked: [Text]) -> List<Adjustment> {
   total = words.sum(word => @total(word))
   @choices(locked).first_where(choice => @adjusted(total, choice) == year)
     else panic("the wording reaches the year")

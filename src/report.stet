@@ -3,7 +3,8 @@ import big { Integer }
 import unicode
 import ./draft { Draft }
 import ./goal { Goal }
-import ./offer { Offer, Revision }
+import ./letters { Sum }
+import ./offer { Offer, Revision, Step }
 import ./phrase { Phrase }
 import ./script
 import ./workbook { Workbook }
@@ -21,29 +22,58 @@ pub fn describe(goal: Goal) -> Text {
   "{goal.year} in {goal.syllables.with_noun("syllable", "syllables")}, counting {counted}"
 }
 
-pub fn phrase_count(count: Integer, goal: Goal) -> Text {
-  "Found {with_noun(count, "phrase")} for {describe(goal)}.\n"
+// The line after a count, which is only there if adjustments are allowed.
+fn breakdown(count: Integer, exact: Integer, goal: Goal) -> Text {
+  if goal.most_adjustments == 0 { "" } else { "Exact: {exact}. Adjusted: {count.sub(exact)}.\n" }
+}
+
+pub fn phrase_count(count: Integer, exact: Integer, goal: Goal) -> Text {
+  "Found {with_noun(count, "phrase")} for {describe(goal)}.\n{breakdown(count, exact, goal)}"
 }
 
 pub fn page_heading(number: Integer, page_count: Integer) -> Text {
   "Page {number} of {page_count}.\n"
 }
 
-// Has a line for each word's letters, and one that adds up the words.
-fn arithmetic(worked: Phrase) -> Text {
-  var rows = List<List<Text>>()
-  for at, sum in worked.sums {
-    terms = sum.terms.map(term => "{script.label(term.letter)} {term.value}")
-    rows.push(["", worked.words[at], "{terms.join(" + ")} = {sum.total}"])
-  }
+fn word_row(word: Str, sum: Sum) -> List<Text> {
+  terms = sum.terms.map(term => "{script.label(term.letter)} {term.value}")
+  ["", word, "{terms.join(" + ")} = {sum.total}"]
+}
 
+// Has a row for each word's letters, and one that adds up the words.
+fn phrase_rows(worked: Phrase) -> List<List<Text>> {
+  var rows = List<List<Text>>()
+  for at, sum in worked.sums { rows.push(word_row(worked.words[at], sum)) }
   totals = worked.sums.map(sum => "{sum.total}")
   rows.push(["", "total", "{totals.join(" + ")} = {worked.total}"])
-  unicode.format_table(rows, [])
+  rows
+}
+
+fn signed_term(step: Step) -> Text {
+  match step.adjustment.direction {
+    :add => " + {step.sum.total}"
+    :subtract => " - {step.sum.total}"
+  }
+}
+
+// Names any adjustments, and then has the arithmetic from the letters to the year.
+fn working(offered: Offer) -> Text {
+  var named = "", rows = phrase_rows(offered.phrase)
+  for step in offered.steps {
+    named.add("  Adjustment: {step.adjustment.direction.name} {step.adjustment.word}\n")
+    rows.push(word_row(step.adjustment.word, step.sum))
+  }
+
+  if not offered.steps.is_empty() {
+    terms = offered.steps.map(signed_term).join("")
+    rows.push(["", "year", "{offered.phrase.total}{terms} = {offered.year}"])
+  }
+
+  named + unicode.format_table(rows, [])
 }
 
 pub fn entry(number: Integer, offered: Offer) -> Text {
-  "\n{number}. {offered.phrase.words.join(" ")}\n{arithmetic(offered.phrase)}"
+  "\n{number}. {offered.phrase.words.join(" ")}\n{working(offered)}"
 }
 
 // Shows the draft's own arithmetic, and how it stands against the goal.
@@ -64,7 +94,8 @@ pub fn assessment(book: Workbook, goal: Goal, draft: Draft) -> Text {
     "is {gap} over"
   }
 
-  var text = "Draft: {draft.words.join(" ")}\n{arithmetic(worked)}Its total {total} {goal.year}.\n"
+  arithmetic = unicode.format_table(phrase_rows(worked), [])
+  var text = "Draft: {draft.words.join(" ")}\n{arithmetic}Its total {total} {goal.year}.\n"
 
   unapproved = Set.of(draft.words.filter(word => not book.words.has(word)))
   lengths = phrase.lengths(book, draft.words).sorted().map(length => "{length}")
@@ -84,8 +115,9 @@ pub fn assessment(book: Workbook, goal: Goal, draft: Draft) -> Text {
 
 pub fn no_change_needed(goal: Goal) -> Text { "No change is needed for {describe(goal)}.\n" }
 
-pub fn revision_count(count: Integer, changes: Int, goal: Goal) -> Text {
+pub fn revision_count(count: Integer, exact: Integer, changes: Int, goal: Goal) -> Text {
   "Found {with_noun(count, "revision")} with {changes.with_noun("change", "changes")} for {describe(goal)}.\n"
+    + breakdown(count, exact, goal)
 }
 
 // The changes are put in words, since an arrow between right-to-left words would point backward.
@@ -95,5 +127,5 @@ pub fn revision_entry(number: Integer, draft: Draft, revision: Revision) -> Text
     "  Word {at + 1}: replace {draft.words[at]} with {worked.words[at]}\n"
   })
 
-  "\n{number}. {worked.words.join(" ")}\n{changes.join("")}{arithmetic(worked)}"
+  "\n{number}. {worked.words.join(" ")}\n{changes.join("")}{working(revision.offer)}"
 }
