@@ -13,11 +13,11 @@ ABJAD = {letter: (at % 9 + 1) * 10 ** (at // 9) for at, letter in enumerate(ALPH
 rng = random.Random(1)
 
 
-def write_book(values, words, patterns):
+def write_book(values, words, patterns, adjustments=()):
     # A line at a time, since a child's peak memory includes that of this script.
     with open("book", "w") as book:
         print("[letters]", *(f"{letter} {value}" for letter, value in values.items()), sep="\n", file=book)
-        for heading, lines in (("[words]", words), ("[patterns]", patterns)):
+        for heading, lines in (("[words]", words), ("[patterns]", patterns), ("[adjustments]", adjustments)):
             print(heading, file=book)
             book.writelines(f"{line}\n" for line in lines)
 
@@ -64,6 +64,14 @@ def many_patterns():
 def long_pattern():
     write_book(ABJAD, ["a 1 x", "b 2 x", "ab 1 x"], ["<x> " * 300])
     return ["-y", 550, "-s", 400]
+
+
+def many_adjustments():
+    """Millions of pairs of lines each close a different gap."""
+    values = {letter: rng.randrange(1 << 32) for letter in ALPHABET}
+    lines = (f"subtract {''.join(rng.choices(ALPHABET, k=12))}" for _ in range(5000))
+    write_book(values, [f"{ALPHABET * 2} 1 x"], ["<x> <x>"], lines)
+    return ["-y", 2027, "-s", 2, "--adjust", 2]
 
 
 def run(arguments, most_bytes):
@@ -123,6 +131,7 @@ for write, word_count in [
     (lambda: many_words(600_000, ["<x> " * 7]), 7),
     (many_patterns, 7),
     (long_pattern, 300),
+    (many_adjustments, 2),
 ]:
     goal = write()
     for command in commands(word_count):
