@@ -18,7 +18,7 @@ type Contents {
   values: letters.Table,
   words: workbook.Words,
   patterns: List<Pattern>,
-  adjustments: List<Adjustment>,
+  adjustments: Set<Adjustment>,
 }
 
 type InvalidLine { message: Text }
@@ -33,6 +33,10 @@ spec fn Contents.has_every_letter(self) -> Bool {
 
 spec fn Contents.can_fill_patterns(self) -> Bool {
   every pattern in @patterns { workbook.is_fillable(pattern, @words) }
+}
+
+spec fn Contents.can_spell_adjustments(self) -> Bool {
+  every adjustment in @adjustments { letters.can_spell(adjustment.word, @values) }
 }
 
 fn invalid(take message: Text) -> InvalidLine { InvalidLine { message } }
@@ -65,9 +69,7 @@ fn read_number(text: Str, what: Str) -> u32 {
 
 fn add_letter(edit book: Contents, fields: [Text]) {
   claim if (old book).has_every_letter() { book.has_every_letter() }
-  claim if workbook.are_sound(old book.adjustments, old book.values) {
-    workbook.are_sound(book.adjustments, book.values)
-  }
+  claim if (old book).can_spell_adjustments() { book.can_spell_adjustments() }
 
   is_dotted = fields is [_, _, "dotted"]
   if fields.size != 2 and not is_dotted {
@@ -142,9 +144,7 @@ fn add_pattern(edit book: Contents, fields: [Text]) {
 }
 
 fn add_adjustment(edit book: Contents, fields: [Text]) {
-  claim if workbook.are_sound(old book.adjustments, old book.values) {
-    workbook.are_sound(book.adjustments, book.values)
-  }
+  claim if (old book).can_spell_adjustments() { book.can_spell_adjustments() }
 
   expected = "expected \"add\" or \"subtract\", and then one word"
   [verb, word] = fields else fail invalid(expected)
@@ -153,14 +153,14 @@ fn add_adjustment(edit book: Contents, fields: [Text]) {
     fail invalid(missing_letters_message(word, missing))
   }
 
-  adjustment = Adjustment { direction, word }
-  if book.adjustments.has(adjustment) { fail invalid("\"{verb} {word}\" is already an adjustment") }
-  book.adjustments.push(adjustment)
+  if not book.adjustments.add(Adjustment { direction, word }) {
+    fail invalid("\"{verb} {word}\" is already an adjustment")
+  }
 }
 
 // Fails with every line that has a problem, so that they can all be mended at once.
 pub fn read_workbook(text: Str) -> Workbook {
-  var book = Contents { values: Map(), words: Map(), patterns: [], adjustments: [] }
+  var book = Contents { values: Map(), words: Map(), patterns: [], adjustments: Set() }
   var problems = List<Problem>()
   lines = split_lines(text, edit problems)
 
@@ -169,7 +169,7 @@ pub fn read_workbook(text: Str) -> Workbook {
     // A line with a missing letter still adds its word, but it also adds a problem.
     invariant book.has_readings() and book.can_fill_patterns()
     invariant if problems.is_empty() { book.has_every_letter() }
-    invariant workbook.are_sound(book.adjustments, book.values)
+    invariant book.can_spell_adjustments()
 
     match line.section {
       :letters => add_letter(edit book, line.fields)
@@ -186,7 +186,7 @@ pub fn read_workbook(text: Str) -> Workbook {
   }
 
   if problems.is_empty() {
-    return Workbook(book.values, book.words, book.patterns, book.adjustments)
+    return Workbook(book.values, book.words, book.patterns, book.adjustments.keys())
   }
 
   fail InvalidWorkbook { problems: problems.sorted_by(problem => problem.line_number else 0) }
