@@ -8,6 +8,8 @@ import ./letters { Counting }
 import ./phrase
 import ./workbook { Workbook }
 
+part proofs/aims
+
 // Positions in the workbook's adjustments.
 pub type Lines = List<Size>
 
@@ -21,12 +23,10 @@ pub spec fn are_allowed(book: Workbook, goal: Goal, lines: [Size]) -> Bool {
     and every at in 1..lines.size { lines[at - 1] < lines[at] }
 }
 
-// Says that none of the lines subtracts a locked word.
-pub spec fn spare(book: Workbook, lines: [Size], locked: [Text]) -> Bool {
-  every line in lines {
-    if book.adjustments.get(line) is some(adjustment) and adjustment.direction is :subtract {
-      not locked.has(adjustment.word)
-    }
+// Says that the line doesn't subtract a locked word.
+pub spec fn spares(book: Workbook, line: Int, locked: [Text]) -> Bool {
+  if book.adjustments.get(line) is some(adjustment) and adjustment.direction is :subtract {
+    not locked.has(adjustment.word)
   }
 }
 
@@ -40,7 +40,7 @@ pub spec fn shift_of(book: Workbook, counting: Counting, line: Int) -> Int {
 // Says that the lines may be used, and that they take this total to the year.
 pub spec fn close(book: Workbook, goal: Goal, locked: [Text], lines: [Size], total: Int) -> Bool {
   are_allowed(book, goal, lines)
-    and spare(book, lines, locked)
+    and (every line in lines { spares(book, line, locked) })
     and total + lines.sum(line => shift_of(book, goal.counting, line)) == goal.year
 }
 
@@ -59,29 +59,67 @@ pub spec fn are_as_good(lines: [Size], others: [Size]) -> Bool {
     or (lines[0] == others[0] and (lines.size == 1 or lines[1] <= others[1]))
 }
 
-// Only lines that may be used are paired, and each has what it adds to a total.
-type Usable { line: Size, shift: Int }
+// Says that the lines take this total to the year, and that no better ones do.
+pub spec fn are_best(
+  book: Workbook,
+  goal: Goal,
+  locked: [Text],
+  lines: [Size],
+  total: Int,
+) -> Bool {
+  close(book, goal, locked, lines, total) and every others: List<Size> {
+    if close(book, goal, locked, others, total) { are_as_good(lines, others) }
+  }
+}
 
-fn usable_lines(book: Workbook, counting: Counting, locked: [Text]) -> List<Usable> {
-  var usable = List<Usable>()
-  for line, adjustment in book.adjustments {
-    value = book.add_up(adjustment.word, counting).total
-    match adjustment.direction {
-      :add => usable.push(Usable { line, shift: value })
-      :subtract => if not locked.has(adjustment.word) {
-        usable.push(Usable { line, shift: -value })
-      }
+// Says that each aim has its best lines, and that no phrase within reach is left without an aim.
+pub spec fn are_aims(aims: Aims, book: Workbook, goal: Goal, locked: [Text]) -> Bool {
+  (every total, lines in aims { are_best(book, goal, locked, lines, total) })
+    and every words: List<Text> {
+      can_reach(book, goal, locked, words)
+        == (phrase.fits(book, words, goal.syllables)
+          and aims.has(phrase.total_of(words, book.values, goal.counting)))
     }
+}
+
+// Returns what each line adds to a total, or none if it would subtract a locked word.
+fn shifts_of(book: Workbook, counting: Counting, locked: [Text]) -> List<Int?> {
+  claim result.size == book.adjustments.size and every line, shift in result {
+    (shift is not none) == spares(book, line, locked)
+      and if shift is some(amount) { amount == shift_of(book, counting, line) }
   }
 
-  usable
+  book.adjustments.map(adjustment => {
+    value = book.add_up(adjustment.word, counting).total
+    match adjustment.direction {
+      :add => some(value)
+      :subtract => if locked.has(adjustment.word) { none } else { some(-value) }
+    }
+  })
 }
 
 // Returns a total that no phrase is above.
-fn highest_total(book: Workbook, counting: Counting) -> i128 {
+fn highest_total(book: Workbook, goal: Goal) -> i128 {
+  claim every words: List<Text> {
+    if phrase.fits(book, words, goal.syllables) {
+      phrase.total_of(words, book.values, goal.counting) <= result
+    }
+  }
+
   var largest = 0, longest = 0
-  for word, _ in book.words { largest = max(largest, book.add_up(word, counting).total) }
+  for word, _ in book.words {
+    largest = max(largest, book.add_up(word, goal.counting).total)
+  }
+
   for pattern in book.patterns { longest = max(longest, pattern.size) }
+  prove every words: List<Text> {
+    if phrase.fits(book, words, goal.syllables) {
+      phrase.total_of(words, book.values, goal.counting) <= largest * longest
+    }
+  } by {
+    total_is_bounded(words, book.values, goal.counting, largest, longest)
+  }
+
   i128(largest) * longest
 }
 
@@ -91,24 +129,44 @@ fn consider(edit aims: Aims, take lines: Lines, total: i128, highest: i128) {
   if 0 <= total <= highest { _ = aims.get_or_insert(Int(total), lines) }
 }
 
+// Tries every choice of lines, from the best to the worst.
 pub fn aims_for(book: Workbook, goal: Goal, locked: [Text]) -> Aims {
+  claim are_aims(result, book, goal, locked)
+
   var aims: Aims = Map()
   aims[goal.year] = []
   if goal.most_adjustments == 0 { return aims }
 
-  usable = usable_lines(book, goal.counting, locked)
-  highest = highest_total(book, goal.counting)
+  shifts = shifts_of(book, goal.counting, locked)
+  highest = highest_total(book, goal)
   year = i128(goal.year)
-  for only in usable { consider(edit aims, [only.line], year - only.shift, highest) }
-  if goal.most_adjustments == 1 { return aims }
+  for only in 0..shifts.size {
+    invariant are_tried_before(aims, book, goal, locked, highest, [only])
 
-  for at, first in usable {
-    for second in usable[at + 1..] {
-      consider(edit aims, [first.line, second.line], year - first.shift - second.shift, highest)
+    shift = shifts[only] else continue
+    consider(edit aims, [only], year - shift, highest)
+  }
+
+  if goal.most_adjustments == 1 {
+    proof all_were_tried(aims, book, goal, locked, highest, [shifts.size])
+    return aims
+  }
+
+  for first in 0..shifts.size {
+    invariant are_tried_before(aims, book, goal, locked, highest, [first, first])
+
+    first_shift = shifts[first] else continue
+    for second in first + 1..shifts.size {
+      invariant are_tried_before(aims, book, goal, locked, highest, [first, second])
+
+      second_shift = shifts[second] else continue
+      consider(edit aims, [first, second], year - first_shift - second_shift, highest)
     }
 
     _ = tasks.yield_now()  // for the memory limit's watcher
   }
+
+  proof all_were_tried(aims, book, goal, locked, highest, [shifts.size, shifts.size])
 
   aims
 }

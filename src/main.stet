@@ -142,13 +142,15 @@ fn print_page(count: Integer, wanted: Paging, entry: fn(Integer) -> Text) {
   for at in 0..page.size { print(entry(page.first.add_int(at))) }
 }
 
-fn checked(book: Workbook, goal: Goal, found: Search, rank: Integer) -> Offer {
+fn checked(book: Workbook, goal: Goal, found: Search, rank: Integer, locked: [Text]) -> Offer {
+  proved require adjust.are_aims(found.aims, book, goal, locked)
   proved require every words: List<Text> {
-    if found.listing().count_of(words) > 0 { adjust.can_reach(book, goal, [], words) }
+    if found.listing().count_of(words) > 0 { adjust.can_reach(book, goal, locked, words) }
   }
 
   claim offer.check never returned none
   claim found.listing().get(rank.value()) == result.phrase.words
+  claim result.is_best(book, goal, locked)
 
   offer.check(book, goal, found.phrase(rank), found.aims)
     else panic("the search only finds phrases that reach the goal")
@@ -183,6 +185,8 @@ fn list(book: Workbook, goal: Goal, wanted: Paging) {
       and found.listing().get(number.value() - 1) == offered.phrase.words
   }
 
+  claim before report.entry(_, offered) { offered.is_best(book, goal, []) }
+
   found = Search(book, goal)
   count = found.count()
   if count.is_zero() {
@@ -190,7 +194,11 @@ fn list(book: Workbook, goal: Goal, wanted: Paging) {
   }
 
   print(report.phrase_count(count, found.count_at(goal.year), goal))
-  print_page(count, wanted, rank => report.entry(rank.add_int(1), checked(book, goal, found, rank)))
+  print_page(
+    count,
+    wanted,
+    rank => report.entry(rank.add_int(1), checked(book, goal, found, rank, locked: [])),
+  )
 }
 
 fn checked_revision(
@@ -200,6 +208,7 @@ fn checked_revision(
   found: Revisions,
   rank: Integer,
 ) -> Revision {
+  proved require adjust.are_aims(found.search.aims, book, goal, draft.locked)
   proved require every words: List<Text> {
     if found.search.listing().count_of(words) > 0 {
       revise.is_revision(book, goal, draft, words) and draft.changes_in(words).size == found.changes
@@ -209,9 +218,10 @@ fn checked_revision(
   claim offer.as_revision never returned none
   claim found.search.listing().get(rank.value()) == result.offer.phrase.words
   claim result.changed.size == found.changes
+  claim result.offer.is_best(book, goal, draft.locked)
   claim if found.changes == 0 { result.offer.phrase.words == draft.words }
 
-  offer.as_revision(checked(book, goal, found.search, rank), draft, found.changes)
+  offer.as_revision(checked(book, goal, found.search, rank, draft.locked), draft, found.changes)
     else panic("the search makes just that many changes, and none to a locked word")
 }
 
@@ -226,6 +236,7 @@ fn offer_revisions(book: Workbook, goal: Goal, draft: Draft, wanted: Paging) {
   }
 
   claim before report.no_change_needed(_) { phrase.reaches(book, goal, draft.words) }
+  claim if phrase.reaches(book, goal, draft.words) { report.revision_count never called }
   claim before report.revision_count(count, exact, changes, _) {
     last revise.fewest_changes(book: book, goal: goal, draft: draft) returned some(found)
       and changes == found.changes
@@ -242,6 +253,17 @@ fn offer_revisions(book: Workbook, goal: Goal, draft: Draft, wanted: Paging) {
     last report.revision_count(_, _, changes, _) returned _ and revision.changed.size == changes
   }
 
+  claim before report.revision_entry(_, _, revision) {
+    revision.offer.is_best(book, goal, draft.locked)
+  }
+
+  // No locked word is in the lines that are shown as subtracted.
+  claim before report.revision_entry(_, _, revision) {
+    every step in revision.offer.steps {
+      if draft.locked.has(step.adjustment.word) { step.adjustment.direction is :add }
+    }
+  }
+
   print(report.assessment(book, goal, draft))
   if not book.word_counts().has(draft.words.size) {
     fail nothing_to_offer(
@@ -252,15 +274,19 @@ fn offer_revisions(book: Workbook, goal: Goal, draft: Draft, wanted: Paging) {
   found = revise.fewest_changes(book, goal, draft)
     else fail nothing_to_offer("no changes to the unlocked words reach {report.describe(goal)}")
 
-  exact = found.search.count_at(goal.year)
-  if found.changes == 0 and not exact.is_zero() {
+  prove draft.allows(draft.words) and draft.changes_in(draft.words).size == 0
+  spec is_exact = phrase.reaches(book, goal, draft.words)
+  prove if is_exact { adjust.close(book, goal, draft.locked, [], goal.year) }
+  prove if is_exact { revise.is_revision(book, goal, draft, draft.words) }
+  prove if is_exact { found.changes == 0 }
+  if found.changes == 0 {
     // This is the draft itself.
-    _ = checked_revision(book, goal, draft, found, Integer.from_int(0))
-    return print(report.no_change_needed(goal))
+    unchanged = checked_revision(book, goal, draft, found, Integer.from_int(0))
+    if unchanged.offer.steps.is_empty() { return print(report.no_change_needed(goal)) }
   }
 
   count = found.search.count()
-  print(report.revision_count(count, exact, found.changes, goal))
+  print(report.revision_count(count, found.search.count_at(goal.year), found.changes, goal))
   print_page(count, wanted, rank => {
     report.revision_entry(rank.add_int(1), draft, checked_revision(book, goal, draft, found, rank))
   })

@@ -33,6 +33,15 @@ pub spec fn Offer.follows(self, book: Workbook, counting: letters.Counting) -> B
     }
 }
 
+// Says that the offer's arithmetic ends at the year, and that no better adjustments would get
+// there.
+pub spec fn Offer.is_best(self, book: Workbook, goal: Goal, locked: [Text]) -> Bool {
+  @follows(book, goal.counting)
+    and @phrase.total == phrase.total_of(@phrase.words, book.values, goal.counting)
+    and @year == goal.year
+    and adjust.are_best(book, goal, locked, @lines, @phrase.total)
+}
+
 // Works the words out afresh, and returns none unless they reach the goal with the adjustments that
 // `aims` has for their total.
 pub fn check(book: Workbook, goal: Goal, words: [Text], aims: Aims) -> Offer? {

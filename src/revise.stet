@@ -2,6 +2,7 @@
 import ./adjust
 import ./draft { Draft }
 import ./goal { Goal }
+import ./phrase
 import ./place
 import ./search { Search }
 import ./wordings
@@ -33,6 +34,19 @@ pub fn fewest_changes(book: Workbook, goal: Goal, draft: Draft) -> Revisions? {
       )
     }
   }
+
+  // The same goes for those that need no adjustment.
+  claim if result is some(found) {
+    every words: List<Text> {
+      found.search.listing_at(goal.year).count_of(words) == Int(
+        phrase.reaches(book, goal, words)
+          and draft.allows(words)
+          and draft.changes_in(words).size == found.changes
+      )
+    }
+  }
+
+  claim if result is some(found) { adjust.are_aims(found.search.aims, book, goal, draft.locked) }
 
   places = draft.places()
   aims = adjust.aims_for(book, goal, draft.locked)

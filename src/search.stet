@@ -82,9 +82,7 @@ fn Group.new(
   limit: Int,
   lexicon: ProofOnly<Lexicon>,
 ) -> Group {
-  proved require lexicon.totals == word_totals
-    and lexicon.spellings.size == word_totals.size
-    and limit >= 0
+  proved require lexicon.totals == word_totals and lexicon.spellings.size == word_totals.size
   claim result.layers == old layers and result.is_counted(lexicon, limit)
 
   var endings = List.filled(layers.size + 1, List<Tally>())
@@ -112,9 +110,22 @@ fn Group.new(
   Group { layers, endings }
 }
 
-fn Group.count(self, total: Int) -> Integer { @endings[0][0].count(total) }
+fn Group.count(self, total: Int) -> Integer {
+  claim not @endings.is_empty() and not @endings[0].is_empty()
+  claim result.value() == @endings[0][0].value(total)
 
-fn count_in(groups: [Group], total: Int) -> Integer {
+  @endings[0][0].count(total)
+}
+
+fn count_in(
+  groups: [Group],
+  total: Int,
+  lexicon: ProofOnly<Lexicon>,
+  limit: ProofOnly<Int>,
+) -> Integer {
+  proved require total <= limit and every group in groups { group.is_counted(lexicon, limit) }
+  claim result.value() == listing_of(groups, lexicon, total).size
+
   var count = Integer.from_int(0)
   for group in groups { count = count.add(group.count(total)) }
   count
@@ -136,10 +147,19 @@ pub fn Search.among(
     )
   }
 
+  claim identical(result.aims, aims)
+  claim every words: List<Text> {
+    result.listing_at(goal.year).count_of(words) == Int(
+      phrase.total_of(words, book.values, goal.counting) == goal.year
+        and any layers in old graphs { wordings.spells(layers, book.spellings(), 0, 0, words) }
+    )
+  }
+
   spellings = book.words.keys()
   word_totals = spellings.map(word => book.add_up(word, goal.counting).total)
   spec lexicon = Lexicon { spellings, totals: word_totals }
-  limit = aims.keys().max() else panic("the year itself is always an aim")
+  totals = aims.keys()
+  limit = totals.max() else panic("the year itself is always an aim")
   var groups = List<Group>()
   for at, layers in take graphs {
     invariant groups.size == at
@@ -159,7 +179,26 @@ pub fn Search.among(
     once_in_the_groups(groups, lexicon, book, goal.counting, goal.year, words)
   }
 
-  bands = aims.map((total, _) => Band { total, count: count_in(groups, total) })
+  var bands = List<Band>()
+  for at, total in totals {
+    invariant bands.size == at and every done, band in bands {
+      band.total == totals[done]
+        and band.count.value() == listing_of(groups, lexicon, band.total).size
+    }
+
+    count = count_in(groups, total, proof_only(lexicon), proof_only(limit))
+    bands.push(Band { total, count })
+  }
+
+  prove every words: List<Text> {
+    bands.flat_map(band => listing_of(groups, lexicon, band.total)).count_of(words) == Int(
+      aims.has(phrase.total_of(words, book.values, goal.counting))
+        and any group in groups { wordings.spells(group.layers, book.spellings(), 0, 0, words) }
+    )
+  } by {
+    once_in_the_bands(bands, groups, lexicon, book, goal.counting, words)
+  }
+
   Search { aims, limit, spellings, word_totals, groups, bands }
 }
 
@@ -169,6 +208,13 @@ pub fn Search.new(book: Workbook, goal: Goal) -> Search {
   claim every words: List<Text> {
     result.listing().count_of(words) == Int(adjust.can_reach(book, goal, [], words))
   }
+
+  // The same goes for those that need no adjustment.
+  claim every words: List<Text> {
+    result.listing_at(goal.year).count_of(words) == Int(phrase.reaches(book, goal, words))
+  }
+
+  claim adjust.are_aims(result.aims, book, goal, [])
 
   word_counts = book.word_counts()
   var graphs = List<List<Layer>>()
@@ -198,7 +244,7 @@ pub fn Search.count_at(self, total: Int) -> Integer {
   require @aims.has(total)
   claim result.value() == @listing_at(total).size
 
-  count_in(@groups, total)
+  count_in(@groups, total, proof_only(@lexicon()), proof_only(@limit))
 }
 
 // Each option stands for a run of phrases. Returns the position of the one whose run has this rank,
@@ -237,6 +283,12 @@ pub fn Search.phrase(self, rank: Integer) -> List<Text> {
 
   var to_skip = copy rank
   spec by_band = Runs { each: @bands.map(each => @listing_at(each.total)) }
+  proof flat_map_same(
+    by_band.each,
+    run => run,
+    @bands,
+    each => listing_of(@groups, @lexicon(), each.total),
+  )
   band = @bands[locate(@bands, edit to_skip, each_band => each_band.count, proof_only(by_band))]
   @phrase_at(band.total, to_skip)
 }

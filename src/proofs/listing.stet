@@ -116,3 +116,27 @@ proof fn once_in_the_groups(
     once_from_a_node(last.layers, lexicon, book, counting, 0, 0, total, words)
   }
 }
+
+proof fn once_in_the_bands(
+  bands: [Band],
+  groups: [Group],
+  lexicon: Lexicon,
+  book: Workbook,
+  counting: letters.Counting,
+  words: [Text],
+) {
+  require lexicon.is_of(book, counting) and groups.all_distinct(group => group.layers.size)
+  require bands.all_distinct(band => band.total)
+  decreases bands.size
+  claim bands.flat_map(band => listing_of(groups, lexicon, band.total)).count_of(words) == Int(
+    (any band in bands { band.total == phrase.total_of(words, book.values, counting) })
+      and any group in groups {
+        wordings.spells(group.layers, lexicon.spellings, 0, 0, words)
+      }
+  )
+
+  if bands.last() is some(last) {
+    once_in_the_bands(bands[..bands.size - 1], groups, lexicon, book, counting, words)
+    once_in_the_groups(groups, lexicon, book, counting, last.total, words)
+  }
+}
