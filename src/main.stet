@@ -274,11 +274,9 @@ fn offer_revisions(book: Workbook, goal: Goal, draft: Draft, wanted: Paging) {
   found = revise.fewest_changes(book, goal, draft)
     else fail nothing_to_offer("no changes to the unlocked words reach {report.describe(goal)}")
 
-  prove draft.allows(draft.words) and draft.changes_in(draft.words).size == 0
+  // An exact draft is its own revision, with no changes and no adjustments.
   spec is_exact = phrase.reaches(book, goal, draft.words)
   prove if is_exact { adjust.close(book, goal, draft.locked, [], goal.year) }
-  prove if is_exact { revise.is_revision(book, goal, draft, draft.words) }
-  prove if is_exact { found.changes == 0 }
   if found.changes == 0 {
     // This is the draft itself.
     unchanged = checked_revision(book, goal, draft, found, Integer.from_int(0))

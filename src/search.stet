@@ -164,6 +164,8 @@ pub fn Search.among(
   for at, layers in take graphs {
     invariant groups.size == at
       and every done, group in groups { group.layers == (old graphs)[done] }
+
+    // One set of tallies counts every total up to the largest aim.
     invariant every group in groups { group.is_counted(lexicon, limit) }
 
     groups.push(Group(layers, word_totals, limit, proof_only(lexicon)))

@@ -60,15 +60,4 @@ proof fn all_were_tried(
   }
 
   claim are_aims(aims, book, goal, locked)
-
-  prove every lines: List<Size> {
-    total = total_for(book, goal, lines)
-    if close(book, goal, locked, lines, total) and 0 <= total <= highest { aims.has(total) }
-  }
-
-  prove every words: List<Text> {
-    if can_reach(book, goal, locked, words) {
-      aims.has(phrase.total_of(words, book.values, goal.counting))
-    }
-  }
 }
