@@ -31,9 +31,41 @@ The exit code is 1 if `list` or `revise` has nothing to offer, 2 for a mistake i
 draft or the options, 3 if the output couldn't be written, and 4 if the search needs more memory than
 `--memory` allows. It's 141 if a pipe's reader goes away, as with `| head`.
 
+## Adjustments
+
+When no wording reaches the year, the verse can tell its reader to add or subtract a named word's
+value, which poets call ta'miye. List such words under `[adjustments]`, and give any command
+`--adjust 1` or `--adjust 2` to let a phrase use up to that many different lines:
+
+    out/chronogram revise examples/fountain.txt "احمد آقتدی شیرین نور" --lock احمد --year 1448 --syllables 8 --adjust 1
+
+That draft is 54 short, and it gets:
+
+    Found 1 revision with 0 changes for 1448 in 8 syllables, counting all letters.
+    Exact: 0. Adjusted: 1.
+    Page 1 of 1.
+
+    1. احمد آقتدی شیرین نور
+      Adjustment: add جان
+      احمد   ا 1 + ح 8 + م 40 + د 4 = 53
+      آقتدی  آ 1 + ق 100 + ت 400 + د 4 + ی 10 = 515
+      شیرین  ش 300 + ی 10 + ر 200 + ی 10 + ن 50 = 570
+      نور    ن 50 + و 6 + ر 200 = 256
+      total  53 + 515 + 570 + 256 = 1394
+      جان    ج 3 + ا 1 + ن 50 = 54
+      year   1394 + 54 = 1448
+
+- An adjustment word is valued like any other, so `--dotted` applies. It fills no slot and adds no
+  syllables.
+- A wording is counted once, with its best adjustments: the fewest, then the earliest first line, then
+  the earliest second. Phrases come in that order too, exact ones first.
+- In `revise`, an adjustment isn't a change, so exact and adjusted revisions can tie. A locked word may
+  be added, but its `subtract` line is passed over.
+- `--adjust` is a mistake if the workbook has no such lines. Without it, the lines aren't used.
+
 ## The workbook
 
-It's one UTF-8 text file with three sections, in any script. A `#` starts a comment.
+It's one UTF-8 text file in any script, with three sections and an optional fourth. A `#` starts a comment.
 
     [letters]
     a 1
@@ -50,6 +82,10 @@ It's one UTF-8 text file with three sections, in any script. A `#` starts a comm
     <noun> <verb>
     <noun> c <noun>
 
+    [adjustments]
+    add ab
+    subtract cc
+
 - **A letter** has its value, and `dotted` if it has dots. Every character of every word has to be
   here, so give 0 to vowel marks and anything else that adds nothing. Write one that can't be seen by
   its code, as in `U+200C 0`.
@@ -57,6 +93,8 @@ It's one UTF-8 text file with three sections, in any script. A `#` starts a comm
   be read in two ways, as ملك is melek or mülk, give it a line for each.
 - **A pattern** is a row of slots. `<noun>` takes any word of that kind, and an approved word stands
   for itself.
+- **An adjustment** is `add WORD` or `subtract WORD`, in your order of preference. A word may have both
+  lines, but neither of them twice. It needn't be approved, and being here doesn't approve it.
 
 You may keep words for later patterns. But a mistyped kind would drop a word in the same way, so each
 command warns of these before it searches:
@@ -87,6 +125,10 @@ a quarter of them in two kinds, in 20 patterns of seven slots:
 of these. A draft that needs most of its words changed, or that can't be mended, can cost more than
 `count`.
 
+With `--adjust 2` and 20 lines, `count` and `list` take one to two times as long as a plain search for
+the largest total that they need, which is the year plus the most that can be subtracted. Every pair
+of lines is tried, which takes about a second for 10,000 lines.
+
 Every command takes `--memory MB`, a whole number of megabytes, which is 2048 by default. One that
 needs more stops with exit code 4, and says:
 
@@ -98,30 +140,36 @@ the workbook is too large even to read, a technical report comes before that lin
 
 ## How sure it is
 
-**Proved,** for any workbook and draft as they were read, and any year and length:
+**Proved,** for any workbook and draft as they were read, and any year, length and `--adjust`:
 - Adding up a word gives each of its letters the table's value, or 0 for an undotted letter when only
   dotted ones count, and the total is their sum. It fails exactly when a letter is missing.
-- No word of a workbook or a draft that was accepted has a letter that's missing from the table.
+- No word or adjustment of a workbook or a draft that was accepted has a letter that's missing from
+  the table.
 - A draft is only accepted if each `--lock` locks one of its words. Splitting a lock into words is
   only tested.
 - For each word line that no slot of a pattern takes, a warning is worked out about that line or one
   of its kinds.
 - The count is exact, however large. It's the size of a list that has each wording once if it totals
-  the year and is approved words in one of your patterns with the required syllables, and has no
-  other. The phrase numbered N is the Nth of that list.
+  the year, by itself or with adjustments that you allowed, and is approved words in one of your
+  patterns with the required syllables, and has no other. The phrase numbered N is the Nth of that
+  list. The `Exact:` figure counts just those that total the year by themselves.
+- Each phrase or revision that's offered totals the year with the adjustments that come with it. They
+  are different lines of your workbook, in its order, and no more than you allowed. No fewer lines
+  that you allowed would do, nor as many earlier ones.
 - `list` and `revise` only say that there's no phrase or no revision if there really is none.
 - No revision has fewer changes than those that `revise` offers. They keep each locked word in its
-  place. Every tie is counted and numbered once, and has the number of changes that's announced.
-  Its listed changes are just the words that differ.
-- "No change is needed" is only said of a draft that totals the year and fits a pattern with the
-  required syllables.
+  place, and never subtract it. Every tie is counted and numbered once, and has the number of changes
+  that's announced. Its listed changes are just the words that differ.
+- "No change is needed" is only said of a draft that totals the year with no adjustment, and fits a
+  pattern with the required syllables.
 - The pages are worked out so that each starts at the number after the last one on the page before,
   and the last stops at the count. That a page then prints just those numbers is only tested.
 
 **Checked again as it runs.** Before a phrase is offered, or a draft is called correct, code that's
-apart from the search checks its year, pattern and syllables, and a revision's locked words and
-number of changes. The checks are proved to pass exactly the right phrases, and never to refuse one
-that the search found.
+apart from the search checks its year, adjustments, pattern and syllables, and a revision's locked
+words and number of changes. The checks are proved to pass exactly the phrases that meet those rules,
+and never to refuse one that the search found. That the adjustments are the best is proved, and isn't
+checked again.
 
 **Where the proofs stop.** They begin after the text has been read, and end with the counts and
 phrases that are handed over for printing. They don't show that a run finishes: it could take too
@@ -130,14 +178,17 @@ long, reach the memory limit, or stop at one of the program's own guards, such a
 **Only tested:**
 - Reading the workbook, the draft and the options, which includes accepting a valid workbook, and
   the messages that name missing letters and other mistakes.
-- The printed text, which phrases a page prints, and the order of the phrases. These are
-  compared with a model that fills in every pattern, on random workbooks of up to 30 word lines or
-  8 slots, with letter values from 0 to the largest allowed.
+- The printed text, which phrases a page prints, the order of the phrases, and the `Adjusted:` figure,
+  which is the count less the exact ones. These are compared with a model that fills in every pattern,
+  on random workbooks of up to 30 word lines or 8 slots and up to 7 adjustments, with letter values
+  from 0 to the largest allowed.
 - That the warnings are printed, with their words, line numbers and order, and that none is needless.
 - The exit codes, including 3 for a closed output or a full disk.
-- The memory limit. test/memory.py, which needs Linux, measures each command on six sorts of workbook
+- The memory limit. test/memory.py, which needs Linux, measures each command on seven sorts of workbook
   that are too large, and checks that limits close to what a search needs never change its answer.
 - That a draft that's one word off is revised quickly, however much the patterns overlap.
+- The cost of `--adjust 2` with 20 lines. test/adjusted.py holds it to three times a plain search, and
+  works out its own counts for 5,000 words.
 - The built program at a real size. One count for 5,000 words is compared with a figure that was
   worked out separately. test/readings.py, which needs Python 3.9, works out its own counts and
   fewest changes for 3,000 spellings, many with two readings, both with and without `--dotted`.

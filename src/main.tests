@@ -266,6 +266,8 @@ test "the README's examples" with scenarios {
     expect offered("list fountain -y 1446 -s 8 --dotted").size == 1
     expect offered("revise fountain احمد آقتدی شیرین صو --lock احمد -y 1141 -s 8")
       == ["1. احمد آقتدی شیرین آب"]
+    expect offered("revise fountain احمد آقتدی شیرین نور --lock احمد -y 1448 -s 8 --adjust 1")
+      == ["Exact: 0. Adjusted: 1.", "1. احمد آقتدی شیرین نور"]
   })
 }
 
