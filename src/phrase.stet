@@ -91,6 +91,12 @@ pub spec fn fits(book: Workbook, words: [Text], syllables: Int) -> Bool {
   any pattern in book.patterns { fills(book, pattern, words, syllables) }
 }
 
+// Says that `syllables` is the shortest length, from `fewest` up, at which the words fit a pattern.
+pub spec fn fits_first_at(book: Workbook, words: [Text], fewest: Int, syllables: Int) -> Bool {
+  fits(book, words, syllables)
+    and every shorter in fewest..syllables { not fits(book, words, shorter) }
+}
+
 // Says that the words are a chronogram for the goal.
 pub spec fn reaches(book: Workbook, goal: Goal, words: [Text]) -> Bool {
   fits(book, words, goal.syllables) and total_of(words, book.values, goal.counting) == goal.year

@@ -57,7 +57,8 @@ pub fn fewest_changes(book: Workbook, goal: Goal, draft: Draft) -> Revisions? {
     }
 
     // Each graph has only the wordings that are this near, since one of them all can be vast.
-    search = Search.among([wordings.build(book, places, goal.syllables, changes)], book, goal, aims)
+    search =
+      Search.among([wordings.build(book, places, [goal.syllables], changes)], book, goal, aims)
     if not search.count().is_zero() { return Revisions { changes, search } }
   }
 

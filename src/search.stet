@@ -227,7 +227,7 @@ pub fn Search.new(book: Workbook, goal: Goal) -> Search {
         == (phrase.fits(book, words, goal.syllables) and words.size == word_counts[done])
     }
 
-    graphs.push(wordings.build(book, place.all_open(word_count), goal.syllables, changes: 0))
+    graphs.push(wordings.build(book, place.all_open(word_count), [goal.syllables], changes: 0))
   }
 
   Search.among(graphs, book, goal, adjust.aims_for(book, goal, locked: []))

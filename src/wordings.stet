@@ -1,9 +1,12 @@
-// The graph of all wordings that fit a pattern at the required length, and fill a given row of
-// places with a given number of changes.
+// The graph of all wordings that fit a pattern at one of the required lengths, and fill a given row
+// of places with a given number of changes.
 //
 // Layer n has a node for each way that the patterns can stand after n words. A node follows all of
 // the patterns and readings that are still possible at once, and so has at most one choice for a
 // word. That gives each wording just one path, however many patterns or readings reach it.
+//
+// The first layer has a node for each length, and a wording that has several lengths only has a
+// path from the shortest. The later nodes are shared between the lengths.
 import tasks
 import ./numbering { Numbering }
 import ./phrase
@@ -31,8 +34,8 @@ pub fn Node.new(take choices: List<Choice>) -> Node {
   Node { choices }
 }
 
-// There's a layer for each word. Every path starts at the first layer's only node, and each choice
-// of the last layer completes a phrase, and has 0 as its `next`.
+// There's a layer for each word. Every path starts at a node of the first layer, and each choice of
+// the last layer completes a phrase, and has 0 as its `next`.
 pub type Layer = List<Node>
 
 pub spec fn choices_at(layers: [Layer], position: Int, node: Int) -> [Choice] {
@@ -78,7 +81,8 @@ type Tail {
 const empty_tail = 0
 
 // A tail that can follow the words so far, and the syllables and changes that they leave for it.
-data Attempt { tail: Size, syllables_left: Int, changes_left: Int }
+// If it ends with 1 to `slack` syllables left, then the wording belongs to a shorter length.
+data Attempt { tail: Size, syllables_left: Int, slack: Int, changes_left: Int }
 Attempt is Ordered
 
 // One place, with the changes that each of the workbook's words makes there, or none if it can't go
@@ -220,9 +224,11 @@ fn advance(attempts: Attempts, tails: [Tail], spot: Spot) -> List<(Size, List<At
       changes_left = attempt.changes_left - changes
       syllables_left = attempt.syllables_left - candidate.syllables
       if 0 <= changes_left <= spot.most_changes_after
-          and rest.fewest_syllables <= syllables_left <= rest.most_syllables {
+          and rest.fewest_syllables <= syllables_left <= rest.most_syllables + attempt.slack {
+        // Dropping the slack that the tail can't use is what lets lengths share a node.
+        slack = min(attempt.slack, syllables_left - rest.fewest_syllables)
         by_word.get_or_insert(candidate.word, [])
-          .push(Attempt { tail: tail.rest, syllables_left, changes_left })
+          .push(Attempt { tail: tail.rest, syllables_left, slack, changes_left })
       }
     }
   }
@@ -230,6 +236,12 @@ fn advance(attempts: Attempts, tails: [Tail], spot: Spot) -> List<(Size, List<At
   var steps = by_word.map((word, alive) => (word, alive))
   steps.sort_by_int(step => step.0)
   steps
+}
+
+// Says that some attempt may still use up its syllables, and that none has ended short.
+fn are_promising(attempts: [Attempt], tails: [Tail]) -> Bool {
+  attempts.any(attempt => attempt.syllables_left <= tails[attempt.tail].most_syllables)
+    and attempts.all(attempt => attempt.tail != empty_tail or attempt.syllables_left == 0)
 }
 
 // Returns the node for these attempts, and numbers the nodes that its choices lead to.
@@ -243,7 +255,8 @@ fn node_for(
   claim is_node_for(result.choices, attempts, tails, spot, next_nodes.seen())
 
   var choices = List<Choice>()
-  steps = advance(attempts, tails, spot)
+  var steps = advance(attempts, tails, spot)
+  steps.retain(step => are_promising(step.1, tails))
   spec all_steps = steps
   for at, (word, alive) in take steps {
     invariant choices.size == at and every i in 0..at { choices[i].word == all_steps[i].0 }
@@ -270,31 +283,29 @@ fn spots_for(places: [Place], spellings: [Text]) -> List<Spot> {
   })
 }
 
-pub fn build(book: Workbook, places: [Place], syllables: Int, changes: Int) -> List<Layer> {
-  proved require not places.is_empty()
+fn start_for(whole: [Size], syllables_left: Int, slack: Int, changes_left: Int) -> Attempts {
+  as_set(whole.map(tail => Attempt { tail, syllables_left, slack, changes_left }))
+}
+
+// `lengths` rise, and leave out none between the first and the last that a wording has.
+pub fn build(book: Workbook, places: [Place], lengths: [Int], changes: Int) -> List<Layer> {
+  proved require not places.is_empty() and lengths.is_sorted()
   claim result.size == places.size
-  claim every words: List<Text> {
-    spells(result, book.spellings(), 0, 0, words)
-      == (phrase.fits(book, words, syllables) and place.admit(places, words, changes))
+  claim every start, length in lengths, words: List<Text> {
+    spells(result, book.spellings(), 0, start, words)
+      == (phrase.fits_first_at(book, words, lengths[0], length)
+        and place.admit(places, words, changes))
   }
 
   (tails, whole) = collect_tails(book, places.size)
   spots = spots_for(places, book.words.keys())
-  start =
-    as_set(whole.map(tail => Attempt { tail, syllables_left: syllables, changes_left: changes }))
-  spec first = start
-  prove every attempt in first {
-    first.has(attempt)
-      and whole.has(attempt.tail)
-      and attempt.syllables_left == syllables
-      and attempt.changes_left == changes
-  }
-
-  var layers = List<Layer>(), frontier: List<Attempts> = [start]
+  var layers = List<Layer>()
+  var frontier = lengths.map(length => start_for(whole, length, length - lengths[0], changes))
+  spec starts = frontier
   spec var frontiers: [[Attempts]] = [frontier]
   for position, spot in spots {
     invariant layers.size == position
-      and frontiers[0] == [first]
+      and frontiers[0] == starts
       and frontiers[frontiers.size - 1] == frontier
 
     // Each node so far has just the moves of the attempts that it stands for.
@@ -313,12 +324,13 @@ pub fn build(book: Workbook, places: [Place], syllables: Int, changes: Int) -> L
     spec frontiers = frontiers + [frontier]
   }
 
-  prove every words: List<Text> {
-    spells(layers, book.spellings(), 0, 0, words)
-      == (phrase.fits(book, words, syllables) and place.admit(places, words, changes))
+  prove every start, length in lengths, words: List<Text> {
+    spells(layers, book.spellings(), 0, start, words)
+      == (phrase.fits_first_at(book, words, lengths[0], length)
+        and place.admit(places, words, changes))
   } by {
-    paths_are_completions(book, tails, places, spots, layers, frontiers, 0, 0, words)
-    start_is_the_patterns(book, tails, whole, places, syllables, changes, first, words)
+    paths_are_completions(book, tails, places, spots, layers, frontiers, 0, start, words)
+    start_is_the_patterns(book, tails, whole, places, length, changes, starts[start], words)
   }
 
   layers

@@ -13,18 +13,25 @@ const vocabulary = """
   [patterns]
   """
 
-// Returns the wording of every path.
-fn paths(patterns: Str, syllables: Int, word_count: Size = 2) -> List<Text> {
+// Returns the wording of every path from each length's node.
+fn paths_by_length(patterns: Str, lengths: [Int], word_count: Size = 2) -> List<List<Text>> {
   book = parse.read_workbook("{vocabulary}\n{patterns}")
   spellings = book.words.keys()
-  var reached: List<(Text, Size)> = [("", 0)]
-  for layer in build(book, place.all_open(word_count), syllables, changes: 0) {
-    reached = reached.flat_map(((wording, node)) => {
-      layer[node].choices.map(choice => (wording + spellings[choice.word], choice.next))
-    })
-  }
+  layers = build(book, place.all_open(word_count), lengths, changes: 0)
+  List.filled_by(lengths.size, start => {
+    var reached: List<(Text, Size)> = [("", start)]
+    for layer in layers {
+      reached = reached.flat_map(((wording, node)) => {
+        layer[node].choices.map(choice => (wording + spellings[choice.word], choice.next))
+      })
+    }
 
-  reached.map(((wording, _)) => wording)
+    reached.map(((wording, _)) => wording)
+  })
+}
+
+fn paths(patterns: Str, syllables: Int, word_count: Size = 2) -> List<Text> {
+  paths_by_length(patterns, [syllables], word_count).flatten()
 }
 
 test "a path has exactly the required syllables" {
@@ -44,4 +51,20 @@ test "a wording that can be read in two ways has one path" {
 test "one pattern can begin another" {
   expect paths("c\nc a", 2, word_count: 1) == ["c"]
   expect paths("c\nc a", 2, word_count: 2) == ["ca"]
+}
+
+test "a wording only has a path from its shortest length" {
+  expect paths_by_length("<verb> <verb>", [2, 3, 4]) == [["aa", "ac", "ca", "cc"], [], []]
+  expect paths_by_length("<noun> <verb>", [2, 3, 4]) == [["aa", "ac"], ["ba", "bc"], []]
+}
+
+test "a reading that's shorter than all of the lengths takes no path away" {
+  expect paths_by_length("<noun> <verb>", [3, 4]) == [["ac", "ba", "bc"], []]
+  expect paths_by_length("<verb> <verb>", [4, 5]) == [["cc"], []]
+}
+
+test "the lengths share their nodes" {
+  book = parse.read_workbook("{vocabulary}\n<noun> <noun> <noun> <noun>")
+  layers = build(book, place.all_open(4), [4, 5, 6, 7, 8], changes: 0)
+  expect layers.map(layer => layer.size) == [5, 4, 3, 2]
 }

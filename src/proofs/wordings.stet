@@ -170,6 +170,10 @@ proof fn completes_by_a_move(
     spec next = Attempt {
       tail: rest,
       syllables_left: attempt.syllables_left - candidate.syllables,
+      slack: min(
+        attempt.slack,
+        attempt.syllables_left - candidate.syllables - tails[rest].fewest_syllables,
+      ),
       changes_left: attempt.changes_left - changes,
     }
 
