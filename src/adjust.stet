@@ -46,7 +46,7 @@ pub spec fn close(book: Workbook, goal: Goal, locked: [Text], lines: [Size], tot
 
 // Says that the words fit a pattern, and total the year with some adjustments, which may be none.
 pub spec fn can_reach(book: Workbook, goal: Goal, locked: [Text], words: [Text]) -> Bool {
-  phrase.fits(book, words, goal.syllables) and any lines: List<Size> {
+  phrase.fits_within(book, words, goal.syllables) and any lines: List<Size> {
     close(book, goal, locked, lines, phrase.total_of(words, book.values, goal.counting))
   }
 }
@@ -77,7 +77,7 @@ pub spec fn are_aims(aims: Aims, book: Workbook, goal: Goal, locked: [Text]) -> 
   (every total, lines in aims { are_best(book, goal, locked, lines, total) })
     and every words: List<Text> {
       can_reach(book, goal, locked, words)
-        == (phrase.fits(book, words, goal.syllables)
+        == (phrase.fits_within(book, words, goal.syllables)
           and aims.has(phrase.total_of(words, book.values, goal.counting)))
     }
 }
@@ -101,7 +101,7 @@ fn shifts_of(book: Workbook, counting: Counting, locked: [Text]) -> List<Int?> {
 // Returns a total that no phrase is above.
 fn highest_total(book: Workbook, goal: Goal) -> i128 {
   claim every words: List<Text> {
-    if phrase.fits(book, words, goal.syllables) {
+    if phrase.fits_within(book, words, goal.syllables) {
       phrase.total_of(words, book.values, goal.counting) <= result
     }
   }
@@ -113,7 +113,7 @@ fn highest_total(book: Workbook, goal: Goal) -> i128 {
 
   for pattern in book.patterns { longest = max(longest, pattern.size) }
   prove every words: List<Text> {
-    if phrase.fits(book, words, goal.syllables) {
+    if phrase.fits_within(book, words, goal.syllables) {
       phrase.total_of(words, book.values, goal.counting) <= largest * longest
     }
   } by {

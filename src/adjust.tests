@@ -1,4 +1,5 @@
 import ./parse
+import ./syllables { only }
 
 // A phrase totals 100 at most.
 const book = """
@@ -22,7 +23,7 @@ fn aims(
   locked: List<Text> = [],
   counting: Counting = :every_letter,
 ) -> List<(Int, Lines)> {
-  goal = Goal { year, syllables: 2, counting, most_adjustments }
+  goal = Goal { year, syllables: only(2), counting, most_adjustments }
   workbook = parse.read_workbook("{book}\n{lines.replace(", ", "\n")}")
   aims_for(workbook, goal, locked).map((total, best) => (total, best))
 }

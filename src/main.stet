@@ -14,6 +14,7 @@ import ./phrase
 import ./report
 import ./revise { Revisions }
 import ./search { Search }
+import ./syllables
 import ./warning
 import ./workbook { Workbook }
 
@@ -150,7 +151,7 @@ fn checked(book: Workbook, goal: Goal, found: Search, rank: Integer, locked: [Te
 
   claim offer.check never returned none
   claim found.listing().get(rank.value()) == result.phrase.words
-  claim result.is_best(book, goal, locked)
+  claim result.is_best(book, goal, locked) and result.is_measured(book, goal)
 
   offer.check(book, goal, found.phrase(rank), found.aims)
     else panic("the search only finds phrases that reach the goal")
@@ -186,6 +187,7 @@ fn list(book: Workbook, goal: Goal, wanted: Paging) {
   }
 
   claim before report.entry(_, offered) { offered.is_best(book, goal, []) }
+  claim before report.entry(_, offered) { offered.is_measured(book, goal) }
 
   found = Search(book, goal)
   count = found.count()
@@ -218,7 +220,7 @@ fn checked_revision(
   claim offer.as_revision never returned none
   claim found.search.listing().get(rank.value()) == result.offer.phrase.words
   claim result.changed.size == found.changes
-  claim result.offer.is_best(book, goal, draft.locked)
+  claim result.offer.is_best(book, goal, draft.locked) and result.offer.is_measured(book, goal)
   claim if found.changes == 0 { result.offer.phrase.words == draft.words }
 
   offer.as_revision(checked(book, goal, found.search, rank, draft.locked), draft, found.changes)
@@ -257,6 +259,8 @@ fn offer_revisions(book: Workbook, goal: Goal, draft: Draft, wanted: Paging) {
     revision.offer.is_best(book, goal, draft.locked)
   }
 
+  claim before report.revision_entry(_, _, revision) { revision.offer.is_measured(book, goal) }
+
   // No locked word is in the lines that are shown as subtracted.
   claim before report.revision_entry(_, _, revision) {
     every step in revision.offer.steps {
@@ -294,7 +298,7 @@ fn run(options: Options) {
   counting = if options.dotted { Counting.dotted_only } else { :every_letter }
   goal = Goal {
     year: options.year,
-    syllables: options.syllables,
+    syllables: syllables.only(options.syllables),
     counting,
     most_adjustments: options.adjust?.most else 0,
   }

@@ -311,10 +311,10 @@ test "each command gives the model's warnings, which cover every word line that'
 ) with scenarios {
   var rng = random.new(seed)
   world = World(extent, :tiny, edit rng)
-  (year, syllables) = world.target(edit rng)
+  (year, syllables) = world.target(is_range: false, edit rng)
   scenarios.run(main, autostart: false, files: [("book", world.text().bytes)], () => {
     for command in ["count book", "list book", "revise book a b"] {
-      stderr = run_command("{command} -y {year} -s {syllables}").stderr
+      stderr = run_command("{command} -y {year} -s {syllables.option()}").stderr
       for at, entry in world.entries {
         expect world.patterns.any(pattern => pattern.any(slot => entry.fits(slot)))
           or stderr.contains("book:{model.line_of(at)}: warning")
@@ -672,11 +672,11 @@ test "each command prints the model's phrases and arithmetic" (
 ) with scenarios {
   var rng = random.new(seed)
   world = World { ..World(extent, values, edit rng), adjust: each(0..3) }
-  (year, syllables) = world.target(edit rng)
-  var options = "-y {year} -s {syllables} {if world.is_dotted { "--dotted" } else { "" }}"
+  (year, syllables) = world.target(is_range: false, edit rng)
+  var options = "-y {year} -s {syllables.option()} {if world.is_dotted { "--dotted" } else { "" }}"
   if world.adjust > 0 { options.add(" --adjust {world.adjust}") }
   letters_counted = if world.is_dotted { "dotted letters only" } else { "all letters" }
-  wanted = "for {year} in {counted(syllables, "syllable")}, counting {letters_counted}."
+  wanted = "for {year} in {counted(syllables.first, "syllable")}, counting {letters_counted}."
   scenarios.run(main, autostart: false, files: [("book", world.text().bytes)], () => {
     phrases = world.wordings(year, syllables)
     heading = "Found {counted(phrases.size, "phrase")} {wanted}{world.breakdown(phrases, year)}"

@@ -236,9 +236,28 @@ fn World.best(self, words: [Text], year: Int, locked: [Text]) -> List<Adjustment
     else panic("the wording reaches the year")
 }
 
+// The value of --syllables, with both ends included.
+pub data Lengths { first: Int, last: Int }
+
+pub fn Lengths.option(self) -> Text {
+  if @first == @last { "{@first}" } else { "{@first}-{@last}" }
+}
+
+// Returns the phrases of each length, end to end.
+fn World.phrases_in(self, syllables: Lengths) -> List<Phrase> {
+  @phrases()
+    .filter(phrase => syllables.first <= phrase.syllables <= syllables.last)
+    .sorted_by(phrase => phrase.syllables)
+}
+
 // Tries each choice of adjustments on every phrase, and keeps a wording where it first turns up.
-pub fn World.wordings(self, year: Int, syllables: Int, locked: [Text] = []) -> List<List<Text>> {
-  phrases = @phrases().filter(phrase => phrase.syllables == syllables)
+pub fn World.wordings(
+  self,
+  year: Int,
+  syllables: Lengths,
+  locked: [Text] = [],
+) -> List<List<Text>> {
+  phrases = @phrases_in(syllables)
   reaching = @choices(locked).flat_map(choice => {
     phrases.filter(phrase => @adjusted(phrase.total, choice) == year)
   })
@@ -246,15 +265,20 @@ pub fn World.wordings(self, year: Int, syllables: Int, locked: [Text] = []) -> L
   Set.of(reaching.map(phrase => phrase.words)).keys()
 }
 
-// Returns a year and a length, which some phrase usually reaches.
-pub fn World.target(self, edit rng: random.Rng) -> (Int, Int) {
+// Returns a year and a length or a range, which some phrase usually reaches.
+pub fn World.target(self, is_range: Bool, edit rng: random.Rng) -> (Int, Lengths) {
   phrase = rng.choice(@phrases()) else panic("every slot has a word")
   choice = rng.choice(@choices([])) else panic("a phrase may have no adjustments")
-  (max(1, @adjusted(phrase.total, choice) + Int(rng.chance(0.1))), max(1, phrase.syllables))
+  year = max(1, @adjusted(phrase.total, choice) + Int(rng.chance(0.1)))
+  length = max(1, phrase.syllables)
+  if not is_range { return (year, Lengths { first: length, last: length }) }
+  first = max(1, length - rng.below(4))
+  last = if rng.chance(0.2) { 999 } else { max(first + 1, length + rng.below(3)) }
+  (year, Lengths { first, last })
 }
 
 // Returns a wording with some of its words replaced, at times by one that isn't approved.
-pub fn World.draft(self, year: Int, syllables: Int, edit rng: random.Rng) -> List<Text> {
+pub fn World.draft(self, year: Int, syllables: Lengths, edit rng: random.Rng) -> List<Text> {
   var words = rng.choice(@wordings(year, syllables)) else ["a", "b"]
   for edit word in words {
     if rng.chance(0.5) { word = spellings[rng.below(@extent.spellings)] }
@@ -267,7 +291,7 @@ pub fn World.draft(self, year: Int, syllables: Int, edit rng: random.Rng) -> Lis
 pub fn World.revisions(
   self,
   year: Int,
-  syllables: Int,
+  syllables: Lengths,
   draft: [Text],
   locked: [Text],
 ) -> (Int, List<List<Text>>)? {
@@ -300,7 +324,7 @@ pub fn World.any_phrase(self, edit rng: random.Rng) -> Phrase {
   }
 }
 
-fn World.fits(self, words: [Text], syllables: Int) -> Bool {
+fn World.fits(self, words: [Text], syllables: Lengths) -> Bool {
   @patterns.any(pattern => {
     if pattern.size != words.size { return false }
     var lengths: List<Int> = [0]
@@ -309,7 +333,7 @@ fn World.fits(self, words: [Text], syllables: Int) -> Bool {
       lengths = Set.of(readings.flat_map(entry => lengths.map(n => n + entry.syllables))).keys()
     }
 
-    lengths.has(syllables)
+    lengths.any(length => syllables.first <= length <= syllables.last)
   })
 }
 
@@ -317,7 +341,7 @@ fn World.fits(self, words: [Text], syllables: Int) -> Bool {
 pub fn World.near_revisions(
   self,
   year: Int,
-  syllables: Int,
+  syllables: Lengths,
   draft: [Text],
   locked: [Text],
 ) -> Set<List<Text>> {

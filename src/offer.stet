@@ -13,6 +13,7 @@ pub data Step { adjustment: Adjustment, sum: Sum }
 // There's a step for each of the lines, and `year` is the phrase's total after them.
 pub type Offer {
   pub readonly phrase: Phrase,
+  pub readonly syllables: Int,
   pub readonly lines: Lines,
   pub readonly steps: List<Step>,
   pub readonly year: Int,
@@ -42,6 +43,13 @@ pub spec fn Offer.is_best(self, book: Workbook, goal: Goal, locked: [Text]) -> B
     and adjust.are_best(book, goal, locked, @lines, @phrase.total)
 }
 
+// Says that the offer can be read with its syllables, which are the fewest that it has in the
+// range.
+pub spec fn Offer.is_measured(self, book: Workbook, goal: Goal) -> Bool {
+  goal.syllables.covers(@syllables)
+    and phrase.fits_first_at(book, @phrase.words, goal.syllables.fewest.value(), @syllables)
+}
+
 // Works the words out afresh, and returns none unless they reach the goal with the adjustments that
 // `aims` has for their total.
 pub fn check(book: Workbook, goal: Goal, words: [Text], aims: Aims) -> Offer? {
@@ -52,10 +60,11 @@ pub fn check(book: Workbook, goal: Goal, words: [Text], aims: Aims) -> Offer? {
       and aims.get(total) == offer.lines
       and offer.year == goal.year
       and offer.follows(book, goal.counting)
+      and offer.is_measured(book, goal)
   }
 
   claim (result is not none)
-    == (phrase.fits(book, words, goal.syllables)
+    == (phrase.fits_within(book, words, goal.syllables)
       and aims.get(total) is some(lines)
       and adjust.close(book, goal, [], lines, total))
 
@@ -72,8 +81,9 @@ pub fn check(book: Workbook, goal: Goal, words: [Text], aims: Aims) -> Offer? {
   }
 
   year = worked.total + shift
-  if year != goal.year or not phrase.lengths(book, words).has(goal.syllables) { return none }
-  Offer { phrase: worked, lines, steps, year }
+  if year != goal.year { return none }
+  syllables = try phrase.lengths(book, words).filter(length => goal.syllables.has(length)).min()
+  Offer { phrase: worked, syllables, lines, steps, year }
 }
 
 // `changed` has the positions at which the offer differs from the draft.

@@ -1,4 +1,5 @@
 import ./parse
+import ./syllables { between, only }
 import ./script
 
 const book = """
@@ -21,7 +22,7 @@ const book = """
 fn exactly(year: Int) -> Aims { Map.of_pairs([(year, Lines())]) }
 
 fn passes(text: Str, year: goal.Positive, syllables: goal.Positive) -> Bool {
-  goal = Goal { year, syllables, counting: :every_letter }
+  goal = Goal { year, syllables: only(syllables), counting: :every_letter }
   check(parse.read_workbook(book), goal, script.words(text), exactly(year)) is not none
 }
 
@@ -35,9 +36,24 @@ test "nor a length that needs a reading of the wrong kind" { expect not passes("
 test "nor words in no pattern" { expect not passes("bb ba", 7, 2) and not passes("ab", 3, 1) }
 test "nor a word that isn't approved" { expect not passes(each("ab aaa", "ab abx"), 6, 2) }
 
+// Returns the length that's shown for "ab ab", which can be read with 2 or 3 syllables.
+fn measured(fewest: Int, most: Int) -> Int? {
+  goal = Goal { year: 6, syllables: between(fewest, most), counting: :every_letter }
+  check(
+    parse.read_workbook("{book}\n[words]\nab 1 verb"),
+    goal,
+    ["ab", "ab"],
+    exactly(6),
+  )?.syllables
+}
+
+test "an offer has its shortest length in the range" {
+  expect measured(1, 9) == 2 and measured(3, 9) == 3 and measured(4, 9) is none
+}
+
 // Returns the positions at which "ab ba" changes the draft, if it's a revision of it.
 fn changed(draft: Str, locked: Str, changes: Int) -> List<Size>? {
-  goal = Goal { year: 6, syllables: 2, counting: :every_letter }
+  goal = Goal { year: 6, syllables: only(2), counting: :every_letter }
   offer = check(parse.read_workbook(book), goal, ["ab", "ba"], exactly(6))
     else panic("it reaches the goal")
   as_revision(
@@ -61,7 +77,7 @@ test "it has just the number of changes that was announced" {
 
 // Checks "ab ba", which totals 6, with these lines.
 fn adjusted(lines: Lines, year: goal.Positive, most_adjustments: goal.MostAdjustments) -> Offer? {
-  goal = Goal { year, syllables: 2, counting: :every_letter, most_adjustments }
+  goal = Goal { year, syllables: only(2), counting: :every_letter, most_adjustments }
   check(parse.read_workbook(book), goal, ["ab", "ba"], Map.of_pairs([(6, lines)]))
 }
 

@@ -2,6 +2,7 @@
 // the search's graph, so that it can check what the search finds.
 import ./goal { Goal }
 import ./letters { Counting, Sum }
+import ./syllables { Range }
 import ./workbook { Slot, Workbook }
 
 // A phrase's arithmetic, with a sum for each word.
@@ -97,9 +98,15 @@ pub spec fn fits_first_at(book: Workbook, words: [Text], fewest: Int, syllables:
     and every shorter in fewest..syllables { not fits(book, words, shorter) }
 }
 
+// Says that the words fit a pattern at some length in the range.
+pub spec fn fits_within(book: Workbook, words: [Text], range: Range) -> Bool {
+  any length: Int { range.covers(length) and fits(book, words, length) }
+}
+
 // Says that the words are a chronogram for the goal.
 pub spec fn reaches(book: Workbook, goal: Goal, words: [Text]) -> Bool {
-  fits(book, words, goal.syllables) and total_of(words, book.values, goal.counting) == goal.year
+  fits_within(book, words, goal.syllables)
+    and total_of(words, book.values, goal.counting) == goal.year
 }
 
 // Returns each number of syllables with which the words fill the slots.

@@ -7,10 +7,16 @@ import ./letters { Sum }
 import ./offer { Offer, Revision, Step }
 import ./phrase { Phrase }
 import ./script
+import ./syllables { Range }
 import ./workbook { Workbook }
 
 fn with_noun(count: Integer, noun: Str) -> Text {
   "{count} {noun}{if count.to_int() == 1 { "" } else { "s" }}"
+}
+
+fn describe_range(range: Range) -> Text {
+  if range.single() is some(length) { return length.with_noun("syllable", "syllables") }
+  "{range.fewest.decimal().with_commas()} to {range.most.decimal().with_commas()} syllables"
 }
 
 pub fn describe(goal: Goal) -> Text {
@@ -19,7 +25,7 @@ pub fn describe(goal: Goal) -> Text {
     :dotted_only => "dotted letters only"
   }
 
-  "{goal.year} in {goal.syllables.with_noun("syllable", "syllables")}, counting {counted}"
+  "{goal.year} in {describe_range(goal.syllables)}, counting {counted}"
 }
 
 // The line after a count, which is only there if adjustments are allowed.

@@ -49,6 +49,7 @@ pub fn fewest_changes(book: Workbook, goal: Goal, draft: Draft) -> Revisions? {
   claim if result is some(found) { adjust.are_aims(found.search.aims, book, goal, draft.locked) }
 
   places = draft.places()
+  lengths = goal.syllables.lengths_to_search(book)
   aims = adjust.aims_for(book, goal, draft.locked)
   for changes in 0..place.most_changes(places) + 1 {
     // No revision has fewer changes than this.
@@ -57,8 +58,8 @@ pub fn fewest_changes(book: Workbook, goal: Goal, draft: Draft) -> Revisions? {
     }
 
     // Each graph has only the wordings that are this near, since one of them all can be vast.
-    search =
-      Search.among([wordings.build(book, places, [goal.syllables], changes)], book, goal, aims)
+    graph = wordings.build(book, places, lengths, changes)
+    search = Search.among([graph], lengths.size, book, goal, aims)
     if not search.count().is_zero() { return Revisions { changes, search } }
   }
 

@@ -2,6 +2,7 @@ import big { Integer }
 import random
 import ./model { World }
 import ./parse
+import ./syllables { between, only }
 
 // Returns the fewest changes and every revision that has that many.
 fn revisions(text: Str, goal: Goal, draft: Draft) -> (Int, List<List<Text>>)? {
@@ -13,12 +14,13 @@ fn revisions(text: Str, goal: Goal, draft: Draft) -> (Int, List<List<Text>>)? {
 test "finds the model's revisions, once each and in order" (seed: u64) {
   var rng = random.new(seed)
   most_adjustments: goal.MostAdjustments = each(0..3)
+  is_range = each(false, true)
   for (extent, values) in model.mix() {
     world = World { ..World(extent, values, edit rng), adjust: most_adjustments }
-    (year, syllables) = world.target(edit rng)
+    (year, syllables) = world.target(is_range, edit rng)
     goal = Goal {
       year,
-      syllables,
+      syllables: between(syllables.first, syllables.last),
       counting: if world.is_dotted { :dotted_only } else { :every_letter },
       most_adjustments,
     }
@@ -39,9 +41,11 @@ test "a nearly correct draft is revised, however tangled the patterns are" (
   world = World.tangled(values, edit rng)
   var right = world.any_phrase(edit rng)
   while right.total == 0 { right = world.any_phrase(edit rng) }  // A year is 1 or more.
+  (shorter, longer) = each((0, 0), (1, 1), (11, 1_000_000))
+  syllables = model.Lengths { first: right.syllables - shorter, last: right.syllables + longer }
   goal = Goal {
     year: right.total,
-    syllables: right.syllables,
+    syllables: between(syllables.first, syllables.last),
     counting: if world.is_dotted { :dotted_only } else { :every_letter },
   }
 
@@ -49,7 +53,7 @@ test "a nearly correct draft is revised, however tangled the patterns are" (
   spoiled = rng.below(words.size)
   words[spoiled] = world.entries[rng.below(world.entries.size)].spelling
   locked = rng.sample(words, rng.below(3)).filter(word => word != words[spoiled])
-  near = world.near_revisions(goal.year, goal.syllables, words, locked)
+  near = world.near_revisions(goal.year, syllables, words, locked)
   (changes, found) = try revisions(world.text(), goal, Draft { words, locked })
   if near.has(words) {
     expect changes == 0 and found == [words]
@@ -61,7 +65,7 @@ test "a nearly correct draft is revised, however tangled the patterns are" (
 const book = "[letters]\na 1\nb 2\nc 4\n[words]\na 1 x\nb 1 x\nc 1 x\n[patterns]\n<x> <x> <x>"
 
 fn revise(year: goal.Positive, locked: List<Text>) -> (Int, List<List<Text>>)? {
-  goal = Goal { year, syllables: 3, counting: :every_letter }
+  goal = Goal { year, syllables: only(3), counting: :every_letter }
   revisions(book, goal, Draft { words: ["a", "b", "a"], locked })
 }
 

@@ -30,6 +30,7 @@ pub type Search {
   spellings: List<Text>,
   word_totals: List<Int>,
   groups: List<Group>,
+  starts: Size,  // the nodes in each group's first layer, one for each length from the shortest
   bands: List<Band>,
 }
   claim @spellings.size == @word_totals.size and every total in @word_totals { total >= 0 }
@@ -41,12 +42,12 @@ pub type Search {
 
 // The phrases whose own total is this one, in the order of their ranks.
 pub spec fn Search.listing_at(self, total: Int) -> [[Text]] {
-  listing_of(@groups, @lexicon(), total)
+  listing_of(@groups, @lexicon(), @starts, total)
 }
 
 // Every phrase that was found, in the order of their ranks. The program never makes this list.
 pub spec fn Search.listing(self) -> [[Text]] {
-  @bands.flat_map(band => listing_of(@groups, @lexicon(), band.total))
+  @bands.flat_map(band => listing_of(@groups, @lexicon(), @starts, band.total))
 }
 
 fn endings_of(node: Node, following: [Tally], word_totals: [Int], limit: Int) -> Tally {
@@ -110,40 +111,64 @@ fn Group.new(
   Group { layers, endings }
 }
 
-fn Group.count(self, total: Int) -> Integer {
-  claim not @endings.is_empty() and not @endings[0].is_empty()
-  claim result.value() == @endings[0][0].value(total)
+fn Group.count(self, start: Size, total: Int) -> Integer {
+  claim not @endings.is_empty() and start < @endings[0].size
+  claim result.value() == @endings[0][start].value(total)
 
-  @endings[0][0].count(total)
+  @endings[0][start].count(total)
 }
 
-fn count_in(
+fn count_from(
   groups: [Group],
+  start: Size,
   total: Int,
   lexicon: ProofOnly<Lexicon>,
   limit: ProofOnly<Int>,
 ) -> Integer {
   proved require total <= limit and every group in groups { group.is_counted(lexicon, limit) }
-  claim result.value() == listing_of(groups, lexicon, total).size
+  claim result.value() == listing_from(groups, lexicon, start, total).size
 
   var count = Integer.from_int(0)
-  for group in groups { count = count.add(group.count(total)) }
+  for group in groups { count = count.add(group.count(start, total)) }
+  count
+}
+
+fn count_in(
+  groups: [Group],
+  starts: Size,
+  total: Int,
+  lexicon: ProofOnly<Lexicon>,
+  limit: ProofOnly<Int>,
+) -> Integer {
+  proved require total <= limit and every group in groups { group.is_counted(lexicon, limit) }
+  claim result.value() == listing_of(groups, lexicon, starts, total).size
+
+  var count = Integer.from_int(0)
+  for start in 0..starts {
+    count = count.add(count_from(groups, start, total, lexicon, limit))
+  }
+
   count
 }
 
 // Searches the paths of these graphs. Each is for another number of words, so they share no
-// wording.
+// wording, and all were built for the same `starts` lengths.
 pub fn Search.among(
   take graphs: List<List<Layer>>,
+  starts: Size,
   book: Workbook,
   goal: Goal,
   aims: Aims,
 ) -> Search {
   proved require graphs.all_distinct(layers => layers.size)
+  proved require every layers in graphs {
+    wordings.starts_are_apart(layers, book.spellings(), starts)
+  }
+
   claim every words: List<Text> {
     result.listing().count_of(words) == Int(
       aims.has(phrase.total_of(words, book.values, goal.counting))
-        and any layers in old graphs { wordings.spells(layers, book.spellings(), 0, 0, words) }
+        and any layers in old graphs { wordings.has_path(layers, book.spellings(), starts, words) }
     )
   }
 
@@ -151,7 +176,7 @@ pub fn Search.among(
   claim every words: List<Text> {
     result.listing_at(goal.year).count_of(words) == Int(
       phrase.total_of(words, book.values, goal.counting) == goal.year
-        and any layers in old graphs { wordings.spells(layers, book.spellings(), 0, 0, words) }
+        and any layers in old graphs { wordings.has_path(layers, book.spellings(), starts, words) }
     )
   }
 
@@ -173,35 +198,37 @@ pub fn Search.among(
 
   prove lexicon.is_of(book, goal.counting)
   prove every words: List<Text> {
-    listing_of(groups, lexicon, goal.year).count_of(words) == Int(
-      phrase.total_of(words, book.values, goal.counting) == goal.year
-        and any group in groups { wordings.spells(group.layers, book.spellings(), 0, 0, words) }
+    listing_of(groups, lexicon, starts, goal.year).count_of(words) == Int(
+      phrase.total_of(words, book.values, goal.counting) == goal.year and any group in groups {
+        wordings.has_path(group.layers, book.spellings(), starts, words)
+      }
     )
   } by {
-    once_in_the_groups(groups, lexicon, book, goal.counting, goal.year, words)
+    once_from_the_starts(groups, lexicon, book, goal.counting, starts, goal.year, words)
   }
 
   var bands = List<Band>()
   for at, total in totals {
     invariant bands.size == at and every done, band in bands {
       band.total == totals[done]
-        and band.count.value() == listing_of(groups, lexicon, band.total).size
+        and band.count.value() == listing_of(groups, lexicon, starts, band.total).size
     }
 
-    count = count_in(groups, total, proof_only(lexicon), proof_only(limit))
+    count = count_in(groups, starts, total, proof_only(lexicon), proof_only(limit))
     bands.push(Band { total, count })
   }
 
   prove every words: List<Text> {
-    bands.flat_map(band => listing_of(groups, lexicon, band.total)).count_of(words) == Int(
-      aims.has(phrase.total_of(words, book.values, goal.counting))
-        and any group in groups { wordings.spells(group.layers, book.spellings(), 0, 0, words) }
+    bands.flat_map(band => listing_of(groups, lexicon, starts, band.total)).count_of(words) == Int(
+      aims.has(phrase.total_of(words, book.values, goal.counting)) and any group in groups {
+        wordings.has_path(group.layers, book.spellings(), starts, words)
+      }
     )
   } by {
-    once_in_the_bands(bands, groups, lexicon, book, goal.counting, words)
+    once_in_the_bands(bands, groups, lexicon, book, goal.counting, starts, words)
   }
 
-  Search { aims, limit, spellings, word_totals, groups, bands }
+  Search { aims, limit, spellings, word_totals, groups, starts, bands }
 }
 
 // Searches every wording of the workbook's patterns.
@@ -219,18 +246,19 @@ pub fn Search.new(book: Workbook, goal: Goal) -> Search {
   claim adjust.are_aims(result.aims, book, goal, [])
 
   word_counts = book.word_counts()
+  lengths = goal.syllables.lengths_to_search(book)
   var graphs = List<List<Layer>>()
   for at, word_count in word_counts {
     invariant graphs.size == at and every done in 0..at { graphs[done].size == word_counts[done] }
     invariant every done in 0..at, words: List<Text> {
-      wordings.spells(graphs[done], book.spellings(), 0, 0, words)
-        == (phrase.fits(book, words, goal.syllables) and words.size == word_counts[done])
+      wordings.has_path(graphs[done], book.spellings(), lengths.size, words)
+        == (phrase.fits_within(book, words, goal.syllables) and words.size == word_counts[done])
     }
 
-    graphs.push(wordings.build(book, place.all_open(word_count), [goal.syllables], changes: 0))
+    graphs.push(wordings.build(book, place.all_open(word_count), lengths, changes: 0))
   }
 
-  Search.among(graphs, book, goal, adjust.aims_for(book, goal, locked: []))
+  Search.among(graphs, lengths.size, book, goal, adjust.aims_for(book, goal, locked: []))
 }
 
 pub fn Search.count(self) -> Integer {
@@ -246,7 +274,7 @@ pub fn Search.count_at(self, total: Int) -> Integer {
   require @aims.has(total)
   claim result.value() == @listing_at(total).size
 
-  count_in(@groups, total, proof_only(@lexicon()), proof_only(@limit))
+  count_in(@groups, @starts, total, proof_only(@lexicon()), proof_only(@limit))
 }
 
 // Each option stands for a run of phrases. Returns the position of the one whose run has this rank,
@@ -289,38 +317,66 @@ pub fn Search.phrase(self, rank: Integer) -> List<Text> {
     by_band.each,
     run => run,
     @bands,
-    each => listing_of(@groups, @lexicon(), each.total),
+    each => listing_of(@groups, @lexicon(), @starts, each.total),
   )
   band = @bands[locate(@bands, edit to_skip, each_band => each_band.count, proof_only(by_band))]
   @phrase_at(band.total, to_skip)
 }
 
-// The same among the phrases with one total. Those with fewer words come first, and then they're in
-// dictionary order, with the workbook's words as the alphabet.
+// The same among the phrases with one total. Those with fewer syllables come first.
 fn Search.phrase_at(self, total: Int, rank: Integer) -> List<Text> {
   proved require total <= @limit and rank.value() >= 0
   claim @listing_at(total).get(rank.value()) == result
 
   var to_skip = copy rank
+  starts = List.filled_by(@starts, start => Size(start))
+  spec by_start = Runs { each: starts.map(each => listing_from(@groups, @lexicon(), each, total)) }
+  proof flat_map_same(
+    by_start.each,
+    run => run,
+    range_list(0, @starts),
+    each => listing_from(@groups, @lexicon(), each, total),
+  )
+  lexicon: ProofOnly<Lexicon> = proof_only(@lexicon())
+  limit: ProofOnly<Int> = proof_only(@limit)
+  start = locate(starts, edit to_skip, each_start => {
+    count_from(@groups, each_start, total, lexicon, limit)
+  }, proof_only(by_start))
+
+  @phrase_from(start, total, to_skip)
+}
+
+// The same among those of one length. Those with fewer words come first, and then they're in
+// dictionary order, with the workbook's words as the alphabet.
+fn Search.phrase_from(self, start: Size, total: Int, rank: Integer) -> List<Text> {
+  proved require total <= @limit and rank.value() >= 0
+  claim listing_from(@groups, @lexicon(), start, total).get(rank.value()) == result
+
+  var to_skip = copy rank
   spec by_group = Runs {
-    each: @groups.map(each => phrases_from(each.layers, @lexicon(), 0, 0, total)),
+    each: @groups.map(each => phrases_from(each.layers, @lexicon(), 0, start, total)),
   }
 
   proof flat_map_same(
     by_group.each,
     run => run,
     @groups,
-    each => phrases_from(each.layers, @lexicon(), 0, 0, total),
+    each => phrases_from(each.layers, @lexicon(), 0, start, total),
   )
   group = @groups[
-    locate(@groups, edit to_skip, each_group => each_group.count(total), proof_only(by_group))
+    locate(
+      @groups,
+      edit to_skip,
+      each_group => each_group.count(start, total),
+      proof_only(by_group),
+    )
   ]
-  var words = List<Text>(), node = 0, left = total
+  var words = List<Text>(), node = start, left = total
   for position, layer in group.layers {
     invariant left <= @limit and to_skip.value() >= 0
     invariant phrases_from(group.layers, @lexicon(), position, node, left).get(to_skip.value())
         is some(rest)
-      and @listing_at(total).get(rank.value()) == words + rest
+      and listing_from(@groups, @lexicon(), start, total).get(rank.value()) == words + rest
 
     choices = layer[node].choices
     following = group.endings[position + 1]

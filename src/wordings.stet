@@ -66,6 +66,19 @@ pub spec fn spells(
   }
 }
 
+// Says that the words have a path from one of the first `starts` nodes of the first layer.
+pub spec fn has_path(layers: [Layer], spellings: [Text], starts: Int, words: [Text]) -> Bool {
+  any start in 0..starts { spells(layers, spellings, 0, start, words) }
+}
+
+// Says that no wording has a path from two of those nodes.
+pub spec fn starts_are_apart(layers: [Layer], spellings: [Text], starts: Int) -> Bool {
+  every later in 0..starts, earlier in 0..later, words: List<Text> {
+    not (spells(layers, spellings, 0, earlier, words)
+      and spells(layers, spellings, 0, later, words))
+  }
+}
+
 type Candidate { word: Size, syllables: u32 }
 
 // The slots from some point of a pattern to its end. Patterns that end alike share their tails,

@@ -54,7 +54,7 @@ proof fn all_were_tried(
   require are_tried_before(aims, book, goal, locked, highest, next)
   require next.size == goal.most_adjustments > 0 and next[0] == book.adjustments.size
   require every words: List<Text> {
-    if phrase.fits(book, words, goal.syllables) {
+    if phrase.fits_within(book, words, goal.syllables) {
       phrase.total_of(words, book.values, goal.counting) <= highest
     }
   }

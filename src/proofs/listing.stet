@@ -99,21 +99,49 @@ proof fn once_in_the_groups(
   lexicon: Lexicon,
   book: Workbook,
   counting: letters.Counting,
+  start: Int,
   total: Int,
   words: [Text],
 ) {
   require lexicon.is_of(book, counting) and groups.all_distinct(group => group.layers.size)
   decreases groups.size
-  claim listing_of(groups, lexicon, total).count_of(words) == Int(
+  claim listing_from(groups, lexicon, start, total).count_of(words) == Int(
     phrase.total_of(words, book.values, counting) == total and any group in groups {
-      wordings.spells(group.layers, lexicon.spellings, 0, 0, words)
+      wordings.spells(group.layers, lexicon.spellings, 0, start, words)
     }
   )
 
   if groups.last() is some(last) {
     spec earlier = groups[..groups.size - 1]
-    once_in_the_groups(earlier, lexicon, book, counting, total, words)
-    once_from_a_node(last.layers, lexicon, book, counting, 0, 0, total, words)
+    once_in_the_groups(earlier, lexicon, book, counting, start, total, words)
+    once_from_a_node(last.layers, lexicon, book, counting, 0, start, total, words)
+  }
+}
+
+proof fn once_from_the_starts(
+  groups: [Group],
+  lexicon: Lexicon,
+  book: Workbook,
+  counting: letters.Counting,
+  starts: Int,
+  total: Int,
+  words: [Text],
+) {
+  require lexicon.is_of(book, counting) and groups.all_distinct(group => group.layers.size)
+  require every group in groups {
+    wordings.starts_are_apart(group.layers, lexicon.spellings, starts)
+  }
+
+  decreases starts
+  claim listing_of(groups, lexicon, starts, total).count_of(words) == Int(
+    phrase.total_of(words, book.values, counting) == total and any group in groups {
+      wordings.has_path(group.layers, lexicon.spellings, starts, words)
+    }
+  )
+
+  if starts > 0 {
+    once_from_the_starts(groups, lexicon, book, counting, starts - 1, total, words)
+    once_in_the_groups(groups, lexicon, book, counting, starts - 1, total, words)
   }
 }
 
@@ -123,20 +151,26 @@ proof fn once_in_the_bands(
   lexicon: Lexicon,
   book: Workbook,
   counting: letters.Counting,
+  starts: Int,
   words: [Text],
 ) {
   require lexicon.is_of(book, counting) and groups.all_distinct(group => group.layers.size)
+  require every group in groups {
+    wordings.starts_are_apart(group.layers, lexicon.spellings, starts)
+  }
+
   require bands.all_distinct(band => band.total)
   decreases bands.size
-  claim bands.flat_map(band => listing_of(groups, lexicon, band.total)).count_of(words) == Int(
-    (any band in bands { band.total == phrase.total_of(words, book.values, counting) })
-      and any group in groups {
-        wordings.spells(group.layers, lexicon.spellings, 0, 0, words)
-      }
-  )
+  claim bands.flat_map(band => listing_of(groups, lexicon, starts, band.total)).count_of(words)
+    == Int(
+      (any band in bands { band.total == phrase.total_of(words, book.values, counting) })
+        and any group in groups {
+          wordings.has_path(group.layers, lexicon.spellings, starts, words)
+        }
+    )
 
   if bands.last() is some(last) {
-    once_in_the_bands(bands[..bands.size - 1], groups, lexicon, book, counting, words)
-    once_in_the_groups(groups, lexicon, book, counting, last.total, words)
+    once_in_the_bands(bands[..bands.size - 1], groups, lexicon, book, counting, starts, words)
+    once_from_the_starts(groups, lexicon, book, counting, starts, last.total, words)
   }
 }

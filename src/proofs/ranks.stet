@@ -47,8 +47,13 @@ spec fn phrases_by(
   )
 }
 
-spec fn listing_of(groups: [Group], lexicon: Lexicon, total: Int) -> [[Text]] {
-  groups.flat_map(group => phrases_from(group.layers, lexicon, 0, 0, total))
+// The phrases of one length, whose paths begin at the node `start` of each group.
+spec fn listing_from(groups: [Group], lexicon: Lexicon, start: Int, total: Int) -> [[Text]] {
+  groups.flat_map(group => phrases_from(group.layers, lexicon, 0, start, total))
+}
+
+spec fn listing_of(groups: [Group], lexicon: Lexicon, starts: Int, total: Int) -> [[Text]] {
+  range_list(0, starts).flat_map(start => listing_from(groups, lexicon, start, total))
 }
 
 spec fn after(word: Text, endings: [[Text]]) -> [[Text]] { endings.map(ending => [word] + ending) }
