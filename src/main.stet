@@ -20,10 +20,10 @@ import ./workbook { Workbook }
 
 // Finds phrases whose letter values add up to a year.
 data Options {
-  year: Positive,                               // what the letters have to add up to
-  syllables: Positive,                          // how long a phrase has to be
-  dotted: Bool,                                 // count only the dotted letters
-  adjust: Allowance?,                           // let a phrase use up to N adjustments (1 or 2)
+  year: Positive,  // what the letters have to add up to
+  syllables: syllables.Required,  // how long a phrase has to be, or a range such as 8-9
+  dotted: Bool,  // count only the dotted letters
+  adjust: Allowance?,  // let a phrase use up to N adjustments (1 or 2)
   memory: memory.Limit = memory.default_limit,  // stop if the search needs more megabytes
   command: Command,
 }
@@ -181,13 +181,13 @@ fn list(book: Workbook, goal: Goal, wanted: Paging) {
       and exact.value() == found.listing_at(goal.year).size
   }
 
-  claim before report.entry(number, offered) {
+  claim before report.entry(number, offered, _) {
     last Search.new(book: book, goal: goal) returned found
       and found.listing().get(number.value() - 1) == offered.phrase.words
   }
 
-  claim before report.entry(_, offered) { offered.is_best(book, goal, []) }
-  claim before report.entry(_, offered) { offered.is_measured(book, goal) }
+  claim before report.entry(_, offered, _) { offered.is_best(book, goal, []) }
+  claim before report.entry(_, offered, _) { offered.is_measured(book, goal) }
 
   found = Search(book, goal)
   count = found.count()
@@ -199,7 +199,7 @@ fn list(book: Workbook, goal: Goal, wanted: Paging) {
   print_page(
     count,
     wanted,
-    rank => report.entry(rank.add_int(1), checked(book, goal, found, rank, locked: [])),
+    rank => report.entry(rank.add_int(1), checked(book, goal, found, rank, locked: []), goal),
   )
 }
 
@@ -246,23 +246,23 @@ fn offer_revisions(book: Workbook, goal: Goal, draft: Draft, wanted: Paging) {
       and exact.value() == found.search.listing_at(goal.year).size
   }
 
-  claim before report.revision_entry(number, _, revision) {
+  claim before report.revision_entry(number, _, revision, _) {
     last revise.fewest_changes(book: book, goal: goal, draft: draft) returned some(found)
       and found.search.listing().get(number.value() - 1) == revision.offer.phrase.words
   }
 
-  claim before report.revision_entry(_, _, revision) {
+  claim before report.revision_entry(_, _, revision, _) {
     last report.revision_count(_, _, changes, _) returned _ and revision.changed.size == changes
   }
 
-  claim before report.revision_entry(_, _, revision) {
+  claim before report.revision_entry(_, _, revision, _) {
     revision.offer.is_best(book, goal, draft.locked)
   }
 
-  claim before report.revision_entry(_, _, revision) { revision.offer.is_measured(book, goal) }
+  claim before report.revision_entry(_, _, revision, _) { revision.offer.is_measured(book, goal) }
 
   // No locked word is in the lines that are shown as subtracted.
-  claim before report.revision_entry(_, _, revision) {
+  claim before report.revision_entry(_, _, revision, _) {
     every step in revision.offer.steps {
       if draft.locked.has(step.adjustment.word) { step.adjustment.direction is :add }
     }
@@ -290,7 +290,8 @@ fn offer_revisions(book: Workbook, goal: Goal, draft: Draft, wanted: Paging) {
   count = found.search.count()
   print(report.revision_count(count, found.search.count_at(goal.year), found.changes, goal))
   print_page(count, wanted, rank => {
-    report.revision_entry(rank.add_int(1), draft, checked_revision(book, goal, draft, found, rank))
+    revision = checked_revision(book, goal, draft, found, rank)
+    report.revision_entry(rank.add_int(1), draft, revision, goal)
   })
 }
 
@@ -298,7 +299,7 @@ fn run(options: Options) {
   counting = if options.dotted { Counting.dotted_only } else { :every_letter }
   goal = Goal {
     year: options.year,
-    syllables: syllables.only(options.syllables),
+    syllables: options.syllables,
     counting,
     most_adjustments: options.adjust?.most else 0,
   }

@@ -113,6 +113,32 @@ test "--adjust takes 1 or 2, and needs a line to use" with scenarios {
   })
 }
 
+test "--syllables takes a number or a range, and nothing else" with scenarios {
+  with_tool(() => {
+    command = "{each("count book", "list book", "revise book ba bb")} -y 6"
+    for same in ["2-2", "02", "+2", "02-002"] {
+      expect run_command("{command} --syllables {same}") == run_command("{command} -s 2")
+    }
+
+    for (message, mistakes) in [
+      (": has to be 1 or more", ["0", "-3", "0-3", "0-0"]),
+      (": the first number can't be above the second", ["9-8", "4-3", "10-9", "1-0"]),
+      (": is out of range", ["9223372036854775808", "9223372036854775808-9223372036854775808"]),
+      (
+        " has to be a number, or a range such as 8-9",
+        ["", "-", "8-", "8-9-10", "-8-9", "8--9", "+8-9", "8-+9", "'8 - 9'", "8–9", "٨-٩", "8..9"],
+      ),
+    ] {
+      for mistake in mistakes {
+        expect run_command("{command} --syllables={mistake}")
+          == stopped(2, "--syllables{message} (see --help)")
+      }
+    }
+
+    expect run_command("--help").stdout.contains("a range such as 8-9")
+  })
+}
+
 test "list shows a page, with each phrase's arithmetic" with scenarios {
   with_tool(() => {
     expect run_command("list book -y 6 -s 2 --per-page 3 --page 2") == printed("""
@@ -672,17 +698,26 @@ test "each command prints the model's phrases and arithmetic" (
 ) with scenarios {
   var rng = random.new(seed)
   world = World { ..World(extent, values, edit rng), adjust: each(0..3) }
-  (year, syllables) = world.target(is_range: false, edit rng)
+  (year, syllables) = world.target(is_range: each(false, true), edit rng)
   var options = "-y {year} -s {syllables.option()} {if world.is_dotted { "--dotted" } else { "" }}"
   if world.adjust > 0 { options.add(" --adjust {world.adjust}") }
   letters_counted = if world.is_dotted { "dotted letters only" } else { "all letters" }
-  wanted = "for {year} in {counted(syllables.first, "syllable")}, counting {letters_counted}."
+  lengths = if syllables.first == syllables.last {
+    counted(syllables.first, "syllable")
+  } else {
+    "{syllables.first} to {syllables.last} syllables"
+  }
+
+  wanted = "for {year} in {lengths}, counting {letters_counted}."
   scenarios.run(main, autostart: false, files: [("book", world.text().bytes)], () => {
     phrases = world.wordings(year, syllables)
     heading = "Found {counted(phrases.size, "phrase")} {wanted}{world.breakdown(phrases, year)}"
     expect run_command("count book {options}")
       == CommandResult { ..printed(heading), stderr: world.warnings("book") }
-    entries = phrases.map(words => "{words.join(" ")}\n{world.arithmetic(words, year, [])}")
+    entries = phrases.map(words => {
+      "{words.join(" ")}\n{world.length_line(words, syllables)}{world.arithmetic(words, year, [])}"
+    })
+
     expect_pages("list book {options}", heading, entries, edit rng)
 
     words = world.draft(year, syllables, edit rng)
@@ -702,7 +737,7 @@ test "each command prints the model's phrases and arithmetic" (
           command,
           found + world.breakdown(revisions, year),
           revisions.map(revision => {
-            var text = "{revision.join(" ")}\n"
+            var text = "{revision.join(" ")}\n{world.length_line(revision, syllables)}"
             for at, word in words {
               if revision[at] != word {
                 text.add("Word {at + 1}: replace {word} with {revision[at]}\n")

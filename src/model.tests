@@ -250,6 +250,16 @@ fn World.phrases_in(self, syllables: Lengths) -> List<Phrase> {
     .sorted_by(phrase => phrase.syllables)
 }
 
+// Returns the line that goes under a wording's numbered line, if there's a range.
+pub fn World.length_line(self, words: [Text], syllables: Lengths) -> Text {
+  if syllables.first == syllables.last { return "" }
+  shortest = (List
+      .filled_by(syllables.last - syllables.first + 1, at => syllables.first + at)
+      .first_where(length => @fits(words, Lengths { first: length, last: length })))
+    else panic("the wording has a length in the range")
+  "Syllables: {shortest}\n"
+}
+
 // Tries each choice of adjustments on every phrase, and keeps a wording where it first turns up.
 pub fn World.wordings(
   self,

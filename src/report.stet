@@ -78,8 +78,14 @@ fn working(offered: Offer) -> Text {
   named + unicode.format_table(rows, [])
 }
 
-pub fn entry(number: Integer, offered: Offer) -> Text {
-  "\n{number}. {offered.phrase.words.join(" ")}\n{working(offered)}"
+// The numbered line, and under it the length, which is only there for a range.
+fn entry_heading(number: Integer, offered: Offer, goal: Goal) -> Text {
+  length = if goal.syllables.single() is none { "  Syllables: {offered.syllables}\n" } else { "" }
+  "\n{number}. {offered.phrase.words.join(" ")}\n{length}"
+}
+
+pub fn entry(number: Integer, offered: Offer, goal: Goal) -> Text {
+  entry_heading(number, offered, goal) + working(offered)
 }
 
 // Shows the draft's own arithmetic, and how it stands against the goal.
@@ -127,11 +133,11 @@ pub fn revision_count(count: Integer, exact: Integer, changes: Int, goal: Goal) 
 }
 
 // The changes are put in words, since an arrow between right-to-left words would point backward.
-pub fn revision_entry(number: Integer, draft: Draft, revision: Revision) -> Text {
+pub fn revision_entry(number: Integer, draft: Draft, revision: Revision, goal: Goal) -> Text {
   worked = revision.offer.phrase
   changes = revision.changed.map(at => {
     "  Word {at + 1}: replace {draft.words[at]} with {worked.words[at]}\n"
   })
 
-  "\n{number}. {worked.words.join(" ")}\n{changes.join("")}{working(revision.offer)}"
+  entry_heading(number, revision.offer, goal) + changes.join("") + working(revision.offer)
 }

@@ -7,6 +7,32 @@ import ./workbook { Slot, Workbook }
 // Both ends are included. They're of any size, since they may be far beyond the patterns' reach.
 pub data Range { fewest: Integer, most: Integer }
 
+// What --syllables takes.
+pub type Required = Range
+  where it.fewest.sign() > 0, "has to be 1 or more",
+    it.fewest.compare(it.most) <= 0, "the first number can't be above the second",
+    it.fewest != it.most or it.most.to_int() is not none, "is out of range"
+
+pub Range is Shown {
+  fn text(self) -> Text {
+    if @fewest == @most { "{@most}" } else { "{@fewest}-{@most}" }
+  }
+}
+
+pub Range is FromText {
+  misfit = "has to be a number, or a range such as 8-9"
+
+  fn read(text: Str) -> Range? {
+    if Integer.parse_decimal(text) is some(length) { return Range { fewest: length, most: length } }
+    (fewest, most) = text.cut('-')
+    Range { fewest: try read_digits(fewest), most: try read_digits(try most) }
+  }
+}
+
+fn read_digits(text: Str) -> Integer? {
+  if text.bytes.all(byte => byte.is_digit()) { Integer.parse_decimal(text) } else { none }
+}
+
 pub fn between(fewest: Int, most: Int) -> Range {
   Range { fewest: Integer.from_int(fewest), most: Integer.from_int(most) }
 }
