@@ -50,7 +50,7 @@
 - A letter's value and a word's syllables are from 0 to 4,294,967,295, in any script's digits. The year
   and the required length are 1 or more, in ASCII digits.
 - A single length may have a `+`, and is at most 9,223,372,036,854,775,807. A range's numbers have no
-  sign, and may be of any size. Messages put commas in both, as in `in 1 to 1,000,000 syllables`.
+  sign, and may have 5,000 digits. Messages add commas, as in `in 1 to 1,000,000 syllables`.
 - A megabyte is 1,048,576 bytes. `--memory` covers reading the workbook too, and counts memory that's
   set aside but not yet used, so a search close to the limit may stop on one run and not on the next.
 - If the machine or its container has less memory than `--memory`, the search may stop sooner, with

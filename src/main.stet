@@ -20,10 +20,10 @@ import ./workbook { Workbook }
 
 // Finds phrases whose letter values add up to a year.
 data Options {
-  year: Positive,  // what the letters have to add up to
-  syllables: syllables.Required,  // how long a phrase has to be, or a range such as 8-9
-  dotted: Bool,  // count only the dotted letters
-  adjust: Allowance?,  // let a phrase use up to N adjustments (1 or 2)
+  year: Positive,                               // what the letters have to add up to
+  syllables: syllables.Required,                // a phrase's length, or a range such as 8-9
+  dotted: Bool,                                 // count only the dotted letters
+  adjust: Allowance?,                           // let a phrase use up to N adjustments (1 or 2)
   memory: memory.Limit = memory.default_limit,  // stop if the search needs more megabytes
   command: Command,
 }

@@ -4,7 +4,7 @@ import tasks
 import ./phrase
 import ./workbook { Slot, Workbook }
 
-// Both ends are included. They're of any size, since they may be far beyond the patterns' reach.
+// Both ends are included. They needn't fit an Int, since a huge one is a way to ask for any length.
 pub data Range { fewest: Integer, most: Integer }
 
 // What --syllables takes.
