@@ -44,3 +44,7 @@ rest=${last#* }
 run revise book "aaaaaa $rest" --lock "$rest" --per-page 5000 > revisions
 grep -q 'with 1 change' revisions
 grep -q "\. $last\$" revisions
+
+# A range of every length shares its work between them, so it needs about as much memory as one.
+"$PROGRAM" count book --year 2027 --syllables 1-1000000 --memory 300 > out
+grep -q ' in 1 to 1,000,000 syllables' out

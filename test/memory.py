@@ -74,6 +74,12 @@ def many_adjustments():
     return ["-y", 2027, "-s", 2, "--adjust", 2]
 
 
+def many_lengths():
+    """Hardly any two phrases have the same length, and the range has them all."""
+    write_book(ABJAD, (f"{spelling(number)} {rng.randrange(1 << 32)} x" for number in range(400)), ["<x> " * 7])
+    return ["-y", 2027, "-s", f"1-{1 << 40}"]
+
+
 def run(arguments, most_bytes):
     """Returns the exit code and both outputs, unless the program ever takes more than `most_bytes`."""
     with open("out", "w+") as out, open("err", "w+") as err:
@@ -132,6 +138,7 @@ for write, word_count in [
     (many_patterns, 7),
     (long_pattern, 300),
     (many_adjustments, 2),
+    (many_lengths, 7),
 ]:
     goal = write()
     for command in commands(word_count):

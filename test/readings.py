@@ -1,5 +1,6 @@
 #!/usr/bin/env python3
-"""Runs each command on 3,000 spellings, many with two readings, counting all or dotted letters.
+"""Runs each command on 3,000 spellings, many with two readings, counting all or dotted letters,
+at one length and over ranges.
 
 The right answers are worked out here, by a method that shares nothing with the program's. Words
 that have the same readings form a class. Every row of classes is tried against every pattern and
@@ -27,7 +28,6 @@ CLASSES = [
     [(2, "q"), (2, "n")],
 ]
 PATTERNS = ["nvqn", "qnvn", "nnvqn", "qnvqn", "nnnvq", "qnvqnn", "nnvqnv", "qnqnvn"]
-SYLLABLES = 11
 YEAR = 1448
 
 seed = 1
@@ -58,20 +58,20 @@ with open("book", "w", encoding="utf-8") as book:
         print(*(f"<{kind}>" for kind in pattern), file=book)
 
 
-def fitting_rows():
-    rows = set()
+def fitting_rows(first, last):
+    """Returns each row of classes that has a length in the range, with the shortest of them."""
+    rows = {}
     for pattern in PATTERNS:
         options = [
             [(at, size) for at, readings in enumerate(CLASSES) for size, kinds in readings if kind in kinds]
             for kind in pattern
         ]
         for chosen in itertools.product(*options):
-            if sum(size for _, size in chosen) == SYLLABLES:
-                rows.add(tuple(at for at, _ in chosen))
+            row, length = tuple(at for at, _ in chosen), sum(size for _, size in chosen)
+            if first <= length <= last:
+                rows[row] = min(length, rows.get(row, length))
     return rows
 
-
-ROWS = fitting_rows()
 
 # A polynomial is one integer, with this many bits for the count of each total up to the year.
 BITS = 96
@@ -82,7 +82,13 @@ def coefficient(polynomial, total):
     return polynomial >> BITS * total & (1 << BITS) - 1
 
 
-def check(is_dotted):
+def check(is_dotted, first, last):
+    rows = fitting_rows(first, last)
+    syllables = first if first == last else f"{first}-{last}"
+
+    def length(words):
+        return rows[tuple(class_of[word] for word in words)]
+
     def total(word):
         return sum(VALUES[letter] for letter in word if letter in DOTTED or not is_dotted)
 
@@ -90,7 +96,7 @@ def check(is_dotted):
         return 1 << BITS * total(word) & MASK
 
     def run(*arguments):
-        options = ["--year", YEAR, "--syllables", SYLLABLES] + ["--dotted"] * is_dotted
+        options = ["--year", YEAR, "--syllables", syllables] + ["--dotted"] * is_dotted
         command = [os.environ["PROGRAM"], *map(str, [*arguments, *options])]
         return subprocess.run(command, check=True, stdout=subprocess.PIPE, encoding="utf-8").stdout
 
@@ -98,7 +104,9 @@ def check(is_dotted):
         phrases = [line.split() for line in re.findall(r"^\d+\. (.*)$", output, re.MULTILINE)]
         for words in phrases:
             assert sum(map(total, words)) == YEAR, words
-            assert tuple(class_of[word] for word in words) in ROWS, words
+            assert tuple(class_of[word] for word in words) in rows, words
+        shown = [int(number) for number in re.findall(r"^\d+\. .*\n  Syllables: (\d+)$", output, re.MULTILINE)]
+        assert shown == ([] if first == last else [length(words) for words in phrases])
         return phrases
 
     by_class = [sum(term(word) for word in class_of if class_of[word] == at) for at in range(len(CLASSES))]
@@ -108,7 +116,7 @@ def check(is_dotted):
         return product(row[:-1]) * by_class[row[-1]] & MASK if row else 1
 
     # The order of a row's classes makes no difference to its count.
-    unordered = collections.Counter(tuple(sorted(row)) for row in ROWS)
+    unordered = collections.Counter(tuple(sorted(row)) for row in rows)
     count = sum(times * coefficient(product(row), YEAR) for row, times in unordered.items())
     assert count > 1 << 32
     assert run("count", "book").startswith(f"Found {count} phrases "), count
@@ -121,16 +129,27 @@ def check(is_dotted):
         for page in (1, middle, middle + 1, -(-count // 500))
         for words in offered(run("list", "book", "--per-page", 500, "--page", page))
     ]
-    keys = [(len(words), [position[word] for word in words]) for words in phrases]
+    keys = [(length(words), len(words), [position[word] for word in words]) for words in phrases]
     assert len(keys) == 1500 + (count - 1) % 500 + 1
     assert all(earlier < later for earlier, later in zip(keys, keys[1:]))
+
+    # Each length begins just where the shorter ones end.
+    by_length = collections.Counter()
+    for (size, row), times in collections.Counter((size, tuple(sorted(row))) for row, size in rows.items()).items():
+        by_length[size] += times * coefficient(product(row), YEAR)
+    lengths = sorted(+by_length)
+    ends = itertools.accumulate(by_length[size] for size in lengths)
+    for end, shorter, longer in zip(ends, lengths, lengths[1:]):
+        for number, expected in ((end, shorter), (end + 1, longer)):
+            [words] = offered(run("list", "book", "--per-page", 1, "--page", number))
+            assert length(words) == expected, (number, words)
 
     def count_revisions(draft, changed):
         kept = [at for at in range(len(draft)) if at not in changed]
         left = YEAR - sum(total(draft[at]) for at in kept)
         replacements = collections.Counter(
             tuple(row[at] for at in changed)
-            for row in ROWS
+            for row in rows
             if len(row) == len(draft) and all(row[at] == class_of[draft[at]] for at in kept)
         )
         found = 0
@@ -160,5 +179,7 @@ def check(is_dotted):
             assert words[-1] == draft[-1] and sum(a != b for a, b in zip(words, draft)) == fewest, words
 
 
-check(is_dotted=False)
-check(is_dotted=True)
+check(is_dotted=False, first=11, last=11)
+check(is_dotted=True, first=11, last=11)
+check(is_dotted=True, first=10, last=12)
+check(is_dotted=False, first=1, last=1_000_000)
