@@ -111,7 +111,12 @@ fn highest_total(book: Workbook, goal: Goal) -> i128 {
     largest = max(largest, book.add_up(word, goal.counting).total)
   }
 
-  for pattern in book.patterns { longest = max(longest, pattern.size) }
+  for at, pattern in book.patterns {
+    invariant every earlier in book.patterns[..at] { earlier.size <= longest }
+
+    longest = max(longest, pattern.size)
+  }
+
   prove every words: List<Text> {
     if phrase.fits_within(book, words, goal.syllables) {
       phrase.total_of(words, book.values, goal.counting) <= largest * longest

@@ -98,6 +98,23 @@ pub spec fn fits_first_at(book: Workbook, words: [Text], fewest: Int, syllables:
     and every shorter in fewest..syllables { not fits(book, words, shorter) }
 }
 
+// Says that one of the lengths is the words' shortest, from the first of them up.
+pub spec fn fits_first_among(book: Workbook, words: [Text], lengths: [Int]) -> Bool {
+  any length in lengths { fits_first_at(book, words, lengths[0], length) }
+}
+
+pub proof fn some_fit_is_first(book: Workbook, words: [Text], fewest: Int, syllables: Int) {
+  require fewest <= syllables and fits(book, words, syllables)
+  decreases syllables - fewest
+  claim any first in fewest..syllables + 1 { fits_first_at(book, words, fewest, first) }
+
+  if fits(book, words, fewest) {
+    prove fits_first_at(book, words, fewest, fewest)
+  } else {
+    some_fit_is_first(book, words, fewest + 1, syllables)
+  }
+}
+
 // Says that the words fit a pattern at some length in the range.
 pub spec fn fits_within(book: Workbook, words: [Text], range: Range) -> Bool {
   any length: Int { range.covers(length) and fits(book, words, length) }

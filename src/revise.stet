@@ -5,6 +5,7 @@ import ./goal { Goal }
 import ./phrase
 import ./place
 import ./search { Search }
+import ./syllables
 import ./wordings
 import ./workbook { Workbook }
 
@@ -50,6 +51,7 @@ pub fn fewest_changes(book: Workbook, goal: Goal, draft: Draft) -> Revisions? {
 
   places = draft.places()
   lengths = goal.syllables.lengths_to_search(book)
+  proof syllables.none_is_missed(goal.syllables, book, lengths)
   aims = adjust.aims_for(book, goal, draft.locked)
   for changes in 0..place.most_changes(places) + 1 {
     // No revision has fewer changes than this.

@@ -7,6 +7,7 @@ import ./goal { Goal }
 import ./letters
 import ./phrase
 import ./place
+import ./syllables
 import ./tally { Adder, Tally }
 import ./wordings { Choice, Layer, Node }
 import ./workbook { Workbook }
@@ -118,19 +119,26 @@ fn Group.count(self, start: Size, total: Int) -> Integer {
   @endings[0][start].count(total)
 }
 
-fn count_from(
+fn counts_by_length(
   groups: [Group],
-  start: Size,
+  starts: Size,
   total: Int,
   lexicon: ProofOnly<Lexicon>,
   limit: ProofOnly<Int>,
-) -> Integer {
+) -> List<Integer> {
   proved require total <= limit and every group in groups { group.is_counted(lexicon, limit) }
-  claim result.value() == listing_from(groups, lexicon, start, total).size
+  claim result.size == starts and every start, count in result {
+    count.value() == listing_from(groups, lexicon, start, total).size
+  }
 
-  var count = Integer.from_int(0)
-  for group in groups { count = count.add(group.count(start, total)) }
-  count
+  var counts = List<Integer>()
+  for start in 0..starts {
+    var count = Integer.from_int(0)
+    for group in groups { count = count.add(group.count(start, total)) }
+    counts.push(count)
+  }
+
+  counts
 }
 
 fn count_in(
@@ -144,8 +152,10 @@ fn count_in(
   claim result.value() == listing_of(groups, lexicon, starts, total).size
 
   var count = Integer.from_int(0)
-  for start in 0..starts {
-    count = count.add(count_from(groups, start, total, lexicon, limit))
+  for start, more in counts_by_length(groups, starts, total, lexicon, limit) {
+    invariant count.value() == listing_of(groups, lexicon, start, total).size
+
+    count = count.add(more)
   }
 
   count
@@ -243,13 +253,26 @@ pub fn Search.new(book: Workbook, goal: Goal) -> Search {
     result.listing_at(goal.year).count_of(words) == Int(phrase.reaches(book, goal, words))
   }
 
+  // A range misses nothing that a search for one of its lengths would find.
+  claim every length: Int, words: List<Text> {
+    one_length = Goal { ..goal, syllables: syllables.only(length) }
+    if goal.syllables.has(length) and adjust.can_reach(book, one_length, [], words) {
+      result.listing().count_of(words) == 1
+    }
+  }
+
   claim adjust.are_aims(result.aims, book, goal, [])
 
   word_counts = book.word_counts()
   lengths = goal.syllables.lengths_to_search(book)
+  proof syllables.none_is_missed(goal.syllables, book, lengths)
   var graphs = List<List<Layer>>()
   for at, word_count in word_counts {
     invariant graphs.size == at and every done in 0..at { graphs[done].size == word_counts[done] }
+    invariant every layers in graphs {
+      wordings.starts_are_apart(layers, book.spellings(), lengths.size)
+    }
+
     invariant every done in 0..at, words: List<Text> {
       wordings.has_path(graphs[done], book.spellings(), lengths.size, words)
         == (phrase.fits_within(book, words, goal.syllables) and words.size == word_counts[done])
@@ -329,20 +352,18 @@ fn Search.phrase_at(self, total: Int, rank: Integer) -> List<Text> {
   claim @listing_at(total).get(rank.value()) == result
 
   var to_skip = copy rank
-  starts = List.filled_by(@starts, start => Size(start))
-  spec by_start = Runs { each: starts.map(each => listing_from(@groups, @lexicon(), each, total)) }
+  spec by_length = Runs {
+    each: range_list(0, @starts).map(each => listing_from(@groups, @lexicon(), each, total)),
+  }
+
   proof flat_map_same(
-    by_start.each,
+    by_length.each,
     run => run,
     range_list(0, @starts),
     each => listing_from(@groups, @lexicon(), each, total),
   )
-  lexicon: ProofOnly<Lexicon> = proof_only(@lexicon())
-  limit: ProofOnly<Int> = proof_only(@limit)
-  start = locate(starts, edit to_skip, each_start => {
-    count_from(@groups, each_start, total, lexicon, limit)
-  }, proof_only(by_start))
-
+  counts = counts_by_length(@groups, @starts, total, proof_only(@lexicon()), proof_only(@limit))
+  start = locate(counts, edit to_skip, count => count, proof_only(by_length))
   @phrase_from(start, total, to_skip)
 }
 

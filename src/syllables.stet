@@ -57,6 +57,12 @@ pub fn Range.single(self) -> Int? {
 
 // Returns the syllables of the readings that the slot takes.
 fn lengths_for(slot: Slot, words: workbook.Words) -> Set<Int> {
+  claim every spelling, readings in words {
+    every reading in readings {
+      if slot.takes(spelling, reading) { result.has(reading.syllables) }
+    }
+  }
+
   var lengths = Set<Int>()
   for spelling, readings in words {
     for reading in readings {
@@ -69,10 +75,25 @@ fn lengths_for(slot: Slot, words: workbook.Words) -> Set<Int> {
 
 // Returns the lengths that the slots' wordings have, up to the end of the range.
 fn Range.reached_by(self, book: Workbook, slots: [Slot]) -> Set<Int> {
+  claim every words: List<Text>, length: Int {
+    if phrase.fills(book, slots, words, length) and length <= @most.value() { result.has(length) }
+  }
+
   var reached = Set.of([0])
-  for slot in slots {
+  for at, slot in slots {
+    invariant every words: List<Text>, length: Int {
+      if phrase.fills(book, slots[..at], words, length) and length <= @most.value() {
+        reached.has(length)
+      }
+    }
+
     var longer = Set<Int>()
-    for added in lengths_for(slot, book.words) {
+    additions = lengths_for(slot, book.words)
+    for added in additions {
+      invariant every done in additions, length in reached {
+        if not _rest.has(done) and length + done <= @most.value() { longer.has(length + done) }
+      }
+
       for length in reached {
         if not @is_below(length + added) { longer.add(length + added) }
       }
@@ -86,17 +107,42 @@ fn Range.reached_by(self, book: Workbook, slots: [Slot]) -> Set<Int> {
   reached
 }
 
+// Says that the lengths rise, are all in the range, and leave out none of it that a wording has.
+pub spec fn Range.is_searched_by(self, book: Workbook, lengths: [Int]) -> Bool {
+  lengths.is_sorted()
+    and lengths.all_distinct(length => length)
+    and (every length in lengths { @covers(length) })
+    and every words: List<Text>, length: Int {
+      if @covers(length) and phrase.fits(book, words, length) { lengths.has(length) }
+    }
+}
+
 // Returns the lengths that are worth searching, from the shortest. They come from the patterns and
 // not from the range, so its width costs nothing, and nor does a gap between two words' lengths.
 pub fn Range.lengths_to_search(self, book: Workbook) -> List<Int> {
-  claim result.is_sorted() and result.all_distinct(length => length)
-  claim every length in result { @covers(length) }
-  claim every words: List<Text>, length: Int {
-    if @covers(length) and phrase.fits(book, words, length) { result.has(length) }
-  }
+  claim @is_searched_by(book, result)
 
   if @single() is some(length) { return [length] }
   var reached = Set<Int>()
-  for pattern in book.patterns { reached.add_all(@reached_by(book, pattern)) }
+  for at, pattern in book.patterns {
+    invariant every earlier in book.patterns[..at], words: List<Text>, length: Int {
+      if @covers(length) and phrase.fills(book, earlier, words, length) { reached.has(length) }
+    }
+
+    reached.add_all(@reached_by(book, pattern))
+  }
+
   reached.keys().filter(length => @has(length)).sorted()
+}
+
+// So each wording in the range has its shortest length among those that are searched.
+pub proof fn none_is_missed(range: Range, book: Workbook, lengths: [Int]) {
+  require range.is_searched_by(book, lengths)
+  claim every words: List<Text> {
+    phrase.fits_first_among(book, words, lengths) == phrase.fits_within(book, words, range)
+  } by {
+    if lengths.first_where(each => phrase.fits(book, words, each)) is some(length) {
+      phrase.some_fit_is_first(book, words, lengths[0], length)
+    }
+  }
 }

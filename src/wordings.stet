@@ -253,8 +253,36 @@ fn advance(attempts: Attempts, tails: [Tail], spot: Spot) -> List<(Size, List<At
 
 // Says that some attempt may still use up its syllables, and that none has ended short.
 fn are_promising(attempts: [Attempt], tails: [Tail]) -> Bool {
+  claim result == have_promise(attempts, tails)
+
   attempts.any(attempt => attempt.syllables_left <= tails[attempt.tail].most_syllables)
     and attempts.all(attempt => attempt.tail != empty_tail or attempt.syllables_left == 0)
+}
+
+// Returns the steps of `advance` that are worth taking.
+fn promising_steps(attempts: Attempts, tails: [Tail], spot: Spot) -> List<(Size, List<Attempt>)> {
+  claim every later in 0..result.size {
+    every earlier in 0..later { result[earlier].0 < result[later].0 }
+  }
+
+  claim every step in result { is_step(attempts, tails, spot, step.0, step.1) }
+  claim every word: Size {
+    if leads_to_promise(attempts, tails, spot, word) {
+      any step in result { step.0 == word }
+    }
+  }
+
+  var steps = advance(attempts, tails, spot)
+  prove every step in steps, next: Attempt {
+    step.1.has(next) == leads_to(attempts, tails, spot, step.0, next)
+  }
+
+  prove every step in steps {
+    if leads_to_promise(attempts, tails, spot, step.0) { have_promise(step.1, tails) }
+  }
+
+  steps.retain(step => are_promising(step.1, tails))
+  steps
 }
 
 // Returns the node for these attempts, and numbers the nodes that its choices lead to.
@@ -268,15 +296,11 @@ fn node_for(
   claim is_node_for(result.choices, attempts, tails, spot, next_nodes.seen())
 
   var choices = List<Choice>()
-  var steps = advance(attempts, tails, spot)
-  steps.retain(step => are_promising(step.1, tails))
+  steps = promising_steps(attempts, tails, spot)
   spec all_steps = steps
   for at, (word, alive) in take steps {
     invariant choices.size == at and every i in 0..at { choices[i].word == all_steps[i].0 }
-    invariant every i in 0..at {
-      choices[i].next < next_nodes.seen().size and not next_nodes.seen()[choices[i].next].is_empty()
-    }
-
+    invariant every i in 0..at { choices[i].next < next_nodes.seen().size }
     invariant every i in 0..at, next: Attempt {
       next_nodes.seen()[choices[i].next].has(next) == all_steps[i].1.has(next)
     }
@@ -297,17 +321,25 @@ fn spots_for(places: [Place], spellings: [Text]) -> List<Spot> {
 }
 
 fn start_for(whole: [Size], syllables_left: Int, slack: Int, changes_left: Int) -> Attempts {
+  claim is_start(result, whole, syllables_left, slack, changes_left)
+
   as_set(whole.map(tail => Attempt { tail, syllables_left, slack, changes_left }))
 }
 
-// `lengths` rise, and leave out none between the first and the last that a wording has.
 pub fn build(book: Workbook, places: [Place], lengths: [Int], changes: Int) -> List<Layer> {
-  proved require not places.is_empty() and lengths.is_sorted()
+  proved require not places.is_empty()
+  proved require lengths.is_sorted() and lengths.all_distinct(length => length)
   claim result.size == places.size
   claim every start, length in lengths, words: List<Text> {
     spells(result, book.spellings(), 0, start, words)
       == (phrase.fits_first_at(book, words, lengths[0], length)
         and place.admit(places, words, changes))
+  }
+
+  claim starts_are_apart(result, book.spellings(), lengths.size)
+  claim every words: List<Text> {
+    has_path(result, book.spellings(), lengths.size, words)
+      == (phrase.fits_first_among(book, words, lengths) and place.admit(places, words, changes))
   }
 
   (tails, whole) = collect_tails(book, places.size)
@@ -343,7 +375,17 @@ pub fn build(book: Workbook, places: [Place], lengths: [Int], changes: Int) -> L
         and place.admit(places, words, changes))
   } by {
     paths_are_completions(book, tails, places, spots, layers, frontiers, 0, start, words)
-    start_is_the_patterns(book, tails, whole, places, length, changes, starts[start], words)
+    start_is_the_patterns(
+      book,
+      tails,
+      whole,
+      places,
+      lengths[0],
+      length,
+      changes,
+      starts[start],
+      words,
+    )
   }
 
   layers
