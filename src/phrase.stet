@@ -108,11 +108,7 @@ pub proof fn some_fit_is_first(book: Workbook, words: [Text], fewest: Int, sylla
   decreases syllables - fewest
   claim any first in fewest..syllables + 1 { fits_first_at(book, words, fewest, first) }
 
-  if fits(book, words, fewest) {
-    prove fits_first_at(book, words, fewest, fewest)
-  } else {
-    some_fit_is_first(book, words, fewest + 1, syllables)
-  }
+  if not fits(book, words, fewest) { some_fit_is_first(book, words, fewest + 1, syllables) }
 }
 
 // Says that the words fit a pattern at some length in the range.

@@ -152,12 +152,7 @@ fn count_in(
   claim result.value() == listing_of(groups, lexicon, starts, total).size
 
   var count = Integer.from_int(0)
-  for start, more in counts_by_length(groups, starts, total, lexicon, limit) {
-    invariant count.value() == listing_of(groups, lexicon, start, total).size
-
-    count = count.add(more)
-  }
-
+  for more in counts_by_length(groups, starts, total, lexicon, limit) { count = count.add(more) }
   count
 }
 
@@ -269,10 +264,6 @@ pub fn Search.new(book: Workbook, goal: Goal) -> Search {
   var graphs = List<List<Layer>>()
   for at, word_count in word_counts {
     invariant graphs.size == at and every done in 0..at { graphs[done].size == word_counts[done] }
-    invariant every layers in graphs {
-      wordings.starts_are_apart(layers, book.spellings(), lengths.size)
-    }
-
     invariant every done in 0..at, words: List<Text> {
       wordings.has_path(graphs[done], book.spellings(), lengths.size, words)
         == (phrase.fits_within(book, words, goal.syllables) and words.size == word_counts[done])

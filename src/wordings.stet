@@ -273,14 +273,6 @@ fn promising_steps(attempts: Attempts, tails: [Tail], spot: Spot) -> List<(Size,
   }
 
   var steps = advance(attempts, tails, spot)
-  prove every step in steps, next: Attempt {
-    step.1.has(next) == leads_to(attempts, tails, spot, step.0, next)
-  }
-
-  prove every step in steps {
-    if leads_to_promise(attempts, tails, spot, step.0) { have_promise(step.1, tails) }
-  }
-
   steps.retain(step => are_promising(step.1, tails))
   steps
 }

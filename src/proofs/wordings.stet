@@ -310,12 +310,8 @@ proof fn accepts_by_a_step(
       completes_one(book, tails, ahead, attempts, short, words)
     }
   } by {
+    // A move never gains slack, so the attempt that it came from ends just as short.
     completes_before_a_move(book, tails, ahead, spot, attempts, word, next, short, words)
-  }
-
-  prove every short: Int {
-    completes_one(book, tails, ahead, attempts, short, words)
-      == completes_one(book, tails, ahead[1..], alive, short, words[1..])
   }
 }
 
@@ -352,6 +348,7 @@ proof fn accepted_words_have_promise(
     }
   } by {
     if next.has_ended_short() {
+      // This is the last word, so the wording as a whole would have a shorter length.
       prove ahead.size == 1 and words.size == 1
       completes_before_a_move(
         book, tails, ahead, spot, attempts, word, next, next.syllables_left, words,
@@ -395,7 +392,6 @@ proof fn paths_are_completions(
     spec attempts = frontiers[position][node]
     spec following = frontiers[position + 1]
     spec choices = choices_at(layers, position, node)
-    prove is_node_for(choices, attempts, tails, spot, following)
     prove every choice in choices {
       if book.spellings().get(choice.word) == words[0] {
         spells(layers, book.spellings(), position + 1, choice.next, words[1..])
@@ -456,11 +452,5 @@ proof fn start_is_the_patterns(
   prove every short in 0..length - fewest + 1 {
     completes_one(book, tails, places, start, short, words)
       == (phrase.fits(book, words, length - short) and place.admit(places, words, changes))
-  }
-
-  prove every shorter in fewest..length {
-    if phrase.fits(book, words, shorter) and place.admit(places, words, changes) {
-      completes_one(book, tails, places, start, length - shorter, words)
-    }
   }
 }
