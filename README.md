@@ -31,6 +31,33 @@ The exit code is 1 if `list` or `revise` has nothing to offer, 2 for a mistake i
 draft or the options, 3 if the output couldn't be written, and 4 if the search needs more memory than
 `--memory` allows. It's 141 if a pipe's reader goes away, as with `| head`.
 
+## A range of lengths
+
+If your metre allows more than one length, give any command a range, which includes both ends:
+
+    out/chronogram list examples/fountain.txt --year 1448 --syllables 8-9 --per-page 1 --page 4
+
+Each phrase or revision then shows its length:
+
+    Found 5 phrases for 1448 in 8 to 9 syllables, counting all letters.
+    Page 4 of 5.
+
+    4. روان شهر آقتدی صفا
+      Syllables: 9
+      روان   ر 200 + و 6 + ا 1 + ن 50 = 257
+      شهر    ش 300 + ه 5 + ر 200 = 505
+      آقتدی  آ 1 + ق 100 + ت 400 + د 4 + ی 10 = 515
+      صفا    ص 90 + ف 80 + ا 1 = 171
+      total  257 + 505 + 515 + 171 = 1448
+
+- A range is two numbers in ASCII digits, joined by a hyphen. The first is 1 or more, and not above
+  the second. `8-8` is just `8`.
+- Among phrases with the same adjustments, those with fewer syllables come first.
+- A wording that can be read at several of the lengths is counted once, and shown at the shortest of
+  them. So a range's count can be less than the sum of its lengths' counts.
+- `revise` offers all that tie for the fewest changes over the whole range.
+- Lengths beyond the patterns' reach cost nothing, so `1-1000000` asks for any length.
+
 ## Adjustments
 
 When no wording reaches the year, the verse can tell its reader to add or subtract a named word's
@@ -125,6 +152,10 @@ a quarter of them in two kinds, in 20 patterns of seven slots:
 of these. A draft that needs most of its words changed, or that can't be mended, can cost more than
 `count`.
 
+A range can take as much time and memory as all of its lengths together, so `14-15` took twice the
+figures above. But one that begins at or below the shortest phrase shares its work between the lengths.
+For the first two rows, `1-1000000` took under twice the memory, and up to two and a half times as long.
+
 With `--adjust 2` and 20 lines, `count` and `list` take one to two times as long as a plain search for
 the largest total that they need, which is the year plus the most that can be subtracted. Every pair
 of lines is tried, which takes about a second for 10,000 lines.
@@ -140,7 +171,7 @@ the workbook is too large even to read, a technical report comes before that lin
 
 ## How sure it is
 
-**Proved,** for any workbook and draft as they were read, and any year, length and `--adjust`:
+**Proved,** for any workbook and draft as they were read, and any year, length or range, and `--adjust`:
 - Adding up a word gives each of its letters the table's value, or 0 for an undotted letter when only
   dotted ones count, and the total is their sum. It fails exactly when a letter is missing.
 - No word or adjustment of a workbook or a draft that was accepted has a letter that's missing from
@@ -153,6 +184,10 @@ the workbook is too large even to read, a technical report comes before that lin
   the year, by itself or with adjustments that you allowed, and is approved words in one of your
   patterns with the required syllables, and has no other. The phrase numbered N is the Nth of that
   list. The `Exact:` figure counts just those that total the year by themselves.
+- With a range, "the required syllables" are any length in it. So a range misses no phrase that's
+  found for one of its lengths, and has it once however many of them it can be read at.
+- Each phrase or revision that's offered comes with a length in your range. It can be read with that
+  length, and with no shorter one in the range.
 - Each phrase or revision that's offered totals the year with the adjustments that come with it. They
   are different lines of your workbook, in its order, and no more than you allowed. No fewer lines
   that you allowed would do, nor as many earlier ones.
@@ -178,20 +213,24 @@ long, reach the memory limit, or stop at one of the program's own guards, such a
 **Only tested:**
 - Reading the workbook, the draft and the options, which includes accepting a valid workbook, and
   the messages that name missing letters and other mistakes.
-- The printed text, which phrases a page prints, the order of the phrases, and the `Adjusted:` figure,
-  which is the count less the exact ones. These are compared with a model that fills in every pattern,
-  on random workbooks of up to 30 word lines or 8 slots and up to 7 adjustments, with letter values
-  from 0 to the largest allowed.
+- The printed text, which phrases a page prints, the order of the phrases (shorter ones first
+  included), and the `Adjusted:` figure, which is the count less the exact ones. These are compared
+  with a model that fills in every pattern, at single lengths and over ranges, on random workbooks of
+  up to 30 word lines or 8 slots and up to 7 adjustments, with letter values from 0 to the largest
+  allowed.
 - That the warnings are printed, with their words, line numbers and order, and that none is needless.
 - The exit codes, including 3 for a closed output or a full disk.
-- The memory limit. test/memory.py, which needs Linux, measures each command on seven sorts of workbook
+- The memory limit. test/memory.py, which needs Linux, measures each command on eight sorts of workbook
   that are too large, and checks that limits close to what a search needs never change its answer.
 - That a draft that's one word off is revised quickly, however much the patterns overlap.
 - The cost of `--adjust 2` with 20 lines. test/adjusted.py holds it to three times a plain search, and
   works out its own counts for 5,000 words.
+- That lengths beyond the patterns' reach cost nothing. test/large.sh counts `1-1000000` for 5,000
+  words within 300 MB.
 - The built program at a real size. One count for 5,000 words is compared with a figure that was
   worked out separately. test/readings.py, which needs Python 3.9, works out its own counts and
-  fewest changes for 3,000 spellings, many with two readings, both with and without `--dotted`.
+  fewest changes for 3,000 spellings, many with two readings, both with and without `--dotted`, at
+  one length and over two ranges.
 
 `stet prove --list-claims` lists the claims. The terms and lemmas behind the search's are in
 src/proofs/.

@@ -290,6 +290,7 @@ test "the README's examples" with scenarios {
     expect run_command("count fountain -y 1448 -s 9").stdout.starts_with("Found 2 phrases")
     expect offered("list fountain -y 1442 -s 9 -n 2 -p 2").size == 1
     expect offered("list fountain -y 1446 -s 8 --dotted").size == 1
+    expect offered("list fountain -y 1448 -s 8-9 -n 1 -p 4") == ["4. روان شهر آقتدی صفا"]
     expect offered("revise fountain احمد آقتدی شیرین صو --lock احمد -y 1141 -s 8")
       == ["1. احمد آقتدی شیرین آب"]
     expect offered("revise fountain احمد آقتدی شیرین نور --lock احمد -y 1448 -s 8 --adjust 1")
