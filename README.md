@@ -171,53 +171,62 @@ the workbook is too large even to read, a technical report comes before that lin
 
 ## How sure it is
 
-**Proved,** for any workbook and draft as they were read, and any year, length or range, and `--adjust`:
-- Adding up a word gives each of its letters the table's value, or 0 for an undotted letter when only
-  dotted ones count, and the total is their sum. It fails exactly when a letter is missing.
-- No word or adjustment of a workbook or a draft that was accepted has a letter that's missing from
-  the table.
-- A draft is only accepted if each `--lock` locks one of its words. Splitting a lock into words is
-  only tested.
-- For each word line that no slot of a pattern takes, a warning is worked out about that line or one
-  of its kinds.
-- The count is exact, however large. It's the size of a list that has each wording once if it totals
-  the year, by itself or with adjustments that you allowed, and is approved words in one of your
-  patterns with the required syllables, and has no other. The phrase numbered N is the Nth of that
-  list. The `Exact:` figure counts just those that total the year by themselves.
-- With a range, "the required syllables" are any length in it. So a range misses no phrase that's
-  found for one of its lengths, and has it once however many of them it can be read at.
-- Each phrase or revision that's offered comes with a length in your range. It can be read with that
-  length, and with no shorter one in the range.
-- Each phrase or revision that's offered totals the year with the adjustments that come with it. They
-  are different lines of your workbook, in its order, and no more than you allowed. No fewer lines
-  that you allowed would do, nor as many earlier ones.
-- `list` and `revise` only say that there's no phrase or no revision if there really is none.
-- No revision has fewer changes than those that `revise` offers. They keep each locked word in its
-  place, and never subtract it. Every tie is counted and numbered once, and has the number of changes
-  that's announced. Its listed changes are just the words that differ.
-- "No change is needed" is only said of a draft that totals the year with no adjustment, and fits a
-  pattern with the required syllables.
-- The pages are worked out so that each starts at the number after the last one on the page before,
-  and the last stops at the count. That a page then prints just those numbers is only tested.
+**Proved,** for any workbook and draft as they were read, and any year, length or range, and `--adjust`.
 
-**Checked again as it runs.** Before a phrase is offered, or a draft is called correct, code that's
-apart from the search checks its year, adjustments, pattern and syllables, and a revision's locked
-words and number of changes. The checks are proved to pass exactly the phrases that meet those rules,
-and never to refuse one that the search found. That the adjustments are the best is proved, and isn't
-checked again.
+Your workbook and draft:
+- A word's total is the sum of your table's values for its letters. With `--dotted`, an undotted letter
+  is 0.
+- A workbook or a draft is never accepted if one of its words or adjustments has a letter that's
+  missing from the table.
+- A draft is only accepted if each `--lock` locks one of its words.
+- If no pattern can use a word line, a warning is worked out about that line or one of its kinds.
+
+The phrases:
+- A phrase is found just when it's approved words in one of your patterns, has your length or one in
+  your range, and totals the year, by itself or with adjustments that you allowed. So a range misses
+  no phrase that's found for one of its lengths.
+- Each wording is counted once and has one number, however many patterns, lengths or adjustments reach
+  it. The count is exact, however large. So is `Exact:`, which counts those that need no adjustment.
+- Each phrase or revision can be read with the length that comes with it. That length is in your
+  range, and is the shortest there that it can be read with.
+- Each phrase or revision totals the year with the adjustments that come with it. They're different
+  lines of your workbook, and no more than you allowed. Of the lines that may be used, they're the
+  fewest that would do, and then the earliest.
+- `list` only says that there's no phrase if there really is none.
+- Each page is worked out to start where the one before it stopped, and the last to stop at the count.
+
+The revisions, where a change puts one approved word in the place of one word. Adding or dropping a
+word is never tried, even if that would mend the draft:
+- No revision has fewer changes than those that `revise` offers, and it only says that there's none if
+  there really is none.
+- Every revision that ties for the fewest is counted and numbered once. Each has the number of changes
+  that's announced, and its listed changes are just the words that differ from the draft.
+- A locked word stays in its place, and is never subtracted.
+- "No change is needed" is only said of a draft that totals the year with no adjustment, and fits a
+  pattern at your length or one in your range.
+
+In all of these, two words are only the same if they're spelled the same. A vowel mark, a capital or a
+look-alike letter, such as ک for ك, makes another word. It's counted separately, and a lock on one
+spelling doesn't stop the other from being subtracted.
+
+**Checked again as it runs.** Before a phrase is offered, or a draft is called correct, separate code
+checks its year, adjustments, pattern and syllables, and a revision's locked words and number of
+changes. It's proved that these checks pass just the phrases that meet those rules, and never refuse
+one that the search found. They don't check again that the adjustments are the best.
 
 **Where the proofs stop.** They begin after the text has been read, and end with the counts and
 phrases that are handed over for printing. They don't show that a run finishes: it could take too
 long, reach the memory limit, or stop at one of the program's own guards, such as on an index.
 
 **Only tested:**
-- Reading the workbook, the draft and the options, which includes accepting a valid workbook, and
-  the messages that name missing letters and other mistakes.
-- The printed text, which phrases a page prints, the order of the phrases (shorter ones first
-  included), and the `Adjusted:` figure, which is the count less the exact ones. These are compared
-  with a model that fills in every pattern, at single lengths and over ranges, on random workbooks of
-  up to 30 word lines or 8 slots and up to 7 adjustments, with letter values from 0 to the largest
-  allowed.
+- Reading the workbook, the draft and the options. That includes accepting a valid workbook, splitting
+  a draft or a lock into words, and the messages that name missing letters and other mistakes.
+- How phrases and revisions are printed, which of them a page prints, their order, and the `Adjusted:`
+  figure. These are compared with a model that fills in every pattern, at single lengths and over
+  ranges. It uses random workbooks of up to 30 word lines or 8 slots and up to 7 adjustments, with
+  letter values from 0 to the largest allowed.
+- What `revise` prints about the draft itself, such as how far over or short it is, and whether it
+  fits a pattern. That's tested on a few examples, and isn't compared with the model.
 - That the warnings are printed, with their words, line numbers and order, and that none is needless.
 - The exit codes, including 3 for a closed output or a full disk.
 - The memory limit. test/memory.py, which needs Linux, measures each command on eight sorts of workbook
