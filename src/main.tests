@@ -635,6 +635,77 @@ test "a locked word's subtract line is passed over, even if it's the only line" 
   })
 }
 
+test "a locked name isn't subtracted under a vowel mark" with scenarios {
+  text = "{fountain}\n[letters]\nU+064E 0\n[adjustments]\nsubtract ا\u{64e}حمد"
+  command = "revise book 'احمد آقتدی شیرین نور' --lock احمد -y 1341 -s 8 --adjust 1 --per-page 1"
+  expect_with_book(text, command, printed("""
+    Draft: احمد آقتدی شیرین نور
+      احمد   ا 1 + ح 8 + م 40 + د 4 = 53
+      آقتدی  آ 1 + ق 100 + ت 400 + د 4 + ی 10 = 515
+      شیرین  ش 300 + ی 10 + ر 200 + ی 10 + ن 50 = 570
+      نور    ن 50 + و 6 + ر 200 = 256
+      total  53 + 515 + 570 + 256 = 1394
+    Its total is 53 over 1341.
+    It fits a pattern with 8 syllables.
+
+    Found 1 revision with 3 changes for 1341 in 8 syllables, counting all letters.
+    Exact: 0. Adjusted: 1.
+    Page 1 of 1.
+
+    1. احمد ویردی روان كوثر
+      Word 2: replace آقتدی with ویردی
+      Word 3: replace شیرین with روان
+      Word 4: replace نور with كوثر
+      Adjustment: add دعا
+      احمد   ا 1 + ح 8 + م 40 + د 4 = 53
+      ویردی  و 6 + ی 10 + ر 200 + د 4 + ی 10 = 230
+      روان   ر 200 + و 6 + ا 1 + ن 50 = 257
+      كوثر   ك 20 + و 6 + ث 500 + ر 200 = 726
+      total  53 + 230 + 257 + 726 = 1266
+      دعا    د 4 + ع 70 + ا 1 = 75
+      year   1266 + 75 = 1341
+    """))
+}
+
+// A is worth the same as a, and o is worth nothing.
+const lookalikes = """
+  [letters]
+  a 1
+  A 1
+  b 2 dotted
+  c 3 dotted
+  o 0
+  [words]
+  ab 1 noun
+  cc 1 verb
+  c 1 verb
+  [patterns]
+  <noun> <verb>
+  [adjustments]
+  """
+
+// Expects "ab cc", with ab locked, to need no change but this adjustment.
+fn expect_adjustment(lines: Str, options: Str, expected: Str) {
+  scenarios.run(main, autostart: false, files: [("book", "{lookalikes}\n{lines}".bytes)], () => {
+    outcome = run_command("revise book 'ab cc' --lock ab -s 2 --adjust 1 {options}")
+    expect outcome.exit_code == 0 and outcome.stdout.contains("Found 1 revision with 0 changes")
+    expect outcome.stdout.contains("\n1. ab cc\n  Adjustment: {expected}\n")
+  })
+}
+
+test "a lock spares the words with its letter values, in their order and zeros aside"
+    with scenarios {
+  expect_adjustment("subtract Ab\nsubtract aob\nsubtract ba", "-y 6", "subtract ba")
+}
+
+test "a lock goes by the table's values, even with --dotted" with scenarios {
+  expect_adjustment("subtract Aob\nsubtract b", "-y 6 --dotted", "subtract b")
+}
+
+test "a word with a locked word's letter values may be added" with scenarios {
+  expect_adjustment("add Ab", "-y 12", "add Ab")
+}
+
 test "an adjustment's word widens the columns of its own phrase" with scenarios {
   text = "{unadjusted}\n[adjustments]\nsubtract oooooa"
   expect_with_book(text, "list book -y 3 -s 2 --adjust 1", printed("""
