@@ -33,6 +33,13 @@ pub spec fn total_of(word: Str, values: Table, counting: Counting) -> Int {
   })
 }
 
+// The table's values for the word's letters, in their order and without the zeros.
+pub spec fn values_in(word: Str, values: Table) -> [Int] {
+  word.char_list()
+    .map(c => if values.get(c) is some(letter) { Int(letter.value) } else { 0 })
+    .filter(value => value != 0)
+}
+
 // Says that `sum` has each letter of `word` in order, at the value that the table gives it.
 pub spec fn is_sum_of(sum: Sum, word: Str, values: Table, counting: Counting) -> Bool {
   sum.terms.map(term => term.letter) == word.char_list() and every term in sum.terms {

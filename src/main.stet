@@ -261,10 +261,12 @@ fn offer_revisions(book: Workbook, goal: Goal, draft: Draft, wanted: Paging) {
 
   claim before report.revision_entry(_, _, revision, _) { revision.offer.is_measured(book, goal) }
 
-  // No locked word is in the lines that are shown as subtracted.
+  // No word that's shown as subtracted has a locked word's letter values, however it's spelled.
   claim before report.revision_entry(_, _, revision, _) {
-    every step in revision.offer.steps {
-      if draft.locked.has(step.adjustment.word) { step.adjustment.direction is :add }
+    every step in revision.offer.steps, word in draft.locked {
+      step.adjustment.direction is :add
+        or letters.values_in(step.adjustment.word, book.values)
+          != letters.values_in(word, book.values)
     }
   }
 

@@ -218,11 +218,18 @@ fn World.choices(self, locked: [Text]) -> List<List<Adjustment>> {
     for second in first + 1..@adjustments.size { all.push([first, second]) }
   }
 
+  spared = locked.map(word => @numerals(word))
   all
     .filter(lines => lines.size <= @adjust)
     .sorted_by(lines => (lines.size, lines))
     .map(lines => lines.map(line => @adjustments[line]))
-    .filter(choice => choice.all(one => one.is_added or not locked.has(one.word)))
+    .filter(choice => choice.all(one => one.is_added or not spared.has(@numerals(one.word))))
+}
+
+// Returns the table's values for a word's letters, leaving out zeros.
+fn World.numerals(self, word: Str) -> List<Int> {
+  by_letter = Map.of_pairs([('a', @values.a), ('b', @values.b), ('c', @values.c), ('d', @values.d)])
+  word.char_list().filter_map(letter => by_letter.get(letter)).filter(value => value > 0)
 }
 
 fn World.adjusted(self, total: Int, choice: [Adjustment]) -> Int {
