@@ -11,7 +11,8 @@
    arithmetic under it is my table's, letter by letter.
 2. Every phrase that I'm offered has my number of syllables, or a length in my range, and is my
    approved words in one of my patterns. It can be read with the length that's shown.
-3. A word that I locked is never changed or subtracted.
+3. A word that I locked is never changed, and no word with its letter values in their order, zeros
+   aside, is subtracted.
 4. A letter that's missing from my table is reported, and is never quietly counted as nothing.
 5. The count is exact, and the pages show each wording once, however many patterns, lengths or
    adjustments reach it.
@@ -61,6 +62,6 @@
 - `--adjust` takes just `1` or `2`, so `01` and `+1` are mistakes.
 - If `--adjust` is refused because the workbook has no adjustments, its warnings still come first.
 - An adjustment is one word, after `add` or `subtract` in small letters. A repeated one is reported at
-  its later line, and it's the same word as another, or as a locked one, if it's spelled the same.
+  its later line, and it's the same word as another if it's spelled the same.
 - An adjustment word may also be in the phrase, and the total may dip below 0 between two adjustments.
 - With `--adjust`, `list` and `revise` have no `Found` or `Exact:` line if they find nothing.

@@ -86,8 +86,11 @@ That draft is 54 short, and it gets:
   syllables.
 - A wording is counted once, with its best adjustments: the fewest, then the earliest first line, then
   the earliest second. Phrases come in that order too, exact ones first.
-- In `revise`, an adjustment isn't a change, so exact and adjusted revisions can tie. A locked word may
-  be added, but its `subtract` line is passed over.
+- In `revise`, an adjustment isn't a change, so exact and adjusted revisions can tie.
+- A locked word may be added, but not subtracted. A `subtract` line is passed over if its word has a
+  locked word's letter values in the same order, leaving out zeros. Those are the table's values, even
+  with `--dotted`. So a lock on احمد covers اَحمد, if the vowel mark is 0. This also spares a different
+  word that has those values, and it misses a spelling that has other values.
 - `--adjust` is a mistake if the workbook has no such lines. Without it, the lines aren't used.
 
 ## The workbook
@@ -201,13 +204,14 @@ word is never tried, even if that would mend the draft:
   there really is none.
 - Every revision that ties for the fewest is counted and numbered once. Each has the number of changes
   that's announced, and its listed changes are just the words that differ from the draft.
-- A locked word stays in its place, and is never subtracted.
+- A locked word stays in its place. No word with its letter values in their order, zeros aside, is
+  subtracted.
 - "No change is needed" is only said of a draft that totals the year with no adjustment, and fits a
   pattern at your length or one in your range.
 
-In all of these, two words are only the same if they're spelled the same. A vowel mark, a capital or a
-look-alike letter, such as ک for ك, makes another word. It's counted separately, and a lock on one
-spelling doesn't stop the other from being subtracted.
+Apart from that rule on subtracting, two words are only the same if they're spelled the same. A vowel
+mark, a capital or a look-alike letter, such as ک for ك, makes another word. It's counted separately,
+and a lock on one spelling doesn't keep the other in its place.
 
 **Checked again as it runs.** Before a phrase is offered, or a draft is called correct, separate code
 checks its year, adjustments, pattern and syllables, and a revision's locked words and number of

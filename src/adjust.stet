@@ -23,10 +23,10 @@ pub spec fn are_allowed(book: Workbook, goal: Goal, lines: [Size]) -> Bool {
     and every at in 1..lines.size { lines[at - 1] < lines[at] }
 }
 
-// Says that the line doesn't subtract a locked word.
+// Says that the line doesn't subtract a word that has a locked word's letter values.
 pub spec fn spares(book: Workbook, line: Int, locked: [Text]) -> Bool {
   if book.adjustments.get(line) is some(adjustment) and adjustment.direction is :subtract {
-    not locked.has(adjustment.word)
+    not letters.is_like_any(adjustment.word, locked, book.values)
   }
 }
 
@@ -82,7 +82,7 @@ pub spec fn are_aims(aims: Aims, book: Workbook, goal: Goal, locked: [Text]) -> 
     }
 }
 
-// Returns what each line adds to a total, or none if it would subtract a locked word.
+// Returns what each line adds to a total, or none if it might subtract a locked word.
 fn shifts_of(book: Workbook, counting: Counting, locked: [Text]) -> List<Int?> {
   claim result.size == book.adjustments.size and every line, shift in result {
     (shift is not none) == spares(book, line, locked)
@@ -93,7 +93,8 @@ fn shifts_of(book: Workbook, counting: Counting, locked: [Text]) -> List<Int?> {
     value = book.add_up(adjustment.word, counting).total
     match adjustment.direction {
       :add => some(value)
-      :subtract => if locked.has(adjustment.word) { none } else { some(-value) }
+      :subtract if letters.resembles_any(adjustment.word, locked, book.values) => none
+      :subtract => some(-value)
     }
   })
 }

@@ -40,6 +40,11 @@ pub spec fn values_in(word: Str, values: Table) -> [Int] {
     .filter(value => value != 0)
 }
 
+// Says that the word has the letter values of one of the others, as it does if it's one of them.
+pub spec fn is_like_any(word: Str, others: [Text], values: Table) -> Bool {
+  any other in others { values_in(word, values) == values_in(other, values) }
+}
+
 // Says that `sum` has each letter of `word` in order, at the value that the table gives it.
 pub spec fn is_sum_of(sum: Sum, word: Str, values: Table, counting: Counting) -> Bool {
   sum.terms.map(term => term.letter) == word.char_list() and every term in sum.terms {
@@ -74,4 +79,26 @@ pub fn add_up(word: Str, values: Table, counting: Counting) -> Sum {
   if not missing.is_empty() { fail MissingLetters { letters: missing } }
   total = terms.sum(term => Int(term.value))
   Sum { terms, total }
+}
+
+// Returns what a word has in common with its spellings in capitals, vowel marks or look-alikes.
+fn outline(word: Str, values: Table) -> List<Int> {
+  claim result == values_in(word, values)
+
+  sum = add_up(word, values, :every_letter) catch _ {
+    panic("a word with a missing letter is refused when it's read")
+  }
+
+  all = sum.terms.map(term => Int(term.value))
+  prove all
+    == word.char_list().map(c => if values.get(c) is some(letter) { Int(letter.value) } else { 0 })
+  all.filter(value => value != 0)
+}
+
+// Says that the word may be one of the others, however it's spelled. Undotted letters always count.
+pub fn resembles_any(word: Str, others: [Text], values: Table) -> Bool {
+  claim result == is_like_any(word, others, values)
+
+  own = outline(word, values)
+  others.any(other => outline(other, values) == own)
 }

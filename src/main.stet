@@ -223,7 +223,8 @@ fn checked_revision(
   claim result.offer.is_best(book, goal, draft.locked) and result.offer.is_measured(book, goal)
   claim if found.changes == 0 { result.offer.phrase.words == draft.words }
 
-  offer.as_revision(checked(book, goal, found.search, rank, draft.locked), draft, found.changes)
+  offered = checked(book, goal, found.search, rank, draft.locked)
+  offer.as_revision(offered, draft, found.changes, book.values)
     else panic("the search makes just that many changes, and none to a locked word")
 }
 

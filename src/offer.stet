@@ -90,14 +90,20 @@ pub fn check(book: Workbook, goal: Goal, words: [Text], aims: Aims) -> Offer? {
 pub type Revision { pub readonly offer: Offer, pub readonly changed: List<Size> }
 
 // Returns none unless the offer replaces just `changes` words of the draft, one for one, and
-// neither replaces nor subtracts a locked one.
-pub fn as_revision(take offer: Offer, draft: Draft, changes: Int) -> Revision? {
+// neither replaces a locked one nor subtracts a word with its letter values.
+pub fn as_revision(
+  take offer: Offer,
+  draft: Draft,
+  changes: Int,
+  values: letters.Table,
+) -> Revision? {
   spec offered = (old offer).phrase
   claim (result is not none)
     == (draft.allows(offered.words)
       and draft.changes_in(offered.words).size == changes
       and every step in (old offer).steps {
-        step.adjustment.direction is :add or not draft.locked.has(step.adjustment.word)
+        step.adjustment.direction is :add
+          or not letters.is_like_any(step.adjustment.word, draft.locked, values)
       })
 
   claim if result is some(revision) {
@@ -114,7 +120,8 @@ pub fn as_revision(take offer: Offer, draft: Draft, changes: Int) -> Revision? {
 
   if offer.phrase.words.size != draft.words.size { return none }
   for step in offer.steps {
-    if step.adjustment.direction is :subtract and draft.locked.has(step.adjustment.word) {
+    if step.adjustment.direction is :subtract
+        and letters.resembles_any(step.adjustment.word, draft.locked, values) {
       return none
     }
   }

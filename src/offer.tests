@@ -60,6 +60,7 @@ fn changed(draft: Str, locked: Str, changes: Int) -> List<Size>? {
     offer,
     Draft { words: script.words(draft), locked: script.words(locked) },
     changes,
+    parse.read_workbook(book).values,
   )?.changed
 }
 
@@ -96,8 +97,14 @@ test "nor a line twice, out of order or not in the workbook" {
 }
 
 test "a revision may add a locked word, but not subtract it" {
+  values = parse.read_workbook(book).values
   draft = Draft { words: ["ab", "ba"], locked: ["ab"] }
-  expect as_revision(try adjusted([2], 9, 1), draft, 0) is not none
-  expect as_revision(try adjusted([1], 3, 1), draft, 0) is none
-  expect as_revision(try adjusted([1], 3, 1), Draft { ..draft, locked: ["ba"] }, 0) is not none
+  expect as_revision(try adjusted([2], 9, 1), draft, 0, values) is not none
+  expect as_revision(try adjusted([1], 3, 1), draft, 0, values) is none
+  other_lock = Draft { ..draft, locked: ["ba"] }
+  expect as_revision(try adjusted([1], 3, 1), other_lock, 0, values) is not none
+
+  // If a and b are worth the same, then ab may be a way to write ba.
+  alike = parse.read_workbook(book.replace("b 2 dotted", "b 1")).values
+  expect as_revision(try adjusted([1], 3, 1), other_lock, 0, alike) is none
 }
