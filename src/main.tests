@@ -285,6 +285,19 @@ test "revise refuses an empty lock, even beside a good one" with scenarios {
   })
 }
 
+fn refused_stray(argument: Str) -> CommandResult {
+  advice = "repeat --lock for each locked word, or quote its words"
+  stopped(2, "the argument \"{argument}\" is apart from the rest of the draft; {advice}")
+}
+
+test "a second word after --lock doesn't join the draft" with scenarios {
+  with_tool(() => {
+    expect run_command("revise fountain 'احمد آقتدی شیرین صو' --lock احمد شیرین -y 1437 -s 9")
+      == refused_stray("شیرین")
+    expect run_command("revise book ab c --lock ab c --year 6 --syllables 2") == refused_stray("c")
+  })
+}
+
 test "the README's examples" with scenarios {
   with_tool(() => {
     expect run_command("count fountain -y 1448 -s 9").stdout.starts_with("Found 2 phrases")
