@@ -298,6 +298,48 @@ test "a second word after --lock doesn't join the draft" with scenarios {
   })
 }
 
+// Every option of revise, in each way to write one. Some of their values are words of the draft.
+const option_forms: List<Text> = [
+  "--lock ab", "--lock=c", "-l ba", "-lab", "--lock 'ab c'", "--year 4", "--year=4", "-y 4", "-y4",
+  "--syllables 2-3", "-s 3", "--dotted", "-d", "-dl c", "-dy4", "--adjust 1", "--memory 999",
+  "--page 1", "-p 1", "--per-page 3", "-n3",
+]
+
+test "a draft is read just when its arguments stand together" (seed: u64) with scenarios {
+  var rng = random.new(seed)
+  text = "{book}\n<noun> <verb> <noun>\n[adjustments]\nadd a"
+  pieces: List<Text> = each(["ab", "c", "ba"], ["ab c", "ba", ""], ["ab", "ab", "c ba"])
+  gaps = List.filled_by(pieces.size + 1, _ => {
+    rng.sample(option_forms, max(0, rng.below(5) - 2)).join(" ")
+  })
+
+  var arguments = copy gaps[0]
+  for at, piece in pieces { arguments.add(" '{piece}' {gaps[at + 1]}") }
+  scenarios.run(main, autostart: false, files: [("book", text.bytes)], () => {
+    outcome = run_command("-y 4 revise -s 3 book {arguments}")
+    if gaps[1..pieces.size].find_where(gap => not gap.is_empty()) is some(at) {
+      expect outcome == refused_stray(pieces[at + 1])
+    } else {
+      expect outcome.stdout.starts_with("Draft: ")
+      expect outcome == run_command("revise book '{pieces.join(" ")}' -y 4 -s 3 {gaps.join(" ")}")
+    }
+  })
+}
+
+test "each option parts a draft, and -- doesn't" with scenarios {
+  with_tool(() => {
+    for option in option_forms.filter(form => not form.contains("adjust")) {
+      expect run_command("revise book ab {option} c ba -y 6 -s 2") == refused_stray("c")
+    }
+
+    usual = run_command("revise book ab c -y 6 -s 2")
+    expect usual.exit_code == 0 and run_command("revise book -y 6 -s 2 ab -- c") == usual
+    expect run_command("revise book -y 6 ab -s 2 -- c") == refused_stray("c")
+    expect run_command("revise book -y 6 -s 2 --lock ab ab c") == usual
+    expect run_command("revise book -y 6 -s 2 -- ab -d c").stderr.contains("the word -d has")
+  })
+}
+
 test "the README's examples" with scenarios {
   with_tool(() => {
     expect run_command("count fountain -y 1448 -s 9").stdout.starts_with("Found 2 phrases")
