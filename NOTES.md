@@ -59,6 +59,8 @@
 - `count` exits with 0 even if it finds no phrase. A page past the last exits with 1, but an exact
   draft that needs no change exits with 0 for any page.
 - A `--lock` with several words in quotes locks each of them.
+- `--` isn't an option, so it may stand among a draft's arguments. The stray argument that's named is
+  the first that an option parts from the draft's beginning, even if it's empty.
 - `--adjust` takes just `1` or `2`, so `01` and `+1` are mistakes.
 - If `--adjust` is refused because the workbook has no adjustments, its warnings still come first.
 - An adjustment is one word, after `add` or `subtract` in small letters. A repeated one is reported at

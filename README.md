@@ -27,6 +27,10 @@ With `--dotted`, only dotted letters count, and the others are shown as 0. `--lo
 One that's empty, or has only spaces or direction marks, is a mistake.
 `list` and `revise` show ten phrases a page, unless you give `--per-page`.
 
+A draft's arguments have to stand together, quoted or not. Options may come before and after them, but
+one between two of them is a mistake. That catches `--lock احمد شیرین` after a draft: to lock both words,
+repeat `--lock` or quote them. But a stray word directly before the draft still joins it, unlocked.
+
 The exit code is 1 if `list` or `revise` has nothing to offer, 2 for a mistake in the workbook, the
 draft or the options, 3 if the output couldn't be written, and 4 if the search needs more memory than
 `--memory` allows. It's 141 if a pipe's reader goes away, as with `| head`.

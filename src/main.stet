@@ -3,6 +3,7 @@ import big { Integer }
 import cli
 import io
 import ./adjust
+import ./arguments
 import ./draft { Draft }
 import ./goal { Goal, MostAdjustments, Positive }
 import ./letters { Counting }
@@ -61,6 +62,7 @@ Allowance is FromText {
   }
 }
 
+// A new option has to be added to arguments.stet too.
 Options is cli.Cli {
   year as "-y --year N",
   syllables as "-s --syllables N",
@@ -110,6 +112,17 @@ fn load(file: cli.File, goal: Goal) -> Workbook {
   }
 
   book
+}
+
+// A second word after one --lock would otherwise join the draft, and not be locked.
+fn refuse_stray_argument() {
+  line = Env.args().map(argument => "{argument}")
+  stray = arguments.first_stray(line.map(argument => argument[..])) else return
+  advice = "repeat --lock for each locked word, or quote its words"
+  fail Stop {
+    exit_code: exit_invalid_input,
+    messages: ["the argument \"{stray}\" is apart from the rest of the draft; {advice}"],
+  }
 }
 
 fn print(text: Str) {
@@ -312,6 +325,7 @@ fn run(options: Options) {
     :list(file, wanted) => list(load(file, goal), goal, wanted)
     :revise(file, words, locks, wanted) => {
       book = load(file, goal)
+      refuse_stray_argument()
       draft = parse.read_draft(book, words.join(" "), locks.locked) catch e {
         fail Stop { exit_code: exit_invalid_input, messages: e.messages }
       }

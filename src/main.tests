@@ -305,6 +305,13 @@ const option_forms: List<Text> = [
   "--page 1", "-p 1", "--per-page 3", "-n3",
 ]
 
+test "those are all of the options that the help lists" with scenarios {
+  with_tool(() => {
+    listed = run_command("revise --help").stdout.words().filter(word => word.starts_with("--"))
+    expect listed.filter(name => not option_forms.any(form => form.starts_with(name))) == ["--help"]
+  })
+}
+
 test "a draft is read just when its arguments stand together" (seed: u64) with scenarios {
   var rng = random.new(seed)
   text = "{book}\n<noun> <verb> <noun>\n[adjustments]\nadd a"
