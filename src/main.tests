@@ -113,6 +113,14 @@ test "--adjust takes 1 or 2, and needs a line to use" with scenarios {
   })
 }
 
+const no_dotted_letter = "--dotted needs a letter marked dotted under [letters]"
+
+test "--dotted is refused if the table's marks were forgotten" with scenarios {
+  command = each("count book", "list book", "revise book احمد آقتدی شیرین نور") + " -y 1446 -s 8"
+  unmarked = fountain.replace(" dotted", "")
+  expect_with_book(unmarked, "{command} --dotted", stopped(2, no_dotted_letter))
+}
+
 test "--syllables takes a number or a range, and nothing else" with scenarios {
   with_tool(() => {
     command = "{each("count book", "list book", "revise book ba bb")} -y 6"
