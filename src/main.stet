@@ -87,6 +87,13 @@ fn complain(message: Str) { io.print_error("chronogram: {message}") }
 
 // Reads the workbook, and warns of the words that it leaves unused.
 fn load(file: cli.File, goal: Goal) -> Workbook {
+  // Nothing is searched with an option that the workbook has nothing for.
+  claim if succeeds and goal.counting is :dotted_only {
+    any _, letter in result.values { letter.is_dotted }
+  }
+
+  claim if succeeds and goal.most_adjustments > 0 { not result.adjustments.is_empty() }
+
   text = io.read_text(file.path()) catch e {
     fail Stop { exit_code: exit_invalid_input, messages: [e.unquoted()] }
   }

@@ -121,6 +121,40 @@ test "--dotted is refused if the table's marks were forgotten" with scenarios {
   expect_with_book(unmarked, "{command} --dotted", stopped(2, no_dotted_letter))
 }
 
+test "an option is refused just when the workbook has nothing for it, after the warnings"
+    with scenarios {
+  // No word has the letter z, and a letter that's worth nothing may be marked too.
+  marked = each("", "a", "z", "o")
+  table = ["a 1", "z 2", "o 0"].map(line => {
+    if marked != "" and line.starts_with(marked) { "{line} dotted" } else { line }
+  })
+
+  adjustments = each("", "add a")
+  text = "[words]\na 1 x spare\n[letters]\n{table.join("\n")}\n[patterns]\n<x>\n[adjustments]\n"
+  scenarios.run(main, autostart: false, files: [("book", (text + adjustments).bytes)], () => {
+    for command in ["count book", "list book", "revise book a"] {
+      for options in ["", "--dotted", "--adjust 1", "--dotted --adjust 1"] {
+        var refusals = ""
+        if options.contains("--dotted") and marked == "" {
+          refusals.add("chronogram: {no_dotted_letter}\n")
+        }
+
+        if options.contains("--adjust") and adjustments == "" {
+          refusals.add("chronogram: --adjust needs a line under [adjustments]\n")
+        }
+
+        outcome = run_command("{command} -y 1 -s 1 {options}")
+        warning = "chronogram: book:2: warning: no pattern uses the kind spare\n"
+        if refusals == "" {
+          expect outcome.exit_code is 0 | 1 and outcome.stderr.starts_with(warning)
+        } else {
+          expect outcome == CommandResult { exit_code: 2, stderr: warning + refusals }
+        }
+      }
+    }
+  })
+}
+
 test "--syllables takes a number or a range, and nothing else" with scenarios {
   with_tool(() => {
     command = "{each("count book", "list book", "revise book ba bb")} -y 6"
