@@ -62,7 +62,8 @@
 - `--` isn't an option, so it may stand among a draft's arguments. The stray argument that's named is
   the first that an option parts from the draft's beginning, even if it's empty.
 - `--adjust` takes just `1` or `2`, so `01` and `+1` are mistakes.
-- If `--adjust` is refused because the workbook has no adjustments, its warnings still come first.
+- If `--dotted` or `--adjust` is refused because the workbook has nothing for it, the warnings still
+  come first. If both are, both messages are given.
 - An adjustment is one word, after `add` or `subtract` in small letters. A repeated one is reported at
   its later line, and it's the same word as another if it's spelled the same.
 - An adjustment word may also be in the phrase, and the total may dip below 0 between two adjustments.

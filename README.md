@@ -23,7 +23,8 @@ The last of these shows the draft's own arithmetic, which is 93 over, and then:
       آب     آ 1 + ب 2 = 3
       total  53 + 515 + 570 + 3 = 1141
 
-With `--dotted`, only dotted letters count, and the others are shown as 0. `--lock` can be repeated.
+With `--dotted`, only dotted letters count, and the others are shown as 0. It's a mistake if no letter
+of the table is marked `dotted`. One is enough, even if no word has it. `--lock` can be repeated.
 One that's empty, or has only spaces or direction marks, is a mistake.
 `list` and `revise` show ten phrases a page, unless you give `--per-page`.
 
@@ -186,6 +187,8 @@ Your workbook and draft:
 - A workbook or a draft is never accepted if one of its words or adjustments has a letter that's
   missing from the table.
 - A draft is only accepted if each `--lock` locks one of its words.
+- A workbook is never accepted with `--dotted` if no letter is marked, or with `--adjust` if it has no
+  adjustments.
 - If no pattern can use a word line, a warning is worked out about that line or one of its kinds.
 
 The phrases:

@@ -111,13 +111,16 @@ fn load(file: cli.File, goal: Goal) -> Workbook {
     complain("{file.text()}:{found.line_number}: warning: {found.message()}")
   }
 
-  if goal.most_adjustments > 0 and book.adjustments.is_empty() {
-    fail Stop {
-      exit_code: exit_invalid_input,
-      messages: ["--adjust needs a line under [adjustments]"],
-    }
+  var messages = List<Text>()
+  if goal.counting is :dotted_only and not book.values.any((_, letter) => letter.is_dotted) {
+    messages.push("--dotted needs a letter marked dotted under [letters]")
   }
 
+  if goal.most_adjustments > 0 and book.adjustments.is_empty() {
+    messages.push("--adjust needs a line under [adjustments]")
+  }
+
+  if not messages.is_empty() { fail Stop { exit_code: exit_invalid_input, messages } }
   book
 }
 
