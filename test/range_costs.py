@@ -1,0 +1,69 @@
+#!/usr/bin/env python3
+"""Compares what a range costs with what its lengths cost.
+
+It measures the processor's time, since other scripts run beside this one.
+"""
+import os
+import random
+import re
+import resource
+import subprocess
+
+ALPHABET = "abcdefghijklmnopqrstuvwxyz"
+VALUES = {letter: (at % 9 + 1) * 10 ** (at // 9) for at, letter in enumerate(ALPHABET)}
+
+
+def write_book(words, patterns):
+    with open("book", "w") as book:
+        print("[letters]", *(f"{letter} {value}" for letter, value in VALUES.items()), sep="\n", file=book)
+        print("[words]", *words, "[patterns]", *patterns, sep="\n", file=book)
+
+
+def run(*arguments):
+    """Returns the output, and the seconds that it took on all cores together."""
+
+    def seconds():
+        usage = resource.getrusage(resource.RUSAGE_CHILDREN)
+        return usage.ru_utime + usage.ru_stime
+
+    before = seconds()
+    outcome = subprocess.run([os.environ["PROGRAM"], *map(str, arguments)], capture_output=True, text=True)
+    assert outcome.returncode == 0, (arguments, outcome.returncode, outcome.stderr)
+    return outcome.stdout, seconds() - before
+
+
+def found(output):
+    return int(re.search(r"^Found (\d+) ", output, re.MULTILINE)[1])
+
+
+def offered(output):
+    return re.findall(r"^\d+\. (.*)$", output, re.MULTILINE)
+
+
+def check_costs_as_one_length(command, length, ranges):
+    """Every phrase has this length. Returns how many were found."""
+    expected, usual = run(*command, "-s", length)
+    for syllables in ranges:
+        output, taken = run(*command, "-s", syllables)
+        assert (found(output), offered(output)) == (found(expected), offered(expected)), output
+        assert taken < 2 * usual + 0.5, f"{command} took {taken:.2f} s for {syllables}, and {usual:.2f} s for {length}"
+    return found(expected)
+
+
+def remel(word_count):
+    """The patterns are the 10,671 ways to split a line of 15 long and short syllables into words."""
+
+    def splits(line):
+        sizes = range(1, min(4, len(line)) + 1)
+        return [[line[:size]] + rest for size in sizes for rest in splits(line[size:])] if line else [[]]
+
+    rng = random.Random(1)
+    patterns = splits("LSLLLSLLLSLLLSL")
+    shapes = sorted({shape for pattern in patterns for shape in pattern})
+    spellings = dict.fromkeys("".join(rng.choices(ALPHABET[:22], k=5)) for _ in range(word_count))
+    words = [f"{word} {len(shape := rng.choice(shapes))} {shape}" for word in spellings]
+    write_book(["ab 4 LSLL", "cd 3 LSL", *words], (" ".join(f"<{shape}>" for shape in each) for each in patterns))
+
+
+remel(20_000)
+assert check_costs_as_one_length(["revise", "book", "ab ab ab cd", "-y", 700], 15, ["15-16", "1-1000000"]) == 20731
