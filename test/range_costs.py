@@ -67,3 +67,17 @@ def remel(word_count):
 
 remel(20_000)
 assert check_costs_as_one_length(["revise", "book", "ab ab ab cd", "-y", 700], 15, ["15-16", "1-1000000"]) == 20731
+
+# The same holds of each command and of either end of a range, whatever sort of slots the patterns have.
+rng = random.Random(2)
+spellings = list(dict.fromkeys("".join(rng.choices(ALPHABET[:9], k=6)) for _ in range(10_000)))
+beyond = ["5-6", "6-7", "1-1000000", f"6-{10**30}"]
+for kind_count, named_count in [(3, 0), (5000, 0), (3, 9000)]:
+    words = (f"{word} 1 k{at % kind_count}" for at, word in enumerate(spellings))
+    slots = [f"<k{kind}>" for kind in range(kind_count)] + spellings[:named_count]
+    patterns = [" ".join(rng.choices(slots, k=6)) for _ in range(5000)]
+    write_book(["a 3 half", "b 3 half", *words], ["<half> <half>", *patterns])
+    assert check_costs_as_one_length(["revise", "book", "a a", "-y", 3], 6, beyond) == 2
+    if len(slots) == 3:  # With more, one length is too slow to show a difference.
+        for command in ("count", "list"):
+            assert check_costs_as_one_length([command, "book", "-y", 150], 6, beyond) > 0
