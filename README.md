@@ -246,7 +246,7 @@ long, reach the memory limit, or stop at one of the program's own guards, such a
 - The cost of `--adjust 2` with 20 lines. test/adjusted.py holds it to three times a plain search, and
   works out its own counts for 5,000 words.
 - That lengths beyond the patterns' reach cost nothing. test/large.sh counts `1-1000000` for 5,000
-  words within 300 MB.
+  words within 300 MB, and test/range_costs.py times each command on thousands of patterns.
 - The built program at a real size. One count for 5,000 words is compared with a figure that was
   worked out separately. test/readings.py, which needs Python 3.9, works out its own counts and
   fewest changes for 3,000 spellings, many with two readings, both with and without `--dotted`, at

@@ -2,7 +2,7 @@
 import big { Integer }
 import tasks
 import ./phrase
-import ./workbook { Slot, Workbook }
+import ./workbook { Reading, Slot, Workbook }
 
 // Both ends are included. They needn't fit an Int, since a huge one is a way to ask for any length.
 pub data Range { fewest: Integer, most: Integer }
@@ -55,26 +55,65 @@ pub fn Range.single(self) -> Int? {
   if @fewest == @most { @fewest.to_int() } else { none }
 }
 
-// Returns the syllables of the readings that the slot takes.
-fn lengths_for(slot: Slot, words: workbook.Words) -> Set<Int> {
-  claim every spelling, readings in words {
-    every reading in readings {
-      if slot.takes(spelling, reading) { result.has(reading.syllables) }
-    }
+// The syllables of the readings that each slot takes. Patterns may have thousands of slots, so the
+// words are gone through once for them all.
+pub type SlotLengths { by_slot: Map<Slot, Set<Int>> }
+
+pub spec fn SlotLengths.has(self, slot: Slot, length: Int) -> Bool {
+  @by_slot.get(slot) is some(lengths) and lengths.has(length)
+}
+
+pub spec fn SlotLengths.has_reading(self, spelling: Str, reading: Reading) -> Bool {
+  every slot: Slot {
+    if slot.takes(spelling, reading) { @has(slot, reading.syllables) }
+  }
+}
+
+pub spec fn SlotLengths.has_all(self, words: workbook.Words) -> Bool {
+  every spelling, readings in words {
+    every reading in readings { @has_reading(spelling, reading) }
+  }
+}
+
+fn SlotLengths.add(edit self, slot: Slot, length: Int) {
+  claim every other: Slot, n: Int {
+    @has(other, n) == ((old self).has(other, n) or (other == slot and n == length))
   }
 
-  var lengths = Set<Int>()
+  @by_slot.get_or_insert(slot, Set()).add(length)
+}
+
+fn SlotLengths.add_reading(edit self, spelling: Str, reading: Reading) {
+  claim @has_reading(spelling, reading)
+  claim every slot: Slot, n: Int {
+    if (old self).has(slot, n) { @has(slot, n) }
+  }
+
+  @add(:fixed_word(spelling), reading.syllables)
+  for kind in reading.kinds { @add(:any_of_kind(kind), reading.syllables) }
+}
+
+pub fn SlotLengths.new(words: workbook.Words) -> SlotLengths {
+  claim result.has_all(words)
+
+  var lengths = SlotLengths { by_slot: Map() }
   for spelling, readings in words {
-    for reading in readings {
-      if slot.accepts(spelling, reading) { lengths.add(reading.syllables) }
-    }
+    for reading in readings { lengths.add_reading(spelling, reading) }
   }
 
   lengths
 }
 
+pub fn SlotLengths.of(self, slot: Slot) -> read Set<Int> {
+  claim every length: Int { result.has(length) == @has(slot, length) }
+
+  @by_slot.get(slot)
+    else panic("a workbook with a slot that no word fills is refused when it's read")
+}
+
 // Returns the lengths that the slots' wordings have, up to the end of the range.
-fn Range.reached_by(self, book: Workbook, slots: [Slot]) -> Set<Int> {
+fn Range.reached_by(self, book: Workbook, slots: [Slot], slot_lengths: SlotLengths) -> Set<Int> {
+  proved require slot_lengths.has_all(book.words)
   claim every words: List<Text>, length: Int {
     if phrase.fills(book, slots, words, length) and length <= @most.value() { result.has(length) }
   }
@@ -88,7 +127,7 @@ fn Range.reached_by(self, book: Workbook, slots: [Slot]) -> Set<Int> {
     }
 
     var longer = Set<Int>()
-    additions = lengths_for(slot, book.words)
+    additions = slot_lengths.of(slot)
     for added in additions {
       invariant every done in additions, length in reached {
         if not _rest.has(done) and length + done <= @most.value() { longer.has(length + done) }
@@ -123,13 +162,14 @@ pub fn Range.lengths_to_search(self, book: Workbook) -> List<Int> {
   claim @is_searched_by(book, result)
 
   if @single() is some(length) { return [length] }
+  slot_lengths = SlotLengths(book.words)
   var reached = Set<Int>()
   for at, pattern in book.patterns {
     invariant every earlier in book.patterns[..at], words: List<Text>, length: Int {
       if @covers(length) and phrase.fills(book, earlier, words, length) { reached.has(length) }
     }
 
-    reached.add_all(@reached_by(book, pattern))
+    reached.add_all(@reached_by(book, pattern, slot_lengths))
   }
 
   reached.keys().filter(length => @has(length)).sorted()
