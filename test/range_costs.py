@@ -81,3 +81,26 @@ for kind_count, named_count in [(3, 0), (5000, 0), (3, 9000)]:
     if len(slots) == 3:  # With more, one length is too slow to show a difference.
         for command in ("count", "list"):
             assert check_costs_as_one_length([command, "book", "-y", 150], 6, beyond) > 0
+
+
+def metrical(seed, lengths, patterns_each, slots=7, doubled=0.1):
+    """Has about 2,000 words, some with two readings. A kind such as n2 has words of one length."""
+    rng = random.Random(seed)
+    words, patterns = [], []
+    for word in dict.fromkeys("".join(rng.choices(ALPHABET, k=4)) for _ in range(2000)):
+        for size in rng.sample([1, 2, 3], 1 + (rng.random() < doubled)):
+            kinds = (f"{kind}{size}" for kind in rng.sample("nvqp", 1 + (rng.random() < 0.25)))
+            words.append(f"{word} {size} {' '.join(kinds)}")
+    for length in list(lengths) * patterns_each:
+        while sum(feet := rng.choices([1, 2, 3], k=slots)) != length:
+            pass
+        patterns.append(" ".join(f"<{rng.choice('nvqp')}{size}>" for size in feet))
+    return words, patterns
+
+
+write_book(*metrical(1, range(11, 17), 30))
+count = 257623634926047
+for syllables in ("11-16", "1-1000000"):
+    assert found(run("count", "book", "-y", 2027, "-s", syllables)[0]) == count
+last_page = run("list", "book", "-y", 2027, "-s", "11-16", "--page", count // 10 + 1)[0]
+assert len(set(offered(last_page))) == count % 10
