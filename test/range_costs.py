@@ -104,3 +104,34 @@ for syllables in ("11-16", "1-1000000"):
     assert found(run("count", "book", "-y", 2027, "-s", syllables)[0]) == count
 last_page = run("list", "book", "-y", 2027, "-s", "11-16", "--page", count // 10 + 1)[0]
 assert len(set(offered(last_page))) == count % 10
+
+
+def check_costs_as_its_lengths(lengths, year):
+    """Also checks the range's pages against each length's own, where the shortest ones end."""
+    singles = [run("count", "book", "-y", year, "-s", length) for length in lengths]
+    counts, together = [found(output) for output, _ in singles], sum(taken for _, taken in singles)
+
+    def page(syllables, number):
+        output, taken = run("list", "book", "-y", year, "-s", syllables, "--page", number)
+        assert taken < 2 * together + 0.5, f"{syllables} took {taken:.2f} s, and its lengths {together:.2f} s"
+        return found(output), offered(output), re.findall(r"Syllables: (\d+)", output)
+
+    number = counts[0] // 10 + 1
+    count, phrases, shown = page(f"{lengths[0]}-{lengths[-1]}", number)
+    shortest = page(lengths[0], number)[1] if counts[0] % 10 else []
+    assert max(counts) < count <= sum(counts), (count, counts)
+    assert len(set(phrases)) == 10 and phrases[: len(shortest)] == shortest, (phrases, shortest)
+    assert shown == [str(lengths[0])] * len(shortest) + [str(lengths[1])] * (10 - len(shortest)), shown
+
+
+# A range costs about what its lengths do, for other numbers of patterns, slots and double readings.
+for seed, (lengths, patterns_each, slots, doubled) in enumerate(
+    [(range(11, 17), 10, 7, 0.1), (range(13, 16), 40, 7, 0.05), (range(9, 15), 25, 6, 0), (range(14, 19), 20, 8, 0.15)]
+):
+    write_book(*metrical(seed, lengths, patterns_each, slots, doubled))
+    check_costs_as_its_lengths(lengths, 1448 + 200 * seed)
+
+# So it does if a few slots take words of two lengths, and if the range leaves out the shortest phrases.
+words, patterns = metrical(9, range(11, 17), 20)
+write_book([*words, "abc 1 n2", "cab 1", "cab 2"], [*patterns, "<n2> <v2> cab <q2> <p2> <n2> <v3>"])
+check_costs_as_its_lengths(range(12, 17), 2027)
