@@ -1,0 +1,41 @@
+import ./parse
+
+const vocabulary = """
+  [letters]
+  a 1
+  b 2
+  c 3
+  [words]
+  a 1 noun
+  b 2 noun verb
+  b 3
+  c 2 verb
+  [patterns]
+  """
+
+// Returns each frame's length, and then the words that fit each of its feet.
+fn framed(patterns: Str, most: Int = 9) -> List<Text>? {
+  book = parse.read_workbook("{vocabulary}\n{patterns}")
+  frames = try find(book, 2, SlotLengths(book.words), most)
+  frames.map(frame => {
+    var text = "{frame.length}:"
+    for foot in frame.feet {
+      text.add(" ")
+      for at, is_fitting in foot.fitting(book) {
+        if is_fitting { text.add(book.words.keys()[at]) }
+      }
+    }
+
+    text
+  })
+}
+
+test "a pattern has a frame for each way to give its slots their syllables" {
+  expect framed("<verb> <verb>\n<noun>") == ["4: bc bc"]
+  expect framed("<noun> <verb>\nb a") == ["3: a bc", "4: b bc", "3: b a", "4: b a"]
+}
+
+test "the limit is on the frames of all the patterns together" {
+  expect framed("<noun> <noun>\n<noun> c", most: 6)?.size == 6
+  expect framed("<noun> <noun>\n<noun> c", most: each(0..6)) is none
+}
