@@ -1,7 +1,7 @@
 // Splits patterns into frames, which say how many syllables each slot has. Any word that fits a
 // frame's slot will then do there, whatever the other words are.
-import ./syllables { SlotLengths }
 import ./phrase
+import ./syllables { SlotLengths }
 import ./workbook { Slot, Workbook }
 
 pub data Foot { slot: Slot, syllables: Int }
@@ -74,11 +74,11 @@ pub fn find(
   proved require slot_lengths.has_all(book.words)
   claim if result is some(frames) { are_frames(frames, book, word_count) }
 
-  var frames = List<Frame>()
+  var frames = Set<Frame>()
   for pattern in book.patterns {
     if pattern.size != word_count { continue }
-    frames.append(try frames_of(book, pattern, slot_lengths, most - frames.size))
+    frames.extend(try frames_of(book, pattern, slot_lengths, most - frames.size))
   }
 
-  frames
+  frames.keys()
 }

@@ -39,3 +39,5 @@ test "the limit is on the frames of all the patterns together" {
   expect framed("<noun> <noun>\n<noun> c", most: 6)?.size == 6
   expect framed("<noun> <noun>\n<noun> c", most: each(0..6)) is none
 }
+
+test "a pattern that's repeated adds no frame" { expect framed("a c\na c") == ["3: a c"] }

@@ -1,0 +1,134 @@
+// Stands for the wordings of a range by inclusion and exclusion: each frame's wordings are added,
+// those that two frames share are taken away, those that three share are added back, and so on.
+//
+// The graph needs a node for each set of patterns that can begin with the same words. A sieve only
+// needs a term for each set of frames that share a whole wording, and there may be far fewer.
+import tasks
+import ./frames { Frame }
+import ./phrase
+import ./workbook { Workbook }
+
+// Positions in the workbook's words.
+pub type Words = List<Size>
+
+// Every wording that has a word from each set, to be added to one length or taken away from it.
+// `start` is the position of that length, from the shortest.
+pub data Term { start: Size, is_added: Bool, sets: List<Words> }
+
+pub type Sieve { pub readonly word_count: Size, pub readonly terms: List<Term> }
+  claim every term in @terms { term.has_sets(@word_count) }
+
+pub spec fn Term.has_sets(self, count: Int) -> Bool {
+  @sets.size == count and every set in @sets { set.all_distinct(word => word) }
+}
+
+pub spec fn offers(set: [Size], spellings: [Text], word: Text) -> Bool {
+  any at in set { spellings.get(at) == word }
+}
+
+// Says that the words are from the term's first sets.
+pub spec fn Term.begins(self, spellings: [Text], words: [Text]) -> Bool {
+  words.size <= @sets.size and every at, word in words { offers(@sets[at], spellings, word) }
+}
+
+pub spec fn Term.weight(self, spellings: [Text], words: [Text]) -> Int {
+  if not @begins(spellings, words) { 0 } else if @is_added { 1 } else { -1 }
+}
+
+// How many times the terms count the wording.
+spec fn weight_of(terms: [Term], spellings: [Text], words: [Text]) -> Int {
+  terms.sum(term => term.weight(spellings, words))
+}
+
+// The same for the terms of one length.
+pub spec fn weight_at(terms: [Term], spellings: [Text], start: Int, words: [Text]) -> Int {
+  terms.sum(term => if term.start == start { term.weight(spellings, words) } else { 0 })
+}
+
+// Says that the words fit a pattern at the length that's at `start`, and at none before it.
+pub spec fn fits_first(book: Workbook, lengths: [Int], start: Int, words: [Text]) -> Bool {
+  0 <= start < lengths.size
+    and phrase.fits(book, words, lengths[start])
+    and every earlier in 0..start { not phrase.fits(book, words, lengths[earlier]) }
+}
+
+fn words_where(flags: [Bool]) -> Words {
+  claim result.all_distinct(word => word)
+  claim every word: Size { result.has(word) == (word < flags.size and flags[word]) }
+
+  var words = Words()
+  for word, is_wanted in flags {
+    if is_wanted { words.push(word) }
+  }
+
+  words
+}
+
+// Returns the words of each set that fit their slot, or none if that leaves no wording.
+fn narrowed(sets: [Words], fitting: [List<Bool>]) -> List<Words>? {
+  for at, set in sets {
+    if not set.any(word => fitting[at][word]) { return none }
+  }
+
+  List.filled_by(sets.size, at => sets[at].filter(word => fitting[at][word]))
+}
+
+// Returns terms that count the frame's wordings, apart from those that the earlier ones count.
+fn terms_for(book: Workbook, frame: Frame, start: Size, earlier: [Term]) -> List<Term> {
+  proved require every term in earlier { term.has_sets(frame.feet.size) }
+  claim every term in result { term.start == start and term.has_sets(frame.feet.size) }
+  claim every words: List<Text> {
+    if words.size == frame.feet.size {
+      weight_of(result, book.spellings(), words)
+        == if frame.takes(book, words) {
+          1 - weight_of(earlier, book.spellings(), words)
+        } else {
+          0
+        }
+    }
+  }
+
+  fitting = frame.feet.map(foot => foot.fitting(book))
+  var terms: List<Term> = [
+    Term { start, is_added: true, sets: fitting.map(flags => words_where(flags)) },
+  ]
+  for term in earlier {
+    sets = narrowed(term.sets, fitting) else continue
+    terms.push(Term { start, is_added: not term.is_added, sets })
+  }
+
+  terms
+}
+
+// Returns none if it takes more than `most` terms.
+pub fn build(
+  book: Workbook,
+  word_count: Size,
+  all_frames: [Frame],
+  lengths: [Int],
+  most: Int,
+) -> Sieve? {
+  proved require frames.are_frames(all_frames, book, word_count)
+
+  // Each wording is counted once, at the first of its lengths.
+  claim if result is some(sieve) {
+    sieve.word_count == word_count and every start: Int, words: List<Text> {
+      if words.size == word_count {
+        weight_at(sieve.terms, book.spellings(), start, words)
+          == Int(fits_first(book, lengths, start, words))
+      }
+    }
+  }
+
+  var terms = List<Term>()
+  for start, length in lengths {
+    for frame in all_frames {
+      if frame.length != length { continue }
+      terms.append(terms_for(book, frame, start, terms))
+      if terms.size > most { return none }
+      _ = tasks.yield_now()  // for the memory limit's watcher
+    }
+  }
+
+  Sieve { word_count, terms }
+}
