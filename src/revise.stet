@@ -61,7 +61,7 @@ pub fn fewest_changes(book: Workbook, goal: Goal, draft: Draft) -> Revisions? {
 
     // Each graph has only the wordings that are this near, since one of them all can be vast.
     graph = wordings.build(book, places, lengths, changes)
-    search = Search.among([graph], lengths.size, book, goal, aims)
+    search = Search.among([:graph(graph)], lengths.size, book, goal, aims)
     if not search.count().is_zero() { return Revisions { changes, search } }
   }
 

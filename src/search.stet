@@ -7,17 +7,20 @@ import ./goal { Goal }
 import ./letters
 import ./phrase
 import ./place
+import ./plan { Plan }
+import ./sieve { Sieve, Term }
 import ./syllables
 import ./tally { Adder, Tally }
 import ./wordings { Choice, Layer, Node }
 import ./workbook { Workbook }
 
-part proofs/listing, proofs/ranks
+part sifting, proofs/listing, proofs/ranks, proofs/sifting
 
 // The phrases that have one number of words. No two groups can share a wording.
 type Group {
-  layers: List<Layer>,
-  // The ways to finish a phrase from each node of each layer, and then from the phrase's end.
+  plan: Plan,
+  // The ways to finish a phrase. A graph has them by layer and node, and a sieve by term and
+  // position. Both have those from the phrase's end too.
   endings: List<List<Tally>>,
 }
 
@@ -31,7 +34,7 @@ pub type Search {
   spellings: List<Text>,
   word_totals: List<Int>,
   groups: List<Group>,
-  starts: Size,  // the nodes in each group's first layer, one for each length from the shortest
+  starts: Size,  // how many lengths each group's plan has
   bands: List<Band>,
 }
   claim @spellings.size == @word_totals.size and every total in @word_totals { total >= 0 }
@@ -78,14 +81,14 @@ fn endings_of(node: Node, following: [Tally], word_totals: [Int], limit: Int) ->
   adder.finish()
 }
 
-fn Group.new(
-  take layers: List<Layer>,
+fn tally_graph(
+  layers: [Layer],
   word_totals: [Int],
   limit: Int,
   lexicon: ProofOnly<Lexicon>,
-) -> Group {
+) -> List<List<Tally>> {
   proved require lexicon.totals == word_totals and lexicon.spellings.size == word_totals.size
-  claim result.layers == old layers and result.is_counted(lexicon, limit)
+  claim are_graph_endings(result, layers, lexicon, limit)
 
   var endings = List.filled(layers.size + 1, List<Tally>())
   endings[layers.size] = [Tally.unit()]
@@ -109,14 +112,40 @@ fn Group.new(
     }
   }
 
-  Group { layers, endings }
+  endings
 }
 
-fn Group.count(self, start: Size, total: Int) -> Integer {
-  claim not @endings.is_empty() and start < @endings[0].size
-  claim result.value() == @endings[0][start].value(total)
+fn Group.new(
+  take plan: Plan,
+  word_totals: [Int],
+  limit: Int,
+  lexicon: ProofOnly<Lexicon>,
+) -> Group {
+  proved require lexicon.totals == word_totals and lexicon.spellings.size == word_totals.size
+  claim result.plan == old plan and result.is_counted(lexicon, limit)
 
-  @endings[0][start].count(total)
+  endings = match plan {
+    :graph(layers) => tally_graph(layers, word_totals, limit, lexicon)
+    :sieve(sifted) => cores.map(sifted.terms, term => tally_term(term, word_totals, limit))
+  }
+
+  Group { plan, endings }
+}
+
+fn Group.count(
+  self,
+  start: Size,
+  total: Int,
+  lexicon: ProofOnly<Lexicon>,
+  limit: ProofOnly<Int>,
+) -> Integer {
+  proved require total <= limit and @is_counted(lexicon, limit)
+  claim result.value() == @phrases(lexicon, start, total).size
+
+  match @plan {
+    :graph(_) => @endings[0][start].count(total)
+    :sieve(sifted) => sift_count(sifted, @endings, start, total)
+  }
 }
 
 fn counts_by_length(
@@ -134,7 +163,7 @@ fn counts_by_length(
   var counts = List<Integer>()
   for start in 0..starts {
     var count = Integer.from_int(0)
-    for group in groups { count = count.add(group.count(start, total)) }
+    for group in groups { count = count.add(group.count(start, total, lexicon, limit)) }
     counts.push(count)
   }
 
@@ -156,24 +185,22 @@ fn count_in(
   count
 }
 
-// Searches the paths of these graphs. Each is for another number of words, so they share no
+// Searches the wordings of these plans. Each is for another number of words, so they share no
 // wording, and all were built for the same `starts` lengths.
 pub fn Search.among(
-  take graphs: List<List<Layer>>,
+  take plans: List<Plan>,
   starts: Size,
   book: Workbook,
   goal: Goal,
   aims: Aims,
 ) -> Search {
-  proved require graphs.all_distinct(layers => layers.size)
-  proved require every layers in graphs {
-    wordings.starts_are_apart(layers, book.spellings(), starts)
-  }
+  proved require plans.all_distinct(plan => plan.word_count())
+  proved require every plan in plans { plan.has_no_repeats(book.spellings(), starts) }
 
   claim every words: List<Text> {
     result.listing().count_of(words) == Int(
       aims.has(phrase.total_of(words, book.values, goal.counting))
-        and any layers in old graphs { wordings.has_path(layers, book.spellings(), starts, words) }
+        and any plan in old plans { plan.has(book.spellings(), starts, words) }
     )
   }
 
@@ -181,7 +208,7 @@ pub fn Search.among(
   claim every words: List<Text> {
     result.listing_at(goal.year).count_of(words) == Int(
       phrase.total_of(words, book.values, goal.counting) == goal.year
-        and any layers in old graphs { wordings.has_path(layers, book.spellings(), starts, words) }
+        and any plan in old plans { plan.has(book.spellings(), starts, words) }
     )
   }
 
@@ -191,22 +218,20 @@ pub fn Search.among(
   totals = aims.keys()
   limit = totals.max() else panic("the year itself is always an aim")
   var groups = List<Group>()
-  for at, layers in take graphs {
-    invariant groups.size == at
-      and every done, group in groups { group.layers == (old graphs)[done] }
+  for at, plan in take plans {
+    invariant groups.size == at and every done, group in groups { group.plan == (old plans)[done] }
 
     // One set of tallies counts every total up to the largest aim.
     invariant every group in groups { group.is_counted(lexicon, limit) }
 
-    groups.push(Group(layers, word_totals, limit, proof_only(lexicon)))
+    groups.push(Group(plan, word_totals, limit, proof_only(lexicon)))
   }
 
   prove lexicon.is_of(book, goal.counting)
   prove every words: List<Text> {
     listing_of(groups, lexicon, starts, goal.year).count_of(words) == Int(
-      phrase.total_of(words, book.values, goal.counting) == goal.year and any group in groups {
-        wordings.has_path(group.layers, book.spellings(), starts, words)
-      }
+      phrase.total_of(words, book.values, goal.counting) == goal.year
+        and any group in groups { group.plan.has(book.spellings(), starts, words) }
     )
   } by {
     once_from_the_starts(groups, lexicon, book, goal.counting, starts, goal.year, words)
@@ -225,9 +250,8 @@ pub fn Search.among(
 
   prove every words: List<Text> {
     bands.flat_map(band => listing_of(groups, lexicon, starts, band.total)).count_of(words) == Int(
-      aims.has(phrase.total_of(words, book.values, goal.counting)) and any group in groups {
-        wordings.has_path(group.layers, book.spellings(), starts, words)
-      }
+      aims.has(phrase.total_of(words, book.values, goal.counting))
+        and any group in groups { group.plan.has(book.spellings(), starts, words) }
     )
   } by {
     once_in_the_bands(bands, groups, lexicon, book, goal.counting, starts, words)
@@ -261,18 +285,19 @@ pub fn Search.new(book: Workbook, goal: Goal) -> Search {
   word_counts = book.word_counts()
   lengths = goal.syllables.lengths_to_search(book)
   proof syllables.none_is_missed(goal.syllables, book, lengths)
-  var graphs = List<List<Layer>>()
+  var plans = List<Plan>()
   for at, word_count in word_counts {
-    invariant graphs.size == at and every done in 0..at { graphs[done].size == word_counts[done] }
+    invariant plans.size == at
+      and every done in 0..at { plans[done].word_count() == word_counts[done] }
     invariant every done in 0..at, words: List<Text> {
-      wordings.has_path(graphs[done], book.spellings(), lengths.size, words)
+      plans[done].has(book.spellings(), lengths.size, words)
         == (phrase.fits_within(book, words, goal.syllables) and words.size == word_counts[done])
     }
 
-    graphs.push(wordings.build(book, place.all_open(word_count), lengths, changes: 0))
+    plans.push(:graph(wordings.build(book, place.all_open(word_count), lengths, changes: 0)))
   }
 
-  Search.among(graphs, lengths.size, book, goal, adjust.aims_for(book, goal, locked: []))
+  Search.among(plans, lengths.size, book, goal, adjust.aims_for(book, goal, locked: []))
 }
 
 pub fn Search.count(self) -> Integer {
@@ -365,42 +390,61 @@ fn Search.phrase_from(self, start: Size, total: Int, rank: Integer) -> List<Text
   claim listing_from(@groups, @lexicon(), start, total).get(rank.value()) == result
 
   var to_skip = copy rank
-  spec by_group = Runs {
-    each: @groups.map(each => phrases_from(each.layers, @lexicon(), 0, start, total)),
-  }
+  spec by_group = Runs { each: @groups.map(each => each.phrases(@lexicon(), start, total)) }
 
   proof flat_map_same(
     by_group.each,
     run => run,
     @groups,
-    each => phrases_from(each.layers, @lexicon(), 0, start, total),
+    each => each.phrases(@lexicon(), start, total),
   )
+  lexicon: ProofOnly<Lexicon> = proof_only(@lexicon())
+  limit: ProofOnly<Int> = proof_only(@limit)
   group = @groups[
     locate(
       @groups,
       edit to_skip,
-      each_group => each_group.count(start, total),
+      each_group => each_group.count(start, total, lexicon, limit),
       proof_only(by_group),
     )
   ]
-  var words = List<Text>(), node = start, left = total
-  for position, layer in group.layers {
+  match group.plan {
+    :graph(layers) => @follow_path(layers, group.endings, start, total, to_skip)
+    :sieve(sifted) => @sift_phrase(sifted, group.endings, start, total, to_skip)
+  }
+}
+
+fn Search.follow_path(
+  self,
+  layers: [Layer],
+  endings: [List<Tally>],
+  start: Size,
+  total: Int,
+  rank: Integer,
+) -> List<Text> {
+  proved require total <= @limit and rank.value() >= 0
+  proved require are_graph_endings(endings, layers, @lexicon(), @limit)
+  proved require rank.value() < phrases_from(layers, @lexicon(), 0, start, total).size
+  claim phrases_from(layers, @lexicon(), 0, start, total).get(rank.value()) == result
+
+  var to_skip = copy rank, words = List<Text>(), node = start, left = total
+  for position, layer in layers {
     invariant left <= @limit and to_skip.value() >= 0
-    invariant phrases_from(group.layers, @lexicon(), position, node, left).get(to_skip.value())
+    invariant phrases_from(layers, @lexicon(), position, node, left).get(to_skip.value())
         is some(rest)
-      and listing_from(@groups, @lexicon(), start, total).get(rank.value()) == words + rest
+      and phrases_from(layers, @lexicon(), 0, start, total).get(rank.value()) == words + rest
 
     choices = layer[node].choices
-    following = group.endings[position + 1]
+    following = endings[position + 1]
     spec by_choice = Runs {
-      each: choices.map(choice => phrases_by(group.layers, @lexicon(), position, choice, left)),
+      each: choices.map(choice => phrases_by(layers, @lexicon(), position, choice, left)),
     }
 
     proof flat_map_same(
       by_choice.each,
       run => run,
       choices,
-      choice => phrases_by(group.layers, @lexicon(), position, choice, left),
+      choice => phrases_by(layers, @lexicon(), position, choice, left),
     )
     chosen = choices[
       locate(choices, edit to_skip, choice => {

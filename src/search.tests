@@ -1,11 +1,27 @@
 import random
 import ./model { World }
+import ./frames
 import ./parse
-import ./syllables { between, only }
+import ./syllables { SlotLengths, between, only }
 
 fn Search.all(self) -> List<List<Text>> {
   count = @count().to_int() else panic("the test's workbook is small")
   List.filled_by(count, rank => @phrase(Integer.from_int(rank)))
+}
+
+// Searches by a sieve wherever one of a few hundred terms will do, however small the graph is.
+fn sifted_search(book: Workbook, goal: Goal) -> Search {
+  lengths = goal.syllables.lengths_to_search(book)
+  plans = book.word_counts().map(word_count => {
+    if frames.find(book, word_count, SlotLengths(book.words), most: 300) is some(all_frames)
+        and sieve.build(book, word_count, all_frames, lengths, most: 300) is some(sifted) {
+      Plan.sieve(sifted)
+    } else {
+      :graph(wordings.build(book, place.all_open(word_count), lengths, changes: 0))
+    }
+  })
+
+  Search.among(plans, lengths.size, book, goal, adjust.aims_for(book, goal, locked: []))
 }
 
 test "finds the model's wordings, once each and in order" (seed: u64) {
@@ -22,10 +38,12 @@ test "finds the model's wordings, once each and in order" (seed: u64) {
       most_adjustments,
     }
 
-    search = Search(parse.read_workbook(world.text()), goal)
-    expect search.all() == world.wordings(year, syllables)
-    expect search.count_at(year).to_int()
-      == World { ..world, adjust: 0 }.wordings(year, syllables).size
+    book = parse.read_workbook(world.text())
+    expected = world.wordings(year, syllables)
+    exact = World { ..world, adjust: 0 }.wordings(year, syllables).size
+    for search in [Search(book, goal), sifted_search(book, goal)] {
+      expect search.all() == expected and search.count_at(year).to_int() == exact
+    }
   }
 }
 
@@ -33,7 +51,8 @@ test "counts and ranks more phrases than an i128 holds" {
   pattern = "<any> ".repeat(150)
   book =
     parse.read_workbook("[letters]\na 1\nb 1\n[words]\na 1 any\nb 1 any\n[patterns]\n{pattern}")
-  search = Search(book, Goal { year: 150, syllables: only(150), counting: :every_letter })
+  goal = Goal { year: 150, syllables: only(150), counting: :every_letter }
+  search = if each(false, true) { sifted_search(book, goal) } else { Search(book, goal) }
   half = Integer.from_int(2).pow(149)
   expect search.count() == half.mul_int(2)
   expect search.phrase(half.sub_int(1)).join("") == "a" + "b".repeat(149)

@@ -52,6 +52,21 @@ pub spec fn fits_first(book: Workbook, lengths: [Int], start: Int, words: [Text]
     and every earlier in 0..start { not phrase.fits(book, words, lengths[earlier]) }
 }
 
+// Says that no length counts a wording more than once, or less than not at all.
+pub spec fn Sieve.has_no_repeats(self, spellings: [Text]) -> Bool {
+  every start: Int, words: List<Text> {
+    if words.size == @word_count { 0 <= weight_at(@terms, spellings, start, words) <= 1 }
+  }
+}
+
+pub fn Term.begins_with(self, chosen: [Size]) -> Bool {
+  for at, word in chosen {
+    if not @sets[at].has(word) { return false }
+  }
+
+  true
+}
+
 fn words_where(flags: [Bool]) -> Words {
   claim result.all_distinct(word => word)
   claim every word: Size { result.has(word) == (word < flags.size and flags[word]) }

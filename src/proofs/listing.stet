@@ -103,18 +103,19 @@ proof fn once_in_the_groups(
   total: Int,
   words: [Text],
 ) {
-  require lexicon.is_of(book, counting) and groups.all_distinct(group => group.layers.size)
+  require lexicon.is_of(book, counting) and groups.all_distinct(group => group.plan.word_count())
   decreases groups.size
   claim listing_from(groups, lexicon, start, total).count_of(words) == Int(
-    phrase.total_of(words, book.values, counting) == total and any group in groups {
-      wordings.spells(group.layers, lexicon.spellings, 0, start, words)
-    }
+    phrase.total_of(words, book.values, counting) == total
+      and any group in groups { group.plan.has_at(lexicon.spellings, start, words) }
   )
 
   if groups.last() is some(last) {
     spec earlier = groups[..groups.size - 1]
     once_in_the_groups(earlier, lexicon, book, counting, start, total, words)
-    once_from_a_node(last.layers, lexicon, book, counting, 0, start, total, words)
+    if last.plan is :graph(layers) {
+      once_from_a_node(layers, lexicon, book, counting, 0, start, total, words)
+    }
   }
 }
 
@@ -127,16 +128,13 @@ proof fn once_from_the_starts(
   total: Int,
   words: [Text],
 ) {
-  require lexicon.is_of(book, counting) and groups.all_distinct(group => group.layers.size)
-  require every group in groups {
-    wordings.starts_are_apart(group.layers, lexicon.spellings, starts)
-  }
+  require lexicon.is_of(book, counting) and groups.all_distinct(group => group.plan.word_count())
+  require every group in groups { group.plan.has_no_repeats(lexicon.spellings, starts) }
 
   decreases starts
   claim listing_of(groups, lexicon, starts, total).count_of(words) == Int(
-    phrase.total_of(words, book.values, counting) == total and any group in groups {
-      wordings.has_path(group.layers, lexicon.spellings, starts, words)
-    }
+    phrase.total_of(words, book.values, counting) == total
+      and any group in groups { group.plan.has(lexicon.spellings, starts, words) }
   )
 
   if starts > 0 {
@@ -154,19 +152,15 @@ proof fn once_in_the_bands(
   starts: Int,
   words: [Text],
 ) {
-  require lexicon.is_of(book, counting) and groups.all_distinct(group => group.layers.size)
-  require every group in groups {
-    wordings.starts_are_apart(group.layers, lexicon.spellings, starts)
-  }
+  require lexicon.is_of(book, counting) and groups.all_distinct(group => group.plan.word_count())
+  require every group in groups { group.plan.has_no_repeats(lexicon.spellings, starts) }
 
   require bands.all_distinct(band => band.total)
   decreases bands.size
   claim bands.flat_map(band => listing_of(groups, lexicon, starts, band.total)).count_of(words)
     == Int(
       (any band in bands { band.total == phrase.total_of(words, book.values, counting) })
-        and any group in groups {
-          wordings.has_path(group.layers, lexicon.spellings, starts, words)
-        }
+        and any group in groups { group.plan.has(lexicon.spellings, starts, words) }
     )
 
   if bands.last() is some(last) {

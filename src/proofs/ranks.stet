@@ -47,9 +47,16 @@ spec fn phrases_by(
   )
 }
 
-// The phrases of one length, whose paths begin at the node `start` of each group.
+spec fn Group.phrases(self, lexicon: Lexicon, start: Int, total: Int) -> [[Text]] {
+  match @plan {
+    :graph(layers) => phrases_from(layers, lexicon, 0, start, total)
+    :sieve(sifted) => sifted_from(sifted, lexicon, start, [], total)
+  }
+}
+
+// The phrases of one length.
 spec fn listing_from(groups: [Group], lexicon: Lexicon, start: Int, total: Int) -> [[Text]] {
-  groups.flat_map(group => phrases_from(group.layers, lexicon, 0, start, total))
+  groups.flat_map(group => group.phrases(lexicon, start, total))
 }
 
 spec fn listing_of(groups: [Group], lexicon: Lexicon, starts: Int, total: Int) -> [[Text]] {
@@ -73,11 +80,22 @@ spec fn are_endings(
   }
 }
 
+spec fn are_graph_endings(
+  endings: [List<Tally>],
+  layers: [Layer],
+  lexicon: Lexicon,
+  limit: Int,
+) -> Bool {
+  endings.size == layers.size + 1 and every position, tallies in endings {
+    are_endings(tallies, layers, lexicon, position, limit)
+  }
+}
+
 spec fn Group.is_counted(self, lexicon: Lexicon, limit: Int) -> Bool {
-  @endings.size == @layers.size + 1
-    and (every position, tallies in @endings {
-      are_endings(tallies, @layers, lexicon, position, limit)
-    })
+  match @plan {
+    :graph(layers) => are_graph_endings(@endings, layers, lexicon, limit)
+    :sieve(sifted) => are_sieve_endings(@endings, sifted, lexicon, limit)
+  }
 }
 
 spec fn ways_by(choices: [Choice], following: [Tally], totals: [Int], total: Int) -> Int {
