@@ -11,6 +11,8 @@ pub fn Numbering.new<K: Key + Copy>() -> Numbering<K> {
 
 pub spec fn Numbering.seen(self) -> [K] { @numbers.entry_list().map(entry => entry.key) }
 
+pub fn Numbering.size(self) -> Size { @numbers.size }
+
 // Returns the keys, each at its number.
 pub fn Numbering.keys(self) -> List<K> {
   claim identical(result, @seen())

@@ -1,6 +1,15 @@
-// The two ways to stand for the wordings that have one number of words.
+// Chooses between the two ways to stand for the wordings that have one number of words.
+import ./frames
+import ./phrase
+import ./place
 import ./sieve { Sieve }
+import ./syllables { Range, SlotLengths }
 import ./wordings { Layer }
+import ./workbook { Workbook }
+
+// Each frame is compared with every term before it. With more frames than this, finding a term
+// takes longer than building a node.
+const most_frames = 2000
 
 // Both number their lengths from the shortest, and call that number a start.
 pub type Plan = graph(List<Layer>) | sieve(Sieve)
@@ -31,4 +40,35 @@ pub spec fn Plan.has_no_repeats(self, spellings: [Text], starts: Int) -> Bool {
   (every later in 0..starts, earlier in 0..later, words: List<Text> {
     not (@has_at(spellings, earlier, words) and @has_at(spellings, later, words))
   }) and if self is :sieve(sifted) { sifted.has_no_repeats(spellings) }
+}
+
+// A range's graph follows the patterns of all its lengths at once, so it can be far wider than all
+// of their own graphs together. A sieve can be far larger than the graph, though, and nothing tells
+// beforehand which it will be. So they take turns at a width that doubles, until one of them fits.
+pub fn choose(book: Workbook, word_count: Size, range: Range, lengths: [Int]) -> Plan {
+  proved require word_count > 0 and range.is_searched_by(book, lengths)
+  claim result.word_count() == word_count and result.has_no_repeats(book.spellings(), lengths.size)
+  claim every words: List<Text> {
+    result.has(book.spellings(), lengths.size, words)
+      == (phrase.fits_within(book, words, range) and words.size == word_count)
+  }
+
+  proof syllables.none_is_missed(range, book, lengths)
+  places = place.all_open(word_count)
+  if lengths.size > 1
+      and frames.find(book, word_count, SlotLengths(book.words), most_frames) is some(all_frames) {
+    var width = all_frames.size
+    loop {
+      width *= 2
+      if wordings.build_within(book, places, lengths, changes: 0, width: width) is some(layers) {
+        return :graph(layers)
+      }
+
+      if sieve.build(book, word_count, all_frames, lengths, most: width) is some(sifted) {
+        return :sieve(sifted)
+      }
+    }
+  }
+
+  :graph(wordings.build(book, places, lengths, changes: 0))
 }

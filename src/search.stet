@@ -6,7 +6,6 @@ import ./adjust { Aims }
 import ./goal { Goal }
 import ./letters
 import ./phrase
-import ./place
 import ./plan { Plan }
 import ./sieve { Sieve, Term }
 import ./syllables
@@ -284,7 +283,6 @@ pub fn Search.new(book: Workbook, goal: Goal) -> Search {
 
   word_counts = book.word_counts()
   lengths = goal.syllables.lengths_to_search(book)
-  proof syllables.none_is_missed(goal.syllables, book, lengths)
   var plans = List<Plan>()
   for at, word_count in word_counts {
     invariant plans.size == at
@@ -294,7 +292,7 @@ pub fn Search.new(book: Workbook, goal: Goal) -> Search {
         == (phrase.fits_within(book, words, goal.syllables) and words.size == word_counts[done])
     }
 
-    plans.push(:graph(wordings.build(book, place.all_open(word_count), lengths, changes: 0)))
+    plans.push(plan.choose(book, word_count, goal.syllables, lengths))
   }
 
   Search.among(plans, lengths.size, book, goal, adjust.aims_for(book, goal, locked: []))

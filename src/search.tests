@@ -2,6 +2,7 @@ import random
 import ./model { World }
 import ./frames
 import ./parse
+import ./place
 import ./syllables { SlotLengths, between, only }
 
 fn Search.all(self) -> List<List<Text>> {

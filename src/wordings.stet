@@ -318,21 +318,47 @@ fn start_for(whole: [Size], syllables_left: Int, slack: Int, changes_left: Int) 
   as_set(whole.map(tail => Attempt { tail, syllables_left, slack, changes_left }))
 }
 
+// Says that the paths are just the wordings that were asked for, each from its shortest length.
+pub spec fn is_graph_for(
+  layers: [Layer],
+  book: Workbook,
+  places: [Place],
+  lengths: [Int],
+  changes: Int,
+) -> Bool {
+  layers.size == places.size
+    and (every start, length in lengths, words: List<Text> {
+      spells(layers, book.spellings(), 0, start, words)
+        == (phrase.fits_first_at(book, words, lengths[0], length)
+          and place.admit(places, words, changes))
+    })
+    and starts_are_apart(layers, book.spellings(), lengths.size)
+    and every words: List<Text> {
+      has_path(layers, book.spellings(), lengths.size, words)
+        == (phrase.fits_first_among(book, words, lengths) and place.admit(places, words, changes))
+    }
+}
+
 pub fn build(book: Workbook, places: [Place], lengths: [Int], changes: Int) -> List<Layer> {
   proved require not places.is_empty()
   proved require lengths.is_sorted() and lengths.all_distinct(length => length)
-  claim result.size == places.size
-  claim every start, length in lengths, words: List<Text> {
-    spells(result, book.spellings(), 0, start, words)
-      == (phrase.fits_first_at(book, words, lengths[0], length)
-        and place.admit(places, words, changes))
-  }
+  claim is_graph_for(result, book, places, lengths, changes)
 
-  claim starts_are_apart(result, book.spellings(), lengths.size)
-  claim every words: List<Text> {
-    has_path(result, book.spellings(), lengths.size, words)
-      == (phrase.fits_first_among(book, words, lengths) and place.admit(places, words, changes))
-  }
+  build_within(book, places, lengths, changes, width: Size.largest())
+    else panic("no list is larger than the largest Size")
+}
+
+// Gives up as soon as the choices of a layer lead to more than `width` nodes.
+pub fn build_within(
+  book: Workbook,
+  places: [Place],
+  lengths: [Int],
+  changes: Int,
+  width: Int,
+) -> List<Layer>? {
+  proved require not places.is_empty()
+  proved require lengths.is_sorted() and lengths.all_distinct(length => length)
+  claim if result is some(layers) { is_graph_for(layers, book, places, lengths, changes) }
 
   (tails, whole) = collect_tails(book, places.size)
   spots = spots_for(places, book.words.keys())
@@ -353,6 +379,7 @@ pub fn build(book: Workbook, places: [Place], lengths: [Int], changes: Int) -> L
       invariant is_layer_for(layer, frontier[..at], tails, spot, next_nodes.seen())
 
       layer.push(node_for(attempts, tails, spot, edit next_nodes))
+      if next_nodes.size() > width { return none }
       _ = tasks.yield_now()  // for the memory limit's watcher
     }
 

@@ -68,3 +68,9 @@ test "the lengths share their nodes" {
   layers = build(book, place.all_open(4), [4, 5, 6, 7, 8], changes: 0)
   expect layers.map(layer => layer.size) == [5, 4, 3, 2]
 }
+
+test "it gives up on a graph that's too wide" {
+  book = parse.read_workbook("{vocabulary}\n<noun> <noun> <noun> <noun>")
+  expect build_within(book, place.all_open(4), [6], changes: 0, width: 3) is not none
+  expect build_within(book, place.all_open(4), [6], changes: 0, width: 2) is none
+}
