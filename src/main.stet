@@ -14,7 +14,7 @@ import ./parse
 import ./phrase
 import ./report
 import ./revise { Revisions }
-import ./search { Search }
+import ./search { Search, Trail }
 import ./syllables
 import ./warning
 import ./workbook { Workbook }
@@ -166,17 +166,26 @@ fn print_page(count: Integer, wanted: Paging, entry: fn(Integer) -> Text) {
   for at in 0..page.size { print(entry(page.first.add_int(at))) }
 }
 
-fn checked(book: Workbook, goal: Goal, found: Search, rank: Integer, locked: [Text]) -> Offer {
+fn checked(
+  book: Workbook,
+  goal: Goal,
+  found: Search,
+  rank: Integer,
+  locked: [Text],
+  edit trail: Trail,
+) -> Offer {
+  proved require trail.is_for(found)
   proved require adjust.are_aims(found.aims, book, goal, locked)
   proved require every words: List<Text> {
     if found.listing().count_of(words) > 0 { adjust.can_reach(book, goal, locked, words) }
   }
 
+  claim trail.is_for(found)
   claim offer.check never returned none
   claim found.listing().get(rank.value()) == result.phrase.words
   claim result.is_best(book, goal, locked) and result.is_measured(book, goal)
 
-  offer.check(book, goal, found.phrase(rank), found.aims)
+  offer.check(book, goal, found.phrase(rank, edit trail), found.aims)
     else panic("the search only finds phrases that reach the goal")
 }
 
@@ -219,11 +228,12 @@ fn list(book: Workbook, goal: Goal, wanted: Paging) {
   }
 
   print(report.phrase_count(count, found.count_at(goal.year), goal))
-  print_page(
-    count,
-    wanted,
-    rank => report.entry(rank.add_int(1), checked(book, goal, found, rank, locked: []), goal),
-  )
+  var trail = Trail()
+  print_page(count, wanted, rank => {
+    invariant trail.is_for(found)
+
+    report.entry(rank.add_int(1), checked(book, goal, found, rank, [], edit trail), goal)
+  })
 }
 
 fn checked_revision(
@@ -246,7 +256,8 @@ fn checked_revision(
   claim result.offer.is_best(book, goal, draft.locked) and result.offer.is_measured(book, goal)
   claim if found.changes == 0 { result.offer.phrase.words == draft.words }
 
-  offered = checked(book, goal, found.search, rank, draft.locked)
+  var trail = Trail()  // Only a sieve uses it, and revisions are found by a graph.
+  offered = checked(book, goal, found.search, rank, draft.locked, edit trail)
   offer.as_revision(offered, draft, found.changes, book.values)
     else panic("the search makes just that many changes, and none to a locked word")
 }

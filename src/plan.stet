@@ -57,13 +57,13 @@ pub fn choose(book: Workbook, word_count: Size, range: Range, lengths: [Int]) ->
   places = place.all_open(word_count)
   if lengths.size > 1
       and frames.find(book, word_count, SlotLengths(book.words), most_frames) is some(all_frames) {
-    var width = all_frames.size
+    var width = 2 * all_frames.size
     loop {
-      width *= 2
       if wordings.build_within(book, places, lengths, changes: 0, width: width) is some(layers) {
         return :graph(layers)
       }
 
+      width *= 2
       if sieve.build(book, word_count, all_frames, lengths, most: width) is some(sifted) {
         return :sieve(sifted)
       }

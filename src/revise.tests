@@ -8,7 +8,9 @@ import ./syllables { between, only }
 fn revisions(text: Str, goal: Goal, draft: Draft) -> (Int, List<List<Text>>)? {
   found = try fewest_changes(parse.read_workbook(text), goal, draft)
   count = found.search.count().to_int() else panic("the test's workbook is small")
-  (found.changes, List.filled_by(count, rank => found.search.phrase(Integer.from_int(rank))))
+  var trail = search.Trail()
+  all = List.filled_by(count, rank => found.search.phrase(Integer.from_int(rank), edit trail))
+  (found.changes, all)
 }
 
 test "finds the model's revisions, once each and in order" (seed: u64) {

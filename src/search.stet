@@ -18,8 +18,8 @@ part sifting, proofs/listing, proofs/ranks, proofs/sifting
 // The phrases that have one number of words. No two groups can share a wording.
 type Group {
   plan: Plan,
-  // The ways to finish a phrase. A graph has them by layer and node, and a sieve by term and
-  // position. Both have those from the phrase's end too.
+  // For a graph, the ways to finish a phrase from each node of each layer, and then from the
+  // phrase's end. For a sieve, the phrases that each length adds, and those that it takes away.
   endings: List<List<Tally>>,
 }
 
@@ -116,6 +116,7 @@ fn tally_graph(
 
 fn Group.new(
   take plan: Plan,
+  starts: Size,
   word_totals: [Int],
   limit: Int,
   lexicon: ProofOnly<Lexicon>,
@@ -125,7 +126,7 @@ fn Group.new(
 
   endings = match plan {
     :graph(layers) => tally_graph(layers, word_totals, limit, lexicon)
-    :sieve(sifted) => cores.map(sifted.terms, term => tally_term(term, word_totals, limit))
+    :sieve(sifted) => tally_sieve(sifted, starts, word_totals, limit)
   }
 
   Group { plan, endings }
@@ -143,7 +144,7 @@ fn Group.count(
 
   match @plan {
     :graph(_) => @endings[0][start].count(total)
-    :sieve(sifted) => sift_count(sifted, @endings, start, total)
+    :sieve(_) => @endings[start][0].count(total).sub(@endings[start][1].count(total))
   }
 }
 
@@ -223,7 +224,7 @@ pub fn Search.among(
     // One set of tallies counts every total up to the largest aim.
     invariant every group in groups { group.is_counted(lexicon, limit) }
 
-    groups.push(Group(plan, word_totals, limit, proof_only(lexicon)))
+    groups.push(Group(plan, starts, word_totals, limit, proof_only(lexicon)))
   }
 
   prove lexicon.is_of(book, goal.counting)
@@ -344,8 +345,10 @@ fn locate<T>(
 
 // Returns the words of the phrase that has `rank` others before it. Phrases follow the order of the
 // aims.
-pub fn Search.phrase(self, rank: Integer) -> List<Text> {
+pub fn Search.phrase(self, rank: Integer, edit trail: Trail) -> List<Text> {
   require rank.sign() >= 0, rank.compare(@count()) < 0
+  proved require trail.is_for(self)
+  claim trail.is_for(self)
   claim @listing().get(rank.value()) == result
 
   var to_skip = copy rank
@@ -357,12 +360,14 @@ pub fn Search.phrase(self, rank: Integer) -> List<Text> {
     each => listing_of(@groups, @lexicon(), @starts, each.total),
   )
   band = @bands[locate(@bands, edit to_skip, each_band => each_band.count, proof_only(by_band))]
-  @phrase_at(band.total, to_skip)
+  @phrase_at(band.total, to_skip, edit trail)
 }
 
 // The same among the phrases with one total. Those with fewer syllables come first.
-fn Search.phrase_at(self, total: Int, rank: Integer) -> List<Text> {
+fn Search.phrase_at(self, total: Int, rank: Integer, edit trail: Trail) -> List<Text> {
   proved require total <= @limit and rank.value() >= 0
+  proved require trail.is_for(self)
+  claim trail.is_for(self)
   claim @listing_at(total).get(rank.value()) == result
 
   var to_skip = copy rank
@@ -378,13 +383,21 @@ fn Search.phrase_at(self, total: Int, rank: Integer) -> List<Text> {
   )
   counts = counts_by_length(@groups, @starts, total, proof_only(@lexicon()), proof_only(@limit))
   start = locate(counts, edit to_skip, count => count, proof_only(by_length))
-  @phrase_from(start, total, to_skip)
+  @phrase_from(start, total, to_skip, edit trail)
 }
 
 // The same among those of one length. Those with fewer words come first, and then they're in
 // dictionary order, with the workbook's words as the alphabet.
-fn Search.phrase_from(self, start: Size, total: Int, rank: Integer) -> List<Text> {
+fn Search.phrase_from(
+  self,
+  start: Size,
+  total: Int,
+  rank: Integer,
+  edit trail: Trail,
+) -> List<Text> {
   proved require total <= @limit and rank.value() >= 0
+  proved require trail.is_for(self)
+  claim trail.is_for(self)
   claim listing_from(@groups, @lexicon(), start, total).get(rank.value()) == result
 
   var to_skip = copy rank
@@ -398,17 +411,15 @@ fn Search.phrase_from(self, start: Size, total: Int, rank: Integer) -> List<Text
   )
   lexicon: ProofOnly<Lexicon> = proof_only(@lexicon())
   limit: ProofOnly<Int> = proof_only(@limit)
-  group = @groups[
-    locate(
-      @groups,
-      edit to_skip,
-      each_group => each_group.count(start, total, lexicon, limit),
-      proof_only(by_group),
-    )
-  ]
-  match group.plan {
-    :graph(layers) => @follow_path(layers, group.endings, start, total, to_skip)
-    :sieve(sifted) => @sift_phrase(sifted, group.endings, start, total, to_skip)
+  at = locate(
+    @groups,
+    edit to_skip,
+    each_group => each_group.count(start, total, lexicon, limit),
+    proof_only(by_group),
+  )
+  match @groups[at].plan {
+    :graph(layers) => @follow_path(layers, @groups[at].endings, start, total, to_skip)
+    :sieve(sifted) => @sift_phrase(at, sifted, start, total, to_skip, edit trail)
   }
 }
 

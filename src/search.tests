@@ -7,7 +7,8 @@ import ./syllables { SlotLengths, between, only }
 
 fn Search.all(self) -> List<List<Text>> {
   count = @count().to_int() else panic("the test's workbook is small")
-  List.filled_by(count, rank => @phrase(Integer.from_int(rank)))
+  var trail = Trail()
+  List.filled_by(count, rank => @phrase(Integer.from_int(rank), edit trail))
 }
 
 // Searches by a sieve wherever one of a few hundred terms will do, however small the graph is.
@@ -44,6 +45,13 @@ test "finds the model's wordings, once each and in order" (seed: u64) {
     exact = World { ..world, adjust: 0 }.wordings(year, syllables).size
     for search in [Search(book, goal), sifted_search(book, goal)] {
       expect search.all() == expected and search.count_at(year).to_int() == exact
+
+      // A trail that was left by any other phrases does no harm.
+      var trail = Trail()
+      for _ in 0..min(expected.size, 9) {
+        rank = rng.below(expected.size)
+        expect search.phrase(Integer.from_int(rank), edit trail) == expected[rank]
+      }
     }
   }
 }
@@ -56,8 +64,9 @@ test "counts and ranks more phrases than an i128 holds" {
   search = if each(false, true) { sifted_search(book, goal) } else { Search(book, goal) }
   half = Integer.from_int(2).pow(149)
   expect search.count() == half.mul_int(2)
-  expect search.phrase(half.sub_int(1)).join("") == "a" + "b".repeat(149)
-  expect search.phrase(half).join("") == "b" + "a".repeat(149)
+  var trail = Trail()
+  expect search.phrase(half.sub_int(1), edit trail).join("") == "a" + "b".repeat(149)
+  expect search.phrase(half, edit trail).join("") == "b" + "a".repeat(149)
 }
 
 test "a year far in the future needs no table of that size" {

@@ -38,20 +38,46 @@ spec fn ways_in(term: Term, totals: [Int], position: Int, left: Int) -> Int {
   })
 }
 
-spec fn are_ways(tallies: [Tally], term: Term, totals: [Int], limit: Int) -> Bool {
-  tallies.size == term.sets.size + 1 and every position in 0..tallies.size, total: Int {
-    if total <= limit {
-      tallies[position].value(total) == ways_in(term, totals, position, total)
-    }
-  }
-}
-
+// Says that each length's two tallies differ by its number of phrases.
 spec fn are_sieve_endings(
   endings: [List<Tally>],
   sifted: Sieve,
   lexicon: Lexicon,
   limit: Int,
 ) -> Bool {
-  endings.size == sifted.terms.size
-    and every at, term in sifted.terms { are_ways(endings[at], term, lexicon.totals, limit) }
+  every start, tallies in endings {
+    tallies.size == 2 and every total: Int {
+      if total <= limit {
+        tallies[0].value(total) - tallies[1].value(total)
+          == sifted_from(sifted, lexicon, start, [], total).size
+      }
+    }
+  }
+}
+
+// Says that each word has the number of phrases that go on with it from the fork.
+spec fn are_counts(counts: [Integer], sifted: Sieve, lexicon: Lexicon, fork: Fork) -> Bool {
+  counts.size == lexicon.spellings.size == lexicon.totals.size and every word, count in counts {
+    count.value()
+      == sifted_from(
+        sifted,
+        lexicon,
+        fork.start,
+        lexicon.spell(fork.chosen) + [lexicon.spellings[word]],
+        fork.left - lexicon.totals[word],
+      ).size
+  }
+}
+
+spec fn Lexicon.spell(self, words: [Size]) -> [Text] {
+  words.map(word => @spellings.get(word) else "")
+}
+
+// Says that the trail's counts are this search's.
+pub spec fn Trail.is_for(self, search: Search) -> Bool {
+  every _, entry in @forks {
+    search.groups.get(entry.0.group) is some(group)
+      and group.plan is :sieve(sifted)
+      and are_counts(entry.1, sifted, search.lexicon(), entry.0)
+  }
 }
