@@ -135,3 +135,15 @@ for seed, (lengths, patterns_each, slots, doubled) in enumerate(
 words, patterns = metrical(9, range(11, 17), 20)
 write_book([*words, "abc 1 n2", "cab 1", "cab 2"], [*patterns, "<n2> <v2> cab <q2> <p2> <n2> <v3>"])
 check_costs_as_its_lengths(range(12, 17), 2027)
+
+# So does a revision, whether few of the draft's words have to change or all of them.
+write_book(*metrical(1, range(11, 17), 20))
+right = offered(run("list", "book", "-y", 2027, "-s", 13, "--page", 10**12)[0])[0].split()
+for spoiled in (1, 4, 7):
+    command = ["revise", "book", *["aaaaa"] * spoiled, *right[spoiled:], "-y", 2027]
+    output, taken = run(*command, "-s", "11-16")
+    singles = [run(*command, "-s", length) for length in range(11, 17)]
+    ties = [found(each) for each, _ in singles if f" with {spoiled} change" in each]
+    assert f" with {spoiled} change" in output and max(ties) <= found(output) <= sum(ties), (output, ties)
+    together = sum(seconds for _, seconds in singles)
+    assert taken < 2 * together + 0.5, f"{spoiled} changes took {taken:.2f} s, and the lengths {together:.2f} s"
