@@ -1,16 +1,19 @@
-// Splits patterns into frames, which say how many syllables each slot has. Any word that fits a
-// frame's slot will then do there, whatever the other words are.
+// Splits patterns into frames, which say how many syllables each slot has, and whether it changes
+// the draft. Any word that fits a frame's slot will then do there, whatever the other words are.
 import ./phrase
+import ./place { Place }
 import ./syllables { SlotLengths }
 import ./workbook { Slot, Workbook }
 
-pub data Foot { slot: Slot, syllables: Int }
-pub data Frame { feet: List<Foot>, length: Int }
+pub data Foot { slot: Slot, syllables: Int, place: Place, changes: Int }
+pub data Frame { feet: List<Foot>, length: Int, changes: Int }
 
 pub spec fn Foot.takes(self, book: Workbook, word: Text) -> Bool {
-  book.words.get(word) is some(readings) and any reading in readings {
-    @slot.takes(word, reading) and reading.syllables == @syllables
-  }
+  @place.changes_by(word) == @changes
+    and book.words.get(word) is some(readings)
+    and any reading in readings {
+      @slot.takes(word, reading) and reading.syllables == @syllables
+    }
 }
 
 pub spec fn Frame.takes(self, book: Workbook, words: [Text]) -> Bool {
@@ -22,12 +25,12 @@ pub spec fn fit(frames: [Frame], book: Workbook, words: [Text], length: Int) -> 
   any frame in frames { frame.length == length and frame.takes(book, words) }
 }
 
-// Says that the frames have just the wordings of the patterns that have `word_count` slots.
-pub spec fn are_frames(frames: [Frame], book: Workbook, word_count: Int) -> Bool {
-  (every frame in frames { frame.feet.size == word_count })
+// Says that the frames have just the wordings that fit a pattern and make that many changes.
+pub spec fn are_frames(frames: [Frame], book: Workbook, places: [Place], changes: Int) -> Bool {
+  (every frame in frames { frame.feet.size == places.size })
     and every words: List<Text>, length: Int {
       fit(frames, book, words, length)
-        == (words.size == word_count and phrase.fits(book, words, length))
+        == (phrase.fits(book, words, length) and place.admit(places, words, changes))
     }
 }
 
@@ -38,46 +41,72 @@ pub fn Foot.fitting(self, book: Workbook) -> List<Bool> {
 
   book.words.map((word, readings) => {
     readings.any(reading => reading.syllables == @syllables and @slot.accepts(word, reading))
+      and @place.changes_by(word) == @changes
   })
 }
 
-// Returns none if the slots have more than `most` frames.
-fn frames_of(book: Workbook, slots: [Slot], slot_lengths: SlotLengths, most: Int) -> List<Frame>? {
-  proved require slot_lengths.has_all(book.words)
-  claim if result is some(frames) {
-    (every frame in frames { frame.feet.size == slots.size })
-      and every words: List<Text>, length: Int {
-        fit(frames, book, words, length) == phrase.fills(book, slots, words, length)
+fn feet_for(book: Workbook, slot: Slot, place: Place, slot_lengths: SlotLengths) -> List<Foot> {
+  var feet = List<Foot>()
+  if place is :locked(word) | :unlocked(word) and book.words.get(word) is some(readings) {
+    for reading in readings {
+      if slot.accepts(word, reading) {
+        feet.push(Foot { slot, syllables: reading.syllables, place, changes: 0 })
       }
+    }
   }
 
-  var frames: List<Frame> = [Frame { feet: [], length: 0 }]
-  for slot in slots {
-    lengths = slot_lengths.of(slot).keys()
-    if frames.size * lengths.size > most { return none }
-    frames = frames.flat_map(frame => lengths.map(syllables => Frame {
-      feet: frame.feet + [Foot { slot, syllables }],
-      length: frame.length + syllables,
-    }))
+  if place is not :locked(_) {
+    changes = Int(place is not :open)
+    for syllables in slot_lengths.of(slot) { feet.push(Foot { slot, syllables, place, changes }) }
   }
 
-  frames
+  feet
 }
 
-// Returns the frames of the patterns that have `word_count` slots, unless there are over `most`.
-pub fn find(
+// Returns the frames of one pattern, or none if there may be more than `most`.
+fn frames_of(
   book: Workbook,
-  word_count: Size,
+  slots: [Slot],
+  places: [Place],
+  changes: Int,
   slot_lengths: SlotLengths,
   most: Int,
 ) -> List<Frame>? {
-  proved require slot_lengths.has_all(book.words)
-  claim if result is some(frames) { are_frames(frames, book, word_count) }
+  proved require slot_lengths.has_all(book.words) and slots.size == places.size
+  claim if result is some(frames) {
+    (every frame in frames { frame.feet.size == slots.size })
+      and every words: List<Text>, length: Int {
+        fit(frames, book, words, length)
+          == (phrase.fills(book, slots, words, length) and place.admit(places, words, changes))
+      }
+  }
 
+  var frames: List<Frame> = [Frame { feet: [], length: 0, changes: 0 }]
+  for at, slot in reverse slots {
+    feet = feet_for(book, slot, places[at], slot_lengths)
+    if frames.size * feet.size > most { return none }
+    frames = frames.flat_map(frame => feet.map(foot => Frame {
+      feet: [foot] + frame.feet,
+      length: foot.syllables + frame.length,
+      changes: foot.changes + frame.changes,
+    }))
+
+    frames.retain(frame => frame.changes <= changes)
+  }
+
+  frames.filter(frame => frame.changes == changes)
+}
+
+// Returns the frames of all the patterns that could fill the places, or none if there may be more
+// than `most`.
+pub fn find(book: Workbook, places: [Place], changes: Int, most: Int) -> List<Frame>? {
+  claim if result is some(frames) { are_frames(frames, book, places, changes) }
+
+  slot_lengths = SlotLengths(book.words)
   var frames = Set<Frame>()
   for pattern in book.patterns {
-    if pattern.size != word_count { continue }
-    frames.extend(try frames_of(book, pattern, slot_lengths, most - frames.size))
+    if pattern.size != places.size { continue }
+    frames.extend(try frames_of(book, pattern, places, changes, slot_lengths, most - frames.size))
   }
 
   frames.keys()

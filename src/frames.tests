@@ -14,9 +14,14 @@ const vocabulary = """
   """
 
 // Returns each frame's length, and then the words that fit each of its feet.
-fn framed(patterns: Str, most: Int = 9) -> List<Text>? {
+fn framed(
+  patterns: Str,
+  most: Int = 9,
+  places: List<Place> = [:open, :open],
+  changes: Int = 0,
+) -> List<Text>? {
   book = parse.read_workbook("{vocabulary}\n{patterns}")
-  frames = try find(book, 2, SlotLengths(book.words), most)
+  frames = try find(book, places, changes, most)
   frames.map(frame => {
     var text = "{frame.length}:"
     for foot in frame.feet {
@@ -41,3 +46,11 @@ test "the limit is on the frames of all the patterns together" {
 }
 
 test "a pattern that's repeated adds no frame" { expect framed("a c\na c") == ["3: a c"] }
+
+test "a draft's word is either kept or changed, and a locked one is kept" {
+  places: List<Place> = [:unlocked("b"), :unlocked("c")]
+  expect framed("<verb> <verb>", places: places, changes: 0) == ["4: b c"]
+  expect framed("<verb> <verb>", places: places, changes: 1) == ["4: c c", "4: b b"]
+  expect framed("<verb> <verb>", places: [:locked("b"), :unlocked("c")], changes: 1) == ["4: b b"]
+  expect framed("<verb> <verb>", places: [:locked("a"), :unlocked("c")], changes: 1) == []
+}

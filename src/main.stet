@@ -242,7 +242,9 @@ fn checked_revision(
   draft: Draft,
   found: Revisions,
   rank: Integer,
+  edit trail: Trail,
 ) -> Revision {
+  proved require trail.is_for(found.search)
   proved require adjust.are_aims(found.search.aims, book, goal, draft.locked)
   proved require every words: List<Text> {
     if found.search.listing().count_of(words) > 0 {
@@ -250,13 +252,13 @@ fn checked_revision(
     }
   }
 
+  claim trail.is_for(found.search)
   claim offer.as_revision never returned none
   claim found.search.listing().get(rank.value()) == result.offer.phrase.words
   claim result.changed.size == found.changes
   claim result.offer.is_best(book, goal, draft.locked) and result.offer.is_measured(book, goal)
   claim if found.changes == 0 { result.offer.phrase.words == draft.words }
 
-  var trail = Trail()  // Only a sieve uses it, and revisions are found by a graph.
   offered = checked(book, goal, found.search, rank, draft.locked, edit trail)
   offer.as_revision(offered, draft, found.changes, book.values)
     else panic("the search makes just that many changes, and none to a locked word")
@@ -318,16 +320,19 @@ fn offer_revisions(book: Workbook, goal: Goal, draft: Draft, wanted: Paging) {
   // An exact draft is its own revision, with no changes and no adjustments.
   spec is_exact = phrase.reaches(book, goal, draft.words)
   prove if is_exact { adjust.close(book, goal, draft.locked, [], goal.year) }
+  var trail = Trail()
   if found.changes == 0 {
     // This is the draft itself.
-    unchanged = checked_revision(book, goal, draft, found, Integer.from_int(0))
+    unchanged = checked_revision(book, goal, draft, found, Integer.from_int(0), edit trail)
     if unchanged.offer.steps.is_empty() { return print(report.no_change_needed(goal)) }
   }
 
   count = found.search.count()
   print(report.revision_count(count, found.search.count_at(goal.year), found.changes, goal))
   print_page(count, wanted, rank => {
-    revision = checked_revision(book, goal, draft, found, rank)
+    invariant trail.is_for(found.search)
+
+    revision = checked_revision(book, goal, draft, found, rank, edit trail)
     report.revision_entry(rank.add_int(1), draft, revision, goal)
   })
 }

@@ -1,9 +1,9 @@
 // Chooses between the two ways to stand for the wordings that have one number of words.
 import ./frames
 import ./phrase
-import ./place
+import ./place { Place }
 import ./sieve { Sieve }
-import ./syllables { Range, SlotLengths }
+import ./syllables { Range }
 import ./wordings { Layer }
 import ./workbook { Workbook }
 
@@ -45,30 +45,28 @@ pub spec fn Plan.has_no_repeats(self, spellings: [Text], starts: Int) -> Bool {
 // A range's graph follows the patterns of all its lengths at once, so it can be far wider than all
 // of their own graphs together. A sieve can be far larger than the graph, though, and nothing tells
 // beforehand which it will be. So they take turns at a width that doubles, until one of them fits.
-pub fn choose(book: Workbook, word_count: Size, range: Range, lengths: [Int]) -> Plan {
-  proved require word_count > 0 and range.is_searched_by(book, lengths)
-  claim result.word_count() == word_count and result.has_no_repeats(book.spellings(), lengths.size)
+pub fn choose(book: Workbook, places: [Place], changes: Int, range: Range, lengths: [Int]) -> Plan {
+  proved require not places.is_empty() and range.is_searched_by(book, lengths)
+  claim result.word_count() == places.size and result.has_no_repeats(book.spellings(), lengths.size)
   claim every words: List<Text> {
     result.has(book.spellings(), lengths.size, words)
-      == (phrase.fits_within(book, words, range) and words.size == word_count)
+      == (phrase.fits_within(book, words, range) and place.admit(places, words, changes))
   }
 
   proof syllables.none_is_missed(range, book, lengths)
-  places = place.all_open(word_count)
-  if lengths.size > 1
-      and frames.find(book, word_count, SlotLengths(book.words), most_frames) is some(all_frames) {
+  if lengths.size > 1 and frames.find(book, places, changes, most_frames) is some(all_frames) {
     var width = 2 * all_frames.size
     loop {
-      if wordings.build_within(book, places, lengths, changes: 0, width: width) is some(layers) {
+      if wordings.build_within(book, places, lengths, changes, width) is some(layers) {
         return :graph(layers)
       }
 
       width *= 2
-      if sieve.build(book, word_count, all_frames, lengths, most: width) is some(sifted) {
+      if sieve.build(book, places.size, all_frames, lengths, most: width) is some(sifted) {
         return :sieve(sifted)
       }
     }
   }
 
-  :graph(wordings.build(book, places, lengths, changes: 0))
+  :graph(wordings.build(book, places, lengths, changes))
 }

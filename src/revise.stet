@@ -4,9 +4,8 @@ import ./draft { Draft }
 import ./goal { Goal }
 import ./phrase
 import ./place
+import ./plan
 import ./search { Search }
-import ./syllables
-import ./wordings
 import ./workbook { Workbook }
 
 pub data Revisions { changes: Int, search: Search }
@@ -51,7 +50,6 @@ pub fn fewest_changes(book: Workbook, goal: Goal, draft: Draft) -> Revisions? {
 
   places = draft.places()
   lengths = goal.syllables.lengths_to_search(book)
-  proof syllables.none_is_missed(goal.syllables, book, lengths)
   aims = adjust.aims_for(book, goal, draft.locked)
   for changes in 0..place.most_changes(places) + 1 {
     // No revision has fewer changes than this.
@@ -59,9 +57,9 @@ pub fn fewest_changes(book: Workbook, goal: Goal, draft: Draft) -> Revisions? {
       if is_revision(book, goal, draft, words) { draft.changes_in(words).size >= changes }
     }
 
-    // Each graph has only the wordings that are this near, since one of them all can be vast.
-    graph = wordings.build(book, places, lengths, changes)
-    search = Search.among([:graph(graph)], lengths.size, book, goal, aims)
+    // Each plan has only the wordings that are this near, since one of them all can be vast.
+    near = plan.choose(book, places, changes, goal.syllables, lengths)
+    search = Search.among([near], lengths.size, book, goal, aims)
     if not search.count().is_zero() { return Revisions { changes, search } }
   }
 

@@ -6,6 +6,7 @@ import ./adjust { Aims }
 import ./goal { Goal }
 import ./letters
 import ./phrase
+import ./place
 import ./plan { Plan }
 import ./sieve { Sieve, Term }
 import ./syllables
@@ -293,7 +294,7 @@ pub fn Search.new(book: Workbook, goal: Goal) -> Search {
         == (phrase.fits_within(book, words, goal.syllables) and words.size == word_counts[done])
     }
 
-    plans.push(plan.choose(book, word_count, goal.syllables, lengths))
+    plans.push(plan.choose(book, place.all_open(word_count), 0, goal.syllables, lengths))
   }
 
   Search.among(plans, lengths.size, book, goal, adjust.aims_for(book, goal, locked: []))

@@ -2,8 +2,7 @@ import random
 import ./model { World }
 import ./frames
 import ./parse
-import ./place
-import ./syllables { SlotLengths, between, only }
+import ./syllables { between, only }
 
 fn Search.all(self) -> List<List<Text>> {
   count = @count().to_int() else panic("the test's workbook is small")
@@ -15,11 +14,12 @@ fn Search.all(self) -> List<List<Text>> {
 fn sifted_search(book: Workbook, goal: Goal) -> Search {
   lengths = goal.syllables.lengths_to_search(book)
   plans = book.word_counts().map(word_count => {
-    if frames.find(book, word_count, SlotLengths(book.words), most: 300) is some(all_frames)
+    places = place.all_open(word_count)
+    if frames.find(book, places, changes: 0, most: 300) is some(all_frames)
         and sieve.build(book, word_count, all_frames, lengths, most: 300) is some(sifted) {
       Plan.sieve(sifted)
     } else {
-      :graph(wordings.build(book, place.all_open(word_count), lengths, changes: 0))
+      :graph(wordings.build(book, places, lengths, changes: 0))
     }
   })
 

@@ -5,7 +5,6 @@
 // needs a term for each set of frames that share a whole wording, and there may be far fewer.
 import tasks
 import ./frames { Frame }
-import ./phrase
 import ./workbook { Workbook }
 
 // Positions in the workbook's words.
@@ -45,11 +44,17 @@ pub spec fn weight_at(terms: [Term], spellings: [Text], start: Int, words: [Text
   terms.sum(term => if term.start == start { term.weight(spellings, words) } else { 0 })
 }
 
-// Says that the words fit a pattern at the length that's at `start`, and at none before it.
-pub spec fn fits_first(book: Workbook, lengths: [Int], start: Int, words: [Text]) -> Bool {
+// Says that the words fit a frame at the length that's at `start`, and at none before it.
+pub spec fn fits_first(
+  all_frames: [Frame],
+  book: Workbook,
+  lengths: [Int],
+  start: Int,
+  words: [Text],
+) -> Bool {
   0 <= start < lengths.size
-    and phrase.fits(book, words, lengths[start])
-    and every earlier in 0..start { not phrase.fits(book, words, lengths[earlier]) }
+    and frames.fit(all_frames, book, words, lengths[start])
+    and every earlier in 0..start { not frames.fit(all_frames, book, words, lengths[earlier]) }
 }
 
 // Says that no length counts a wording more than once, or less than not at all.
@@ -123,14 +128,14 @@ pub fn build(
   lengths: [Int],
   most: Int,
 ) -> Sieve? {
-  proved require frames.are_frames(all_frames, book, word_count)
+  proved require every frame in all_frames { frame.feet.size == word_count }
 
   // Each wording is counted once, at the first of its lengths.
   claim if result is some(sieve) {
     sieve.word_count == word_count and every start: Int, words: List<Text> {
       if words.size == word_count {
         weight_at(sieve.terms, book.spellings(), start, words)
-          == Int(fits_first(book, lengths, start, words))
+          == Int(fits_first(all_frames, book, lengths, start, words))
       }
     }
   }

@@ -1,5 +1,5 @@
 import ./parse
-import ./syllables { SlotLengths }
+import ./place
 
 const vocabulary = """
   [letters]
@@ -18,7 +18,7 @@ const vocabulary = """
 // Returns each term's length, sign and sets.
 fn sifted(patterns: Str, lengths: [Int], most: Int = 9) -> List<Text>? {
   book = parse.read_workbook("{vocabulary}\n{patterns}")
-  all_frames = try frames.find(book, 2, SlotLengths(book.words), 9)
+  all_frames = try frames.find(book, place.all_open(2), changes: 0, most: 9)
   sieve = try build(book, 2, all_frames, lengths, most)
   sieve.terms.map(term => {
     sets = term.sets.map(set => set.map(word => book.words.keys()[word]).join("|"))
