@@ -148,8 +148,9 @@ fn nothing_to_offer(take message: Text) -> Stop {
   Stop { exit_code: exit_nothing_to_offer, messages: [message] }
 }
 
-fn out_of_memory(limit: memory.Limit) -> Stop {
-  advice = "use fewer patterns or fewer words with two readings, or raise --memory"
+fn out_of_memory(limit: memory.Limit, lengths: syllables.Range) -> Stop {
+  narrower = if lengths.single() is none { "try a narrower range of --syllables, " } else { "" }
+  advice = "{narrower}use fewer patterns or fewer words with two readings, or raise --memory"
   Stop {
     exit_code: exit_out_of_memory,
     messages: ["the search needs more than {limit} MB of memory; {advice}"],
@@ -380,6 +381,6 @@ fn main() -> u8 {
       run(options) catch stop { return stop.report() }
       0
     },
-    () => out_of_memory(options.memory).report(),
+    () => out_of_memory(options.memory, options.syllables).report(),
   )
 }

@@ -2,6 +2,7 @@
 """Runs searches that are too large, and watches how much memory the built program takes."""
 import os
 import random
+import re
 import signal
 import subprocess
 import time
@@ -80,6 +81,17 @@ def many_lengths():
     return ["-y", 2027, "-s", f"1-{1 << 40}"]
 
 
+def metrical():
+    """Each kind has one length, and 480 patterns overlap, so both the graph and the sieve are tried."""
+    words = (
+        f"{spelling(number)} {size} {rng.choice('nvqp')}{size} {rng.choice('nvqp')}{size}"
+        for number in range(2000)
+        for size in rng.sample([1, 2, 3], 1 + (number % 10 == 0))
+    )
+    write_book(ABJAD, words, (" ".join(f"<{rng.choice('nvqp')}{rng.randint(1, 3)}>" for _ in range(7)) for _ in range(480)))
+    return ["-y", 2027, "-s", "11-16"]
+
+
 def run(arguments, most_bytes):
     """Returns the exit code and both outputs, unless the program ever takes more than `most_bytes`."""
     with open("out", "w+") as out, open("err", "w+") as err:
@@ -98,20 +110,23 @@ def run(arguments, most_bytes):
         return os.waitstatus_to_exitcode(status), out.read(), err.read()
 
 
-def message(limit):
+def message(limit, goal=()):
+    is_range = any(re.fullmatch(r"\d+-\d+", str(argument)) for argument in goal)
     return (
         f"chronogram: the search needs more than {limit} MB of memory; "
+        f"{'try a narrower range of --syllables, ' if is_range else ''}"
         "use fewer patterns or fewer words with two readings, or raise --memory\n"
     )
 
 
 def check_stops_with_just_the_message(goal, limit, options):
     outcome = run(["count", "book", *goal, *options], limit * MB * 1.5)
-    assert outcome == (4, "", message(limit)), outcome
+    assert outcome == (4, "", message(limit, goal)), outcome
 
 
 check_stops_with_just_the_message(huge_values(20), 2048, [])
 check_stops_with_just_the_message(tangled(2000), 400, ["--memory", 400])
+check_stops_with_just_the_message([*tangled(2000)[:2], "-s", "13-14"], 200, ["--memory", 200])
 
 # The owner's own table of huge values.
 values = [
@@ -139,12 +154,13 @@ for write, word_count in [
     (long_pattern, 300),
     (many_adjustments, 2),
     (many_lengths, 7),
+    (metrical, 7),
 ]:
     goal = write()
     for command in commands(word_count):
         for limit in (100, rng.randint(101, 200)):
             code, out, err = run([*command, *goal, "--memory", limit], limit * MB * 1.5)
-            assert code == 4 and err.endswith(message(limit)), (command, limit, code, err)
+            assert code == 4 and err.endswith(message(limit, goal)), (command, limit, code, err)
             assert "Found" not in out and "No change" not in out and "chronogram: no" not in err, (out, err)
 
 # A limit either stops a search or changes nothing, however near it is to what the search needs.
