@@ -5,6 +5,8 @@ import ./place { Place }
 import ./syllables { SlotLengths }
 import ./workbook { Slot, Workbook }
 
+part proofs/frames
+
 pub data Foot { slot: Slot, syllables: Int, place: Place, changes: Int }
 pub data Frame { feet: List<Foot>, length: Int, changes: Int }
 
@@ -45,22 +47,50 @@ pub fn Foot.fitting(self, book: Workbook) -> List<Bool> {
   })
 }
 
-fn feet_for(book: Workbook, slot: Slot, place: Place, slot_lengths: SlotLengths) -> List<Foot> {
-  var feet = List<Foot>()
-  if place is :locked(word) | :unlocked(word) and book.words.get(word) is some(readings) {
-    for reading in readings {
-      if slot.accepts(word, reading) {
-        feet.push(Foot { slot, syllables: reading.syllables, place, changes: 0 })
-      }
+// Returns the syllables that the draft's word can have in the slot, so none if it isn't approved.
+fn own_lengths(book: Workbook, slot: Slot, word: Str) -> List<Int> {
+  claim if book.words.get(word) is some(readings) {
+    every reading in readings {
+      if slot.takes(word, reading) { result.has(reading.syllables) }
     }
   }
 
-  if place is not :locked(_) {
-    changes = Int(place is not :open)
-    for syllables in slot_lengths.of(slot) { feet.push(Foot { slot, syllables, place, changes }) }
+  readings = book.words.get(word) else return []
+  readings.filter(reading => slot.accepts(word, reading)).map(reading => Int(reading.syllables))
+}
+
+fn feet_of(slot: Slot, lengths: [Int], place: Place, changes: Int) -> List<Foot> {
+  claim every foot in result { foot.slot == slot and foot.place == place }
+  claim every length in lengths {
+    any foot in result { foot.syllables == length and foot.changes == changes }
   }
 
-  feet
+  lengths.map(syllables => Foot { slot, syllables, place, changes })
+}
+
+fn feet_for(book: Workbook, slot: Slot, place: Place, slot_lengths: SlotLengths) -> List<Foot> {
+  proved require slot_lengths.has_all(book.words)
+  claim are_feet_for(result, book, slot, place)
+
+  match place {
+    :open => feet_of(slot, slot_lengths.of(slot).keys(), place, changes: 0)
+    :locked(word) => feet_of(slot, own_lengths(book, slot, word), place, changes: 0)
+    :unlocked(word) => feet_of(slot, own_lengths(book, slot, word), place, changes: 0)
+      + feet_of(slot, slot_lengths.of(slot).keys(), place, changes: 1)
+  }
+}
+
+// Puts each foot before each frame, unless that makes too many changes.
+fn lengthened(frames: [Frame], feet: [Foot], most_changes: Int) -> List<Frame> {
+  claim are_lengthened(result, frames, feet, most_changes)
+
+  frames
+    .flat_map(frame => feet.map(foot => Frame {
+      feet: [foot] + frame.feet,
+      length: foot.syllables + frame.length,
+      changes: foot.changes + frame.changes,
+    }))
+    .filter(frame => frame.changes <= most_changes)
 }
 
 // Returns the frames of one pattern, or none if there may be more than `most`.
@@ -83,15 +113,13 @@ fn frames_of(
 
   var frames: List<Frame> = [Frame { feet: [], length: 0, changes: 0 }]
   for at, slot in reverse slots {
+    invariant are_endings(frames, book, slots[at..], places[at..], changes)
+
     feet = feet_for(book, slot, places[at], slot_lengths)
     if frames.size * feet.size > most { return none }
-    frames = frames.flat_map(frame => feet.map(foot => Frame {
-      feet: [foot] + frame.feet,
-      length: foot.syllables + frame.length,
-      changes: foot.changes + frame.changes,
-    }))
-
-    frames.retain(frame => frame.changes <= changes)
+    longer = lengthened(frames, feet, changes)
+    proof one_more_slot(longer, frames, feet, book, slots[at..], places[at..], changes)
+    frames = longer
   }
 
   frames.filter(frame => frame.changes == changes)
@@ -104,7 +132,14 @@ pub fn find(book: Workbook, places: [Place], changes: Int, most: Int) -> List<Fr
 
   slot_lengths = SlotLengths(book.words)
   var frames = Set<Frame>()
-  for pattern in book.patterns {
+  for at, pattern in book.patterns {
+    invariant every frame in frames { frame.feet.size == places.size }
+    invariant every words: List<Text>, length: Int {
+      fit(frames.keys(), book, words, length)
+        == (place.admit(places, words, changes)
+          and any earlier in book.patterns[..at] { phrase.fills(book, earlier, words, length) })
+    }
+
     if pattern.size != places.size { continue }
     frames.extend(try frames_of(book, pattern, places, changes, slot_lengths, most - frames.size))
   }

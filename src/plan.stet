@@ -63,6 +63,16 @@ pub fn choose(book: Workbook, places: [Place], changes: Int, range: Range, lengt
 
       width *= 2
       if sieve.build(book, places.size, all_frames, lengths, most: width) is some(sifted) {
+        prove every words: List<Text> {
+          Plan.sieve(sifted).has(book.spellings(), lengths.size, words)
+            == (phrase.fits_within(book, words, range) and place.admit(places, words, changes))
+        } by {
+          if lengths.find_where(length => phrase.fits(book, words, length)) is some(first) {
+            prove sieve.fits_first(all_frames, book, lengths, first, words)
+              == place.admit(places, words, changes)
+          }
+        }
+
         return :sieve(sifted)
       }
     }

@@ -122,26 +122,24 @@ fn Group.new(
   limit: Int,
   lexicon: ProofOnly<Lexicon>,
 ) -> Group {
-  proved require lexicon.totals == word_totals and lexicon.spellings.size == word_totals.size
+  proved require lexicon.totals == word_totals and lexicon.is_sound()
+  proved require plan.has_no_repeats(lexicon.spellings, starts)
   claim result.plan == old plan and result.is_counted(lexicon, limit)
 
   endings = match plan {
     :graph(layers) => tally_graph(layers, word_totals, limit, lexicon)
-    :sieve(sifted) => tally_sieve(sifted, starts, word_totals, limit)
+    :sieve(sifted) => tally_sieve(sifted, starts, word_totals, limit, lexicon)
   }
 
   Group { plan, endings }
 }
 
-fn Group.count(
-  self,
-  start: Size,
-  total: Int,
-  lexicon: ProofOnly<Lexicon>,
-  limit: ProofOnly<Int>,
-) -> Integer {
-  proved require total <= limit and @is_counted(lexicon, limit)
-  claim result.value() == @phrases(lexicon, start, total).size
+fn Group.count(self, start: Size, total: Int) -> Integer {
+  claim every lexicon: Lexicon, limit: Int {
+    if total <= limit and @is_counted(lexicon, limit) {
+      result.value() == @phrases(lexicon, start, total).size
+    }
+  }
 
   match @plan {
     :graph(_) => @endings[0][start].count(total)
@@ -164,7 +162,7 @@ fn counts_by_length(
   var counts = List<Integer>()
   for start in 0..starts {
     var count = Integer.from_int(0)
-    for group in groups { count = count.add(group.count(start, total, lexicon, limit)) }
+    for group in groups { count = count.add(group.count(start, total)) }
     counts.push(count)
   }
 
@@ -410,12 +408,10 @@ fn Search.phrase_from(
     @groups,
     each => each.phrases(@lexicon(), start, total),
   )
-  lexicon: ProofOnly<Lexicon> = proof_only(@lexicon())
-  limit: ProofOnly<Int> = proof_only(@limit)
   at = locate(
     @groups,
     edit to_skip,
-    each_group => each_group.count(start, total, lexicon, limit),
+    each_group => each_group.count(start, total),
     proof_only(by_group),
   )
   match @groups[at].plan {

@@ -7,6 +7,8 @@ import tasks
 import ./frames { Frame }
 import ./workbook { Workbook }
 
+part proofs/sieve
+
 // Positions in the workbook's words.
 pub type Words = List<Size>
 
@@ -65,6 +67,8 @@ pub spec fn Sieve.has_no_repeats(self, spellings: [Text]) -> Bool {
 }
 
 pub fn Term.begins_with(self, chosen: [Size]) -> Bool {
+  claim result == every at, word in chosen { at < @sets.size and @sets[at].has(word) }
+
   for at, word in chosen {
     if not @sets[at].has(word) { return false }
   }
@@ -86,6 +90,13 @@ fn words_where(flags: [Bool]) -> Words {
 
 // Returns the words of each set that fit their slot, or none if that leaves no wording.
 fn narrowed(sets: [Words], fitting: [List<Bool>]) -> List<Words>? {
+  proved require sets.size == fitting.size and every set in sets { set.all_distinct(word => word) }
+  claim if result is some(narrow) {
+    are_narrowed(narrow, sets, fitting) and every set in narrow { set.all_distinct(word => word) }
+  } else {
+    are_apart(sets, fitting)
+  }
+
   for at, set in sets {
     if not set.any(word => fitting[at][word]) { return none }
   }
@@ -97,24 +108,45 @@ fn narrowed(sets: [Words], fitting: [List<Bool>]) -> List<Words>? {
 fn terms_for(book: Workbook, frame: Frame, start: Size, earlier: [Term]) -> List<Term> {
   proved require every term in earlier { term.has_sets(frame.feet.size) }
   claim every term in result { term.start == start and term.has_sets(frame.feet.size) }
-  claim every words: List<Text> {
+  claim count_the_rest(result, frame, book, earlier)
+
+  fitting = frame.feet.map(foot => foot.fitting(book))
+  prove are_fitting(fitting, frame, book)
+  whole = Term { start, is_added: true, sets: fitting.map(flags => words_where(flags)) }
+  prove every words: List<Text> {
     if words.size == frame.feet.size {
-      weight_of(result, book.spellings(), words)
-        == if frame.takes(book, words) {
-          1 - weight_of(earlier, book.spellings(), words)
-        } else {
-          0
-        }
+      whole.begins(book.spellings(), words) == frame.takes(book, words)
+    }
+  } by {
+    prove every at, word in words {
+      offers(whole.sets[at], book.spellings(), word) == frame.feet[at].takes(book, word)
     }
   }
 
-  fitting = frame.feet.map(foot => foot.fitting(book))
-  var terms: List<Term> = [
-    Term { start, is_added: true, sets: fitting.map(flags => words_where(flags)) },
-  ]
-  for term in earlier {
-    sets = narrowed(term.sets, fitting) else continue
-    terms.push(Term { start, is_added: not term.is_added, sets })
+  var terms: List<Term> = [whole]
+  for at, term in earlier {
+    invariant every made in terms { made.start == start and made.has_sets(frame.feet.size) }
+    invariant count_the_rest(terms, frame, book, earlier[..at])
+
+    if narrowed(term.sets, fitting) is some(sets) {
+      shared = Term { start, is_added: not term.is_added, sets }
+      prove every words: List<Text> {
+        if words.size == frame.feet.size {
+          shared.weight(book.spellings(), words)
+            == if frame.takes(book, words) { -term.weight(book.spellings(), words) } else { 0 }
+        }
+      } by {
+        narrowing_intersects(shared, term, fitting, frame, book, words)
+      }
+
+      terms.push(shared)
+    } else {
+      prove every words: List<Text> {
+        if frame.takes(book, words) { term.weight(book.spellings(), words) == 0 }
+      } by {
+        apart_share_nothing(term, fitting, frame, book, words)
+      }
+    }
   }
 
   terms
@@ -142,9 +174,17 @@ pub fn build(
 
   var terms = List<Term>()
   for start, length in lengths {
-    for frame in all_frames {
+    invariant every term in terms { term.has_sets(word_count) }
+    invariant count_so_far(terms, book, word_count, all_frames, lengths, start, [])
+
+    for at, frame in all_frames {
+      invariant every term in terms { term.has_sets(word_count) }
+      invariant count_so_far(terms, book, word_count, all_frames, lengths, start, all_frames[..at])
+
       if frame.length != length { continue }
-      terms.append(terms_for(book, frame, start, terms))
+      more = terms_for(book, frame, start, terms)
+      proof one_more_frame(terms, more, book, all_frames, lengths, start, at)
+      terms.append(more)
       if terms.size > most { return none }
       _ = tasks.yield_now()  // for the memory limit's watcher
     }

@@ -19,16 +19,25 @@ pub fn Trail.new() -> Trail {
 
 // Returns the ways to finish one of the term's phrases from a position.
 fn tally_term(term: Term, from: Size, word_totals: [Int], limit: Int) -> Tally {
-  claim every total: Int {
-    if total <= limit {
-      result.value(total) == ways_in(term, word_totals, from, total)
-    }
-  }
+  claim if from <= term.sets.size { are_ways(result, term, word_totals, from, limit) }
 
   var ways = Tally.unit()
   for position in reverse from..term.sets.size {
+    invariant are_ways(ways, term, word_totals, position, limit)
+
     var adder = Adder(limit)
-    for word in term.sets[position] { adder.add(ways, word_totals[word]) }
+    set = term.sets[position]
+    for at, word in set {
+      invariant every total: Int {
+        if total <= limit and are_not_negative(word_totals) {
+          adder.value(total)
+            == set[..at].sum(each => ways_after(term, word_totals, position, each, total))
+        }
+      }
+
+      adder.add(ways, word_totals[word])
+    }
+
     ways = adder.finish()
   }
 
@@ -36,14 +45,40 @@ fn tally_term(term: Term, from: Size, word_totals: [Int], limit: Int) -> Tally {
 }
 
 // Returns two tallies for each length: of the terms that are added, and of those taken away.
-fn tally_sieve(sifted: Sieve, starts: Size, word_totals: [Int], limit: Int) -> List<List<Tally>> {
+fn tally_sieve(
+  sifted: Sieve,
+  starts: Size,
+  word_totals: [Int],
+  limit: Int,
+  lexicon: ProofOnly<Lexicon>,
+) -> List<List<Tally>> {
+  proved require lexicon.totals == word_totals and lexicon.is_sound()
+  proved require sifted.has_no_repeats(lexicon.spellings)
+  claim are_sieve_endings(result, sifted, lexicon, limit)
+
   by_term = cores.map(sifted.terms, term => tally_term(term, 0, word_totals, limit))
   var endings = List<List<Tally>>()
   for start in 0..starts {
+    invariant endings.size == start and are_sieve_endings(endings, sifted, lexicon, limit)
+
     var added = Adder(limit), taken = Adder(limit)
     for at, term in sifted.terms {
+      invariant added.limit == limit == taken.limit and every total: Int {
+        if total <= limit {
+          added.value(total) - taken.value(total)
+            == shares_of(sifted.terms[..at], lexicon, start, [], total)
+        }
+      }
+
       if term.start != start { continue }
       if term.is_added { added.add(by_term[at], 0) } else { taken.add(by_term[at], 0) }
+    }
+
+    prove every total: Int {
+      shares_of(sifted.terms, lexicon, start, [], total)
+        == sifted_from(sifted, lexicon, start, [], total).size
+    } by {
+      shares_are_phrases(sifted, lexicon, start, [], total)
     }
 
     endings.push([added.finish(), taken.finish()])
@@ -52,16 +87,85 @@ fn tally_sieve(sifted: Sieve, starts: Size, word_totals: [Int], limit: Int) -> L
   endings
 }
 
-// Counts, for each word, the phrases that go on with it from the fork.
-fn counts_by_word(sifted: Sieve, word_totals: [Int], fork: Fork) -> List<Integer> {
-  var counts = List.filled(word_totals.size, Integer.from_int(0))
-  for term in sifted.terms {
-    if term.start != fork.start or not term.begins_with(fork.chosen) { continue }
-    following = tally_term(term, fork.chosen.size + 1, word_totals, fork.left)
-    for word in term.sets[fork.chosen.size] {
-      share = following.count(fork.left - word_totals[word])
-      counts[word] = if term.is_added { counts[word].add(share) } else { counts[word].sub(share) }
+// Adds the term's phrases from the fork to the counts of their next words, or takes them away.
+fn add_shares(
+  edit counts: List<Integer>,
+  term: Term,
+  word_totals: [Int],
+  fork: Fork,
+  lexicon: ProofOnly<Lexicon>,
+) {
+  spec chosen = lexicon.spell(fork.chosen)
+  proved require lexicon.totals == word_totals
+    and lexicon.is_sound()
+    and counts.size == word_totals.size
+  proved require term.has_sets(term.sets.size) and fork.chosen.size < term.sets.size
+  proved require every word in fork.chosen { word < word_totals.size }
+  claim counts.size == word_totals.size and every word, count in counts {
+    count.value()
+      == (old counts)[word].value() + share_by(term, lexicon, fork.start, chosen, fork.left, word)
+  }
+
+  spec position = fork.chosen.size
+  prove every word in 0..counts.size {
+    term.begins(lexicon.spellings, chosen + [lexicon.spellings[word]])
+      == (term.begins(lexicon.spellings, chosen) and holds(term.sets[position], word))
+  } by {
+    begins_with_one_more(term, lexicon, chosen, word)
+  }
+
+  prove every at, word in fork.chosen {
+    sieve.offers(term.sets[at], lexicon.spellings, chosen[at]) == term.sets[at].has(word)
+  }
+
+  if term.start != fork.start or not term.begins_with(fork.chosen) { return }
+  following = tally_term(term, fork.chosen.size + 1, word_totals, fork.left)
+  set = term.sets[fork.chosen.size]
+  for at, word in set {
+    invariant counts.size == word_totals.size and every each, count in counts {
+      ways = if holds(set[..at], each) {
+        ways_after(term, word_totals, position, each, fork.left)
+      } else {
+        0
+      }
+
+      count.value() == (old counts)[each].value() + if term.is_added { ways } else { -ways }
     }
+
+    share = following.count(fork.left - word_totals[word])
+    counts[word] = if term.is_added { counts[word].add(share) } else { counts[word].sub(share) }
+  }
+}
+
+// Counts, for each word, the phrases that go on with it from the fork.
+fn counts_by_word(
+  sifted: Sieve,
+  word_totals: [Int],
+  fork: Fork,
+  lexicon: ProofOnly<Lexicon>,
+) -> List<Integer> {
+  proved require lexicon.totals == word_totals and lexicon.is_sound()
+  proved require sifted.has_no_repeats(lexicon.spellings)
+  proved require fork.chosen.size < sifted.word_count
+    and every word in fork.chosen { word < word_totals.size }
+  claim are_counts(result, sifted, lexicon, fork)
+
+  spec chosen = lexicon.spell(fork.chosen)
+  var counts = List.filled(word_totals.size, Integer.from_int(0))
+  for at, term in sifted.terms {
+    invariant counts.size == word_totals.size and every word, count in counts {
+      count.value() == sifted.terms[..at].sum(
+        each => share_by(each, lexicon, fork.start, chosen, fork.left, word)
+      )
+    }
+
+    add_shares(edit counts, term, word_totals, fork, lexicon)
+  }
+
+  prove every word, count in counts {
+    count.value() == sifted_by(sifted, lexicon, fork.start, chosen, fork.left, word).size
+  } by {
+    shares_are_phrases_by(sifted, lexicon, fork.start, chosen, fork.left, word)
   }
 
   counts
@@ -76,25 +180,37 @@ fn Search.sift_phrase(
   rank: Integer,
   edit trail: Trail,
 ) -> List<Text> {
+  spec all = sifted_from(sifted, @lexicon(), start, [], total)
+  proved require group < @groups.size and @groups[group].plan is :sieve(own) and own == sifted
+  proved require trail.is_for(self) and 0 <= rank.value() < all.size
+  claim trail.is_for(self) and all.get(rank.value()) == result
+
   var to_skip = copy rank, words = List<Text>()
   var fork = Fork { group, start, chosen: [], left: total }
   for position in 0..sifted.word_count {
+    invariant trail.is_for(self) and fork.group == group and fork.start == start
+    invariant fork.chosen.size == position and words == @lexicon().spell(fork.chosen)
+    invariant to_skip.value() >= 0 and every word in fork.chosen { word < @spellings.size }
+    invariant sifted_from(sifted, @lexicon(), start, words, fork.left).get(to_skip.value())
+        is some(found)
+      and all.get(rank.value()) == found
+
     if trail.forks.get(position)?.0 != fork {
-      trail.forks[position] = (fork, counts_by_word(sifted, @word_totals, fork))
+      trail.forks[position] =
+        (fork, counts_by_word(sifted, @word_totals, fork, proof_only(@lexicon())))
     }
 
     spec by_word = Runs {
-      each: range_list(0, @spellings.size).map(each => {
-        sifted_from(
-          sifted,
-          @lexicon(),
-          start,
-          words + [@spellings[each]],
-          fork.left - @word_totals[each],
-        )
-      }),
+      each: range_list(0, @spellings.size)
+        .map(each => sifted_by(sifted, @lexicon(), start, words, fork.left, each)),
     }
 
+    proof flat_map_same(
+      by_word.each,
+      run => run,
+      range_list(0, @spellings.size),
+      each => sifted_by(sifted, @lexicon(), start, words, fork.left, each),
+    )
     (_, counts) = trail.forks.get(position) else panic("it was just put there")
     word = locate(counts, edit to_skip, count => count, proof_only(by_word))
     words.push(@spellings[word])

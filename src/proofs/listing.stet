@@ -116,6 +116,10 @@ proof fn once_in_the_groups(
     if last.plan is :graph(layers) {
       once_from_a_node(layers, lexicon, book, counting, 0, start, total, words)
     }
+
+    if last.plan is :sieve(sifted) {
+      once_in_a_sieve(sifted, lexicon, book, counting, start, [], total, words)
+    }
   }
 }
 

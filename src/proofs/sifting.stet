@@ -9,33 +9,341 @@ spec fn sifted_from(
   chosen: [Text],
   left: Int,
 ) -> [[Text]] {
-  decreases sifted.word_count - chosen.size
+  decreases (sifted.word_count - chosen.size, 1)
 
-  if lexicon.spellings.size != lexicon.totals.size { return [] }
   if chosen.size >= sifted.word_count {
     is_counted = sieve.weight_at(sifted.terms, lexicon.spellings, start, chosen) == 1
     return if is_counted and left == 0 { [chosen] } else { [] }
   }
 
-  range_list(0, lexicon.spellings.size).flat_map(word => {
-    sifted_from(
-      sifted,
-      lexicon,
-      start,
-      chosen + [lexicon.spellings[word]],
-      left - lexicon.totals[word],
-    )
-  })
+  range_list(0, lexicon.spellings.size)
+    .flat_map(word => sifted_by(sifted, lexicon, start, chosen, left, word))
 }
+
+// Those that go on with this word.
+spec fn sifted_by(
+  sifted: Sieve,
+  lexicon: Lexicon,
+  start: Int,
+  chosen: [Text],
+  left: Int,
+  word: Int,
+) -> [[Text]] {
+  decreases (sifted.word_count - chosen.size, 0)
+
+  if chosen.size >= sifted.word_count or not lexicon.has(word) { return [] }
+  longer = chosen + [lexicon.spellings[word]]
+  sifted_from(sifted, lexicon, start, longer, left - lexicon.totals[word])
+}
+
+spec fn Lexicon.has(self, word: Int) -> Bool { 0 <= word < @spellings.size and word < @totals.size }
 
 // How many ways there are to take a word from each of the term's sets, from `position` on.
 spec fn ways_in(term: Term, totals: [Int], position: Int, left: Int) -> Int {
-  decreases term.sets.size - position
+  decreases (term.sets.size - position, 1)
+  claim if left < 0 and are_not_negative(totals) { result == 0 }
 
   if not (0 <= position < term.sets.size) { return Int(left == 0) }
-  term.sets[position].sum(word => {
-    if word < totals.size { ways_in(term, totals, position + 1, left - totals[word]) } else { 0 }
-  })
+  term.sets[position].sum(word => ways_after(term, totals, position, word, left))
+}
+
+// Those that take this word there.
+spec fn ways_after(term: Term, totals: [Int], position: Int, word: Int, left: Int) -> Int {
+  decreases (term.sets.size - position, 0)
+  claim if left < 0 and are_not_negative(totals) { result == 0 }
+
+  if position >= term.sets.size or not (0 <= word < totals.size) { return 0 }
+  ways_in(term, totals, position + 1, left - totals[word])
+}
+
+spec fn are_not_negative(totals: [Int]) -> Bool {
+  every total in totals { total >= 0 }
+}
+
+// Says that the tally counts those ways, for every total up to the limit.
+spec fn are_ways(tally: Tally, term: Term, totals: [Int], position: Int, limit: Int) -> Bool {
+  every total: Int {
+    if total <= limit and are_not_negative(totals) {
+      tally.value(total) == ways_in(term, totals, position, total)
+    }
+  }
+}
+
+// What the term adds to the number of phrases that begin with `chosen` and go on to total `left`.
+spec fn share_of(term: Term, lexicon: Lexicon, start: Int, chosen: [Text], left: Int) -> Int {
+  if term.start != start or not term.begins(lexicon.spellings, chosen) { return 0 }
+  ways = ways_in(term, lexicon.totals, chosen.size, left)
+  if term.is_added { ways } else { -ways }
+}
+
+// The same for those that go on with this word.
+spec fn share_by(
+  term: Term,
+  lexicon: Lexicon,
+  start: Int,
+  chosen: [Text],
+  left: Int,
+  word: Int,
+) -> Int {
+  if not lexicon.has(word) { return 0 }
+  share_of(term, lexicon, start, chosen + [lexicon.spellings[word]], left - lexicon.totals[word])
+}
+
+spec fn shares_of(terms: [Term], lexicon: Lexicon, start: Int, chosen: [Text], left: Int) -> Int {
+  terms.sum(term => share_of(term, lexicon, start, chosen, left))
+}
+
+spec fn Lexicon.is_sound(self) -> Bool {
+  @spellings.all_distinct(word => word)
+    and (every word in @spellings {
+      any text: Text { text == word }
+    })
+    and @totals.size == @spellings.size
+    and are_not_negative(@totals)
+}
+
+spec fn holds(set: [Size], word: Int) -> Bool {
+  any each in set { each == word }
+}
+
+proof fn sum_over_a_set(set: [Size], count: Int, f: fn(Int) -> Int) {
+  require set.all_distinct(word => word) and count >= 0
+  decreases set.size
+  claim set.sum(word => if word < count { f(word) } else { 0 })
+    == range_list(0, count).sum(word => if holds(set, word) { f(word) } else { 0 })
+
+  if set.last() is some(last) {
+    spec earlier = set[..set.size - 1]
+    sum_over_a_set(earlier, count, f)
+    if last < count {
+      sum_differs_at(
+        range_list(0, count),
+        last,
+        word => if holds(set, word) { f(word) } else { 0 },
+        word => if holds(earlier, word) { f(word) } else { 0 },
+      )
+    } else {
+      sum_same(
+        range_list(0, count),
+        word => if holds(set, word) { f(word) } else { 0 },
+        word => if holds(earlier, word) { f(word) } else { 0 },
+      )
+    }
+  }
+}
+
+proof fn sizes_add_up(words: [Int], run_of: fn(Int) -> [[Text]]) {
+  decreases words.size
+  claim words.flat_map(word => run_of(word)).size == words.sum(word => run_of(word).size)
+
+  if not words.is_empty() { sizes_add_up(words[..words.size - 1], run_of) }
+}
+
+proof fn begins_with_one_more(term: Term, lexicon: Lexicon, chosen: [Text], word: Int) {
+  require lexicon.is_sound() and 0 <= word < lexicon.spellings.size and chosen.size < term.sets.size
+  claim term.begins(lexicon.spellings, chosen + [lexicon.spellings[word]])
+    == (term.begins(lexicon.spellings, chosen) and holds(term.sets[chosen.size], word))
+}
+
+proof fn share_is_by_word(term: Term, lexicon: Lexicon, start: Int, chosen: [Text], left: Int) {
+  require lexicon.is_sound() and term.has_sets(term.sets.size) and chosen.size < term.sets.size
+  claim share_of(term, lexicon, start, chosen, left) == range_list(0, lexicon.totals.size)
+    .sum(word => share_by(term, lexicon, start, chosen, left, word))
+
+  spec set = term.sets[chosen.size]
+  spec sign = if term.start != start or not term.begins(lexicon.spellings, chosen) {
+    0
+  } else if term.is_added {
+    1
+  } else {
+    -1
+  }
+
+  prove every word in 0..lexicon.totals.size {
+    term.begins(lexicon.spellings, chosen + [lexicon.spellings[word]])
+      == (term.begins(lexicon.spellings, chosen) and holds(set, word))
+  } by {
+    begins_with_one_more(term, lexicon, chosen, word)
+  }
+
+  sum_over_a_set(
+    set,
+    lexicon.totals.size,
+    word => ways_after(term, lexicon.totals, chosen.size, word, left),
+  )
+  sum_scaled(
+    range_list(0, lexicon.totals.size),
+    sign,
+    word => if holds(set, word) {
+      ways_after(term, lexicon.totals, chosen.size, word, left)
+    } else {
+      0
+    },
+    word => share_by(term, lexicon, start, chosen, left, word),
+  )
+}
+
+// Each wording is counted once or not at all, so the terms' shares add up to the number of phrases.
+proof fn shares_are_phrases(
+  sifted: Sieve,
+  lexicon: Lexicon,
+  start: Int,
+  chosen: [Text],
+  left: Int,
+) {
+  require lexicon.is_sound() and sifted.has_no_repeats(lexicon.spellings)
+  require 0 <= start <= Int.max_value() and every each in chosen { lexicon.spellings.has(each) }
+  require chosen.size <= sifted.word_count
+  decreases (sifted.word_count - chosen.size, 1)
+  claim shares_of(sifted.terms, lexicon, start, chosen, left)
+    == sifted_from(sifted, lexicon, start, chosen, left).size
+
+  if chosen.size == sifted.word_count {
+    whole_shares_are_weights(sifted.terms, lexicon, start, chosen, left)
+    if sifted.terms.first() is some(term) { prove chosen.size == term.sets.size <= 1 << 48 }
+    prove 0 <= sieve.weight_at(sifted.terms, lexicon.spellings, start, chosen) <= 1
+  } else {
+    spec all = range_list(0, lexicon.totals.size)
+    prove every term in sifted.terms {
+      share_of(term, lexicon, start, chosen, left)
+        == all.sum(word => share_by(term, lexicon, start, chosen, left, word))
+    } by {
+      share_is_by_word(term, lexicon, start, chosen, left)
+    }
+
+    prove every word in all {
+      sifted.terms.sum(term => share_by(term, lexicon, start, chosen, left, word))
+        == sifted_by(sifted, lexicon, start, chosen, left, word).size
+    } by {
+      shares_are_phrases_by(sifted, lexicon, start, chosen, left, word)
+    }
+
+    sum_by_rows_or_columns(
+      sifted.terms,
+      all,
+      (term, word) => share_by(term, lexicon, start, chosen, left, word),
+      term => share_of(term, lexicon, start, chosen, left),
+      word => sifted_by(sifted, lexicon, start, chosen, left, word).size,
+    )
+    sizes_add_up(all, word => sifted_by(sifted, lexicon, start, chosen, left, word))
+    prove sifted_from(sifted, lexicon, start, chosen, left).size
+      == all.sum(word => sifted_by(sifted, lexicon, start, chosen, left, word).size)
+    prove shares_of(sifted.terms, lexicon, start, chosen, left)
+      == all.sum(word => sifted_by(sifted, lexicon, start, chosen, left, word).size)
+  }
+}
+
+proof fn shares_are_phrases_by(
+  sifted: Sieve,
+  lexicon: Lexicon,
+  start: Int,
+  chosen: [Text],
+  left: Int,
+  word: Int,
+) {
+  require lexicon.is_sound() and sifted.has_no_repeats(lexicon.spellings)
+  require 0 <= start <= Int.max_value() and every each in chosen { lexicon.spellings.has(each) }
+  require chosen.size < sifted.word_count and lexicon.has(word)
+  decreases (sifted.word_count - chosen.size, 0)
+  claim sifted.terms.sum(term => share_by(term, lexicon, start, chosen, left, word))
+    == sifted_by(sifted, lexicon, start, chosen, left, word).size
+
+  spec longer = chosen + [lexicon.spellings[word]]
+  shares_are_phrases(sifted, lexicon, start, longer, left - lexicon.totals[word])
+}
+
+proof fn whole_shares_are_weights(
+  terms: [Term],
+  lexicon: Lexicon,
+  start: Int,
+  words: [Text],
+  left: Int,
+) {
+  require every term in terms { term.sets.size == words.size }
+  decreases terms.size
+  claim shares_of(terms, lexicon, start, words, left)
+    == if left == 0 { sieve.weight_at(terms, lexicon.spellings, start, words) } else { 0 }
+
+  if not terms.is_empty() {
+    whole_shares_are_weights(terms[..terms.size - 1], lexicon, start, words, left)
+  }
+}
+
+// Says that the sieve counts the words, that they begin with `chosen`, and that the rest total
+// `left`.
+spec fn is_sifted(
+  sifted: Sieve,
+  book: Workbook,
+  counting: letters.Counting,
+  start: Int,
+  chosen: [Text],
+  left: Int,
+  words: [Text],
+) -> Bool {
+  words.size == sifted.word_count
+    and sieve.weight_at(sifted.terms, book.spellings(), start, words) == 1
+    and chosen.is_prefix_of(words)
+    and phrase.total_of(words, book.values, counting)
+      == phrase.total_of(chosen, book.values, counting) + left
+}
+
+proof fn once_in_a_sieve(
+  sifted: Sieve,
+  lexicon: Lexicon,
+  book: Workbook,
+  counting: letters.Counting,
+  start: Int,
+  chosen: [Text],
+  left: Int,
+  words: [Text],
+) {
+  require lexicon.is_of(book, counting) and chosen.size <= sifted.word_count
+  decreases (sifted.word_count - chosen.size, 1, 0)
+  claim sifted_from(sifted, lexicon, start, chosen, left).count_of(words)
+    == Int(is_sifted(sifted, book, counting, start, chosen, left, words))
+
+  if chosen.size < sifted.word_count {
+    once_by_the_words(
+      sifted, lexicon, book, counting, start, chosen, left, lexicon.spellings.size, words,
+    )
+    if is_sifted(sifted, book, counting, start, chosen, left, words) {
+      sieve.counted_words_are_known(sifted.terms, book.spellings(), start, words)
+    }
+  }
+}
+
+// At most one of the first `count` spellings is the next word, since no two are the same.
+proof fn once_by_the_words(
+  sifted: Sieve,
+  lexicon: Lexicon,
+  book: Workbook,
+  counting: letters.Counting,
+  start: Int,
+  chosen: [Text],
+  left: Int,
+  count: Int,
+  words: [Text],
+) {
+  require lexicon.is_of(book, counting) and chosen.size < sifted.word_count
+  require 0 <= count <= lexicon.spellings.size
+  decreases (sifted.word_count - chosen.size, 0, count)
+  claim range_list(0, count)
+      .flat_map(word => sifted_by(sifted, lexicon, start, chosen, left, word))
+      .count_of(words)
+    == Int(
+      is_sifted(sifted, book, counting, start, chosen, left, words)
+        and lexicon.spellings[..count].has(words[chosen.size])
+    )
+
+  if count > 0 {
+    spec longer = chosen + [lexicon.spellings[count - 1]]
+    spec rest = left - lexicon.totals[count - 1]
+    once_by_the_words(sifted, lexicon, book, counting, start, chosen, left, count - 1, words)
+    once_in_a_sieve(sifted, lexicon, book, counting, start, longer, rest, words)
+    prove is_sifted(sifted, book, counting, start, longer, rest, words)
+      == (is_sifted(sifted, book, counting, start, chosen, left, words)
+        and words[chosen.size] == lexicon.spellings[count - 1])
+  }
 }
 
 // Says that each length's two tallies differ by its number of phrases.
@@ -45,27 +353,23 @@ spec fn are_sieve_endings(
   lexicon: Lexicon,
   limit: Int,
 ) -> Bool {
-  every start, tallies in endings {
-    tallies.size == 2 and every total: Int {
-      if total <= limit {
-        tallies[0].value(total) - tallies[1].value(total)
-          == sifted_from(sifted, lexicon, start, [], total).size
+  lexicon.is_sound()
+    and sifted.has_no_repeats(lexicon.spellings)
+    and every start, tallies in endings {
+      tallies.size == 2 and every total: Int {
+        if total <= limit {
+          tallies[0].value(total) - tallies[1].value(total)
+            == sifted_from(sifted, lexicon, start, [], total).size
+        }
       }
     }
-  }
 }
 
 // Says that each word has the number of phrases that go on with it from the fork.
 spec fn are_counts(counts: [Integer], sifted: Sieve, lexicon: Lexicon, fork: Fork) -> Bool {
   counts.size == lexicon.spellings.size == lexicon.totals.size and every word, count in counts {
     count.value()
-      == sifted_from(
-        sifted,
-        lexicon,
-        fork.start,
-        lexicon.spell(fork.chosen) + [lexicon.spellings[word]],
-        fork.left - lexicon.totals[word],
-      ).size
+      == sifted_by(sifted, lexicon, fork.start, lexicon.spell(fork.chosen), fork.left, word).size
   }
 }
 

@@ -1,0 +1,170 @@
+// Why a frame's terms count just those of its wordings that no earlier term does.
+part of sieve
+
+// Says that each slot of the frame has a flag for each word, which is set if the word fits.
+spec fn are_fitting(fitting: [List<Bool>], frame: Frame, book: Workbook) -> Bool {
+  fitting.size == frame.feet.size and every at, flags in fitting {
+    flags.size == book.words.size and every word, spelling in book.spellings() {
+      flags[word] == frame.feet[at].takes(book, spelling)
+    }
+  }
+}
+
+spec fn is_flagged(flags: [Bool], word: Int) -> Bool { 0 <= word < flags.size and flags[word] }
+
+// Says that `narrow` has just the words of each set that are flagged.
+spec fn are_narrowed(narrow: [Words], sets: [Words], fitting: [List<Bool>]) -> Bool {
+  narrow.size == sets.size == fitting.size and every at, set in sets, word: Size {
+    narrow[at].has(word) == (set.has(word) and is_flagged(fitting[at], word))
+  }
+}
+
+// Says that some set has no word that's flagged.
+spec fn are_apart(sets: [Words], fitting: [List<Bool>]) -> Bool {
+  sets.size == fitting.size and any at, set in sets {
+    every word in set { not is_flagged(fitting[at], word) }
+  }
+}
+
+proof fn narrowing_intersects(
+  narrow: Term,
+  term: Term,
+  fitting: [List<Bool>],
+  frame: Frame,
+  book: Workbook,
+  words: [Text],
+) {
+  require are_fitting(fitting, frame, book) and are_narrowed(narrow.sets, term.sets, fitting)
+  require words.size == frame.feet.size
+  claim narrow.begins(book.spellings(), words)
+    == (term.begins(book.spellings(), words) and frame.takes(book, words))
+
+  prove every at, word in words {
+    offers(narrow.sets[at], book.spellings(), word)
+      == (offers(term.sets[at], book.spellings(), word) and frame.feet[at].takes(book, word))
+  }
+}
+
+proof fn apart_share_nothing(
+  term: Term,
+  fitting: [List<Bool>],
+  frame: Frame,
+  book: Workbook,
+  words: [Text],
+) {
+  require are_fitting(fitting, frame, book) and are_apart(term.sets, fitting)
+  claim not (term.begins(book.spellings(), words) and frame.takes(book, words))
+}
+
+proof fn weight_at_one_start(
+  terms: [Term],
+  spellings: [Text],
+  own: Int,
+  start: Int,
+  words: [Text],
+) {
+  require every term in terms { term.start == own }
+  decreases terms.size
+  claim weight_at(terms, spellings, start, words)
+    == if start == own { weight_of(terms, spellings, words) } else { 0 }
+
+  if not terms.is_empty() {
+    weight_at_one_start(terms[..terms.size - 1], spellings, own, start, words)
+  }
+}
+
+// A wording that the terms count has only the workbook's words.
+pub proof fn counted_words_are_known(terms: [Term], spellings: [Text], start: Int, words: [Text]) {
+  require weight_at(terms, spellings, start, words) != 0
+  decreases terms.size
+  claim every word in words { spellings.has(word) }
+
+  if terms.last() is some(last) and not last.begins(spellings, words) {
+    counted_words_are_known(terms[..terms.size - 1], spellings, start, words)
+  }
+}
+
+// Says that the terms count the frame's wordings, less what the earlier terms count of them.
+spec fn count_the_rest(terms: [Term], frame: Frame, book: Workbook, earlier: [Term]) -> Bool {
+  every words: List<Text> {
+    if words.size == frame.feet.size {
+      weight_of(terms, book.spellings(), words)
+        == if frame.takes(book, words) {
+          1 - weight_of(earlier, book.spellings(), words)
+        } else {
+          0
+        }
+    }
+  }
+}
+
+// Says that the terms count each wording of the lengths before `start` once, at its first, and then
+// those of the frames that are `done` at `start`.
+spec fn count_so_far(
+  terms: [Term],
+  book: Workbook,
+  word_count: Int,
+  all_frames: [Frame],
+  lengths: [Int],
+  start: Int,
+  done: [Frame],
+) -> Bool {
+  0 <= start <= lengths.size and every words: List<Text> {
+    is_shorter = any earlier in 0..start { frames.fit(all_frames, book, words, lengths[earlier]) }
+    is_done = start < lengths.size and frames.fit(done, book, words, lengths[start])
+    if words.size == word_count {
+      weight_of(terms, book.spellings(), words) == Int(is_shorter or is_done) and every other: Int {
+        weight_at(terms, book.spellings(), other, words) == Int(
+          (other < start and fits_first(all_frames, book, lengths, other, words))
+            or (other == start and is_done and not is_shorter)
+        )
+      }
+    }
+  }
+}
+
+proof fn one_more_frame(
+  terms: [Term],
+  more: [Term],
+  book: Workbook,
+  all_frames: [Frame],
+  lengths: [Int],
+  start: Int,
+  at: Int,
+) {
+  require 0 <= at < all_frames.size and 0 <= start < lengths.size
+
+  spec frame = all_frames[at]
+
+  require frame.length == lengths[start] and every term in more { term.start == start }
+  require count_so_far(terms, book, frame.feet.size, all_frames, lengths, start, all_frames[..at])
+  require count_the_rest(more, frame, book, terms)
+
+  claim count_so_far(
+    terms + more,
+    book,
+    frame.feet.size,
+    all_frames,
+    lengths,
+    start,
+    all_frames[..at + 1],
+  )
+
+  prove every words: List<Text>, other: Int {
+    weight_at(terms + more, book.spellings(), other, words)
+      == weight_at(terms, book.spellings(), other, words)
+        + if other == start { weight_of(more, book.spellings(), words) } else { 0 }
+  } by {
+    weight_at_one_start(more, book.spellings(), start, other, words)
+  }
+
+  prove every words: List<Text> {
+    weight_of(terms + more, book.spellings(), words)
+      == weight_of(terms, book.spellings(), words) + weight_of(more, book.spellings(), words)
+  }
+
+  prove every words: List<Text> {
+    frames.fit(all_frames[..at + 1], book, words, lengths[start])
+      == (frames.fit(all_frames[..at], book, words, lengths[start]) or frame.takes(book, words))
+  }
+}
