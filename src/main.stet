@@ -231,8 +231,6 @@ fn list(book: Workbook, goal: Goal, wanted: Paging) {
   print(report.phrase_count(count, found.count_at(goal.year), goal))
   var trail = Trail()
   print_page(count, wanted, rank => {
-    invariant trail.is_for(found)
-
     report.entry(rank.add_int(1), checked(book, goal, found, rank, [], edit trail), goal)
   })
 }

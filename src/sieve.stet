@@ -178,7 +178,6 @@ pub fn build(
     invariant count_so_far(terms, book, word_count, all_frames, lengths, start, [])
 
     for at, frame in all_frames {
-      invariant every term in terms { term.has_sets(word_count) }
       invariant count_so_far(terms, book, word_count, all_frames, lengths, start, all_frames[..at])
 
       if frame.length != length { continue }

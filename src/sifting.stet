@@ -110,8 +110,6 @@ fn add_shares(
   prove every word in 0..counts.size {
     term.begins(lexicon.spellings, chosen + [lexicon.spellings[word]])
       == (term.begins(lexicon.spellings, chosen) and holds(term.sets[position], word))
-  } by {
-    begins_with_one_more(term, lexicon, chosen, word)
   }
 
   prove every at, word in fork.chosen {

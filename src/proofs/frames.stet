@@ -63,41 +63,6 @@ spec fn are_endings(
     }
 }
 
-proof fn takes_from_the_front(
-  frame: Frame,
-  foot: Foot,
-  rest: Frame,
-  book: Workbook,
-  words: [Text],
-) {
-  require frame.joins(foot, rest)
-  claim frame.takes(book, words)
-    == (not words.is_empty() and foot.takes(book, words[0]) and rest.takes(book, words[1..]))
-}
-
-proof fn joining_is_sound(
-  frame: Frame,
-  foot: Foot,
-  rest: Frame,
-  book: Workbook,
-  slots: [Slot],
-  places: [Place],
-) {
-  require not slots.is_empty() and not places.is_empty() and frame.joins(foot, rest)
-  require foot.slot == slots[0] and foot.place == places[0]
-  require rest.is_sound(book, slots[1..], places[1..])
-  claim frame.is_sound(book, slots, places)
-
-  prove every words: List<Text> {
-    if frame.takes(book, words) {
-      phrase.fills(book, slots, words, frame.length) and place.admit(places, words, frame.changes)
-    }
-  } by {
-    takes_from_the_front(frame, foot, rest, book, words)
-    phrase.fills_from_the_front(book, slots, words, frame.length)
-  }
-}
-
 proof fn joining_misses_nothing(
   longer: [Frame],
   frames: [Frame],
@@ -122,14 +87,6 @@ proof fn joining_misses_nothing(
     foot.takes(book, words[0])
       and have(frames, book, words[1..], length - foot.syllables, changes - foot.changes)
   }
-
-  prove every frame in longer, rest in frames, foot in feet {
-    if frame.joins(foot, rest) and foot.takes(book, words[0]) and rest.takes(book, words[1..]) {
-      frame.takes(book, words)
-    }
-  } by {
-    takes_from_the_front(frame, foot, rest, book, words)
-  }
 }
 
 proof fn one_more_slot(
@@ -146,12 +103,6 @@ proof fn one_more_slot(
   require are_endings(frames, book, slots[1..], places[1..], most_changes)
   require are_lengthened(longer, frames, feet, most_changes)
   claim are_endings(longer, book, slots, places, most_changes)
-
-  prove every frame in longer, rest in frames, foot in feet {
-    if frame.joins(foot, rest) { frame.is_sound(book, slots, places) }
-  } by {
-    joining_is_sound(frame, foot, rest, book, slots, places)
-  }
 
   prove every words: List<Text>, length: Int, changes: Int {
     if changes <= most_changes

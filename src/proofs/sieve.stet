@@ -38,11 +38,6 @@ proof fn narrowing_intersects(
   require words.size == frame.feet.size
   claim narrow.begins(book.spellings(), words)
     == (term.begins(book.spellings(), words) and frame.takes(book, words))
-
-  prove every at, word in words {
-    offers(narrow.sets[at], book.spellings(), word)
-      == (offers(term.sets[at], book.spellings(), word) and frame.feet[at].takes(book, word))
-  }
 }
 
 proof fn apart_share_nothing(
@@ -54,34 +49,6 @@ proof fn apart_share_nothing(
 ) {
   require are_fitting(fitting, frame, book) and are_apart(term.sets, fitting)
   claim not (term.begins(book.spellings(), words) and frame.takes(book, words))
-}
-
-proof fn weight_at_one_start(
-  terms: [Term],
-  spellings: [Text],
-  own: Int,
-  start: Int,
-  words: [Text],
-) {
-  require every term in terms { term.start == own }
-  decreases terms.size
-  claim weight_at(terms, spellings, start, words)
-    == if start == own { weight_of(terms, spellings, words) } else { 0 }
-
-  if not terms.is_empty() {
-    weight_at_one_start(terms[..terms.size - 1], spellings, own, start, words)
-  }
-}
-
-// A wording that the terms count has only the workbook's words.
-pub proof fn counted_words_are_known(terms: [Term], spellings: [Text], start: Int, words: [Text]) {
-  require weight_at(terms, spellings, start, words) != 0
-  decreases terms.size
-  claim every word in words { spellings.has(word) }
-
-  if terms.last() is some(last) and not last.begins(spellings, words) {
-    counted_words_are_known(terms[..terms.size - 1], spellings, start, words)
-  }
 }
 
 // Says that the terms count the frame's wordings, less what the earlier terms count of them.
@@ -149,22 +116,4 @@ proof fn one_more_frame(
     start,
     all_frames[..at + 1],
   )
-
-  prove every words: List<Text>, other: Int {
-    weight_at(terms + more, book.spellings(), other, words)
-      == weight_at(terms, book.spellings(), other, words)
-        + if other == start { weight_of(more, book.spellings(), words) } else { 0 }
-  } by {
-    weight_at_one_start(more, book.spellings(), start, other, words)
-  }
-
-  prove every words: List<Text> {
-    weight_of(terms + more, book.spellings(), words)
-      == weight_of(terms, book.spellings(), words) + weight_of(more, book.spellings(), words)
-  }
-
-  prove every words: List<Text> {
-    frames.fit(all_frames[..at + 1], book, words, lengths[start])
-      == (frames.fit(all_frames[..at], book, words, lengths[start]) or frame.takes(book, words))
-  }
 }

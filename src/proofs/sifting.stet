@@ -93,6 +93,7 @@ spec fn shares_of(terms: [Term], lexicon: Lexicon, start: Int, chosen: [Text], l
   terms.sum(term => share_of(term, lexicon, start, chosen, left))
 }
 
+// A proof's texts have no limit, so this says too that each spelling is one that code can hold.
 spec fn Lexicon.is_sound(self) -> Bool {
   @spellings.all_distinct(word => word)
     and (every word in @spellings {
@@ -119,12 +120,6 @@ proof fn sum_over_a_set(set: [Size], count: Int, f: fn(Int) -> Int) {
       sum_differs_at(
         range_list(0, count),
         last,
-        word => if holds(set, word) { f(word) } else { 0 },
-        word => if holds(earlier, word) { f(word) } else { 0 },
-      )
-    } else {
-      sum_same(
-        range_list(0, count),
         word => if holds(set, word) { f(word) } else { 0 },
         word => if holds(earlier, word) { f(word) } else { 0 },
       )
@@ -200,7 +195,8 @@ proof fn shares_are_phrases(
 
   if chosen.size == sifted.word_count {
     whole_shares_are_weights(sifted.terms, lexicon, start, chosen, left)
-    if sifted.terms.first() is some(term) { prove chosen.size == term.sets.size <= 1 << 48 }
+
+    // So the weight is the size of the list, which has the wording just if its weight is 1.
     prove 0 <= sieve.weight_at(sifted.terms, lexicon.spellings, start, chosen) <= 1
   } else {
     spec all = range_list(0, lexicon.totals.size)
@@ -226,10 +222,6 @@ proof fn shares_are_phrases(
       word => sifted_by(sifted, lexicon, start, chosen, left, word).size,
     )
     sizes_add_up(all, word => sifted_by(sifted, lexicon, start, chosen, left, word))
-    prove sifted_from(sifted, lexicon, start, chosen, left).size
-      == all.sum(word => sifted_by(sifted, lexicon, start, chosen, left, word).size)
-    prove shares_of(sifted.terms, lexicon, start, chosen, left)
-      == all.sum(word => sifted_by(sifted, lexicon, start, chosen, left, word).size)
   }
 }
 
@@ -306,9 +298,6 @@ proof fn once_in_a_sieve(
     once_by_the_words(
       sifted, lexicon, book, counting, start, chosen, left, lexicon.spellings.size, words,
     )
-    if is_sifted(sifted, book, counting, start, chosen, left, words) {
-      sieve.counted_words_are_known(sifted.terms, book.spellings(), start, words)
-    }
   }
 }
 
