@@ -44,7 +44,7 @@ pub spec fn Plan.has_no_repeats(self, spellings: [Text], starts: Int) -> Bool {
 
 // A range's graph follows the patterns of all its lengths at once, so it can be far wider than all
 // of their own graphs together. A sieve can be far larger than the graph, though, and nothing tells
-// beforehand which it will be. So they take turns at a width that doubles, until one of them fits.
+// beforehand which it will be. So each time that the graph doubles in width, a sieve is tried.
 pub fn choose(book: Workbook, places: [Place], changes: Int, range: Range, lengths: [Int]) -> Plan {
   proved require not places.is_empty() and range.is_searched_by(book, lengths)
   claim result.word_count() == places.size and result.has_no_repeats(book.spellings(), lengths.size)
@@ -54,29 +54,34 @@ pub fn choose(book: Workbook, places: [Place], changes: Int, range: Range, lengt
   }
 
   proof syllables.none_is_missed(range, book, lengths)
-  if lengths.size > 1 and frames.find(book, places, changes, most_frames) is some(all_frames) {
-    var width = 2 * all_frames.size
-    loop {
-      if wordings.build_within(book, places, lengths, changes, width) is some(layers) {
-        return :graph(layers)
-      }
+  if lengths.size <= 1 {
+    return :graph(wordings.build(book, places, lengths, changes))
+  }
 
-      width *= 2
-      if sieve.build(book, places.size, all_frames, lengths, most: width) is some(sifted) {
-        prove every words: List<Text> {
-          Plan.sieve(sifted).has(book.spellings(), lengths.size, words)
-            == (phrase.fits_within(book, words, range) and place.admit(places, words, changes))
-        } by {
-          if lengths.find_where(length => phrase.fits(book, words, length)) is some(first) {
-            prove sieve.fits_first(all_frames, book, lengths, first, words)
-              == place.admit(places, words, changes)
-          }
-        }
+  all_frames = frames.find(book, places, changes, most_frames)
+    else return :graph(wordings.build(book, places, lengths, changes))
 
-        return :sieve(sifted)
-      }
+  var most_terms = 2 * all_frames.size, narrower: Sieve? = none
+  graph = wordings.build_unless(book, places, lengths, changes, width => {
+    invariant if narrower is some(sifted) { sifted.is_for(book, places.size, all_frames, lengths) }
+
+    if width <= most_terms { return false }
+    most_terms = 2 * width
+    narrower = sieve.build(book, places.size, all_frames, lengths, most_terms)
+    narrower is not none
+  })
+
+  if take graph is some(layers) { return :graph(layers) }
+  sifted = narrower else panic("the graph only gives up for a sieve")
+  prove every words: List<Text> {
+    Plan.sieve(sifted).has(book.spellings(), lengths.size, words)
+      == (phrase.fits_within(book, words, range) and place.admit(places, words, changes))
+  } by {
+    if lengths.find_where(length => phrase.fits(book, words, length)) is some(first) {
+      prove sieve.fits_first(all_frames, book, lengths, first, words)
+        == place.admit(places, words, changes)
     }
   }
 
-  :graph(wordings.build(book, places, lengths, changes))
+  :sieve(sifted)
 }

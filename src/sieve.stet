@@ -59,6 +59,22 @@ pub spec fn fits_first(
     and every earlier in 0..start { not frames.fit(all_frames, book, words, lengths[earlier]) }
 }
 
+// Says that each of the frames' wordings is counted once, at the first of its lengths.
+pub spec fn Sieve.is_for(
+  self,
+  book: Workbook,
+  word_count: Int,
+  all_frames: [Frame],
+  lengths: [Int],
+) -> Bool {
+  @word_count == word_count and every start: Int, words: List<Text> {
+    if words.size == word_count {
+      weight_at(@terms, book.spellings(), start, words)
+        == Int(fits_first(all_frames, book, lengths, start, words))
+    }
+  }
+}
+
 // Says that no length counts a wording more than once, or less than not at all.
 pub spec fn Sieve.has_no_repeats(self, spellings: [Text]) -> Bool {
   every start: Int, words: List<Text> {
@@ -160,17 +176,8 @@ pub fn build(
   lengths: [Int],
   most: Int,
 ) -> Sieve? {
-  proved require every frame in all_frames { frame.feet.size == word_count }
-
-  // Each wording is counted once, at the first of its lengths.
-  claim if result is some(sieve) {
-    sieve.word_count == word_count and every start: Int, words: List<Text> {
-      if words.size == word_count {
-        weight_at(sieve.terms, book.spellings(), start, words)
-          == Int(fits_first(all_frames, book, lengths, start, words))
-      }
-    }
-  }
+  require every frame in all_frames { frame.feet.size == word_count }
+  claim if result is some(sieve) { sieve.is_for(book, word_count, all_frames, lengths) }
 
   var terms = List<Term>()
   for start, length in lengths {

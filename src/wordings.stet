@@ -344,17 +344,16 @@ pub fn build(book: Workbook, places: [Place], lengths: [Int], changes: Int) -> L
   proved require lengths.is_sorted() and lengths.all_distinct(length => length)
   claim is_graph_for(result, book, places, lengths, changes)
 
-  build_within(book, places, lengths, changes, width: Size.largest())
-    else panic("no list is larger than the largest Size")
+  build_unless(book, places, lengths, changes, _ => false) else panic("it never gives up")
 }
 
-// Gives up as soon as the choices of a layer lead to more than `width` nodes.
-pub fn build_within(
+// After each node, asks whether to give up, now that the next layer has grown to some width.
+pub fn build_unless(
   book: Workbook,
   places: [Place],
   lengths: [Int],
   changes: Int,
-  width: Int,
+  gives_up: fn(Size) -> Bool,
 ) -> List<Layer>? {
   proved require not places.is_empty()
   proved require lengths.is_sorted() and lengths.all_distinct(length => length)
@@ -379,7 +378,7 @@ pub fn build_within(
       invariant is_layer_for(layer, frontier[..at], tails, spot, next_nodes.seen())
 
       layer.push(node_for(attempts, tails, spot, edit next_nodes))
-      if next_nodes.size() > width { return none }
+      if gives_up(next_nodes.size()) { return none }
       _ = tasks.yield_now()  // for the memory limit's watcher
     }
 

@@ -71,6 +71,6 @@ test "the lengths share their nodes" {
 
 test "it gives up on a graph that's too wide" {
   book = parse.read_workbook("{vocabulary}\n<noun> <noun> <noun> <noun>")
-  expect build_within(book, place.all_open(4), [6], changes: 0, width: 3) is not none
-  expect build_within(book, place.all_open(4), [6], changes: 0, width: 2) is none
+  expect build_unless(book, place.all_open(4), [6], 0, width => width > 3) is not none
+  expect build_unless(book, place.all_open(4), [6], 0, width => width > 2) is none
 }
