@@ -1,10 +1,7 @@
 # Notes
 
 ## Open questions
-- A wording may be read at several lengths of a range, as one with ملك can. Putting each length's list
-  end to end would show it twice, against rule 5. So it's counted and shown once, at its shortest
-  length in the range, and a range's count can be less than the sum of its lengths' counts. Is the
-  shortest the length that you want to see?
+None.
 
 ## Rules that must always hold
 1. Every phrase that I'm offered totals my year exactly with the adjustments that are shown, and the
@@ -54,6 +51,7 @@
   sign, and may have 5,000 digits. Messages add commas, as in `in 1 to 1,000,000 syllables`.
 - A megabyte is 1,048,576 bytes. `--memory` covers reading the workbook too, and counts memory that's
   set aside but not yet used, so a search close to the limit may stop on one run and not on the next.
+- The memory message suggests a narrower range whenever the range's two ends differ.
 - If the machine or its container has less memory than `--memory`, the search may stop sooner, with
   the same message.
 - `count` exits with 0 even if it finds no phrase. A page past the last exits with 1, but an exact

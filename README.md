@@ -144,7 +144,7 @@ error, and change neither the output nor the exit code. A workbook that's refuse
 
 ## Time and memory
 
-Phrases are counted without being listed, so any page is as quick as the first. But time and memory
+Phrases are counted without being listed, so any page is about as quick as the first. But time and memory
 grow steeply when patterns of the same size overlap, above all if words have two readings, and when
 letter values are huge. On four cores, `count` and `list` took this much for 2,000 words of six kinds,
 a quarter of them in two kinds, in 20 patterns of seven slots:
@@ -160,9 +160,26 @@ a quarter of them in two kinds, in 20 patterns of seven slots:
 of these. A draft that needs most of its words changed, or that can't be mended, can cost more than
 `count`.
 
-A range can take as much time and memory as all of its lengths together, so `14-15` took twice the
-figures above. But one that begins at or below the shortest phrase shares its work between the lengths.
-For the first two rows, `1-1000000` took under twice the memory, and up to two and a half times as long.
+A range usually takes up to as much time and memory as all of its lengths together, so `14-15` took
+twice the figures above. For the first two rows, `1-1000000` took under twice the memory, and up to two
+and a half times as long.
+
+Patterns may also keep to a metre, with kinds that each have words of one length. With 2,000 words, a
+tenth of them with two readings, and 30 such patterns for each length from 11 to 16, one length took half
+a second and 100 MB. All six took under 2 seconds and 230 MB to count, and about as long to list any
+page or to revise a draft whose words all had to change.
+
+Two sorts of workbook can still make a range cost many times its lengths together. In both, different
+patterns reach different lengths, and many words have two readings or two kinds:
+- The patterns that have one number of words can be given their syllables, slot by slot, in more than
+  about 2,000 ways. A pattern whose slots each have one length is one way, but seven slots that each
+  take words of three lengths are 2,187. Adding that one pattern took the range above past 2,048 MB.
+- Three or more patterns often fit the same wording. That grows quickly with the number of patterns,
+  and with the words' kinds. With 60 patterns for each length, the range above took 21 seconds and
+  1 GB, where its lengths took 17 seconds together.
+
+If you meet one of these, search a few lengths at a time. A wording that can be read at several of them
+may then turn up in more than one search.
 
 With `--adjust 2` and 20 lines, `count` and `list` take one to two times as long as a plain search for
 the largest total that they need, which is the year plus the most that can be subtracted. Every pair
@@ -173,6 +190,7 @@ needs more stops with exit code 4, and says:
 
     chronogram: the search needs more than 2048 MB of memory; use fewer patterns or fewer words with two readings, or raise --memory
 
+For a range, the advice begins with `try a narrower range of --syllables`.
 What it had printed by then is still right. The limit isn't exact, but if it's 100 or more, the whole
 process stays under one and a half times it. If memory jumps far past the limit in one step, as when
 the workbook is too large even to read, a technical report comes before that line.
@@ -230,8 +248,9 @@ phrases that are handed over for printing. They don't show that a run finishes: 
 long, reach the memory limit, or stop at one of the program's own guards, such as on an index.
 
 **Only tested:**
-- Reading the workbook, the draft and the options. That includes accepting a valid workbook, splitting
-  a draft or a lock into words, and the messages that name missing letters and other mistakes.
+- Reading the workbook, the draft and the options. That includes accepting a valid workbook, refusing
+  a draft whose arguments are apart, splitting a draft or a lock into words, and the messages that name
+  missing letters and other mistakes.
 - How phrases and revisions are printed, which of them a page prints, their order, and the `Adjusted:`
   figure. These are compared with a model that fills in every pattern, at single lengths and over
   ranges. It uses random workbooks of up to 30 word lines or 8 slots and up to 7 adjustments, with
@@ -240,13 +259,15 @@ long, reach the memory limit, or stop at one of the program's own guards, such a
   fits a pattern. That's tested on a few examples, and isn't compared with the model.
 - That the warnings are printed, with their words, line numbers and order, and that none is needless.
 - The exit codes, including 3 for a closed output or a full disk.
-- The memory limit. test/memory.py, which needs Linux, measures each command on eight sorts of workbook
+- The memory limit. test/memory.py, which needs Linux, measures each command on nine sorts of workbook
   that are too large, and checks that limits close to what a search needs never change its answer.
 - That a draft that's one word off is revised quickly, however much the patterns overlap.
 - The cost of `--adjust 2` with 20 lines. test/adjusted.py holds it to three times a plain search, and
   works out its own counts for 5,000 words.
 - That lengths beyond the patterns' reach cost nothing. test/large.sh counts `1-1000000` for 5,000
   words within 300 MB, and test/range_costs.py times each command on thousands of patterns.
+- That a range of patterns that keep to a metre costs about what its lengths do. test/range_costs.py
+  holds `list` and `revise` to twice that, plus half a second, on six workbooks.
 - The built program at a real size. One count for 5,000 words is compared with a figure that was
   worked out separately. test/readings.py, which needs Python 3.9, works out its own counts and
   fewest changes for 3,000 spellings, many with two readings, both with and without `--dotted`, at
