@@ -1071,6 +1071,27 @@ test "a wording with two lengths is shown once, at its shortest in the range" wi
   })
 }
 
+test "a wording with two lengths isn't shown again among the longer phrases" with scenarios {
+  words = "ab 1 noun\nab 2 noun\nba 2 noun\nc 1 verb"
+  text = "[letters]\na 1\nb 2\nc 3\n[words]\n{words}\n[patterns]\n<noun> <verb>"
+  expect_with_book(text, "list book --year 6 --syllables 1-99", printed("""
+    Found 2 phrases for 6 in 1 to 99 syllables, counting all letters.
+    Page 1 of 1.
+
+    1. ab c
+      Syllables: 2
+      ab     a 1 + b 2 = 3
+      c      c 3 = 3
+      total  3 + 3 = 6
+
+    2. ba c
+      Syllables: 3
+      ba     b 2 + a 1 = 3
+      c      c 3 = 3
+      total  3 + 3 = 6
+    """))
+}
+
 test "8 syllables reach 46 years of the century, and 8 or 9 reach 67" with scenarios {
   with_tool(() => {
     reached = ["8", "8-9"].map(lengths => {
