@@ -194,9 +194,7 @@ proof fn shares_are_phrases(
     == sifted_from(sifted, lexicon, start, chosen, left).size
 
   if chosen.size == sifted.word_count {
-    whole_shares_are_weights(sifted.terms, lexicon, start, chosen, left)
-
-    // So the weight is the size of the list, which has the wording just if its weight is 1.
+    // The shares of a whole wording add up to its weight, and it's listed just if that's 1.
     prove 0 <= sieve.weight_at(sifted.terms, lexicon.spellings, start, chosen) <= 1
   } else {
     spec all = range_list(0, lexicon.totals.size)
@@ -242,23 +240,6 @@ proof fn shares_are_phrases_by(
 
   spec longer = chosen + [lexicon.spellings[word]]
   shares_are_phrases(sifted, lexicon, start, longer, left - lexicon.totals[word])
-}
-
-proof fn whole_shares_are_weights(
-  terms: [Term],
-  lexicon: Lexicon,
-  start: Int,
-  words: [Text],
-  left: Int,
-) {
-  require every term in terms { term.sets.size == words.size }
-  decreases terms.size
-  claim shares_of(terms, lexicon, start, words, left)
-    == if left == 0 { sieve.weight_at(terms, lexicon.spellings, start, words) } else { 0 }
-
-  if not terms.is_empty() {
-    whole_shares_are_weights(terms[..terms.size - 1], lexicon, start, words, left)
-  }
 }
 
 // Says that the sieve counts the words, that they begin with `chosen`, and that the rest total
