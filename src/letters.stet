@@ -7,11 +7,11 @@ pub data Letter { value: u32, is_dotted: Bool }
 pub type Table = Map<Char, Letter>
 
 // One letter of a word, and what it adds to the total.
-pub data Term { letter: Char, value: u32 }
+pub data Addend { letter: Char, value: u32 }
 
 // A word's arithmetic, letter by letter.
-pub type Sum { pub readonly terms: List<Term>, pub readonly total: Int }
-  claim @total == @terms.sum(term => term.value)
+pub type Sum { pub readonly addends: List<Addend>, pub readonly total: Int }
+  claim @total == @addends.sum(addend => addend.value)
 
 pub data MissingLetters { letters: List<Char> }
 
@@ -47,9 +47,9 @@ pub spec fn is_like_any(word: Str, others: [Text], values: Table) -> Bool {
 
 // Says that `sum` has each letter of `word` in order, at the value that the table gives it.
 pub spec fn is_sum_of(sum: Sum, word: Str, values: Table, counting: Counting) -> Bool {
-  sum.terms.map(term => term.letter) == word.char_list() and every term in sum.terms {
-    values.get(term.letter) is some(letter)
-      and term.value
+  sum.addends.map(addend => addend.letter) == word.char_list() and every addend in sum.addends {
+    values.get(addend.letter) is some(letter)
+      and addend.value
         == if counting is :dotted_only and not letter.is_dotted { 0 } else { letter.value }
   }
 }
@@ -67,18 +67,18 @@ pub fn add_up(word: Str, values: Table, counting: Counting) -> Sum {
   claim if succeeds { is_sum_of(result, word, values, counting) }
   claim if succeeds { result.total == total_of(word, values, counting) }
 
-  var terms = List<Term>(), missing = List<Char>()
+  var addends = List<Addend>(), missing = List<Char>()
   for c in word.char_list() {
     if values.get(c) is some(letter) {
-      terms.push(Term { letter: c, value: letter.worth(counting) })
+      addends.push(Addend { letter: c, value: letter.worth(counting) })
     } else {
       missing.push_unique(c)
     }
   }
 
   if not missing.is_empty() { fail MissingLetters { letters: missing } }
-  total = terms.sum(term => Int(term.value))
-  Sum { terms, total }
+  total = addends.sum(addend => Int(addend.value))
+  Sum { addends, total }
 }
 
 // Returns what a word has in common with its spellings in capitals, vowel marks or look-alikes.
@@ -89,7 +89,7 @@ fn outline(word: Str, values: Table) -> List<Int> {
     panic("a word with a missing letter is refused when it's read")
   }
 
-  all = sum.terms.map(term => Int(term.value))
+  all = sum.addends.map(addend => Int(addend.value))
   prove all
     == word.char_list().map(c => if values.get(c) is some(letter) { Int(letter.value) } else { 0 })
   all.filter(value => value != 0)

@@ -8,13 +8,13 @@ const abjad: Table = Map.of_pairs([
 // خراب, "ruin", is the well-known chronogram for Timur's sack of Sivas in 803.
 test "every letter counts" {
   sum = add_up("خراب", abjad, :every_letter)
-  expect sum.terms.map(term => term.value) == [600, 200, 1, 2]
+  expect sum.addends.map(addend => addend.value) == [600, 200, 1, 2]
   expect sum.total == 803
 }
 
 test "an undotted letter is shown, but adds nothing, when only dotted ones count" {
   sum = add_up("خراب", abjad, :dotted_only)
-  expect sum.terms.map(term => term.value) == [600, 0, 0, 2]
+  expect sum.addends.map(addend => addend.value) == [600, 0, 0, 2]
   expect sum.total == 602
 }
 

@@ -4,7 +4,7 @@ import ./phrase
 import ./place { Place }
 import ./sieve { Sieve }
 import ./syllables { Range }
-import ./wordings { Layer }
+import ./graph { Layer }
 import ./workbook { Workbook }
 
 // Each frame is compared with every term before it. With more frames than this, finding a term
@@ -25,7 +25,7 @@ pub spec fn Plan.has_at(self, spellings: [Text], start: Int, words: [Text]) -> B
   claim if result { words.size == @word_count() }
 
   match self {
-    :graph(layers) => wordings.spells(layers, spellings, 0, start, words)
+    :graph(layers) => graph.spells(layers, spellings, 0, start, words)
     :sieve(sifted) => words.size == sifted.word_count
       and sieve.weight_at(sifted.terms, spellings, start, words) == 1
   }
@@ -54,15 +54,13 @@ pub fn choose(book: Workbook, places: [Place], changes: Int, range: Range, lengt
   }
 
   proof syllables.none_is_missed(range, book, lengths)
-  if lengths.size <= 1 {
-    return :graph(wordings.build(book, places, lengths, changes))
-  }
+  if lengths.size <= 1 { return :graph(graph.build(book, places, lengths, changes)) }
 
   all_frames = frames.find(book, places, changes, most_frames)
-    else return :graph(wordings.build(book, places, lengths, changes))
+    else return :graph(graph.build(book, places, lengths, changes))
 
   var most_terms = 2 * all_frames.size, narrower: Sieve? = none
-  graph = wordings.build_unless(book, places, lengths, changes, width => {
+  finished = graph.build_unless(book, places, lengths, changes, width => {
     invariant if narrower is some(sifted) { sifted.is_for(book, places.size, all_frames, lengths) }
 
     if width <= most_terms { return false }
@@ -71,7 +69,7 @@ pub fn choose(book: Workbook, places: [Place], changes: Int, range: Range, lengt
     narrower is not none
   })
 
-  if take graph is some(layers) { return :graph(layers) }
+  if take finished is some(layers) { return :graph(layers) }
   sifted = narrower else panic("the graph only gives up for a sieve")
   prove every words: List<Text> {
     Plan.sieve(sifted).has(book.spellings(), lengths.size, words)

@@ -42,8 +42,8 @@ pub fn page_heading(number: Integer, page_count: Integer) -> Text {
 }
 
 fn word_row(word: Str, sum: Sum) -> List<Text> {
-  terms = sum.terms.map(term => "{script.label(term.letter)} {term.value}")
-  ["", word, "{terms.join(" + ")} = {sum.total}"]
+  addends = sum.addends.map(addend => "{script.label(addend.letter)} {addend.value}")
+  ["", word, "{addends.join(" + ")} = {sum.total}"]
 }
 
 // Has a row for each word's letters, and one that adds up the words.
@@ -55,7 +55,7 @@ fn phrase_rows(worked: Phrase) -> List<List<Text>> {
   rows
 }
 
-fn signed_term(step: Step) -> Text {
+fn signed_addend(step: Step) -> Text {
   match step.adjustment.direction {
     :add => " + {step.sum.total}"
     :subtract => " - {step.sum.total}"
@@ -71,8 +71,8 @@ fn working(offered: Offer) -> Text {
   }
 
   if not offered.steps.is_empty() {
-    terms = offered.steps.map(signed_term).join("")
-    rows.push(["", "year", "{offered.phrase.total}{terms} = {offered.year}"])
+    addends = offered.steps.map(signed_addend).join("")
+    rows.push(["", "year", "{offered.phrase.total}{addends} = {offered.year}"])
   }
 
   named + unicode.format_table(rows, [])

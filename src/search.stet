@@ -11,7 +11,7 @@ import ./plan { Plan }
 import ./sieve { Sieve, Term }
 import ./syllables
 import ./tally { Adder, Tally }
-import ./wordings { Choice, Layer, Node }
+import ./graph { Choice, Layer, Node }
 import ./workbook { Workbook }
 
 part sifting, proofs/listing, proofs/ranks, proofs/sifting

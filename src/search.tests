@@ -19,7 +19,7 @@ fn sifted_search(book: Workbook, goal: Goal) -> Search {
         and sieve.build(book, word_count, all_frames, lengths, most: 300) is some(sifted) {
       Plan.sieve(sifted)
     } else {
-      :graph(wordings.build(book, places, lengths, changes: 0))
+      :graph(graph.build(book, places, lengths, changes: 0))
     }
   })
 

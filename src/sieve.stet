@@ -10,11 +10,11 @@ import ./workbook { Workbook }
 part proofs/sieve
 
 // Positions in the workbook's words.
-pub type Words = List<Size>
+pub type WordSet = List<Size>
 
 // Every wording that has a word from each set, to be added to one length or taken away from it.
 // `start` is the position of that length, from the shortest.
-pub data Term { start: Size, is_added: Bool, sets: List<Words> }
+pub data Term { start: Size, is_added: Bool, sets: List<WordSet> }
 
 pub type Sieve { pub readonly word_count: Size, pub readonly terms: List<Term> }
   claim every term in @terms { term.has_sets(@word_count) }
@@ -92,11 +92,11 @@ pub fn Term.begins_with(self, chosen: [Size]) -> Bool {
   true
 }
 
-fn words_where(flags: [Bool]) -> Words {
+fn words_where(flags: [Bool]) -> WordSet {
   claim result.all_distinct(word => word)
   claim every word: Size { result.has(word) == (word < flags.size and flags[word]) }
 
-  var words = Words()
+  var words = WordSet()
   for word, is_wanted in flags {
     if is_wanted { words.push(word) }
   }
@@ -105,7 +105,7 @@ fn words_where(flags: [Bool]) -> Words {
 }
 
 // Returns the words of each set that fit their slot, or none if that leaves no wording.
-fn narrowed(sets: [Words], fitting: [List<Bool>]) -> List<Words>? {
+fn narrowed(sets: [WordSet], fitting: [List<Bool>]) -> List<WordSet>? {
   proved require sets.size == fitting.size and every set in sets { set.all_distinct(word => word) }
   claim if result is some(narrow) {
     are_narrowed(narrow, sets, fitting) and every set in narrow { set.all_distinct(word => word) }

@@ -32,7 +32,7 @@ proof fn once_from_a_node(
   decreases (layers.size - position, 1, 0)
   claim phrases_from(layers, lexicon, position, node, left).count_of(words) == Int(
     phrase.total_of(words, book.values, counting) == left
-      and wordings.spells(layers, lexicon.spellings, position, node, words)
+      and graph.spells(layers, lexicon.spellings, position, node, words)
   )
 
   if position < layers.size {
@@ -42,7 +42,7 @@ proof fn once_from_a_node(
       book,
       counting,
       position,
-      wordings.choices_at(layers, position, node),
+      graph.choices_at(layers, position, node),
       left,
       words,
     )
@@ -63,7 +63,7 @@ proof fn once_by_the_choices(
 ) {
   require lexicon.is_of(book, counting)
     and 0 <= position < layers.size
-    and wordings.are_in_order(choices)
+    and graph.are_in_order(choices)
   decreases (layers.size - position, 0, choices.size)
   claim choices
       .flat_map(choice => phrases_by(layers, lexicon, position, choice, left))
@@ -73,7 +73,7 @@ proof fn once_by_the_choices(
         and phrase.total_of(words, book.values, counting) == left
         and any choice in choices {
           lexicon.spellings.get(choice.word) == words[0]
-            and wordings.spells(layers, lexicon.spellings, position + 1, choice.next, words[1..])
+            and graph.spells(layers, lexicon.spellings, position + 1, choice.next, words[1..])
         }
     )
 

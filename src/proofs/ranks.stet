@@ -21,7 +21,7 @@ spec fn phrases_from(
     return if left == 0 { [[]] } else { [] }
   }
 
-  wordings.choices_at(layers, position, node)
+  graph.choices_at(layers, position, node)
     .flat_map(choice => phrases_by(layers, lexicon, position, choice, left))
 }
 

@@ -13,14 +13,14 @@ spec fn are_fitting(fitting: [List<Bool>], frame: Frame, book: Workbook) -> Bool
 spec fn is_flagged(flags: [Bool], word: Int) -> Bool { 0 <= word < flags.size and flags[word] }
 
 // Says that `narrow` has just the words of each set that are flagged.
-spec fn are_narrowed(narrow: [Words], sets: [Words], fitting: [List<Bool>]) -> Bool {
+spec fn are_narrowed(narrow: [WordSet], sets: [WordSet], fitting: [List<Bool>]) -> Bool {
   narrow.size == sets.size == fitting.size and every at, set in sets, word: Size {
     narrow[at].has(word) == (set.has(word) and is_flagged(fitting[at], word))
   }
 }
 
 // Says that some set has no word that's flagged.
-spec fn are_apart(sets: [Words], fitting: [List<Bool>]) -> Bool {
+spec fn are_apart(sets: [WordSet], fitting: [List<Bool>]) -> Bool {
   sets.size == fitting.size and any at, set in sets {
     every word in set { not is_flagged(fitting[at], word) }
   }

@@ -1,5 +1,5 @@
 // What the tails that are collected from the patterns stand for.
-part of wordings
+part of graph
 
 spec fn Candidate.is_for(self, slot: Slot, words: workbook.Words) -> Bool {
   words.entry_list().get(@word) is some(entry) and any reading in entry.value {

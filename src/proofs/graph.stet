@@ -1,6 +1,6 @@
 // Why the graph's paths are just the wordings that fit a pattern. Each node stands for a set of
 // attempts, and spells the words that complete one of them exactly and none of them short.
-part of wordings
+part of graph
 
 spec fn Spot.is_first_of(self, places: [Place], spellings: [Text]) -> Bool {
   not places.is_empty()

@@ -13,7 +13,7 @@ import ./phrase
 import ./place { Place }
 import ./workbook { Slot, Workbook }
 
-part proofs/tails, proofs/wordings
+part proofs/tails, proofs/graph
 
 // `word` is a position in the workbook's words, and `next` is a node of the following layer.
 pub data Choice { word: Size, next: Size }
