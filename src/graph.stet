@@ -34,7 +34,7 @@ pub fn Node.new(take choices: List<Choice>) -> Node {
   Node { choices }
 }
 
-// There's a layer for each word. Every path starts at a node of the first layer, and each choice of
+// There's a layer for each word. Every path begins at a node of the first layer, and each choice of
 // the last layer completes a phrase, and has 0 as its `next`.
 pub type Layer = List<Node>
 
@@ -66,14 +66,14 @@ pub spec fn spells(
   }
 }
 
-// Says that the words have a path from one of the first `starts` nodes of the first layer.
-pub spec fn has_path(layers: [Layer], spellings: [Text], starts: Int, words: [Text]) -> Bool {
-  any start in 0..starts { spells(layers, spellings, 0, start, words) }
+// Says that the words have a path from the first layer's node for one of the lengths.
+pub spec fn has_path(layers: [Layer], spellings: [Text], length_count: Int, words: [Text]) -> Bool {
+  any length_index in 0..length_count { spells(layers, spellings, 0, length_index, words) }
 }
 
 // Says that no wording has a path from two of those nodes.
-pub spec fn starts_are_apart(layers: [Layer], spellings: [Text], starts: Int) -> Bool {
-  every later in 0..starts, earlier in 0..later, words: List<Text> {
+pub spec fn lengths_are_apart(layers: [Layer], spellings: [Text], length_count: Int) -> Bool {
+  every later in 0..length_count, earlier in 0..later, words: List<Text> {
     not (spells(layers, spellings, 0, earlier, words)
       and spells(layers, spellings, 0, later, words))
   }
@@ -312,8 +312,8 @@ fn spots_for(places: [Place], spellings: [Text]) -> List<Spot> {
   })
 }
 
-fn start_for(whole: [Size], syllables_left: Int, slack: Int, changes_left: Int) -> Attempts {
-  claim is_start(result, whole, syllables_left, slack, changes_left)
+fn first_attempts(whole: [Size], syllables_left: Int, slack: Int, changes_left: Int) -> Attempts {
+  claim are_first_attempts(result, whole, syllables_left, slack, changes_left)
 
   as_set(whole.map(tail => Attempt { tail, syllables_left, slack, changes_left }))
 }
@@ -327,12 +327,12 @@ pub spec fn is_graph_for(
   changes: Int,
 ) -> Bool {
   layers.size == places.size
-    and (every start, length in lengths, words: List<Text> {
-      spells(layers, book.spellings(), 0, start, words)
+    and (every length_index, length in lengths, words: List<Text> {
+      spells(layers, book.spellings(), 0, length_index, words)
         == (phrase.fits_first_at(book, words, lengths[0], length)
           and place.admit(places, words, changes))
     })
-    and starts_are_apart(layers, book.spellings(), lengths.size)
+    and lengths_are_apart(layers, book.spellings(), lengths.size)
     and every words: List<Text> {
       has_path(layers, book.spellings(), lengths.size, words)
         == (phrase.fits_first_among(book, words, lengths) and place.admit(places, words, changes))
@@ -362,12 +362,12 @@ pub fn build_unless(
   (tails, whole) = collect_tails(book, places.size)
   spots = spots_for(places, book.words.keys())
   var layers = List<Layer>()
-  var frontier = lengths.map(length => start_for(whole, length, length - lengths[0], changes))
-  spec starts = frontier
+  var frontier = lengths.map(length => first_attempts(whole, length, length - lengths[0], changes))
+  spec roots = frontier
   spec var frontiers: [[Attempts]] = [frontier]
   for position, spot in spots {
     invariant layers.size == position
-      and frontiers[0] == starts
+      and frontiers[0] == roots
       and frontiers[frontiers.size - 1] == frontier
 
     // Each node so far has just the moves of the attempts that it stands for.
@@ -387,13 +387,13 @@ pub fn build_unless(
     spec frontiers = frontiers + [frontier]
   }
 
-  prove every start, length in lengths, words: List<Text> {
-    spells(layers, book.spellings(), 0, start, words)
+  prove every length_index, length in lengths, words: List<Text> {
+    spells(layers, book.spellings(), 0, length_index, words)
       == (phrase.fits_first_at(book, words, lengths[0], length)
         and place.admit(places, words, changes))
   } by {
-    paths_are_completions(book, tails, places, spots, layers, frontiers, 0, start, words)
-    start_is_the_patterns(
+    paths_are_completions(book, tails, places, spots, layers, frontiers, 0, length_index, words)
+    first_attempts_are_the_patterns(
       book,
       tails,
       whole,
@@ -401,7 +401,7 @@ pub fn build_unless(
       lengths[0],
       length,
       changes,
-      starts[start],
+      roots[length_index],
       words,
     )
   }

@@ -18,8 +18,8 @@ fn paths_by_length(patterns: Str, lengths: [Int], word_count: Size = 2) -> List<
   book = parse.read_workbook("{vocabulary}\n{patterns}")
   spellings = book.words.keys()
   layers = build(book, place.all_open(word_count), lengths, changes: 0)
-  List.filled_by(lengths.size, start => {
-    var reached: List<(Text, Size)> = [("", start)]
+  List.filled_by(lengths.size, length_index => {
+    var reached: List<(Text, Size)> = [("", length_index)]
     for layer in layers {
       reached = reached.flat_map(((wording, node)) => {
         layer[node].choices.map(choice => (wording + spellings[choice.word], choice.next))

@@ -11,7 +11,8 @@ import ./workbook { Workbook }
 // takes longer than building a node.
 const most_frames = 2000
 
-// Both number their lengths from the shortest, and call that number a start.
+// Both are built for a list of lengths, shortest first. A `length_index` is a position in that
+// list, and a `length_count` is its size.
 pub type Plan = graph(List<Layer>) | sieve(Sieve)
 
 pub spec fn Plan.word_count(self) -> Int {
@@ -21,23 +22,23 @@ pub spec fn Plan.word_count(self) -> Int {
   }
 }
 
-pub spec fn Plan.has_at(self, spellings: [Text], start: Int, words: [Text]) -> Bool {
+pub spec fn Plan.has_at(self, spellings: [Text], length_index: Int, words: [Text]) -> Bool {
   claim if result { words.size == @word_count() }
 
   match self {
-    :graph(layers) => graph.spells(layers, spellings, 0, start, words)
+    :graph(layers) => graph.spells(layers, spellings, 0, length_index, words)
     :sieve(sifted) => words.size == sifted.word_count
-      and sieve.weight_at(sifted.terms, spellings, start, words) == 1
+      and sieve.weight_at(sifted.terms, spellings, length_index, words) == 1
   }
 }
 
-pub spec fn Plan.has(self, spellings: [Text], starts: Int, words: [Text]) -> Bool {
-  any start in 0..starts { @has_at(spellings, start, words) }
+pub spec fn Plan.has(self, spellings: [Text], length_count: Int, words: [Text]) -> Bool {
+  any length_index in 0..length_count { @has_at(spellings, length_index, words) }
 }
 
 // Says that no wording is there twice, whether at one length or at two.
-pub spec fn Plan.has_no_repeats(self, spellings: [Text], starts: Int) -> Bool {
-  (every later in 0..starts, earlier in 0..later, words: List<Text> {
+pub spec fn Plan.has_no_repeats(self, spellings: [Text], length_count: Int) -> Bool {
+  (every later in 0..length_count, earlier in 0..later, words: List<Text> {
     not (@has_at(spellings, earlier, words) and @has_at(spellings, later, words))
   }) and if self is :sieve(sifted) { sifted.has_no_repeats(spellings) }
 }

@@ -34,7 +34,7 @@ pub type Search {
   spellings: List<Text>,
   word_totals: List<Int>,
   groups: List<Group>,
-  starts: Size,  // how many lengths each group's plan has
+  length_count: Size,  // how many lengths each group's plan has
   bands: List<Band>,
 }
   claim @spellings.size == @word_totals.size and every total in @word_totals { total >= 0 }
@@ -46,12 +46,12 @@ pub type Search {
 
 // The phrases whose own total is this one, in the order of their ranks.
 pub spec fn Search.listing_at(self, total: Int) -> [[Text]] {
-  listing_of(@groups, @lexicon(), @starts, total)
+  listing_of(@groups, @lexicon(), @length_count, total)
 }
 
 // Every phrase that was found, in the order of their ranks. The program never makes this list.
 pub spec fn Search.listing(self) -> [[Text]] {
-  @bands.flat_map(band => listing_of(@groups, @lexicon(), @starts, band.total))
+  @bands.flat_map(band => listing_of(@groups, @lexicon(), @length_count, band.total))
 }
 
 fn endings_of(node: Node, following: [Tally], word_totals: [Int], limit: Int) -> Tally {
@@ -117,52 +117,52 @@ fn tally_graph(
 
 fn Group.new(
   take plan: Plan,
-  starts: Size,
+  length_count: Size,
   word_totals: [Int],
   limit: Int,
   lexicon: ProofOnly<Lexicon>,
 ) -> Group {
   proved require lexicon.totals == word_totals and lexicon.is_sound()
-  proved require plan.has_no_repeats(lexicon.spellings, starts)
+  proved require plan.has_no_repeats(lexicon.spellings, length_count)
   claim result.plan == old plan and result.is_counted(lexicon, limit)
 
   endings = match plan {
     :graph(layers) => tally_graph(layers, word_totals, limit, lexicon)
-    :sieve(sifted) => tally_sieve(sifted, starts, word_totals, limit, lexicon)
+    :sieve(sifted) => tally_sieve(sifted, length_count, word_totals, limit, lexicon)
   }
 
   Group { plan, endings }
 }
 
-fn Group.count(self, start: Size, total: Int) -> Integer {
+fn Group.count(self, length_index: Size, total: Int) -> Integer {
   claim every lexicon: Lexicon, limit: Int {
     if total <= limit and @is_counted(lexicon, limit) {
-      result.value() == @phrases(lexicon, start, total).size
+      result.value() == @phrases(lexicon, length_index, total).size
     }
   }
 
   match @plan {
-    :graph(_) => @endings[0][start].count(total)
-    :sieve(_) => @endings[start][0].count(total).sub(@endings[start][1].count(total))
+    :graph(_) => @endings[0][length_index].count(total)
+    :sieve(_) => @endings[length_index][0].count(total).sub(@endings[length_index][1].count(total))
   }
 }
 
 fn counts_by_length(
   groups: [Group],
-  starts: Size,
+  length_count: Size,
   total: Int,
   lexicon: ProofOnly<Lexicon>,
   limit: ProofOnly<Int>,
 ) -> List<Integer> {
   proved require total <= limit and every group in groups { group.is_counted(lexicon, limit) }
-  claim result.size == starts and every start, count in result {
-    count.value() == listing_from(groups, lexicon, start, total).size
+  claim result.size == length_count and every length_index, count in result {
+    count.value() == listing_from(groups, lexicon, length_index, total).size
   }
 
   var counts = List<Integer>()
-  for start in 0..starts {
+  for length_index in 0..length_count {
     var count = Integer.from_int(0)
-    for group in groups { count = count.add(group.count(start, total)) }
+    for group in groups { count = count.add(group.count(length_index, total)) }
     counts.push(count)
   }
 
@@ -171,35 +171,38 @@ fn counts_by_length(
 
 fn count_in(
   groups: [Group],
-  starts: Size,
+  length_count: Size,
   total: Int,
   lexicon: ProofOnly<Lexicon>,
   limit: ProofOnly<Int>,
 ) -> Integer {
   proved require total <= limit and every group in groups { group.is_counted(lexicon, limit) }
-  claim result.value() == listing_of(groups, lexicon, starts, total).size
+  claim result.value() == listing_of(groups, lexicon, length_count, total).size
 
   var count = Integer.from_int(0)
-  for more in counts_by_length(groups, starts, total, lexicon, limit) { count = count.add(more) }
+  for more in counts_by_length(groups, length_count, total, lexicon, limit) {
+    count = count.add(more)
+  }
+
   count
 }
 
 // Searches the wordings of these plans. Each is for another number of words, so they share no
-// wording, and all were built for the same `starts` lengths.
+// wording, and all were built for the same lengths.
 pub fn Search.among(
   take plans: List<Plan>,
-  starts: Size,
+  length_count: Size,
   book: Workbook,
   goal: Goal,
   aims: Aims,
 ) -> Search {
   proved require plans.all_distinct(plan => plan.word_count())
-  proved require every plan in plans { plan.has_no_repeats(book.spellings(), starts) }
+  proved require every plan in plans { plan.has_no_repeats(book.spellings(), length_count) }
 
   claim every words: List<Text> {
     result.listing().count_of(words) == Int(
       aims.has(phrase.total_of(words, book.values, goal.counting))
-        and any plan in old plans { plan.has(book.spellings(), starts, words) }
+        and any plan in old plans { plan.has(book.spellings(), length_count, words) }
     )
   }
 
@@ -207,7 +210,7 @@ pub fn Search.among(
   claim every words: List<Text> {
     result.listing_at(goal.year).count_of(words) == Int(
       phrase.total_of(words, book.values, goal.counting) == goal.year
-        and any plan in old plans { plan.has(book.spellings(), starts, words) }
+        and any plan in old plans { plan.has(book.spellings(), length_count, words) }
     )
   }
 
@@ -223,40 +226,41 @@ pub fn Search.among(
     // One set of tallies counts every total up to the largest aim.
     invariant every group in groups { group.is_counted(lexicon, limit) }
 
-    groups.push(Group(plan, starts, word_totals, limit, proof_only(lexicon)))
+    groups.push(Group(plan, length_count, word_totals, limit, proof_only(lexicon)))
   }
 
   prove lexicon.is_of(book, goal.counting)
   prove every words: List<Text> {
-    listing_of(groups, lexicon, starts, goal.year).count_of(words) == Int(
+    listing_of(groups, lexicon, length_count, goal.year).count_of(words) == Int(
       phrase.total_of(words, book.values, goal.counting) == goal.year
-        and any group in groups { group.plan.has(book.spellings(), starts, words) }
+        and any group in groups { group.plan.has(book.spellings(), length_count, words) }
     )
   } by {
-    once_from_the_starts(groups, lexicon, book, goal.counting, starts, goal.year, words)
+    once_in_the_lengths(groups, lexicon, book, goal.counting, length_count, goal.year, words)
   }
 
   var bands = List<Band>()
   for at, total in totals {
     invariant bands.size == at and every done, band in bands {
       band.total == totals[done]
-        and band.count.value() == listing_of(groups, lexicon, starts, band.total).size
+        and band.count.value() == listing_of(groups, lexicon, length_count, band.total).size
     }
 
-    count = count_in(groups, starts, total, proof_only(lexicon), proof_only(limit))
+    count = count_in(groups, length_count, total, proof_only(lexicon), proof_only(limit))
     bands.push(Band { total, count })
   }
 
   prove every words: List<Text> {
-    bands.flat_map(band => listing_of(groups, lexicon, starts, band.total)).count_of(words) == Int(
-      aims.has(phrase.total_of(words, book.values, goal.counting))
-        and any group in groups { group.plan.has(book.spellings(), starts, words) }
-    )
+    bands.flat_map(band => listing_of(groups, lexicon, length_count, band.total)).count_of(words)
+      == Int(
+        aims.has(phrase.total_of(words, book.values, goal.counting))
+          and any group in groups { group.plan.has(book.spellings(), length_count, words) }
+      )
   } by {
-    once_in_the_bands(bands, groups, lexicon, book, goal.counting, starts, words)
+    once_in_the_bands(bands, groups, lexicon, book, goal.counting, length_count, words)
   }
 
-  Search { aims, limit, spellings, word_totals, groups, starts, bands }
+  Search { aims, limit, spellings, word_totals, groups, length_count, bands }
 }
 
 // Searches every wording of the workbook's patterns.
@@ -311,7 +315,7 @@ pub fn Search.count_at(self, total: Int) -> Integer {
   require @aims.has(total)
   claim result.value() == @listing_at(total).size
 
-  count_in(@groups, @starts, total, proof_only(@lexicon()), proof_only(@limit))
+  count_in(@groups, @length_count, total, proof_only(@lexicon()), proof_only(@limit))
 }
 
 // Each option stands for a run of phrases. Returns the position of the one whose run has this rank,
@@ -356,7 +360,7 @@ pub fn Search.phrase(self, rank: Integer, edit trail: Trail) -> List<Text> {
     by_band.each,
     run => run,
     @bands,
-    each => listing_of(@groups, @lexicon(), @starts, each.total),
+    each => listing_of(@groups, @lexicon(), @length_count, each.total),
   )
   band = @bands[locate(@bands, edit to_skip, each_band => each_band.count, proof_only(by_band))]
   @phrase_at(band.total, to_skip, edit trail)
@@ -371,25 +375,26 @@ fn Search.phrase_at(self, total: Int, rank: Integer, edit trail: Trail) -> List<
 
   var to_skip = copy rank
   spec by_length = Runs {
-    each: range_list(0, @starts).map(each => listing_from(@groups, @lexicon(), each, total)),
+    each: range_list(0, @length_count).map(each => listing_from(@groups, @lexicon(), each, total)),
   }
 
   proof flat_map_same(
     by_length.each,
     run => run,
-    range_list(0, @starts),
+    range_list(0, @length_count),
     each => listing_from(@groups, @lexicon(), each, total),
   )
-  counts = counts_by_length(@groups, @starts, total, proof_only(@lexicon()), proof_only(@limit))
-  start = locate(counts, edit to_skip, count => count, proof_only(by_length))
-  @phrase_from(start, total, to_skip, edit trail)
+  counts =
+    counts_by_length(@groups, @length_count, total, proof_only(@lexicon()), proof_only(@limit))
+  length_index = locate(counts, edit to_skip, count => count, proof_only(by_length))
+  @phrase_from(length_index, total, to_skip, edit trail)
 }
 
 // The same among those of one length. Those with fewer words come first, and then they're in
 // dictionary order, with the workbook's words as the alphabet.
 fn Search.phrase_from(
   self,
-  start: Size,
+  length_index: Size,
   total: Int,
   rank: Integer,
   edit trail: Trail,
@@ -397,26 +402,26 @@ fn Search.phrase_from(
   proved require total <= @limit and rank.value() >= 0
   proved require trail.is_for(self)
   claim trail.is_for(self)
-  claim listing_from(@groups, @lexicon(), start, total).get(rank.value()) == result
+  claim listing_from(@groups, @lexicon(), length_index, total).get(rank.value()) == result
 
   var to_skip = copy rank
-  spec by_group = Runs { each: @groups.map(each => each.phrases(@lexicon(), start, total)) }
+  spec by_group = Runs { each: @groups.map(each => each.phrases(@lexicon(), length_index, total)) }
 
   proof flat_map_same(
     by_group.each,
     run => run,
     @groups,
-    each => each.phrases(@lexicon(), start, total),
+    each => each.phrases(@lexicon(), length_index, total),
   )
   at = locate(
     @groups,
     edit to_skip,
-    each_group => each_group.count(start, total),
+    each_group => each_group.count(length_index, total),
     proof_only(by_group),
   )
   match @groups[at].plan {
-    :graph(layers) => @follow_path(layers, @groups[at].endings, start, total, to_skip)
-    :sieve(sifted) => @sift_phrase(at, sifted, start, total, to_skip, edit trail)
+    :graph(layers) => @follow_path(layers, @groups[at].endings, length_index, total, to_skip)
+    :sieve(sifted) => @sift_phrase(at, sifted, length_index, total, to_skip, edit trail)
   }
 }
 
@@ -424,21 +429,21 @@ fn Search.follow_path(
   self,
   layers: [Layer],
   endings: [List<Tally>],
-  start: Size,
+  length_index: Size,
   total: Int,
   rank: Integer,
 ) -> List<Text> {
   proved require total <= @limit and rank.value() >= 0
   proved require are_graph_endings(endings, layers, @lexicon(), @limit)
-  proved require rank.value() < phrases_from(layers, @lexicon(), 0, start, total).size
-  claim phrases_from(layers, @lexicon(), 0, start, total).get(rank.value()) == result
+  proved require rank.value() < phrases_from(layers, @lexicon(), 0, length_index, total).size
+  claim phrases_from(layers, @lexicon(), 0, length_index, total).get(rank.value()) == result
 
-  var to_skip = copy rank, words = List<Text>(), node = start, left = total
+  var to_skip = copy rank, words = List<Text>(), node = length_index, left = total
   for position, layer in layers {
     invariant left <= @limit and to_skip.value() >= 0
     invariant phrases_from(layers, @lexicon(), position, node, left).get(to_skip.value())
         is some(rest)
-      and phrases_from(layers, @lexicon(), 0, start, total).get(rank.value()) == words + rest
+      and phrases_from(layers, @lexicon(), 0, length_index, total).get(rank.value()) == words + rest
 
     choices = layer[node].choices
     following = endings[position + 1]

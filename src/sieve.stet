@@ -13,8 +13,7 @@ part proofs/sieve
 pub type WordSet = List<Size>
 
 // Every wording that has a word from each set, to be added to one length or taken away from it.
-// `start` is the position of that length, from the shortest.
-pub data Term { start: Size, is_added: Bool, sets: List<WordSet> }
+pub data Term { length_index: Size, is_added: Bool, sets: List<WordSet> }
 
 pub type Sieve { pub readonly word_count: Size, pub readonly terms: List<Term> }
   claim every term in @terms { term.has_sets(@word_count) }
@@ -42,21 +41,27 @@ spec fn weight_of(terms: [Term], spellings: [Text], words: [Text]) -> Int {
 }
 
 // The same for the terms of one length.
-pub spec fn weight_at(terms: [Term], spellings: [Text], start: Int, words: [Text]) -> Int {
-  terms.sum(term => if term.start == start { term.weight(spellings, words) } else { 0 })
+pub spec fn weight_at(terms: [Term], spellings: [Text], length_index: Int, words: [Text]) -> Int {
+  terms.sum(term => if term.length_index == length_index {
+    term.weight(spellings, words)
+  } else {
+    0
+  })
 }
 
-// Says that the words fit a frame at the length that's at `start`, and at none before it.
+// Says that the words fit a frame at the length that's at `length_index`, and at none before it.
 pub spec fn fits_first(
   all_frames: [Frame],
   book: Workbook,
   lengths: [Int],
-  start: Int,
+  length_index: Int,
   words: [Text],
 ) -> Bool {
-  0 <= start < lengths.size
-    and frames.fit(all_frames, book, words, lengths[start])
-    and every earlier in 0..start { not frames.fit(all_frames, book, words, lengths[earlier]) }
+  0 <= length_index < lengths.size
+    and frames.fit(all_frames, book, words, lengths[length_index])
+    and every earlier in 0..length_index {
+      not frames.fit(all_frames, book, words, lengths[earlier])
+    }
 }
 
 // Says that each of the frames' wordings is counted once, at the first of its lengths.
@@ -67,18 +72,18 @@ pub spec fn Sieve.is_for(
   all_frames: [Frame],
   lengths: [Int],
 ) -> Bool {
-  @word_count == word_count and every start: Int, words: List<Text> {
+  @word_count == word_count and every length_index: Int, words: List<Text> {
     if words.size == word_count {
-      weight_at(@terms, book.spellings(), start, words)
-        == Int(fits_first(all_frames, book, lengths, start, words))
+      weight_at(@terms, book.spellings(), length_index, words)
+        == Int(fits_first(all_frames, book, lengths, length_index, words))
     }
   }
 }
 
 // Says that no length counts a wording more than once, or less than not at all.
 pub spec fn Sieve.has_no_repeats(self, spellings: [Text]) -> Bool {
-  every start: Int, words: List<Text> {
-    if words.size == @word_count { 0 <= weight_at(@terms, spellings, start, words) <= 1 }
+  every length_index: Int, words: List<Text> {
+    if words.size == @word_count { 0 <= weight_at(@terms, spellings, length_index, words) <= 1 }
   }
 }
 
@@ -121,14 +126,17 @@ fn narrowed(sets: [WordSet], fitting: [List<Bool>]) -> List<WordSet>? {
 }
 
 // Returns terms that count the frame's wordings, apart from those that the earlier ones count.
-fn terms_for(book: Workbook, frame: Frame, start: Size, earlier: [Term]) -> List<Term> {
+fn terms_for(book: Workbook, frame: Frame, length_index: Size, earlier: [Term]) -> List<Term> {
   proved require every term in earlier { term.has_sets(frame.feet.size) }
-  claim every term in result { term.start == start and term.has_sets(frame.feet.size) }
+  claim every term in result {
+    term.length_index == length_index and term.has_sets(frame.feet.size)
+  }
+
   claim count_the_rest(result, frame, book, earlier)
 
   fitting = frame.feet.map(foot => foot.fitting(book))
   prove are_fitting(fitting, frame, book)
-  whole = Term { start, is_added: true, sets: fitting.map(flags => words_where(flags)) }
+  whole = Term { length_index, is_added: true, sets: fitting.map(flags => words_where(flags)) }
   prove every words: List<Text> {
     if words.size == frame.feet.size {
       whole.begins(book.spellings(), words) == frame.takes(book, words)
@@ -141,11 +149,14 @@ fn terms_for(book: Workbook, frame: Frame, start: Size, earlier: [Term]) -> List
 
   var terms: List<Term> = [whole]
   for at, term in earlier {
-    invariant every made in terms { made.start == start and made.has_sets(frame.feet.size) }
+    invariant every made in terms {
+      made.length_index == length_index and made.has_sets(frame.feet.size)
+    }
+
     invariant count_the_rest(terms, frame, book, earlier[..at])
 
     if narrowed(term.sets, fitting) is some(sets) {
-      shared = Term { start, is_added: not term.is_added, sets }
+      shared = Term { length_index, is_added: not term.is_added, sets }
       prove every words: List<Text> {
         if words.size == frame.feet.size {
           shared.weight(book.spellings(), words)
@@ -180,16 +191,24 @@ pub fn build(
   claim if result is some(sieve) { sieve.is_for(book, word_count, all_frames, lengths) }
 
   var terms = List<Term>()
-  for start, length in lengths {
+  for length_index, length in lengths {
     invariant every term in terms { term.has_sets(word_count) }
-    invariant count_so_far(terms, book, word_count, all_frames, lengths, start, [])
+    invariant count_so_far(terms, book, word_count, all_frames, lengths, length_index, [])
 
     for at, frame in all_frames {
-      invariant count_so_far(terms, book, word_count, all_frames, lengths, start, all_frames[..at])
+      invariant count_so_far(
+        terms,
+        book,
+        word_count,
+        all_frames,
+        lengths,
+        length_index,
+        all_frames[..at],
+      )
 
       if frame.length != length { continue }
-      more = terms_for(book, frame, start, terms)
-      proof one_more_frame(terms, more, book, all_frames, lengths, start, at)
+      more = terms_for(book, frame, length_index, terms)
+      proof one_more_frame(terms, more, book, all_frames, lengths, length_index, at)
       terms.append(more)
       if terms.size > most { return none }
       _ = tasks.yield_now()  // for the memory limit's watcher

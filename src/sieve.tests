@@ -22,7 +22,7 @@ fn sifted(patterns: Str, lengths: [Int], most: Int = 9) -> List<Text>? {
   sieve = try build(book, 2, all_frames, lengths, most)
   sieve.terms.map(term => {
     sets = term.sets.map(set => set.map(word => book.words.keys()[word]).join("|"))
-    "{lengths[term.start]} {if term.is_added { "+" } else { "-" }} {sets.join(" ")}"
+    "{lengths[term.length_index]} {if term.is_added { "+" } else { "-" }} {sets.join(" ")}"
   })
 }
 

@@ -5,7 +5,7 @@
 part of search
 
 // A point partway through the phrases of one group and length.
-data Fork { group: Size, start: Size, chosen: List<Size>, left: Int }
+data Fork { group: Size, length_index: Size, chosen: List<Size>, left: Int }
 
 // The latest fork after each number of words, with its counts by word. The phrases of a page mostly
 // begin alike, so this saves nearly all of the work after the first.
@@ -47,7 +47,7 @@ fn tally_term(term: Term, from: Size, word_totals: [Int], limit: Int) -> Tally {
 // Returns two tallies for each length: of the terms that are added, and of those taken away.
 fn tally_sieve(
   sifted: Sieve,
-  starts: Size,
+  length_count: Size,
   word_totals: [Int],
   limit: Int,
   lexicon: ProofOnly<Lexicon>,
@@ -58,27 +58,27 @@ fn tally_sieve(
 
   by_term = cores.map(sifted.terms, term => tally_term(term, 0, word_totals, limit))
   var endings = List<List<Tally>>()
-  for start in 0..starts {
-    invariant endings.size == start and are_sieve_endings(endings, sifted, lexicon, limit)
+  for length_index in 0..length_count {
+    invariant endings.size == length_index and are_sieve_endings(endings, sifted, lexicon, limit)
 
     var added = Adder(limit), taken = Adder(limit)
     for at, term in sifted.terms {
       invariant added.limit == limit == taken.limit and every total: Int {
         if total <= limit {
           added.value(total) - taken.value(total)
-            == shares_of(sifted.terms[..at], lexicon, start, [], total)
+            == shares_of(sifted.terms[..at], lexicon, length_index, [], total)
         }
       }
 
-      if term.start != start { continue }
+      if term.length_index != length_index { continue }
       if term.is_added { added.add(by_term[at], 0) } else { taken.add(by_term[at], 0) }
     }
 
     prove every total: Int {
-      shares_of(sifted.terms, lexicon, start, [], total)
-        == sifted_from(sifted, lexicon, start, [], total).size
+      shares_of(sifted.terms, lexicon, length_index, [], total)
+        == sifted_from(sifted, lexicon, length_index, [], total).size
     } by {
-      shares_are_phrases(sifted, lexicon, start, [], total)
+      shares_are_phrases(sifted, lexicon, length_index, [], total)
     }
 
     endings.push([added.finish(), taken.finish()])
@@ -103,7 +103,8 @@ fn add_shares(
   proved require every word in fork.chosen { word < word_totals.size }
   claim counts.size == word_totals.size and every word, count in counts {
     count.value()
-      == (old counts)[word].value() + share_by(term, lexicon, fork.start, chosen, fork.left, word)
+      == (old counts)[word].value()
+        + share_by(term, lexicon, fork.length_index, chosen, fork.left, word)
   }
 
   spec position = fork.chosen.size
@@ -116,7 +117,7 @@ fn add_shares(
     sieve.offers(term.sets[at], lexicon.spellings, chosen[at]) == term.sets[at].has(word)
   }
 
-  if term.start != fork.start or not term.begins_with(fork.chosen) { return }
+  if term.length_index != fork.length_index or not term.begins_with(fork.chosen) { return }
   following = tally_term(term, fork.chosen.size + 1, word_totals, fork.left)
   set = term.sets[fork.chosen.size]
   for at, word in set {
@@ -153,7 +154,7 @@ fn counts_by_word(
   for at, term in sifted.terms {
     invariant counts.size == word_totals.size and every word, count in counts {
       count.value() == sifted.terms[..at].sum(
-        each => share_by(each, lexicon, fork.start, chosen, fork.left, word)
+        each => share_by(each, lexicon, fork.length_index, chosen, fork.left, word)
       )
     }
 
@@ -161,9 +162,9 @@ fn counts_by_word(
   }
 
   prove every word, count in counts {
-    count.value() == sifted_by(sifted, lexicon, fork.start, chosen, fork.left, word).size
+    count.value() == sifted_by(sifted, lexicon, fork.length_index, chosen, fork.left, word).size
   } by {
-    shares_are_phrases_by(sifted, lexicon, fork.start, chosen, fork.left, word)
+    shares_are_phrases_by(sifted, lexicon, fork.length_index, chosen, fork.left, word)
   }
 
   counts
@@ -173,23 +174,23 @@ fn Search.sift_phrase(
   self,
   group: Size,
   sifted: Sieve,
-  start: Size,
+  length_index: Size,
   total: Int,
   rank: Integer,
   edit trail: Trail,
 ) -> List<Text> {
-  spec all = sifted_from(sifted, @lexicon(), start, [], total)
+  spec all = sifted_from(sifted, @lexicon(), length_index, [], total)
   proved require group < @groups.size and @groups[group].plan is :sieve(own) and own == sifted
   proved require trail.is_for(self) and 0 <= rank.value() < all.size
   claim trail.is_for(self) and all.get(rank.value()) == result
 
   var to_skip = copy rank, words = List<Text>()
-  var fork = Fork { group, start, chosen: [], left: total }
+  var fork = Fork { group, length_index, chosen: [], left: total }
   for position in 0..sifted.word_count {
-    invariant trail.is_for(self) and fork.group == group and fork.start == start
+    invariant trail.is_for(self) and fork.group == group and fork.length_index == length_index
     invariant fork.chosen.size == position and words == @lexicon().spell(fork.chosen)
     invariant to_skip.value() >= 0 and every word in fork.chosen { word < @spellings.size }
-    invariant sifted_from(sifted, @lexicon(), start, words, fork.left).get(to_skip.value())
+    invariant sifted_from(sifted, @lexicon(), length_index, words, fork.left).get(to_skip.value())
         is some(found)
       and all.get(rank.value()) == found
 
@@ -200,14 +201,14 @@ fn Search.sift_phrase(
 
     spec by_word = Runs {
       each: range_list(0, @spellings.size)
-        .map(each => sifted_by(sifted, @lexicon(), start, words, fork.left, each)),
+        .map(each => sifted_by(sifted, @lexicon(), length_index, words, fork.left, each)),
     }
 
     proof flat_map_same(
       by_word.each,
       run => run,
       range_list(0, @spellings.size),
-      each => sifted_by(sifted, @lexicon(), start, words, fork.left, each),
+      each => sifted_by(sifted, @lexicon(), length_index, words, fork.left, each),
     )
     (_, counts) = trail.forks.get(position) else panic("it was just put there")
     word = locate(counts, edit to_skip, count => count, proof_only(by_word))

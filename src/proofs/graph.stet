@@ -421,19 +421,25 @@ proof fn paths_are_completions(
 }
 
 // Says that there's an attempt for each whole pattern, with these syllables, slack and changes.
-spec fn is_start(start: [Attempt], whole: [Size], length: Int, slack: Int, changes: Int) -> Bool {
-  (every attempt in start {
+spec fn are_first_attempts(
+  attempts: [Attempt],
+  whole: [Size],
+  length: Int,
+  slack: Int,
+  changes: Int,
+) -> Bool {
+  (every attempt in attempts {
     whole.has(attempt.tail)
       and attempt.syllables_left == length
       and attempt.slack == slack
       and attempt.changes_left == changes
   })
     and every tail in whole {
-      any attempt in start { attempt.tail == tail }
+      any attempt in attempts { attempt.tail == tail }
     }
 }
 
-proof fn start_is_the_patterns(
+proof fn first_attempts_are_the_patterns(
   book: Workbook,
   tails: [Tail],
   whole: [Size],
@@ -441,16 +447,16 @@ proof fn start_is_the_patterns(
   fewest: Int,
   length: Int,
   changes: Int,
-  start: [Attempt],
+  attempts: [Attempt],
   words: [Text],
 ) {
   require are_whole(whole, tails, book.patterns, places.size) and fewest <= length
-  require is_start(start, whole, length, length - fewest, changes)
-  claim accepts(book, tails, places, start, words)
+  require are_first_attempts(attempts, whole, length, length - fewest, changes)
+  claim accepts(book, tails, places, attempts, words)
     == (phrase.fits_first_at(book, words, fewest, length) and place.admit(places, words, changes))
 
   prove every short in 0..length - fewest + 1 {
-    completes_one(book, tails, places, start, short, words)
+    completes_one(book, tails, places, attempts, short, words)
       == (phrase.fits(book, words, length - short) and place.admit(places, words, changes))
   }
 }

@@ -99,51 +99,51 @@ proof fn once_in_the_groups(
   lexicon: Lexicon,
   book: Workbook,
   counting: letters.Counting,
-  start: Int,
+  length_index: Int,
   total: Int,
   words: [Text],
 ) {
   require lexicon.is_of(book, counting) and groups.all_distinct(group => group.plan.word_count())
   decreases groups.size
-  claim listing_from(groups, lexicon, start, total).count_of(words) == Int(
+  claim listing_from(groups, lexicon, length_index, total).count_of(words) == Int(
     phrase.total_of(words, book.values, counting) == total
-      and any group in groups { group.plan.has_at(lexicon.spellings, start, words) }
+      and any group in groups { group.plan.has_at(lexicon.spellings, length_index, words) }
   )
 
   if groups.last() is some(last) {
     spec earlier = groups[..groups.size - 1]
-    once_in_the_groups(earlier, lexicon, book, counting, start, total, words)
+    once_in_the_groups(earlier, lexicon, book, counting, length_index, total, words)
     if last.plan is :graph(layers) {
-      once_from_a_node(layers, lexicon, book, counting, 0, start, total, words)
+      once_from_a_node(layers, lexicon, book, counting, 0, length_index, total, words)
     }
 
     if last.plan is :sieve(sifted) {
-      once_in_a_sieve(sifted, lexicon, book, counting, start, [], total, words)
+      once_in_a_sieve(sifted, lexicon, book, counting, length_index, [], total, words)
     }
   }
 }
 
-proof fn once_from_the_starts(
+proof fn once_in_the_lengths(
   groups: [Group],
   lexicon: Lexicon,
   book: Workbook,
   counting: letters.Counting,
-  starts: Int,
+  length_count: Int,
   total: Int,
   words: [Text],
 ) {
   require lexicon.is_of(book, counting) and groups.all_distinct(group => group.plan.word_count())
-  require every group in groups { group.plan.has_no_repeats(lexicon.spellings, starts) }
+  require every group in groups { group.plan.has_no_repeats(lexicon.spellings, length_count) }
 
-  decreases starts
-  claim listing_of(groups, lexicon, starts, total).count_of(words) == Int(
+  decreases length_count
+  claim listing_of(groups, lexicon, length_count, total).count_of(words) == Int(
     phrase.total_of(words, book.values, counting) == total
-      and any group in groups { group.plan.has(lexicon.spellings, starts, words) }
+      and any group in groups { group.plan.has(lexicon.spellings, length_count, words) }
   )
 
-  if starts > 0 {
-    once_from_the_starts(groups, lexicon, book, counting, starts - 1, total, words)
-    once_in_the_groups(groups, lexicon, book, counting, starts - 1, total, words)
+  if length_count > 0 {
+    once_in_the_lengths(groups, lexicon, book, counting, length_count - 1, total, words)
+    once_in_the_groups(groups, lexicon, book, counting, length_count - 1, total, words)
   }
 }
 
@@ -153,22 +153,24 @@ proof fn once_in_the_bands(
   lexicon: Lexicon,
   book: Workbook,
   counting: letters.Counting,
-  starts: Int,
+  length_count: Int,
   words: [Text],
 ) {
   require lexicon.is_of(book, counting) and groups.all_distinct(group => group.plan.word_count())
-  require every group in groups { group.plan.has_no_repeats(lexicon.spellings, starts) }
+  require every group in groups { group.plan.has_no_repeats(lexicon.spellings, length_count) }
 
   require bands.all_distinct(band => band.total)
   decreases bands.size
-  claim bands.flat_map(band => listing_of(groups, lexicon, starts, band.total)).count_of(words)
+  claim bands
+      .flat_map(band => listing_of(groups, lexicon, length_count, band.total))
+      .count_of(words)
     == Int(
       (any band in bands { band.total == phrase.total_of(words, book.values, counting) })
-        and any group in groups { group.plan.has(lexicon.spellings, starts, words) }
+        and any group in groups { group.plan.has(lexicon.spellings, length_count, words) }
     )
 
   if bands.last() is some(last) {
-    once_in_the_bands(bands[..bands.size - 1], groups, lexicon, book, counting, starts, words)
-    once_from_the_starts(groups, lexicon, book, counting, starts, last.total, words)
+    once_in_the_bands(bands[..bands.size - 1], groups, lexicon, book, counting, length_count, words)
+    once_in_the_lengths(groups, lexicon, book, counting, length_count, last.total, words)
   }
 }

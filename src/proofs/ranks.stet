@@ -47,20 +47,21 @@ spec fn phrases_by(
   )
 }
 
-spec fn Group.phrases(self, lexicon: Lexicon, start: Int, total: Int) -> [[Text]] {
+spec fn Group.phrases(self, lexicon: Lexicon, length_index: Int, total: Int) -> [[Text]] {
   match @plan {
-    :graph(layers) => phrases_from(layers, lexicon, 0, start, total)
-    :sieve(sifted) => sifted_from(sifted, lexicon, start, [], total)
+    :graph(layers) => phrases_from(layers, lexicon, 0, length_index, total)
+    :sieve(sifted) => sifted_from(sifted, lexicon, length_index, [], total)
   }
 }
 
 // The phrases of one length.
-spec fn listing_from(groups: [Group], lexicon: Lexicon, start: Int, total: Int) -> [[Text]] {
-  groups.flat_map(group => group.phrases(lexicon, start, total))
+spec fn listing_from(groups: [Group], lexicon: Lexicon, length_index: Int, total: Int) -> [[Text]] {
+  groups.flat_map(group => group.phrases(lexicon, length_index, total))
 }
 
-spec fn listing_of(groups: [Group], lexicon: Lexicon, starts: Int, total: Int) -> [[Text]] {
-  range_list(0, starts).flat_map(start => listing_from(groups, lexicon, start, total))
+spec fn listing_of(groups: [Group], lexicon: Lexicon, length_count: Int, total: Int) -> [[Text]] {
+  range_list(0, length_count)
+    .flat_map(length_index => listing_from(groups, lexicon, length_index, total))
 }
 
 spec fn after(word: Text, endings: [[Text]]) -> [[Text]] { endings.map(ending => [word] + ending) }

@@ -65,25 +65,28 @@ spec fn count_the_rest(terms: [Term], frame: Frame, book: Workbook, earlier: [Te
   }
 }
 
-// Says that the terms count each wording of the lengths before `start` once, at its first, and then
-// those of the frames that are `done` at `start`.
+// Says that the terms count each wording of the lengths before `length_index` once, at its first,
+// and then those of the frames that are `done` at `length_index`.
 spec fn count_so_far(
   terms: [Term],
   book: Workbook,
   word_count: Int,
   all_frames: [Frame],
   lengths: [Int],
-  start: Int,
+  length_index: Int,
   done: [Frame],
 ) -> Bool {
-  0 <= start <= lengths.size and every words: List<Text> {
-    is_shorter = any earlier in 0..start { frames.fit(all_frames, book, words, lengths[earlier]) }
-    is_done = start < lengths.size and frames.fit(done, book, words, lengths[start])
+  0 <= length_index <= lengths.size and every words: List<Text> {
+    is_shorter = any earlier in 0..length_index {
+      frames.fit(all_frames, book, words, lengths[earlier])
+    }
+
+    is_done = length_index < lengths.size and frames.fit(done, book, words, lengths[length_index])
     if words.size == word_count {
       weight_of(terms, book.spellings(), words) == Int(is_shorter or is_done) and every other: Int {
         weight_at(terms, book.spellings(), other, words) == Int(
-          (other < start and fits_first(all_frames, book, lengths, other, words))
-            or (other == start and is_done and not is_shorter)
+          (other < length_index and fits_first(all_frames, book, lengths, other, words))
+            or (other == length_index and is_done and not is_shorter)
         )
       }
     }
@@ -96,15 +99,24 @@ proof fn one_more_frame(
   book: Workbook,
   all_frames: [Frame],
   lengths: [Int],
-  start: Int,
+  length_index: Int,
   at: Int,
 ) {
-  require 0 <= at < all_frames.size and 0 <= start < lengths.size
+  require 0 <= at < all_frames.size and 0 <= length_index < lengths.size
 
   spec frame = all_frames[at]
 
-  require frame.length == lengths[start] and every term in more { term.start == start }
-  require count_so_far(terms, book, frame.feet.size, all_frames, lengths, start, all_frames[..at])
+  require frame.length == lengths[length_index]
+    and every term in more { term.length_index == length_index }
+  require count_so_far(
+    terms,
+    book,
+    frame.feet.size,
+    all_frames,
+    lengths,
+    length_index,
+    all_frames[..at],
+  )
   require count_the_rest(more, frame, book, terms)
 
   claim count_so_far(
@@ -113,7 +125,7 @@ proof fn one_more_frame(
     frame.feet.size,
     all_frames,
     lengths,
-    start,
+    length_index,
     all_frames[..at + 1],
   )
 }

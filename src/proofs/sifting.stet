@@ -5,26 +5,26 @@ part of search
 spec fn sifted_from(
   sifted: Sieve,
   lexicon: Lexicon,
-  start: Int,
+  length_index: Int,
   chosen: [Text],
   left: Int,
 ) -> [[Text]] {
   decreases (sifted.word_count - chosen.size, 1)
 
   if chosen.size >= sifted.word_count {
-    is_counted = sieve.weight_at(sifted.terms, lexicon.spellings, start, chosen) == 1
+    is_counted = sieve.weight_at(sifted.terms, lexicon.spellings, length_index, chosen) == 1
     return if is_counted and left == 0 { [chosen] } else { [] }
   }
 
   range_list(0, lexicon.spellings.size)
-    .flat_map(word => sifted_by(sifted, lexicon, start, chosen, left, word))
+    .flat_map(word => sifted_by(sifted, lexicon, length_index, chosen, left, word))
 }
 
 // Those that go on with this word.
 spec fn sifted_by(
   sifted: Sieve,
   lexicon: Lexicon,
-  start: Int,
+  length_index: Int,
   chosen: [Text],
   left: Int,
   word: Int,
@@ -33,7 +33,7 @@ spec fn sifted_by(
 
   if chosen.size >= sifted.word_count or not lexicon.has(word) { return [] }
   longer = chosen + [lexicon.spellings[word]]
-  sifted_from(sifted, lexicon, start, longer, left - lexicon.totals[word])
+  sifted_from(sifted, lexicon, length_index, longer, left - lexicon.totals[word])
 }
 
 spec fn Lexicon.has(self, word: Int) -> Bool { 0 <= word < @spellings.size and word < @totals.size }
@@ -70,8 +70,14 @@ spec fn are_ways(tally: Tally, term: Term, totals: [Int], position: Int, limit: 
 }
 
 // What the term adds to the number of phrases that begin with `chosen` and go on to total `left`.
-spec fn share_of(term: Term, lexicon: Lexicon, start: Int, chosen: [Text], left: Int) -> Int {
-  if term.start != start or not term.begins(lexicon.spellings, chosen) { return 0 }
+spec fn share_of(
+  term: Term,
+  lexicon: Lexicon,
+  length_index: Int,
+  chosen: [Text],
+  left: Int,
+) -> Int {
+  if term.length_index != length_index or not term.begins(lexicon.spellings, chosen) { return 0 }
   ways = ways_in(term, lexicon.totals, chosen.size, left)
   if term.is_added { ways } else { -ways }
 }
@@ -80,17 +86,29 @@ spec fn share_of(term: Term, lexicon: Lexicon, start: Int, chosen: [Text], left:
 spec fn share_by(
   term: Term,
   lexicon: Lexicon,
-  start: Int,
+  length_index: Int,
   chosen: [Text],
   left: Int,
   word: Int,
 ) -> Int {
   if not lexicon.has(word) { return 0 }
-  share_of(term, lexicon, start, chosen + [lexicon.spellings[word]], left - lexicon.totals[word])
+  share_of(
+    term,
+    lexicon,
+    length_index,
+    chosen + [lexicon.spellings[word]],
+    left - lexicon.totals[word],
+  )
 }
 
-spec fn shares_of(terms: [Term], lexicon: Lexicon, start: Int, chosen: [Text], left: Int) -> Int {
-  terms.sum(term => share_of(term, lexicon, start, chosen, left))
+spec fn shares_of(
+  terms: [Term],
+  lexicon: Lexicon,
+  length_index: Int,
+  chosen: [Text],
+  left: Int,
+) -> Int {
+  terms.sum(term => share_of(term, lexicon, length_index, chosen, left))
 }
 
 // A proof's texts have no limit, so this says too that each spelling is one that code can hold.
@@ -140,13 +158,20 @@ proof fn begins_with_one_more(term: Term, lexicon: Lexicon, chosen: [Text], word
     == (term.begins(lexicon.spellings, chosen) and holds(term.sets[chosen.size], word))
 }
 
-proof fn share_is_by_word(term: Term, lexicon: Lexicon, start: Int, chosen: [Text], left: Int) {
+proof fn share_is_by_word(
+  term: Term,
+  lexicon: Lexicon,
+  length_index: Int,
+  chosen: [Text],
+  left: Int,
+) {
   require lexicon.is_sound() and term.has_sets(term.sets.size) and chosen.size < term.sets.size
-  claim share_of(term, lexicon, start, chosen, left) == range_list(0, lexicon.totals.size)
-    .sum(word => share_by(term, lexicon, start, chosen, left, word))
+  claim share_of(term, lexicon, length_index, chosen, left)
+    == range_list(0, lexicon.totals.size)
+      .sum(word => share_by(term, lexicon, length_index, chosen, left, word))
 
   spec set = term.sets[chosen.size]
-  spec sign = if term.start != start or not term.begins(lexicon.spellings, chosen) {
+  spec sign = if term.length_index != length_index or not term.begins(lexicon.spellings, chosen) {
     0
   } else if term.is_added {
     1
@@ -174,7 +199,7 @@ proof fn share_is_by_word(term: Term, lexicon: Lexicon, start: Int, chosen: [Tex
     } else {
       0
     },
-    word => share_by(term, lexicon, start, chosen, left, word),
+    word => share_by(term, lexicon, length_index, chosen, left, word),
   )
 }
 
@@ -182,64 +207,66 @@ proof fn share_is_by_word(term: Term, lexicon: Lexicon, start: Int, chosen: [Tex
 proof fn shares_are_phrases(
   sifted: Sieve,
   lexicon: Lexicon,
-  start: Int,
+  length_index: Int,
   chosen: [Text],
   left: Int,
 ) {
   require lexicon.is_sound() and sifted.has_no_repeats(lexicon.spellings)
-  require 0 <= start <= Int.max_value() and every each in chosen { lexicon.spellings.has(each) }
+  require 0 <= length_index <= Int.max_value()
+    and every each in chosen { lexicon.spellings.has(each) }
   require chosen.size <= sifted.word_count
   decreases (sifted.word_count - chosen.size, 1)
-  claim shares_of(sifted.terms, lexicon, start, chosen, left)
-    == sifted_from(sifted, lexicon, start, chosen, left).size
+  claim shares_of(sifted.terms, lexicon, length_index, chosen, left)
+    == sifted_from(sifted, lexicon, length_index, chosen, left).size
 
   if chosen.size == sifted.word_count {
     // The shares of a whole wording add up to its weight, and it's listed just if that's 1.
-    prove 0 <= sieve.weight_at(sifted.terms, lexicon.spellings, start, chosen) <= 1
+    prove 0 <= sieve.weight_at(sifted.terms, lexicon.spellings, length_index, chosen) <= 1
   } else {
     spec all = range_list(0, lexicon.totals.size)
     prove every term in sifted.terms {
-      share_of(term, lexicon, start, chosen, left)
-        == all.sum(word => share_by(term, lexicon, start, chosen, left, word))
+      share_of(term, lexicon, length_index, chosen, left)
+        == all.sum(word => share_by(term, lexicon, length_index, chosen, left, word))
     } by {
-      share_is_by_word(term, lexicon, start, chosen, left)
+      share_is_by_word(term, lexicon, length_index, chosen, left)
     }
 
     prove every word in all {
-      sifted.terms.sum(term => share_by(term, lexicon, start, chosen, left, word))
-        == sifted_by(sifted, lexicon, start, chosen, left, word).size
+      sifted.terms.sum(term => share_by(term, lexicon, length_index, chosen, left, word))
+        == sifted_by(sifted, lexicon, length_index, chosen, left, word).size
     } by {
-      shares_are_phrases_by(sifted, lexicon, start, chosen, left, word)
+      shares_are_phrases_by(sifted, lexicon, length_index, chosen, left, word)
     }
 
     sum_by_rows_or_columns(
       sifted.terms,
       all,
-      (term, word) => share_by(term, lexicon, start, chosen, left, word),
-      term => share_of(term, lexicon, start, chosen, left),
-      word => sifted_by(sifted, lexicon, start, chosen, left, word).size,
+      (term, word) => share_by(term, lexicon, length_index, chosen, left, word),
+      term => share_of(term, lexicon, length_index, chosen, left),
+      word => sifted_by(sifted, lexicon, length_index, chosen, left, word).size,
     )
-    sizes_add_up(all, word => sifted_by(sifted, lexicon, start, chosen, left, word))
+    sizes_add_up(all, word => sifted_by(sifted, lexicon, length_index, chosen, left, word))
   }
 }
 
 proof fn shares_are_phrases_by(
   sifted: Sieve,
   lexicon: Lexicon,
-  start: Int,
+  length_index: Int,
   chosen: [Text],
   left: Int,
   word: Int,
 ) {
   require lexicon.is_sound() and sifted.has_no_repeats(lexicon.spellings)
-  require 0 <= start <= Int.max_value() and every each in chosen { lexicon.spellings.has(each) }
+  require 0 <= length_index <= Int.max_value()
+    and every each in chosen { lexicon.spellings.has(each) }
   require chosen.size < sifted.word_count and lexicon.has(word)
   decreases (sifted.word_count - chosen.size, 0)
-  claim sifted.terms.sum(term => share_by(term, lexicon, start, chosen, left, word))
-    == sifted_by(sifted, lexicon, start, chosen, left, word).size
+  claim sifted.terms.sum(term => share_by(term, lexicon, length_index, chosen, left, word))
+    == sifted_by(sifted, lexicon, length_index, chosen, left, word).size
 
   spec longer = chosen + [lexicon.spellings[word]]
-  shares_are_phrases(sifted, lexicon, start, longer, left - lexicon.totals[word])
+  shares_are_phrases(sifted, lexicon, length_index, longer, left - lexicon.totals[word])
 }
 
 // Says that the sieve counts the words, that they begin with `chosen`, and that the rest total
@@ -248,13 +275,13 @@ spec fn is_sifted(
   sifted: Sieve,
   book: Workbook,
   counting: letters.Counting,
-  start: Int,
+  length_index: Int,
   chosen: [Text],
   left: Int,
   words: [Text],
 ) -> Bool {
   words.size == sifted.word_count
-    and sieve.weight_at(sifted.terms, book.spellings(), start, words) == 1
+    and sieve.weight_at(sifted.terms, book.spellings(), length_index, words) == 1
     and chosen.is_prefix_of(words)
     and phrase.total_of(words, book.values, counting)
       == phrase.total_of(chosen, book.values, counting) + left
@@ -265,19 +292,19 @@ proof fn once_in_a_sieve(
   lexicon: Lexicon,
   book: Workbook,
   counting: letters.Counting,
-  start: Int,
+  length_index: Int,
   chosen: [Text],
   left: Int,
   words: [Text],
 ) {
   require lexicon.is_of(book, counting) and chosen.size <= sifted.word_count
   decreases (sifted.word_count - chosen.size, 1, 0)
-  claim sifted_from(sifted, lexicon, start, chosen, left).count_of(words)
-    == Int(is_sifted(sifted, book, counting, start, chosen, left, words))
+  claim sifted_from(sifted, lexicon, length_index, chosen, left).count_of(words)
+    == Int(is_sifted(sifted, book, counting, length_index, chosen, left, words))
 
   if chosen.size < sifted.word_count {
     once_by_the_words(
-      sifted, lexicon, book, counting, start, chosen, left, lexicon.spellings.size, words,
+      sifted, lexicon, book, counting, length_index, chosen, left, lexicon.spellings.size, words,
     )
   }
 }
@@ -288,7 +315,7 @@ proof fn once_by_the_words(
   lexicon: Lexicon,
   book: Workbook,
   counting: letters.Counting,
-  start: Int,
+  length_index: Int,
   chosen: [Text],
   left: Int,
   count: Int,
@@ -298,20 +325,20 @@ proof fn once_by_the_words(
   require 0 <= count <= lexicon.spellings.size
   decreases (sifted.word_count - chosen.size, 0, count)
   claim range_list(0, count)
-      .flat_map(word => sifted_by(sifted, lexicon, start, chosen, left, word))
+      .flat_map(word => sifted_by(sifted, lexicon, length_index, chosen, left, word))
       .count_of(words)
     == Int(
-      is_sifted(sifted, book, counting, start, chosen, left, words)
+      is_sifted(sifted, book, counting, length_index, chosen, left, words)
         and lexicon.spellings[..count].has(words[chosen.size])
     )
 
   if count > 0 {
     spec longer = chosen + [lexicon.spellings[count - 1]]
     spec rest = left - lexicon.totals[count - 1]
-    once_by_the_words(sifted, lexicon, book, counting, start, chosen, left, count - 1, words)
-    once_in_a_sieve(sifted, lexicon, book, counting, start, longer, rest, words)
-    prove is_sifted(sifted, book, counting, start, longer, rest, words)
-      == (is_sifted(sifted, book, counting, start, chosen, left, words)
+    once_by_the_words(sifted, lexicon, book, counting, length_index, chosen, left, count - 1, words)
+    once_in_a_sieve(sifted, lexicon, book, counting, length_index, longer, rest, words)
+    prove is_sifted(sifted, book, counting, length_index, longer, rest, words)
+      == (is_sifted(sifted, book, counting, length_index, chosen, left, words)
         and words[chosen.size] == lexicon.spellings[count - 1])
   }
 }
@@ -325,11 +352,11 @@ spec fn are_sieve_endings(
 ) -> Bool {
   lexicon.is_sound()
     and sifted.has_no_repeats(lexicon.spellings)
-    and every start, tallies in endings {
+    and every length_index, tallies in endings {
       tallies.size == 2 and every total: Int {
         if total <= limit {
           tallies[0].value(total) - tallies[1].value(total)
-            == sifted_from(sifted, lexicon, start, [], total).size
+            == sifted_from(sifted, lexicon, length_index, [], total).size
         }
       }
     }
@@ -339,7 +366,14 @@ spec fn are_sieve_endings(
 spec fn are_counts(counts: [Integer], sifted: Sieve, lexicon: Lexicon, fork: Fork) -> Bool {
   counts.size == lexicon.spellings.size == lexicon.totals.size and every word, count in counts {
     count.value()
-      == sifted_by(sifted, lexicon, fork.start, lexicon.spell(fork.chosen), fork.left, word).size
+      == sifted_by(
+        sifted,
+        lexicon,
+        fork.length_index,
+        lexicon.spell(fork.chosen),
+        fork.left,
+        word,
+      ).size
   }
 }
 
