@@ -18,7 +18,7 @@ pub type Plan = graph(List<Layer>) | sieve(Sieve)
 pub spec fn Plan.word_count(self) -> Int {
   match self {
     :graph(layers) => layers.size
-    :sieve(sifted) => sifted.word_count
+    :sieve(sieve) => sieve.word_count
   }
 }
 
@@ -27,8 +27,8 @@ pub spec fn Plan.has_at(self, spellings: [Text], length_index: Int, words: [Text
 
   match self {
     :graph(layers) => graph.spells(layers, spellings, 0, length_index, words)
-    :sieve(sifted) => words.size == sifted.word_count
-      and sieve.weight_at(sifted.terms, spellings, length_index, words) == 1
+    :sieve(sieve) =>
+      words.size == sieve.word_count and sieve.weight(spellings, length_index, words) == 1
   }
 }
 
@@ -40,7 +40,7 @@ pub spec fn Plan.has(self, spellings: [Text], length_count: Int, words: [Text]) 
 pub spec fn Plan.has_no_repeats(self, spellings: [Text], length_count: Int) -> Bool {
   (every later in 0..length_count, earlier in 0..later, words: List<Text> {
     not (@has_at(spellings, earlier, words) and @has_at(spellings, later, words))
-  }) and if self is :sieve(sifted) { sifted.has_no_repeats(spellings) }
+  }) and if self is :sieve(sieve) { sieve.has_no_repeats(spellings) }
 }
 
 // A range's graph follows the patterns of all its lengths at once, so it can be far wider than all
@@ -62,7 +62,7 @@ pub fn choose(book: Workbook, places: [Place], changes: Int, range: Range, lengt
 
   var most_terms = 2 * all_frames.size, narrower: Sieve? = none
   finished = graph.build_unless(book, places, lengths, changes, width => {
-    invariant if narrower is some(sifted) { sifted.is_for(book, places.size, all_frames, lengths) }
+    invariant if narrower is some(built) { built.is_for(book, places.size, all_frames, lengths) }
 
     if width <= most_terms { return false }
     most_terms = 2 * width
@@ -71,9 +71,9 @@ pub fn choose(book: Workbook, places: [Place], changes: Int, range: Range, lengt
   })
 
   if take finished is some(layers) { return :graph(layers) }
-  sifted = narrower else panic("the graph only gives up for a sieve")
+  built = narrower else panic("the graph only gives up for a sieve")
   prove every words: List<Text> {
-    Plan.sieve(sifted).has(book.spellings(), lengths.size, words)
+    Plan.sieve(built).has(book.spellings(), lengths.size, words)
       == (phrase.fits_within(book, words, range) and place.admit(places, words, changes))
   } by {
     if lengths.find_where(length => phrase.fits(book, words, length)) is some(first) {
@@ -82,5 +82,5 @@ pub fn choose(book: Workbook, places: [Place], changes: Int, range: Range, lengt
     }
   }
 
-  :sieve(sifted)
+  :sieve(built)
 }

@@ -14,7 +14,7 @@ import ./tally { Adder, Tally }
 import ./graph { Choice, Layer, Node }
 import ./workbook { Workbook }
 
-part sifting, proofs/listing, proofs/ranks, proofs/sifting
+part sieve_counting, proofs/listing, proofs/ranks, proofs/sieve_counting
 
 // The phrases that have one number of words. No two groups can share a wording.
 type Group {
@@ -105,7 +105,7 @@ fn tally_graph(
     prove every node in 0..layer.size, total: Int {
       if total <= limit {
         endings[position][node].value(total)
-          == phrases_from(layers, lexicon, position, node, total).size
+          == graph_phrases(layers, lexicon, position, node, total).size
       }
     } by {
       ways_are_phrases(layers, lexicon, position, layer[node].choices, following, limit, total)
@@ -128,7 +128,7 @@ fn Group.new(
 
   endings = match plan {
     :graph(layers) => tally_graph(layers, word_totals, limit, lexicon)
-    :sieve(sifted) => tally_sieve(sifted, length_count, word_totals, limit, lexicon)
+    :sieve(sieve) => tally_sieve(sieve, length_count, word_totals, limit, lexicon)
   }
 
   Group { plan, endings }
@@ -420,12 +420,12 @@ fn Search.phrase_from(
     proof_only(by_group),
   )
   match @groups[at].plan {
-    :graph(layers) => @follow_path(layers, @groups[at].endings, length_index, total, to_skip)
-    :sieve(sifted) => @sift_phrase(at, sifted, length_index, total, to_skip, edit trail)
+    :graph(layers) => @graph_phrase(layers, @groups[at].endings, length_index, total, to_skip)
+    :sieve(sieve) => @sieve_phrase(at, sieve, length_index, total, to_skip, edit trail)
   }
 }
 
-fn Search.follow_path(
+fn Search.graph_phrase(
   self,
   layers: [Layer],
   endings: [List<Tally>],
@@ -435,27 +435,28 @@ fn Search.follow_path(
 ) -> List<Text> {
   proved require total <= @limit and rank.value() >= 0
   proved require are_graph_endings(endings, layers, @lexicon(), @limit)
-  proved require rank.value() < phrases_from(layers, @lexicon(), 0, length_index, total).size
-  claim phrases_from(layers, @lexicon(), 0, length_index, total).get(rank.value()) == result
+  proved require rank.value() < graph_phrases(layers, @lexicon(), 0, length_index, total).size
+  claim graph_phrases(layers, @lexicon(), 0, length_index, total).get(rank.value()) == result
 
   var to_skip = copy rank, words = List<Text>(), node = length_index, left = total
   for position, layer in layers {
     invariant left <= @limit and to_skip.value() >= 0
-    invariant phrases_from(layers, @lexicon(), position, node, left).get(to_skip.value())
+    invariant graph_phrases(layers, @lexicon(), position, node, left).get(to_skip.value())
         is some(rest)
-      and phrases_from(layers, @lexicon(), 0, length_index, total).get(rank.value()) == words + rest
+      and graph_phrases(layers, @lexicon(), 0, length_index, total).get(rank.value())
+        == words + rest
 
     choices = layer[node].choices
     following = endings[position + 1]
     spec by_choice = Runs {
-      each: choices.map(choice => phrases_by(layers, @lexicon(), position, choice, left)),
+      each: choices.map(choice => graph_phrases_by(layers, @lexicon(), position, choice, left)),
     }
 
     proof flat_map_same(
       by_choice.each,
       run => run,
       choices,
-      choice => phrases_by(layers, @lexicon(), position, choice, left),
+      choice => graph_phrases_by(layers, @lexicon(), position, choice, left),
     )
     chosen = choices[
       locate(choices, edit to_skip, choice => {

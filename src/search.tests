@@ -11,13 +11,13 @@ fn Search.all(self) -> List<List<Text>> {
 }
 
 // Searches by a sieve wherever one of a few hundred terms will do, however small the graph is.
-fn sifted_search(book: Workbook, goal: Goal) -> Search {
+fn search_by_sieve(book: Workbook, goal: Goal) -> Search {
   lengths = goal.syllables.lengths_to_search(book)
   plans = book.word_counts().map(word_count => {
     places = place.all_open(word_count)
     if frames.find(book, places, changes: 0, most: 300) is some(all_frames)
-        and sieve.build(book, word_count, all_frames, lengths, most: 300) is some(sifted) {
-      Plan.sieve(sifted)
+        and sieve.build(book, word_count, all_frames, lengths, most: 300) is some(built) {
+      Plan.sieve(built)
     } else {
       :graph(graph.build(book, places, lengths, changes: 0))
     }
@@ -43,7 +43,7 @@ test "finds the model's wordings, once each and in order" (seed: u64) {
     book = parse.read_workbook(world.text())
     expected = world.wordings(year, syllables)
     exact = World { ..world, adjust: 0 }.wordings(year, syllables).size
-    for search in [Search(book, goal), sifted_search(book, goal)] {
+    for search in [Search(book, goal), search_by_sieve(book, goal)] {
       expect search.all() == expected and search.count_at(year).to_int() == exact
 
       // A trail that was left by any other phrases does no harm.
@@ -61,7 +61,7 @@ test "counts and ranks more phrases than an i128 holds" {
   book =
     parse.read_workbook("[letters]\na 1\nb 1\n[words]\na 1 any\nb 1 any\n[patterns]\n{pattern}")
   goal = Goal { year: 150, syllables: only(150), counting: :every_letter }
-  search = if each(false, true) { sifted_search(book, goal) } else { Search(book, goal) }
+  search = if each(false, true) { search_by_sieve(book, goal) } else { Search(book, goal) }
   half = Integer.from_int(2).pow(149)
   expect search.count() == half.mul_int(2)
   var trail = Trail()

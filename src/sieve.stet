@@ -41,12 +41,17 @@ spec fn weight_of(terms: [Term], spellings: [Text], words: [Text]) -> Int {
 }
 
 // The same for the terms of one length.
-pub spec fn weight_at(terms: [Term], spellings: [Text], length_index: Int, words: [Text]) -> Int {
+spec fn weight_at(terms: [Term], spellings: [Text], length_index: Int, words: [Text]) -> Int {
   terms.sum(term => if term.length_index == length_index {
     term.weight(spellings, words)
   } else {
     0
   })
+}
+
+// How many times the sieve counts the wording at one length.
+pub spec fn Sieve.weight(self, spellings: [Text], length_index: Int, words: [Text]) -> Int {
+  weight_at(@terms, spellings, length_index, words)
 }
 
 // Says that the words fit a frame at the length that's at `length_index`, and at none before it.

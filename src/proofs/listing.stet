@@ -30,7 +30,7 @@ proof fn once_from_a_node(
 ) {
   require lexicon.is_of(book, counting) and 0 <= position <= layers.size
   decreases (layers.size - position, 1, 0)
-  claim phrases_from(layers, lexicon, position, node, left).count_of(words) == Int(
+  claim graph_phrases(layers, lexicon, position, node, left).count_of(words) == Int(
     phrase.total_of(words, book.values, counting) == left
       and graph.spells(layers, lexicon.spellings, position, node, words)
   )
@@ -66,7 +66,7 @@ proof fn once_by_the_choices(
     and graph.are_in_order(choices)
   decreases (layers.size - position, 0, choices.size)
   claim choices
-      .flat_map(choice => phrases_by(layers, lexicon, position, choice, left))
+      .flat_map(choice => graph_phrases_by(layers, lexicon, position, choice, left))
       .count_of(words)
     == Int(
       not words.is_empty()
@@ -84,7 +84,7 @@ proof fn once_by_the_choices(
       spec rest = left - lexicon.totals[last.word]
       copies_after(
         lexicon.spellings[last.word],
-        phrases_from(layers, lexicon, position + 1, last.next, rest),
+        graph_phrases(layers, lexicon, position + 1, last.next, rest),
         words,
       )
       if not words.is_empty() {
@@ -117,8 +117,8 @@ proof fn once_in_the_groups(
       once_from_a_node(layers, lexicon, book, counting, 0, length_index, total, words)
     }
 
-    if last.plan is :sieve(sifted) {
-      once_in_a_sieve(sifted, lexicon, book, counting, length_index, [], total, words)
+    if last.plan is :sieve(sieve) {
+      once_in_a_sieve(sieve, lexicon, book, counting, length_index, [], total, words)
     }
   }
 }

@@ -7,7 +7,7 @@ spec data Lexicon { spellings: [Text], totals: [Int] }
 spec fn Search.lexicon(self) -> Lexicon { Lexicon { spellings: @spellings, totals: @word_totals } }
 
 // Every way to finish a phrase from this node, with words that total `left`.
-spec fn phrases_from(
+spec fn graph_phrases(
   layers: [Layer],
   lexicon: Lexicon,
   position: Int,
@@ -22,11 +22,11 @@ spec fn phrases_from(
   }
 
   graph.choices_at(layers, position, node)
-    .flat_map(choice => phrases_by(layers, lexicon, position, choice, left))
+    .flat_map(choice => graph_phrases_by(layers, lexicon, position, choice, left))
 }
 
 // Those that begin with this choice.
-spec fn phrases_by(
+spec fn graph_phrases_by(
   layers: [Layer],
   lexicon: Lexicon,
   position: Int,
@@ -43,14 +43,14 @@ spec fn phrases_by(
 
   after(
     lexicon.spellings[choice.word],
-    phrases_from(layers, lexicon, position + 1, choice.next, left - lexicon.totals[choice.word]),
+    graph_phrases(layers, lexicon, position + 1, choice.next, left - lexicon.totals[choice.word]),
   )
 }
 
 spec fn Group.phrases(self, lexicon: Lexicon, length_index: Int, total: Int) -> [[Text]] {
   match @plan {
-    :graph(layers) => phrases_from(layers, lexicon, 0, length_index, total)
-    :sieve(sifted) => sifted_from(sifted, lexicon, length_index, [], total)
+    :graph(layers) => graph_phrases(layers, lexicon, 0, length_index, total)
+    :sieve(sieve) => sieve_phrases(sieve, lexicon, length_index, [], total)
   }
 }
 
@@ -76,7 +76,7 @@ spec fn are_endings(
 ) -> Bool {
   every node in 0..tallies.size, total: Int {
     if total <= limit {
-      tallies[node].value(total) == phrases_from(layers, lexicon, position, node, total).size
+      tallies[node].value(total) == graph_phrases(layers, lexicon, position, node, total).size
     }
   }
 }
@@ -95,7 +95,7 @@ spec fn are_graph_endings(
 spec fn Group.is_counted(self, lexicon: Lexicon, limit: Int) -> Bool {
   match @plan {
     :graph(layers) => are_graph_endings(@endings, layers, lexicon, limit)
-    :sieve(sifted) => are_sieve_endings(@endings, sifted, lexicon, limit)
+    :sieve(sieve) => are_sieve_endings(@endings, sieve, lexicon, limit)
   }
 }
 
@@ -128,7 +128,7 @@ proof fn ways_are_phrases(
 
   decreases choices.size
   claim ways_by(choices, following, lexicon.totals, total)
-    == choices.flat_map(choice => phrases_by(layers, lexicon, position, choice, total)).size
+    == choices.flat_map(choice => graph_phrases_by(layers, lexicon, position, choice, total)).size
   claim if total < 0 { ways_by(choices, following, lexicon.totals, total) == 0 }
 
   if not choices.is_empty() {

@@ -2,38 +2,38 @@
 part of search
 
 // Every phrase that begins with `chosen`, and goes on with words that total `left`.
-spec fn sifted_from(
-  sifted: Sieve,
+spec fn sieve_phrases(
+  sieve: Sieve,
   lexicon: Lexicon,
   length_index: Int,
   chosen: [Text],
   left: Int,
 ) -> [[Text]] {
-  decreases (sifted.word_count - chosen.size, 1)
+  decreases (sieve.word_count - chosen.size, 1)
 
-  if chosen.size >= sifted.word_count {
-    is_counted = sieve.weight_at(sifted.terms, lexicon.spellings, length_index, chosen) == 1
+  if chosen.size >= sieve.word_count {
+    is_counted = sieve.weight(lexicon.spellings, length_index, chosen) == 1
     return if is_counted and left == 0 { [chosen] } else { [] }
   }
 
   range_list(0, lexicon.spellings.size)
-    .flat_map(word => sifted_by(sifted, lexicon, length_index, chosen, left, word))
+    .flat_map(word => sieve_phrases_by(sieve, lexicon, length_index, chosen, left, word))
 }
 
 // Those that go on with this word.
-spec fn sifted_by(
-  sifted: Sieve,
+spec fn sieve_phrases_by(
+  sieve: Sieve,
   lexicon: Lexicon,
   length_index: Int,
   chosen: [Text],
   left: Int,
   word: Int,
 ) -> [[Text]] {
-  decreases (sifted.word_count - chosen.size, 0)
+  decreases (sieve.word_count - chosen.size, 0)
 
-  if chosen.size >= sifted.word_count or not lexicon.has(word) { return [] }
+  if chosen.size >= sieve.word_count or not lexicon.has(word) { return [] }
   longer = chosen + [lexicon.spellings[word]]
-  sifted_from(sifted, lexicon, length_index, longer, left - lexicon.totals[word])
+  sieve_phrases(sieve, lexicon, length_index, longer, left - lexicon.totals[word])
 }
 
 spec fn Lexicon.has(self, word: Int) -> Bool { 0 <= word < @spellings.size and word < @totals.size }
@@ -205,26 +205,26 @@ proof fn share_is_by_word(
 
 // Each wording is counted once or not at all, so the terms' shares add up to the number of phrases.
 proof fn shares_are_phrases(
-  sifted: Sieve,
+  sieve: Sieve,
   lexicon: Lexicon,
   length_index: Int,
   chosen: [Text],
   left: Int,
 ) {
-  require lexicon.is_sound() and sifted.has_no_repeats(lexicon.spellings)
+  require lexicon.is_sound() and sieve.has_no_repeats(lexicon.spellings)
   require 0 <= length_index <= Int.max_value()
     and every each in chosen { lexicon.spellings.has(each) }
-  require chosen.size <= sifted.word_count
-  decreases (sifted.word_count - chosen.size, 1)
-  claim shares_of(sifted.terms, lexicon, length_index, chosen, left)
-    == sifted_from(sifted, lexicon, length_index, chosen, left).size
+  require chosen.size <= sieve.word_count
+  decreases (sieve.word_count - chosen.size, 1)
+  claim shares_of(sieve.terms, lexicon, length_index, chosen, left)
+    == sieve_phrases(sieve, lexicon, length_index, chosen, left).size
 
-  if chosen.size == sifted.word_count {
+  if chosen.size == sieve.word_count {
     // The shares of a whole wording add up to its weight, and it's listed just if that's 1.
-    prove 0 <= sieve.weight_at(sifted.terms, lexicon.spellings, length_index, chosen) <= 1
+    prove 0 <= sieve.weight(lexicon.spellings, length_index, chosen) <= 1
   } else {
     spec all = range_list(0, lexicon.totals.size)
-    prove every term in sifted.terms {
+    prove every term in sieve.terms {
       share_of(term, lexicon, length_index, chosen, left)
         == all.sum(word => share_by(term, lexicon, length_index, chosen, left, word))
     } by {
@@ -232,47 +232,47 @@ proof fn shares_are_phrases(
     }
 
     prove every word in all {
-      sifted.terms.sum(term => share_by(term, lexicon, length_index, chosen, left, word))
-        == sifted_by(sifted, lexicon, length_index, chosen, left, word).size
+      sieve.terms.sum(term => share_by(term, lexicon, length_index, chosen, left, word))
+        == sieve_phrases_by(sieve, lexicon, length_index, chosen, left, word).size
     } by {
-      shares_are_phrases_by(sifted, lexicon, length_index, chosen, left, word)
+      shares_are_phrases_by(sieve, lexicon, length_index, chosen, left, word)
     }
 
     sum_by_rows_or_columns(
-      sifted.terms,
+      sieve.terms,
       all,
       (term, word) => share_by(term, lexicon, length_index, chosen, left, word),
       term => share_of(term, lexicon, length_index, chosen, left),
-      word => sifted_by(sifted, lexicon, length_index, chosen, left, word).size,
+      word => sieve_phrases_by(sieve, lexicon, length_index, chosen, left, word).size,
     )
-    sizes_add_up(all, word => sifted_by(sifted, lexicon, length_index, chosen, left, word))
+    sizes_add_up(all, word => sieve_phrases_by(sieve, lexicon, length_index, chosen, left, word))
   }
 }
 
 proof fn shares_are_phrases_by(
-  sifted: Sieve,
+  sieve: Sieve,
   lexicon: Lexicon,
   length_index: Int,
   chosen: [Text],
   left: Int,
   word: Int,
 ) {
-  require lexicon.is_sound() and sifted.has_no_repeats(lexicon.spellings)
+  require lexicon.is_sound() and sieve.has_no_repeats(lexicon.spellings)
   require 0 <= length_index <= Int.max_value()
     and every each in chosen { lexicon.spellings.has(each) }
-  require chosen.size < sifted.word_count and lexicon.has(word)
-  decreases (sifted.word_count - chosen.size, 0)
-  claim sifted.terms.sum(term => share_by(term, lexicon, length_index, chosen, left, word))
-    == sifted_by(sifted, lexicon, length_index, chosen, left, word).size
+  require chosen.size < sieve.word_count and lexicon.has(word)
+  decreases (sieve.word_count - chosen.size, 0)
+  claim sieve.terms.sum(term => share_by(term, lexicon, length_index, chosen, left, word))
+    == sieve_phrases_by(sieve, lexicon, length_index, chosen, left, word).size
 
   spec longer = chosen + [lexicon.spellings[word]]
-  shares_are_phrases(sifted, lexicon, length_index, longer, left - lexicon.totals[word])
+  shares_are_phrases(sieve, lexicon, length_index, longer, left - lexicon.totals[word])
 }
 
 // Says that the sieve counts the words, that they begin with `chosen`, and that the rest total
 // `left`.
-spec fn is_sifted(
-  sifted: Sieve,
+spec fn is_sieve_phrase(
+  sieve: Sieve,
   book: Workbook,
   counting: letters.Counting,
   length_index: Int,
@@ -280,15 +280,15 @@ spec fn is_sifted(
   left: Int,
   words: [Text],
 ) -> Bool {
-  words.size == sifted.word_count
-    and sieve.weight_at(sifted.terms, book.spellings(), length_index, words) == 1
+  words.size == sieve.word_count
+    and sieve.weight(book.spellings(), length_index, words) == 1
     and chosen.is_prefix_of(words)
     and phrase.total_of(words, book.values, counting)
       == phrase.total_of(chosen, book.values, counting) + left
 }
 
 proof fn once_in_a_sieve(
-  sifted: Sieve,
+  sieve: Sieve,
   lexicon: Lexicon,
   book: Workbook,
   counting: letters.Counting,
@@ -297,21 +297,21 @@ proof fn once_in_a_sieve(
   left: Int,
   words: [Text],
 ) {
-  require lexicon.is_of(book, counting) and chosen.size <= sifted.word_count
-  decreases (sifted.word_count - chosen.size, 1, 0)
-  claim sifted_from(sifted, lexicon, length_index, chosen, left).count_of(words)
-    == Int(is_sifted(sifted, book, counting, length_index, chosen, left, words))
+  require lexicon.is_of(book, counting) and chosen.size <= sieve.word_count
+  decreases (sieve.word_count - chosen.size, 1, 0)
+  claim sieve_phrases(sieve, lexicon, length_index, chosen, left).count_of(words)
+    == Int(is_sieve_phrase(sieve, book, counting, length_index, chosen, left, words))
 
-  if chosen.size < sifted.word_count {
+  if chosen.size < sieve.word_count {
     once_by_the_words(
-      sifted, lexicon, book, counting, length_index, chosen, left, lexicon.spellings.size, words,
+      sieve, lexicon, book, counting, length_index, chosen, left, lexicon.spellings.size, words,
     )
   }
 }
 
 // At most one of the first `count` spellings is the next word, since no two are the same.
 proof fn once_by_the_words(
-  sifted: Sieve,
+  sieve: Sieve,
   lexicon: Lexicon,
   book: Workbook,
   counting: letters.Counting,
@@ -321,24 +321,24 @@ proof fn once_by_the_words(
   count: Int,
   words: [Text],
 ) {
-  require lexicon.is_of(book, counting) and chosen.size < sifted.word_count
+  require lexicon.is_of(book, counting) and chosen.size < sieve.word_count
   require 0 <= count <= lexicon.spellings.size
-  decreases (sifted.word_count - chosen.size, 0, count)
+  decreases (sieve.word_count - chosen.size, 0, count)
   claim range_list(0, count)
-      .flat_map(word => sifted_by(sifted, lexicon, length_index, chosen, left, word))
+      .flat_map(word => sieve_phrases_by(sieve, lexicon, length_index, chosen, left, word))
       .count_of(words)
     == Int(
-      is_sifted(sifted, book, counting, length_index, chosen, left, words)
+      is_sieve_phrase(sieve, book, counting, length_index, chosen, left, words)
         and lexicon.spellings[..count].has(words[chosen.size])
     )
 
   if count > 0 {
     spec longer = chosen + [lexicon.spellings[count - 1]]
     spec rest = left - lexicon.totals[count - 1]
-    once_by_the_words(sifted, lexicon, book, counting, length_index, chosen, left, count - 1, words)
-    once_in_a_sieve(sifted, lexicon, book, counting, length_index, longer, rest, words)
-    prove is_sifted(sifted, book, counting, length_index, longer, rest, words)
-      == (is_sifted(sifted, book, counting, length_index, chosen, left, words)
+    once_by_the_words(sieve, lexicon, book, counting, length_index, chosen, left, count - 1, words)
+    once_in_a_sieve(sieve, lexicon, book, counting, length_index, longer, rest, words)
+    prove is_sieve_phrase(sieve, book, counting, length_index, longer, rest, words)
+      == (is_sieve_phrase(sieve, book, counting, length_index, chosen, left, words)
         and words[chosen.size] == lexicon.spellings[count - 1])
   }
 }
@@ -346,28 +346,28 @@ proof fn once_by_the_words(
 // Says that each length's two tallies differ by its number of phrases.
 spec fn are_sieve_endings(
   endings: [List<Tally>],
-  sifted: Sieve,
+  sieve: Sieve,
   lexicon: Lexicon,
   limit: Int,
 ) -> Bool {
   lexicon.is_sound()
-    and sifted.has_no_repeats(lexicon.spellings)
+    and sieve.has_no_repeats(lexicon.spellings)
     and every length_index, tallies in endings {
       tallies.size == 2 and every total: Int {
         if total <= limit {
           tallies[0].value(total) - tallies[1].value(total)
-            == sifted_from(sifted, lexicon, length_index, [], total).size
+            == sieve_phrases(sieve, lexicon, length_index, [], total).size
         }
       }
     }
 }
 
 // Says that each word has the number of phrases that go on with it from the fork.
-spec fn are_counts(counts: [Integer], sifted: Sieve, lexicon: Lexicon, fork: Fork) -> Bool {
+spec fn are_counts(counts: [Integer], sieve: Sieve, lexicon: Lexicon, fork: Fork) -> Bool {
   counts.size == lexicon.spellings.size == lexicon.totals.size and every word, count in counts {
     count.value()
-      == sifted_by(
-        sifted,
+      == sieve_phrases_by(
+        sieve,
         lexicon,
         fork.length_index,
         lexicon.spell(fork.chosen),
@@ -385,7 +385,7 @@ spec fn Lexicon.spell(self, words: [Size]) -> [Text] {
 pub spec fn Trail.is_for(self, search: Search) -> Bool {
   every _, entry in @forks {
     search.groups.get(entry.0.group) is some(group)
-      and group.plan is :sieve(sifted)
-      and are_counts(entry.1, sifted, search.lexicon(), entry.0)
+      and group.plan is :sieve(sieve)
+      and are_counts(entry.1, sieve, search.lexicon(), entry.0)
   }
 }

@@ -46,27 +46,27 @@ fn tally_term(term: Term, from: Size, word_totals: [Int], limit: Int) -> Tally {
 
 // Returns two tallies for each length: of the terms that are added, and of those taken away.
 fn tally_sieve(
-  sifted: Sieve,
+  sieve: Sieve,
   length_count: Size,
   word_totals: [Int],
   limit: Int,
   lexicon: ProofOnly<Lexicon>,
 ) -> List<List<Tally>> {
   proved require lexicon.totals == word_totals and lexicon.is_sound()
-  proved require sifted.has_no_repeats(lexicon.spellings)
-  claim are_sieve_endings(result, sifted, lexicon, limit)
+  proved require sieve.has_no_repeats(lexicon.spellings)
+  claim are_sieve_endings(result, sieve, lexicon, limit)
 
-  by_term = cores.map(sifted.terms, term => tally_term(term, 0, word_totals, limit))
+  by_term = cores.map(sieve.terms, term => tally_term(term, 0, word_totals, limit))
   var endings = List<List<Tally>>()
   for length_index in 0..length_count {
-    invariant endings.size == length_index and are_sieve_endings(endings, sifted, lexicon, limit)
+    invariant endings.size == length_index and are_sieve_endings(endings, sieve, lexicon, limit)
 
     var added = Adder(limit), taken = Adder(limit)
-    for at, term in sifted.terms {
+    for at, term in sieve.terms {
       invariant added.limit == limit == taken.limit and every total: Int {
         if total <= limit {
           added.value(total) - taken.value(total)
-            == shares_of(sifted.terms[..at], lexicon, length_index, [], total)
+            == shares_of(sieve.terms[..at], lexicon, length_index, [], total)
         }
       }
 
@@ -75,10 +75,10 @@ fn tally_sieve(
     }
 
     prove every total: Int {
-      shares_of(sifted.terms, lexicon, length_index, [], total)
-        == sifted_from(sifted, lexicon, length_index, [], total).size
+      shares_of(sieve.terms, lexicon, length_index, [], total)
+        == sieve_phrases(sieve, lexicon, length_index, [], total).size
     } by {
-      shares_are_phrases(sifted, lexicon, length_index, [], total)
+      shares_are_phrases(sieve, lexicon, length_index, [], total)
     }
 
     endings.push([added.finish(), taken.finish()])
@@ -138,22 +138,22 @@ fn add_shares(
 
 // Counts, for each word, the phrases that go on with it from the fork.
 fn counts_by_word(
-  sifted: Sieve,
+  sieve: Sieve,
   word_totals: [Int],
   fork: Fork,
   lexicon: ProofOnly<Lexicon>,
 ) -> List<Integer> {
   proved require lexicon.totals == word_totals and lexicon.is_sound()
-  proved require sifted.has_no_repeats(lexicon.spellings)
-  proved require fork.chosen.size < sifted.word_count
+  proved require sieve.has_no_repeats(lexicon.spellings)
+  proved require fork.chosen.size < sieve.word_count
     and every word in fork.chosen { word < word_totals.size }
-  claim are_counts(result, sifted, lexicon, fork)
+  claim are_counts(result, sieve, lexicon, fork)
 
   spec chosen = lexicon.spell(fork.chosen)
   var counts = List.filled(word_totals.size, Integer.from_int(0))
-  for at, term in sifted.terms {
+  for at, term in sieve.terms {
     invariant counts.size == word_totals.size and every word, count in counts {
-      count.value() == sifted.terms[..at].sum(
+      count.value() == sieve.terms[..at].sum(
         each => share_by(each, lexicon, fork.length_index, chosen, fork.left, word)
       )
     }
@@ -162,53 +162,54 @@ fn counts_by_word(
   }
 
   prove every word, count in counts {
-    count.value() == sifted_by(sifted, lexicon, fork.length_index, chosen, fork.left, word).size
+    count.value()
+      == sieve_phrases_by(sieve, lexicon, fork.length_index, chosen, fork.left, word).size
   } by {
-    shares_are_phrases_by(sifted, lexicon, fork.length_index, chosen, fork.left, word)
+    shares_are_phrases_by(sieve, lexicon, fork.length_index, chosen, fork.left, word)
   }
 
   counts
 }
 
-fn Search.sift_phrase(
+fn Search.sieve_phrase(
   self,
   group: Size,
-  sifted: Sieve,
+  sieve: Sieve,
   length_index: Size,
   total: Int,
   rank: Integer,
   edit trail: Trail,
 ) -> List<Text> {
-  spec all = sifted_from(sifted, @lexicon(), length_index, [], total)
-  proved require group < @groups.size and @groups[group].plan is :sieve(own) and own == sifted
+  spec all = sieve_phrases(sieve, @lexicon(), length_index, [], total)
+  proved require group < @groups.size and @groups[group].plan is :sieve(own) and own == sieve
   proved require trail.is_for(self) and 0 <= rank.value() < all.size
   claim trail.is_for(self) and all.get(rank.value()) == result
 
   var to_skip = copy rank, words = List<Text>()
   var fork = Fork { group, length_index, chosen: [], left: total }
-  for position in 0..sifted.word_count {
+  for position in 0..sieve.word_count {
     invariant trail.is_for(self) and fork.group == group and fork.length_index == length_index
     invariant fork.chosen.size == position and words == @lexicon().spell(fork.chosen)
     invariant to_skip.value() >= 0 and every word in fork.chosen { word < @spellings.size }
-    invariant sifted_from(sifted, @lexicon(), length_index, words, fork.left).get(to_skip.value())
+    invariant sieve_phrases(sieve, @lexicon(), length_index, words, fork.left).get(to_skip.value())
         is some(found)
       and all.get(rank.value()) == found
 
     if trail.forks.get(position)?.0 != fork {
       trail.forks[position] =
-        (fork, counts_by_word(sifted, @word_totals, fork, proof_only(@lexicon())))
+        (fork, counts_by_word(sieve, @word_totals, fork, proof_only(@lexicon())))
     }
 
     spec by_word = Runs {
       each: range_list(0, @spellings.size)
-        .map(each => sifted_by(sifted, @lexicon(), length_index, words, fork.left, each)),
+        .map(each => sieve_phrases_by(sieve, @lexicon(), length_index, words, fork.left, each)),
     }
 
     proof flat_map_same(
       by_word.each,
       run => run,
       range_list(0, @spellings.size),
-      each => sifted_by(sifted, @lexicon(), length_index, words, fork.left, each),
+      each => sieve_phrases_by(sieve, @lexicon(), length_index, words, fork.left, each),
     )
     (_, counts) = trail.forks.get(position) else panic("it was just put there")
     word = locate(counts, edit to_skip, count => count, proof_only(by_word))
