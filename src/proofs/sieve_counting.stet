@@ -1,4 +1,5 @@
-// The list of phrases that a sieve stands for, and how its terms' tallies count it.
+// The list of phrases that a sieve stands for, how its terms' tallies count it, and why it has each
+// wording once.
 part of search
 
 // Every phrase that begins with `chosen`, and goes on with words that total `left`.
@@ -36,8 +37,6 @@ spec fn sieve_phrases_by(
   sieve_phrases(sieve, lexicon, length_index, longer, left - lexicon.totals[word])
 }
 
-spec fn Lexicon.has(self, word: Int) -> Bool { 0 <= word < @spellings.size and word < @totals.size }
-
 // How many ways there are to take a word from each of the term's sets, from `position` on.
 spec fn ways_in(term: Term, totals: [Int], position: Int, left: Int) -> Int {
   decreases (term.sets.size - position, 1)
@@ -54,10 +53,6 @@ spec fn ways_after(term: Term, totals: [Int], position: Int, word: Int, left: In
 
   if position >= term.sets.size or not (0 <= word < totals.size) { return 0 }
   ways_in(term, totals, position + 1, left - totals[word])
-}
-
-spec fn are_not_negative(totals: [Int]) -> Bool {
-  every total in totals { total >= 0 }
 }
 
 // Says that the tally counts those ways, for every total up to the limit.
@@ -109,16 +104,6 @@ spec fn shares_of(
   left: Int,
 ) -> Int {
   terms.sum(term => share_of(term, lexicon, length_index, chosen, left))
-}
-
-// A proof's texts have no limit, so this says too that each spelling is one that code can hold.
-spec fn Lexicon.is_sound(self) -> Bool {
-  @spellings.all_distinct(word => word)
-    and (every word in @spellings {
-      any text: Text { text == word }
-    })
-    and @totals.size == @spellings.size
-    and are_not_negative(@totals)
 }
 
 spec fn holds(set: [Size], word: Int) -> Bool {
@@ -375,10 +360,6 @@ spec fn are_counts(counts: [Integer], sieve: Sieve, lexicon: Lexicon, fork: Fork
         word,
       ).size
   }
-}
-
-spec fn Lexicon.spell(self, words: [Size]) -> [Text] {
-  words.map(word => @spellings.get(word) else "")
 }
 
 // Says that the trail's counts are this search's.
