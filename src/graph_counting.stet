@@ -2,6 +2,12 @@
 // from it, which is the sum of the tallies that its choices lead to.
 part of search
 
+type CountedGraph {
+  layers: List<Layer>,
+  // by layer and then by node, with one more layer for the phrase's end
+  endings: List<List<Tally>>,
+}
+
 fn endings_of(node: Node, following: [Tally], word_totals: [Int], limit: Int) -> Tally {
   claim every choice in node.choices {
     choice.next < following.size
@@ -29,14 +35,14 @@ fn endings_of(node: Node, following: [Tally], word_totals: [Int], limit: Int) ->
   adder.finish()
 }
 
-fn tally_graph(
-  layers: [Layer],
+fn CountedGraph.new(
+  take layers: List<Layer>,
   word_totals: [Int],
   limit: Int,
   lexicon: ProofOnly<Lexicon>,
-) -> List<List<Tally>> {
+) -> CountedGraph {
   proved require lexicon.totals == word_totals and lexicon.spellings.size == word_totals.size
-  claim are_graph_endings(result, layers, lexicon, limit)
+  claim result.layers == old layers and result.is_counted(lexicon, limit)
 
   var endings = List.filled(layers.size + 1, List<Tally>())
   endings[layers.size] = [Tally.unit()]
@@ -60,24 +66,29 @@ fn tally_graph(
     }
   }
 
-  endings
+  CountedGraph { layers, endings }
+}
+
+// The first layer has a node for each length.
+fn CountedGraph.count(self, length_index: Size, total: Int) -> Integer {
+  @endings[0][length_index].count(total)
 }
 
 fn Search.graph_phrase(
   self,
-  layers: [Layer],
-  endings: [List<Tally>],
+  counted: CountedGraph,
   length_index: Size,
   total: Int,
   rank: Integer,
 ) -> List<Text> {
+  spec layers = counted.layers
   proved require total <= @limit and rank.value() >= 0
-  proved require are_graph_endings(endings, layers, @lexicon(), @limit)
+  proved require counted.is_counted(@lexicon(), @limit)
   proved require rank.value() < graph_phrases(layers, @lexicon(), 0, length_index, total).size
   claim graph_phrases(layers, @lexicon(), 0, length_index, total).get(rank.value()) == result
 
   var to_skip = copy rank, words = List<Text>(), node = length_index, left = total
-  for position, layer in layers {
+  for position, layer in counted.layers {
     invariant left <= @limit and to_skip.value() >= 0
     invariant graph_phrases(layers, @lexicon(), position, node, left).get(to_skip.value())
         is some(rest)
@@ -85,7 +96,7 @@ fn Search.graph_phrase(
         == words + rest
 
     choices = layer[node].choices
-    following = endings[position + 1]
+    following = counted.endings[position + 1]
     spec by_choice = Runs {
       each: choices.map(choice => graph_phrases_by(layers, @lexicon(), position, choice, left)),
     }

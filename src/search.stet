@@ -18,12 +18,7 @@ part graph_counting, sieve_counting
 part proofs/graph_counting, proofs/listing, proofs/ranks, proofs/sieve_counting
 
 // The phrases that have one number of words. No two groups can share a wording.
-type Group {
-  plan: Plan,
-  // For a graph, the ways to finish a phrase from each node of each layer, and then from the
-  // phrase's end. For a sieve, the phrases that each length adds, and those that it takes away.
-  endings: List<List<Tally>>,
-}
+type Group = graph(CountedGraph) | sieve(CountedSieve)
 
 // The phrases that have one total, and so the same adjustments. No two bands can share a wording.
 type Band { total: Int, count: Integer }
@@ -64,14 +59,12 @@ fn Group.new(
 ) -> Group {
   proved require lexicon.totals == word_totals and lexicon.is_sound()
   proved require plan.has_no_repeats(lexicon.spellings, length_count)
-  claim result.plan == old plan and result.is_counted(lexicon, limit)
+  claim result.plan() == old plan and result.is_counted(lexicon, limit)
 
-  endings = match plan {
-    :graph(layers) => tally_graph(layers, word_totals, limit, lexicon)
-    :sieve(sieve) => tally_sieve(sieve, length_count, word_totals, limit, lexicon)
+  match take plan {
+    :graph(layers) => :graph(CountedGraph(layers, word_totals, limit, lexicon))
+    :sieve(sieve) => :sieve(CountedSieve(sieve, length_count, word_totals, limit, lexicon))
   }
-
-  Group { plan, endings }
 }
 
 fn Group.count(self, length_index: Size, total: Int) -> Integer {
@@ -81,9 +74,9 @@ fn Group.count(self, length_index: Size, total: Int) -> Integer {
     }
   }
 
-  match @plan {
-    :graph(_) => @endings[0][length_index].count(total)
-    :sieve(_) => @endings[length_index][0].count(total).sub(@endings[length_index][1].count(total))
+  match self {
+    :graph(counted) => counted.count(length_index, total)
+    :sieve(counted) => counted.count(length_index, total)
   }
 }
 
@@ -161,7 +154,8 @@ pub fn Search.among(
   limit = totals.max() else panic("the year itself is always an aim")
   var groups = List<Group>()
   for at, plan in take plans {
-    invariant groups.size == at and every done, group in groups { group.plan == (old plans)[done] }
+    invariant groups.size == at
+      and every done, group in groups { group.plan() == (old plans)[done] }
 
     // One set of tallies counts every total up to the largest aim.
     invariant every group in groups { group.is_counted(lexicon, limit) }
@@ -173,7 +167,7 @@ pub fn Search.among(
   prove every words: List<Text> {
     listing_of(groups, lexicon, length_count, goal.year).count_of(words) == Int(
       phrase.total_of(words, book.values, goal.counting) == goal.year
-        and any group in groups { group.plan.has(book.spellings(), length_count, words) }
+        and any group in groups { group.plan().has(book.spellings(), length_count, words) }
     )
   } by {
     once_in_the_lengths(groups, lexicon, book, goal.counting, length_count, goal.year, words)
@@ -194,7 +188,7 @@ pub fn Search.among(
     bands.flat_map(band => listing_of(groups, lexicon, length_count, band.total)).count_of(words)
       == Int(
         aims.has(phrase.total_of(words, book.values, goal.counting))
-          and any group in groups { group.plan.has(book.spellings(), length_count, words) }
+          and any group in groups { group.plan().has(book.spellings(), length_count, words) }
       )
   } by {
     once_in_the_bands(bands, groups, lexicon, book, goal.counting, length_count, words)
@@ -359,8 +353,8 @@ fn Search.phrase_from(
     each_group => each_group.count(length_index, total),
     proof_only(by_group),
   )
-  match @groups[at].plan {
-    :graph(layers) => @graph_phrase(layers, @groups[at].endings, length_index, total, to_skip)
-    :sieve(sieve) => @sieve_phrase(at, sieve, length_index, total, to_skip, edit trail)
+  match @groups[at] {
+    :graph(counted) => @graph_phrase(counted, length_index, total, to_skip)
+    :sieve(counted) => @sieve_phrase(at, counted.sieve, length_index, total, to_skip, edit trail)
   }
 }

@@ -4,6 +4,11 @@
 // There are too many terms to keep their tallies, so those that a phrase needs are made again.
 part of search
 
+type CountedSieve { sieve: Sieve, by_length: List<Balance> }
+
+// The tallies of one length's terms: of those that are added, and of those that are taken away.
+type Balance { added: Tally, taken: Tally }
+
 // A point partway through the phrases of one group and length.
 data Fork { group: Size, length_index: Size, chosen: List<Size>, left: Int }
 
@@ -44,22 +49,21 @@ fn tally_term(term: Term, from: Size, word_totals: [Int], limit: Int) -> Tally {
   ways
 }
 
-// Returns two tallies for each length: of the terms that are added, and of those taken away.
-fn tally_sieve(
-  sieve: Sieve,
+fn CountedSieve.new(
+  take sieve: Sieve,
   length_count: Size,
   word_totals: [Int],
   limit: Int,
   lexicon: ProofOnly<Lexicon>,
-) -> List<List<Tally>> {
+) -> CountedSieve {
   proved require lexicon.totals == word_totals and lexicon.is_sound()
   proved require sieve.has_no_repeats(lexicon.spellings)
-  claim are_sieve_endings(result, sieve, lexicon, limit)
+  claim result.sieve == old sieve and result.is_counted(lexicon, limit)
 
   by_term = cores.map(sieve.terms, term => tally_term(term, 0, word_totals, limit))
-  var endings = List<List<Tally>>()
+  var by_length = List<Balance>()
   for length_index in 0..length_count {
-    invariant endings.size == length_index and are_sieve_endings(endings, sieve, lexicon, limit)
+    invariant by_length.size == length_index and are_balances(by_length, sieve, lexicon, limit)
 
     var added = Adder(limit), taken = Adder(limit)
     for at, term in sieve.terms {
@@ -81,10 +85,15 @@ fn tally_sieve(
       shares_are_phrases(sieve, lexicon, length_index, [], total)
     }
 
-    endings.push([added.finish(), taken.finish()])
+    by_length.push(Balance { added: added.finish(), taken: taken.finish() })
   }
 
-  endings
+  CountedSieve { sieve, by_length }
+}
+
+fn CountedSieve.count(self, length_index: Size, total: Int) -> Integer {
+  balance = @by_length[length_index]
+  balance.added.count(total).sub(balance.taken.count(total))
 }
 
 // Adds the term's phrases from the fork to the counts of their next words, or takes them away.
@@ -181,7 +190,7 @@ fn Search.sieve_phrase(
   edit trail: Trail,
 ) -> List<Text> {
   spec all = sieve_phrases(sieve, @lexicon(), length_index, [], total)
-  proved require group < @groups.size and @groups[group].plan is :sieve(own) and own == sieve
+  proved require group < @groups.size and @groups[group] is :sieve(own) and own.sieve == sieve
   proved require trail.is_for(self) and 0 <= rank.value() < all.size
   claim trail.is_for(self) and all.get(rank.value()) == result
 

@@ -60,14 +60,9 @@ spec fn are_endings(
   }
 }
 
-spec fn are_graph_endings(
-  endings: [List<Tally>],
-  layers: [Layer],
-  lexicon: Lexicon,
-  limit: Int,
-) -> Bool {
-  endings.size == layers.size + 1 and every position, tallies in endings {
-    are_endings(tallies, layers, lexicon, position, limit)
+spec fn CountedGraph.is_counted(self, lexicon: Lexicon, limit: Int) -> Bool {
+  @endings.size == @layers.size + 1 and every position, tallies in @endings {
+    are_endings(tallies, @layers, lexicon, position, limit)
   }
 }
 

@@ -36,10 +36,18 @@ spec fn Lexicon.spell(self, words: [Size]) -> [Text] {
   words.map(word => @spellings.get(word) else "")
 }
 
+// The plan that the group was made from.
+spec fn Group.plan(self) -> Plan {
+  match self {
+    :graph(counted) => :graph(counted.layers)
+    :sieve(counted) => :sieve(counted.sieve)
+  }
+}
+
 spec fn Group.phrases(self, lexicon: Lexicon, length_index: Int, total: Int) -> [[Text]] {
-  match @plan {
-    :graph(layers) => graph_phrases(layers, lexicon, 0, length_index, total)
-    :sieve(sieve) => sieve_phrases(sieve, lexicon, length_index, [], total)
+  match self {
+    :graph(counted) => graph_phrases(counted.layers, lexicon, 0, length_index, total)
+    :sieve(counted) => sieve_phrases(counted.sieve, lexicon, length_index, [], total)
   }
 }
 
@@ -53,10 +61,11 @@ spec fn listing_of(groups: [Group], lexicon: Lexicon, length_count: Int, total: 
     .flat_map(length_index => listing_from(groups, lexicon, length_index, total))
 }
 
+// Says that the group's tallies count its phrases, for every total up to the limit.
 spec fn Group.is_counted(self, lexicon: Lexicon, limit: Int) -> Bool {
-  match @plan {
-    :graph(layers) => are_graph_endings(@endings, layers, lexicon, limit)
-    :sieve(sieve) => are_sieve_endings(@endings, sieve, lexicon, limit)
+  match self {
+    :graph(counted) => counted.is_counted(lexicon, limit)
+    :sieve(counted) => counted.is_counted(lexicon, limit)
   }
 }
 

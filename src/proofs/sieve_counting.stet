@@ -329,22 +329,19 @@ proof fn once_by_the_words(
 }
 
 // Says that each length's two tallies differ by its number of phrases.
-spec fn are_sieve_endings(
-  endings: [List<Tally>],
-  sieve: Sieve,
-  lexicon: Lexicon,
-  limit: Int,
-) -> Bool {
-  lexicon.is_sound()
-    and sieve.has_no_repeats(lexicon.spellings)
-    and every length_index, tallies in endings {
-      tallies.size == 2 and every total: Int {
-        if total <= limit {
-          tallies[0].value(total) - tallies[1].value(total)
-            == sieve_phrases(sieve, lexicon, length_index, [], total).size
-        }
-      }
+spec fn are_balances(by_length: [Balance], sieve: Sieve, lexicon: Lexicon, limit: Int) -> Bool {
+  every length_index, balance in by_length, total: Int {
+    if total <= limit {
+      balance.added.value(total) - balance.taken.value(total)
+        == sieve_phrases(sieve, lexicon, length_index, [], total).size
     }
+  }
+}
+
+spec fn CountedSieve.is_counted(self, lexicon: Lexicon, limit: Int) -> Bool {
+  lexicon.is_sound()
+    and @sieve.has_no_repeats(lexicon.spellings)
+    and are_balances(@by_length, @sieve, lexicon, limit)
 }
 
 // Says that each word has the number of phrases that go on with it from the fork.
@@ -365,8 +362,7 @@ spec fn are_counts(counts: [Integer], sieve: Sieve, lexicon: Lexicon, fork: Fork
 // Says that the trail's counts are this search's.
 pub spec fn Trail.is_for(self, search: Search) -> Bool {
   every _, entry in @forks {
-    search.groups.get(entry.0.group) is some(group)
-      and group.plan is :sieve(sieve)
-      and are_counts(entry.1, sieve, search.lexicon(), entry.0)
+    search.groups.get(entry.0.group) is some(:sieve(counted))
+      and are_counts(entry.1, counted.sieve, search.lexicon(), entry.0)
   }
 }
