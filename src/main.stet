@@ -2,7 +2,7 @@
 import big { Integer }
 import cli
 import io
-import ./adjust
+import ./adjust { Aims }
 import ./arguments
 import ./draft { Draft }
 import ./goal { Goal, MostAdjustments, Positive }
@@ -14,7 +14,7 @@ import ./parse
 import ./phrase
 import ./report
 import ./revise { Revisions }
-import ./search { Search, Trail }
+import ./search { Reader, Search }
 import ./syllables
 import ./warning
 import ./workbook { Workbook }
@@ -157,36 +157,30 @@ fn out_of_memory(limit: memory.Limit, lengths: syllables.Range) -> Stop {
   }
 }
 
-// Prints the page's heading, and then what `entry` returns for each rank on the page.
-fn print_page(count: Integer, wanted: Paging, entry: fn(Integer) -> Text) {
+// Prints the page's heading, and then what `entry` returns for each phrase's number and words.
+fn print_page(found: Search, wanted: Paging, entry: fn(Integer, [Text]) -> Text) {
+  count = found.count()
   last = paging.page_count(count, wanted.per_page)
   page = paging.page(count, wanted.page, wanted.per_page)
     else fail nothing_to_offer("there's no page {wanted.page}, since the last is {last}")
 
   print(report.page_heading(page.number, last))
-  for at in 0..page.size { print(entry(page.first.add_int(at))) }
+  var reader = Reader(found)
+  for at in 0..page.size {
+    rank = page.first.add_int(at)
+    print(entry(rank.add_int(1), reader.phrase(rank)))
+  }
 }
 
-fn checked(
-  book: Workbook,
-  goal: Goal,
-  found: Search,
-  rank: Integer,
-  locked: [Text],
-  edit trail: Trail,
-) -> Offer {
-  proved require trail.is_for(found)
-  proved require adjust.are_aims(found.aims, book, goal, locked)
-  proved require every words: List<Text> {
-    if found.listing().count_of(words) > 0 { adjust.can_reach(book, goal, locked, words) }
-  }
+fn checked(book: Workbook, goal: Goal, aims: Aims, locked: [Text], words: [Text]) -> Offer {
+  proved require adjust.are_aims(aims, book, goal, locked)
+  proved require adjust.can_reach(book, goal, locked, words)
 
-  claim trail.is_for(found)
   claim offer.check never returned none
-  claim found.listing().get(rank.value()) == result.phrase.words
+  claim result.phrase.words == words
   claim result.is_best(book, goal, locked) and result.is_measured(book, goal)
 
-  offer.check(book, goal, found.phrase(rank, edit trail), found.aims)
+  offer.check(book, goal, words, aims)
     else panic("the search only finds phrases that reach the goal")
 }
 
@@ -229,9 +223,8 @@ fn list(book: Workbook, goal: Goal, wanted: Paging) {
   }
 
   print(report.phrase_count(count, found.count_at(goal.year), goal))
-  var trail = Trail()
-  print_page(count, wanted, rank => {
-    report.entry(rank.add_int(1), checked(book, goal, found, rank, [], edit trail), goal)
+  print_page(found, wanted, (number, words) => {
+    report.entry(number, checked(book, goal, found.aims, [], words), goal)
   })
 }
 
@@ -240,25 +233,19 @@ fn checked_revision(
   goal: Goal,
   draft: Draft,
   found: Revisions,
-  rank: Integer,
-  edit trail: Trail,
+  words: [Text],
 ) -> Revision {
-  proved require trail.is_for(found.search)
   proved require adjust.are_aims(found.search.aims, book, goal, draft.locked)
-  proved require every words: List<Text> {
-    if found.search.listing().count_of(words) > 0 {
-      revise.is_revision(book, goal, draft, words) and draft.changes_in(words).size == found.changes
-    }
-  }
+  proved require revise.is_revision(book, goal, draft, words)
+  proved require draft.changes_in(words).size == found.changes
 
-  claim trail.is_for(found.search)
   claim offer.as_revision never returned none
-  claim found.search.listing().get(rank.value()) == result.offer.phrase.words
+  claim result.offer.phrase.words == words
   claim result.changed.size == found.changes
   claim result.offer.is_best(book, goal, draft.locked) and result.offer.is_measured(book, goal)
   claim if found.changes == 0 { result.offer.phrase.words == draft.words }
 
-  offered = checked(book, goal, found.search, rank, draft.locked, edit trail)
+  offered = checked(book, goal, found.search.aims, draft.locked, words)
   offer.as_revision(offered, draft, found.changes, book.values)
     else panic("the search makes just that many changes, and none to a locked word")
 }
@@ -319,20 +306,17 @@ fn offer_revisions(book: Workbook, goal: Goal, draft: Draft, wanted: Paging) {
   // An exact draft is its own revision, with no changes and no adjustments.
   spec is_exact = phrase.reaches(book, goal, draft.words)
   prove if is_exact { adjust.close(book, goal, draft.locked, [], goal.year) }
-  var trail = Trail()
   if found.changes == 0 {
     // This is the draft itself.
-    unchanged = checked_revision(book, goal, draft, found, Integer.from_int(0), edit trail)
+    var reader = Reader(found.search)
+    unchanged = checked_revision(book, goal, draft, found, reader.phrase(Integer.from_int(0)))
     if unchanged.offer.steps.is_empty() { return print(report.no_change_needed(goal)) }
   }
 
   count = found.search.count()
   print(report.revision_count(count, found.search.count_at(goal.year), found.changes, goal))
-  print_page(count, wanted, rank => {
-    invariant trail.is_for(found.search)
-
-    revision = checked_revision(book, goal, draft, found, rank, edit trail)
-    report.revision_entry(rank.add_int(1), draft, revision, goal)
+  print_page(found.search, wanted, (number, words) => {
+    report.revision_entry(number, draft, checked_revision(book, goal, draft, found, words), goal)
   })
 }
 

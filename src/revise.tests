@@ -1,16 +1,13 @@
-import big { Integer }
 import random
 import ./model { World }
 import ./parse
+import ./search
 import ./syllables { between, only }
 
 // Returns the fewest changes and every revision that has that many.
 fn revisions(text: Str, goal: Goal, draft: Draft) -> (Int, List<List<Text>>)? {
   found = try fewest_changes(parse.read_workbook(text), goal, draft)
-  count = found.search.count().to_int() else panic("the test's workbook is small")
-  var trail = search.Trail()
-  all = List.filled_by(count, rank => found.search.phrase(Integer.from_int(rank), edit trail))
-  (found.changes, all)
+  (found.changes, search.all_phrases(found.search))
 }
 
 test "finds the model's revisions, once each and in order" (seed: u64) {

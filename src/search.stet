@@ -280,10 +280,24 @@ fn locate<T>(
   panic("a count is the sum of its options' counts")
 }
 
-// Returns the words of the phrase that has `rank` others before it. Phrases follow the order of the
-// aims.
-pub fn Search.phrase(self, rank: Integer, edit trail: Trail) -> List<Text> {
-  require rank.sign() >= 0, rank.compare(@count()) < 0
+// Finds a search's phrases by their ranks. Use one for a whole page, since it may be much quicker
+// after the first.
+pub type Reader { pub readonly search: read Search, trail: Trail }
+  claim @trail.is_for(@search)
+
+pub fn Reader.new(search: Search) -> Reader { Reader { search, trail: Trail() } }
+
+// Returns the words of the phrase that has `rank` others before it.
+pub fn Reader.phrase(edit self, rank: Integer) -> List<Text> {
+  proved require 0 <= rank.value() < @search.listing().size
+  claim identical(@search, old @search) and @search.listing().get(rank.value()) == result
+
+  @search.phrase(rank, edit @trail)
+}
+
+// Phrases follow the order of the aims.
+fn Search.phrase(self, rank: Integer, edit trail: Trail) -> List<Text> {
+  proved require 0 <= rank.value() < @listing().size
   proved require trail.is_for(self)
   claim trail.is_for(self)
   claim @listing().get(rank.value()) == result

@@ -4,10 +4,11 @@ import ./frames
 import ./parse
 import ./syllables { between, only }
 
-fn Search.all(self) -> List<List<Text>> {
-  count = @count().to_int() else panic("the test's workbook is small")
-  var trail = Trail()
-  List.filled_by(count, rank => @phrase(Integer.from_int(rank), edit trail))
+// Returns every phrase, in the order of their ranks.
+pub fn all_phrases(search: Search) -> List<List<Text>> {
+  count = search.count().to_int() else panic("the test's workbook is small")
+  var reader = Reader(search)
+  List.filled_by(count, rank => reader.phrase(Integer.from_int(rank)))
 }
 
 // Searches by a sieve wherever one of a few hundred terms will do, however small the graph is.
@@ -44,13 +45,13 @@ test "finds the model's wordings, once each and in order" (seed: u64) {
     expected = world.wordings(year, syllables)
     exact = World { ..world, adjust: 0 }.wordings(year, syllables).size
     for search in [Search(book, goal), search_by_sieve(book, goal)] {
-      expect search.all() == expected and search.count_at(year).to_int() == exact
+      expect all_phrases(search) == expected and search.count_at(year).to_int() == exact
 
-      // A trail that was left by any other phrases does no harm.
-      var trail = Trail()
+      // Whichever phrases were read before, they do no harm.
+      var reader = Reader(search)
       for _ in 0..min(expected.size, 9) {
         rank = rng.below(expected.size)
-        expect search.phrase(Integer.from_int(rank), edit trail) == expected[rank]
+        expect reader.phrase(Integer.from_int(rank)) == expected[rank]
       }
     }
   }
@@ -64,17 +65,22 @@ test "counts and ranks more phrases than an i128 holds" {
   search = if each(false, true) { search_by_sieve(book, goal) } else { Search(book, goal) }
   half = Integer.from_int(2).pow(149)
   expect search.count() == half.mul_int(2)
-  var trail = Trail()
-  expect search.phrase(half.sub_int(1), edit trail).join("") == "a" + "b".repeat(149)
-  expect search.phrase(half, edit trail).join("") == "b" + "a".repeat(149)
+  var reader = Reader(search)
+  expect reader.phrase(half.sub_int(1)).join("") == "a" + "b".repeat(149)
+  expect reader.phrase(half).join("") == "b" + "a".repeat(149)
 }
 
 test "a year far in the future needs no table of that size" {
   book = parse.read_workbook("[letters]\na 4000000000\n[words]\naa 1 x\n[patterns]\n<x> <x>")
-  expect Search(book, Goal { year: 16_000_000_000, syllables: only(2), counting: :every_letter })
-      .all()
-    == [["aa", "aa"]]
-  expect Search(book, Goal { year: Int.max_value(), syllables: only(2), counting: :every_letter })
-      .all()
-    == []
+  expect all_phrases(Search(book, Goal {
+    year: 16_000_000_000,
+    syllables: only(2),
+    counting: :every_letter,
+  })) == [["aa", "aa"]]
+
+  expect all_phrases(Search(book, Goal {
+    year: Int.max_value(),
+    syllables: only(2),
+    counting: :every_letter,
+  })) == []
 }

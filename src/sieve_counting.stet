@@ -14,9 +14,9 @@ data Fork { group: Size, length_index: Size, chosen: List<Size>, left: Int }
 
 // The latest fork after each number of words, with its counts by word. The phrases of a page mostly
 // begin alike, so this saves nearly all of the work after the first.
-pub type Trail { forks: Map<Size, (Fork, List<Integer>)> }
+type Trail { forks: Map<Size, (Fork, List<Integer>)> }
 
-pub fn Trail.new() -> Trail {
+fn Trail.new() -> Trail {
   claim every search: Search { result.is_for(search) }
 
   Trail { forks: Map() }

@@ -360,7 +360,7 @@ spec fn are_counts(counts: [Integer], sieve: Sieve, lexicon: Lexicon, fork: Fork
 }
 
 // Says that the trail's counts are this search's.
-pub spec fn Trail.is_for(self, search: Search) -> Bool {
+spec fn Trail.is_for(self, search: Search) -> Bool {
   every _, entry in @forks {
     search.groups.get(entry.0.group) is some(:sieve(counted))
       and are_counts(entry.1, counted.sieve, search.lexicon(), entry.0)
