@@ -1,5 +1,23 @@
 // Counts the phrases that reach a goal, and finds any one of them by its rank, without listing the
-// others.
+// others. Start here to read the search.
+//
+// The wordings that have one number of words get a *plan* (plan.stet), which has each of them once,
+// at the shortest of its lengths. A plan knows nothing of the year, and is one of two things:
+// - A *graph* (graph.stet) has a path for each wording. A single length always gets one.
+// - A *sieve* (sieve.stet) is for a range whose graph would be too wide. Each pattern is split into
+//   *frames* (frames.stet), in which every slot has a fixed number of syllables. A *term* is a set
+//   of words for each slot, and stands for one frame's wordings or for those that several share.
+//   Adding some terms and taking away the others counts each wording once.
+//
+// A *group* is a plan with its *tallies* (tally.stet), which count its phrases by their totals.
+// graph_counting.stet and sieve_counting.stet each make and read the tallies for one sort of plan.
+//
+// The *aims* (adjust.stet) are the totals that a phrase may have: the year, and any that
+// adjustments take to it. A *band* is the phrases of all the groups that have one of those totals.
+//
+// A phrase's *rank* is how many come before it. They're ordered by band, then by length, then by
+// group, and then word by word. So a phrase is found by skipping whole counts at each of those
+// levels.
 import big { Integer }
 import cores
 import ./adjust { Aims }

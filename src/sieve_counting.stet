@@ -9,7 +9,7 @@ type CountedSieve { sieve: Sieve, by_length: List<Balance> }
 // The tallies of one length's terms: of those that are added, and of those that are taken away.
 type Balance { added: Tally, taken: Tally }
 
-// A point partway through the phrases of one group and length.
+// A point partway through the phrases of one group and length, with the total that's left.
 data Fork { group: Size, length_index: Size, chosen: List<Size>, left: Int }
 
 // The latest fork after each number of words, with its counts by word. The phrases of a page mostly
