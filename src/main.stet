@@ -5,11 +5,12 @@ import io
 import ./adjust { Aims }
 import ./arguments
 import ./draft { Draft }
-import ./goal { Goal, MostAdjustments, Positive }
-import ./letters { Counting }
+import ./goal { Goal }
+import ./letters
 import ./memory
 import ./offer { Offer, Revision }
-import ./paging { PageNumber }
+import ./options { Options, Paging }
+import ./paging
 import ./parse
 import ./phrase
 import ./report
@@ -18,62 +19,6 @@ import ./search { Reader, Search }
 import ./syllables
 import ./warning
 import ./workbook { Workbook }
-
-// Finds phrases whose letter values add up to a year.
-data Options {
-  year: Positive,                               // what the letters have to add up to
-  syllables: syllables.Required,                // a phrase's length, or a range such as 8-9
-  dotted: Bool,                                 // count only the dotted letters
-  adjust: Allowance?,                           // let a phrase use up to N adjustments (1 or 2)
-  memory: memory.Limit = memory.default_limit,  // stop if the search needs more megabytes
-  command: Command,
-}
-
-type Command =
-  | count(workbook: cli.File)         // count the phrases that total the year
-  | list(workbook: cli.File, Paging)  // show a page of them, with their arithmetic
-  // offer the fewest word changes to a draft
-  | revise(workbook: cli.File, draft: List<Text>, Locks, Paging)
-
-data Locks {
-  locked: List<Text>,  // a word of the draft that mustn't change
-}
-
-data Paging {
-  page: PageNumber = Integer.from_int(1),  // which page to show
-  per_page: Positive = 10,                 // how many phrases a page has
-}
-
-type Allowance { most: MostAdjustments }
-
-Allowance is Shown {
-  fn text(self) -> Text { "{@most}" }
-}
-
-Allowance is FromText {
-  misfit = "has to be 1 or 2"
-
-  fn read(text: Str) -> Allowance? {
-    match text {
-      "1" => Allowance { most: 1 }
-      "2" => Allowance { most: 2 }
-      else => none
-    }
-  }
-}
-
-// A new option has to be added to arguments.stet too.
-Options is cli.Cli {
-  year as "-y --year N",
-  syllables as "-s --syllables N",
-  dotted as "-d --dotted",
-  adjust as "--adjust N",
-  memory as "--memory MB",
-  command as "COMMAND"
-}
-
-Locks is cli.Cli { locked as "-l --lock WORD" }
-Paging is cli.Cli { page as "-p --page N", per_page as "-n --per-page N" }
 
 const exit_nothing_to_offer = 1
 const exit_invalid_input = 2
@@ -321,14 +266,7 @@ fn offer_revisions(book: Workbook, goal: Goal, draft: Draft, wanted: Paging) {
 }
 
 fn run(options: Options) {
-  counting = if options.dotted { Counting.dotted_only } else { :every_letter }
-  goal = Goal {
-    year: options.year,
-    syllables: options.syllables,
-    counting,
-    most_adjustments: options.adjust?.most else 0,
-  }
-
+  goal = options.goal()
   match options.command {
     :count(file) => count_phrases(load(file, goal), goal)
     :list(file, wanted) => list(load(file, goal), goal, wanted)
