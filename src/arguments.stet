@@ -1,48 +1,47 @@
-// Reads the command line a second time, for the order of its arguments, which main's Options lose.
+// Reads the command line a second time, for the order of its arguments, which Options loses.
 import cli
+import ./options { Common, Revising }
 
-data Line { arguments: List<Argument> }
+// The options of `revise`. Options itself won't do, since cli.parse refuses a type that has a file.
+data Probe { common: Common, revising: Revising, operands: List<Text> }
 
-// This has to have every option of `revise`, so that an option's value isn't taken for an operand.
-type Argument =
-  | operand(Text)
-  | year(Text)
-  | syllables(Text)
-  | dotted
-  | adjust(Text)
-  | memory(Text)
-  | lock(Text)
-  | page(Text)
-  | per_page(Text)
+Probe is cli.Cli { operands as "OPERAND" }
 
-Line is cli.Cli
+type Role = operand | option | option_before_its_value
 
-Argument is cli.Cli {
-  operand as "OPERAND",
-  year as "-y --year",
-  syllables as "-s --syllables",
-  dotted as "-d --dotted",
-  lock as "-l --lock",
-  page as "-p --page",
-  per_page as "-n --per-page"
+// Asks cli what it makes of the argument by itself, so that no option has to be named here.
+fn role_of(argument: Str) -> Role {
+  if not argument.starts_with("-") { return :operand }
+
+  // One argument can't give both required options, so there's always a complaint to go by.
+  _ = cli.parse<Probe>("chronogram", [argument]) catch e {
+    if e.reason is :missing_value { return :option_before_its_value }
+    if e.operand_count > 0 { return :operand }  // such as -3
+  }
+
+  :option
 }
 
 const operands_before_draft = 2  // the command and the workbook
 
-// Returns the first argument of the draft that an option parts from the one before it.
-pub fn first_stray(revise_line: [Str]) -> Text? {
-  line = cli.parse<Line>("chronogram", revise_line) catch _ {
-    panic("main has accepted the line, and Argument has all of its options")
-  }
+// Returns the first argument of the draft that an option parts from the one before it. The line has
+// to be one that was accepted as `revise`.
+pub fn first_stray(command_line: [Text]) -> Text? {
+  var operands = 0, previous = Role.operand, options_have_ended = false
+  for argument in command_line {
+    if previous is :option_before_its_value {
+      previous = :option
+    } else if argument == "--" and not options_have_ended {
+      options_have_ended = true
+    } else {
+      role = if options_have_ended { Role.operand } else { role_of(argument) }
+      if role is :operand {
+        if operands > operands_before_draft and previous is :option { return argument }
+        operands += 1
+      }
 
-  var operands = 0
-  for at, argument in line.arguments {
-    :operand(text) = argument else continue
-    if operands > operands_before_draft and line.arguments[at - 1] is not :operand(_) {
-      return text
+      previous = role
     }
-
-    operands += 1
   }
 
   none

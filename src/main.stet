@@ -70,9 +70,8 @@ fn load(file: cli.File, goal: Goal) -> Workbook {
 }
 
 // A second word after one --lock would otherwise join the draft, and not be locked.
-fn refuse_stray_argument() {
-  line = Env.args().map(argument => "{argument}")
-  stray = arguments.first_stray(line.map(argument => argument[..])) else return
+fn refuse_stray_argument(command_line: [Text]) {
+  stray = arguments.first_stray(command_line) else return
   advice = "repeat --lock for each locked word, or quote its words"
   fail Stop {
     exit_code: exit_invalid_input,
@@ -265,19 +264,19 @@ fn offer_revisions(book: Workbook, goal: Goal, draft: Draft, wanted: Paging) {
   })
 }
 
-fn run(options: Options) {
-  goal = options.goal()
+fn run(options: Options, command_line: [Text]) {
+  goal = options.common.goal()
   match options.command {
     :count(file) => count_phrases(load(file, goal), goal)
     :list(file, wanted) => list(load(file, goal), goal, wanted)
-    :revise(file, words, locks, wanted) => {
+    :revise(file, words, revising) => {
       book = load(file, goal)
-      refuse_stray_argument()
-      draft = parse.read_draft(book, words.join(" "), locks.locked) catch e {
+      refuse_stray_argument(command_line)
+      draft = parse.read_draft(book, words.join(" "), revising.locked) catch e {
         fail Stop { exit_code: exit_invalid_input, messages: e.messages }
       }
 
-      offer_revisions(book, goal, draft, wanted)
+      offer_revisions(book, goal, draft, revising.paging)
     }
   }
 }
@@ -295,12 +294,13 @@ fn main() -> u8 {
     return 0
   }
 
+  command_line = Env.args().map(argument => "{argument}")
   memory.run_within(
-    options.memory,
+    options.common.memory,
     () => {
-      run(options) catch stop { return stop.report() }
+      run(options, command_line) catch stop { return stop.report() }
       0
     },
-    () => out_of_memory(options.memory, options.syllables).report(),
+    () => out_of_memory(options.common.memory, options.common.syllables).report(),
   )
 }

@@ -389,6 +389,15 @@ test "each option parts a draft, and -- doesn't" with scenarios {
   })
 }
 
+test "a word that only begins with a dash is part of the draft, and not an option" with scenarios {
+  with_tool(() => {
+    word = each("-", "-3", "-.5", "- c")
+    expect run_command("revise book ab '{word}' c -y 6 -s 2").stderr.contains("- (U+002D)")
+    expect run_command("revise book ab -d '{word}' -y 6 -s 2") == refused_stray(word)
+    expect run_command("revise book ab --lock '{word}' c -y 6 -s 2") == refused_stray("c")
+  })
+}
+
 test "the README's examples" with scenarios {
   with_tool(() => {
     expect run_command("count fountain -y 1448 -s 9").stdout.starts_with("Found 2 phrases")

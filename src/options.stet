@@ -7,23 +7,26 @@ import ./paging { PageNumber }
 import ./syllables
 
 // Finds phrases whose letter values add up to a year.
-pub data Options {
+pub data Options { common: Common, command: Command }
+
+// What every command takes.
+pub data Common {
   year: Positive,                               // what the letters have to add up to
   syllables: syllables.Required,                // a phrase's length, or a range such as 8-9
   dotted: Bool,                                 // count only the dotted letters
   adjust: Allowance?,                           // let a phrase use up to N adjustments (1 or 2)
   memory: memory.Limit = memory.default_limit,  // stop if the search needs more megabytes
-  command: Command,
 }
 
 pub type Command =
   | count(workbook: cli.File)         // count the phrases that total the year
   | list(workbook: cli.File, Paging)  // show a page of them, with their arithmetic
   // offer the fewest word changes to a draft
-  | revise(workbook: cli.File, draft: List<Text>, Locks, Paging)
+  | revise(workbook: cli.File, draft: List<Text>, Revising)
 
-pub data Locks {
+pub data Revising {
   locked: List<Text>,  // a word of the draft that mustn't change
+  paging: Paging,
 }
 
 pub data Paging {
@@ -49,19 +52,20 @@ pub Allowance is FromText {
   }
 }
 
-pub Options is cli.Cli {
+pub Options is cli.Cli { command as "COMMAND" }
+
+pub Common is cli.Cli {
   year as "-y --year N",
   syllables as "-s --syllables N",
   dotted as "-d --dotted",
   adjust as "--adjust N",
-  memory as "--memory MB",
-  command as "COMMAND"
+  memory as "--memory MB"
 }
 
-pub Locks is cli.Cli { locked as "-l --lock WORD" }
+pub Revising is cli.Cli { locked as "-l --lock WORD" }
 pub Paging is cli.Cli { page as "-p --page N", per_page as "-n --per-page N" }
 
-pub fn Options.goal(self) -> Goal {
+pub fn Common.goal(self) -> Goal {
   Goal {
     year: @year,
     syllables: @syllables,
