@@ -10,25 +10,16 @@ import ./letters
 import ./memory
 import ./offer { Offer, Revision }
 import ./options { Options, Paging }
+import ./output { complain, print }
 import ./paging
 import ./parse
 import ./phrase
 import ./report
 import ./revise { Revisions }
 import ./search { Reader, Search }
-import ./syllables
+import ./stop { Stop }
 import ./warning
 import ./workbook { Workbook }
-
-const exit_nothing_to_offer = 1
-const exit_invalid_input = 2
-const exit_output_lost = 3
-const exit_out_of_memory = 4
-
-// Ends the command, with a line on standard error for each message.
-type Stop { exit_code: u8, messages: List<Text> }
-
-fn complain(message: Str) { io.print_error("chronogram: {message}") }
 
 // Reads the workbook, and warns of the words that it leaves unused.
 fn load(file: cli.File, goal: Goal) -> Workbook {
@@ -39,9 +30,7 @@ fn load(file: cli.File, goal: Goal) -> Workbook {
 
   claim if succeeds and goal.most_adjustments > 0 { not result.adjustments.is_empty() }
 
-  text = io.read_text(file.path()) catch e {
-    fail Stop { exit_code: exit_invalid_input, messages: [e.unquoted()] }
-  }
+  text = io.read_text(file.path()) catch e { fail stop.invalid_input([e.unquoted()]) }
 
   book = parse.read_workbook(text) catch e {
     messages = e.problems.map(problem => {
@@ -49,7 +38,7 @@ fn load(file: cli.File, goal: Goal) -> Workbook {
       "{file.text()}{place}: {problem.message}"
     })
 
-    fail Stop { exit_code: exit_invalid_input, messages }
+    fail stop.invalid_input(messages)
   }
 
   for found in warning.find_all(book) {
@@ -65,7 +54,7 @@ fn load(file: cli.File, goal: Goal) -> Workbook {
     messages.push("--adjust needs a line under [adjustments]")
   }
 
-  if not messages.is_empty() { fail Stop { exit_code: exit_invalid_input, messages } }
+  if not messages.is_empty() { fail stop.invalid_input(messages) }
   book
 }
 
@@ -73,32 +62,9 @@ fn load(file: cli.File, goal: Goal) -> Workbook {
 fn refuse_stray_argument(command_line: [Text]) {
   stray = arguments.first_stray(command_line) else return
   advice = "repeat --lock for each locked word, or quote its words"
-  fail Stop {
-    exit_code: exit_invalid_input,
-    messages: ["the argument \"{stray}\" is apart from the rest of the draft; {advice}"],
-  }
-}
-
-fn print(text: Str) {
-  io.with_stdout(add => add(text)) catch e {
-    fail Stop {
-      exit_code: exit_output_lost,
-      messages: ["the output is incomplete: {e.unquoted()}"],
-    }
-  }
-}
-
-fn nothing_to_offer(take message: Text) -> Stop {
-  Stop { exit_code: exit_nothing_to_offer, messages: [message] }
-}
-
-fn out_of_memory(limit: memory.Limit, lengths: syllables.Range) -> Stop {
-  narrower = if lengths.single() is none { "try a narrower range of --syllables, " } else { "" }
-  advice = "{narrower}use fewer patterns or fewer words with two readings, or raise --memory"
-  Stop {
-    exit_code: exit_out_of_memory,
-    messages: ["the search needs more than {limit} MB of memory; {advice}"],
-  }
+  fail stop.invalid_input([
+    "the argument \"{stray}\" is apart from the rest of the draft; {advice}",
+  ])
 }
 
 // Prints the page's heading, and then what `entry` returns for each phrase's number and words.
@@ -106,7 +72,7 @@ fn print_page(found: Search, wanted: Paging, entry: fn(Integer, [Text]) -> Text)
   count = found.count()
   last = paging.page_count(count, wanted.per_page)
   page = paging.page(count, wanted.page, wanted.per_page)
-    else fail nothing_to_offer("there's no page {wanted.page}, since the last is {last}")
+    else fail stop.nothing_to_offer("there's no page {wanted.page}, since the last is {last}")
 
   print(report.page_heading(page.number, last))
   var reader = Reader(found)
@@ -163,7 +129,7 @@ fn list(book: Workbook, goal: Goal, wanted: Paging) {
   found = Search(book, goal)
   count = found.count()
   if count.is_zero() {
-    fail nothing_to_offer("no phrase totals {report.describe(goal)}")
+    fail stop.nothing_to_offer("no phrase totals {report.describe(goal)}")
   }
 
   print(report.phrase_count(count, found.count_at(goal.year), goal))
@@ -239,13 +205,14 @@ fn offer_revisions(book: Workbook, goal: Goal, draft: Draft, wanted: Paging) {
 
   print(report.assessment(book, goal, draft))
   if not book.word_counts().has(draft.words.size) {
-    fail nothing_to_offer(
+    fail stop.nothing_to_offer(
       "no pattern has {draft.words.size.with_noun("word", "words")}, as the draft does"
     )
   }
 
-  found = revise.fewest_changes(book, goal, draft)
-    else fail nothing_to_offer("no changes to the unlocked words reach {report.describe(goal)}")
+  found = revise.fewest_changes(book, goal, draft) else fail stop.nothing_to_offer(
+    "no changes to the unlocked words reach {report.describe(goal)}"
+  )
 
   // An exact draft is its own revision, with no changes and no adjustments.
   spec is_exact = phrase.reaches(book, goal, draft.words)
@@ -273,7 +240,7 @@ fn run(options: Options, command_line: [Text]) {
       book = load(file, goal)
       refuse_stray_argument(command_line)
       draft = parse.read_draft(book, words.join(" "), revising.locked) catch e {
-        fail Stop { exit_code: exit_invalid_input, messages: e.messages }
+        fail stop.invalid_input(e.messages)
       }
 
       offer_revisions(book, goal, draft, revising.paging)
@@ -281,16 +248,16 @@ fn run(options: Options, command_line: [Text]) {
   }
 }
 
-fn Stop.report(self) -> u8 {
-  for message in @messages { complain(message) }
-  @exit_code
+fn report_stop(reason: Stop) -> u8 {
+  for message in reason.messages { complain(message) }
+  reason.exit_code
 }
 
 fn main() -> u8 {
   // The help goes through `print`, so that losing it has the same exit code as any other output.
   options = cli.read<Options>("chronogram", prints_help: false) catch e {
     if e.reason is not :help { return cli.report(e) }
-    print(e.help.map(line => "{line}\n").join("")) catch stop { return stop.report() }
+    print(e.help.map(line => "{line}\n").join("")) catch reason { return report_stop(reason) }
     return 0
   }
 
@@ -298,9 +265,9 @@ fn main() -> u8 {
   memory.run_within(
     options.common.memory,
     () => {
-      run(options, command_line) catch stop { return stop.report() }
+      run(options, command_line) catch reason { return report_stop(reason) }
       0
     },
-    () => out_of_memory(options.common.memory, options.common.syllables).report(),
+    () => report_stop(stop.out_of_memory(options.common.memory, options.common.syllables)),
   )
 }
