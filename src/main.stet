@@ -1,71 +1,22 @@
 // The command line: it reads the workbook, runs one command and chooses the exit code.
 import big { Integer }
 import cli
-import io
 import ./adjust { Aims }
-import ./arguments
 import ./draft { Draft }
 import ./goal { Goal }
 import ./letters
+import ./load
 import ./memory
 import ./offer { Offer, Revision }
 import ./options { Options, Paging }
 import ./output { complain, print }
 import ./paging
-import ./parse
 import ./phrase
 import ./report
 import ./revise { Revisions }
 import ./search { Reader, Search }
 import ./stop { Stop }
-import ./warning
 import ./workbook { Workbook }
-
-// Reads the workbook, and warns of the words that it leaves unused.
-fn load(file: cli.File, goal: Goal) -> Workbook {
-  // Nothing is searched with an option that the workbook has nothing for.
-  claim if succeeds and goal.counting is :dotted_only {
-    any _, letter in result.values { letter.is_dotted }
-  }
-
-  claim if succeeds and goal.most_adjustments > 0 { not result.adjustments.is_empty() }
-
-  text = io.read_text(file.path()) catch e { fail stop.invalid_input([e.unquoted()]) }
-
-  book = parse.read_workbook(text) catch e {
-    messages = e.problems.map(problem => {
-      place = if problem.line_number is some(number) { ":{number}" } else { "" }
-      "{file.text()}{place}: {problem.message}"
-    })
-
-    fail stop.invalid_input(messages)
-  }
-
-  for found in warning.find_all(book) {
-    complain("{file.text()}:{found.line_number}: warning: {found.message()}")
-  }
-
-  var messages = List<Text>()
-  if goal.counting is :dotted_only and not book.values.any((_, letter) => letter.is_dotted) {
-    messages.push("--dotted needs a letter marked dotted under [letters]")
-  }
-
-  if goal.most_adjustments > 0 and book.adjustments.is_empty() {
-    messages.push("--adjust needs a line under [adjustments]")
-  }
-
-  if not messages.is_empty() { fail stop.invalid_input(messages) }
-  book
-}
-
-// A second word after one --lock would otherwise join the draft, and not be locked.
-fn refuse_stray_argument(command_line: [Text]) {
-  stray = arguments.first_stray(command_line) else return
-  advice = "repeat --lock for each locked word, or quote its words"
-  fail stop.invalid_input([
-    "the argument \"{stray}\" is apart from the rest of the draft; {advice}",
-  ])
-}
 
 // Prints the page's heading, and then what `entry` returns for each phrase's number and words.
 fn print_page(found: Search, wanted: Paging, entry: fn(Integer, [Text]) -> Text) {
@@ -234,15 +185,11 @@ fn offer_revisions(book: Workbook, goal: Goal, draft: Draft, wanted: Paging) {
 fn run(options: Options, command_line: [Text]) {
   goal = options.common.goal()
   match options.command {
-    :count(file) => count_phrases(load(file, goal), goal)
-    :list(file, wanted) => list(load(file, goal), goal, wanted)
+    :count(file) => count_phrases(load.read_workbook(file, goal), goal)
+    :list(file, wanted) => list(load.read_workbook(file, goal), goal, wanted)
     :revise(file, words, revising) => {
-      book = load(file, goal)
-      refuse_stray_argument(command_line)
-      draft = parse.read_draft(book, words.join(" "), revising.locked) catch e {
-        fail stop.invalid_input(e.messages)
-      }
-
+      book = load.read_workbook(file, goal)
+      draft = load.read_draft(book, words, revising.locked, command_line)
       offer_revisions(book, goal, draft, revising.paging)
     }
   }
