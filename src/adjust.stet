@@ -26,7 +26,7 @@ pub spec fn are_allowed(book: Workbook, goal: Goal, lines: [Size]) -> Bool {
 // Says that the line doesn't subtract a word that has a locked word's letter values.
 pub spec fn spares(book: Workbook, line: Int, locked: [Text]) -> Bool {
   if book.adjustments.get(line) is some(adjustment) and adjustment.direction is :subtract {
-    not letters.is_like_any(adjustment.word, locked, book.values)
+    not letters.spec_has_values_of_any(adjustment.word, locked, book.values)
   }
 }
 
@@ -93,7 +93,7 @@ fn shifts_of(book: Workbook, counting: Counting, locked: [Text]) -> List<Int?> {
     value = book.add_up(adjustment.word, counting).total
     match adjustment.direction {
       :add => some(value)
-      :subtract if letters.resembles_any(adjustment.word, locked, book.values) => none
+      :subtract if letters.has_values_of_any(adjustment.word, locked, book.values) => none
       :subtract => some(-value)
     }
   })

@@ -97,8 +97,8 @@ pub fn offer_revisions(book: Workbook, goal: Goal, draft: Draft, wanted: Paging)
   claim before report.revision_entry(_, _, revision, _) {
     every step in revision.offer.steps, word in draft.locked {
       step.adjustment.direction is :add
-        or letters.values_in(step.adjustment.word, book.values)
-          != letters.values_in(word, book.values)
+        or letters.spec_nonzero_values(step.adjustment.word, book.values)
+          != letters.spec_nonzero_values(word, book.values)
     }
   }
 

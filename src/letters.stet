@@ -33,18 +33,6 @@ pub spec fn total_of(word: Str, values: Table, counting: Counting) -> Int {
   })
 }
 
-// The table's values for the word's letters, in their order and without the zeros.
-pub spec fn values_in(word: Str, values: Table) -> [Int] {
-  word.char_list()
-    .map(c => if values.get(c) is some(letter) { Int(letter.value) } else { 0 })
-    .filter(value => value != 0)
-}
-
-// Says that the word has the letter values of one of the others, as it does if it's one of them.
-pub spec fn is_like_any(word: Str, others: [Text], values: Table) -> Bool {
-  any other in others { values_in(word, values) == values_in(other, values) }
-}
-
 // Says that `sum` has each letter of `word` in order, at the value that the table gives it.
 pub spec fn is_sum_of(sum: Sum, word: Str, values: Table, counting: Counting) -> Bool {
   sum.addends.map(addend => addend.letter) == word.char_list() and every addend in sum.addends {
@@ -81,9 +69,19 @@ pub fn add_up(word: Str, values: Table, counting: Counting) -> Sum {
   Sum { addends, total }
 }
 
+// A word isn't subtracted if it has a locked word's letter values, in their order and zeros aside.
+// That rule takes two functions. Each has a `spec_` twin just above it, which is the claims' own
+// version and shares no code with it, and each is proved to give its twin's answer.
+
+pub spec fn spec_nonzero_values(word: Str, values: Table) -> [Int] {
+  word.char_list()
+    .map(c => if values.get(c) is some(letter) { Int(letter.value) } else { 0 })
+    .filter(value => value != 0)
+}
+
 // Returns what a word has in common with its spellings in capitals, vowel marks or look-alikes.
-fn outline(word: Str, values: Table) -> List<Int> {
-  claim result == values_in(word, values)
+fn nonzero_values(word: Str, values: Table) -> List<Int> {
+  claim result == spec_nonzero_values(word, values)
 
   sum = add_up(word, values, :every_letter) catch _ {
     panic("a word with a missing letter is refused when it's read")
@@ -95,10 +93,16 @@ fn outline(word: Str, values: Table) -> List<Int> {
   all.filter(value => value != 0)
 }
 
-// Says that the word may be one of the others, however it's spelled. Undotted letters always count.
-pub fn resembles_any(word: Str, others: [Text], values: Table) -> Bool {
-  claim result == is_like_any(word, others, values)
+pub spec fn spec_has_values_of_any(word: Str, others: [Text], values: Table) -> Bool {
+  any other in others {
+    spec_nonzero_values(word, values) == spec_nonzero_values(other, values)
+  }
+}
 
-  own = outline(word, values)
-  others.any(other => outline(other, values) == own)
+// Says that the word may be one of the others, however it's spelled. Undotted letters always count.
+pub fn has_values_of_any(word: Str, others: [Text], values: Table) -> Bool {
+  claim result == spec_has_values_of_any(word, others, values)
+
+  own = nonzero_values(word, values)
+  others.any(other => nonzero_values(other, values) == own)
 }

@@ -103,7 +103,7 @@ pub fn as_revision(
       and draft.changes_in(offered.words).size == changes
       and every step in (old offer).steps {
         step.adjustment.direction is :add
-          or not letters.is_like_any(step.adjustment.word, draft.locked, values)
+          or not letters.spec_has_values_of_any(step.adjustment.word, draft.locked, values)
       })
 
   claim if result is some(revision) {
@@ -121,7 +121,7 @@ pub fn as_revision(
   if offer.phrase.words.size != draft.words.size { return none }
   for step in offer.steps {
     if step.adjustment.direction is :subtract
-        and letters.resembles_any(step.adjustment.word, draft.locked, values) {
+        and letters.has_values_of_any(step.adjustment.word, draft.locked, values) {
       return none
     }
   }
