@@ -2,9 +2,9 @@
 //
 // The best adjustments depend only on that total. So they're chosen once for each total, before the
 // search, and a wording can't be found twice.
-import tasks
 import ./goal { Goal }
 import ./letters { Counting }
+import ./memory
 import ./phrase
 import ./workbook { Workbook }
 
@@ -169,7 +169,7 @@ pub fn aims_for(book: Workbook, goal: Goal, locked: [Text]) -> Aims {
       consider(edit aims, [first, second], year - first_shift - second_shift, highest)
     }
 
-    _ = tasks.yield_now()  // for the memory limit's watcher
+    memory.yield_to_watcher()
   }
 
   proof all_were_tried(aims, book, goal, locked, highest, [shifts.size, shifts.size])

@@ -7,7 +7,7 @@
 //
 // The first layer has a node for each length, and a wording that has several lengths only has a
 // path from the shortest. The later nodes are shared between the lengths.
-import tasks
+import ./memory
 import ./numbering { Numbering }
 import ./phrase
 import ./place { Place }
@@ -194,7 +194,7 @@ fn collect_tails(book: Workbook, word_count: Size) -> (List<Tail>, List<Size>) {
     }
 
     whole.push(rest)
-    _ = tasks.yield_now()  // for the memory limit's watcher
+    memory.yield_to_watcher()
   }
 
   (tails, whole)
@@ -379,7 +379,7 @@ pub fn build_unless(
 
       layer.push(node_for(attempts, tails, spot, edit next_nodes))
       if gives_up(next_nodes.size()) { return none }
-      _ = tasks.yield_now()  // for the memory limit's watcher
+      memory.yield_to_watcher()
     }
 
     layers.push(layer)

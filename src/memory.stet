@@ -1,7 +1,8 @@
 // Stops a command that takes too much memory.
 //
-// The search itself knows nothing of the limit. It's stopped from outside and never resumed, so
-// running short can't make it give another answer.
+// The search never sees the limit, or how much it has used. It's stopped from outside and never
+// resumed, so running short can't make it give another answer. Its one duty is to let the watcher
+// run, by calling `yield_to_watcher`.
 import big { Integer }
 import cores
 import runtime
@@ -32,6 +33,14 @@ fn Limit.bytes(self) -> Size {
   bytes = @megabytes.mul_int(bytes_per_megabyte).to_int() else return Size.largest()
   Size.of(bytes) else Size.largest()
 }
+
+// A loop must call this each time round if what it keeps can grow to many times the workbook's
+// size, as pairs of adjustments, lengths, tails, nodes and terms can. If it doesn't, the command
+// still stops, but later and with a call stack before its message.
+//
+// Work inside `cores.map`, such as making the tallies, needn't call it, since the watcher runs
+// while the caller waits.
+pub fn yield_to_watcher() { _ = tasks.yield_now() }
 
 // Returns the exit code of `work`, or that of `report_stop` if the work needs more than the limit.
 //

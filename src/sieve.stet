@@ -3,8 +3,8 @@
 //
 // The graph needs a node for each set of patterns that can begin with the same words. A sieve only
 // needs a term for each set of frames that share a whole wording, and there may be far fewer.
-import tasks
 import ./frames { Frame }
+import ./memory
 import ./workbook { Workbook }
 
 part proofs/sieve
@@ -216,7 +216,7 @@ pub fn build(
       proof one_more_frame(terms, more, book, all_frames, lengths, length_index, at)
       terms.append(more)
       if terms.size > most { return none }
-      _ = tasks.yield_now()  // for the memory limit's watcher
+      memory.yield_to_watcher()
     }
   }
 

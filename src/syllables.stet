@@ -1,6 +1,6 @@
 // The lengths that a phrase may have, which are one number of syllables or a range of them.
 import big { Integer }
-import tasks
+import ./memory
 import ./phrase
 import ./workbook { Reading, Slot, Workbook }
 
@@ -137,7 +137,7 @@ fn Range.reached_by(self, book: Workbook, slots: [Slot], slot_lengths: SlotLengt
         if not @is_below(length + added) { longer.add(length + added) }
       }
 
-      _ = tasks.yield_now()  // for the memory limit's watcher
+      memory.yield_to_watcher()
     }
 
     reached = longer
