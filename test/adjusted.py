@@ -5,14 +5,12 @@ The right counts are worked out here, by multiplying polynomials. The cost is co
 a plain search for the largest total that the adjustments need.
 """
 import itertools
-import os
 import random
 import re
-import resource
-import subprocess
 
-ALPHABET = "abcdefghijklmnopqrstuvwxyz"
-VALUES = {letter: (at % 9 + 1) * 10 ** (at // 9) for at, letter in enumerate(ALPHABET)}
+from helpers import ALPHABET, abjad_values, run, run_timed, write_book
+
+VALUES = abjad_values(ALPHABET)
 SIGNS = {"add": 1, "subtract": -1}
 
 # A polynomial is one integer, with this many bits for the count of each total.
@@ -36,15 +34,6 @@ def draw_words(count, letters):
     return list(words)
 
 
-def run(*arguments):
-    """Returns the output, and the processor time that it took."""
-    before = resource.getrusage(resource.RUSAGE_CHILDREN)
-    command = [os.environ["PROGRAM"], *map(str, arguments)]
-    output = subprocess.run(command, check=True, stdout=subprocess.PIPE, encoding="utf-8").stdout
-    after = resource.getrusage(resource.RUSAGE_CHILDREN)
-    return output, after.ru_utime + after.ru_stime - before.ru_utime - before.ru_stime
-
-
 def entries(output):
     for entry in re.split(r"\n\n(?=\d+\. )", output)[1:]:
         wording = entry.split("\n")[0].split(" ", 1)[1]
@@ -54,10 +43,7 @@ def entries(output):
 def check(word_count, slots, year, per_page):
     words = draw_words(word_count, ALPHABET)
     lines = [(rng.choice(list(SIGNS)), word) for word in draw_words(20, ALPHABET[:20])]
-    with open("book", "w") as book:
-        print("[letters]", *(f"{letter} {value}" for letter, value in VALUES.items()), sep="\n", file=book)
-        print("[words]", *(f"{word} 1 x" for word in words), sep="\n", file=book)
-        print("[patterns]", "<x> " * slots, "[adjustments]", *map(" ".join, lines), sep="\n", file=book)
+    write_book(VALUES, (f"{word} 1 x" for word in words), ["<x> " * slots], map(" ".join, lines))
 
     best = {}
     for size in range(3):
@@ -72,7 +58,7 @@ def check(word_count, slots, year, per_page):
 
     adjusted = ["book", "-y", year, "-s", slots, "--adjust", 2]
     heading = f"Exact: {counts[year]}. Adjusted: {count - counts[year]}.\n"
-    output, _ = run("count", *adjusted)
+    output = run("count", *adjusted)
     assert output.startswith(f"Found {count} phrases ") and output.endswith(heading), output
 
     # The phrases with one total begin just where those with better adjustments end.
@@ -80,13 +66,13 @@ def check(word_count, slots, year, per_page):
     ends = list(itertools.accumulate(counts[own] for own in reached))
     for at in (0, 1, 25, len(reached) - 2):
         for number, own in ((ends[at], reached[at]), (ends[at] + 1, reached[at + 1])):
-            [(wording, shown)] = entries(run("list", *adjusted, "-n", 1, "-p", number)[0])
+            [(wording, shown)] = entries(run("list", *adjusted, "-n", 1, "-p", number))
             assert total(wording) == own and shown == best[own], (number, wording, shown)
 
     # The first word of the draft isn't approved, so it has to change.
     rest = wording.split(" ", 1)[1]
     revised = [f"{word} {rest}" for own in best for word in words if total(word + rest) == own]
-    output, _ = run("revise", *adjusted, f"aaaaaa {rest}", "-n", word_count)
+    output = run("revise", *adjusted, f"aaaaaa {rest}", "-n", word_count)
     assert list(entries(output)) == [(revision, best[total(revision)]) for revision in revised]
 
     # The last pages are the slowest to find. The least of three runs leaves out most of the noise.
@@ -98,7 +84,7 @@ def check(word_count, slots, year, per_page):
             ["list", *adjusted, "-n", per_page, "-p", count // per_page],
         ),
     ]:
-        usual, cost = (min(run(*command)[1] for _ in range(3)) for command in (plain_command, adjusted_command))
+        usual, cost = (min(run_timed(*each)[1] for _ in range(3)) for each in (plain_command, adjusted_command))
         print(f"{word_count} words, {plain_command[0]}: {usual:.3f} s plain, {cost:.3f} s adjusted")
         assert cost <= 3 * usual + 0.02, (adjusted_command, cost, usual)
 

@@ -7,20 +7,12 @@ import signal
 import subprocess
 import time
 
+from helpers import ALPHABET, abjad_values, command_line, write_book
+
 MB = 1_000_000  # The stricter of a megabyte's two meanings.
-ALPHABET = "abcdefghijklmnopqrstuvwxyz"
-ABJAD = {letter: (at % 9 + 1) * 10 ** (at // 9) for at, letter in enumerate(ALPHABET)}
+ABJAD = abjad_values(ALPHABET)
 
 rng = random.Random(1)
-
-
-def write_book(values, words, patterns, adjustments=()):
-    # A line at a time, since a child's peak memory includes that of this script.
-    with open("book", "w") as book:
-        print("[letters]", *(f"{letter} {value}" for letter, value in values.items()), sep="\n", file=book)
-        for heading, lines in (("[words]", words), ("[patterns]", patterns), ("[adjustments]", adjustments)):
-            print(heading, file=book)
-            book.writelines(f"{line}\n" for line in lines)
 
 
 def spelling(number):
@@ -92,10 +84,10 @@ def metrical():
     return ["-y", 2027, "-s", "11-16"]
 
 
-def run(arguments, most_bytes):
+def run_watched(arguments, most_bytes):
     """Returns the exit code and both outputs, unless the program ever takes more than `most_bytes`."""
     with open("out", "w+") as out, open("err", "w+") as err:
-        child = subprocess.Popen([os.environ["PROGRAM"], *map(str, arguments)], stdout=out, stderr=err)
+        child = subprocess.Popen(command_line(arguments), stdout=out, stderr=err)
         while not (ended := os.wait4(child.pid, os.WNOHANG))[0]:
             # Spare the machine, if the program doesn't stop itself.
             with open(f"/proc/{child.pid}/statm") as pages:
@@ -120,7 +112,7 @@ def message(limit, goal=()):
 
 
 def check_stops_with_just_the_message(goal, limit, options):
-    outcome = run(["count", "book", *goal, *options], limit * MB * 1.5)
+    outcome = run_watched(["count", "book", *goal, *options], limit * MB * 1.5)
     assert outcome == (4, "", message(limit, goal)), outcome
 
 
@@ -135,7 +127,7 @@ values = [
     3180127366, 2119766388, 2423465141, 3692574581, 2460647895, 2145921456, 1805680002, 2844776746,
 ]
 write_book(dict(zip(ALPHABET, values)), (f"{letter} 1 x" for letter in ALPHABET), ["<x> " * 20])
-code, out, err = run(["count", "book", "-y", 38826689252, "-s", 20, "--memory", 100], 150 * MB)
+code, out, err = run_watched(["count", "book", "-y", 38826689252, "-s", 20, "--memory", 100], 150 * MB)
 assert code == 4 and out == "" and err.endswith(message(100)), (code, out, err)
 
 
@@ -159,7 +151,7 @@ for write, word_count in [
     goal = write()
     for command in commands(word_count):
         for limit in (100, rng.randint(101, 200)):
-            code, out, err = run([*command, *goal, "--memory", limit], limit * MB * 1.5)
+            code, out, err = run_watched([*command, *goal, "--memory", limit], limit * MB * 1.5)
             assert code == 4 and err.endswith(message(limit, goal)), (command, limit, code, err)
             assert "Found" not in out and "No change" not in out and "chronogram: no" not in err, (out, err)
 
@@ -167,14 +159,14 @@ for write, word_count in [
 for write, word_count in [(lambda: tangled(40), 7), (lambda: huge_values(4), 4)]:
     goal = write()
     for command in commands(word_count):
-        unlimited = run([*command, *goal, "--memory", 10**30], 1000 * MB)
+        unlimited = run_watched([*command, *goal, "--memory", 10**30], 1000 * MB)
         assert unlimited[0] == 0, unlimited
 
         # Close in on the lowest limit that's enough.
         too_low, enough = 0, 256
         while enough - too_low > 4:
             limit = (too_low + enough) // 2
-            code, out, err = outcome = run([*command, *goal, "--memory", limit], max(limit, 100) * MB * 1.5)
+            code, out, err = outcome = run_watched([*command, *goal, "--memory", limit], max(limit, 100) * MB * 1.5)
             if code == 4:
                 assert err.endswith(message(limit)) and unlimited[1].startswith(out), (command, limit, outcome)
                 too_low = limit

@@ -4,19 +4,9 @@
 It has 2,000 spellings, a tenth of them with two readings, in 20 patterns of seven slots. The right
 answer is found here by trying every word in every place.
 """
-import os
-import re
-import subprocess
+from helpers import ALPHABET, abjad_values, below, offered, pattern_of, run, write_book
 
-VALUES = {letter: (at % 9 + 1) * 10 ** (at // 9) for at, letter in enumerate("abcdefghijklmnopqrs")}
-
-seed = 1
-
-
-def below(limit):
-    global seed
-    seed = seed * 16807 % 2147483647
-    return seed % limit
+VALUES = abjad_values(ALPHABET[:19])
 
 
 def draw_reading():
@@ -29,15 +19,8 @@ while len(readings) < 2000:
     readings[spelling] = [draw_reading() for _ in range(1 + (below(10) == 0))]
 patterns = [[f"k{below(6)}" for _ in range(7)] for _ in range(20)]
 
-with open("book", "w") as book:
-    print("[letters]", *(f"{letter} {value}" for letter, value in VALUES.items()), sep="\n", file=book)
-    print("[words]", file=book)
-    for word in readings:
-        for syllables, kinds in readings[word]:
-            print(word, syllables, *kinds, file=book)
-    print("[patterns]", file=book)
-    for pattern in patterns:
-        print(*(f"<{kind}>" for kind in pattern), file=book)
+lines = (f"{word} {size} {' '.join(kinds)}" for word in readings for size, kinds in readings[word])
+write_book(VALUES, lines, map(pattern_of, patterns))
 
 
 def total(words):
@@ -61,7 +44,6 @@ expected = [
     if total(words) == year and any(syllables in lengths(words, pattern) for pattern in patterns)
 ]
 
-command = [os.environ["PROGRAM"], "revise", "book", *draft, "-y", str(year), "-s", str(syllables), "-n", "999"]
-output = subprocess.run(command, check=True, stdout=subprocess.PIPE, encoding="utf-8", timeout=10).stdout
+output = run("revise", "book", *draft, "-y", year, "-s", syllables, "-n", 999, timeout=10)
 assert " with 1 change " in output, output
-assert sorted(re.findall(r"^\d+\. (.*)$", output, re.MULTILINE)) == sorted(expected), output
+assert sorted(offered(output)) == sorted(expected), output

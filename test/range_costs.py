@@ -1,50 +1,22 @@
 #!/usr/bin/env python3
-"""Compares what a range costs with what its lengths cost.
-
-It measures the processor's time, since other scripts run beside this one.
-"""
-import os
+"""Compares what a range costs with what its lengths cost."""
 import random
 import re
-import resource
-import subprocess
 
-ALPHABET = "abcdefghijklmnopqrstuvwxyz"
-VALUES = {letter: (at % 9 + 1) * 10 ** (at // 9) for at, letter in enumerate(ALPHABET)}
+from helpers import ALPHABET, abjad_values, offered, pattern_of, run, run_timed, write_book
 
-
-def write_book(words, patterns):
-    with open("book", "w") as book:
-        print("[letters]", *(f"{letter} {value}" for letter, value in VALUES.items()), sep="\n", file=book)
-        print("[words]", *words, "[patterns]", *patterns, sep="\n", file=book)
-
-
-def run(*arguments):
-    """Returns the output, and the seconds that it took on all cores together."""
-
-    def seconds():
-        usage = resource.getrusage(resource.RUSAGE_CHILDREN)
-        return usage.ru_utime + usage.ru_stime
-
-    before = seconds()
-    outcome = subprocess.run([os.environ["PROGRAM"], *map(str, arguments)], capture_output=True, text=True)
-    assert outcome.returncode == 0, (arguments, outcome.returncode, outcome.stderr)
-    return outcome.stdout, seconds() - before
+VALUES = abjad_values(ALPHABET)
 
 
 def found(output):
     return int(re.search(r"^Found (\d+) ", output, re.MULTILINE)[1])
 
 
-def offered(output):
-    return re.findall(r"^\d+\. (.*)$", output, re.MULTILINE)
-
-
 def check_costs_as_one_length(command, length, ranges):
     """Every phrase has this length. Returns how many were found."""
-    expected, usual = run(*command, "-s", length)
+    expected, usual = run_timed(*command, "-s", length)
     for syllables in ranges:
-        output, taken = run(*command, "-s", syllables)
+        output, taken = run_timed(*command, "-s", syllables)
         assert (found(output), offered(output)) == (found(expected), offered(expected)), output
         assert taken < 2 * usual + 0.5, f"{command} took {taken:.2f} s for {syllables}, and {usual:.2f} s for {length}"
     return found(expected)
@@ -62,7 +34,7 @@ def remel(word_count):
     shapes = sorted({shape for pattern in patterns for shape in pattern})
     spellings = dict.fromkeys("".join(rng.choices(ALPHABET[:22], k=5)) for _ in range(word_count))
     words = [f"{word} {len(shape := rng.choice(shapes))} {shape}" for word in spellings]
-    write_book(["ab 4 LSLL", "cd 3 LSL", *words], (" ".join(f"<{shape}>" for shape in each) for each in patterns))
+    write_book(VALUES, ["ab 4 LSLL", "cd 3 LSL", *words], map(pattern_of, patterns))
 
 
 remel(20_000)
@@ -76,7 +48,7 @@ for kind_count, named_count in [(3, 0), (5000, 0), (3, 9000)]:
     words = (f"{word} 1 k{at % kind_count}" for at, word in enumerate(spellings))
     slots = [f"<k{kind}>" for kind in range(kind_count)] + spellings[:named_count]
     patterns = [" ".join(rng.choices(slots, k=6)) for _ in range(5000)]
-    write_book(["a 3 half", "b 3 half", *words], ["<half> <half>", *patterns])
+    write_book(VALUES, ["a 3 half", "b 3 half", *words], ["<half> <half>", *patterns])
     assert check_costs_as_one_length(["revise", "book", "a a", "-y", 3], 6, beyond) == 2
     if len(slots) == 3:  # With more, one length is too slow to show a difference.
         for command in ("count", "list"):
@@ -98,21 +70,21 @@ def metrical(seed, lengths, patterns_each, slots=7, doubled=0.1):
     return words, patterns
 
 
-write_book(*metrical(1, range(11, 17), 30))
+write_book(VALUES, *metrical(1, range(11, 17), 30))
 count = 257623634926047
 for syllables in ("11-16", "1-1000000"):
-    assert found(run("count", "book", "-y", 2027, "-s", syllables)[0]) == count
-last_page = run("list", "book", "-y", 2027, "-s", "11-16", "--page", count // 10 + 1)[0]
+    assert found(run("count", "book", "-y", 2027, "-s", syllables)) == count
+last_page = run("list", "book", "-y", 2027, "-s", "11-16", "--page", count // 10 + 1)
 assert len(set(offered(last_page))) == count % 10
 
 
 def check_costs_as_its_lengths(lengths, year):
     """Also checks the range's pages against each length's own, where the shortest ones end."""
-    singles = [run("count", "book", "-y", year, "-s", length) for length in lengths]
+    singles = [run_timed("count", "book", "-y", year, "-s", length) for length in lengths]
     counts, together = [found(output) for output, _ in singles], sum(taken for _, taken in singles)
 
     def page(syllables, number):
-        output, taken = run("list", "book", "-y", year, "-s", syllables, "--page", number)
+        output, taken = run_timed("list", "book", "-y", year, "-s", syllables, "--page", number)
         assert taken < 2 * together + 0.5, f"{syllables} took {taken:.2f} s, and its lengths {together:.2f} s"
         return found(output), offered(output), re.findall(r"Syllables: (\d+)", output)
 
@@ -128,21 +100,21 @@ def check_costs_as_its_lengths(lengths, year):
 for seed, (lengths, patterns_each, slots, doubled) in enumerate(
     [(range(11, 17), 10, 7, 0.1), (range(13, 16), 40, 7, 0.05), (range(9, 15), 25, 6, 0), (range(14, 19), 20, 8, 0.15)]
 ):
-    write_book(*metrical(seed, lengths, patterns_each, slots, doubled))
+    write_book(VALUES, *metrical(seed, lengths, patterns_each, slots, doubled))
     check_costs_as_its_lengths(lengths, 1448 + 200 * seed)
 
 # So it does if a few slots take words of two lengths, and if the range leaves out the shortest phrases.
 words, patterns = metrical(9, range(11, 17), 20)
-write_book([*words, "abc 1 n2", "cab 1", "cab 2"], [*patterns, "<n2> <v2> cab <q2> <p2> <n2> <v3>"])
+write_book(VALUES, [*words, "abc 1 n2", "cab 1", "cab 2"], [*patterns, "<n2> <v2> cab <q2> <p2> <n2> <v3>"])
 check_costs_as_its_lengths(range(12, 17), 2027)
 
 # So does a revision, whether few of the draft's words have to change or all of them.
-write_book(*metrical(1, range(11, 17), 20))
-right = offered(run("list", "book", "-y", 2027, "-s", 13, "--page", 10**12)[0])[0].split()
+write_book(VALUES, *metrical(1, range(11, 17), 20))
+right = offered(run("list", "book", "-y", 2027, "-s", 13, "--page", 10**12))[0].split()
 for spoiled in (1, 4, 7):
     command = ["revise", "book", *["aaaaa"] * spoiled, *right[spoiled:], "-y", 2027]
-    output, taken = run(*command, "-s", "11-16")
-    singles = [run(*command, "-s", length) for length in range(11, 17)]
+    output, taken = run_timed(*command, "-s", "11-16")
+    singles = [run_timed(*command, "-s", length) for length in range(11, 17)]
     ties = [found(each) for each, _ in singles if f" with {spoiled} change" in each]
     assert f" with {spoiled} change" in output and max(ties) <= found(output) <= sum(ties), (output, ties)
     together = sum(seconds for _, seconds in singles)

@@ -9,12 +9,12 @@ every choice of readings, and a row's wordings are then counted by multiplying p
 import collections
 import functools
 import itertools
-import os
 import re
-import subprocess
+
+from helpers import abjad_values, below, offered, pattern_of, run, write_book
 
 ABJAD = "ابجدهوزحطیكلمنسعفصقرشتثخذضظغ"
-VALUES = {letter: (at % 9 + 1) * 10 ** (at // 9) for at, letter in enumerate(ABJAD)}
+VALUES = abjad_values(ABJAD)
 DOTTED = set("بجزینفقشتثخذضظغ")
 
 # Each class is a list of readings, which are syllables and kinds.
@@ -30,32 +30,18 @@ CLASSES = [
 PATTERNS = ["nvqn", "qnvn", "nnvqn", "qnvqn", "nnnvq", "qnvqnn", "nnvqnv", "qnqnvn"]
 YEAR = 1448
 
-seed = 1
-
-
-def below(limit):
-    global seed
-    seed = seed * 16807 % 2147483647
-    return seed % limit
-
-
 class_of = {}
 while len(class_of) < 3000:
     spelling = "".join(ABJAD[below(len(ABJAD))] for _ in range(2 + below(4)))
     class_of.setdefault(spelling, below(len(CLASSES)))
 
-with open("book", "w", encoding="utf-8") as book:
-    print("[letters]", file=book)
-    for letter, value in VALUES.items():
-        print(letter, value, "dotted" if letter in DOTTED else "", file=book)
-    print("[words]", file=book)
-    for reading in (0, 1):  # A word's second reading is far from its first.
-        for word, word_class in class_of.items():
-            for syllables, kinds in CLASSES[word_class][reading : reading + 1]:
-                print(word, syllables, *kinds, file=book)
-    print("[patterns]", file=book)
-    for pattern in PATTERNS:
-        print(*(f"<{kind}>" for kind in pattern), file=book)
+lines = (
+    f"{word} {syllables} {' '.join(kinds)}"
+    for reading in (0, 1)  # A word's second reading is far from its first.
+    for word, word_class in class_of.items()
+    for syllables, kinds in CLASSES[word_class][reading : reading + 1]
+)
+write_book(VALUES, lines, map(pattern_of, PATTERNS), dotted=DOTTED)
 
 
 def fitting_rows(first, last):
@@ -95,13 +81,11 @@ def check(is_dotted, first, last):
     def term(word):
         return 1 << BITS * total(word) & MASK
 
-    def run(*arguments):
-        options = ["--year", YEAR, "--syllables", syllables] + ["--dotted"] * is_dotted
-        command = [os.environ["PROGRAM"], *map(str, [*arguments, *options])]
-        return subprocess.run(command, check=True, stdout=subprocess.PIPE, encoding="utf-8").stdout
+    def search(*arguments):
+        return run(*arguments, "--year", YEAR, "--syllables", syllables, *["--dotted"] * is_dotted)
 
-    def offered(output):
-        phrases = [line.split() for line in re.findall(r"^\d+\. (.*)$", output, re.MULTILINE)]
+    def checked_phrases(output):
+        phrases = [line.split() for line in offered(output)]
         for words in phrases:
             assert sum(map(total, words)) == YEAR, words
             assert tuple(class_of[word] for word in words) in rows, words
@@ -119,7 +103,7 @@ def check(is_dotted, first, last):
     unordered = collections.Counter(tuple(sorted(row)) for row in rows)
     count = sum(times * coefficient(product(row), YEAR) for row, times in unordered.items())
     assert count > 1 << 32
-    assert run("count", "book").startswith(f"Found {count} phrases "), count
+    assert search("count", "book").startswith(f"Found {count} phrases "), count
 
     # Phrases rise strictly across the end of a page, so none is there twice.
     position = {word: at for at, word in enumerate(class_of)}
@@ -127,7 +111,7 @@ def check(is_dotted, first, last):
     phrases = [
         words
         for page in (1, middle, middle + 1, -(-count // 500))
-        for words in offered(run("list", "book", "--per-page", 500, "--page", page))
+        for words in checked_phrases(search("list", "book", "--per-page", 500, "--page", page))
     ]
     keys = [(length(words), len(words), [position[word] for word in words]) for words in phrases]
     assert len(keys) == 1500 + (count - 1) % 500 + 1
@@ -141,7 +125,7 @@ def check(is_dotted, first, last):
     ends = itertools.accumulate(by_length[size] for size in lengths)
     for end, shorter, longer in zip(ends, lengths, lengths[1:]):
         for number, expected in ((end, shorter), (end + 1, longer)):
-            [words] = offered(run("list", "book", "--per-page", 1, "--page", number))
+            [words] = checked_phrases(search("list", "book", "--per-page", 1, "--page", number))
             assert length(words) == expected, (number, words)
 
     def count_revisions(draft, changed):
@@ -170,10 +154,10 @@ def check(is_dotted, first, last):
             ties = sum(count_revisions(draft, changed) for changed in itertools.combinations(unlocked, fewest))
             if ties:
                 break
-        output = run("revise", "book", *draft, "--lock", draft[-1], "--per-page", 200)
+        output = search("revise", "book", *draft, "--lock", draft[-1], "--per-page", 200)
         assert fewest >= spoiled
         assert re.search(f"^Found {ties} revisions? with {fewest} change", output, re.MULTILINE), (ties, fewest)
-        revisions = offered(output)
+        revisions = checked_phrases(output)
         assert len(set(map(tuple, revisions))) == min(ties, 200)
         for words in revisions:
             assert words[-1] == draft[-1] and sum(a != b for a, b in zip(words, draft)) == fewest, words
