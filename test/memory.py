@@ -37,6 +37,17 @@ def huge_values(slots):
     return ["-y", sum(list(values.values())[:slots]), "-s", slots]
 
 
+def owners_huge_values():
+    """The same, with the owner's own table."""
+    values = [
+        1122050301, 2645373330, 2437446730, 660161641, 1688945316, 2693816829, 2136044446, 2787448230, 2594740733,
+        381444313, 2701030205, 156556069, 3696902313, 2115337560, 1213916996, 2465602028, 1106443827, 923534631,
+        3180127366, 2119766388, 2423465141, 3692574581, 2460647895, 2145921456, 1805680002, 2844776746,
+    ]
+    write_book(dict(zip(ALPHABET, values)), (f"{letter} 1 x" for letter in ALPHABET), ["<x> " * 20])
+    return ["-y", 38826689252, "-s", 20]
+
+
 def wide_huge_values():
     """The same, with many lengths of word, so that every core has a large tally at once."""
     values = {letter: rng.randrange(1 << 32) for letter in ALPHABET}
@@ -111,67 +122,70 @@ def message(limit, goal=()):
     )
 
 
-def check_stops_with_just_the_message(goal, limit, options):
-    outcome = run_watched(["count", "book", *goal, *options], limit * MB * 1.5)
-    assert outcome == (4, "", message(limit, goal)), outcome
-
-
-check_stops_with_just_the_message(huge_values(20), 2048, [])
-check_stops_with_just_the_message(tangled(2000), 400, ["--memory", 400])
-check_stops_with_just_the_message([*tangled(2000)[:2], "-s", "13-14"], 200, ["--memory", 200])
-
-# The owner's own table of huge values.
-values = [
-    1122050301, 2645373330, 2437446730, 660161641, 1688945316, 2693816829, 2136044446, 2787448230, 2594740733,
-    381444313, 2701030205, 156556069, 3696902313, 2115337560, 1213916996, 2465602028, 1106443827, 923534631,
-    3180127366, 2119766388, 2423465141, 3692574581, 2460647895, 2145921456, 1805680002, 2844776746,
-]
-write_book(dict(zip(ALPHABET, values)), (f"{letter} 1 x" for letter in ALPHABET), ["<x> " * 20])
-code, out, err = run_watched(["count", "book", "-y", 38826689252, "-s", 20, "--memory", 100], 150 * MB)
-assert code == 4 and out == "" and err.endswith(message(100)), (code, out, err)
-
-
 def commands(word_count):
     # No word of the draft is approved, so they all have to change.
     return [["count", "book"], ["list", "book"], ["revise", "book", *["zzzzzzz"] * word_count]]
 
 
-# Whatever makes it large, each command stops in time, and has no verdict to give.
-for write, word_count in [
-    (lambda: tangled(2000), 7),
-    (lambda: huge_values(20), 20),
-    (wide_huge_values, 7),
-    (lambda: many_words(600_000, ["<x> " * 7]), 7),
-    (many_patterns, 7),
-    (long_pattern, 300),
-    (many_adjustments, 2),
-    (many_lengths, 7),
-    (metrical, 7),
-]:
-    goal = write()
-    for command in commands(word_count):
-        for limit in (100, rng.randint(101, 200)):
-            code, out, err = run_watched([*command, *goal, "--memory", limit], limit * MB * 1.5)
-            assert code == 4 and err.endswith(message(limit, goal)), (command, limit, code, err)
-            assert "Found" not in out and "No change" not in out and "chronogram: no" not in err, (out, err)
+def check_stops_with_just_the_message(goal, limit, options):
+    outcome = run_watched(["count", "book", *goal, *options], limit * MB * 1.5)
+    assert outcome == (4, "", message(limit, goal)), outcome
 
-# A limit either stops a search or changes nothing, however near it is to what the search needs.
-for write, word_count in [(lambda: tangled(40), 7), (lambda: huge_values(4), 4)]:
-    goal = write()
-    for command in commands(word_count):
-        unlimited = run_watched([*command, *goal, "--memory", 10**30], 1000 * MB)
-        assert unlimited[0] == 0, unlimited
 
-        # Close in on the lowest limit that's enough.
-        too_low, enough = 0, 256
-        while enough - too_low > 4:
-            limit = (too_low + enough) // 2
-            code, out, err = outcome = run_watched([*command, *goal, "--memory", limit], max(limit, 100) * MB * 1.5)
-            if code == 4:
-                assert err.endswith(message(limit)) and unlimited[1].startswith(out), (command, limit, outcome)
-                too_low = limit
-            else:
-                assert outcome == unlimited, (command, limit, outcome)
-                enough = limit
+def check_stops_at_100_mb(goal):
+    """A technical report may come before the message."""
+    code, out, err = run_watched(["count", "book", *goal, "--memory", 100], 150 * MB)
+    assert code == 4 and out == "" and err.endswith(message(100)), (code, out, err)
 
-        assert 0 < too_low and enough < 256, (command, too_low, enough)
+
+def check_each_command_stops_in_time():
+    """Whatever makes it large, it has no verdict to give."""
+    for write, word_count in [
+        (lambda: tangled(2000), 7),
+        (lambda: huge_values(20), 20),
+        (wide_huge_values, 7),
+        (lambda: many_words(600_000, ["<x> " * 7]), 7),
+        (many_patterns, 7),
+        (long_pattern, 300),
+        (many_adjustments, 2),
+        (many_lengths, 7),
+        (metrical, 7),
+    ]:
+        goal = write()
+        for command in commands(word_count):
+            for limit in (100, rng.randint(101, 200)):
+                code, out, err = run_watched([*command, *goal, "--memory", limit], limit * MB * 1.5)
+                assert code == 4 and err.endswith(message(limit, goal)), (command, limit, code, err)
+                assert "Found" not in out and "No change" not in out and "chronogram: no" not in err, (out, err)
+
+
+def check_a_limit_never_changes_an_answer():
+    """It either stops a search or changes nothing, however near it is to what the search needs."""
+    for write, word_count in [(lambda: tangled(40), 7), (lambda: huge_values(4), 4)]:
+        goal = write()
+        for command in commands(word_count):
+            unlimited = run_watched([*command, *goal, "--memory", 10**30], 1000 * MB)
+            assert unlimited[0] == 0, unlimited
+
+            # Close in on the lowest limit that's enough.
+            too_low, enough = 0, 256
+            while enough - too_low > 4:
+                limit = (too_low + enough) // 2
+                code, out, err = outcome = run_watched([*command, *goal, "--memory", limit], max(limit, 100) * MB * 1.5)
+                if code == 4:
+                    assert err.endswith(message(limit)) and unlimited[1].startswith(out), (command, limit, outcome)
+                    too_low = limit
+                else:
+                    assert outcome == unlimited, (command, limit, outcome)
+                    enough = limit
+
+            assert 0 < too_low and enough < 256, (command, too_low, enough)
+
+
+# The workbooks are drawn from one generator, so another order would give other ones.
+check_stops_with_just_the_message(huge_values(20), 2048, [])
+check_stops_with_just_the_message(tangled(2000), 400, ["--memory", 400])
+check_stops_with_just_the_message([*tangled(2000)[:2], "-s", "13-14"], 200, ["--memory", 200])
+check_stops_at_100_mb(owners_huge_values())
+check_each_command_stops_in_time()
+check_a_limit_never_changes_an_answer()
