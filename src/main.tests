@@ -33,17 +33,20 @@ const spare_words = """
 
 const fountain: Str = embed "../examples/fountain.txt"
 
-fn with_tool(scene: fn()) {
-  files = [
-    ("book", book),
-    ("gaps", "{book}\n[words]\nax 1 noun\nyaz 1"),
-    ("empty", ""),
-    ("spare", "{book}\n[words]\n{spare_words}"),
-    ("fountain", fountain),
-    ("mistyped", fountain.replace("كوثر 2 gift", "كوثر 2 gfit")),
-  ]
-  scenarios.run(main, autostart: false, files: files.map(x => (x.0, x.1.bytes)), scene)
+// Runs the scene on a machine that has the program, and each of these files with its text.
+fn with_files(files: [(Str, Str)], scene: fn()) {
+  scenarios.run(
+    main,
+    autostart: false,
+    files: files.map(((name, text)) => (name, text.bytes)),
+    scene,
+  )
 }
+
+// The same for one file, which is named book.
+fn with_book(text: Str, scene: fn()) { with_files([("book", text)], scene) }
+
+fn with_samples(scene: fn()) { with_files([("book", book), ("fountain", fountain)], scene) }
 
 fn printed(lines: Str) -> CommandResult { CommandResult { stdout: "{lines}\n" } }
 
@@ -52,7 +55,7 @@ fn stopped(exit_code: u8, message: Str) -> CommandResult {
 }
 
 test "count" with scenarios {
-  with_tool(() => {
+  with_samples(() => {
     expect run_command("count book --year 6 --syllables 2")
       == printed("Found 4 phrases for 6 in 2 syllables, counting all letters.")
     expect run_command("count book -y 6 -s 3 --dotted")
@@ -64,7 +67,7 @@ test "count" with scenarios {
 
 // The word yaz has no kind, but a workbook that's refused gets no warnings.
 test "missing letters are all reported, and nothing is counted" with scenarios {
-  with_tool(() => {
+  with_files([("gaps", "{book}\n[words]\nax 1 noun\nyaz 1")], () => {
     expect run_command("count gaps -y 6 -s 2 {each("", "--dotted")}") == stopped(2, """
       gaps:15: the word ax has letters that are missing from the table: x (U+0078)
       chronogram: gaps:16: the word yaz has letters that are missing from the table: y (U+0079), z (U+007A)
@@ -73,7 +76,7 @@ test "missing letters are all reported, and nothing is counted" with scenarios {
 }
 
 test "a wrong file or option is refused" with scenarios {
-  with_tool(() => {
+  with_files([("book", book), ("empty", "")], () => {
     expect run_command("count none -y 6 -s 2") == stopped(2, "none: no such file or folder")
     expect run_command("count empty -y 6 -s 2")
       == stopped(2, "empty: there's no pattern under [patterns]")
@@ -83,7 +86,7 @@ test "a wrong file or option is refused" with scenarios {
 }
 
 test "--memory takes a whole number of megabytes, and nothing else" with scenarios {
-  with_tool(() => {
+  with_samples(() => {
     command = "{each("count book", "list book", "revise book ba bb")} -y 6 -s 2"
     usual = run_command(command)
     expect usual.exit_code == 0
@@ -99,7 +102,7 @@ test "--memory takes a whole number of megabytes, and nothing else" with scenari
 }
 
 test "--adjust takes 1 or 2, and needs a line to use" with scenarios {
-  with_tool(() => {
+  with_samples(() => {
     command = "{each("count FILE", "list FILE", "revise FILE ba bb")} -y 6 -s 2"
     for most in ["1", "2"] {
       expect run_command("{command.replace("FILE", "book")} --adjust {most}")
@@ -131,7 +134,7 @@ test "an option is refused just when the workbook has nothing for it, after the 
 
   adjustments = each("", "add a")
   text = "[words]\na 1 x spare\n[letters]\n{table.join("\n")}\n[patterns]\n<x>\n[adjustments]\n"
-  scenarios.run(main, autostart: false, files: [("book", (text + adjustments).bytes)], () => {
+  with_book(text + adjustments, () => {
     for command in ["count book", "list book", "revise book a"] {
       for options in ["", "--dotted", "--adjust 1", "--dotted --adjust 1"] {
         var refusals = ""
@@ -156,7 +159,7 @@ test "an option is refused just when the workbook has nothing for it, after the 
 }
 
 test "--syllables takes a number or a range, and nothing else" with scenarios {
-  with_tool(() => {
+  with_samples(() => {
     command = "{each("count book", "list book", "revise book ba bb")} -y 6"
     for same in ["2-2", "02", "+2", "02-002"] {
       expect run_command("{command} --syllables {same}") == run_command("{command} -s 2")
@@ -182,7 +185,7 @@ test "--syllables takes a number or a range, and nothing else" with scenarios {
 }
 
 test "list shows a page, with each phrase's arithmetic" with scenarios {
-  with_tool(() => {
+  with_samples(() => {
     expect run_command("list book -y 6 -s 2 --per-page 3 --page 2") == printed("""
       Found 4 phrases for 6 in 2 syllables, counting all letters.
       Page 2 of 2.
@@ -205,22 +208,22 @@ test "list shows a page, with each phrase's arithmetic" with scenarios {
   })
 }
 
-// Returns the numbered lines that a command prints.
-fn offered(arguments: Str) -> List<Text> {
+// Runs a command, and returns its `Exact:` line, if it has one, and then its numbered lines.
+fn outline_of(arguments: Str) -> List<Text> {
   output = run_command(arguments).stdout
   output.lines().filter(line => line.contains(". ")).map(line => "{line}")
 }
 
 test "the pages show each wording once, though both patterns reach the first two" with scenarios {
-  with_tool(() => {
-    expect offered("list book -y 6 -s 2 -n 3") == ["1. ab ba", "2. ab c", "3. ba ba"]
-    expect offered("list book -y 6 -s 2 -n 3 -p 2") == ["4. ba c"]
-    expect offered("list book -y 6 -s 2 -n 9223372036854775807").size == 4
+  with_samples(() => {
+    expect outline_of("list book -y 6 -s 2 -n 3") == ["1. ab ba", "2. ab c", "3. ba ba"]
+    expect outline_of("list book -y 6 -s 2 -n 3 -p 2") == ["4. ba c"]
+    expect outline_of("list book -y 6 -s 2 -n 9223372036854775807").size == 4
   })
 }
 
 test "list says when it has nothing to show" with scenarios {
-  with_tool(() => {
+  with_samples(() => {
     expect run_command("list book -y 5 -s 2")
       == stopped(1, "no phrase totals 5 in 2 syllables, counting all letters")
     expect run_command("list book -y 6 -s 2 -p 100000000000000000000") == CommandResult {
@@ -233,7 +236,7 @@ test "list says when it has nothing to show" with scenarios {
 }
 
 test "a reader that goes away ends the command with 141" with scenarios {
-  with_tool(() => {
+  with_samples(() => {
     process = start_command("list book -y 6 -s 2")
     process.close_output()
     expect process.wait_for_exit(1m) == 141
@@ -241,7 +244,7 @@ test "a reader that goes away ends the command with 141" with scenarios {
 }
 
 test "revise shows the draft's arithmetic, and then each revision's" with scenarios {
-  with_tool(() => {
+  with_samples(() => {
     expect run_command("revise book ba bb -y 6 -s 2 -n 1 -p 2") == printed("""
       Draft: ba bb
         ba     b 2 + a 1 = 3
@@ -263,9 +266,9 @@ test "revise shows the draft's arithmetic, and then each revision's" with scenar
 }
 
 test "revise keeps a locked word" with scenarios {
-  with_tool(() => {
-    expect offered("revise book ab ba -y 9 -s 3") == ["1. cab ba"]
-    expect offered("revise book ab ba -y 9 -s 3 --lock ba") == ["1. cab ba"]
+  with_samples(() => {
+    expect outline_of("revise book ab ba -y 9 -s 3") == ["1. cab ba"]
+    expect outline_of("revise book ab ba -y 9 -s 3 --lock ba") == ["1. cab ba"]
     refused = run_command("revise book ab ba -y 9 -s 3 --lock ab")
     expect refused.exit_code == 1 and refused.stdout.contains("Its total is 3 short of 9.")
     expect refused.stderr
@@ -274,7 +277,7 @@ test "revise keeps a locked word" with scenarios {
 }
 
 test "revise leaves a correct draft alone" with scenarios {
-  with_tool(() => {
+  with_samples(() => {
     outcome = run_command("revise book ab c -y 2 -s 2 --dotted")
     expect outcome.exit_code == 0 and outcome.stdout.ends_with("""
       Its total is exactly 2.
@@ -287,12 +290,12 @@ test "revise leaves a correct draft alone" with scenarios {
 }
 
 test "revise says why a draft with the right total still has to change" with scenarios {
-  with_tool(() => {
+  with_samples(() => {
     expect run_command("revise book c ba -y 6 -s 2").stdout.contains("It fits no pattern.")
-    expect offered("revise book c ba -y 6 -s 2") == ["1. ab ba", "2. ba ba"]
+    expect outline_of("revise book c ba -y 6 -s 2") == ["1. ab ba", "2. ba ba"]
     expect run_command("revise book ab aaa -y 6 -s 2").stdout
       .contains("The word aaa isn't approved")
-    expect offered("revise book ab aaa -y 6 -s 2") == ["1. ab ba", "2. ab c"]
+    expect outline_of("revise book ab aaa -y 6 -s 2") == ["1. ab ba", "2. ab c"]
     too_short = run_command("revise book cab -y 6 -s 2")
     expect too_short.exit_code == 1
     expect too_short.stderr == "chronogram: no pattern has 1 word, as the draft does\n"
@@ -301,7 +304,7 @@ test "revise says why a draft with the right total still has to change" with sce
 
 test "revise refuses a missing letter, a lock that it can't keep and an empty draft"
     with scenarios {
-  with_tool(() => {
+  with_samples(() => {
     expect run_command("revise book ab cx -y 6 -s 2")
       == stopped(2, "the word cx has letters that are missing from the table: x (U+0078)")
     expect run_command("revise book ab c -y 6 -s 2 --lock ba")
@@ -313,7 +316,7 @@ test "revise refuses a missing letter, a lock that it can't keep and an empty dr
 }
 
 test "revise refuses an empty lock, even beside a good one" with scenarios {
-  with_tool(() => {
+  with_samples(() => {
     locks = each(
       "--lock=",
       "--lock ''",
@@ -333,7 +336,7 @@ fn refused_stray(argument: Str) -> CommandResult {
 }
 
 test "a second word after --lock doesn't join the draft" with scenarios {
-  with_tool(() => {
+  with_samples(() => {
     expect run_command("revise fountain 'احمد آقتدی شیرین صو' --lock احمد شیرین -y 1437 -s 9")
       == refused_stray("شیرین")
     expect run_command("revise book ab c --lock ab c --year 6 --syllables 2") == refused_stray("c")
@@ -348,7 +351,7 @@ const option_forms: List<Text> = [
 ]
 
 test "those are all of the options that the help lists" with scenarios {
-  with_tool(() => {
+  with_samples(() => {
     listed = run_command("revise --help").stdout.words().filter(word => word.starts_with("--"))
     expect listed.filter(name => not option_forms.any(form => form.starts_with(name))) == ["--help"]
   })
@@ -364,7 +367,7 @@ test "a draft is read just when its arguments stand together" (seed: u64) with s
 
   var arguments = copy gaps[0]
   for at, piece in pieces { arguments.add(" '{piece}' {gaps[at + 1]}") }
-  scenarios.run(main, autostart: false, files: [("book", text.bytes)], () => {
+  with_book(text, () => {
     outcome = run_command("-y 4 revise -s 3 book {arguments}")
     if gaps[1..pieces.size].find_where(gap => not gap.is_empty()) is some(at) {
       expect outcome == refused_stray(pieces[at + 1])
@@ -376,7 +379,7 @@ test "a draft is read just when its arguments stand together" (seed: u64) with s
 }
 
 test "each option parts a draft, and -- doesn't" with scenarios {
-  with_tool(() => {
+  with_samples(() => {
     for option in option_forms.filter(form => not form.contains("adjust")) {
       expect run_command("revise book ab {option} c ba -y 6 -s 2") == refused_stray("c")
     }
@@ -390,7 +393,7 @@ test "each option parts a draft, and -- doesn't" with scenarios {
 }
 
 test "a word that only begins with a dash is part of the draft, and not an option" with scenarios {
-  with_tool(() => {
+  with_samples(() => {
     word = each("-", "-3", "-.5", "- c")
     expect run_command("revise book ab '{word}' c -y 6 -s 2").stderr.contains("- (U+002D)")
     expect run_command("revise book ab -d '{word}' -y 6 -s 2") == refused_stray(word)
@@ -399,20 +402,21 @@ test "a word that only begins with a dash is part of the draft, and not an optio
 }
 
 test "the README's examples" with scenarios {
-  with_tool(() => {
+  with_samples(() => {
     expect run_command("count fountain -y 1448 -s 9").stdout.starts_with("Found 2 phrases")
-    expect offered("list fountain -y 1442 -s 9 -n 2 -p 2").size == 1
-    expect offered("list fountain -y 1446 -s 8 --dotted").size == 1
-    expect offered("list fountain -y 1448 -s 8-9 -n 1 -p 4") == ["4. روان شهر آقتدی صفا"]
-    expect offered("revise fountain احمد آقتدی شیرین صو --lock احمد -y 1141 -s 8")
+    expect outline_of("list fountain -y 1442 -s 9 -n 2 -p 2").size == 1
+    expect outline_of("list fountain -y 1446 -s 8 --dotted").size == 1
+    expect outline_of("list fountain -y 1448 -s 8-9 -n 1 -p 4") == ["4. روان شهر آقتدی صفا"]
+    expect outline_of("revise fountain احمد آقتدی شیرین صو --lock احمد -y 1141 -s 8")
       == ["1. احمد آقتدی شیرین آب"]
-    expect offered("revise fountain احمد آقتدی شیرین نور --lock احمد -y 1448 -s 8 --adjust 1")
+    expect outline_of("revise fountain احمد آقتدی شیرین نور --lock احمد -y 1448 -s 8 --adjust 1")
       == ["Exact: 0. Adjusted: 1.", "1. احمد آقتدی شیرین نور"]
   })
 }
 
 test "a mistyped kind is warned of" with scenarios {
-  with_tool(() => {
+  mistyped = fountain.replace("كوثر 2 gift", "كوثر 2 gfit")
+  with_files([("fountain", fountain), ("mistyped", mistyped)], () => {
     expect run_command("count fountain -y 1442 -s 9")
       == printed("Found 3 phrases for 1442 in 9 syllables, counting all letters.")
     expect run_command("count mistyped -y 1442 -s 9") == CommandResult {
@@ -423,7 +427,7 @@ test "a mistyped kind is warned of" with scenarios {
 }
 
 test "warnings follow the lines and their kinds, and change nothing else" with scenarios {
-  with_tool(() => {
+  with_files([("book", book), ("spare", "{book}\n[words]\n{spare_words}")], () => {
     command =
       each("count FILE", "list FILE", "list FILE -p 9", "revise FILE ab cx") + " -y 4 -s 2 -d"
     plain = run_command(command.replace("FILE", "book"))
@@ -452,7 +456,7 @@ test "each command gives the model's warnings, which cover every word line that'
   var rng = random.new(seed)
   world = World(extent, :tiny, edit rng)
   (year, syllables) = world.target(is_range: false, edit rng)
-  scenarios.run(main, autostart: false, files: [("book", world.text().bytes)], () => {
+  with_book(world.text(), () => {
     for command in ["count book", "list book", "revise book a b"] {
       stderr = run_command("{command} -y {year} -s {syllables.option()}").stderr
       for at, entry in world.entries {
@@ -468,9 +472,7 @@ test "each command gives the model's warnings, which cover every word line that'
 }
 
 fn expect_with_book(text: Str, command: Str, expected: CommandResult) {
-  scenarios.run(main, autostart: false, files: [("book", text.bytes)], () => {
-    expect run_command(command) == expected
-  })
+  with_book(text, () => { expect run_command(command) == expected })
 }
 
 // Runs a command on a workbook that has this line among its words.
@@ -739,11 +741,11 @@ test "a section with no lines is no use to --adjust" with scenarios {
 
 test "a locked word's subtract line is passed over, even if it's the only line" with scenarios {
   text = "{unadjusted}\n[adjustments]\nsubtract ab"
-  scenarios.run(main, autostart: false, files: [("book", text.bytes)], () => {
-    expect offered("revise book ab d -y 10 -s 2 --adjust 2")
+  with_book(text, () => {
+    expect outline_of("revise book ab d -y 10 -s 2 --adjust 2")
       == ["Exact: 0. Adjusted: 1.", "1. ab d"]
     expect run_command("revise book ab d -y 10 -s 2 --adjust 2 --lock ab").exit_code == 1
-    expect offered("revise book ab d -y 6 -s 2 --adjust 2 --lock ab")
+    expect outline_of("revise book ab d -y 6 -s 2 --adjust 2 --lock ab")
       == ["Exact: 1. Adjusted: 0.", "1. ab ba"]
   })
 }
@@ -799,7 +801,7 @@ const lookalikes = """
 
 // Expects "ab cc", with ab locked, to need no change but this adjustment.
 fn expect_adjustment(lines: Str, options: Str, expected: Str) {
-  scenarios.run(main, autostart: false, files: [("book", "{lookalikes}\n{lines}".bytes)], () => {
+  with_book("{lookalikes}\n{lines}", () => {
     outcome = run_command("revise book 'ab cc' --lock ab -s 2 --adjust 1 {options}")
     expect outcome.exit_code == 0 and outcome.stdout.contains("Found 1 revision with 0 changes")
     expect outcome.stdout.contains("\n1. ab cc\n  Adjustment: {expected}\n")
@@ -844,7 +846,7 @@ test "nothing reaches the largest year, though a word is subtracted" with scenar
 }
 
 test "adjustments bring 74 years within reach of 8 syllables that name Ahmed" with scenarios {
-  with_tool(() => {
+  with_samples(() => {
     reached = ["", "--adjust 2"].map(option => {
       List.filled_by(100, at => 1400 + at).count(year => {
         run_command("list fountain -y {year} -s 8 -n 9999 {option}").stdout.contains("\n  احمد ")
@@ -1035,7 +1037,7 @@ test "a range of one length is just that length" with scenarios {
 }
 
 test "each message names the range" with scenarios {
-  with_tool(() => {
+  with_samples(() => {
     expect run_command("list book -y 5 -s 1-2")
       == stopped(1, "no phrase totals 5 in 1 to 2 syllables, counting all letters")
     expect run_command("revise book ab ba -y 9 -s 2-3 --lock ab").stderr
@@ -1071,7 +1073,7 @@ fn measured(arguments: Str) -> List<Text> {
 test "a wording with two lengths is shown once, at its shortest in the range" with scenarios {
   words = "a 3 x\na 0 x\na 1 x\nb 2 x\nc 4294967295 x"
   text = "[letters]\na 1\nb 1\nc 1\n[words]\n{words}\n[patterns]\n<x>"
-  scenarios.run(main, autostart: false, files: [("book", text.bytes)], () => {
+  with_book(text, () => {
     command = each("list book", "revise book aa") + " -y 1"
     expect measured("{command} -s 1-3") == ["1. a  Syllables: 1", "2. b  Syllables: 2"]
     expect measured("{command} -s 2-9999999999")
@@ -1102,7 +1104,7 @@ test "a wording with two lengths isn't shown again among the longer phrases" wit
 }
 
 test "8 syllables reach 46 years of the century, and 8 or 9 reach 67" with scenarios {
-  with_tool(() => {
+  with_samples(() => {
     reached = ["8", "8-9"].map(lengths => {
       List.filled_by(100, at => 1400 + at).count(year => {
         run_command("list fountain -y {year} -s {lengths}").exit_code == 0
@@ -1152,7 +1154,7 @@ test "each command prints the model's phrases and arithmetic" (
   }
 
   wanted = "for {year} in {lengths}, counting {letters_counted}."
-  scenarios.run(main, autostart: false, files: [("book", world.text().bytes)], () => {
+  with_book(world.text(), () => {
     phrases = world.wordings(year, syllables)
     heading = "Found {counted(phrases.size, "phrase")} {wanted}{world.breakdown(phrases, year)}"
     expect run_command("count book {options}")
