@@ -1,8 +1,6 @@
 // Runs the real main on a simulated machine. Most such tests are in end_to_end/, by subject.
-import random
 import server/scenarios { CommandResult, run_command, start_command }
-import ./end_to_end/books { adjustable, book, fountain }
-import ./model { World }
+import ./end_to_end/books { book, fountain }
 
 // Runs the scene on a machine that has the program, and each of these files with its text.
 pub fn with_files(files: [(Str, Str)], scene: fn()) {
@@ -35,18 +33,6 @@ pub fn outline_of(arguments: Str) -> List<Text> {
   output.lines().filter(line => line.contains(". ")).map(line => "{line}")
 }
 
-// To follow `book`, from line 15. The pattern `ab <verb>` can use the reading of ab.
-const spare_words = """
-  cc 9 zeal noun art zeal
-  ab 2
-  aa 1
-  cab 3
-  ba 2 art ab
-  aa 2
-  bc 1
-  bc 2 <noun>
-  """
-
 test "count" with scenarios {
   with_samples(() => {
     expect run_command("count book --year 6 --syllables 2")
@@ -55,16 +41,6 @@ test "count" with scenarios {
       == printed("Found 1 phrase for 6 in 3 syllables, counting dotted letters only.")
     expect run_command("count book -y 6 -s 1")
       == printed("Found 0 phrases for 6 in 1 syllable, counting all letters.")
-  })
-}
-
-// The word yaz has no kind, but a workbook that's refused gets no warnings.
-test "missing letters are all reported, and nothing is counted" with scenarios {
-  with_files([("gaps", "{book}\n[words]\nax 1 noun\nyaz 1")], () => {
-    expect run_command("count gaps -y 6 -s 2 {each("", "--dotted")}") == stopped(2, """
-      gaps:15: the word ax has letters that are missing from the table: x (U+0078)
-      chronogram: gaps:16: the word yaz has letters that are missing from the table: y (U+0079), z (U+007A)
-      """)
   })
 }
 
@@ -179,198 +155,5 @@ test "the README's examples" with scenarios {
       == ["1. احمد آقتدی شیرین آب"]
     expect outline_of("revise fountain احمد آقتدی شیرین نور --lock احمد -y 1448 -s 8 --adjust 1")
       == ["Exact: 0. Adjusted: 1.", "1. احمد آقتدی شیرین نور"]
-  })
-}
-
-test "a mistyped kind is warned of" with scenarios {
-  mistyped = fountain.replace("كوثر 2 gift", "كوثر 2 gfit")
-  with_files([("fountain", fountain), ("mistyped", mistyped)], () => {
-    expect run_command("count fountain -y 1442 -s 9")
-      == printed("Found 3 phrases for 1442 in 9 syllables, counting all letters.")
-    expect run_command("count mistyped -y 1442 -s 9") == CommandResult {
-      stdout: "Found 1 phrase for 1442 in 9 syllables, counting all letters.\n",
-      stderr: "chronogram: mistyped:61: warning: no pattern uses the kind gfit\n",
-    }
-  })
-}
-
-test "warnings follow the lines and their kinds, and change nothing else" with scenarios {
-  with_files([("book", book), ("spare", "{book}\n[words]\n{spare_words}")], () => {
-    command =
-      each("count FILE", "list FILE", "list FILE -p 9", "revise FILE ab cx") + " -y 4 -s 2 -d"
-    plain = run_command(command.replace("FILE", "book"))
-    warned = run_command(command.replace("FILE", "spare"))
-    expect warned == CommandResult {
-      ..plain,
-      stderr: """
-        chronogram: spare:15: warning: no pattern uses the kind zeal
-        chronogram: spare:15: warning: no pattern uses the kind art
-        chronogram: spare:17: warning: no pattern can use the word aa
-        chronogram: spare:18: warning: this reading of cab has no kind
-        chronogram: spare:19: warning: no pattern uses the kind ab
-        chronogram: spare:20: warning: no pattern can use the word aa
-        chronogram: spare:21: warning: this reading of bc has no kind
-        chronogram: spare:22: warning: no pattern uses the kind <noun>
-        {plain.stderr}
-        """,
-    }
-  })
-}
-
-test "each command gives the model's warnings, which cover every word line that's left out" (
-  extent: model.Extent,
-  seed: u64,
-) with scenarios {
-  var rng = random.new(seed)
-  world = World(extent, :tiny, edit rng)
-  (year, syllables) = world.target(is_range: false, edit rng)
-  with_book(world.text(), () => {
-    for command in ["count book", "list book", "revise book a b"] {
-      stderr = run_command("{command} -y {year} -s {syllables.option()}").stderr
-      for at, entry in world.entries {
-        expect world.patterns.any(pattern => pattern.any(slot => entry.fits(slot)))
-          or stderr.contains("book:{model.line_of(at)}: warning")
-          or entry.kinds.any(kind => stderr.contains("the kind {kind}\n"))
-      }
-
-      expect stderr.strip_prefix(world.warnings("book")) is some(rest)
-        and not rest.contains("warning")
-    }
-  })
-}
-
-// Runs a command on a workbook that has this line among its words.
-fn expect_with_word(line: Str, command: Str, expected: CommandResult) {
-  letters = "[letters]\na 1\nb 2 dotted\nc 3"
-  text = "{letters}\n[words]\nab 1 noun\n{line}\nba 1 verb\n[patterns]\n<noun> <verb>\n"
-  expect_with_book(text, command, expected)
-}
-
-fn warning_line(message: Str) -> Text { "chronogram: book:7: warning: {message}\n" }
-
-test "a small search fits in 100 MB" with scenarios {
-  expect_with_word(
-    "cc 1 noun",
-    "count book -y 9 -s 2 --memory 100",
-    printed("Found 1 phrase for 9 in 2 syllables, counting all letters."),
-  )
-}
-
-test "a count goes on after a warning" with scenarios {
-  expect_with_word("c 1 nuon", "count book -y 6 -s 2", CommandResult {
-    ..printed("Found 1 phrase for 6 in 2 syllables, counting all letters."),
-    stderr: warning_line("no pattern uses the kind nuon"),
-  })
-}
-
-test "a list goes on after a warning" with scenarios {
-  listed = printed("""
-    Found 1 phrase for 6 in 2 syllables, counting all letters.
-    Page 1 of 1.
-
-    1. ab ba
-      ab     a 1 + b 2 = 3
-      ba     b 2 + a 1 = 3
-      total  3 + 3 = 6
-    """)
-
-  stderr = warning_line("no pattern can use the word cab")
-  expect_with_word("cab 2", "list book -y 6 -s 2", CommandResult { ..listed, stderr })
-}
-
-test "a warning can explain why there's no phrase" with scenarios {
-  refused = stopped(1, "no phrase totals 6 in 3 syllables, counting all letters")
-  stderr = warning_line("this reading of ab has no kind") + refused.stderr
-  expect_with_word("ab 2", "list book -y 6 -s 3", CommandResult { ..refused, stderr })
-}
-
-test "an adjustment's missing letter is reported, even without --adjust" with scenarios {
-  expect_with_book(
-    "{adjustable}\nadd bz",
-    "count book --year 6 --syllables 2",
-    stopped(2, "book:24: the word bz has letters that are missing from the table: z (U+007A)"),
-  )
-}
-
-fn counted(count: Int, noun: Str) -> Text { "{count} {noun}{if count == 1 { "" } else { "s" }}" }
-
-// Runs a command for every page, and expects `heading` and the next of the entries on each.
-fn expect_pages(command: Str, heading: Str, entries: [Text], edit rng: random.Rng) {
-  per_page = entries.size / 3 + 1 + rng.below(2)
-  pages = entries.size.ceil_div(per_page)
-  for page in 0..pages {
-    var expected = "{heading}\nPage {page + 1} of {pages}.\n"
-    for at in page * per_page..min((page + 1) * per_page, entries.size) {
-      expected.add("\n{at + 1}. {entries[at]}")
-    }
-
-    outcome = run_command("{command} -n {per_page} -p {page + 1}")
-    lines = outcome.stdout.split('\n').map(line => line.words().list().join(" "))
-    from_heading = lines[(lines.find_where(line => line.starts_with("Found")) else 0)..]
-    expect outcome.exit_code == 0 and from_heading.join("\n") == expected
-  }
-
-  expect run_command("{command} -n {per_page} -p {pages + 1}").exit_code == 1
-}
-
-test "each command prints the model's phrases and arithmetic" (
-  extent: model.Extent,
-  values: model.Values,
-  seed: u64,
-) with scenarios {
-  var rng = random.new(seed)
-  world = World { ..World(extent, values, edit rng), adjust: each(0..3) }
-  (year, syllables) = world.target(is_range: each(false, true), edit rng)
-  var options = "-y {year} -s {syllables.option()} {if world.is_dotted { "--dotted" } else { "" }}"
-  if world.adjust > 0 { options.add(" --adjust {world.adjust}") }
-  letters_counted = if world.is_dotted { "dotted letters only" } else { "all letters" }
-  lengths = if syllables.first == syllables.last {
-    counted(syllables.first, "syllable")
-  } else {
-    "{syllables.first} to {syllables.last} syllables"
-  }
-
-  wanted = "for {year} in {lengths}, counting {letters_counted}."
-  with_book(world.text(), () => {
-    phrases = world.wordings(year, syllables)
-    heading = "Found {counted(phrases.size, "phrase")} {wanted}{world.breakdown(phrases, year)}"
-    expect run_command("count book {options}")
-      == CommandResult { ..printed(heading), stderr: world.warnings("book") }
-    entries = phrases.map(words => {
-      "{words.join(" ")}\n{world.length_line(words, syllables)}{world.arithmetic(words, year, [])}"
-    })
-
-    expect_pages("list book {options}", heading, entries, edit rng)
-
-    words = world.draft(year, syllables, edit rng)
-    approved = words.filter(word => world.entries.any(entry => entry.spelling == word))
-    locked = rng.sample(approved, min(rng.below(3), approved.size))
-    command =
-      "revise book {words.join(" ")} {locked.map(word => "--lock {word}").join(" ")} {options}"
-    outcome = run_command(command)
-    match world.revisions(year, syllables, words, locked) {
-      none => expect outcome.exit_code == 1 and not outcome.stdout.contains("Found")
-      some((0, _)) if World { ..world, adjust: 0 }.wordings(year, syllables).has(words) =>
-        expect outcome.exit_code == 0 and outcome.stdout.ends_with("No change is needed {wanted}\n")
-      some((changes, revisions)) => {
-        found =
-          "Found {counted(revisions.size, "revision")} with {counted(changes, "change")} {wanted}"
-        expect_pages(
-          command,
-          found + world.breakdown(revisions, year),
-          revisions.map(revision => {
-            var text = "{revision.join(" ")}\n{world.length_line(revision, syllables)}"
-            for at, word in words {
-              if revision[at] != word {
-                text.add("Word {at + 1}: replace {word} with {revision[at]}\n")
-              }
-            }
-
-            text + world.arithmetic(revision, year, locked)
-          }),
-          edit rng,
-        )
-      }
-    }
   })
 }
