@@ -2,7 +2,7 @@ import random
 import ./model { World }
 import ./parse
 import ./search
-import ./syllables { between, only }
+import ./syllables { only }
 
 // Returns the fewest changes and every revision that has that many.
 fn revisions(text: Str, goal: Goal, draft: Draft) -> (Int, List<List<Text>>)? {
@@ -12,18 +12,12 @@ fn revisions(text: Str, goal: Goal, draft: Draft) -> (Int, List<List<Text>>)? {
 
 test "finds the model's revisions, once each and in order" (seed: u64) {
   var rng = random.new(seed)
-  most_adjustments: goal.MostAdjustments = each(0..3)
+  most_adjustments = each(0..3)
   is_range = each(false, true)
   for (extent, values) in model.mix() {
     world = World { ..World(extent, values, edit rng), adjust: most_adjustments }
     (year, syllables) = world.target(is_range, edit rng)
-    goal = Goal {
-      year,
-      syllables: between(syllables.first, syllables.last),
-      counting: if world.is_dotted { :dotted_only } else { :every_letter },
-      most_adjustments,
-    }
-
+    goal = search.goal_in(world, year, syllables)
     words = world.draft(year, syllables, edit rng)
     locked = rng.sample(words, rng.below(if extent is :long { 4 } else { 2 }))
     expect revisions(world.text(), goal, Draft { words, locked })
@@ -42,12 +36,7 @@ test "a nearly correct draft is revised, however tangled the patterns are" (
   while right.total == 0 { right = world.any_phrase(edit rng) }  // A year is 1 or more.
   (shorter, longer) = each((0, 0), (1, 1), (11, 1_000_000))
   syllables = model.Lengths { first: right.syllables - shorter, last: right.syllables + longer }
-  goal = Goal {
-    year: right.total,
-    syllables: between(syllables.first, syllables.last),
-    counting: if world.is_dotted { :dotted_only } else { :every_letter },
-  }
-
+  goal = search.goal_in(world, right.total, syllables)
   var words = copy right.words
   spoiled = rng.below(words.size)
   words[spoiled] = world.entries[rng.below(world.entries.size)].spelling

@@ -4,6 +4,16 @@ import ./frames
 import ./parse
 import ./syllables { between, only }
 
+// Returns the goal that the world's options give for this year and these lengths.
+pub fn goal_in(world: World, year: Int, lengths: model.Lengths) -> Goal {
+  Goal {
+    year,
+    syllables: between(lengths.first, lengths.last),
+    counting: if world.is_dotted { :dotted_only } else { :every_letter },
+    most_adjustments: world.adjust,
+  }
+}
+
 // Returns every phrase, in the order of their ranks.
 pub fn all_phrases(search: Search) -> List<List<Text>> {
   count = search.count().to_int() else panic("the test's workbook is small")
@@ -29,18 +39,12 @@ fn search_by_sieve(book: Workbook, goal: Goal) -> Search {
 
 test "finds the model's wordings, once each and in order" (seed: u64) {
   var rng = random.new(seed)
-  most_adjustments: goal.MostAdjustments = each(0..3)
+  most_adjustments = each(0..3)
   is_range = each(false, true)
   for (extent, values) in model.mix() {
     world = World { ..World(extent, values, edit rng), adjust: most_adjustments }
     (year, syllables) = world.target(is_range, edit rng)
-    goal = Goal {
-      year,
-      syllables: between(syllables.first, syllables.last),
-      counting: if world.is_dotted { :dotted_only } else { :every_letter },
-      most_adjustments,
-    }
-
+    goal = goal_in(world, year, syllables)
     book = parse.read_workbook(world.text())
     expected = world.wordings(year, syllables)
     exact = World { ..world, adjust: 0 }.wordings(year, syllables).size
