@@ -16,6 +16,9 @@ pub const book = """
   ab <verb>
   """
 
+// `book`, without its word of two syllables.
+pub const short_words = book.replace("cab 2 noun\n", "")
+
 pub const fountain: Str = embed "../../examples/fountain.txt"
 
 pub const unadjusted = """

@@ -1,6 +1,6 @@
 // `count` and `list`, at one length and with no adjustments.
 import server/scenarios { CommandResult, run_command }
-import ../main { outline_of, printed, stopped, with_samples }
+import ../main { expect_with_book, outline_of, printed, stopped, with_samples }
 
 test "count" with scenarios {
   with_samples(() => {
@@ -11,6 +11,13 @@ test "count" with scenarios {
     expect run_command("count book -y 6 -s 1")
       == printed("Found 0 phrases for 6 in 1 syllable, counting all letters.")
   })
+}
+
+test "a count is exact beyond 128 bits" with scenarios {
+  text = "[letters]\na 1\nb 1\n[words]\na 1 x\nb 1 x\n[patterns]\n{"<x> ".repeat(130)}"
+  expect_with_book(text, "count book --year 130 --syllables 130", printed("""
+    Found 1361129467683753853853498429727072845824 phrases for 130 in 130 syllables, counting all letters.
+    """))
 }
 
 test "list shows a page, with each phrase's arithmetic" with scenarios {

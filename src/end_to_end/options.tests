@@ -1,8 +1,8 @@
-// The options that are refused, and the arguments that stray from a draft.
+// The values that each option takes or refuses, and the arguments that stray from a draft.
 import random
 import server/scenarios { CommandResult, run_command }
-import ../main { expect_with_book, stopped, with_book, with_files, with_samples }
-import ./books { book, fountain, unadjusted }
+import ../main { expect_with_book, printed, stopped, with_book, with_files, with_samples }
+import ./books { book, fountain, short_words, unadjusted }
 
 test "a wrong file or option is refused" with scenarios {
   with_files([("book", book), ("empty", "")], () => {
@@ -11,6 +11,14 @@ test "a wrong file or option is refused" with scenarios {
       == stopped(2, "empty: there's no pattern under [patterns]")
     expect run_command("count book -y 0 -s 2").exit_code == 2
     expect run_command("count book -y 6").exit_code == 2
+  })
+}
+
+test "a year may have a plus" with scenarios {
+  command = "list book --year +6 --syllables 2 --per-page 2 --page 3"
+  expect_with_book(short_words, command, CommandResult {
+    ..stopped(1, "there's no page 3, since the last is 2"),
+    stdout: "Found 4 phrases for 6 in 2 syllables, counting all letters.\n",
   })
 }
 
@@ -190,4 +198,31 @@ test "a word that only begins with a dash is part of the draft, and not an optio
     expect run_command("revise book ab -d '{word}' -y 6 -s 2") == refused_stray(word)
     expect run_command("revise book ab --lock '{word}' c -y 6 -s 2") == refused_stray("c")
   })
+}
+
+test "a draft may follow the options, with -- among its words" with scenarios {
+  command = "revise book --year 6 --syllables 2 ab -- aaa"
+  expect_with_book(short_words, command, printed("""
+    Draft: ab aaa
+      ab     a 1 + b 2 = 3
+      aaa    a 1 + a 1 + a 1 = 3
+      total  3 + 3 = 6
+    Its total is exactly 6.
+    The word aaa isn't approved, so it has to change.
+
+    Found 2 revisions with 1 change for 6 in 2 syllables, counting all letters.
+    Page 1 of 1.
+
+    1. ab ba
+      Word 2: replace aaa with ba
+      ab     a 1 + b 2 = 3
+      ba     b 2 + a 1 = 3
+      total  3 + 3 = 6
+
+    2. ab c
+      Word 2: replace aaa with c
+      ab     a 1 + b 2 = 3
+      c      c 3 = 3
+      total  3 + 3 = 6
+    """))
 }

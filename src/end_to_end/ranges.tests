@@ -239,6 +239,106 @@ test "an exact draft whose length is in the range needs no change" with scenario
     """))
 }
 
+// Its kinds keep to a metre, and its patterns share wordings.
+const metrical = """
+  [letters]
+  a 1
+  b 2 dotted
+  c 3
+  [words]
+  cc 1 v1
+  c 1 v1
+  ab 2 n2
+  a 2 v2
+  aa 2 v2
+  cb 2 n2
+  bb 2 v2
+  bb 1 n1 v1
+  ca 1 n1 v1
+  [patterns]
+  <v2> <v2> <v1> <n2>
+  <v2> <v2> <n1> <v2>
+  <v2> <v1> <v1> <v2>
+  <v1> <v2> <v1> <n1>
+  [adjustments]
+  subtract c
+  """
+
+test "a page of a metrical range runs from the longest exact phrase to the shortest adjusted"
+    with scenarios {
+  command = "list book --year 12 --syllables 5-7 --adjust 1 --per-page 3 --page 17"
+  expect_with_book(metrical, command, printed("""
+    Found 95 phrases for 12 in 5 to 7 syllables, counting all letters.
+    Exact: 49. Adjusted: 46.
+    Page 17 of 32.
+
+    49. bb aa ca aa
+      Syllables: 7
+      bb     b 2 + b 2 = 4
+      aa     a 1 + a 1 = 2
+      ca     c 3 + a 1 = 4
+      aa     a 1 + a 1 = 2
+      total  4 + 2 + 4 + 2 = 12
+
+    50. cc a bb bb
+      Syllables: 5
+      Adjustment: subtract c
+      cc     c 3 + c 3 = 6
+      a      a 1 = 1
+      bb     b 2 + b 2 = 4
+      bb     b 2 + b 2 = 4
+      total  6 + 1 + 4 + 4 = 15
+      c      c 3 = 3
+      year   15 - 3 = 12
+
+    51. cc a bb ca
+      Syllables: 5
+      Adjustment: subtract c
+      cc     c 3 + c 3 = 6
+      a      a 1 = 1
+      bb     b 2 + b 2 = 4
+      ca     c 3 + a 1 = 4
+      total  6 + 1 + 4 + 4 = 15
+      c      c 3 = 3
+      year   15 - 3 = 12
+    """))
+}
+
+test "a draft with a lock is revised over a metrical range" with scenarios {
+  command = "revise book 'bb c bb aa' --lock bb --year 12 --syllables 5-7"
+  expect_with_book(metrical, command, printed("""
+    Draft: bb c bb aa
+      bb     b 2 + b 2 = 4
+      c      c 3 = 3
+      bb     b 2 + b 2 = 4
+      aa     a 1 + a 1 = 2
+      total  4 + 3 + 4 + 2 = 13
+    Its total is 1 over 12.
+    It fits a pattern with 6 syllables.
+
+    Found 2 revisions with 1 change for 12 in 5 to 7 syllables, counting all letters.
+    Page 1 of 1.
+
+    1. bb c bb a
+      Syllables: 6
+      Word 4: replace aa with a
+      bb     b 2 + b 2 = 4
+      c      c 3 = 3
+      bb     b 2 + b 2 = 4
+      a      a 1 = 1
+      total  4 + 3 + 4 + 1 = 12
+
+    2. bb aa bb aa
+      Syllables: 7
+      Word 2: replace c with aa
+      bb     b 2 + b 2 = 4
+      aa     a 1 + a 1 = 2
+      bb     b 2 + b 2 = 4
+      aa     a 1 + a 1 = 2
+      total  4 + 2 + 4 + 2 = 12
+    """))
+}
+
 test "each message names the range" with scenarios {
   with_samples(() => {
     expect run_command("list book -y 5 -s 1-2")

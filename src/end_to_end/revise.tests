@@ -1,6 +1,7 @@
 // `revise`, at one length and with no locks or adjustments.
-import server/scenarios { run_command }
-import ../main { outline_of, printed, with_samples }
+import server/scenarios { CommandResult, run_command }
+import ../main { expect_with_book, outline_of, printed, stopped, with_samples }
+import ./books { short_words }
 
 test "revise shows the draft's arithmetic, and then each revision's" with scenarios {
   with_samples(() => {
@@ -48,4 +49,30 @@ test "revise says why a draft with the right total still has to change" with sce
     expect too_short.exit_code == 1
     expect too_short.stderr == "chronogram: no pattern has 1 word, as the draft does\n"
   })
+}
+
+test "a draft that's longer than every pattern is still added up" with scenarios {
+  command = "revise book 'ab ba c' --year 9 --syllables 3"
+  expect_with_book(short_words, command, CommandResult {
+    ..stopped(1, "no pattern has 3 words, as the draft does"),
+    stdout: """
+      Draft: ab ba c
+        ab     a 1 + b 2 = 3
+        ba     b 2 + a 1 = 3
+        c      c 3 = 3
+        total  3 + 3 + 3 = 9
+      Its total is exactly 9.
+      It fits no pattern.
+
+
+      """,
+  })
+}
+
+test "a draft's missing letter is reported, even if only dotted letters count" with scenarios {
+  expect_with_book(
+    short_words,
+    "revise book 'ab cx' --year 2 --syllables 2 --dotted",
+    stopped(2, "the word cx has letters that are missing from the table: x (U+0078)"),
+  )
 }

@@ -1,7 +1,31 @@
-// A workbook's missing letters, and the warnings about its unused words.
+// Reading a workbook: its missing letters, and the warnings about its unused words.
 import server/scenarios { CommandResult, run_command }
 import ../main { expect_with_book, printed, stopped, with_book, with_files }
 import ./books { adjustable, book, fountain }
+
+test "sections in any order, CR LF, Arabic digits and two ways to type a word are read"
+    with scenarios {
+  lines: List<Text> = [
+    "[patterns]",
+    "<su>",
+    "[words]",
+    "آب ١ su # water",
+    "\u{200f}ا\u{653}ب 1 su",
+    "[letters]",
+    "آ ١",
+    "ب ۲ dotted",
+  ]
+
+  command = "list book --year 3 --syllables 1"
+  expect_with_book(lines.map(line => "{line}\r\n").join(""), command, printed("""
+    Found 1 phrase for 3 in 1 syllable, counting all letters.
+    Page 1 of 1.
+
+    1. آب
+      آب     آ 1 + ب 2 = 3
+      total  3 = 3
+    """))
+}
 
 // The word yaz has no kind, but a workbook that's refused gets no warnings.
 test "missing letters are all reported, and nothing is counted" with scenarios {
