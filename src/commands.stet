@@ -131,7 +131,8 @@ pub fn offer_revisions(book: Workbook, goal: Goal, draft: Draft, wanted: Paging)
 }
 
 // Prints the page's heading, and then what `entry` returns for each phrase's number and words.
-fn print_page(found: Search, wanted: Paging, entry: fn(Integer, [Text]) -> Text) {
+// It's inline so that `entry` is proved with what its caller knows, which is much quicker.
+inline fn print_page(found: Search, wanted: Paging, entry: fn(Integer, [Text]) -> Text) {
   count = found.count()
   last = paging.page_count(count, wanted.per_page)
   page = paging.page(count, wanted.page, wanted.per_page)
